@@ -1,0 +1,35 @@
+// Parses a line into a request. README.md lists the commands.
+import ./item { Access, ItemId }
+import ./meeting { Command }
+import ./refusal { Refusal }
+import ./words { Words }
+
+pub type Request = query(Query) | command(Command)
+pub type Query = agenda(after: ItemId)
+
+// Returns the token from a connection's first line.
+pub fn parse_login(line: [u8]) -> Text {
+  text = line.utf8() else fail Refusal.sign_in_first
+  text.strip_prefix("LOGIN ") else fail Refusal.sign_in_first
+}
+
+pub fn parse(line: [u8]) -> Request {
+  text = line.utf8() else fail Refusal.bad_request
+  (verb, rest) = text.cut(' ')
+  match (verb, rest) {
+    ("ITEM", some(arguments)) => :command(parse_new_item(arguments))
+    ("AGENDA", none) => :query(:agenda(ItemId(0)))
+    ("AGENDA", some(after)) => :query(:agenda(parse_item_id(after)))
+    else => fail Refusal.bad_request
+  }
+}
+
+fn parse_new_item(arguments: Str) -> Command {
+  (word, title) = arguments.cut(' ')
+  access = Access.from_name(word) else fail Refusal.bad_request
+  :add_item(access, parse_words(title else fail Refusal.bad_request))
+}
+
+fn parse_number(word: Str) -> Int { word.parse_digits(10) else fail Refusal.bad_request }
+fn parse_item_id(word: Str) -> ItemId { ItemId(parse_number(word)) }
+fn parse_words(text: Str) -> Words { Words.of(text) else fail Refusal.bad_words }
