@@ -1,12 +1,22 @@
 // One item of the agenda, and who may hear it.
 import server/store
-import ./people { Person }
+import ./events { Event }
+import ./people { Name, Person }
+import ./refusal { Refusal }
 import ./words { Words }
 
 pub type ItemId = distinct Int  // Items are numbered from 1.
 pub type Access = public | private
+pub type Stage = listed | open | closed
 
-pub type Item { pub readonly title: Words, pub readonly access: Access }
+// What a member can do in the open item.
+pub type Action = say(Words)
+
+pub type Item {
+  pub readonly title: Words,
+  pub readonly access: Access,
+  pub readonly stage: Stage = :listed,
+}
 
 pub Item is store.Row
 
@@ -18,5 +28,28 @@ pub fn Item.admits(self, person: Person) -> Bool {
   match person.role {
     :public => @access is :public
     :member | :clerk => true
+  }
+}
+
+pub fn Item.open(edit self) {
+  match @stage {
+    :listed => @stage = :open
+    :open => fail Refusal.item_open
+    :closed => fail Refusal.item_closed
+  }
+}
+
+pub fn Item.close(edit self) {
+  if @stage is not :open { fail Refusal.no_open_item }
+  @stage = :closed
+}
+
+pub fn Item.act(self, member: Name, is_chair: Bool, action: Action) -> List<Event> {
+  if @stage is not :open { fail Refusal.no_open_item }
+  match action {
+    :say(words) => {
+      if not is_chair { fail Refusal.no_floor }
+      [:said(member, words)]
+    }
   }
 }

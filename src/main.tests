@@ -30,6 +30,20 @@ fn send(connection: Str, line: Str) -> Text {
   write_bytes(connection, "{line}\n", 10s).bytes().utf8_lossy().trim_end()
 }
 
+fn receive(connection: Str) -> Text {
+  write_bytes(connection, "", 200ms).bytes().utf8_lossy().trim_end()
+}
+
+// Returns just the reply's first line, and drops the broadcasts around it.
+fn ask(connection: Str, line: Str) -> Text {
+  arrived = send(connection, line)
+  arrived.lines().first_where(it => it.starts_with("OK") or it.starts_with("ERR")) else ""
+}
+
+fn must(connection: Str, lines: [Str]) {
+  for line in lines { expect ask(connection, line).starts_with("OK") }
+}
+
 fn sign_in_on(connection: Str, name: Str) {
   expect send(connection, "LOGIN token-of-{name}-0123456789").starts_with("OK {name} ")
 }
@@ -37,6 +51,19 @@ fn sign_in_on(connection: Str, name: Str) {
 // Gives each person a connection that has their name.
 fn sign_in(names: [Str]) {
   for name in names { sign_in_on(name, name) }
+}
+
+// Runs a scene in which the mayor is in the chair, item 1 is public and open, and item 2 is private
+// and yet to come. The named people then sign in.
+fn in_meeting(names: [Str], scene: fn()) {
+  with_server(() => {
+    sign_in(["cleo", "mayor"])
+    must("cleo", ["CHAIR mayor", "ITEM public Library hours", "ITEM private Sale of the depot"])
+    must("mayor", ["OPEN 1"])
+    _ = receive("cleo")
+    sign_in(names)
+    scene()
+  })
 }
 
 test "a token says who a person is" {
@@ -74,12 +101,13 @@ test "the clerk's agenda is saved, and the public doesn't see a private item's t
     expect send("cleo", "ITEM public Library hours") == "OK 1"
     expect send("cleo", "ITEM private Sale of the depot") == "OK 2"
     expect send("ann", "ITEM public My own item") == "ERR not_clerk"
-    expect send("ann", "AGENDA 1") == "OK 1\nITEM 2 private Sale of the depot"
+    expect send("ann", "AGENDA 1") == "OK 1\nITEM 2 private listed Sale of the depot"
 
     power_loss()
     start([])
     sign_in(["pat"])
-    expect send("pat", "AGENDA") == "OK 2\nITEM 1 public Library hours\nITEM 2 private"
+    expect send("pat", "AGENDA")
+      == "OK 2\nITEM 1 public listed Library hours\nITEM 2 private listed"
   })
 }
 
@@ -92,5 +120,62 @@ test "a listener may be silent for hours, and a shutdown doesn't wait for them" 
     expect since.exit_codes() == [0]
     expect checkpoint().at - since.at < 1000
     expect write_bytes("pat", "", 1s).bytes() == "BYE shutting_down\n"
+  })
+}
+
+test "the clerk appoints a member to the chair, who takes the items one at a time" {
+  with_server(() => {
+    sign_in(["cleo", "mayor", "ann", "pat"])
+    must("cleo", ["ITEM public Library hours", "ITEM private Sale of the depot"])
+    for (name, line, reply) in [
+      ("ann", "CHAIR ann", "ERR not_clerk"),
+      ("cleo", "CHAIR pat", "ERR not_member"),
+      ("cleo", "CHAIR nobody", "ERR not_member"),
+      ("cleo", "CHAIR mayor", "OK"),
+      ("ann", "OPEN 1", "ERR not_chair"),
+      ("mayor", "SAY Good evening", "ERR no_open_item"),
+      ("mayor", "OPEN 3", "ERR no_such_item"),
+      ("mayor", "OPEN 2", "OK"),
+      ("mayor", "OPEN 1", "ERR item_open"),
+      ("cleo", "CLOSE", "ERR not_chair"),
+      ("mayor", "CLOSE", "OK"),
+      ("mayor", "CLOSE", "ERR no_open_item"),
+      ("mayor", "OPEN 2", "ERR item_closed"),
+    ] {
+      expect ask(name, line) == reply
+    }
+
+    expect receive("pat") == "NOTICE chair mayor\nNOTICE opened 2\nNOTICE closed 2"
+  })
+}
+
+test "the chair's words reach everyone, and other people's reach nobody" {
+  in_meeting(["ann", "pat"], () => {
+    expect send("ann", "SAY Rubbish!") == "ERR no_floor"
+    expect send("pat", "SAY Shame!") == "ERR not_member"
+    expect send("cleo", "SAY Ahem") == "ERR not_member"
+    expect send("mayor", "SAY Order, s’il vous plaît")
+      == "OK\nLIVE 1 1 said mayor Order, s’il vous plaît"
+    for name in ["ann", "pat", "cleo"] {
+      expect receive(name) == "LIVE 1 1 said mayor Order, s’il vous plaît"
+    }
+  })
+}
+
+test "words can't be made to look like someone else's line" {
+  in_meeting(["pat"], () => {
+    for words in ["a\rLIVE 1 2 said ann b", "a\u{1b}[2K", "a\u{2028}b", "a\u{202e}b", " "] {
+      expect send("mayor", "SAY {words}") == "ERR bad_words"
+    }
+
+    expect receive("pat") == ""
+  })
+}
+
+test "the public hears that a private item opens and closes, and nothing else of it" {
+  in_meeting(["ann", "pat"], () => {
+    must("mayor", ["CLOSE", "OPEN 2", "SAY The offer is two million", "CLOSE"])
+    expect receive("pat") == "NOTICE closed 1\nNOTICE opened 2\nNOTICE closed 2"
+    expect receive("ann").contains("LIVE 2 1 said mayor The offer is two million")
   })
 }

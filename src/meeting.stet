@@ -2,14 +2,32 @@
 // from a method that asks who they're for.
 import server/saved_state
 import server/store
-import ./item { Access, Item, ItemId }
-import ./people { Person }
+import ./events { Entry, Event, Line, Notice }
+import ./item { Access, Action, Item, ItemId }
+import ./people { Name, Person }
 import ./refusal { Refusal }
 import ./words { Words }
 
 const page_size = 50
 
-pub type Meeting { items: store.Table<ItemId, Item> = store.Table() }
+// A place in the record, which is never shown to a client. The first entry is at 1.
+pub type Position = distinct Int
+
+data RecordIndexes { line: store.Index<(ItemId, Int)> }
+
+RecordIndexes is store.Indexes<Position, Entry> {
+  fn add_keys(edit self, _position: Position, entry: Entry) {
+    if entry is :line(line) { @line.add_unique((line.item, line.number)) }
+  }
+}
+
+pub type Meeting {
+  chair: Name? = none,
+  open_item: ItemId? = none,
+  items: store.Table<ItemId, Item> = store.Table(),
+  // All that was ever broadcast, in order. Each connection reads it at its own pace.
+  record: store.Table<Position, Entry, store.InMemory, RecordIndexes> = store.Table(),
+}
 
 pub Meeting is store.Tables
 
@@ -21,13 +39,34 @@ pub Meeting is saved_state.Stored {
 
 // ## Changes
 
-pub type Command = add_item(Access, title: Words)
+pub type Command =
+  | appoint_chair(Name)
+  | add_item(Access, title: Words)
+  | open_item(ItemId)
+  | close_item
+  | act(Action)
 
 // Returns the item's number if the command added one. If it fails, discard the Meeting.
 pub fn Meeting.run(edit self, person: Person, command: Command) -> ItemId? {
   match command {
-    :add_item(access, title) => @add_item(person, access, title)
+    :appoint_chair(name) => @appoint_chair(person, name)
+    :add_item(access, title) => return @add_item(person, access, title)
+    :open_item(id) => @open(person, id)
+    :close_item => @close(person)
+    :act(action) => @act(person, action)
   }
+
+  none
+}
+
+fn Meeting.is_chair(self, person: Person) -> Bool {
+  person.role is :member and @chair == person.name
+}
+
+fn Meeting.appoint_chair(edit self, person: Person, name: Name) {
+  if person.role is not :clerk { fail Refusal.not_clerk }
+  @chair = name
+  @announce(:chair(name))
 }
 
 fn Meeting.add_item(edit self, person: Person, access: Access, title: Words) -> ItemId {
@@ -37,15 +76,82 @@ fn Meeting.add_item(edit self, person: Person, access: Access, title: Words) -> 
   id
 }
 
+fn Meeting.open(edit self, person: Person, id: ItemId) {
+  if not @is_chair(person) { fail Refusal.not_chair }
+  if @open_item is not none { fail Refusal.item_open }
+  var item = @item_for(person, id)
+  item.open()
+  @items.put(id, item)
+  @open_item = id
+  @announce(:opened(id))
+}
+
+fn Meeting.close(edit self, person: Person) {
+  if not @is_chair(person) { fail Refusal.not_chair }
+  id = @open_item else fail Refusal.no_open_item
+  var item = @item_for(person, id)
+  item.close()
+  @items.put(id, item)
+  @open_item = none
+  @announce(:closed(id))
+}
+
+fn Meeting.act(edit self, person: Person, action: Action) {
+  if person.role is not :member { fail Refusal.not_member }
+  id = @open_item else fail Refusal.no_open_item
+  item = @item_for(person, id)
+  @transcribe(id, item.act(person.name, @is_chair(person), action))
+}
+
+fn Meeting.announce(edit self, notice: Notice) { @append(:notice(notice)) }
+
+fn Meeting.transcribe(edit self, id: ItemId, events: [Event]) {
+  for event in events {
+    number = @record.all_by(it => it.line).under(id).count() + 1
+    @append(:line(Line { item: id, number, event }))
+  }
+}
+
+fn Meeting.append(edit self, take entry: Entry) {
+  @record.insert(Position(@record.size() + 1), entry)
+}
+
 // ## What a person may see
 
+fn Meeting.item_for(self, person: Person, id: ItemId) -> Item {
+  item = @items.get(id) else fail Refusal.no_such_item
+  if not item.admits(person) { fail Refusal.excluded }
+  item
+}
+
+fn Meeting.may_receive(self, person: Person, entry: Entry) -> Bool {
+  match entry {
+    :notice(_) => true
+    :line(line) => @items.get(line.item) is some(item) and item.admits(person)
+  }
+}
+
+pub fn Meeting.last_position(self) -> Position { Position(@record.size()) }
+
+pub fn Meeting.has_news(self, after: Position) -> Bool { @record.has(Position(Int(after) + 1)) }
+
+// The part of the record that a person is to be sent next. `through` is where it ends.
+pub data News { entries: List<Entry>, through: Position }
+
+pub fn Meeting.news(self, person: Person, after: Position) -> News {
+  through = min(Position(Int(after) + page_size), @last_position())
+  entries = @record.all().after(after).through(through).values()
+  News { entries: entries.filter(entry => @may_receive(person, entry)), through }
+}
+
 // An item as the agenda shows it. There's no title for a person who is excluded from the item.
-pub data Listing { id: ItemId, access: Access, title: Words? }
+pub data Listing { id: ItemId, access: Access, stage: Text, title: Words? }
 
 pub fn Meeting.agenda(self, person: Person, after: ItemId) -> List<Listing> {
   @items.all().after(after).limit(page_size).to_list().map(((id, item)) => Listing {
     id,
     access: item.access,
+    stage: item.stage.name,
     title: if item.admits(person) { item.title } else { none },
   })
 }

@@ -1,4 +1,5 @@
 // Writes what the server sends. Each function returns whole lines.
+import ./events { Entry, Event, Line, Notice }
 import ./item { ItemId }
 import ./meeting { Listing }
 import ./people { Person }
@@ -14,15 +15,42 @@ pub fn done(new_item: ItemId?) -> Text {
 
 pub fn agenda(listings: [Listing]) -> Text { counted(listings.map(it => listing_text(it))) }
 
-// A reply of several lines begins by saying how many follow.
-fn counted(lines: [Text]) -> Text {
-  var reply: Text = "OK {lines.size}\n"
-  for line in lines { reply.add("{line}\n") }
+pub fn broadcast(entries: [Entry]) -> Text { joined(entries.map(entry => entry_text(entry))) }
 
-  reply
+// A reply of several lines begins by saying how many follow.
+fn counted(lines: [Text]) -> Text { "OK {lines.size}\n{joined(lines)}" }
+
+fn joined(lines: [Text]) -> Text {
+  var text = ""
+  for line in lines { text.add("{line}\n") }
+
+  text
 }
 
 fn listing_text(listing: Listing) -> Text {
-  heading = "ITEM {listing.id} {listing.access.name}"
+  heading = "ITEM {listing.id} {listing.access.name} {listing.stage}"
   if listing.title is some(title) { "{heading} {title}" } else { heading }
+}
+
+fn entry_text(entry: Entry) -> Text {
+  match entry {
+    :notice(notice) => "NOTICE {notice_text(notice)}"
+    :line(line) => "LIVE {line_text(line)}"
+  }
+}
+
+fn notice_text(notice: Notice) -> Text {
+  match notice {
+    :chair(name) => "chair {name}"
+    :opened(id) => "opened {id}"
+    :closed(id) => "closed {id}"
+  }
+}
+
+fn line_text(line: Line) -> Text { "{line.item} {line.number} {event_text(line.event)}" }
+
+fn event_text(event: Event) -> Text {
+  match event {
+    :said(speaker, words) => "said {speaker} {words}"
+  }
 }

@@ -1,6 +1,7 @@
 // Parses a line into a request. README.md lists the commands.
 import ./item { Access, ItemId }
 import ./meeting { Command }
+import ./people { Name }
 import ./refusal { Refusal }
 import ./words { Words }
 
@@ -17,7 +18,11 @@ pub fn parse(line: [u8]) -> Request {
   text = line.utf8() else fail Refusal.bad_request
   (verb, rest) = text.cut(' ')
   match (verb, rest) {
+    ("CHAIR", some(name)) => :command(:appoint_chair(Name.of(name) else fail Refusal.bad_request))
     ("ITEM", some(arguments)) => :command(parse_new_item(arguments))
+    ("OPEN", some(id)) => :command(:open_item(parse_item_id(id)))
+    ("CLOSE", none) => :command(:close_item)
+    ("SAY", some(words)) => :command(:act(:say(parse_words(words))))
     ("AGENDA", none) => :query(:agenda(ItemId(0)))
     ("AGENDA", some(after)) => :query(:agenda(parse_item_id(after)))
     else => fail Refusal.bad_request

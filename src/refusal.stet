@@ -6,3 +6,11 @@ pub type Refusal =
   | bad_token      // The token isn't on the roll.
   | too_fast       // The client has to slow down.
   | not_clerk      // Only a clerk may do that.
+  | not_chair      // Only the chair may do that.
+  | not_member     // Only a member may do that, or be the chair.
+  | no_such_item   // The agenda has no item with that number.
+  | excluded       // The person is excluded from the item.
+  | no_open_item   // No item is open.
+  | item_open      // The open item has to be closed first.
+  | item_closed    // The item has been closed, and can't be opened again.
+  | no_floor       // The person doesn't hold the floor.

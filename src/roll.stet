@@ -34,3 +34,5 @@ pub fn Roll.sign_in(self, socket: net.Conn, token: Str) -> Person {
     :try_later => fail Refusal.too_fast
   }
 }
+
+pub fn Roll.has_member(self, name: Name) -> Bool { @people.get(name)?.role == :member }

@@ -1,4 +1,4 @@
-// Handles one connection. A command gets its reply only once it's safely on disk.
+// Handles one connection. Nothing is confirmed or broadcast until it's safely on disk.
 import error
 import net
 import tasks
@@ -30,29 +30,47 @@ pub fn handle_connection(edit connection: listener.Connection, roll: Roll) {
     return connection.send(output.refused(reason))
   }
 
+  attend(edit connection, roll, person)
+}
+
+// Answers a person's requests, and between them sends what they may hear. The connection keeps only
+// its place in the record, so a slow listener holds up nobody, and whether they may hear a line is
+// decided when it's about to be sent.
+fn attend(edit connection: listener.Connection, roll: Roll, person: Person) {
+  var position = database.state().last_position()
   connection.send(output.welcome(person))
   connection.idle_timeout = forever  // A person may only listen. TCP keepalive drops a dead client.
   loop {
-    connection.mark_idle()  // A shutdown doesn't wait for a connection that is between requests.
-    line = connection.read_line(max_line_size)
-    reply = respond(person, line) catch e {
-      match e {
-        Refusal(reason) => output.refused(reason)
-        error.Error(failure) => {
-          Log.line("can't save a change: {failure}")
-          if failure.had_no_effect() { "ERR not_saved\n" } else { "ERR maybe_saved\n" }
-        }
-      }
+    news = database.state().news(person, position)
+    position = news.through
+    connection.send(output.broadcast(news.entries))
+
+    growth = database.watch(meeting => meeting.has_news(news.through)) catch _ {
+      fail listener.EndReason.aborted
     }
 
-    connection.send(reply)
+    connection.mark_idle()  // A shutdown doesn't wait for a connection that is between requests.
+    line = connection.read_line_or(max_line_size, growth.key, () => growth.is_due()) else continue
+    connection.send(reply_to(roll, person, line))
   }
 }
 
-fn respond(person: Person, line: [u8]) -> Text {
+fn reply_to(roll: Roll, person: Person, line: [u8]) -> Text {
+  respond(roll, person, line) catch e {
+    match e {
+      Refusal(reason) => output.refused(reason)
+      error.Error(failure) => {
+        Log.line("can't save a change: {failure}")
+        if failure.had_no_effect() { "ERR not_saved\n" } else { "ERR maybe_saved\n" }
+      }
+    }
+  }
+}
+
+fn respond(roll: Roll, person: Person, line: [u8]) -> Text {
   match protocol.parse(line) {
     :query(query) => answer(database.state(), person, query)
-    :command(command) => carry_out(person, command)
+    :command(command) => carry_out(roll, person, command)
   }
 }
 
@@ -62,7 +80,12 @@ fn answer(meeting: Meeting, person: Person, query: Query) -> Text {
   }
 }
 
-fn carry_out(person: Person, command: Command) -> Text {
+fn carry_out(roll: Roll, person: Person, command: Command) -> Text {
+  // Anyone else is refused as not a clerk, so that they can't use this to search the roll.
+  if person.role is :clerk and command is :appoint_chair(name) and not roll.has_member(name) {
+    fail Refusal.not_member
+  }
+
   output.done(database.change(rules.no_caller(), (meeting, _) => meeting.run(person, command)))
 }
 
