@@ -22,8 +22,13 @@ pub Item is store.Row
 
 pub fn Item.new(title: Words, access: Access) -> Item { Item { title, access } }
 
+// This is the spec's rule, which the claims about who hears what all use.
+pub spec fn Item.excludes(self, person: Person) -> Bool {
+  @access is :private and person.role is :public
+}
+
 pub fn Item.admits(self, person: Person) -> Bool {
-  claim result == not (@access is :private and person.role is :public)
+  claim result == not @excludes(person)
 
   match person.role {
     :public => @access is :public

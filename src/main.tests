@@ -179,3 +179,28 @@ test "the public hears that a private item opens and closes, and nothing else of
     expect receive("ann").contains("LIVE 2 1 said mayor The offer is two million")
   })
 }
+
+test "history is for an item's audience, even after it has closed" {
+  in_meeting([], () => {
+    must("mayor", ["SAY Welcome", "CLOSE", "OPEN 2", "SAY Two million", "SAY Or three", "CLOSE"])
+    sign_in(["ann", "pat"])
+    expect send("pat", "HISTORY 1") == "OK 1\nPAST 1 1 said mayor Welcome"
+    expect send("pat", "HISTORY 2") == "ERR excluded"
+    expect send("pat", "HISTORY 3") == "ERR no_such_item"
+    expect send("ann", "HISTORY 2 1") == "OK 1\nPAST 2 2 said mayor Or three"
+    expect send("ann", "HISTORY 1 9223372036854775807") == "OK 0"
+    expect send("ann", "HISTORY 1 -1") == "ERR bad_request"
+  })
+}
+
+test "history and the agenda come 50 lines at a time" {
+  in_meeting([], () => {
+    for number in 1..=51 { must("mayor", ["SAY word {number}"]) }
+    for number in 3..=51 { must("cleo", ["ITEM public title {number}"]) }
+    sign_in(["pat"])
+    expect send("pat", "HISTORY 1").ends_with("\nPAST 1 50 said mayor word 50")
+    expect send("pat", "HISTORY 1 50") == "OK 1\nPAST 1 51 said mayor word 51"
+    expect send("pat", "AGENDA").ends_with("\nITEM 50 public listed title 50")
+    expect send("pat", "AGENDA 50") == "OK 1\nITEM 51 public listed title 51"
+  })
+}

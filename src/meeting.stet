@@ -118,17 +118,22 @@ fn Meeting.append(edit self, take entry: Entry) {
 
 // ## What a person may see
 
+spec fn Meeting.is_in_audience(self, person: Person, id: ItemId) -> Bool {
+  @items.row(id) is some(item) and not item.excludes(person)
+}
+
 fn Meeting.item_for(self, person: Person, id: ItemId) -> Item {
   item = @items.get(id) else fail Refusal.no_such_item
   if not item.admits(person) { fail Refusal.excluded }
   item
 }
 
-fn Meeting.may_receive(self, person: Person, entry: Entry) -> Bool {
-  match entry {
+// Whatever leaves the record, live or as history, passes through here.
+fn Meeting.receivable(self, person: Person, entries: [Entry]) -> List<Entry> {
+  entries.filter(entry => match entry {
     :notice(_) => true
     :line(line) => @items.get(line.item) is some(item) and item.admits(person)
-  }
+  })
 }
 
 pub fn Meeting.last_position(self) -> Position { Position(@record.size()) }
@@ -139,9 +144,27 @@ pub fn Meeting.has_news(self, after: Position) -> Bool { @record.has(Position(In
 pub data News { entries: List<Entry>, through: Position }
 
 pub fn Meeting.news(self, person: Person, after: Position) -> News {
+  // Nobody is sent a line of an item that they're excluded from.
+  claim every entry in result.entries {
+    if entry is :line(line) { @is_in_audience(person, line.item) }
+  }
+
   through = min(Position(Int(after) + page_size), @last_position())
   entries = @record.all().after(after).through(through).values()
-  News { entries: entries.filter(entry => @may_receive(person, entry)), through }
+  News { entries: @receivable(person, entries), through }
+}
+
+// Returns a page of an item's transcript, which begins with the line after the numbered one.
+pub fn Meeting.history(self, person: Person, id: ItemId, after: Int) -> List<Line> {
+  // History is given to all of the item's audience, and has no line that the person may not hear.
+  claim succeeds == @is_in_audience(person, id)
+  claim if succeeds {
+    every line in result { @is_in_audience(person, line.item) }
+  }
+
+  _ = @item_for(person, id)
+  entries = @record.all_by(it => it.line).under(id).after((id, after)).limit(page_size).values()
+  @receivable(person, entries).filter_map(entry => if entry is :line(line) { line } else { none })
 }
 
 // An item as the agenda shows it. There's no title for a person who is excluded from the item.

@@ -15,6 +15,8 @@ pub fn done(new_item: ItemId?) -> Text {
 
 pub fn agenda(listings: [Listing]) -> Text { counted(listings.map(it => listing_text(it))) }
 
+pub fn history(lines: [Line]) -> Text { counted(lines.map(line => "PAST {line_text(line)}")) }
+
 pub fn broadcast(entries: [Entry]) -> Text { joined(entries.map(entry => entry_text(entry))) }
 
 // A reply of several lines begins by saying how many follow.

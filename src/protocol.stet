@@ -6,7 +6,7 @@ import ./refusal { Refusal }
 import ./words { Words }
 
 pub type Request = query(Query) | command(Command)
-pub type Query = agenda(after: ItemId)
+pub type Query = agenda(after: ItemId) | history(ItemId, after: Int)
 
 // Returns the token from a connection's first line.
 pub fn parse_login(line: [u8]) -> Text {
@@ -25,6 +25,7 @@ pub fn parse(line: [u8]) -> Request {
     ("SAY", some(words)) => :command(:act(:say(parse_words(words))))
     ("AGENDA", none) => :query(:agenda(ItemId(0)))
     ("AGENDA", some(after)) => :query(:agenda(parse_item_id(after)))
+    ("HISTORY", some(arguments)) => :query(parse_history(arguments))
     else => fail Refusal.bad_request
   }
 }
@@ -33,6 +34,11 @@ fn parse_new_item(arguments: Str) -> Command {
   (word, title) = arguments.cut(' ')
   access = Access.from_name(word) else fail Refusal.bad_request
   :add_item(access, parse_words(title else fail Refusal.bad_request))
+}
+
+fn parse_history(arguments: Str) -> Query {
+  (id, after) = arguments.cut(' ')
+  :history(parse_item_id(id), if after is some(number) { parse_number(number) } else { 0 })
 }
 
 fn parse_number(word: Str) -> Int { word.parse_digits(10) else fail Refusal.bad_request }
