@@ -4,10 +4,10 @@ import ./people { Name }
 import ./words { Words }
 
 // Something that happened within an item. It goes only to that item's audience.
-pub type Event = said(speaker: Name, words: Words)
+pub type Event = said(speaker: Name, words: Words) | interest(member: Name)
 
 // News of the meeting itself. It goes to everyone, so it must never hold anybody's words.
-pub type Notice = chair(Name) | opened(ItemId) | closed(ItemId)
+pub type Notice = chair(Name) | opened(ItemId) | closed(ItemId) | private(ItemId)
 
 // A line of an item's transcript. Each item numbers its own from 1, so that the numbers say nothing
 // about any other item.

@@ -15,8 +15,15 @@ pub type Action = say(Words)
 pub type Item {
   pub readonly title: Words,
   pub readonly access: Access,
+  pub readonly interested: List<Name> = [],  // the members who have declared an interest
   pub readonly stage: Stage = :listed,
 }
+  // Nobody who has been excluded is let back in.
+  claim every method {
+    every person: Person {
+      if (old self).excludes(person) { @excludes(person) }
+    }
+  }
 
 pub Item is store.Row
 
@@ -24,16 +31,30 @@ pub fn Item.new(title: Words, access: Access) -> Item { Item { title, access } }
 
 // This is the spec's rule, which the claims about who hears what all use.
 pub spec fn Item.excludes(self, person: Person) -> Bool {
-  @access is :private and person.role is :public
+  @interested.has(person.name) or (@access is :private and person.role is :public)
 }
 
 pub fn Item.admits(self, person: Person) -> Bool {
   claim result == not @excludes(person)
 
+  if @interested.has(person.name) { return false }
   match person.role {
     :public => @access is :public
     :member | :clerk => true
   }
+}
+
+pub fn Item.make_private(edit self) {
+  claim @access is :private
+
+  @access = :private
+}
+
+pub fn Item.declare_interest(edit self, member: Name) -> List<Event> {
+  claim @interested == old @interested + [member]
+
+  @interested.push(member)
+  [:interest(member)]
 }
 
 pub fn Item.open(edit self) {

@@ -1,6 +1,6 @@
 // These tests run the real main on a simulated network, disk and clock.
 import server/scenarios {
-  checkpoint, power_loss, run_command, send_sigterm, start, wait, write_bytes,
+  checkpoint, power_loss, run_command, send_sigterm, start, wait, write_bytes, write_bytes_until,
 }
 
 with scenarios
@@ -202,5 +202,93 @@ test "history and the agenda come 50 lines at a time" {
     expect send("pat", "HISTORY 1 50") == "OK 1\nPAST 1 51 said mayor word 51"
     expect send("pat", "AGENDA").ends_with("\nITEM 50 public listed title 50")
     expect send("pat", "AGENDA 50") == "OK 1\nITEM 51 public listed title 51"
+  })
+}
+
+test "a member who declares an interest hears no more, on any connection or from history" {
+  in_meeting(["ann", "bob", "pat"], () => {
+    sign_in_on("ann's phone", "ann")
+    expect send("ann", "DECLARE 1") == "OK"
+    must("mayor", ["SAY Now that Ann has left"])
+    for name in ["bob", "pat"] {
+      expect receive(name) == "LIVE 1 1 interest ann\nLIVE 1 2 said mayor Now that Ann has left"
+    }
+
+    for connection in ["ann", "ann's phone"] { expect receive(connection) == "" }
+
+    power_loss()
+    start([])
+    sign_in_on("ann again", "ann")
+    sign_in_on("mayor again", "mayor")
+    must("mayor again", ["SAY As I was saying"])
+    for line in ["HISTORY 1", "HISTORY 1 1", "SAY Hello?", "DECLARE 1"] {
+      expect send("ann again", line) == "ERR excluded"
+    }
+
+    expect send("ann again", "AGENDA")
+      == "OK 2\nITEM 1 public open\nITEM 2 private listed Sale of the depot"
+
+    // She's back for the next item, but the last one stays closed to her.
+    must("mayor again", ["CLOSE", "OPEN 2", "SAY Next"])
+    expect receive("ann again") == "NOTICE closed 1\nNOTICE opened 2\nLIVE 2 1 said mayor Next"
+    expect send("ann again", "HISTORY 1") == "ERR excluded"
+  })
+}
+
+test "a chair with an interest can't take that item, so the clerk appoints another" {
+  in_meeting(["ann"], () => {
+    must("mayor", ["DECLARE 2", "DECLARE 1"])
+    for line in ["SAY One last thing", "PRIVATE 1", "CLOSE"] {
+      expect ask("mayor", line) == "ERR excluded"
+    }
+
+    must("cleo", ["CHAIR ann"])
+    must("ann", ["SAY I'll take over", "CLOSE"])
+    must("cleo", ["CHAIR mayor"])
+    expect receive("mayor") == "NOTICE chair ann\nNOTICE closed 1\nNOTICE chair mayor"
+    expect send("mayor", "OPEN 2") == "ERR excluded"
+    expect ask("ann", "OPEN 2") == "ERR not_chair"
+  })
+}
+
+test "an item can go into private session partway through" {
+  closer = each("mayor", "cleo")
+  in_meeting(["ann", "pat"], () => {
+    expect send("ann", "PRIVATE 1") == "ERR not_chair"
+    expect send("pat", "DECLARE 1") == "ERR not_member"
+    must("mayor", ["SAY In public"])
+    must(closer, ["PRIVATE 1", "PRIVATE 1"])
+    must("mayor", ["SAY In private"])
+    expect receive("pat") == "LIVE 1 1 said mayor In public\nNOTICE private 1"
+    expect receive("ann").ends_with("LIVE 1 2 said mayor In private")
+    expect send("pat", "HISTORY 1") == "ERR excluded"
+  })
+}
+
+// Returns all that arrives until the connection goes quiet.
+fn catch_up(connection: Str) -> List<Text> {
+  write_bytes_until(connection, "", 2s, _ => false).bytes().utf8_lossy().lines().map(it => copy it)
+}
+
+test "listeners who stop reading hold up nobody, and then get just what they may still hear" {
+  in_meeting(["ann", "bob"], () => {
+    filler = "x".repeat(1_990)
+    for number in 1..=150 { must("mayor", ["SAY {number} {filler}"]) }
+    sign_in_on("ann's phone", "ann")
+    must("ann's phone", ["DECLARE 1"])
+    must("mayor", ["SAY secret", "CLOSE"])
+
+    spoken = List.filled_by(150, i => "LIVE 1 {i + 1} said mayor {i + 1} {filler}")
+    ending: List<Text> = [
+      "LIVE 1 151 interest ann",
+      "LIVE 1 152 said mayor secret",
+      "NOTICE closed 1",
+    ]
+    expect catch_up("bob") == spoken + ending
+
+    // Ann gets what was already on its way to her, but not the rest of her backlog.
+    heard = catch_up("ann")
+    expect heard.size < 100
+    expect heard == spoken[..heard.size - 1] + ending[2..]
   })
 }

@@ -44,6 +44,8 @@ pub type Command =
   | add_item(Access, title: Words)
   | open_item(ItemId)
   | close_item
+  | make_private(ItemId)
+  | declare_interest(ItemId)
   | act(Action)
 
 // Returns the item's number if the command added one. If it fails, discard the Meeting.
@@ -53,6 +55,8 @@ pub fn Meeting.run(edit self, person: Person, command: Command) -> ItemId? {
     :add_item(access, title) => return @add_item(person, access, title)
     :open_item(id) => @open(person, id)
     :close_item => @close(person)
+    :make_private(id) => @make_private(person, id)
+    :declare_interest(id) => @declare_interest(person, id)
     :act(action) => @act(person, action)
   }
 
@@ -94,6 +98,33 @@ fn Meeting.close(edit self, person: Person) {
   @items.put(id, item)
   @open_item = none
   @announce(:closed(id))
+}
+
+fn Meeting.make_private(edit self, person: Person, id: ItemId) {
+  claim if succeeds {
+    every other: Person {
+      if other.role is :public { not @is_in_audience(other, id) }
+    }
+  }
+
+  if person.role is not :clerk and not @is_chair(person) { fail Refusal.not_chair }
+  var item = @item_for(person, id)
+  if item.access is :private { return }
+  item.make_private()
+  @items.put(id, item)
+  @announce(:private(id))
+}
+
+fn Meeting.declare_interest(edit self, person: Person, id: ItemId) {
+  // Any member of an item's audience may declare an interest, and then is no longer in it.
+  claim succeeds == (person.role is :member and (old self).is_in_audience(person, id))
+  claim if succeeds { not @is_in_audience(person, id) }
+
+  if person.role is not :member { fail Refusal.not_member }
+  var item = @item_for(person, id)
+  events = item.declare_interest(person.name)
+  @items.put(id, item)
+  @transcribe(id, events)
 }
 
 fn Meeting.act(edit self, person: Person, action: Action) {
@@ -171,6 +202,10 @@ pub fn Meeting.history(self, person: Person, id: ItemId, after: Int) -> List<Lin
 pub data Listing { id: ItemId, access: Access, stage: Text, title: Words? }
 
 pub fn Meeting.agenda(self, person: Person, after: ItemId) -> List<Listing> {
+  claim every listing in result {
+    (listing.title is not none) == @is_in_audience(person, listing.id)
+  }
+
   @items.all().after(after).limit(page_size).to_list().map(((id, item)) => Listing {
     id,
     access: item.access,

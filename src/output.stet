@@ -46,6 +46,7 @@ fn notice_text(notice: Notice) -> Text {
     :chair(name) => "chair {name}"
     :opened(id) => "opened {id}"
     :closed(id) => "closed {id}"
+    :private(id) => "private {id}"
   }
 }
 
@@ -54,5 +55,6 @@ fn line_text(line: Line) -> Text { "{line.item} {line.number} {event_text(line.e
 fn event_text(event: Event) -> Text {
   match event {
     :said(speaker, words) => "said {speaker} {words}"
+    :interest(member) => "interest {member}"
   }
 }

@@ -22,6 +22,8 @@ pub fn parse(line: [u8]) -> Request {
     ("ITEM", some(arguments)) => :command(parse_new_item(arguments))
     ("OPEN", some(id)) => :command(:open_item(parse_item_id(id)))
     ("CLOSE", none) => :command(:close_item)
+    ("PRIVATE", some(id)) => :command(:make_private(parse_item_id(id)))
+    ("DECLARE", some(id)) => :command(:declare_interest(parse_item_id(id)))
     ("SAY", some(words)) => :command(:act(:say(parse_words(words))))
     ("AGENDA", none) => :query(:agenda(ItemId(0)))
     ("AGENDA", some(after)) => :query(:agenda(parse_item_id(after)))

@@ -6,7 +6,7 @@ pub type Refusal =
   | bad_token      // The token isn't on the roll.
   | too_fast       // The client has to slow down.
   | not_clerk      // Only a clerk may do that.
-  | not_chair      // Only the chair may do that.
+  | not_chair      // Only the chair may do that, or for PRIVATE a clerk.
   | not_member     // Only a member may do that, or be the chair.
   | no_such_item   // The agenda has no item with that number.
   | excluded       // The person is excluded from the item.
