@@ -1,13 +1,23 @@
 // What the broker broadcasts and records.
+import ./debate_rules { Rules }
 import ./item { ItemId }
 import ./people { Name }
 import ./words { Words }
 
 // Something that happened within an item. It goes only to that item's audience.
-pub type Event = said(speaker: Name, words: Words) | interest(member: Name)
+pub type Event =
+  | said(speaker: Name, words: Words)
+  | interest(member: Name)
+  | queued(member: Name)
+  | unqueued(member: Name)
+  | floor(member: Name, seconds: Int)
+  | ended(member: Name, ending: Ending)
+
+// Why a member's turn ended.
+pub type Ending = yielded | stopped | left
 
 // News of the meeting itself. It goes to everyone, so it must never hold anybody's words.
-pub type Notice = chair(Name) | opened(ItemId) | closed(ItemId) | private(ItemId)
+pub type Notice = chair(Name) | rules(Rules) | opened(ItemId) | closed(ItemId) | private(ItemId)
 
 // A line of an item's transcript. Each item numbers its own from 1, so that the numbers say nothing
 // about any other item.

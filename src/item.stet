@@ -1,5 +1,7 @@
 // One item of the agenda, and who may hear it.
 import server/store
+import ./debate { Action, Actor, Debate }
+import ./debate_rules { Rules }
 import ./events { Event }
 import ./people { Name, Person }
 import ./refusal { Refusal }
@@ -7,10 +9,7 @@ import ./words { Words }
 
 pub type ItemId = distinct Int  // Items are numbered from 1.
 pub type Access = public | private
-pub type Stage = listed | open | closed
-
-// What a member can do in the open item.
-pub type Action = say(Words)
+pub type Stage = listed | open(Debate) | closed
 
 pub type Item {
   pub readonly title: Words,
@@ -54,28 +53,37 @@ pub fn Item.declare_interest(edit self, member: Name) -> List<Event> {
   claim @interested == old @interested + [member]
 
   @interested.push(member)
-  [:interest(member)]
+  var events: List<Event> = [:interest(member)]
+  if edit @stage is :open(debate) { events.append(debate.remove(member)) }
+
+  events
 }
 
-pub fn Item.open(edit self) {
+// The item keeps these rules until it closes.
+pub fn Item.open(edit self, rules: Rules) {
   match @stage {
-    :listed => @stage = :open
-    :open => fail Refusal.item_open
+    :listed => @stage = :open(Debate(rules))
+    :open(_) => fail Refusal.item_open
     :closed => fail Refusal.item_closed
   }
 }
 
 pub fn Item.close(edit self) {
-  if @stage is not :open { fail Refusal.no_open_item }
+  :open(debate) = @stage else fail Refusal.no_open_item
+  debate.check_finished()
   @stage = :closed
 }
 
-pub fn Item.act(self, member: Name, is_chair: Bool, action: Action) -> List<Event> {
-  if @stage is not :open { fail Refusal.no_open_item }
-  match action {
-    :say(words) => {
-      if not is_chair { fail Refusal.no_floor }
-      [:said(member, words)]
-    }
+pub fn Item.act(edit self, actor: Actor, action: Action, now: Moment) -> List<Event> {
+  if @interested.has(actor.name) { fail Refusal.excluded }
+  if edit @stage is :open(debate) { return debate.act(actor, action, now) }
+  fail Refusal.no_open_item
+}
+
+pub fn Stage.label(self) -> Text {
+  match self {
+    :listed => "listed"
+    :open(_) => "open"
+    :closed => "closed"
   }
 }

@@ -16,6 +16,8 @@ const roll_text = """
 
   """
 
+const usual_rules = "speech_seconds=180 speeches=2"
+
 fn with_server(scene: fn()) {
   scenarios.run(
     main,
@@ -44,6 +46,11 @@ fn must(connection: Str, lines: [Str]) {
   for line in lines { expect ask(connection, line).starts_with("OK") }
 }
 
+// Each step is a connection, what it sends, and the reply that it should get.
+fn play(steps: [(Str, Str, Str)]) {
+  for (connection, line, reply) in steps { expect ask(connection, line) == reply }
+}
+
 fn sign_in_on(connection: Str, name: Str) {
   expect send(connection, "LOGIN token-of-{name}-0123456789").starts_with("OK {name} ")
 }
@@ -59,6 +66,7 @@ fn in_meeting(names: [Str], scene: fn()) {
   with_server(() => {
     sign_in(["cleo", "mayor"])
     must("cleo", ["CHAIR mayor", "ITEM public Library hours", "ITEM private Sale of the depot"])
+    must("cleo", ["RULES {usual_rules}"])
     must("mayor", ["OPEN 1"])
     _ = receive("cleo")
     sign_in(names)
@@ -127,13 +135,16 @@ test "the clerk appoints a member to the chair, who takes the items one at a tim
   with_server(() => {
     sign_in(["cleo", "mayor", "ann", "pat"])
     must("cleo", ["ITEM public Library hours", "ITEM private Sale of the depot"])
-    for (name, line, reply) in [
+    play([
       ("ann", "CHAIR ann", "ERR not_clerk"),
       ("cleo", "CHAIR pat", "ERR not_member"),
       ("cleo", "CHAIR nobody", "ERR not_member"),
       ("cleo", "CHAIR mayor", "OK"),
       ("ann", "OPEN 1", "ERR not_chair"),
       ("mayor", "SAY Good evening", "ERR no_open_item"),
+      ("mayor", "OPEN 2", "ERR no_rules"),
+      ("mayor", "RULES {usual_rules}", "ERR not_clerk"),
+      ("cleo", "RULES {usual_rules}", "OK"),
       ("mayor", "OPEN 3", "ERR no_such_item"),
       ("mayor", "OPEN 2", "OK"),
       ("mayor", "OPEN 1", "ERR item_open"),
@@ -141,11 +152,10 @@ test "the clerk appoints a member to the chair, who takes the items one at a tim
       ("mayor", "CLOSE", "OK"),
       ("mayor", "CLOSE", "ERR no_open_item"),
       ("mayor", "OPEN 2", "ERR item_closed"),
-    ] {
-      expect ask(name, line) == reply
-    }
+    ])
 
-    expect receive("pat") == "NOTICE chair mayor\nNOTICE opened 2\nNOTICE closed 2"
+    expect receive("pat")
+      == "NOTICE chair mayor\nNOTICE rules {usual_rules}\nNOTICE opened 2\nNOTICE closed 2"
   })
 }
 
@@ -290,5 +300,77 @@ test "listeners who stop reading hold up nobody, and then get just what they may
     heard = catch_up("ann")
     expect heard.size < 100
     expect heard == spoken[..heard.size - 1] + ending[2..]
+  })
+}
+
+test "members speak in the order that they queued, and only while they have the floor" {
+  in_meeting(["ann", "bob", "cy", "pat"], () => {
+    play([
+      ("mayor", "CALL", "ERR queue_empty"),
+      ("bob", "QUEUE", "OK"),
+      ("cy", "QUEUE", "OK"),
+      ("ann", "QUEUE", "OK"),
+      ("bob", "QUEUE", "ERR already_queued"),
+      ("cy", "UNQUEUE", "OK"),
+      ("cy", "UNQUEUE", "ERR not_queued"),
+      ("bob", "CALL", "ERR not_chair"),
+      ("mayor", "CALL", "OK"),
+      ("mayor", "CALL", "ERR floor_taken"),
+      ("mayor", "CLOSE", "ERR floor_taken"),
+      ("bob", "SAY Open on Sundays", "OK"),
+      ("ann", "SAY Never", "ERR no_floor"),
+      ("ann", "YIELD", "ERR no_floor"),
+      ("ann", "STOP", "ERR not_chair"),
+      ("mayor", "SAY Briefly, please", "OK"),
+      ("bob", "YIELD", "OK"),
+      ("bob", "SAY And another thing", "ERR no_floor"),
+      ("mayor", "CALL", "OK"),
+      ("mayor", "STOP", "OK"),
+      ("mayor", "STOP", "ERR no_speaker"),
+      ("ann", "SAY But", "ERR no_floor"),
+    ])
+    expect receive("pat") == """
+      LIVE 1 1 queued bob
+      LIVE 1 2 queued cy
+      LIVE 1 3 queued ann
+      LIVE 1 4 unqueued cy
+      LIVE 1 5 floor bob 180
+      LIVE 1 6 said bob Open on Sundays
+      LIVE 1 7 said mayor Briefly, please
+      LIVE 1 8 ended bob yielded
+      LIVE 1 9 floor ann 180
+      LIVE 1 10 ended ann stopped
+      """
+  })
+}
+
+test "the clerk's rules limit speeches, and new rules begin with the next item" {
+  in_meeting(["ann"], () => {
+    must("cleo", ["RULES {usual_rules.replace("speeches=2", "speeches=1")}"])
+    for allowed in [2, 1] {
+      for _ in 0..allowed {
+        must("ann", ["QUEUE"])
+        must("mayor", ["CALL", "STOP"])
+      }
+
+      expect ask("ann", "QUEUE") == "ERR no_speeches_left"
+      if allowed == 2 { must("mayor", ["CLOSE", "OPEN 2"]) }
+    }
+  })
+}
+
+test "a member who declares an interest loses the floor and their place in the queue" {
+  in_meeting(["ann", "bob"], () => {
+    play([
+      ("ann", "QUEUE", "OK"),
+      ("mayor", "CALL", "OK"),
+      ("ann", "QUEUE", "OK"),
+      ("bob", "QUEUE", "OK"),
+      ("ann", "DECLARE 1", "OK"),
+      ("ann", "QUEUE", "ERR excluded"),
+      ("mayor", "CALL", "OK"),
+    ])
+    expect receive("bob")
+      == "LIVE 1 5 interest ann\nLIVE 1 6 ended ann left\nLIVE 1 7 floor bob 180"
   })
 }

@@ -2,8 +2,10 @@
 // from a method that asks who they're for.
 import server/saved_state
 import server/store
+import ./debate { Action, Actor }
+import ./debate_rules { Rules }
 import ./events { Entry, Event, Line, Notice }
-import ./item { Access, Action, Item, ItemId }
+import ./item { Access, Item, ItemId }
 import ./people { Name, Person }
 import ./refusal { Refusal }
 import ./words { Words }
@@ -23,6 +25,7 @@ RecordIndexes is store.Indexes<Position, Entry> {
 
 pub type Meeting {
   chair: Name? = none,
+  debate_rules: Rules? = none,
   open_item: ItemId? = none,
   items: store.Table<ItemId, Item> = store.Table(),
   // All that was ever broadcast, in order. Each connection reads it at its own pace.
@@ -41,6 +44,7 @@ pub Meeting is saved_state.Stored {
 
 pub type Command =
   | appoint_chair(Name)
+  | set_rules(Rules)
   | add_item(Access, title: Words)
   | open_item(ItemId)
   | close_item
@@ -49,15 +53,16 @@ pub type Command =
   | act(Action)
 
 // Returns the item's number if the command added one. If it fails, discard the Meeting.
-pub fn Meeting.run(edit self, person: Person, command: Command) -> ItemId? {
+pub fn Meeting.run(edit self, person: Person, command: Command, now: Moment) -> ItemId? {
   match command {
     :appoint_chair(name) => @appoint_chair(person, name)
+    :set_rules(rules) => @set_rules(person, rules)
     :add_item(access, title) => return @add_item(person, access, title)
     :open_item(id) => @open(person, id)
     :close_item => @close(person)
     :make_private(id) => @make_private(person, id)
     :declare_interest(id) => @declare_interest(person, id)
-    :act(action) => @act(person, action)
+    :act(action) => @act(person, action, now)
   }
 
   none
@@ -73,6 +78,12 @@ fn Meeting.appoint_chair(edit self, person: Person, name: Name) {
   @announce(:chair(name))
 }
 
+fn Meeting.set_rules(edit self, person: Person, rules: Rules) {
+  if person.role is not :clerk { fail Refusal.not_clerk }
+  @debate_rules = rules
+  @announce(:rules(rules))
+}
+
 fn Meeting.add_item(edit self, person: Person, access: Access, title: Words) -> ItemId {
   if person.role is not :clerk { fail Refusal.not_clerk }
   id = ItemId(@items.size() + 1)
@@ -84,7 +95,7 @@ fn Meeting.open(edit self, person: Person, id: ItemId) {
   if not @is_chair(person) { fail Refusal.not_chair }
   if @open_item is not none { fail Refusal.item_open }
   var item = @item_for(person, id)
-  item.open()
+  item.open(@debate_rules else fail Refusal.no_rules)
   @items.put(id, item)
   @open_item = id
   @announce(:opened(id))
@@ -127,11 +138,13 @@ fn Meeting.declare_interest(edit self, person: Person, id: ItemId) {
   @transcribe(id, events)
 }
 
-fn Meeting.act(edit self, person: Person, action: Action) {
+fn Meeting.act(edit self, person: Person, action: Action, now: Moment) {
   if person.role is not :member { fail Refusal.not_member }
   id = @open_item else fail Refusal.no_open_item
-  item = @item_for(person, id)
-  @transcribe(id, item.act(person.name, @is_chair(person), action))
+  var item = @item_for(person, id)
+  events = item.act(Actor { name: person.name, is_chair: @is_chair(person) }, action, now)
+  @items.put(id, item)
+  @transcribe(id, events)
 }
 
 fn Meeting.announce(edit self, notice: Notice) { @append(:notice(notice)) }
@@ -209,7 +222,7 @@ pub fn Meeting.agenda(self, person: Person, after: ItemId) -> List<Listing> {
   @items.all().after(after).limit(page_size).to_list().map(((id, item)) => Listing {
     id,
     access: item.access,
-    stage: item.stage.name,
+    stage: item.stage.label(),
     title: if item.admits(person) { item.title } else { none },
   })
 }

@@ -1,4 +1,5 @@
 // Writes what the server sends. Each function returns whole lines.
+import ./debate_rules { Rules }
 import ./events { Entry, Event, Line, Notice }
 import ./item { ItemId }
 import ./meeting { Listing }
@@ -44,10 +45,15 @@ fn entry_text(entry: Entry) -> Text {
 fn notice_text(notice: Notice) -> Text {
   match notice {
     :chair(name) => "chair {name}"
+    :rules(rules) => "rules {rules_text(rules)}"
     :opened(id) => "opened {id}"
     :closed(id) => "closed {id}"
     :private(id) => "private {id}"
   }
+}
+
+fn rules_text(rules: Rules) -> Text {
+  "speech_seconds={rules.speech_seconds} speeches={rules.speeches}"
 }
 
 fn line_text(line: Line) -> Text { "{line.item} {line.number} {event_text(line.event)}" }
@@ -56,5 +62,9 @@ fn event_text(event: Event) -> Text {
   match event {
     :said(speaker, words) => "said {speaker} {words}"
     :interest(member) => "interest {member}"
+    :queued(member) => "queued {member}"
+    :unqueued(member) => "unqueued {member}"
+    :floor(member, seconds) => "floor {member} {seconds}"
+    :ended(member, ending) => "ended {member} {ending.name}"
   }
 }

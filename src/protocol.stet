@@ -1,4 +1,5 @@
 // Parses a line into a request. README.md lists the commands.
+import ./debate_rules { Rules, Seconds, SpeechLimit }
 import ./item { Access, ItemId }
 import ./meeting { Command }
 import ./people { Name }
@@ -19,16 +20,43 @@ pub fn parse(line: [u8]) -> Request {
   (verb, rest) = text.cut(' ')
   match (verb, rest) {
     ("CHAIR", some(name)) => :command(:appoint_chair(Name.of(name) else fail Refusal.bad_request))
+    ("RULES", some(arguments)) => :command(:set_rules(parse_rules(arguments)))
     ("ITEM", some(arguments)) => :command(parse_new_item(arguments))
     ("OPEN", some(id)) => :command(:open_item(parse_item_id(id)))
     ("CLOSE", none) => :command(:close_item)
     ("PRIVATE", some(id)) => :command(:make_private(parse_item_id(id)))
     ("DECLARE", some(id)) => :command(:declare_interest(parse_item_id(id)))
     ("SAY", some(words)) => :command(:act(:say(parse_words(words))))
+    ("QUEUE", none) => :command(:act(:join_queue))
+    ("UNQUEUE", none) => :command(:act(:leave_queue))
+    ("CALL", none) => :command(:act(:call_next))
+    ("YIELD", none) => :command(:act(:yield_floor))
+    ("STOP", none) => :command(:act(:stop_speaker))
     ("AGENDA", none) => :query(:agenda(ItemId(0)))
     ("AGENDA", some(after)) => :query(:agenda(parse_item_id(after)))
     ("HISTORY", some(arguments)) => :query(parse_history(arguments))
     else => fail Refusal.bad_request
+  }
+}
+
+// Each rule has to be given exactly once, as NAME=NUMBER, in any order.
+fn parse_rules(arguments: Str) -> Rules {
+  var given = Map<Text, Int>()
+  for word in arguments.split(' ') {
+    (name, number) = word.cut('=')
+    if given.has(name) { fail Refusal.bad_request }
+    given[name] = parse_number(number else fail Refusal.bad_request)
+  }
+
+  rules = take_rules(edit given) else fail Refusal.bad_request
+  if not given.is_empty() { fail Refusal.bad_request }
+  rules
+}
+
+fn take_rules(edit given: Map<Text, Int>) -> Rules? {
+  Rules {
+    speech_seconds: try Seconds.of(try given.swap_remove("speech_seconds")),
+    speeches: try SpeechLimit.of(try given.swap_remove("speeches")),
   }
 }
 

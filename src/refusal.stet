@@ -1,16 +1,23 @@
 // Why a request was refused. The client gets "ERR" and the case's name.
 pub type Refusal =
-  | bad_request    // There's no such command, or its arguments are wrong.
-  | bad_words      // The text is blank, is too long, or has a control character.
-  | sign_in_first  // The first line wasn't LOGIN.
-  | bad_token      // The token isn't on the roll.
-  | too_fast       // The client has to slow down.
-  | not_clerk      // Only a clerk may do that.
-  | not_chair      // Only the chair may do that, or for PRIVATE a clerk.
-  | not_member     // Only a member may do that, or be the chair.
-  | no_such_item   // The agenda has no item with that number.
-  | excluded       // The person is excluded from the item.
-  | no_open_item   // No item is open.
-  | item_open      // The open item has to be closed first.
-  | item_closed    // The item has been closed, and can't be opened again.
-  | no_floor       // The person doesn't hold the floor.
+  | bad_request       // There's no such command, or its arguments are wrong.
+  | bad_words         // The text is blank, is too long, or has a control character.
+  | sign_in_first     // The first line wasn't LOGIN.
+  | bad_token         // The token isn't on the roll.
+  | too_fast          // The client has to slow down.
+  | not_clerk         // Only a clerk may do that.
+  | not_chair         // Only the chair may do that, or for PRIVATE a clerk.
+  | not_member        // Only a member may do that, or be the chair.
+  | no_such_item      // The agenda has no item with that number.
+  | excluded          // The person is excluded from the item.
+  | no_open_item      // No item is open.
+  | item_open         // The open item has to be closed first.
+  | item_closed       // The item has been closed, and can't be opened again.
+  | no_floor          // The person doesn't hold the floor.
+  | no_rules          // The clerk hasn't supplied the rules of debate.
+  | already_queued    // The member is in the queue already.
+  | no_speeches_left  // The member has made all the speeches allowed on this question.
+  | not_queued        // The member isn't in the queue.
+  | queue_empty       // Nobody is waiting to speak.
+  | floor_taken       // Someone has the floor.
+  | no_speaker        // Nobody has the floor.

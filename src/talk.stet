@@ -87,7 +87,9 @@ fn carry_out(roll: Roll, person: Person, command: Command) -> Text {
     fail Refusal.not_member
   }
 
-  output.done(database.change(rules.no_caller(), (meeting, _) => meeting.run(person, command)))
+  new_item =
+    database.change(rules.no_caller(), (meeting, tx) => meeting.run(person, command, tx.now))
+  output.done(new_item)
 }
 
 pub fn send_goodbye(socket: net.Conn, reason: listener.EndReason) {

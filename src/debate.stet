@@ -1,0 +1,106 @@
+// The debate on one item: who is waiting to speak, and who has the floor. Nothing here waits or
+// reads the clock.
+import server/store
+import ./debate_rules { Rules }
+import ./events { Ending, Event }
+import ./people { Name }
+import ./question { Question }
+import ./refusal { Refusal }
+import ./words { Words }
+
+pub type Action = say(Words) | join_queue | leave_queue | call_next | yield_floor | stop_speaker
+
+// The member who takes an action.
+pub data Actor { name: Name, is_chair: Bool }
+
+pub data Turn { member: Name, until: Moment }
+pub type Floor = free | speech(Turn)
+
+pub type Debate {
+  pub readonly rules: Rules,
+  pub readonly question: Question = Question.new(),
+  pub readonly floor: Floor = :free,
+}
+
+pub Debate is store.Row
+
+pub fn Debate.new(rules: Rules) -> Debate { Debate { rules } }
+
+pub fn Floor.turn(self) -> Turn? {
+  match self {
+    :free => none
+    :speech(turn) => turn
+  }
+}
+
+fn Debate.has_floor(self, member: Name, now: Moment) -> Bool {
+  @floor.turn() is some(turn) and turn.member == member and now < turn.until
+}
+
+// Returns what to broadcast.
+pub fn Debate.act(edit self, actor: Actor, action: Action, now: Moment) -> List<Event> {
+  match action {
+    :say(words) => @say(actor, words, now)
+    :join_queue => @join_queue(actor.name)
+    :leave_queue => @leave_queue(actor.name)
+    :call_next => @call_next(actor, now)
+    :yield_floor => @yield_floor(actor.name, now)
+    :stop_speaker => @stop_speaker(actor)
+  }
+}
+
+fn Debate.say(self, actor: Actor, words: Words, now: Moment) -> List<Event> {
+  if not actor.is_chair and not @has_floor(actor.name, now) { fail Refusal.no_floor }
+  [:said(actor.name, words)]
+}
+
+// ## The queue
+
+fn Debate.join_queue(edit self, member: Name) -> List<Event> {
+  @question.join(member, @rules)
+  [:queued(member)]
+}
+
+fn Debate.leave_queue(edit self, member: Name) -> List<Event> {
+  if not @question.queue.has(member) { fail Refusal.not_queued }
+  @question.remove(member)
+  [:unqueued(member)]
+}
+
+// Takes a member who has declared an interest out of the debate.
+pub fn Debate.remove(edit self, member: Name) -> List<Event> {
+  @question.remove(member)
+  if @floor.turn()?.member == member { @end_turn(:left) } else { [] }
+}
+
+// ## The floor
+
+fn Debate.call_next(edit self, actor: Actor, now: Moment) -> List<Event> {
+  if not actor.is_chair { fail Refusal.not_chair }
+  if @floor is not :free { fail Refusal.floor_taken }
+  member = @question.take_next()
+  @floor = :speech(Turn { member, until: now + Duration.from_seconds(@rules.speech_seconds) })
+  [:floor(member, @rules.speech_seconds)]
+}
+
+fn Debate.yield_floor(edit self, member: Name, now: Moment) -> List<Event> {
+  if not @has_floor(member, now) { fail Refusal.no_floor }
+  @end_turn(:yielded)
+}
+
+fn Debate.stop_speaker(edit self, actor: Actor) -> List<Event> {
+  if not actor.is_chair { fail Refusal.not_chair }
+  if @floor is :free { fail Refusal.no_speaker }
+  @end_turn(:stopped)
+}
+
+fn Debate.end_turn(edit self, ending: Ending) -> List<Event> {
+  match replace(edit @floor, :free) {
+    :free => []
+    :speech(turn) => [:ended(turn.member, ending)]
+  }
+}
+
+pub fn Debate.check_finished(self) {
+  if @floor is not :free { fail Refusal.floor_taken }
+}

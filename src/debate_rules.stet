@@ -1,0 +1,9 @@
+// The rules of debate, which the clerk supplies.
+
+pub type Seconds = Int where 1 <= it <= 86_400
+pub type SpeechLimit = Int where 1 <= it <= 1_000
+
+pub data Rules {
+  speech_seconds: Seconds,  // how long a speech may last
+  speeches: SpeechLimit,    // how many speeches each member may make on one question
+}

@@ -1,0 +1,18 @@
+const good_rules = "RULES speeches=2 speech_seconds=180"
+
+test "the rules have to be complete, in range, and given once each" {
+  expect parse(good_rules) is :command(:set_rules(Rules { speech_seconds: 180, speeches: 2, .. }))
+  for replacement in [
+    "",
+    "speeches ",
+    "speeches=0 ",
+    "speeches=2 speeches=2 ",
+    "speeches=2 tea=1 ",
+  ] {
+    expect parse(good_rules.replace("speeches=2 ", replacement)) fails :bad_request
+  }
+}
+
+test "any line is either parsed or refused" (line: List<u8>) {
+  _ = parse(line) catch _ { return }
+}
