@@ -94,6 +94,14 @@ fn Debate.stop_speaker(edit self, actor: Actor) -> List<Event> {
   @end_turn(:stopped)
 }
 
+pub fn Debate.is_turn_overdue(self, now: Moment) -> Bool {
+  @floor.turn() is some(turn) and now >= turn.until
+}
+
+pub fn Debate.end_overdue_turn(edit self, now: Moment) -> List<Event> {
+  if @is_turn_overdue(now) { @end_turn(:time_up) } else { [] }
+}
+
 fn Debate.end_turn(edit self, ending: Ending) -> List<Event> {
   match replace(edit @floor, :free) {
     :free => []

@@ -14,7 +14,7 @@ pub type Event =
   | ended(member: Name, ending: Ending)
 
 // Why a member's turn ended.
-pub type Ending = yielded | stopped | left
+pub type Ending = yielded | stopped | time_up | left
 
 // News of the meeting itself. It goes to everyone, so it must never hold anybody's words.
 pub type Notice = chair(Name) | rules(Rules) | opened(ItemId) | closed(ItemId) | private(ItemId)

@@ -80,6 +80,10 @@ pub fn Item.act(edit self, actor: Actor, action: Action, now: Moment) -> List<Ev
   fail Refusal.no_open_item
 }
 
+pub fn Item.end_overdue_turn(edit self, now: Moment) -> List<Event> {
+  if edit @stage is :open(debate) { debate.end_overdue_turn(now) } else { [] }
+}
+
 pub fn Stage.label(self) -> Text {
   match self {
     :listed => "listed"

@@ -10,6 +10,7 @@ import server/saved_state
 import ./meeting { database }
 import ./roll { Roll }
 import ./talk
+import ./timekeeper
 
 data Options is cli.Cli {
   listen: net.Address,  // where clients connect
@@ -25,6 +26,7 @@ fn serve(address: net.Address, council: Roll) {
     port => Console.line("listening on {address.line_with_port(port)}"),
     connection => talk.handle_connection(edit connection, council),
     talk.send_goodbye,
+    background: timekeeper.run,
   )
   if not has_listened { tasks.quit(1) }
 }

@@ -374,3 +374,18 @@ test "a member who declares an interest loses the floor and their place in the q
       == "LIVE 1 5 interest ann\nLIVE 1 6 ended ann left\nLIVE 1 7 floor bob 180"
   })
 }
+
+test "a speech ends when its time is up, even across a restart" {
+  in_meeting(["ann"], () => {
+    play([("ann", "QUEUE", "OK"), ("mayor", "CALL", "OK")])
+    wait(100s)
+    power_loss()
+    start([])
+    sign_in_on("ann again", "ann")
+    wait(75s)
+    expect send("ann again", "SAY Finally") == "OK\nLIVE 1 3 said ann Finally"
+    wait(5s)
+    expect receive("ann again") == "LIVE 1 4 ended ann time_up"
+    expect send("ann again", "SAY One more thing") == "ERR no_floor"
+  })
+}

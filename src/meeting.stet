@@ -147,6 +147,19 @@ fn Meeting.act(edit self, person: Person, action: Action, now: Moment) {
   @transcribe(id, events)
 }
 
+pub fn Meeting.is_turn_overdue(self, now: Moment) -> Bool {
+  id = @open_item else return false
+  @items.get(id)?.stage is some(:open(debate)) and debate.is_turn_overdue(now)
+}
+
+pub fn Meeting.end_overdue_turn(edit self, now: Moment) {
+  id = @open_item else return
+  var item = @items.get(id) else panic("the open item is on the agenda")
+  events = item.end_overdue_turn(now)
+  @items.put(id, item)
+  @transcribe(id, events)
+}
+
 fn Meeting.announce(edit self, notice: Notice) { @append(:notice(notice)) }
 
 fn Meeting.transcribe(edit self, id: ItemId, events: [Event]) {
