@@ -2,13 +2,22 @@
 // reads the clock.
 import server/store
 import ./debate_rules { Rules }
-import ./events { Ending, Event }
+import ./events { Ending, Event, Outcome, Proposal }
 import ./people { Name }
 import ./question { Question }
 import ./refusal { Refusal }
 import ./words { Words }
 
-pub type Action = say(Words) | join_queue | leave_queue | call_next | yield_floor | stop_speaker
+pub type Action =
+  | say(Words)
+  | join_queue
+  | leave_queue
+  | call_next
+  | yield_floor
+  | stop_speaker
+  | move(Words)
+  | amend(Words)
+  | decide(Outcome)
 
 // The member who takes an action.
 pub data Actor { name: Name, is_chair: Bool }
@@ -18,7 +27,10 @@ pub type Floor = free | speech(Turn)
 
 pub type Debate {
   pub readonly rules: Rules,
-  pub readonly question: Question = Question.new(),
+  pub readonly question: Question = Question.discussion(),
+  // The questions that are waiting for this one to be decided: first the discussion of the item,
+  // then the motion, and then any amendments.
+  pub readonly suspended: List<Question> = [],
   pub readonly floor: Floor = :free,
 }
 
@@ -46,6 +58,9 @@ pub fn Debate.act(edit self, actor: Actor, action: Action, now: Moment) -> List<
     :call_next => @call_next(actor, now)
     :yield_floor => @yield_floor(actor.name, now)
     :stop_speaker => @stop_speaker(actor)
+    :move(words) => @move(actor.name, words, now)
+    :amend(words) => @amend(actor.name, words, now)
+    :decide(outcome) => @decide(actor, outcome)
   }
 }
 
@@ -70,6 +85,8 @@ fn Debate.leave_queue(edit self, member: Name) -> List<Event> {
 // Takes a member who has declared an interest out of the debate.
 pub fn Debate.remove(edit self, member: Name) -> List<Event> {
   @question.remove(member)
+  for edit question in @suspended { question.remove(member) }
+
   if @floor.turn()?.member == member { @end_turn(:left) } else { [] }
 }
 
@@ -109,6 +126,36 @@ fn Debate.end_turn(edit self, ending: Ending) -> List<Event> {
   }
 }
 
+// ## Motions and amendments
+
+fn Debate.move(edit self, mover: Name, words: Words, now: Moment) -> List<Event> {
+  if not @has_floor(mover, now) { fail Refusal.no_floor }
+  if not @suspended.is_empty() { fail Refusal.undecided }
+  @take_up(Proposal { kind: :motion, mover, words })
+}
+
+fn Debate.amend(edit self, mover: Name, words: Words, now: Moment) -> List<Event> {
+  if not @has_floor(mover, now) { fail Refusal.no_floor }
+  if @suspended.is_empty() { fail Refusal.no_motion }
+  pending_amendments = @suspended.size - 1
+  if pending_amendments >= @rules.amendment_depth { fail Refusal.too_deep }
+  @take_up(Proposal { kind: :amendment, mover, words })
+}
+
+// The mover keeps the floor, but gets no more time.
+fn Debate.take_up(edit self, proposal: Proposal) -> List<Event> {
+  @suspended.push(replace(edit @question, Question.moved(proposal)))
+  [:moved(proposal)]
+}
+
+fn Debate.decide(edit self, actor: Actor, outcome: Outcome) -> List<Event> {
+  if not actor.is_chair { fail Refusal.not_chair }
+  if @floor is not :free { fail Refusal.floor_taken }
+  @question = @suspended.pop() else fail Refusal.no_motion
+  [:decided(outcome), :resumed(@question.queue)]
+}
+
 pub fn Debate.check_finished(self) {
+  if not @suspended.is_empty() { fail Refusal.undecided }
   if @floor is not :free { fail Refusal.floor_taken }
 }

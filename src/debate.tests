@@ -1,4 +1,4 @@
-const rules = Rules { speech_seconds: 180, speeches: 2 }
+const rules = Rules { speech_seconds: 180, speeches: 2, amendment_depth: 2 }
 
 fn at(seconds: Int) -> Moment { Moment.from_seconds(seconds) }
 fn member(name: Name) -> Actor { Actor { name, is_chair: false } }
@@ -20,4 +20,22 @@ test "words are refused from the moment that time is up, before the turn has bee
   expect debate.end_overdue_turn(at(180) - 1ms) == []
   expect debate.act(member("ann"), :say("b"), at(180)) fails :no_floor
   expect debate.end_overdue_turn(at(180)) == [:ended("ann", :time_up)]
+}
+
+test "amendments nest as deep as the rules allow, and each queue comes back in turn" {
+  var debate = ann_is_speaking(["bob", "cy"])
+  ann = member("ann")
+  expect debate.act(ann, :amend("nothing yet"), at(0)) fails :no_motion
+  _ = debate.act(ann, :move("motion"), at(0))
+  for name in ["cy", "bob"] { _ = debate.act(member(Name(name)), :join_queue, at(0)) }
+  _ = debate.act(ann, :amend("first"), at(0))
+  _ = debate.act(member("di"), :join_queue, at(0))
+  _ = debate.act(ann, :amend("second"), at(100))
+  expect debate.act(ann, :amend("third"), at(100)) fails :too_deep
+
+  // All that moving has won Ann no extra time.
+  expect debate.end_overdue_turn(at(180)) == [:ended("ann", :time_up)]
+  expect debate.act(chair(), :decide(:lost), at(180))[1] == :resumed(["di"])
+  expect debate.act(chair(), :decide(:lost), at(180))[1] == :resumed(["cy", "bob"])
+  expect debate.act(chair(), :decide(:lost), at(180))[1] == :resumed(["bob", "cy"])
 }

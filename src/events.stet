@@ -12,6 +12,13 @@ pub type Event =
   | unqueued(member: Name)
   | floor(member: Name, seconds: Int)
   | ended(member: Name, ending: Ending)
+  | moved(Proposal)
+  | decided(Outcome)
+  | resumed(queue: List<Name>)
+
+pub type ProposalKind = motion | amendment
+pub data Proposal { kind: ProposalKind, mover: Name, words: Words }
+pub type Outcome = carried | lost | withdrawn
 
 // Why a member's turn ended.
 pub type Ending = yielded | stopped | time_up | left

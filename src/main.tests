@@ -16,7 +16,7 @@ const roll_text = """
 
   """
 
-const usual_rules = "speech_seconds=180 speeches=2"
+const usual_rules = "speech_seconds=180 speeches=2 amendment_depth=1"
 
 fn with_server(scene: fn()) {
   scenarios.run(
@@ -387,5 +387,71 @@ test "a speech ends when its time is up, even across a restart" {
     wait(5s)
     expect receive("ann again") == "LIVE 1 4 ended ann time_up"
     expect send("ann again", "SAY One more thing") == "ERR no_floor"
+  })
+}
+
+// Ann has moved a motion, and Bob has moved an amendment to it, on which he has the floor. Cy, the
+// mayor and Ann are waiting to speak on the motion, in that order.
+fn move_amendment() {
+  play([
+    ("ann", "QUEUE", "OK"),
+    ("mayor", "CALL", "OK"),
+    ("ann", "MOVE That the library opens on Sundays", "OK"),
+    ("bob", "QUEUE", "OK"),
+    ("cy", "QUEUE", "OK"),
+    ("mayor", "QUEUE", "OK"),
+    ("ann", "QUEUE", "OK"),
+    ("ann", "YIELD", "OK"),
+    ("mayor", "CALL", "OK"),
+    ("bob", "AMEND Add: in winter", "OK"),
+  ])
+}
+
+test "an amendment has its own queue, and the motion's resumes when it ends" {
+  outcome = each("carried", "lost", "withdrawn")
+  in_meeting(["ann", "bob", "cy", "pat"], () => {
+    move_amendment()
+    expect send("pat", "HISTORY 1 2")
+      .contains("PAST 1 3 motion ann That the library opens on Sundays")
+    play([
+      ("bob", "AMEND Add: only", "ERR too_deep"),
+      ("bob", "MOVE That we go home", "ERR undecided"),
+      ("cy", "AMEND Out of turn", "ERR no_floor"),
+      ("cy", "UNQUEUE", "ERR not_queued"),
+      ("ann", "QUEUE", "OK"),
+      ("cy", "QUEUE", "OK"),
+      ("mayor", "DECIDE {outcome}", "ERR floor_taken"),
+      ("bob", "YIELD", "OK"),
+      ("mayor", "CALL", "OK"),
+      ("ann", "YIELD", "OK"),
+      ("bob", "DECIDE {outcome}", "ERR not_chair"),
+      ("mayor", "DECIDE {outcome}", "OK"),
+      ("mayor", "CLOSE", "ERR undecided"),
+      ("mayor", "CALL", "OK"),
+    ])
+    expect receive("pat") == """
+      LIVE 1 11 queued ann
+      LIVE 1 12 queued cy
+      LIVE 1 13 ended bob yielded
+      LIVE 1 14 floor ann 180
+      LIVE 1 15 ended ann yielded
+      LIVE 1 16 decided {outcome}
+      LIVE 1 17 resumed cy mayor ann
+      LIVE 1 18 floor cy 180
+      """
+    must("mayor", ["STOP", "DECIDE carried"])
+    play([("mayor", "DECIDE lost", "ERR no_motion"), ("mayor", "CLOSE", "OK")])
+  })
+}
+
+test "a suspended queue outlasts a power failure, and loses only a member with an interest" {
+  in_meeting(["ann", "bob", "cy"], () => {
+    move_amendment()
+    must("cy", ["DECLARE 1"])
+    power_loss()
+    start([])
+    sign_in_on("mayor again", "mayor")
+    must("mayor again", ["STOP"])
+    expect send("mayor again", "DECIDE lost").ends_with(" resumed mayor ann")
   })
 }

@@ -1,9 +1,9 @@
 // Writes what the server sends. Each function returns whole lines.
 import ./debate_rules { Rules }
-import ./events { Entry, Event, Line, Notice }
+import ./events { Entry, Event, Line, Notice, Proposal }
 import ./item { ItemId }
 import ./meeting { Listing }
-import ./people { Person }
+import ./people { Name, Person }
 import ./refusal { Refusal }
 
 pub fn welcome(person: Person) -> Text { "OK {person.name} {person.role.name}\n" }
@@ -54,6 +54,7 @@ fn notice_text(notice: Notice) -> Text {
 
 fn rules_text(rules: Rules) -> Text {
   "speech_seconds={rules.speech_seconds} speeches={rules.speeches}"
+    + " amendment_depth={rules.amendment_depth}"
 }
 
 fn line_text(line: Line) -> Text { "{line.item} {line.number} {event_text(line.event)}" }
@@ -66,5 +67,19 @@ fn event_text(event: Event) -> Text {
     :unqueued(member) => "unqueued {member}"
     :floor(member, seconds) => "floor {member} {seconds}"
     :ended(member, ending) => "ended {member} {ending.name}"
+    :moved(proposal) => proposal_text(proposal)
+    :decided(outcome) => "decided {outcome.name}"
+    :resumed(queue) => with_names("resumed", queue)
   }
+}
+
+fn proposal_text(proposal: Proposal) -> Text {
+  "{proposal.kind.name} {proposal.mover} {proposal.words}"
+}
+
+fn with_names(heading: Str, names: [Name]) -> Text {
+  var text: Text = heading
+  for name in names { text.add(" {name}") }
+
+  text
 }

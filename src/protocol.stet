@@ -1,5 +1,6 @@
 // Parses a line into a request. README.md lists the commands.
-import ./debate_rules { Rules, Seconds, SpeechLimit }
+import ./debate_rules { Depth, Rules, Seconds, SpeechLimit }
+import ./events { Outcome }
 import ./item { Access, ItemId }
 import ./meeting { Command }
 import ./people { Name }
@@ -32,6 +33,9 @@ pub fn parse(line: [u8]) -> Request {
     ("CALL", none) => :command(:act(:call_next))
     ("YIELD", none) => :command(:act(:yield_floor))
     ("STOP", none) => :command(:act(:stop_speaker))
+    ("MOVE", some(words)) => :command(:act(:move(parse_words(words))))
+    ("AMEND", some(words)) => :command(:act(:amend(parse_words(words))))
+    ("DECIDE", some(outcome)) => :command(:act(:decide(parse_outcome(outcome))))
     ("AGENDA", none) => :query(:agenda(ItemId(0)))
     ("AGENDA", some(after)) => :query(:agenda(parse_item_id(after)))
     ("HISTORY", some(arguments)) => :query(parse_history(arguments))
@@ -57,6 +61,7 @@ fn take_rules(edit given: Map<Text, Int>) -> Rules? {
   Rules {
     speech_seconds: try Seconds.of(try given.swap_remove("speech_seconds")),
     speeches: try SpeechLimit.of(try given.swap_remove("speeches")),
+    amendment_depth: try Depth.of(try given.swap_remove("amendment_depth")),
   }
 }
 
@@ -72,5 +77,6 @@ fn parse_history(arguments: Str) -> Query {
 }
 
 fn parse_number(word: Str) -> Int { word.parse_digits(10) else fail Refusal.bad_request }
+fn parse_outcome(word: Str) -> Outcome { Outcome.from_name(word) else fail Refusal.bad_request }
 fn parse_item_id(word: Str) -> ItemId { ItemId(parse_number(word)) }
 fn parse_words(text: Str) -> Words { Words.of(text) else fail Refusal.bad_words }

@@ -1,17 +1,26 @@
 // One question before the council, with its speaking queue.
 import server/store
 import ./debate_rules { Rules }
+import ./events { Proposal }
 import ./people { Name }
 import ./refusal { Refusal }
 
 pub type Question {
+  pub readonly proposal: Proposal? = none,  // There's none in the discussion of the item itself.
   pub readonly queue: List<Name> = [],
   speeches: Map<Name, Int> = Map(),  // how many each member has begun
 }
 
 pub Question is store.Row
 
-pub fn Question.new() -> Question { Question {} }
+pub fn Question.discussion() -> Question { Question {} }
+
+// The mover goes on speaking, so that's their first speech on the new question.
+pub fn Question.moved(proposal: Proposal) -> Question {
+  var question = Question { proposal }
+  question.speeches[proposal.mover] = 1
+  question
+}
 
 pub fn Question.join(edit self, member: Name, rules: Rules) {
   // A member joins at the back, and never has two places.

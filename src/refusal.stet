@@ -21,3 +21,6 @@ pub type Refusal =
   | queue_empty       // Nobody is waiting to speak.
   | floor_taken       // Someone has the floor.
   | no_speaker        // Nobody has the floor.
+  | no_motion         // No motion is being debated.
+  | undecided         // The motion that's being debated has to be decided first.
+  | too_deep          // The rules allow no further amendment until one is decided.
