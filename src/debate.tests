@@ -1,4 +1,10 @@
-const rules = Rules { speech_seconds: 180, speeches: 2, amendment_depth: 2 }
+const rules = Rules {
+  speech_seconds: 180,
+  speeches: 2,
+  amendment_depth: 2,
+  point_seconds: 30,
+  points: 1,
+}
 
 fn at(seconds: Int) -> Moment { Moment.from_seconds(seconds) }
 fn member(name: Name) -> Actor { Actor { name, is_chair: false } }
@@ -38,4 +44,25 @@ test "amendments nest as deep as the rules allow, and each queue comes back in t
   expect debate.act(chair(), :decide(:lost), at(180))[1] == :resumed(["di"])
   expect debate.act(chair(), :decide(:lost), at(180))[1] == :resumed(["cy", "bob"])
   expect debate.act(chair(), :decide(:lost), at(180))[1] == :resumed(["bob", "cy"])
+}
+
+test "a speaker who leaves during a point of order doesn't get the floor back" {
+  var debate = ann_is_speaking([])
+  _ = debate.act(member("bob"), :raise_point, at(10))
+  expect debate.remove("ann", at(11)) == [:ended("ann", :left)]
+  expect debate.act(member("bob"), :yield_floor, at(12)) == [:ended("bob", :yielded)]
+  expect debate.floor is :free
+}
+
+test "a speaker gets the floor back when the member on a point of order leaves" {
+  var debate = ann_is_speaking([])
+  _ = debate.act(member("bob"), :raise_point, at(10))
+  expect debate.remove("bob", at(25)) == [:ended("bob", :left), :floor("ann", 170)]
+}
+
+test "a point of order doesn't revive a speech whose time was up" {
+  var debate = ann_is_speaking([])
+  _ = debate.act(member("bob"), :raise_point, at(181))
+  _ = debate.act(member("bob"), :yield_floor, at(182))
+  expect debate.act(member("ann"), :say("more"), at(182)) fails :no_floor
 }

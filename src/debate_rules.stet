@@ -2,10 +2,13 @@
 
 pub type Seconds = Int where 1 <= it <= 86_400
 pub type SpeechLimit = Int where 1 <= it <= 1_000
+pub type PointLimit = Int where 0 <= it <= 1_000
 pub type Depth = Int where 0 <= it <= 10
 
 pub data Rules {
   speech_seconds: Seconds,  // how long a speech may last
   speeches: SpeechLimit,    // how many speeches each member may make on one question
   amendment_depth: Depth,   // 0 allows no amendments, and 2 allows an amendment to an amendment
+  point_seconds: Seconds,   // how long a point of order may last
+  points: PointLimit,       // how many points of order each member may raise on one question
 }

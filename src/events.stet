@@ -11,6 +11,7 @@ pub type Event =
   | queued(member: Name)
   | unqueued(member: Name)
   | floor(member: Name, seconds: Int)
+  | point(member: Name, seconds: Int)
   | ended(member: Name, ending: Ending)
   | moved(Proposal)
   | decided(Outcome)

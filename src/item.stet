@@ -49,12 +49,12 @@ pub fn Item.make_private(edit self) {
   @access = :private
 }
 
-pub fn Item.declare_interest(edit self, member: Name) -> List<Event> {
+pub fn Item.declare_interest(edit self, member: Name, now: Moment) -> List<Event> {
   claim @interested == old @interested + [member]
 
   @interested.push(member)
   var events: List<Event> = [:interest(member)]
-  if edit @stage is :open(debate) { events.append(debate.remove(member)) }
+  if edit @stage is :open(debate) { events.append(debate.remove(member, now)) }
 
   events
 }

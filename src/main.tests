@@ -16,7 +16,7 @@ const roll_text = """
 
   """
 
-const usual_rules = "speech_seconds=180 speeches=2 amendment_depth=1"
+const usual_rules = "speech_seconds=180 speeches=2 amendment_depth=1 point_seconds=30 points=1"
 
 fn with_server(scene: fn()) {
   scenarios.run(
@@ -453,5 +453,32 @@ test "a suspended queue outlasts a power failure, and loses only a member with a
     sign_in_on("mayor again", "mayor")
     must("mayor again", ["STOP"])
     expect send("mayor again", "DECIDE lost").ends_with(" resumed mayor ann")
+  })
+}
+
+test "a point of order takes the floor, and then gives it back" {
+  in_meeting(["ann", "bob", "cy", "pat"], () => {
+    play([("ann", "QUEUE", "OK"), ("mayor", "CALL", "OK"), ("ann", "POINT", "ERR own_speech")])
+    wait(60s)
+    play([
+      ("bob", "POINT", "OK"),
+      ("cy", "POINT", "ERR on_point"),
+      ("ann", "SAY As I was saying", "ERR no_floor"),
+      ("bob", "MOVE That I speak next", "ERR on_point"),
+      ("bob", "SAY Is this relevant?", "OK"),
+      ("mayor", "SAY It is", "OK"),
+    ])
+    wait(30s)
+    play([("ann", "SAY Thank you", "OK"), ("bob", "POINT", "ERR no_points_left")])
+    expect receive("pat") == """
+      LIVE 1 1 queued ann
+      LIVE 1 2 floor ann 180
+      LIVE 1 3 point bob 30
+      LIVE 1 4 said bob Is this relevant?
+      LIVE 1 5 said mayor It is
+      LIVE 1 6 ended bob time_up
+      LIVE 1 7 floor ann 120
+      LIVE 1 8 said ann Thank you
+      """
   })
 }

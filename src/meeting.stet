@@ -61,7 +61,7 @@ pub fn Meeting.run(edit self, person: Person, command: Command, now: Moment) -> 
     :open_item(id) => @open(person, id)
     :close_item => @close(person)
     :make_private(id) => @make_private(person, id)
-    :declare_interest(id) => @declare_interest(person, id)
+    :declare_interest(id) => @declare_interest(person, id, now)
     :act(action) => @act(person, action, now)
   }
 
@@ -126,14 +126,14 @@ fn Meeting.make_private(edit self, person: Person, id: ItemId) {
   @announce(:private(id))
 }
 
-fn Meeting.declare_interest(edit self, person: Person, id: ItemId) {
+fn Meeting.declare_interest(edit self, person: Person, id: ItemId, now: Moment) {
   // Any member of an item's audience may declare an interest, and then is no longer in it.
   claim succeeds == (person.role is :member and (old self).is_in_audience(person, id))
   claim if succeeds { not @is_in_audience(person, id) }
 
   if person.role is not :member { fail Refusal.not_member }
   var item = @item_for(person, id)
-  events = item.declare_interest(person.name)
+  events = item.declare_interest(person.name, now)
   @items.put(id, item)
   @transcribe(id, events)
 }

@@ -55,6 +55,7 @@ fn notice_text(notice: Notice) -> Text {
 fn rules_text(rules: Rules) -> Text {
   "speech_seconds={rules.speech_seconds} speeches={rules.speeches}"
     + " amendment_depth={rules.amendment_depth}"
+    + " point_seconds={rules.point_seconds} points={rules.points}"
 }
 
 fn line_text(line: Line) -> Text { "{line.item} {line.number} {event_text(line.event)}" }
@@ -66,6 +67,7 @@ fn event_text(event: Event) -> Text {
     :queued(member) => "queued {member}"
     :unqueued(member) => "unqueued {member}"
     :floor(member, seconds) => "floor {member} {seconds}"
+    :point(member, seconds) => "point {member} {seconds}"
     :ended(member, ending) => "ended {member} {ending.name}"
     :moved(proposal) => proposal_text(proposal)
     :decided(outcome) => "decided {outcome.name}"

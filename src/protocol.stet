@@ -1,5 +1,5 @@
 // Parses a line into a request. README.md lists the commands.
-import ./debate_rules { Depth, Rules, Seconds, SpeechLimit }
+import ./debate_rules { Depth, PointLimit, Rules, Seconds, SpeechLimit }
 import ./events { Outcome }
 import ./item { Access, ItemId }
 import ./meeting { Command }
@@ -33,6 +33,7 @@ pub fn parse(line: [u8]) -> Request {
     ("CALL", none) => :command(:act(:call_next))
     ("YIELD", none) => :command(:act(:yield_floor))
     ("STOP", none) => :command(:act(:stop_speaker))
+    ("POINT", none) => :command(:act(:raise_point))
     ("MOVE", some(words)) => :command(:act(:move(parse_words(words))))
     ("AMEND", some(words)) => :command(:act(:amend(parse_words(words))))
     ("DECIDE", some(outcome)) => :command(:act(:decide(parse_outcome(outcome))))
@@ -62,6 +63,8 @@ fn take_rules(edit given: Map<Text, Int>) -> Rules? {
     speech_seconds: try Seconds.of(try given.swap_remove("speech_seconds")),
     speeches: try SpeechLimit.of(try given.swap_remove("speeches")),
     amendment_depth: try Depth.of(try given.swap_remove("amendment_depth")),
+    point_seconds: try Seconds.of(try given.swap_remove("point_seconds")),
+    points: try PointLimit.of(try given.swap_remove("points")),
   }
 }
 

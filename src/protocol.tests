@@ -1,4 +1,4 @@
-const good_rules = "RULES speeches=2 speech_seconds=180 amendment_depth=1"
+const good_rules = "RULES speeches=2 speech_seconds=180 amendment_depth=1 point_seconds=30 points=1"
 
 test "the rules have to be complete, in range, and given once each" {
   expect parse(good_rules) is :command(:set_rules(Rules { speech_seconds: 180, speeches: 2, .. }))

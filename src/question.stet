@@ -9,6 +9,7 @@ pub type Question {
   pub readonly proposal: Proposal? = none,  // There's none in the discussion of the item itself.
   pub readonly queue: List<Name> = [],
   speeches: Map<Name, Int> = Map(),  // how many each member has begun
+  points: Map<Name, Int> = Map(),    // how many points of order each has raised
 }
 
 pub Question is store.Row
@@ -47,4 +48,9 @@ pub fn Question.take_next(edit self) -> Name {
   member = @queue.remove(0)
   @speeches.increment(member)
   member
+}
+
+pub fn Question.count_point(edit self, member: Name, rules: Rules) {
+  if (@points.get(member) else 0) >= rules.points { fail Refusal.no_points_left }
+  @points.increment(member)
 }

@@ -24,3 +24,6 @@ pub type Refusal =
   | no_motion         // No motion is being debated.
   | undecided         // The motion that's being debated has to be decided first.
   | too_deep          // The rules allow no further amendment until one is decided.
+  | on_point          // A point of order is being heard.
+  | own_speech        // A member can't interrupt their own speech.
+  | no_points_left    // The member has raised all the points of order allowed on this question.
