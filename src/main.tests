@@ -482,3 +482,30 @@ test "a point of order takes the floor, and then gives it back" {
       """
   })
 }
+
+test "a latecomer can ask where the debate stands, unless they're excluded from it" {
+  in_meeting(["ann", "bob", "cy"], () => {
+    move_amendment()
+    sign_in(["pat"])
+    expect send("pat", "STATUS").ends_with("\nQUEUE\nFLOOR bob 180")
+    must("cy", ["QUEUE", "POINT"])
+    _ = receive("pat")
+    expect send("pat", "STATUS") == """
+      OK 11
+      CHAIR mayor
+      RULES {usual_rules}
+      ITEM 1 public open Library hours
+      QUESTION discussion
+      QUEUE
+      QUESTION motion ann That the library opens on Sundays
+      QUEUE cy mayor ann
+      QUESTION amendment bob Add: in winter
+      QUEUE cy
+      POINT cy 30
+      PAUSED bob 180
+      """
+
+    must("cy", ["DECLARE 1"])
+    expect send("cy", "STATUS") == "OK 3\nCHAIR mayor\nRULES {usual_rules}\nITEM 1 public open"
+  })
+}

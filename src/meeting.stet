@@ -2,7 +2,7 @@
 // from a method that asks who they're for.
 import server/saved_state
 import server/store
-import ./debate { Action, Actor }
+import ./debate { Action, Actor, Debate }
 import ./debate_rules { Rules }
 import ./events { Entry, Event, Line, Notice }
 import ./item { Access, Item, ItemId }
@@ -232,10 +232,30 @@ pub fn Meeting.agenda(self, person: Person, after: ItemId) -> List<Listing> {
     (listing.title is not none) == @is_in_audience(person, listing.id)
   }
 
-  @items.all().after(after).limit(page_size).to_list().map(((id, item)) => Listing {
-    id,
-    access: item.access,
-    stage: item.stage.label(),
-    title: if item.admits(person) { item.title } else { none },
-  })
+  rows = @items.all().after(after).limit(page_size).to_list()
+  rows.map(((id, item)) => listing_for(person, id, item))
+}
+
+fn listing_for(person: Person, id: ItemId, item: Item) -> Listing {
+  title: Words? = if item.admits(person) { item.title } else { none }
+  Listing { id, access: item.access, stage: item.stage.label(), title }
+}
+
+// Where the meeting stands. There's no debate for a person who is excluded from the open item.
+pub data Status { chair: Name?, rules: Rules?, item: Listing? = none, debate: Debate? = none }
+
+pub fn Meeting.status(self, person: Person) -> Status {
+  claim if result.debate is not none or result.item?.title is not none {
+    @open_item is some(id) and @is_in_audience(person, id)
+  }
+
+  var status = Status { chair: @chair, rules: @debate_rules }
+  id = @open_item else return status
+  item = @items.get(id) else panic("the open item is on the agenda")
+  :open(debate) = item.stage else panic("the open item has a debate")
+  status.rules = debate.rules
+  status.item = listing_for(person, id, item)
+  if item.admits(person) { status.debate = debate }
+
+  status
 }

@@ -1,8 +1,9 @@
 // Writes what the server sends. Each function returns whole lines.
+import ./debate { Debate, whole_seconds }
 import ./debate_rules { Rules }
 import ./events { Entry, Event, Line, Notice, Proposal }
 import ./item { ItemId }
-import ./meeting { Listing }
+import ./meeting { Listing, Status }
 import ./people { Name, Person }
 import ./refusal { Refusal }
 
@@ -15,6 +16,18 @@ pub fn done(new_item: ItemId?) -> Text {
 }
 
 pub fn agenda(listings: [Listing]) -> Text { counted(listings.map(it => listing_text(it))) }
+
+pub fn status(current: Status, now: Moment) -> Text {
+  var lines = List<Text>()
+  if current.chair is some(name) { lines.push("CHAIR {name}") }
+  if current.rules is some(rules) { lines.push("RULES {rules_text(rules)}") }
+  if current.item is some(listing) { lines.push(listing_text(listing)) }
+  if current.debate is some(debate) {
+    lines.append(question_lines(debate) + floor_lines(debate, now))
+  }
+
+  counted(lines)
+}
 
 pub fn history(lines: [Line]) -> Text { counted(lines.map(line => "PAST {line_text(line)}")) }
 
@@ -33,6 +46,26 @@ fn joined(lines: [Text]) -> Text {
 fn listing_text(listing: Listing) -> Text {
   heading = "ITEM {listing.id} {listing.access.name} {listing.stage}"
   if listing.title is some(title) { "{heading} {title}" } else { heading }
+}
+
+// The last question is the one that's being debated.
+fn question_lines(debate: Debate) -> List<Text> {
+  var lines = List<Text>()
+  for question in debate.suspended + [debate.question] {
+    subject: Text = if question.proposal is some(it) { proposal_text(it) } else { "discussion" }
+    lines.push("QUESTION {subject}")
+    lines.push(with_names("QUEUE", question.queue))
+  }
+
+  lines
+}
+
+fn floor_lines(debate: Debate, now: Moment) -> List<Text> {
+  turn = debate.floor.turn() else return []
+  holder = "{turn.member} {whole_seconds(turn.time_left(now))}"
+  :point(_, interrupted) = debate.floor else return ["FLOOR {holder}"]
+  paused = interrupted else return ["POINT {holder}"]
+  ["POINT {holder}", "PAUSED {paused.member} {whole_seconds(paused.time_left)}"]
 }
 
 fn entry_text(entry: Entry) -> Text {

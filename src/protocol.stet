@@ -8,7 +8,7 @@ import ./refusal { Refusal }
 import ./words { Words }
 
 pub type Request = query(Query) | command(Command)
-pub type Query = agenda(after: ItemId) | history(ItemId, after: Int)
+pub type Query = status | agenda(after: ItemId) | history(ItemId, after: Int)
 
 // Returns the token from a connection's first line.
 pub fn parse_login(line: [u8]) -> Text {
@@ -37,6 +37,7 @@ pub fn parse(line: [u8]) -> Request {
     ("MOVE", some(words)) => :command(:act(:move(parse_words(words))))
     ("AMEND", some(words)) => :command(:act(:amend(parse_words(words))))
     ("DECIDE", some(outcome)) => :command(:act(:decide(parse_outcome(outcome))))
+    ("STATUS", none) => :query(:status)
     ("AGENDA", none) => :query(:agenda(ItemId(0)))
     ("AGENDA", some(after)) => :query(:agenda(parse_item_id(after)))
     ("HISTORY", some(arguments)) => :query(parse_history(arguments))

@@ -76,6 +76,7 @@ fn respond(roll: Roll, person: Person, line: [u8]) -> Text {
 
 fn answer(meeting: Meeting, person: Person, query: Query) -> Text {
   match query {
+    :status => output.status(meeting.status(person), Clock.now())
     :agenda(after) => output.agenda(meeting.agenda(person, after))
     :history(id, after) => output.history(meeting.history(person, id, after))
   }
