@@ -1,6 +1,7 @@
 // These tests run the real main on a simulated network, disk and clock.
 import server/scenarios {
-  checkpoint, power_loss, run_command, send_sigterm, start, wait, write_bytes, write_bytes_until,
+  checkpoint, power_loss, run_command, send_sigterm, set_disk_fault, start, wait, write_bytes,
+  write_bytes_until,
 }
 
 with scenarios
@@ -507,5 +508,36 @@ test "a latecomer can ask where the debate stands, unless they're excluded from 
 
     must("cy", ["DECLARE 1"])
     expect send("cy", "STATUS") == "OK 3\nCHAIR mayor\nRULES {usual_rules}\nITEM 1 public open"
+  })
+}
+
+test "a speaker whose line is too long is told so, and stays connected" {
+  in_meeting(["pat"], () => {
+    longest = "x".repeat(2_000)
+    expect send("mayor", "SAY {longest}x") == "ERR bad_words"
+    expect send("mayor", "SAY {longest.repeat(10)}") == "ERR too_long"
+    must("mayor", ["SAY {longest}"])
+    expect receive("pat") == "LIVE 1 1 said mayor {longest}"
+  })
+}
+
+test "a flood of commands is refused, and others can still speak" {
+  in_meeting(["ann"], () => {
+    flood = write_bytes("ann", "SAY Me me me\n".repeat(1_100), 10s).bytes().utf8_lossy()
+    expect flood.ends_with("ERR too_fast\n")
+    must("mayor", ["SAY Order!"])
+    wait(1s)
+    must("ann", ["QUEUE"])
+  })
+}
+
+test "words that can't be saved aren't broadcast" {
+  in_meeting(["pat"], () => {
+    set_disk_fault(:full)
+    expect send("mayor", "SAY Lost") == "ERR not_saved"
+    set_disk_fault(:ok)
+    wait(1m)
+    must("mayor", ["SAY Kept"])
+    expect receive("pat") == "LIVE 1 1 said mayor Kept"
   })
 }

@@ -3,6 +3,7 @@ import error
 import net
 import tasks
 import server/listener
+import server/rate
 import server/rules
 import ./meeting { Command, Meeting, database }
 import ./output
@@ -13,6 +14,9 @@ import ./roll { Roll }
 import ./words
 
 const max_line_size = words.max_size + 64
+
+// This is far faster than anyone types. It keeps one person from flooding the record.
+const command_rate = rate.Rate { name: "commands", n: 10, per: 1s, burst: 1_000 }
 
 pub const options: listener.Options = listener.Options {
   idle_timeout: 30s,  // This is how long a client has to sign in.
@@ -40,6 +44,15 @@ fn attend(edit connection: listener.Connection, roll: Roll, person: Person) {
   var position = database.state().last_position()
   connection.send(output.welcome(person))
   connection.idle_timeout = forever  // A person may only listen. TCP keepalive drops a dead client.
+
+  // When the server is full, a newcomer may take an idle place in the gallery, but never a
+  // member's.
+  if person.role is :public {
+    connection.evict_when_full = :any_idle
+  } else {
+    connection.evict_when_full = :never
+  }
+
   loop {
     news = database.state().news(person, position)
     position = news.through
@@ -50,8 +63,17 @@ fn attend(edit connection: listener.Connection, roll: Roll, person: Person) {
     }
 
     connection.mark_idle()  // A shutdown doesn't wait for a connection that is between requests.
-    line = connection.read_line_or(max_line_size, growth.key, () => growth.is_due()) else continue
-    connection.send(reply_to(roll, person, line))
+    arrived = connection.read_line_or(
+      max_line_size,
+      growth.key,
+      () => growth.is_due(),
+    ) catch :too_long {
+      connection.skip_line()
+      connection.send(output.refused(:too_long))
+      continue
+    }
+
+    if arrived is some(line) { connection.send(reply_to(roll, person, line)) }
   }
 }
 
@@ -83,13 +105,19 @@ fn answer(meeting: Meeting, person: Person, query: Query) -> Text {
 }
 
 fn carry_out(roll: Roll, person: Person, command: Command) -> Text {
+  if not rate.spend(command_rate, person.name, 1) { fail Refusal.too_fast }
+
   // Anyone else is refused as not a clerk, so that they can't use this to search the roll.
   if person.role is :clerk and command is :appoint_chair(name) and not roll.has_member(name) {
     fail Refusal.not_member
   }
 
-  new_item =
-    database.change(rules.no_caller(), (meeting, tx) => meeting.run(person, command, tx.now))
+  new_item = database.change(rules.no_caller(), (meeting, tx) => {
+    // People have to be able to leave an item, or be shut out of it, even when room is short.
+    if command is :declare_interest(_) | :make_private(_) { tx.allow_when_full() }
+    meeting.run(person, command, tx.now)
+  })
+
   output.done(new_item)
 }
 
