@@ -35,6 +35,8 @@ pub type Debate {
   pub readonly suspended: List<Question> = [],
   pub readonly floor: Floor = :free,
 }
+  // Nobody interrupts their own speech.
+  claim if @floor is :point(turn, some(paused)) { turn.member != paused.member }
 
 pub Debate is store.Row
 
@@ -56,8 +58,66 @@ fn Debate.has_floor(self, member: Name, now: Moment) -> Bool {
   @floor.turn() is some(turn) and turn.member == member and now < turn.until
 }
 
+// The claims use this and not `has_floor`, so that they don't share a slip in it.
+pub spec fn Floor.is_held_by(self, member: Name, now: Moment) -> Bool {
+  match self {
+    :free => false
+    :speech(turn) | :point(turn, _) => turn.member == member and now < turn.until
+  }
+}
+
+// Whether the member is in any queue, has the floor, or is waiting to get it back.
+pub fn Debate.involves(self, member: Name) -> Bool {
+  @question.queue.has(member)
+    or @suspended.any(question => question.queue.has(member))
+    or @floor.turn()?.member == member
+    or (@floor is :point(_, some(paused)) and paused.member == member)
+}
+
 // Returns what to broadcast.
 pub fn Debate.act(edit self, actor: Actor, action: Action, now: Moment) -> List<Event> {
+  spec may_speak = actor.is_chair or (old @floor).is_held_by(actor.name, now)
+
+  // Only the chair and the member holding the floor are broadcast, and only in their own names.
+  claim if succeeds {
+    every event in result {
+      if event.author() is some(name) { name == actor.name and may_speak }
+    }
+  }
+
+  // They can always speak, and their words aren't altered.
+  claim if action is :say(words) {
+    succeeds == may_speak and if succeeds { result == [:said(actor.name, words)] }
+  }
+
+  // A proposal suspends the question as it stands, a decision brings back the last one that was
+  // suspended, and nothing else touches them.
+  claim if succeeds {
+    match action {
+      :move(_) | :amend(_) => identical(@suspended, old @suspended + [old @question])
+      :decide(_) => identical(old @suspended, @suspended + [@question])
+      else => identical(@suspended, old @suspended)
+    }
+  }
+
+  // Nobody jumps the queue, or moves anyone else in it.
+  claim if succeeds {
+    match action {
+      :join_queue => @question.queue == old @question.queue + [actor.name]
+      :leave_queue => @question.queue == (old @question.queue).filter(name => name != actor.name)
+      :call_next =>
+        @floor is :speech(turn) and old @question.queue == [turn.member] + @question.queue
+      :move(_) | :amend(_) => @question.queue.is_empty()
+      :decide(_) => true
+      else => @question.queue == old @question.queue
+    }
+  }
+
+  // A member who isn't in the debate can only be brought into it by themselves.
+  claim every other: Name {
+    if other != actor.name and @involves(other) { (old self).involves(other) }
+  }
+
   match action {
     :say(words) => @say(actor, words, now)
     :join_queue => @join_queue(actor.name)
@@ -92,6 +152,19 @@ fn Debate.leave_queue(edit self, member: Name) -> List<Event> {
 
 // Takes a member who has declared an interest out of the debate.
 pub fn Debate.remove(edit self, member: Name, now: Moment) -> List<Event> {
+  claim every other: Name {
+    if @involves(other) { other != member and (old self).involves(other) }
+  }
+
+  claim every event in result { event.author() is none }
+
+  // Everyone else keeps their order, in every queue.
+  claim @question.queue == (old @question.queue).filter(name => name != member)
+  claim @suspended.size == old @suspended.size
+  claim every i, question in @suspended {
+    question.queue == (old @suspended)[i].queue.filter(name => name != member)
+  }
+
   @question.remove(member)
   for edit question in @suspended { question.remove(member) }
 
@@ -129,11 +202,20 @@ pub fn Debate.is_turn_overdue(self, now: Moment) -> Bool {
 }
 
 pub fn Debate.end_overdue_turn(edit self, now: Moment) -> List<Event> {
+  claim identical(@question, old @question) and identical(@suspended, old @suspended)
+  claim every event in result { event.author() is none }
+
   if @is_turn_overdue(now) { @end_turn(:time_up, now) } else { [] }
 }
 
 // A point of order takes the floor at once, and stops the clock of any speech that it interrupts.
 fn Debate.raise_point(edit self, member: Name, now: Moment) -> List<Event> {
+  claim if succeeds and old @floor is :speech(turn) and now < turn.until {
+    @floor is :point(_, some(speech))
+      and speech.member == turn.member
+      and speech.time_left == turn.until - now
+  }
+
   paused: PausedSpeech? = match @floor {
     :free => none
     :speech(turn) if turn.member == member => fail Refusal.own_speech
@@ -147,6 +229,15 @@ fn Debate.raise_point(edit self, member: Name, now: Moment) -> List<Event> {
 }
 
 fn Debate.end_turn(edit self, ending: Ending, now: Moment) -> List<Event> {
+  // However a point of order ends, the member it interrupted gets the time that they had left.
+  claim if old @floor is :point(_, some(paused)) {
+    @floor is :speech(turn)
+      and turn.member == paused.member
+      and turn.until == now + paused.time_left
+  } else {
+    @floor is :free
+  }
+
   match replace(edit @floor, :free) {
     :free => []
     :speech(turn) | :point(turn, none) => [:ended(turn.member, ending)]
@@ -195,4 +286,46 @@ fn Debate.decide(edit self, actor: Actor, outcome: Outcome) -> List<Event> {
 pub fn Debate.check_finished(self) {
   if not @suspended.is_empty() { fail Refusal.undecided }
   if @floor is not :free { fail Refusal.floor_taken }
+}
+
+// ## An amendment from start to end
+
+// Each of the ways that a debate can change.
+pub type Step = act(Actor, Action, Moment) | leave(Name, Moment) | check_time(Moment)
+
+// Nothing calls this. It's here for its claim: whatever happens during an amendment, including
+// further amendments, the earlier queue resumes in exactly its former order, less any members who
+// declared an interest meanwhile.
+pub fn queue_resumes_in_order(
+  before: Debate,
+  mover: Actor,
+  words: Words,
+  moved_at: Moment,
+  steps: [Step],
+) -> Bool {
+  claim result
+
+  depth = before.suspended.size
+  var debate = copy before, expected = copy before.question.queue
+  _ = debate.act(mover, :amend(words), moved_at) catch _ { return true }
+  for step in steps {
+    invariant debate.suspended.size > depth and debate.suspended[depth].queue == expected
+
+    match step {
+      :act(actor, action, now) => {
+        var draft = copy debate  // The store discards the draft of a change that's refused.
+        _ = draft.act(actor, action, now) catch _ { continue }
+        debate = draft
+      }
+      :leave(member, now) => {
+        _ = debate.remove(member, now)
+        expected = expected.filter(name => name != member)
+      }
+      :check_time(now) => _ = debate.end_overdue_turn(now)
+    }
+
+    if debate.suspended.size == depth { return debate.question.queue == expected }
+  }
+
+  true
 }

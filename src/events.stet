@@ -32,3 +32,13 @@ pub type Notice = chair(Name) | rules(Rules) | opened(ItemId) | closed(ItemId) |
 pub data Line { item: ItemId, number: Int, event: Event }
 
 pub type Entry = notice(Notice) | line(Line)
+
+// Returns whose words the event carries, if it carries any.
+pub fn Event.author(self) -> Name? {
+  match self {
+    :said(speaker, _) => speaker
+    :moved(proposal) => proposal.mover
+    :interest(_) | :queued(_) | :unqueued(_) | :floor(_, _) | :point(_, _) | :ended(_, _) => none
+    :decided(_) | :resumed(_) => none
+  }
+}
