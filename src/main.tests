@@ -1,4 +1,5 @@
 // These tests run the real main on a simulated network, disk and clock.
+import tasks
 import server/scenarios {
   checkpoint, power_loss, run_command, send_sigterm, set_disk_fault, start, wait, write_bytes,
   write_bytes_until,
@@ -539,5 +540,75 @@ test "words that can't be saved aren't broadcast" {
     wait(1m)
     must("mayor", ["SAY Kept"])
     expect receive("pat") == "LIVE 1 1 said mayor Kept"
+  })
+}
+
+// `simulate(only: [], …)` runs these many times, with the server's tasks in different orders.
+test "members who queue at once get a place each, and two calls at once give the floor to one" {
+  in_meeting(["ann", "bob", "cy", "pat"], () => {
+    sign_in_on("mayor's phone", "mayor")
+    calls = simulate(only: [], () => {
+      _ = tasks.map(["ann", "bob", "cy"], name => must(name, ["QUEUE"]))
+      tasks.map(["mayor", "mayor's phone"], connection => ask(connection, "CALL"))
+    })
+
+    expect calls.sorted() == ["ERR floor_taken", "OK"]
+
+    heard = receive("pat")
+    names = heard.lines()[..3].map(line => copy line.cut_last(' ').1 else "")
+    expect names.sorted() == ["ann", "bob", "cy"]
+    expect heard.lines()[3..] == ["LIVE 1 4 floor {names[0]} 180"]
+    expect send("pat", "STATUS").contains("\nQUEUE {names[1]} {names[2]}\n")
+  })
+}
+
+test "when words race with an exclusion, none from after it get through" {
+  in_meeting(["ann", "pat"], () => {
+    sign_in_on("ann's phone", "ann")
+    steps = [
+      ("mayor", "SAY one\nSAY two\nSAY three"),
+      ("ann's phone", "DECLARE 1"),
+      ("cleo", "PRIVATE 1"),
+    ]
+    replies =
+      simulate(only: [], () => tasks.map(steps, ((connection, line)) => send(connection, line)))
+
+    // The clerk hears everything, so that's the order in which it happened.
+    everything = "{replies[2]}\n{receive("cleo")}"
+    expect everything.count(" said mayor ") == 3
+    for (heard, exclusion) in [
+      (receive("ann"), " interest ann"),
+      (replies[1], " interest ann"),
+      (receive("pat"), "NOTICE private 1"),
+    ] {
+      (earlier, _) = everything.cut_text(exclusion)
+      for line in heard.lines() {
+        if line.contains(" said ") { expect earlier.contains(line) }
+      }
+    }
+  })
+}
+
+// This runs many times, with a crash, a power loss, a full disk or a failed sync at each write.
+test "whatever fails, what was confirmed or broadcast is kept, and so is an exclusion" {
+  in_meeting(["ann", "pat"], () => {
+    (declared, spoke) = simulate(() => (ask("ann", "DECLARE 1"), ask("mayor", "SAY Sensitive")))
+    heard = receive("pat")
+
+    sign_in_on("pat again", "pat")
+    sign_in_on("ann again", "ann")
+    history = send("pat again", "HISTORY 1")
+    for line in heard.lines() {
+      if line.strip_prefix("LIVE ") is some(rest) { expect history.contains("PAST {rest}") }
+    }
+
+    if spoke != "" and spoke != "ERR maybe_saved" {
+      expect history.contains("said mayor Sensitive") == (spoke == "OK")
+    }
+
+    if declared == "OK" {
+      expect not receive("ann").contains("Sensitive")
+      expect send("ann again", "HISTORY 1") == "ERR excluded"
+    }
   })
 }

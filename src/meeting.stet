@@ -221,6 +221,10 @@ spec fn Meeting.is_in_audience(self, person: Person, id: ItemId) -> Bool {
   @items.row(id) is some(item) and not item.excludes(person)
 }
 
+spec fn Meeting.is_entitled(self, person: Person, entry: Entry) -> Bool {
+  if entry is :line(line) { @is_in_audience(person, line.item) } else { true }
+}
+
 fn Meeting.item_for(self, person: Person, id: ItemId) -> Item {
   item = @items.get(id) else fail Refusal.no_such_item
   if not item.admits(person) { fail Refusal.excluded }
@@ -244,8 +248,13 @@ pub data News { entries: List<Entry>, through: Position }
 
 pub fn Meeting.news(self, person: Person, after: Position) -> News {
   // Nobody is sent a line of an item that they're excluded from.
-  claim every entry in result.entries {
-    if entry is :line(line) { @is_in_audience(person, line.item) }
+  claim every entry in result.entries { @is_entitled(person, entry) }
+
+  // Nothing that they're entitled to is passed over.
+  claim every position: Position {
+    if after < position <= result.through and @record.row(position) is some(entry) {
+      if @is_entitled(person, entry) { result.entries.has(entry) }
+    }
   }
 
   through = min(Position(Int(after) + page_size), @last_position())
