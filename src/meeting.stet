@@ -36,6 +36,8 @@ pub Meeting is store.Tables
 
 pub const database = saved_state.Database<Meeting>.new()
 
+pub fn Meeting.new() -> Meeting { Meeting {} }
+
 pub Meeting is saved_state.Stored {
   // This runs after every change, and nothing is saved or broadcast if a rule is broken.
   fn rules(before: Meeting, after: Meeting, edit tx: saved_state.Tx) {

@@ -6,7 +6,7 @@ fn is_allowed(make_edit: fn(edit Meeting)) -> Bool {
   (clerk, mayor) = (Person { name: "cleo", role: :clerk }, Person { name: "mayor", role: :member })
   rules = Rules { speech_seconds: 60, speeches: 1, amendment_depth: 1, point_seconds: 9, points: 1 }
   now = Moment.epoch()
-  var before = Meeting {}
+  var before = Meeting.new()
   _ = before.run(clerk, :appoint_chair("mayor"), now)
   _ = before.run(clerk, :set_rules(rules), now)
   _ = before.run(clerk, :add_item(:private, "Depot"), now)

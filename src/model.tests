@@ -1,0 +1,236 @@
+// Holds random meetings, and compares what each person is sent with a plain model. The model is
+// written from the description of the protocol, and calls none of the server's code.
+import random
+import ./meeting { Meeting, Position }
+import ./output
+import ./people { Name, Person, Role }
+import ./protocol
+
+const rules = "speech_seconds=60 speeches=2 amendment_depth=2 point_seconds=20 points=1"
+const members: List<Text> = ["ann", "bob", "cy", "di"]
+const item_count = 3
+
+data Topic { queue: List<Text> = [], spoke: List<Text> = [], interrupted: List<Text> = [] }
+data Speaker { name: Text, seconds_left: Int, is_on_point: Bool = false }
+data Broadcast { item: Int, text: Text }  // A notice has item 0.
+
+data Model {
+  chair: Text = "ann",
+  open: Int = 0,
+  closed: List<Int> = [],
+  private: List<Int> = [2],
+  interests: List<(Text, Int)> = [],
+  topics: List<Topic> = [],      // The last is being debated.
+  speakers: List<Speaker> = [],  // The last has the floor.
+  broadcasts: List<Broadcast> = [],
+}
+
+fn Model.hears(self, name: Text, item: Int) -> Bool {
+  not @interests.has((name, item)) and not (name == "pat" and @private.has(item))
+}
+
+fn Model.notice(edit self, text: Str) {
+  @broadcasts.push(Broadcast { item: 0, text: "NOTICE {text}\n" })
+}
+
+fn Model.tell(edit self, item: Int, text: Str) {
+  number = @broadcasts.count(it => it.item == item) + 1
+  @broadcasts.push(Broadcast { item, text: "LIVE {item} {number} {text}\n" })
+}
+
+fn Model.end_turn(edit self, why: Str) {
+  speaker = @speakers.pop() else panic("nobody has the floor")
+  @tell(@open, "ended {speaker.name} {why}")
+  if @speakers.last() is some(next) { @tell(@open, "floor {next.name} {next.seconds_left}") }
+}
+
+fn Model.pass_time(edit self, seconds: Int) {
+  if @speakers.is_empty() { return }
+  last = @speakers.size - 1
+  @speakers[last].seconds_left -= seconds
+  if @speakers[last].seconds_left <= 0 { @end_turn("time_up") }
+}
+
+// These two return whether the command is allowed.
+fn Model.run(edit self, name: Text, verb: Str, argument: Str) -> Bool {
+  item = argument.to_int() else 0
+  is_chair = name == @chair
+  match verb {
+    "CHAIR" if name == "cleo" => {
+      @chair = argument
+      @notice("chair {argument}")
+    }
+    "OPEN" if is_chair and @open == 0 and not @closed.has(item) and @hears(name, item) => {
+      @open = item
+      @topics = [Topic {}]
+      @notice("opened {item}")
+    }
+    "PRIVATE" if (is_chair or name == "cleo") and @hears(name, item) => {
+      if not @private.has(item) { @notice("private {item}") }
+      @private.push(item)
+    }
+    "DECLARE" if members.has(name) and @hears(name, item) => {
+      @interests.push((name, item))
+      @tell(item, "interest {name}")
+      if item != @open { return true }
+      for edit topic in @topics { topic.queue.retain(it => it != name) }
+      if @speakers.last()?.name == name { @end_turn("left") }
+      if @speakers.first()?.name == name {
+        _ = @speakers.remove(0)
+        @tell(item, "ended {name} left")
+      }
+    }
+    else => {
+      return @open != 0
+        and members.has(name)
+        and @hears(name, @open)
+        and @debate(name, verb, argument)
+    }
+  }
+
+  true
+}
+
+fn Model.debate(edit self, name: Text, verb: Str, argument: Str) -> Bool {
+  top = @topics.size - 1
+  topic = @topics[top]
+  has_floor = @speakers.last()?.name == name
+  is_on_point = @speakers.any(it => it.is_on_point)
+  chair_is_free = name == @chair and @speakers.is_empty()
+  may_propose = has_floor
+    and not is_on_point
+    and if verb == "MOVE" { top == 0 } else { 1 <= top <= 2 }
+  match verb {
+    "SAY" if has_floor or name == @chair => @tell(@open, "said {name} {argument}")
+    "QUEUE" if not topic.queue.has(name) and topic.spoke.count(it => it == name) < 2 => {
+      @topics[top].queue.push(name)
+      @tell(@open, "queued {name}")
+    }
+    "UNQUEUE" if topic.queue.has(name) => {
+      @topics[top].queue.retain(it => it != name)
+      @tell(@open, "unqueued {name}")
+    }
+    "CALL" if chair_is_free and not topic.queue.is_empty() => {
+      next = @topics[top].queue.remove(0)
+      @topics[top].spoke.push(next)
+      @speakers.push(Speaker { name: next, seconds_left: 60 })
+      @tell(@open, "floor {next} 60")
+    }
+    "YIELD" if has_floor => @end_turn("yielded")
+    "STOP" if name == @chair and not @speakers.is_empty() => @end_turn("stopped")
+    "POINT" if not has_floor and not is_on_point and not topic.interrupted.has(name) => {
+      @topics[top].interrupted.push(name)
+      @speakers.push(Speaker { name, seconds_left: 20, is_on_point: true })
+      @tell(@open, "point {name} 20")
+    }
+    "MOVE" | "AMEND" if may_propose => {
+      @topics.push(Topic { spoke: [name] })
+      @tell(@open, "{if top == 0 { "motion" } else { "amendment" }} {name} {argument}")
+    }
+    "DECIDE" if chair_is_free and top > 0 => {
+      _ = @topics.pop()
+      @tell(@open, "decided {argument}")
+      @tell(@open, "resumed {@topics[top - 1].queue.join(" ")}".trim_end())
+    }
+    "CLOSE" if chair_is_free and top == 0 => {
+      @notice("closed {@open}")
+      @closed.push(@open)
+      @open = 0
+    }
+    else => return false
+  }
+
+  true
+}
+
+fn person_named(name: Str) -> Person {
+  role: Role = if name == "cleo" { :clerk } else if name == "pat" { :public } else { :member }
+  Person { name: Name(name), role }
+}
+
+// Carries out a command as the store would, and returns whether it was accepted.
+fn submit(edit meeting: Meeting, name: Str, line: Str, now: Moment) -> Bool {
+  :command(command) = protocol.parse(line) else panic("that's a query")
+  var draft = copy meeting
+  _ = draft.run(person_named(name), command, now) catch _ { return false }
+  meeting = draft
+  true
+}
+
+// The steps that can't be undone are rare, so that a debate has time to get somewhere.
+fn random_command(edit rng: random.Rng) -> (Text, Text) {
+  if rng.below(12) == 0 {
+    item = "{1 + rng.below(item_count)}"
+    return match rng.below(10) {
+      0 => ("PRIVATE", item)
+      1 | 2 => ("DECLARE", item)
+      3 => ("CLOSE", "")
+      4 | 5 => ("CHAIR", members[rng.below(members.size)])
+      else => ("OPEN", item)
+    }
+  }
+
+  verbs = [
+    "SAY", "QUEUE", "QUEUE", "UNQUEUE", "CALL", "CALL", "YIELD", "STOP", "POINT", "MOVE", "AMEND",
+    "DECIDE",
+  ]
+  verb = verbs[rng.below(verbs.size)]
+  match verb {
+    "SAY" | "MOVE" | "AMEND" => (verb, "words {rng.below(1_000)}")
+    "DECIDE" => (verb, "lost")
+    else => (verb, "")
+  }
+}
+
+fn likely_sender(model: Model, verb: Str) -> Text? {
+  match verb {
+    "CALL" | "DECIDE" | "OPEN" => model.chair
+    "SAY" | "MOVE" | "AMEND" | "YIELD" => model.speakers.last()?.name
+    else => none
+  }
+}
+
+// Returns all that was broadcast.
+fn hold_meeting(seed: Int) -> Text {
+  var rng = random.new(seed), meeting = Meeting.new(), model = Model {}, now = Moment.epoch()
+  for line in ["CHAIR ann", "RULES {rules}", "ITEM public a", "ITEM private b", "ITEM public c"] {
+    expect submit(edit meeting, "cleo", line, now)
+  }
+
+  everyone = members + ["cleo", "pat"]
+  start = Int(meeting.last_position())
+  var read_so_far = List.filled(everyone.size, 0)
+  for _ in 0..1_000 {
+    (verb, argument) = random_command(edit rng)
+    anyone = everyone[rng.below(everyone.size)]
+    name = if rng.below(2) == 0 { anyone } else { likely_sender(model, verb) else anyone }
+    expect submit(edit meeting, name, "{verb} {argument}".trim_end(), now)
+      == model.run(name, verb, argument)
+
+    seconds = rng.below(4)
+    now += Duration.from_seconds(seconds)
+    meeting.end_overdue_turn(now)
+    model.pass_time(seconds)
+
+    // One listener catches up, so the others fall behind.
+    at = rng.below(everyone.size)
+    news = meeting.news(person_named(everyone[at]), Position(start + read_so_far[at]))
+    due = model.broadcasts[read_so_far[at]..].first_items(50)
+    expect output.broadcast(news.entries)
+      == due.filter(it => model.hears(everyone[at], it.item)).map(it => it.text).join("")
+    read_so_far[at] = Int(news.through) - start
+  }
+
+  model.broadcasts.map(it => it.text).join("")
+}
+
+test "in random meetings, each person is sent just what the model says" {
+  record = List.filled_by(200, seed => hold_meeting(seed)).join("")
+
+  // The meetings have to reach the unusual cases, or they show little.
+  for text in [
+    " amendment ", " resumed ann bob", " left\n", " time_up\n", " point ", "NOTICE closed",
+  ] {
+    expect record.count(text) >= 10
+  }
+}
