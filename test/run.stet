@@ -1,22 +1,103 @@
-// Checks the built server on real sockets. It runs in an empty folder, with the program's path in
-// PROGRAM and a free port in PORT.
+// Runs a full meeting through the built server, on real sockets: a large gallery hears the longest
+// lines while one listener has stopped reading, and then the server is killed and started again.
+// It runs in an empty folder, with the program's path in PROGRAM and a free port in PORT.
 import exec
 import io
 import net
 import settings
+import tasks
+import server/listener
 
-fn main() {
+const gallery_size = 300
+const line_count = 500
+const rules = "speech_seconds=600 speeches=1 amendment_depth=1 point_seconds=60 points=1"
+const roll = [("cleo", 2), ("mayor", 1), ("ann", 1), ("gallery", 0)]
+
+type Client { socket: net.Conn, connection: listener.Connection }
+
+fn token_of(name: Str) -> Text { "token-of-{name}-0123456789" }
+
+fn sign_in(port: net.Port, name: Str) -> Client {
+  socket = net.connect("127.0.0.1", port)
+  connection = listener.wrap_outgoing(socket.id(), 60s)
+  var client = Client { socket, connection }
+  client.command("LOGIN {token_of(name)}", "OK {name}")
+  client
+}
+
+fn Client.next_line(edit self) -> Text { @connection.read_line(4_096).utf8_lossy() }
+
+// Sends a line, and checks how its reply begins. Broadcasts before the reply are dropped.
+fn Client.command(edit self, line: Str, expected: Str = "OK") {
+  @connection.send("{line}\n")
+  var reply = @next_line()
+  while reply.starts_with("LIVE") or reply.starts_with("NOTICE") { reply = @next_line() }
+
+  if not reply.starts_with(expected) { panic("a command got the wrong reply") }
+}
+
+fn words(number: Int) -> Text { "{number}".pad_end(2_000, '.') }
+
+// The transcript begins with Ann's declaration, so the mayor's words begin at line 2.
+fn Client.expect_words(edit self, kind: Str, first: Int, count: Int) {
+  for number in first..first + count {
+    if @next_line() != "{kind} 1 {number} said mayor {words(number)}" { panic("a line was wrong") }
+  }
+}
+
+fn start_server(port: net.Port) -> exec.Child {
   program = Env.get("PROGRAM") else panic("PROGRAM isn't set")
-  port = settings.port("PORT") else panic("PORT isn't set")
-  io.save("roll.txt", "cleo 2 token-of-cleo-0123456789\n")
   command = exec.any_program(program, ["--listen", "127.0.0.1:{port}", "--roll", "roll.txt"])
   :started(server) = exec.start(command, exec.Start { output: :pipe, error: :inherit })
     else panic("the server didn't start")
   if Exec.stream(server, :output)?.next() is none { panic("the server didn't start") }
 
-  client = net.connect("127.0.0.1", port)
-  client.add("LOGIN token-of-cleo-0123456789\n".bytes)
-  if (client.next() else []) != "OK cleo clerk\n" { panic("the clerk couldn't sign in") }
+  server
+}
 
-  if exec.stop(server, :term, 10s) is not :exited(0) { panic("the server didn't stop cleanly") }
+fn give_speech(port: net.Port) {
+  var mayor = sign_in(port, "mayor")
+  for number in 2..2 + line_count { mayor.command("SAY {words(number)}") }
+}
+
+fn hold_meeting(port: net.Port) {
+  var clerk = sign_in(port, "cleo"), mayor = sign_in(port, "mayor"), ann = sign_in(port, "ann")
+  for line in ["CHAIR mayor", "ITEM public Budget"] { clerk.command(line) }
+  clerk.command("RULES {rules}")
+  mayor.command("OPEN 1")
+  ann.command("DECLARE 1")
+
+  var stalled = sign_in(port, "gallery"), gallery = List<Client>()
+  for _ in 0..gallery_size { gallery.push(sign_in(port, "gallery")) }
+
+  _ = tasks.all(
+    () => tasks.each(edit gallery, (_, client) => client.expect_words("LIVE", 2, line_count)),
+    () => give_speech(port),
+  )
+  stalled.expect_words("LIVE", 2, line_count)
+
+  mayor.command("CLOSE")
+  if ann.next_line() != "NOTICE closed 1" { panic("Ann heard an item that she had left") }
+}
+
+fn check_history(port: net.Port) {
+  var ann = sign_in(port, "ann"), reader = sign_in(port, "gallery")
+  ann.command("HISTORY 1", "ERR excluded")
+  for after in 1..1 + line_count by 50 {
+    reader.command("HISTORY 1 {after}", "OK 50")
+    reader.expect_words("PAST", after + 1, 50)
+  }
+}
+
+fn main() {
+  port = settings.port("PORT") else panic("PORT isn't set")
+  io.save("roll.txt", roll.map(((name, role)) => "{name} {role} {token_of(name)}\n").join(""))
+
+  first = start_server(port)
+  hold_meeting(port)
+  _ = exec.stop(first, :kill, 10s)
+
+  second = start_server(port)
+  check_history(port)
+  if exec.stop(second, :term, 10s) is not :exited(0) { panic("the server didn't stop cleanly") }
 }
