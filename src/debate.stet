@@ -66,6 +66,15 @@ pub spec fn Floor.is_held_by(self, member: Name, now: Moment) -> Bool {
   }
 }
 
+// The member whose speech is under way, even if it has been interrupted.
+spec fn Floor.speech_maker(self) -> Name? {
+  match self {
+    :free => none
+    :speech(turn) => turn.member
+    :point(_, paused) => paused?.member
+  }
+}
+
 // Whether the member is in any queue, has the floor, or is waiting to get it back.
 pub fn Debate.involves(self, member: Name) -> Bool {
   @question.queue.has(member)
@@ -111,6 +120,11 @@ pub fn Debate.act(edit self, actor: Actor, action: Action, now: Moment) -> List<
       :decide(_) => true
       else => @question.queue == old @question.queue
     }
+  }
+
+  // A speech only ever begins with the chair's call.
+  claim if @floor.speech_maker() is some(member) and (old @floor).speech_maker() != member {
+    action is :call_next and actor.is_chair
   }
 
   // A member who isn't in the debate can only be brought into it by themselves.
