@@ -20,3 +20,25 @@
 5. A member who has declared an interest takes no further part in that item.
 6. Nobody jumps the queue, and a speaker who is interrupted gets the rest of their time back.
 7. What the server has confirmed or broadcast survives a crash, and the record is never rewritten.
+
+## Other rules that a user would notice
+- No item can open until the clerk has supplied the rules of debate. A closed item can't reopen.
+- The chair is a member, and may queue like one. To propose something, they need the floor too.
+- A chair who has declared an interest can do nothing in that item, so the clerk appoints another.
+- An interest may be declared before, during or after an item. Only its audience is told.
+- Clerks hear every item, but can't speak. An item's title isn't broadcast, since it's their words.
+- Someone excluded from an item still sees its number, its access, and when it opens and closes.
+- Exclusion also drops the lines that a slow listener hasn't been sent yet. Those that were already
+  on their way still arrive.
+- A mover keeps the floor with the time that they had left, and that counts as their first speech on
+  the new question. There's one motion at a time, and it needs no seconder.
+- An amendment that's carried doesn't rewrite the motion's text. The transcript has both.
+- Nobody can join or leave a suspended queue, except by declaring an interest.
+- The floor has to be free for `CALL`, `DECIDE` and `CLOSE`, and `CLOSE` needs every motion decided.
+- One point of order is heard at a time. Nobody may propose anything on one, or interrupt themselves.
+- A member keeps their place and their turn if they disconnect, and may have several connections. A
+  turn's time runs on while the server is down.
+- A person may send 1,000 commands in a burst, and then 10 a second. Listings don't count.
+- A connection is closed if it's silent for 30 seconds before signing in, or if it reads nothing for
+  a minute while output is waiting. When the server is full, a newcomer may take the place of one of
+  the public who has been sent nothing for 5 seconds.

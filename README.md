@@ -1,3 +1,117 @@
 # The Council Has the Floor
 
-A broker for a council's text meetings, over TCP. SPEC.md describes it.
+A broker for a council's text meetings, over TCP. The clerk supplies the rules of debate and the
+agenda, the chair calls members from a queue, and the broker copies the speaker's words to everyone
+who is entitled to hear them. It keeps a queue for each motion and amendment, allows points of
+order, and keeps the record on disk.
+
+## Running it
+Everyone signs in with a token from the roll, which has a name, a role and a token on each line. The
+roles are 0 for the public, 1 for a member and 2 for a clerk. NOTES.md says why the public signs in.
+
+    stet build
+    for person in "cleo 2" "mayor 1" "ann 1" "gallery 0"; do
+      echo "$person $(od -An -N16 -tx1 /dev/urandom | tr -d ' ')"
+    done > roll.txt
+    chmod 600 roll.txt
+    tmp/main --listen 127.0.0.1:9000 --roll roll.txt --data data
+
+Connect with any line client, such as `nc 127.0.0.1 9000`. Here each person has their own connection:
+
+    cleo     LOGIN <token>
+    cleo     RULES speech_seconds=180 speeches=2 amendment_depth=1 point_seconds=30 points=2
+    cleo     CHAIR mayor
+    cleo     ITEM public Library hours
+    gallery  LOGIN <token>
+    mayor    LOGIN <token>
+    mayor    OPEN 1
+    ann      LOGIN <token>
+    ann      QUEUE
+    mayor    CALL
+    ann      MOVE That the library opens on Sundays
+    ann      SAY It's the only day that many can come.
+
+The gallery receives:
+
+    OK gallery public
+    NOTICE opened 1
+    LIVE 1 1 queued ann
+    LIVE 1 2 floor ann 180
+    LIVE 1 3 motion ann That the library opens on Sundays
+    LIVE 1 4 said ann It's the only day that many can come.
+
+Nothing is encrypted, so put a TLS tunnel in front of it on any network that you don't trust. The
+roll is read at startup. The whole record is also held in memory, where 100,000 of the longest lines
+take about 260 MB.
+
+## The protocol
+A request is one line of UTF-8, and the first has to be `LOGIN token`. Words and titles may have
+2,000 bytes, and no control characters.
+
+| Who | Request | What it does |
+|-|-|-|
+| clerk | `RULES name=number …` | Sets all five rules of debate, for the items that open from now on |
+| clerk | `CHAIR name` | Puts a member in the chair |
+| clerk | `ITEM public title`, `ITEM private title` | Adds an item to the agenda, and replies with its number |
+| clerk or chair | `PRIVATE item` | Closes an item to the public |
+| chair | `OPEN item`, `CLOSE` | Begins and ends an item. One is open at a time |
+| chair | `CALL`, `STOP` | Gives the floor to the first in the queue, or ends the current turn |
+| chair | `DECIDE carried`, `lost` or `withdrawn` | Ends the current amendment or motion, and resumes the earlier queue |
+| member | `QUEUE`, `UNQUEUE` | Joins or leaves the queue for the current question |
+| member | `POINT` | Takes the floor at once for a point of order, and pauses any speech |
+| member | `DECLARE item` | Declares an interest, and leaves that item's audience |
+| chair or floor holder | `SAY words` | Speaks |
+| floor holder | `MOVE words`, `AMEND words` | Proposes a motion or an amendment, which gets its own queue |
+| floor holder | `YIELD` | Ends their turn |
+| anyone | `STATUS` | Lists the chair, the rules, the open item, its questions and queues, and the floor |
+| anyone | `AGENDA [after]` | Lists up to 50 items, after the one with that number |
+| anyone | `HISTORY item [after]` | Lists up to 50 lines of an item's transcript, after the one with that number |
+
+A *question* is the discussion of the item itself, a motion or an amendment. The rules are:
+
+| Rule | Range | Meaning |
+|-|-|-|
+| `speech_seconds`, `point_seconds` | 1 to 86,400 | How long a speech or a point of order may last |
+| `speeches` | 1 to 1,000 | How many speeches each member may make on one question |
+| `points` | 0 to 1,000 | How many points of order each member may raise on one question |
+| `amendment_depth` | 0 to 10 | How many amendments may be pending at once, each amending the last |
+
+Each request gets `OK …` or `ERR reason`, and a listing is `OK n` followed by n lines.
+src/refusal.stet explains the reasons, apart from two for a failing disk: `not_saved`, and
+`maybe_saved`, after which you should check before you try again. These arrive between replies:
+
+- `NOTICE` goes to everyone, with `chair name`, `rules …`, `opened item`, `closed item` or
+  `private item`.
+- `LIVE item number` goes to that item's audience, with `said name words`, `motion name words`,
+  `amendment name words`, `decided outcome`, `resumed names…`, `queued name`, `unqueued name`,
+  `floor name seconds`, `point name seconds`, `interest name`, or `ended name` and one of `yielded`,
+  `stopped`, `time_up` and `left`. History has the same lines, with `PAST` for `LIVE`.
+- `BYE reason` says that the server is closing the connection.
+
+A connection is sent what happens after it signs in. To catch up, ask for `HISTORY` after the last
+line number that you saw.
+
+## What's proved
+- Words are recorded only in the name of the chair or of the member who holds the floor and has time
+  left, and never in that of a member who has declared an interest in the item.
+- The live feed, history, the agenda and the status give nobody a line, a title or the debate of an
+  item that they're excluded from. The live feed passes over nothing that they may hear.
+- No saved change lifts an exclusion or rewrites the record.
+- Whatever happens during an amendment, the earlier queue resumes in exactly its former order, less
+  any members who declared an interest meanwhile.
+- A member who has declared an interest is in none of that item's queues, and doesn't have its floor.
+- Members join a queue at the back, and a speech begins only when the chair calls the one at the
+  front. A point of order notes the time that the speaker had left, and ending it gives back the
+  time that was noted.
+
+The proofs take the store library on trust, and stop at the meeting's state. So these are only
+tested: signing in, parsing requests and writing lines, that each connection asks in its own
+person's name and gets each line once and in order, which role may give which command, the limits in
+the rules of debate, the timer that ends turns, and surviving crashes. The tests include races, disk
+faults, random meetings compared with a plain model, and 300 listeners on the built server.
+
+## How it's built
+`talk` runs a connection, with `protocol` to read its lines and `output` to write them. `meeting` is
+the saved state, and the only way to an item's words. An `item` knows its audience, its `debate` has
+the floor, and each `question` has a queue. Broadcasting is appending to the record, which each
+connection reads at its own pace.
