@@ -18,11 +18,11 @@ data Options is cli.Cli {
   data: cli.File?,      // the folder that holds the meeting's record (data by default)
 }
 
-fn serve(address: net.Address, council: Roll) {
+fn serve(address: net.Address, council: Roll, limits: listener.Options) {
   has_listened = listener.serve(
     address.host,
     address.port,
-    talk.options,
+    limits,
     port => Console.line("listening on {address.line_with_port(port)}"),
     connection => talk.handle_connection(edit connection, council),
     talk.send_goodbye,
@@ -31,14 +31,16 @@ fn serve(address: net.Address, council: Roll) {
   if not has_listened { tasks.quit(1) }
 }
 
-// The exit code is 2 for a bad option or roll, 3 if the data is in use, 4 if it's damaged, and 1
-// for any other failure.
-fn main() {
+fn run(limits: listener.Options) {
   system.private_file_modes()  // so that this machine's other users can't read private items
   options = cli.read<Options>("council")
   council = roll.load(options.roll.path())
   data: Path = options.data?.path() else "data"
   with saved_state.Store = database.open_in(data) {
-    database.upkeep().run(() => serve(options.listen, council))
+    database.upkeep().run(() => serve(options.listen, council, limits))
   }
 }
+
+// The exit code is 2 for a bad option or roll, 3 if the data is in use, 4 if it's damaged, and 1
+// for any other failure.
+fn main() { run(talk.options) }

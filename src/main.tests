@@ -20,9 +20,11 @@ const roll_text = """
 
 const usual_rules = "speech_seconds=180 speeches=2 amendment_depth=1 point_seconds=30 points=1"
 
-fn with_server(scene: fn()) {
+fn with_server(scene: fn()) { with_program(main, scene) }
+
+fn with_program(program: concurrent fn() -> u8, scene: fn()) {
   scenarios.run(
-    main,
+    program,
     settings: ["--listen", "127.0.0.1:8090", "--roll", "roll.txt"],
     files: [("roll.txt", roll_text)],
     scene,
@@ -130,6 +132,58 @@ test "a listener may be silent for hours, and a shutdown doesn't wait for them" 
     expect since.exit_codes() == [0]
     expect checkpoint().at - since.at < 1000
     expect write_bytes("pat", "", 1s).bytes() == "BYE shutting_down\n"
+  })
+}
+
+test "a client has 30 seconds to sign in" {
+  with_server(() => {
+    for connection in ["prompt", "silent"] { expect receive(connection) == "" }
+    wait(28s)
+    sign_in_on("prompt", "ann")
+    expect receive("silent") == ""
+    wait(2s)
+    goodbye = write_bytes("silent", "", 100ms)
+    expect goodbye.bytes() == "BYE idle\n"
+    expect goodbye.is_closed()
+    expect send("prompt", "STATUS") == "OK 0"
+  })
+}
+
+test "a client can't keep its place by sending its token a byte at a time" {
+  with_server(() => {
+    for _ in 0..3 {
+      expect not write_bytes("slow", "L", 100ms).is_closed()
+      wait(21s)
+    }
+
+    expect write_bytes("slow", "", 100ms).is_closed()
+  })
+}
+
+// The real server is full only at tens of thousands of connections.
+fn main_with_three_places() -> u8 {
+  run(listener.Options { ..talk.options, max_connections: 3 }) catch _ { return 1 }
+  0
+}
+
+fn is_turned_away(name: Str) -> Bool {
+  send("{name} at the door", "LOGIN token-of-{name}-0123456789") == "BYE full"
+}
+
+test "when the server is full, members take idle places in the gallery, and never lose their own" {
+  with_program(main_with_three_places, () => {
+    sign_in(["cleo"])
+    for seat in ["first seat", "second seat"] { sign_in_on(seat, "pat") }
+    wait(4s)
+    expect is_turned_away("mayor")
+
+    wait(2s)
+    sign_in(["ann", "bob"])
+    for seat in ["first seat", "second seat"] { expect receive(seat) == "BYE idle" }
+
+    wait(1m)
+    expect is_turned_away("pat") and is_turned_away("cy")
+    for name in ["cleo", "ann", "bob"] { expect send(name, "STATUS") == "OK 0" }
   })
 }
 
@@ -302,6 +356,26 @@ test "listeners who stop reading hold up nobody, and then get just what they may
     heard = catch_up("ann")
     expect heard.size < 100
     expect heard == spoken[..heard.size - 1] + ending[2..]
+  })
+}
+
+test "a listener who reads nothing for a minute is dropped, and can catch up from history" {
+  in_meeting(["ann", "bob"], () => {
+    filler = "x".repeat(1_990)
+    spoken = List.filled_by(50, i => "LIVE 1 {i + 1} said mayor {i + 1} {filler}")
+    for number in 1..=50 { must("mayor", ["SAY {number} {filler}"]) }
+
+    // Their buffers filled about two seconds ago.
+    wait(55s)
+    expect catch_up("ann") == spoken
+    wait(3s)
+    dropped = write_bytes_until("bob", "", 2s, _ => false)
+    expect dropped.is_closed()
+    expect not dropped.bytes().contains(spoken[49])
+    expect send("ann", "HISTORY 1 50") == "OK 0"
+
+    sign_in_on("bob again", "bob")
+    expect send("bob again", "HISTORY 1") == "OK 50\n{spoken.join("\n").replace("LIVE", "PAST")}"
   })
 }
 
