@@ -1,5 +1,7 @@
 // These tests run the real main on a simulated network, disk and clock.
+import net
 import tasks
+import server/listener
 import server/scenarios {
   checkpoint, power_loss, run_command, send_sigterm, set_disk_fault, start, wait, write_bytes,
   write_bytes_until,
@@ -356,6 +358,32 @@ test "listeners who stop reading hold up nobody, and then get just what they may
     heard = catch_up("ann")
     expect heard.size < 100
     expect heard == spoken[..heard.size - 1] + ending[2..]
+  })
+}
+
+// Pat sends many requests, and reads nothing until the mayor has said some lines in private and
+// closed the item. Returns how many lines Pat is sent before the notice of that.
+fn lines_before_closing(item: Int, private_lines: Int) -> Int {
+  must("mayor", ["OPEN {item}"])
+  socket = net.connect("127.0.0.1", 8090)
+  var pat = listener.wrap_outgoing(socket.id(), 60s), count = 0
+  pat.send("LOGIN token-of-pat-0123456789\n" + "HISTORY 1\n".repeat(300))
+  pat.flush()
+  wait(1s)
+  for number in 0..private_lines { must("mayor", ["SAY {number}"]) }
+  must("mayor", ["CLOSE"])
+  while pat.read_line(4_096) != "NOTICE closed {item}" { count += 1 }
+
+  count
+}
+
+test "an outsider can't count an item's lines by how replies and notices interleave" {
+  in_meeting([], () => {
+    must("cleo", ["ITEM private Sale of the yard"])
+    must("mayor", ["SAY {"x".repeat(2_000)}", "CLOSE"])
+    after_silence = lines_before_closing(2, private_lines: 0)
+    expect 1 < after_silence < 600  // The server was held up partway through Pat's requests.
+    expect lines_before_closing(3, private_lines: 120) == after_silence
   })
 }
 

@@ -233,12 +233,26 @@ fn Meeting.item_for(self, person: Person, id: ItemId) -> Item {
   item
 }
 
+// What the person may hear of the record after one position and through another, in order.
+spec fn Meeting.audible(self, person: Person, after: Int, through: Int) -> [Entry] {
+  decreases through - after
+
+  if through <= after { return [] }
+  earlier = @audible(person, after, through - 1)
+  entry = @entry_at(through) else return earlier
+  if @is_entitled(person, entry) { earlier + [entry] } else { earlier }
+}
+
+spec fn Meeting.entry_at(self, position: Int) -> Entry? {
+  if 1 <= position <= Int.max_value() { @record.row(Position(position)) } else { none }
+}
+
 // Whatever leaves the record, live or as history, passes through here.
-fn Meeting.receivable(self, person: Person, entries: [Entry]) -> List<Entry> {
-  entries.filter(entry => match entry {
+fn Meeting.may_receive(self, person: Person, entry: Entry) -> Bool {
+  match entry {
     :notice(_) => true
     :line(line) => @items.get(line.item) is some(item) and item.admits(person)
-  })
+  }
 }
 
 pub fn Meeting.last_position(self) -> Position { Position(@record.size()) }
@@ -248,7 +262,11 @@ pub fn Meeting.has_news(self, after: Position) -> Bool { @record.has(Position(In
 // The part of the record that a person is to be sent next. `through` is where it ends.
 pub data News { entries: List<Entry>, through: Position }
 
+// Only what the person may hear counts toward a page. A connection answers one request between
+// pages, so otherwise they could count an item's hidden lines by the replies that precede a notice.
 pub fn Meeting.news(self, person: Person, after: Position) -> News {
+  require Int(after) >= 0
+
   // Nobody is sent a line of an item that they're excluded from.
   claim every entry in result.entries { @is_entitled(person, entry) }
 
@@ -259,9 +277,24 @@ pub fn Meeting.news(self, person: Person, after: Position) -> News {
     }
   }
 
-  through = min(Position(Int(after) + page_size), @last_position())
-  entries = @record.all().after(after).through(through).values()
-  News { entries: @receivable(person, entries), through }
+  // Each entry comes once, and in the order of the record.
+  claim result.entries == @audible(person, Int(after), Int(result.through))
+
+  // The feed moves on by a full page, or else to the end of the record.
+  claim after <= result.through <= max(after, Position(@record.size()))
+  claim result.entries.size == 50
+    or (result.entries.size < 50 and Int(result.through) >= @record.size())
+
+  var entries = List<Entry>(), through = after
+  while entries.size < page_size and through < @last_position() {
+    invariant entries == @audible(person, Int(after), Int(through))
+
+    through = Position(Int(through) + 1)
+    entry = @record.get(through) else panic("the record has no gaps")
+    if @may_receive(person, entry) { entries.push(entry) }
+  }
+
+  News { entries, through }
 }
 
 // Returns a page of an item's transcript, which begins with the line after the numbered one.
@@ -274,7 +307,9 @@ pub fn Meeting.history(self, person: Person, id: ItemId, after: Int) -> List<Lin
 
   _ = @item_for(person, id)
   entries = @record.all_by(it => it.line).under(id).after((id, after)).limit(page_size).values()
-  @receivable(person, entries).filter_map(entry => if entry is :line(line) { line } else { none })
+  entries
+    .filter(entry => @may_receive(person, entry))
+    .filter_map(entry => if entry is :line(line) { line } else { none })
 }
 
 // An item as the agenda shows it. There's no title for a person who is excluded from the item.

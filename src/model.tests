@@ -215,9 +215,8 @@ fn hold_meeting(seed: Int) -> Text {
     // One listener catches up, so the others fall behind.
     at = rng.below(everyone.size)
     news = meeting.news(person_named(everyone[at]), Position(start + read_so_far[at]))
-    due = model.broadcasts[read_so_far[at]..].first_items(50)
-    expect output.broadcast(news.entries)
-      == due.filter(it => model.hears(everyone[at], it.item)).map(it => it.text).join("")
+    due = model.broadcasts[read_so_far[at]..].filter(it => model.hears(everyone[at], it.item))
+    expect output.broadcast(news.entries) == due.first_items(50).map(it => it.text).join("")
     read_so_far[at] = Int(news.through) - start
   }
 
