@@ -247,7 +247,6 @@ spec fn Meeting.entry_at(self, position: Int) -> Entry? {
   if 1 <= position <= Int.max_value() { @record.row(Position(position)) } else { none }
 }
 
-// Whatever leaves the record, live or as history, passes through here.
 fn Meeting.may_receive(self, person: Person, entry: Entry) -> Bool {
   match entry {
     :notice(_) => true
@@ -305,11 +304,51 @@ pub fn Meeting.history(self, person: Person, id: ItemId, after: Int) -> List<Lin
     every line in result { @is_in_audience(person, line.item) }
   }
 
+  // It has just that item's recorded lines, with no gap or repeat in their numbers.
+  claim if succeeds {
+    every i, line in result {
+      line.item == id and line.number == after + i + 1 and @has_line(line)
+    }
+  }
+
+  // A page is short only if there's no next line.
+  claim if succeeds {
+    result.size == 50 or (result.size < 50 and not @has_line_numbered(id, after + result.size + 1))
+  }
+
   _ = @item_for(person, id)
-  entries = @record.all_by(it => it.line).under(id).after((id, after)).limit(page_size).values()
-  entries
-    .filter(entry => @may_receive(person, entry))
-    .filter_map(entry => if entry is :line(line) { line } else { none })
+  var lines = List<Line>()
+  while lines.size < page_size and after < Int.max_value() - lines.size {
+    invariant every i, line in lines {
+      line.item == id and line.number == after + i + 1 and @has_line(line)
+    }
+
+    lines.push(@find_line(id, after + lines.size + 1) else break)
+  }
+
+  lines
+}
+
+spec fn Meeting.has_line(self, line: Line) -> Bool {
+  any position: Position { @record.row(position) == some(:line(line)) }
+}
+
+spec fn Meeting.has_line_numbered(self, id: ItemId, number: Int) -> Bool {
+  any position: Position {
+    @record.row(position) is some(:line(line)) and line.item == id and line.number == number
+  }
+}
+
+fn Meeting.find_line(self, id: ItemId, number: Int) -> Line? {
+  claim if result is some(line) {
+    line.item == id and line.number == number and @has_line(line)
+  } else {
+    not @has_line_numbered(id, number)
+  }
+
+  (_, entry) = try @record.find(it => it.line, (id, number))
+  :line(line) = entry else panic("only lines are indexed")
+  line
 }
 
 // An item as the agenda shows it. There's no title for a person who is excluded from the item.
