@@ -1,5 +1,7 @@
 // The saved state of the meeting. Its tables are private, so other modules get an item's words only
 // from a method that asks who they're for.
+part saved_rules, views
+
 import server/saved_state
 import server/store
 import ./debate { Action, Actor, Debate }
@@ -9,8 +11,6 @@ import ./item { Access, Item, ItemId }
 import ./people { Name, Person }
 import ./refusal { Refusal }
 import ./words { Words }
-
-const page_size = 50
 
 // A place in the record, which is never shown to a client. The first entry is at 1.
 pub type Position = distinct Int
@@ -37,54 +37,6 @@ pub Meeting is store.Tables
 pub const database = saved_state.Database<Meeting>.new()
 
 pub fn Meeting.new() -> Meeting { Meeting {} }
-
-pub Meeting is saved_state.Stored {
-  // This runs after every change, and nothing is saved or broadcast if a rule is broken.
-  fn rules(before: Meeting, after: Meeting, edit tx: saved_state.Tx) {
-    record_is_fixed = after.record.all_old_rows(before.record, _ => false)
-    kept_record = tx.keeps_rule("the record is never rewritten", record_is_fixed)
-    proved require kept_record
-
-    exclusions_stand = after.items.all_changes(before.items, (_, earlier, later) => {
-      was = earlier else return true
-      later is some(item) and keeps_exclusions(was, item)
-    })
-
-    kept_exclusions = tx.keeps_rule("nobody who was excluded is let back in", exclusions_stand)
-    proved require kept_exclusions
-
-    speakers_were_entitled = after.record.all_changes(before.record, (_, _, entry) => {
-      some(:line(line)) = entry else return true
-      author = line.event.author() else return true
-      before.lets_speak(author, line.item, tx.now)
-    })
-
-    kept_speakers = tx.keeps_rule(
-      "only the chair and the member holding the floor are broadcast",
-      speakers_were_entitled,
-    )
-    proved require kept_speakers
-  }
-}
-
-// These two say what the rules mean in their own words, and call none of the commands' checks.
-fn keeps_exclusions(earlier: Item, later: Item) -> Bool {
-  (earlier.access is :public or later.access is :private)
-    and earlier.interested.all(member => later.interested.has(member))
-}
-
-fn Meeting.lets_speak(self, name: Name, id: ItemId, now: Moment) -> Bool {
-  item = @items.get(id) else return false
-  :open(debate) = item.stage else return false
-  holds_floor = match debate.floor {
-    :free => false
-    :speech(turn) | :point(turn, _) => turn.member == name and now < turn.until
-  }
-
-  (@chair == name or holds_floor) and not item.interested.has(name)
-}
-
-// ## Changes
 
 pub type Command =
   | appoint_chair(Name)
@@ -215,174 +167,4 @@ fn Meeting.transcribe(edit self, id: ItemId, events: [Event]) {
 
 fn Meeting.append(edit self, take entry: Entry) {
   @record.insert(Position(@record.size() + 1), entry)
-}
-
-// ## What a person may see
-
-spec fn Meeting.is_in_audience(self, person: Person, id: ItemId) -> Bool {
-  @items.row(id) is some(item) and not item.excludes(person)
-}
-
-spec fn Meeting.is_entitled(self, person: Person, entry: Entry) -> Bool {
-  if entry is :line(line) { @is_in_audience(person, line.item) } else { true }
-}
-
-fn Meeting.item_for(self, person: Person, id: ItemId) -> Item {
-  item = @items.get(id) else fail Refusal.no_such_item
-  if not item.admits(person) { fail Refusal.excluded }
-  item
-}
-
-// What the person may hear of the record after one position and through another, in order.
-spec fn Meeting.audible(self, person: Person, after: Int, through: Int) -> [Entry] {
-  decreases through - after
-
-  if through <= after { return [] }
-  earlier = @audible(person, after, through - 1)
-  entry = @entry_at(through) else return earlier
-  if @is_entitled(person, entry) { earlier + [entry] } else { earlier }
-}
-
-spec fn Meeting.entry_at(self, position: Int) -> Entry? {
-  if 1 <= position <= Int.max_value() { @record.row(Position(position)) } else { none }
-}
-
-fn Meeting.may_receive(self, person: Person, entry: Entry) -> Bool {
-  match entry {
-    :notice(_) => true
-    :line(line) => @items.get(line.item) is some(item) and item.admits(person)
-  }
-}
-
-pub fn Meeting.last_position(self) -> Position { Position(@record.size()) }
-
-pub fn Meeting.has_news(self, after: Position) -> Bool { @record.has(Position(Int(after) + 1)) }
-
-// The part of the record that a person is to be sent next. `through` is where it ends.
-pub data News { entries: List<Entry>, through: Position }
-
-// Only what the person may hear counts toward a page. A connection answers one request between
-// pages, so otherwise they could count an item's hidden lines by the replies that precede a notice.
-pub fn Meeting.news(self, person: Person, after: Position) -> News {
-  require Int(after) >= 0
-
-  // Nobody is sent a line of an item that they're excluded from.
-  claim every entry in result.entries { @is_entitled(person, entry) }
-
-  // Nothing that they're entitled to is passed over.
-  claim every position: Position {
-    if after < position <= result.through and @record.row(position) is some(entry) {
-      if @is_entitled(person, entry) { result.entries.has(entry) }
-    }
-  }
-
-  // Each entry comes once, and in the order of the record.
-  claim result.entries == @audible(person, Int(after), Int(result.through))
-
-  // The feed moves on by a full page, or else to the end of the record.
-  claim after <= result.through <= max(after, Position(@record.size()))
-  claim result.entries.size == 50
-    or (result.entries.size < 50 and Int(result.through) >= @record.size())
-
-  var entries = List<Entry>(), through = after
-  while entries.size < page_size and through < @last_position() {
-    invariant entries == @audible(person, Int(after), Int(through))
-
-    through = Position(Int(through) + 1)
-    entry = @record.get(through) else panic("the record has no gaps")
-    if @may_receive(person, entry) { entries.push(entry) }
-  }
-
-  News { entries, through }
-}
-
-// Returns a page of an item's transcript, which begins with the line after the numbered one.
-pub fn Meeting.history(self, person: Person, id: ItemId, after: Int) -> List<Line> {
-  // History is given to all of the item's audience, and has no line that the person may not hear.
-  claim succeeds == @is_in_audience(person, id)
-  claim if succeeds {
-    every line in result { @is_in_audience(person, line.item) }
-  }
-
-  // It has just that item's recorded lines, with no gap or repeat in their numbers.
-  claim if succeeds {
-    every i, line in result {
-      line.item == id and line.number == after + i + 1 and @has_line(line)
-    }
-  }
-
-  // A page is short only if there's no next line.
-  claim if succeeds {
-    result.size == 50 or (result.size < 50 and not @has_line_numbered(id, after + result.size + 1))
-  }
-
-  _ = @item_for(person, id)
-  var lines = List<Line>()
-  while lines.size < page_size and after < Int.max_value() - lines.size {
-    invariant every i, line in lines {
-      line.item == id and line.number == after + i + 1 and @has_line(line)
-    }
-
-    lines.push(@find_line(id, after + lines.size + 1) else break)
-  }
-
-  lines
-}
-
-spec fn Meeting.has_line(self, line: Line) -> Bool {
-  any position: Position { @record.row(position) == some(:line(line)) }
-}
-
-spec fn Meeting.has_line_numbered(self, id: ItemId, number: Int) -> Bool {
-  any position: Position {
-    @record.row(position) is some(:line(line)) and line.item == id and line.number == number
-  }
-}
-
-fn Meeting.find_line(self, id: ItemId, number: Int) -> Line? {
-  claim if result is some(line) {
-    line.item == id and line.number == number and @has_line(line)
-  } else {
-    not @has_line_numbered(id, number)
-  }
-
-  (_, entry) = try @record.find(it => it.line, (id, number))
-  :line(line) = entry else panic("only lines are indexed")
-  line
-}
-
-// An item as the agenda shows it. There's no title for a person who is excluded from the item.
-pub data Listing { id: ItemId, access: Access, stage: Text, title: Words? }
-
-pub fn Meeting.agenda(self, person: Person, after: ItemId) -> List<Listing> {
-  claim every listing in result {
-    (listing.title is not none) == @is_in_audience(person, listing.id)
-  }
-
-  rows = @items.all().after(after).limit(page_size).to_list()
-  rows.map(((id, item)) => listing_for(person, id, item))
-}
-
-fn listing_for(person: Person, id: ItemId, item: Item) -> Listing {
-  title: Words? = if item.admits(person) { item.title } else { none }
-  Listing { id, access: item.access, stage: item.stage.label(), title }
-}
-
-// Where the meeting stands. There's no debate for a person who is excluded from the open item.
-pub data Status { chair: Name?, rules: Rules?, item: Listing? = none, debate: Debate? = none }
-
-pub fn Meeting.status(self, person: Person) -> Status {
-  claim if result.debate is not none or result.item?.title is not none {
-    @open_item is some(id) and @is_in_audience(person, id)
-  }
-
-  var status = Status { chair: @chair, rules: @debate_rules }
-  id = @open_item else return status
-  item = @items.get(id) else panic("the open item is on the agenda")
-  :open(debate) = item.stage else panic("the open item has a debate")
-  status.rules = debate.rules
-  status.item = listing_for(person, id, item)
-  if item.admits(person) { status.debate = debate }
-
-  status
 }

@@ -1,0 +1,48 @@
+// The rules that every saved change has to keep, whichever code made it.
+part of meeting
+
+pub Meeting is saved_state.Stored {
+  // This runs after every change, and nothing is saved or broadcast if a rule is broken.
+  fn rules(before: Meeting, after: Meeting, edit tx: saved_state.Tx) {
+    record_is_fixed = after.record.all_old_rows(before.record, _ => false)
+    kept_record = tx.keeps_rule("the record is never rewritten", record_is_fixed)
+    proved require kept_record
+
+    exclusions_stand = after.items.all_changes(before.items, (_, earlier, later) => {
+      was = earlier else return true
+      later is some(item) and keeps_exclusions(was, item)
+    })
+
+    kept_exclusions = tx.keeps_rule("nobody who was excluded is let back in", exclusions_stand)
+    proved require kept_exclusions
+
+    speakers_were_entitled = after.record.all_changes(before.record, (_, _, entry) => {
+      some(:line(line)) = entry else return true
+      author = line.event.author() else return true
+      before.lets_speak(author, line.item, tx.now)
+    })
+
+    kept_speakers = tx.keeps_rule(
+      "only the chair and the member holding the floor are broadcast",
+      speakers_were_entitled,
+    )
+    proved require kept_speakers
+  }
+}
+
+// These two say what the rules mean in their own words, and call none of the commands' checks.
+fn keeps_exclusions(earlier: Item, later: Item) -> Bool {
+  (earlier.access is :public or later.access is :private)
+    and earlier.interested.all(member => later.interested.has(member))
+}
+
+fn Meeting.lets_speak(self, name: Name, id: ItemId, now: Moment) -> Bool {
+  item = @items.get(id) else return false
+  :open(debate) = item.stage else return false
+  holds_floor = match debate.floor {
+    :free => false
+    :speech(turn) | :point(turn, _) => turn.member == name and now < turn.until
+  }
+
+  (@chair == name or holds_floor) and not item.interested.has(name)
+}

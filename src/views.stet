@@ -1,0 +1,172 @@
+// What a person may see of the meeting.
+part of meeting
+
+const page_size = 50
+
+spec fn Meeting.is_in_audience(self, person: Person, id: ItemId) -> Bool {
+  @items.row(id) is some(item) and not item.excludes(person)
+}
+
+spec fn Meeting.is_entitled(self, person: Person, entry: Entry) -> Bool {
+  if entry is :line(line) { @is_in_audience(person, line.item) } else { true }
+}
+
+fn Meeting.item_for(self, person: Person, id: ItemId) -> Item {
+  item = @items.get(id) else fail Refusal.no_such_item
+  if not item.admits(person) { fail Refusal.excluded }
+  item
+}
+
+// What the person may hear of the record after one position and through another, in order.
+spec fn Meeting.audible(self, person: Person, after: Int, through: Int) -> [Entry] {
+  decreases through - after
+
+  if through <= after { return [] }
+  earlier = @audible(person, after, through - 1)
+  entry = @entry_at(through) else return earlier
+  if @is_entitled(person, entry) { earlier + [entry] } else { earlier }
+}
+
+spec fn Meeting.entry_at(self, position: Int) -> Entry? {
+  if 1 <= position <= Int.max_value() { @record.row(Position(position)) } else { none }
+}
+
+fn Meeting.may_receive(self, person: Person, entry: Entry) -> Bool {
+  match entry {
+    :notice(_) => true
+    :line(line) => @items.get(line.item) is some(item) and item.admits(person)
+  }
+}
+
+pub fn Meeting.last_position(self) -> Position { Position(@record.size()) }
+
+pub fn Meeting.has_news(self, after: Position) -> Bool { @record.has(Position(Int(after) + 1)) }
+
+// The part of the record that a person is to be sent next. `through` is where it ends.
+pub data News { entries: List<Entry>, through: Position }
+
+// Only what the person may hear counts toward a page. A connection answers one request between
+// pages, so otherwise they could count an item's hidden lines by the replies that precede a notice.
+pub fn Meeting.news(self, person: Person, after: Position) -> News {
+  require Int(after) >= 0
+
+  // Nobody is sent a line of an item that they're excluded from.
+  claim every entry in result.entries { @is_entitled(person, entry) }
+
+  // Nothing that they're entitled to is passed over.
+  claim every position: Position {
+    if after < position <= result.through and @record.row(position) is some(entry) {
+      if @is_entitled(person, entry) { result.entries.has(entry) }
+    }
+  }
+
+  // Each entry comes once, and in the order of the record.
+  claim result.entries == @audible(person, Int(after), Int(result.through))
+
+  // The feed moves on by a full page, or else to the end of the record.
+  claim after <= result.through <= max(after, Position(@record.size()))
+  claim result.entries.size == 50
+    or (result.entries.size < 50 and Int(result.through) >= @record.size())
+
+  var entries = List<Entry>(), through = after
+  while entries.size < page_size and through < @last_position() {
+    invariant entries == @audible(person, Int(after), Int(through))
+
+    through = Position(Int(through) + 1)
+    entry = @record.get(through) else panic("the record has no gaps")
+    if @may_receive(person, entry) { entries.push(entry) }
+  }
+
+  News { entries, through }
+}
+
+// Returns a page of an item's transcript, which begins with the line after the numbered one.
+pub fn Meeting.history(self, person: Person, id: ItemId, after: Int) -> List<Line> {
+  // History is given to all of the item's audience, and has no line that the person may not hear.
+  claim succeeds == @is_in_audience(person, id)
+  claim if succeeds {
+    every line in result { @is_in_audience(person, line.item) }
+  }
+
+  // It has just that item's recorded lines, with no gap or repeat in their numbers.
+  claim if succeeds {
+    every i, line in result {
+      line.item == id and line.number == after + i + 1 and @has_line(line)
+    }
+  }
+
+  // A page is short only if there's no next line.
+  claim if succeeds {
+    result.size == 50 or (result.size < 50 and not @has_line_numbered(id, after + result.size + 1))
+  }
+
+  _ = @item_for(person, id)
+  var lines = List<Line>()
+  while lines.size < page_size and after < Int.max_value() - lines.size {
+    invariant every i, line in lines {
+      line.item == id and line.number == after + i + 1 and @has_line(line)
+    }
+
+    lines.push(@find_line(id, after + lines.size + 1) else break)
+  }
+
+  lines
+}
+
+spec fn Meeting.has_line(self, line: Line) -> Bool {
+  any position: Position { @record.row(position) == some(:line(line)) }
+}
+
+spec fn Meeting.has_line_numbered(self, id: ItemId, number: Int) -> Bool {
+  any position: Position {
+    @record.row(position) is some(:line(line)) and line.item == id and line.number == number
+  }
+}
+
+fn Meeting.find_line(self, id: ItemId, number: Int) -> Line? {
+  claim if result is some(line) {
+    line.item == id and line.number == number and @has_line(line)
+  } else {
+    not @has_line_numbered(id, number)
+  }
+
+  (_, entry) = try @record.find(it => it.line, (id, number))
+  :line(line) = entry else panic("only lines are indexed")
+  line
+}
+
+// An item as the agenda shows it. There's no title for a person who is excluded from the item.
+pub data Listing { id: ItemId, access: Access, stage: Text, title: Words? }
+
+pub fn Meeting.agenda(self, person: Person, after: ItemId) -> List<Listing> {
+  claim every listing in result {
+    (listing.title is not none) == @is_in_audience(person, listing.id)
+  }
+
+  rows = @items.all().after(after).limit(page_size).to_list()
+  rows.map(((id, item)) => listing_for(person, id, item))
+}
+
+fn listing_for(person: Person, id: ItemId, item: Item) -> Listing {
+  title: Words? = if item.admits(person) { item.title } else { none }
+  Listing { id, access: item.access, stage: item.stage.label(), title }
+}
+
+// Where the meeting stands. There's no debate for a person who is excluded from the open item.
+pub data Status { chair: Name?, rules: Rules?, item: Listing? = none, debate: Debate? = none }
+
+pub fn Meeting.status(self, person: Person) -> Status {
+  claim if result.debate is not none or result.item?.title is not none {
+    @open_item is some(id) and @is_in_audience(person, id)
+  }
+
+  var status = Status { chair: @chair, rules: @debate_rules }
+  id = @open_item else return status
+  item = @items.get(id) else panic("the open item is on the agenda")
+  :open(debate) = item.stage else panic("the open item has a debate")
+  status.rules = debate.rules
+  status.item = listing_for(person, id, item)
+  if item.admits(person) { status.debate = debate }
+
+  status
+}
