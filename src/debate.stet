@@ -301,45 +301,3 @@ pub fn Debate.check_finished(self) {
   if not @suspended.is_empty() { fail Refusal.undecided }
   if @floor is not :free { fail Refusal.floor_taken }
 }
-
-// ## An amendment from start to end
-
-// Each of the ways that a debate can change.
-pub type Step = act(Actor, Action, Moment) | leave(Name, Moment) | check_time(Moment)
-
-// Nothing calls this. It's here for its claim: whatever happens during an amendment, including
-// further amendments, the earlier queue resumes in exactly its former order, less any members who
-// declared an interest meanwhile.
-pub fn queue_resumes_in_order(
-  before: Debate,
-  mover: Actor,
-  words: Words,
-  moved_at: Moment,
-  steps: [Step],
-) -> Bool {
-  claim result
-
-  depth = before.suspended.size
-  var debate = copy before, expected = copy before.question.queue
-  _ = debate.act(mover, :amend(words), moved_at) catch _ { return true }
-  for step in steps {
-    invariant debate.suspended.size > depth and debate.suspended[depth].queue == expected
-
-    match step {
-      :act(actor, action, now) => {
-        var draft = copy debate  // The store discards the draft of a change that's refused.
-        _ = draft.act(actor, action, now) catch _ { continue }
-        debate = draft
-      }
-      :leave(member, now) => {
-        _ = debate.remove(member, now)
-        expected = expected.filter(name => name != member)
-      }
-      :check_time(now) => _ = debate.end_overdue_turn(now)
-    }
-
-    if debate.suspended.size == depth { return debate.question.queue == expected }
-  }
-
-  true
-}

@@ -3,6 +3,7 @@ import server/store
 import ./debate { Action, Actor, Debate }
 import ./debate_rules { Rules }
 import ./events { Event }
+import ./item_rules
 import ./people { Name, Person }
 import ./refusal { Refusal }
 import ./words { Words }
@@ -28,6 +29,9 @@ pub type Item {
       if (old self).excludes(person) { @excludes(person) }
     }
   }
+
+  // A suspended queue resumes as it was.
+  claim every method { item_rules.keeps_suspended_queues(old self, self) }
 
 pub Item is store.Row
 

@@ -7,6 +7,7 @@ import server/store
 import ./debate { Action, Actor, Debate }
 import ./debate_rules { Rules }
 import ./events { Entry, Event, Line, Notice }
+import ./item_rules
 import ./item { Access, Item, ItemId }
 import ./people { Name, Person }
 import ./refusal { Refusal }

@@ -1,25 +1,37 @@
 // These tests break each of the store's rules on purpose, which the commands never do.
 
-// Returns whether the rules allow this edit while the mayor is chairing item 1, which is private.
-// Ann has declared an interest in it, and Bob has the floor.
-fn is_allowed(make_edit: fn(edit Meeting)) -> Bool {
-  (clerk, mayor) = (Person { name: "cleo", role: :clerk }, Person { name: "mayor", role: :member })
-  rules = Rules { speech_seconds: 60, speeches: 1, amendment_depth: 1, point_seconds: 9, points: 1 }
-  now = Moment.epoch()
-  var before = Meeting.new()
-  _ = before.run(clerk, :appoint_chair("mayor"), now)
-  _ = before.run(clerk, :set_rules(rules), now)
-  _ = before.run(clerk, :add_item(:private, "Depot"), now)
-  _ = before.run(mayor, :open_item(ItemId(1)), now)
-  _ = before.run(Person { name: "ann", role: :member }, :declare_interest(ItemId(1)), now)
-  _ = before.run(Person { name: "bob", role: :member }, :act(:join_queue), now)
-  _ = before.run(mayor, :act(:call_next), now)
+const now = Moment.epoch()
 
+fn clerk() -> Person { Person { name: "cleo", role: :clerk } }
+fn member(name: Name) -> Person { Person { name, role: :member } }
+
+fn Meeting.play(edit self, steps: [(Name, Action)]) {
+  for (name, action) in steps { _ = @run(member(name), :act(action), now) }
+}
+
+// The mayor is chairing item 1, which is private. Ann has declared an interest in it, and Bob has
+// the floor.
+fn sitting() -> Meeting {
+  rules = Rules { speech_seconds: 60, speeches: 1, amendment_depth: 1, point_seconds: 9, points: 1 }
+  var meeting = Meeting.new()
+  _ = meeting.run(clerk(), :appoint_chair("mayor"), now)
+  _ = meeting.run(clerk(), :set_rules(rules), now)
+  _ = meeting.run(clerk(), :add_item(:private, "Depot"), now)
+  _ = meeting.run(member("mayor"), :open_item(ItemId(1)), now)
+  _ = meeting.run(member("ann"), :declare_interest(ItemId(1)), now)
+  meeting.play([("bob", :join_queue), ("mayor", :call_next)])
+  meeting
+}
+
+// Returns the name of the rule that refuses this edit, if one does.
+fn rule_against(before: Meeting, make_edit: fn(edit Meeting)) -> Text? {
   var after = copy before, tx = saved_state.fake_tx("", now)
   make_edit(edit after)
   saved_state.run_rules(before, after, edit tx)
-  tx.broken_rule is none
+  tx.broken_rule.map(broken => "{broken.text()}")
 }
+
+fn is_allowed(make_edit: fn(edit Meeting)) -> Bool { rule_against(sitting(), make_edit) is none }
 
 test "words are saved only for the chair and the member holding the floor" {
   expect is_allowed(meeting => meeting.transcribe(ItemId(1), [
@@ -41,4 +53,33 @@ test "an exclusion can't be lifted" {
     _ = item.declare_interest("ann", Moment.epoch())
     meeting.items.put(ItemId(1), item)
   })
+}
+
+// Saves item 1 as it would be after these steps, and records nothing.
+fn Meeting.swap_item(edit self, steps: [(Name, Action)]) {
+  var other = sitting()
+  other.play(steps)
+  @items.put(ItemId(1), other.items.get(ItemId(1)) else panic("item 1 is on the agenda"))
+}
+
+// Bob moves a motion, and then an amendment while these members wait to speak on the motion.
+fn amendment(waiting: [Name]) -> List<(Name, Action)> {
+  var steps: List<(Name, Action)> = [("bob", :move("Sell it"))]
+  for name in waiting { steps.push((name, :join_queue)) }
+  steps.push(("bob", :amend("Lease it")))
+  steps.push(("bob", :yield_floor))
+  steps
+}
+
+fn during_amendment() -> Meeting {
+  var meeting = sitting()
+  meeting.play(amendment(["cy", "di"]))
+  meeting
+}
+
+test "a suspended queue can't be changed, while it waits or as it resumes" {
+  waiting: List<Name> = each(["di", "cy"], ["cy"], ["cy", "di", "mayor"])
+  ending: List<(Name, Action)> = each([], [("mayor", :decide(:lost))])
+  expect rule_against(during_amendment(), meeting => meeting.swap_item(amendment(waiting) + ending))
+    == "a suspended queue resumes as it was"
 }

@@ -10,7 +10,7 @@ pub Meeting is saved_state.Stored {
 
     exclusions_stand = after.items.all_changes(before.items, (_, earlier, later) => {
       was = earlier else return true
-      later is some(item) and keeps_exclusions(was, item)
+      later is some(item) and item_rules.keeps_exclusions(was, item)
     })
 
     kept_exclusions = tx.keeps_rule("nobody who was excluded is let back in", exclusions_stand)
@@ -27,15 +27,18 @@ pub Meeting is saved_state.Stored {
       speakers_were_entitled,
     )
     proved require kept_speakers
+
+    queues_wait = after.items.all_changes(before.items, (_, earlier, later) => {
+      was = earlier else return true
+      later is some(item) and item_rules.keeps_suspended_queues(was, item)
+    })
+
+    kept_suspended = tx.keeps_rule("a suspended queue resumes as it was", queues_wait)
+    proved require kept_suspended
   }
 }
 
-// These two say what the rules mean in their own words, and call none of the commands' checks.
-fn keeps_exclusions(earlier: Item, later: Item) -> Bool {
-  (earlier.access is :public or later.access is :private)
-    and earlier.interested.all(member => later.interested.has(member))
-}
-
+// This says what the rule means in its own words, and calls none of the commands' checks.
 fn Meeting.lets_speak(self, name: Name, id: ItemId, now: Moment) -> Bool {
   item = @items.get(id) else return false
   :open(debate) = item.stage else return false
