@@ -60,6 +60,7 @@ pub fn Item.make_private(edit self) {
 
 pub fn Item.declare_interest(edit self, member: Name, now: Moment) -> List<Event> {
   claim @interested == old @interested + [member]
+  claim item_rules.tells_of_resuming(old self, self, result)
 
   @interested.push(member)
   var events: List<Event> = [:interest(member)]
@@ -84,12 +85,16 @@ pub fn Item.close(edit self) {
 }
 
 pub fn Item.act(edit self, actor: Actor, action: Action, now: Moment) -> List<Event> {
+  claim if succeeds { item_rules.tells_of_resuming(old self, self, result) }
+
   if @interested.has(actor.name) { fail Refusal.excluded }
   if edit @stage is :open(debate) { return debate.act(actor, action, now) }
   fail Refusal.no_open_item
 }
 
 pub fn Item.end_overdue_turn(edit self, now: Moment) -> List<Event> {
+  claim item_rules.tells_of_resuming(old self, self, result)
+
   if edit @stage is :open(debate) { debate.end_overdue_turn(now) } else { [] }
 }
 

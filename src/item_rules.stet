@@ -1,5 +1,6 @@
 // What one change may do to an item. The saved rules ask these of every change, so they call none
 // of the code that runs a debate.
+import ./events { Event }
 import ./item { Item }
 import ./people { Name }
 
@@ -11,7 +12,7 @@ pub fn keeps_exclusions(earlier: Item, later: Item) -> Bool {
 // ## Suspended queues
 
 // How many questions are suspended.
-pub fn depth(item: Item) -> Int {
+fn depth(item: Item) -> Int {
   if item.stage is :open(debate) { debate.suspended.size } else { 0 }
 }
 
@@ -31,6 +32,20 @@ pub fn keeps_suspended_queues(earlier: Item, later: Item) -> Bool {
 fn keeps_queue_at(earlier: Item, later: Item, level: Int) -> Bool {
   queue = queue_at(earlier, level) else return false
   queue_at(later, level) == queue.filter(name => not later.interested.has(name))
+}
+
+// Returns the queue that a change has brought back, if it has brought one back.
+pub fn resumed_queue(earlier: Item?, later: Item?) -> List<Name>? {
+  (was, item) = (try earlier, try later)
+  if depth(item) < depth(was) { queue_at(item, depth(item)) } else { none }
+}
+
+// Whether the events end by naming the queue that has come back, if one has, and name no other.
+pub spec fn tells_of_resuming(earlier: Item, later: Item, events: [Event]) -> Bool {
+  resumed = resumed_queue(earlier, later)
+  (resumed is none or events.last() is some(:resumed(_))) and every event in events {
+    if event is :resumed(queue) { resumed == queue }
+  }
 }
 
 // `saves` is an item as it was saved, from just before an amendment or a motion to just after its

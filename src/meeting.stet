@@ -160,7 +160,11 @@ pub fn Meeting.end_overdue_turn(edit self, now: Moment) {
 fn Meeting.announce(edit self, notice: Notice) { @append(:notice(notice)) }
 
 fn Meeting.transcribe(edit self, id: ItemId, events: [Event]) {
-  for event in events {
+  claim @has_transcribed(old self, id, events)
+
+  for done, event in events {
+    invariant @has_transcribed(old self, id, events[..done])
+
     number = @record.all_by(it => it.line).under(id).count() + 1
     @append(:line(Line { item: id, number, event }))
   }
@@ -168,4 +172,20 @@ fn Meeting.transcribe(edit self, id: ItemId, events: [Event]) {
 
 fn Meeting.append(edit self, take entry: Entry) {
   @record.insert(Position(@record.size() + 1), entry)
+}
+
+// Whether these events, and nothing else, have been added to the end of the record.
+spec fn Meeting.has_transcribed(self, before: Meeting, id: ItemId, events: [Event]) -> Bool {
+  start = before.record.size()
+  @record.size() == start + events.size and every position: Position {
+    at = Int(position) - start - 1
+    if 0 <= at < events.size {
+      @record.row(position) is some(:line(line))
+        and line.item == id
+        and line.event == events[at]
+        and before.record.row(position) is none
+    } else {
+      identical(@record.row(position), before.record.row(position))
+    }
+  }
 }

@@ -83,3 +83,18 @@ test "a suspended queue can't be changed, while it waits or as it resumes" {
   expect rule_against(during_amendment(), meeting => meeting.swap_item(amendment(waiting) + ending))
     == "a suspended queue resumes as it was"
 }
+
+test "a queue can't resume unannounced, or be announced wrongly" {
+  rule = "the resumed line names the queue that resumes"
+  decided = amendment(["cy", "di"]) + [("mayor", :decide(:lost))]
+  for (queue, objection) in [(["cy", "di"], none), (["di", "cy"], some(rule))] {
+    expect objection == rule_against(during_amendment(), meeting => {
+      meeting.swap_item(decided)
+      meeting.transcribe(ItemId(1), [:resumed(queue.map(name => Name(name)))])
+    })
+  }
+
+  expect rule_against(during_amendment(), meeting => meeting.swap_item(decided)) == rule
+  expect rule_against(during_amendment(), meeting => meeting.transcribe(ItemId(1), [:resumed([])]))
+    == rule
+}

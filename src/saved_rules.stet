@@ -35,6 +35,25 @@ pub Meeting is saved_state.Stored {
 
     kept_suspended = tx.keeps_rule("a suspended queue resumes as it was", queues_wait)
     proved require kept_suspended
+
+    resumptions_are_true = after.record.all_changes(before.record, (_, _, entry) => {
+      some(:line(line)) = entry else return true
+      :resumed(queue) = line.event else return true
+      item_rules.resumed_queue(before.items.get(line.item), after.items.get(line.item)) == queue
+    })
+
+    resumptions_are_told = after.items.all_changes(before.items, (id, earlier, later) => {
+      queue = item_rules.resumed_queue(earlier, later) else return true
+      after.record.get(after.last_position()) is some(:line(line))
+        and line.item == id
+        and line.event == :resumed(queue)
+    })
+
+    kept_resumptions = tx.keeps_rule(
+      "the resumed line names the queue that resumes",
+      resumptions_are_true and resumptions_are_told,
+    )
+    proved require kept_resumptions
   }
 }
 
