@@ -30,6 +30,9 @@ pub type Item {
     }
   }
 
+  // Nobody jumps the queue.
+  claim every method { item_rules.keeps_queue_order(old self, self) }
+
   // A suspended queue resumes as it was.
   claim every method { item_rules.keeps_suspended_queues(old self, self) }
 
@@ -61,11 +64,13 @@ pub fn Item.make_private(edit self) {
 pub fn Item.declare_interest(edit self, member: Name, now: Moment) -> List<Event> {
   claim @interested == old @interested + [member]
   claim item_rules.tells_of_resuming(old self, self, result)
+  claim item_rules.keeps_speaking_time(old self, self, now)
 
   @interested.push(member)
   var events: List<Event> = [:interest(member)]
   if edit @stage is :open(debate) { events.append(debate.remove(member, now)) }
 
+  proof item_rules.leaving_is_fair(old self, self, member)
   events
 }
 
@@ -86,6 +91,7 @@ pub fn Item.close(edit self) {
 
 pub fn Item.act(edit self, actor: Actor, action: Action, now: Moment) -> List<Event> {
   claim if succeeds { item_rules.tells_of_resuming(old self, self, result) }
+  claim item_rules.keeps_speaking_time(old self, self, now)
 
   if @interested.has(actor.name) { fail Refusal.excluded }
   if edit @stage is :open(debate) { return debate.act(actor, action, now) }
@@ -94,6 +100,7 @@ pub fn Item.act(edit self, actor: Actor, action: Action, now: Moment) -> List<Ev
 
 pub fn Item.end_overdue_turn(edit self, now: Moment) -> List<Event> {
   claim item_rules.tells_of_resuming(old self, self, result)
+  claim item_rules.keeps_speaking_time(old self, self, now)
 
   if edit @stage is :open(debate) { debate.end_overdue_turn(now) } else { [] }
 }

@@ -1,5 +1,6 @@
 // What one change may do to an item. The saved rules ask these of every change, so they call none
 // of the code that runs a debate.
+import ./debate { Floor }
 import ./events { Event }
 import ./item { Item }
 import ./people { Name }
@@ -7,6 +8,54 @@ import ./people { Name }
 pub fn keeps_exclusions(earlier: Item, later: Item) -> Bool {
   (earlier.access is :public or later.access is :private)
     and earlier.interested.all(member => later.interested.has(member))
+}
+
+// ## The current queue and the floor
+
+// A speech begins only for the member at the front of the queue. Otherwise, one member may join at
+// the back or leave. The queue for a new question starts out empty.
+pub fn keeps_queue_order(earlier: Item, later: Item) -> Bool {
+  :open(debate) = later.stage else return true
+  queue = debate.question.queue
+  :open(was) = earlier.stage else return queue.is_empty() and debate.floor is :free
+  waiting = was.question.queue
+  if speech_maker(debate.floor) is some(member) and speech_maker(was.floor) != member {
+    return depth(later) == depth(earlier) and waiting == [member] + queue
+  }
+
+  if depth(later) > depth(earlier) { return queue.is_empty() }
+  depth(later) < depth(earlier)
+    or queue == waiting
+    or (queue.last() is some(newcomer) and queue == waiting + [newcomer])
+    or waiting.any(leaver => queue == waiting.filter(name => name != leaver))
+}
+
+// The member whose speech is under way, even if it has been interrupted.
+fn speech_maker(floor: Floor) -> Name? {
+  match floor {
+    :free => none
+    :speech(turn) => turn.member
+    :point(_, paused) => paused?.member
+  }
+}
+
+// A point of order notes the time that the speaker had left, and that's the time they get back.
+// Nothing else moves the end of a speech.
+pub fn keeps_speaking_time(earlier: Item, later: Item, now: Moment) -> Bool {
+  :open(was) = earlier.stage else return true
+  speaker = speech_maker(was.floor) else return true
+  :open(debate) = later.stage else return false
+  if later.interested.has(speaker) { return true }
+  match (was.floor, debate.floor) {
+    (:speech(_), :free) => true
+    (:speech(turn), :speech(same)) => same == turn
+    (:speech(turn), :point(_, some(paused))) =>
+      paused.member == speaker and paused.time_left == max(turn.until - now, 0s)
+    (:point(_, paused), :point(_, still_paused)) => still_paused == paused
+    (:point(_, some(paused)), :speech(turn)) =>
+      turn.member == speaker and turn.until == now + paused.time_left
+    else => false
+  }
 }
 
 // ## Suspended queues
@@ -66,6 +115,31 @@ pub proof fn queue_resumes_in_order(saves: [Item]) {
     and after.question.queue == before.question.queue.filter(name => not last.interested.has(name))
 
   queue_waits(saves, saves.size - 1)
+}
+
+// ## Lemmas
+
+pub proof fn leaving_is_fair(earlier: Item, later: Item, member: Name) {
+  require later.interested == earlier.interested + [member] and depth(later) == depth(earlier)
+  require every level in 0..depth(earlier) {
+    queue_at(earlier, level) is some(queue)
+      and queue_at(later, level) == queue.filter(name => name != member)
+  }
+
+  claim keeps_suspended_queues(earlier, later)
+
+  prove every level in 0..depth(earlier) { keeps_queue_at(earlier, later, level) } by {
+    if queue_at(earlier, level) is some(queue) {
+      prove every name in earlier.interested { not queue.has(name) }
+      only_leaver_goes(queue, earlier.interested, later.interested, member)
+    }
+  }
+}
+
+proof fn only_leaver_goes(queue: [Name], gone: [Name], now_gone: [Name], leaver: Name) {
+  require now_gone == gone + [leaver], every name in gone { not queue.has(name) }
+
+  claim queue.filter(name => name != leaver) == queue.filter(name => not now_gone.has(name))
 }
 
 proof fn queue_waits(saves: [Item], last: Int) {

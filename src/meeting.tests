@@ -62,6 +62,40 @@ fn Meeting.swap_item(edit self, steps: [(Name, Action)]) {
   @items.put(ItemId(1), other.items.get(ItemId(1)) else panic("item 1 is on the agenda"))
 }
 
+test "nobody can jump the queue, or get a speech from outside it" {
+  var before = sitting()
+  before.play([("cy", :join_queue), ("di", :join_queue), ("bob", :yield_floor)])
+  steps: List<(Name, Action)> = each(
+    [("di", :join_queue), ("cy", :join_queue), ("bob", :yield_floor)],
+    [("mayor", :join_queue), ("cy", :join_queue), ("di", :join_queue), ("bob", :yield_floor)],
+    [("di", :join_queue), ("cy", :join_queue), ("bob", :yield_floor), ("mayor", :call_next)],
+    [("cy", :join_queue), ("di", :join_queue)],
+    [("bob", :yield_floor)],
+  )
+  expect rule_against(before, meeting => meeting.swap_item(steps)) == "nobody jumps the queue"
+}
+
+test "a speaker can't gain or lose time by a point of order" {
+  (lateness, rule) =
+    each<(Duration, Text?)>((0s, none), (1s, some("an interrupted speaker gets their time back")))
+  expect rule == rule_against(sitting(), meeting => {
+    _ = meeting.run(member("cy"), :act(:raise_point), now + lateness)
+  })
+
+  var interrupted = sitting()
+  interrupted.play([("cy", :raise_point)])
+  expect rule == rule_against(interrupted, meeting => {
+    _ = meeting.run(member("cy"), :act(:yield_floor), now + lateness)
+  })
+}
+
+test "a speaker can't lose the floor by a point of order" {
+  var interrupted = sitting()
+  interrupted.play([("cy", :raise_point)])
+  expect rule_against(interrupted, meeting => meeting.swap_item([("bob", :yield_floor)]))
+    == "an interrupted speaker gets their time back"
+}
+
 // Bob moves a motion, and then an amendment while these members wait to speak on the motion.
 fn amendment(waiting: [Name]) -> List<(Name, Action)> {
   var steps: List<(Name, Action)> = [("bob", :move("Sell it"))]

@@ -8,16 +8,11 @@ pub Meeting is saved_state.Stored {
     kept_record = tx.keeps_rule("the record is never rewritten", record_is_fixed)
     proved require kept_record
 
-    exclusions_stand = after.items.all_changes(before.items, (_, earlier, later) => {
-      was = earlier else return true
-      later is some(item) and item_rules.keeps_exclusions(was, item)
-    })
-
+    exclusions_stand = all_item_edits(before, after, item_rules.keeps_exclusions)
     kept_exclusions = tx.keeps_rule("nobody who was excluded is let back in", exclusions_stand)
     proved require kept_exclusions
 
-    speakers_were_entitled = after.record.all_changes(before.record, (_, _, entry) => {
-      some(:line(line)) = entry else return true
+    speakers_were_entitled = all_new_lines(before, after, line => {
       author = line.event.author() else return true
       before.lets_speak(author, line.item, tx.now)
     })
@@ -28,16 +23,23 @@ pub Meeting is saved_state.Stored {
     )
     proved require kept_speakers
 
-    queues_wait = after.items.all_changes(before.items, (_, earlier, later) => {
-      was = earlier else return true
-      later is some(item) and item_rules.keeps_suspended_queues(was, item)
-    })
+    queues_are_fair = all_item_edits(before, after, item_rules.keeps_queue_order)
+    kept_order = tx.keeps_rule("nobody jumps the queue", queues_are_fair)
+    proved require kept_order
 
+    time_is_kept = all_item_edits(
+      before,
+      after,
+      (was, item) => item_rules.keeps_speaking_time(was, item, tx.now),
+    )
+    kept_time = tx.keeps_rule("an interrupted speaker gets their time back", time_is_kept)
+    proved require kept_time
+
+    queues_wait = all_item_edits(before, after, item_rules.keeps_suspended_queues)
     kept_suspended = tx.keeps_rule("a suspended queue resumes as it was", queues_wait)
     proved require kept_suspended
 
-    resumptions_are_true = after.record.all_changes(before.record, (_, _, entry) => {
-      some(:line(line)) = entry else return true
+    resumptions_are_true = all_new_lines(before, after, line => {
       :resumed(queue) = line.event else return true
       item_rules.resumed_queue(before.items.get(line.item), after.items.get(line.item)) == queue
     })
@@ -55,6 +57,21 @@ pub Meeting is saved_state.Stored {
     )
     proved require kept_resumptions
   }
+}
+
+// An item that has been removed doesn't pass.
+inline fn all_item_edits(before: Meeting, after: Meeting, rule: fn(Item, Item) -> Bool) -> Bool {
+  after.items.all_changes(before.items, (_, earlier, later) => {
+    was = earlier else return true
+    later is some(item) and rule(was, item)
+  })
+}
+
+inline fn all_new_lines(before: Meeting, after: Meeting, rule: fn(Line) -> Bool) -> Bool {
+  after.record.all_changes(before.record, (_, _, entry) => {
+    some(:line(line)) = entry else return true
+    rule(line)
+  })
 }
 
 // This says what the rule means in its own words, and calls none of the commands' checks.
