@@ -99,6 +99,20 @@ pub fn Debate.act(edit self, actor: Actor, action: Action, now: Moment) -> List<
     succeeds == may_speak and if succeeds { result == [:said(actor.name, words)] }
   }
 
+  // Only a member who is making a speech can propose anything, and their words aren't altered.
+  claim if succeeds and action is :move(words) | :amend(words) {
+    old @floor is :speech(turn)
+      and turn.member == actor.name
+      and now < turn.until
+      and result is [:moved(proposal)]
+      and proposal.mover == actor.name
+      and proposal.words == words
+      and @question.proposal == proposal
+  }
+
+  // Only the chair calls a speaker, stops one, or decides a question.
+  claim if succeeds and action is :call_next | :stop_speaker | :decide(_) { actor.is_chair }
+
   // A proposal suspends the question as it stands, a decision brings back the last one that was
   // suspended, and nothing else touches them.
   claim if succeeds {

@@ -33,8 +33,9 @@ pub data Line { item: ItemId, number: Int, event: Event }
 
 pub type Entry = notice(Notice) | line(Line)
 
-// Returns whose words the event carries, if it carries any.
-pub fn Event.author(self) -> Name? {
+// Returns whose words the event carries, if it carries any. The saved rule on who is broadcast
+// works that out for itself, so that one slip can't empty both it and the claims.
+pub spec fn Event.author(self) -> Name? {
   match self {
     :said(speaker, _) => speaker
     :moved(proposal) => proposal.mover

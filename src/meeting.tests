@@ -1,4 +1,5 @@
 // These tests break each of the store's rules on purpose, which the commands never do.
+import ./events { Proposal, ProposalKind }
 
 const now = Moment.epoch()
 
@@ -33,13 +34,24 @@ fn rule_against(before: Meeting, make_edit: fn(edit Meeting)) -> Text? {
 
 fn is_allowed(make_edit: fn(edit Meeting)) -> Bool { rule_against(sitting(), make_edit) is none }
 
-test "words are saved only for the chair and the member holding the floor" {
-  expect is_allowed(meeting => meeting.transcribe(ItemId(1), [
-    :said("mayor", "a"),
-    :said("bob", "b"),
-  ]))
-  expect not is_allowed(meeting => meeting.transcribe(ItemId(1), [:said("cy", "c")]))
-  expect not is_allowed(meeting => meeting.transcribe(ItemId(2), [:said("bob", "elsewhere")]))
+fn words_of(name: Name, kind: ProposalKind?) -> Event {
+  if kind is some(it) {
+    :moved(Proposal { kind: it, mover: name, words: "a" })
+  } else {
+    :said(name, "a")
+  }
+}
+
+test "words of any kind are saved only for the chair and the member holding the floor" {
+  kind = each<ProposalKind?>(none, :motion, :amendment)
+  expect is_allowed(meeting => {
+    meeting.transcribe(ItemId(1), [words_of("mayor", kind), words_of("bob", kind)])
+  })
+
+  (name, item) = each<(Name, Int)>(("cy", 1), ("ann", 1), ("bob", 2))
+  expect rule_against(sitting(), meeting => meeting.transcribe(ItemId(item), [
+    words_of(name, kind),
+  ])) == "only the chair and the member holding the floor are broadcast"
 }
 
 test "the record can't be rewritten" {

@@ -12,9 +12,11 @@ pub Meeting is saved_state.Stored {
     kept_exclusions = tx.keeps_rule("nobody who was excluded is let back in", exclusions_stand)
     proved require kept_exclusions
 
-    speakers_were_entitled = all_new_lines(before, after, line => {
-      author = line.event.author() else return true
-      before.lets_speak(author, line.item, tx.now)
+    speakers_were_entitled = all_new_lines(before, after, line => match line.event {
+      :said(speaker, _) => before.lets_speak(speaker, line.item, tx.now)
+      :moved(proposal) => before.lets_speak(proposal.mover, line.item, tx.now)
+      :interest(_) | :queued(_) | :unqueued(_) | :floor(_, _) | :point(_, _) | :ended(_, _) => true
+      :decided(_) | :resumed(_) => true
     })
 
     kept_speakers = tx.keeps_rule(
