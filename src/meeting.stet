@@ -49,8 +49,73 @@ pub type Command =
   | declare_interest(ItemId)
   | act(Action)
 
+// README.md's table of who may give which command. The debate itself decides who has the floor.
+spec fn Meeting.may_give(self, person: Person, command: Command) -> Bool {
+  is_chair = person.role is :member and @chair == person.name
+  match command {
+    :appoint_chair(_) | :set_rules(_) | :add_item(_, _) => person.role is :clerk
+    :make_private(_) => person.role is :clerk or is_chair
+    :open_item(_) | :close_item | :act(:call_next | :stop_speaker | :decide(_)) => is_chair
+    :declare_interest(_) | :act(_) => person.role is :member
+  }
+}
+
+// The item that the command is about.
+spec fn Meeting.subject(self, command: Command) -> ItemId? {
+  match command {
+    :appoint_chair(_) | :set_rules(_) | :add_item(_, _) => none
+    :open_item(id) | :make_private(id) | :declare_interest(id) => id
+    :close_item | :act(_) => @open_item
+  }
+}
+
 // Returns the item's number if the command added one. If it fails, discard the Meeting.
 pub fn Meeting.run(edit self, person: Person, command: Command, now: Moment) -> ItemId? {
+  spec is_clerk = person.role is :clerk
+  spec subject = (old self).subject(command)
+
+  claim if succeeds { (old self).may_give(person, command) }
+
+  // A clerk can always appoint the chair and set the rules, and nothing else changes them.
+  claim if is_clerk and command is :appoint_chair(name) {
+    succeeds and @chair == name
+  } else {
+    @chair == old @chair
+  }
+
+  claim if is_clerk and command is :set_rules(rules) {
+    succeeds and @debate_rules == rules
+  } else {
+    @debate_rules == old @debate_rules
+  }
+
+  // Someone who is excluded from an item can do nothing in it.
+  claim if succeeds and subject is some(id) { (old self).is_in_audience(person, id) }
+
+  // The commands that exclude people do so.
+  claim if succeeds {
+    match command {
+      :add_item(:private, _) => result is some(id) and @is_closed_to_public(id)
+      :make_private(id) => @is_closed_to_public(id)
+      :declare_interest(id) => not @is_in_audience(person, id)
+      else => true
+    }
+  }
+
+  // The debate is told truly who is acting, and whether they're the chair.
+  claim before Debate.act(_, actor, action, at) {
+    actor.name == person.name
+      and actor.is_chair == (old @chair == person.name)
+      and command == :act(action)
+      and at == now
+  }
+
+  // The chair and the member holding the floor can always speak, and just their words are recorded.
+  claim if command is :act(:say(words)) and subject is some(id) {
+    succeeds == (person.role is :member and (old self).lets_speak(person.name, id, now))
+      and if succeeds { @has_transcribed(old self, id, [:said(person.name, words)]) }
+  }
+
   match command {
     :appoint_chair(name) => @appoint_chair(person, name)
     :set_rules(rules) => @set_rules(person, rules)
@@ -109,11 +174,7 @@ fn Meeting.close(edit self, person: Person) {
 }
 
 fn Meeting.make_private(edit self, person: Person, id: ItemId) {
-  claim if succeeds {
-    every other: Person {
-      if other.role is :public { not @is_in_audience(other, id) }
-    }
-  }
+  claim if succeeds { @is_closed_to_public(id) }
 
   if person.role is not :clerk and not @is_chair(person) { fail Refusal.not_chair }
   var item = @item_for(person, id)
@@ -150,6 +211,8 @@ pub fn Meeting.is_turn_overdue(self, now: Moment) -> Bool {
 }
 
 pub fn Meeting.end_overdue_turn(edit self, now: Moment) {
+  claim @chair == old @chair and @debate_rules == old @debate_rules
+
   id = @open_item else return
   var item = @items.get(id) else panic("the open item is on the agenda")
   events = item.end_overdue_turn(now)

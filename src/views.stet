@@ -7,6 +7,12 @@ spec fn Meeting.is_in_audience(self, person: Person, id: ItemId) -> Bool {
   @items.row(id) is some(item) and not item.excludes(person)
 }
 
+spec fn Meeting.is_closed_to_public(self, id: ItemId) -> Bool {
+  every person: Person {
+    if person.role is :public { not @is_in_audience(person, id) }
+  }
+}
+
 spec fn Meeting.is_entitled(self, person: Person, entry: Entry) -> Bool {
   if entry is :line(line) { @is_in_audience(person, line.item) } else { true }
 }
