@@ -12,6 +12,9 @@ import ./roll { Roll }
 import ./talk
 import ./timekeeper
 
+// The meeting changes only by a person's command or by the timer, so their claims cover it all.
+claim never uses saved_state.Database.change except [talk.carry_out, timekeeper.run]
+
 data Options is cli.Cli {
   listen: net.Address,  // where clients connect
   roll: cli.File,       // the file that lists who may sign in

@@ -5,7 +5,7 @@ import tasks
 import server/listener
 import server/rate
 import server/rules
-import ./meeting { Command, Meeting, database }
+import ./meeting { Command, Meeting, News, database }
 import ./output
 import ./people { Person }
 import ./protocol { Query }
@@ -27,7 +27,18 @@ pub const options: listener.Options = listener.Options {
   limits: tasks.Limits { cpu: :per_slice(10s), memory: 8 << 20 },
 }
 
+spec fn is_signed_in(person: Person) -> Bool {
+  any Roll.sign_in(_, _, _) returned found { found == person }
+}
+
 pub fn handle_connection(edit connection: listener.Connection, roll: Roll) {
+  // A connection acts and asks only in the name of the person who signed in on it.
+  claim before Meeting.run(_, who, _, _) { is_signed_in(who) }
+  claim before Meeting.news(_, who, _) { is_signed_in(who) }
+  claim before Meeting.history(_, who, _, _) { is_signed_in(who) }
+  claim before Meeting.agenda(_, who, _) { is_signed_in(who) }
+  claim before Meeting.status(_, who) { is_signed_in(who) }
+
   connection.mark_idle()
   login = connection.read_line(max_line_size)
   person = roll.sign_in(connection.socket, protocol.parse_login(login)) catch reason {
@@ -41,6 +52,11 @@ pub fn handle_connection(edit connection: listener.Connection, roll: Roll) {
 // its place in the record, so a slow listener holds up nobody, and whether they may hear a line is
 // decided when it's about to be sent.
 fn attend(edit connection: listener.Connection, roll: Roll, person: Person) {
+  // Each page of the feed begins where the last one ended, and the last one has been sent.
+  claim before Meeting.news(_, _, after) {
+    if last Meeting.news returned page { after == page.through and was_sent(page) }
+  }
+
   var position = database.state().last_position()
   connection.send(output.welcome(person))
   connection.idle_timeout = forever  // A person may only listen. TCP keepalive drops a dead client.
@@ -77,6 +93,12 @@ fn attend(edit connection: listener.Connection, roll: Roll, person: Person) {
   }
 }
 
+spec fn was_sent(page: News) -> Bool {
+  any listener.Connection.send(_, bytes) returned _ {
+    bytes == output.broadcast(page.entries).bytes
+  }
+}
+
 fn reply_to(roll: Roll, person: Person, line: [u8]) -> Text {
   respond(roll, person, line) catch e {
     match e {
@@ -105,6 +127,13 @@ fn answer(meeting: Meeting, person: Person, query: Query) -> Text {
 }
 
 fn carry_out(roll: Roll, person: Person, command: Command) -> Text {
+  claim before Meeting.run(_, who, given, _) { who == person and given == command }
+
+  // Only a member is put in the chair.
+  claim before Meeting.run(_, who, given, _) {
+    if who.role is :clerk and given is :appoint_chair(name) { roll.has_member(name) }
+  }
+
   if not rate.spend(command_rate, person.name, 1) { fail Refusal.too_fast }
 
   // Anyone else is refused as not a clerk, so that they can't use this to search the roll.
