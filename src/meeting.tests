@@ -58,6 +58,15 @@ test "the record can't be rewritten" {
   expect not is_allowed(meeting => meeting.record.put(Position(1), :notice(:chair("ann"))))
 }
 
+test "an item's lines can't be numbered out of order" {
+  line = Line { item: ItemId(1), number: 4, event: :said("mayor", "a") }
+  expect is_allowed(meeting => meeting.append(:line(line)))
+  numbers: List<Int> = each([0], [5], [5, 4])
+  expect rule_against(sitting(), meeting => {
+    for number in numbers { meeting.append(:line(Line { ..line, number })) }
+  }) == "an item's lines are numbered in the order that they were said"
+}
+
 test "an exclusion can't be lifted" {
   expect not is_allowed(meeting => meeting.items.put(ItemId(1), Item("Depot", :private)))
   expect not is_allowed(meeting => {

@@ -8,6 +8,15 @@ pub Meeting is saved_state.Stored {
     kept_record = tx.keeps_rule("the record is never rewritten", record_is_fixed)
     proved require kept_record
 
+    // History finds lines by their numbers. A proof can't follow the count that gives them those.
+    numbers_follow = after.record.all_changes(before.record, (position, _, entry) => {
+      some(:line(line)) = entry else return true
+      previous = after.record.find(it => it.line, (line.item, line.number - 1))
+      line.number == 1 or (previous is some((earlier, _)) and earlier < position)
+    })
+
+    tx.guard_rule("an item's lines are numbered in the order that they were said", numbers_follow)
+
     exclusions_stand = all_item_edits(before, after, item_rules.keeps_exclusions)
     kept_exclusions = tx.keeps_rule("nobody who was excluded is let back in", exclusions_stand)
     proved require kept_exclusions
@@ -58,8 +67,21 @@ pub Meeting is saved_state.Stored {
       resumptions_are_true and resumptions_are_told,
     )
     proved require kept_resumptions
+
+    if not tx.skips_proof {
+      proved require if before.has_no_gaps() { after.has_no_gaps() }
+    }
   }
 }
+
+// The feed goes through the record from 1 to its size, so an entry anywhere else would be lost.
+spec fn Meeting.has_no_gaps(self) -> Bool {
+  every position: Position {
+    (@record.row(position) is not none) == (1 <= Int(position) <= @record.size())
+  }
+}
+
+pub proof fn new_meeting_has_no_gaps() { claim Meeting {}.has_no_gaps() }
 
 // An item that has been removed doesn't pass.
 inline fn all_item_edits(before: Meeting, after: Meeting, rule: fn(Item, Item) -> Bool) -> Bool {
