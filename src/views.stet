@@ -97,7 +97,7 @@ pub fn Meeting.history(self, person: Person, id: ItemId, after: Int) -> List<Lin
   // It has just that item's recorded lines, with no gap or repeat in their numbers.
   claim if succeeds {
     every i, line in result {
-      line.item == id and line.number == after + i + 1 and @has_line(line)
+      line.item == id and line.number == after + i + 1 and @has_just(line)
     }
   }
 
@@ -110,7 +110,7 @@ pub fn Meeting.history(self, person: Person, id: ItemId, after: Int) -> List<Lin
   var lines = List<Line>()
   while lines.size < page_size and after < Int.max_value() - lines.size {
     invariant every i, line in lines {
-      line.item == id and line.number == after + i + 1 and @has_line(line)
+      line.item == id and line.number == after + i + 1 and @has_just(line)
     }
 
     lines.push(@find_line(id, after + lines.size + 1) else break)
@@ -123,6 +123,15 @@ spec fn Meeting.has_line(self, line: Line) -> Bool {
   any position: Position { @record.row(position) == some(:line(line)) }
 }
 
+// Whether the record has this line, and no other with its item and number.
+spec fn Meeting.has_just(self, line: Line) -> Bool {
+  @has_line(line) and every other: Line {
+    if @has_line(other) and other.item == line.item and other.number == line.number {
+      other == line
+    }
+  }
+}
+
 spec fn Meeting.has_line_numbered(self, id: ItemId, number: Int) -> Bool {
   any position: Position {
     @record.row(position) is some(:line(line)) and line.item == id and line.number == number
@@ -131,7 +140,7 @@ spec fn Meeting.has_line_numbered(self, id: ItemId, number: Int) -> Bool {
 
 fn Meeting.find_line(self, id: ItemId, number: Int) -> Line? {
   claim if result is some(line) {
-    line.item == id and line.number == number and @has_line(line)
+    line.item == id and line.number == number and @has_just(line)
   } else {
     not @has_line_numbered(id, number)
   }
@@ -149,8 +158,33 @@ pub fn Meeting.agenda(self, person: Person, after: ItemId) -> List<Listing> {
     (listing.title is not none) == @is_in_audience(person, listing.id)
   }
 
-  rows = @items.all().after(after).limit(page_size).to_list()
-  rows.map(((id, item)) => listing_for(person, id, item))
+  // It lists the next items in order, and a page is short only if there's no next item.
+  claim every i, listing in result {
+    Int(listing.id) == Int(after) + i + 1 and @is_listed(person, listing)
+  }
+
+  claim result.size == 50
+    or (result.size < 50 and not @has_item_numbered(Int(after) + result.size + 1))
+
+  var listings = List<Listing>()
+  while listings.size < page_size and Int(after) < Int.max_value() - listings.size {
+    invariant every i, listing in listings {
+      Int(listing.id) == Int(after) + i + 1 and @is_listed(person, listing)
+    }
+
+    id = ItemId(Int(after) + listings.size + 1)
+    listings.push(listing_for(person, id, @items.get(id) else break))
+  }
+
+  listings
+}
+
+spec fn Meeting.is_listed(self, person: Person, listing: Listing) -> Bool {
+  @items.row(listing.id) is some(item) and listing == listing_for(person, listing.id, item)
+}
+
+spec fn Meeting.has_item_numbered(self, number: Int) -> Bool {
+  Int.min_value() <= number <= Int.max_value() and @items.row(ItemId(number)) is not none
 }
 
 fn listing_for(person: Person, id: ItemId, item: Item) -> Listing {

@@ -1,0 +1,222 @@
+// Proves that what happens in an item makes no difference to someone who is excluded from it.
+// Nothing calls this code.
+part of meeting
+
+// Whether two meetings differ only in items that the person is excluded from, and there only in the
+// title, the debate, the transcript and who has declared an interest.
+spec fn look_alike(a: Meeting, b: Meeting, person: Person) -> Bool {
+  agendas_look_alike(a, b, person) and every line: Line {
+    if a.is_in_audience(person, line.item) { a.has_line(line) == b.has_line(line) }
+  }
+}
+
+spec fn agendas_look_alike(a: Meeting, b: Meeting, person: Person) -> Bool {
+  a.chair == b.chair
+    and a.debate_rules == b.debate_rules
+    and a.open_item == b.open_item
+    and a.items.size() == b.items.size()
+    and every id: ItemId { items_look_alike(a.items.row(id), b.items.row(id), person) }
+}
+
+spec fn items_look_alike(a: Item?, b: Item?, person: Person) -> Bool {
+  (some(x), some(y)) = (a, b) else return a is none and b is none
+  if not x.excludes(person) { return identical(x, y) }
+  y.excludes(person) and x.access == y.access and match (x.stage, y.stage) {
+    (:listed, :listed) | (:closed, :closed) => true
+    (:open(first), :open(second)) => first.rules == second.rules
+    else => false
+  }
+}
+
+type Reply<T> = given(T) | refused(Refusal)
+
+fn reply<T>(ask: fn() -> T fails Refusal) -> Reply<T> {
+  :given(ask() catch refusal { return :refused(refusal) })
+}
+
+pub fn status_reveals_nothing(a: Meeting, b: Meeting, person: Person) -> ProofOnly<Bool> {
+  claim if look_alike(a, b, person) { result }
+
+  (first, second) = (a.status(person), b.status(person))
+  proof_only(identical(first, second))
+}
+
+pub fn agenda_reveals_nothing(a: Meeting, b: Meeting, person: Person, after: ItemId) -> Bool {
+  claim if look_alike(a, b, person) { result }
+
+  (first, second) = (a.agenda(person, after), b.agenda(person, after))
+  prove if look_alike(a, b, person) {
+    every i in 0..min(first.size, second.size) { first[i] == second[i] }
+  }
+
+  prove if look_alike(a, b, person) and first.size < second.size {
+    b.is_listed(person, second[first.size])
+  }
+
+  prove if look_alike(a, b, person) and second.size < first.size {
+    a.is_listed(person, first[second.size])
+  }
+
+  prove if look_alike(a, b, person) { first.size == second.size }
+  first == second
+}
+
+pub fn history_reveals_nothing(
+  a: Meeting,
+  b: Meeting,
+  person: Person,
+  id: ItemId,
+  after: Int,
+) -> Bool fails nothing {
+  claim if look_alike(a, b, person) { result }
+
+  first = reply(() => a.history(person, id, after))
+  second = reply(() => b.history(person, id, after))
+  prove if look_alike(a, b, person) and (first, second) is (:given(x), :given(y)) { x == y } by {
+    if (first, second) is (:given(x), :given(y)) {
+      prove every i in 0..min(x.size, y.size) { x[i] == y[i] }
+      prove if x.size < y.size { a.has_line(y[x.size]) }
+      prove if y.size < x.size { b.has_line(x[y.size]) }
+      prove x.size == y.size
+    }
+  }
+
+  first == second
+}
+
+pub fn refusals_reveal_nothing(
+  edit a: Meeting,
+  edit b: Meeting,
+  person: Person,
+  command: Command,
+  now: Moment,
+) -> Bool fails nothing {
+  claim if look_alike(old a, old b, person) { result }
+
+  reply(() => a.run(person, command, now)) == reply(() => b.run(person, command, now))
+}
+
+// ## The feed
+
+// What the person has yet to be sent.
+spec fn Meeting.backlog(self, person: Person, after: Position) -> [Entry] {
+  @audible(person, Int(after), @record.size())
+}
+
+// Listeners with the same backlog get the same page and are left with the same backlog, however
+// many hidden lines lie among it.
+pub fn feed_reveals_nothing(
+  a: Meeting,
+  b: Meeting,
+  person: Person,
+  a_after: Position,
+  b_after: Position,
+) -> ProofOnly<Bool> {
+  require Int(a_after) >= 0, Int(b_after) >= 0
+  claim if a.backlog(person, a_after) == b.backlog(person, b_after) { result }
+
+  (first, second) = (a.news(person, a_after), b.news(person, b_after))
+  proof audible_splits(a, person, Int(a_after), Int(first.through), a.record.size())
+  proof audible_splits(b, person, Int(b_after), Int(second.through), b.record.size())
+  prove a.backlog(person, a_after) == first.entries + a.backlog(person, first.through)
+  prove b.backlog(person, b_after) == second.entries + b.backlog(person, second.through)
+  proof_only(
+    first.entries == second.entries
+      and a.backlog(person, first.through) == b.backlog(person, second.through)
+  )
+}
+
+proof fn audible_splits(meeting: Meeting, person: Person, after: Int, middle: Int, through: Int) {
+  decreases through - middle
+  claim if after <= middle <= through {
+    meeting.audible(person, after, through)
+      == meeting.audible(person, after, middle) + meeting.audible(person, middle, through)
+  }
+
+  if middle < through { audible_splits(meeting, person, after, middle, through - 1) }
+}
+
+// ## What happens in a hidden item
+
+spec fn is_unnoticed(before: Meeting, after: Meeting, person: Person) -> Bool {
+  look_alike(before, after, person) and every position: Position {
+    if Int(position) >= 0 {
+      before.backlog(person, position) == after.backlog(person, position)
+    }
+  }
+}
+
+spec fn adds_only_hidden_lines(before: Meeting, after: Meeting, person: Person) -> Bool {
+  before.record.size() <= after.record.size() and every position: Position {
+    if before.record.size() < Int(position) <= after.record.size() {
+      before.record.row(position) is none
+        and after.record.row(position) is some(entry)
+        and not after.is_entitled(person, entry)
+    } else {
+      identical(after.record.row(position), before.record.row(position))
+    }
+  }
+}
+
+proof fn hidden_lines_are_unnoticed(before: Meeting, after: Meeting, person: Person) {
+  require agendas_look_alike(before, after, person), adds_only_hidden_lines(before, after, person)
+
+  claim is_unnoticed(before, after, person)
+
+  prove look_alike(before, after, person)
+  prove every position: Position {
+    if Int(position) >= 0 {
+      before.backlog(person, position) == after.backlog(person, position)
+    }
+  } by {
+    same_audible(before, after, person, Int(position), after.record.size())
+  }
+}
+
+proof fn same_audible(before: Meeting, after: Meeting, person: Person, start: Int, through: Int) {
+  require agendas_look_alike(before, after, person), adds_only_hidden_lines(before, after, person)
+  require through <= after.record.size()
+  decreases through - start
+
+  claim after.audible(person, start, through)
+    == before.audible(person, start, min(through, before.record.size()))
+
+  if start < through { same_audible(before, after, person, start, through - 1) }
+}
+
+pub fn hidden_debate_is_unnoticed(
+  edit meeting: Meeting,
+  outsider: Person,
+  sender: Person,
+  command: Command,
+  now: Moment,
+) -> ProofOnly<Bool> fails nothing {
+  claim result
+
+  if command is not (:act(_) | :declare_interest(_)) { return proof_only(true) }
+  before = copy meeting
+  _ = meeting.run(sender, command, now) catch _ { return proof_only(true) }
+  spec is_hidden = before.subject(command) is some(id) and not before.is_in_audience(outsider, id)
+  prove if is_hidden { is_unnoticed(before, meeting, outsider) } by {
+    hidden_lines_are_unnoticed(before, meeting, outsider)
+  }
+
+  proof_only(if is_hidden { is_unnoticed(before, meeting, outsider) } else { true })
+}
+
+pub fn hidden_timer_is_unnoticed(
+  edit meeting: Meeting,
+  outsider: Person,
+  now: Moment,
+) -> ProofOnly<Bool> {
+  claim result
+
+  before = copy meeting
+  meeting.end_overdue_turn(now)
+  spec is_hidden = before.open_item is some(id) and not before.is_in_audience(outsider, id)
+  prove if is_hidden { is_unnoticed(before, meeting, outsider) } by {
+    hidden_lines_are_unnoticed(before, meeting, outsider)
+  }
+
+  proof_only(if is_hidden { is_unnoticed(before, meeting, outsider) } else { true })
+}
