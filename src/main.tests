@@ -361,6 +361,52 @@ test "listeners who stop reading hold up nobody, and then get just what they may
   })
 }
 
+// Returns all that is sent to two people who are excluded from item 2, while it takes this course.
+// For a time, one of them is in the chair.
+fn seen_from_outside(debate: [(Str, Str)], ending: [Str]) -> Text {
+  var seen = ""
+  in_meeting(["ann", "bob", "cy", "pat"], () => {
+    must("cy", ["DECLARE 2"])
+    must("mayor", ["CLOSE", "OPEN 2"])
+    for (name, line) in debate { must(name, [line]) }
+    must("cleo", ["CHAIR cy"])
+    seen.add(probe_from_outside())
+
+    must("cleo", ["CHAIR mayor", "ITEM public Parks"])
+    must("mayor", ending)
+    must("mayor", ["CLOSE", "OPEN 3", "SAY Welcome back", "CLOSE"])
+    seen.add(probe_from_outside())
+  })
+
+  seen
+}
+
+// Each of them sends a request of every kind.
+fn probe_from_outside() -> Text {
+  probes = "STATUS,AGENDA,AGENDA 1,HISTORY 1,HISTORY 2,HISTORY 2 1,HISTORY 2 99,SAY a,QUEUE,"
+    + "UNQUEUE,CALL,YIELD,STOP,POINT,MOVE a,AMEND a,DECIDE lost,DECLARE 2,PRIVATE 2,OPEN 2,CLOSE,"
+    + "CHAIR bob,ITEM public a,RULES {usual_rules}"
+  ["cy", "pat"].flat_map(name => probes.split(',').map(line => send(name, line))).join("\n")
+}
+
+test "outsiders are sent the same bytes whether an item is debated or passes in silence" {
+  debate = [
+    ("ann", "QUEUE"),
+    ("mayor", "CALL"),
+    ("ann", "MOVE Sell it"),
+    ("bob", "QUEUE"),
+    ("ann", "AMEND For two million"),
+    ("bob", "POINT"),
+    ("bob", "SAY I own it"),
+    ("bob", "DECLARE 2"),
+    ("mayor", "QUEUE"),
+    ("ann", "SAY Really?"),
+  ]
+  silent = seen_from_outside([], [])
+  expect silent.count("LIVE 3 1 said mayor Welcome back") == 2
+  expect seen_from_outside(debate, ["STOP", "DECIDE carried", "DECIDE lost"]) == silent
+}
+
 // Pat sends many requests, and reads nothing until the mayor has said some lines in private and
 // closed the item. Returns how many lines Pat is sent before the notice of that.
 fn lines_before_closing(item: Int, private_lines: Int) -> Int {

@@ -1,5 +1,6 @@
 // Proves that what happens in an item makes no difference to someone who is excluded from it.
-// Nothing calls this code.
+// Meetings that look alike give that person the same replies and feed, and go on looking alike.
+// Nothing calls this code, and it says nothing of timing or of a failing disk.
 part of meeting
 
 // Whether two meetings differ only in items that the person is excluded from, and there only in the
@@ -28,11 +29,17 @@ spec fn items_look_alike(a: Item?, b: Item?, person: Person) -> Bool {
   }
 }
 
+spec fn Meeting.hides(self, item: ItemId?, person: Person) -> Bool {
+  item is some(id) and not @is_in_audience(person, id)
+}
+
 type Reply<T> = given(T) | refused(Refusal)
 
 fn reply<T>(ask: fn() -> T fails Refusal) -> Reply<T> {
   :given(ask() catch refusal { return :refused(refusal) })
 }
+
+// ## Replies
 
 pub fn status_reveals_nothing(a: Meeting, b: Meeting, person: Person) -> ProofOnly<Bool> {
   claim if look_alike(a, b, person) { result }
@@ -184,6 +191,7 @@ proof fn same_audible(before: Meeting, after: Meeting, person: Person, start: In
   if start < through { same_audible(before, after, person, start, through - 1) }
 }
 
+// A meeting looks the same to an outsider after anything is said or done in the debate.
 pub fn hidden_debate_is_unnoticed(
   edit meeting: Meeting,
   outsider: Person,
@@ -196,7 +204,7 @@ pub fn hidden_debate_is_unnoticed(
   if command is not (:act(_) | :declare_interest(_)) { return proof_only(true) }
   before = copy meeting
   _ = meeting.run(sender, command, now) catch _ { return proof_only(true) }
-  spec is_hidden = before.subject(command) is some(id) and not before.is_in_audience(outsider, id)
+  spec is_hidden = before.hides(before.subject(command), outsider)
   prove if is_hidden { is_unnoticed(before, meeting, outsider) } by {
     hidden_lines_are_unnoticed(before, meeting, outsider)
   }
@@ -213,10 +221,93 @@ pub fn hidden_timer_is_unnoticed(
 
   before = copy meeting
   meeting.end_overdue_turn(now)
-  spec is_hidden = before.open_item is some(id) and not before.is_in_audience(outsider, id)
+  spec is_hidden = before.hides(before.open_item, outsider)
   prove if is_hidden { is_unnoticed(before, meeting, outsider) } by {
     hidden_lines_are_unnoticed(before, meeting, outsider)
   }
 
   proof_only(if is_hidden { is_unnoticed(before, meeting, outsider) } else { true })
+}
+
+// ## What happens elsewhere
+
+// The line's number is left out, since a proof can't follow the count that gives it.
+spec fn entries_look_alike(a: Entry?, b: Entry?) -> Bool {
+  match (a, b) {
+    (some(:line(x)), some(:line(y))) => x.item == y.item and x.event == y.event
+    else => a == b
+  }
+}
+
+// Whether the two records have grown in the same way since they had these sizes.
+spec fn added_alike(a: Meeting, a_start: Int, b: Meeting, b_start: Int) -> Bool {
+  added = a.record.size() - a_start
+  b.record.size() - b_start == added and every i in 1..=added {
+    entries_look_alike(a.entry_at(a_start + i), b.entry_at(b_start + i))
+  }
+}
+
+// Nothing hidden comes out later, in another item or by way of a refusal there.
+pub fn other_commands_reveal_nothing(
+  edit a: Meeting,
+  edit b: Meeting,
+  outsider: Person,
+  sender: Person,
+  command: Command,
+  now: Moment,
+) -> ProofOnly<Bool> fails nothing {
+  claim if look_alike(old a, old b, outsider)
+      and not (old a).hides((old a).subject(command), outsider) {
+    result
+  }
+
+  (a_start, b_start) = (a.record.size(), b.record.size())
+  first = reply(() => a.run(sender, command, now))
+  second = reply(() => b.run(sender, command, now))
+  if first != second { return proof_only(false) }
+  if first is :refused(_) { return proof_only(true) }
+  proof_only(agendas_look_alike(a, b, outsider) and added_alike(a, a_start, b, b_start))
+}
+
+// Outsiders are told when a hidden item opens, closes or becomes private, and no more than that.
+pub fn notices_reveal_nothing(
+  edit a: Meeting,
+  edit b: Meeting,
+  outsider: Person,
+  sender: Person,
+  command: Command,
+  now: Moment,
+) -> ProofOnly<Bool> fails nothing {
+  claim if look_alike(old a, old b, outsider) { result }
+
+  if command is not (:open_item(_) | :close_item | :make_private(_)) { return proof_only(true) }
+  (a_start, b_start) = (a.record.size(), b.record.size())
+  _ = a.run(sender, command, now) catch _ { return proof_only(true) }
+  _ = b.run(sender, command, now) catch _ { return proof_only(true) }
+  prove if look_alike(old a, old b, outsider) { added_alike(a, a_start, b, b_start) } by {
+    cases command
+  }
+
+  prove if look_alike(old a, old b, outsider) { agendas_look_alike(a, b, outsider) } by {
+    cases command
+  }
+
+  proof_only(agendas_look_alike(a, b, outsider) and added_alike(a, a_start, b, b_start))
+}
+
+pub fn timer_reveals_nothing(
+  edit a: Meeting,
+  edit b: Meeting,
+  outsider: Person,
+  now: Moment,
+) -> ProofOnly<Bool> {
+  claim if look_alike(old a, old b, outsider) { result }
+
+  spec is_hidden = a.hides(a.open_item, outsider)
+  (a_start, b_start) = (a.record.size(), b.record.size())
+  a.end_overdue_turn(now)
+  b.end_overdue_turn(now)
+  proof_only(
+    agendas_look_alike(a, b, outsider) and (is_hidden or added_alike(a, a_start, b, b_start))
+  )
 }
