@@ -680,6 +680,41 @@ test "a flood of commands is refused, and others can still speak" {
   })
 }
 
+// Returns how many of these commands, sent at once, get past the limit on a person's pace.
+fn heckles_allowed(connection: Str, count: Int) -> Int {
+  send(connection, "SAY Me\n".repeat(count).trim_end()).count("ERR no_floor")
+}
+
+test "a person may send 1,000 commands and then 10 a second, and listings don't count" {
+  in_meeting(["ann"], () => {
+    sign_in_on("ann's phone", "ann")
+    expect send("ann", "AGENDA 2\n".repeat(1_100).trim_end()).count("OK 0") == 1_100
+    expect heckles_allowed("ann", 1_100) == 1_000
+    wait(4_900ms)  // The last reply took 100 ms to end.
+    expect heckles_allowed("ann's phone", 100) == 50
+  })
+}
+
+test "a turn that ran out while the disk was full is ended once there's room" {
+  in_meeting(["ann"], () => {
+    play([("ann", "QUEUE", "OK"), ("mayor", "CALL", "OK")])
+    set_disk_fault(:full)
+    wait(200s)
+    expect receive("ann") == "LIVE 1 2 floor ann 180"
+    set_disk_fault(:ok)
+    wait(1m)
+    expect receive("ann") == "LIVE 1 3 ended ann time_up"
+  })
+}
+
+test "words whose sync fails aren't broadcast, and the speaker is told that they may be saved" {
+  in_meeting(["pat"], () => {
+    set_disk_fault(:error)
+    expect ask("mayor", "SAY In doubt") == "ERR maybe_saved"
+    expect not receive("pat").contains("In doubt")
+  })
+}
+
 test "words that can't be saved aren't broadcast" {
   in_meeting(["pat"], () => {
     set_disk_fault(:full)
@@ -707,6 +742,24 @@ test "members who queue at once get a place each, and two calls at once give the
     expect names.sorted() == ["ann", "bob", "cy"]
     expect heard.lines()[3..] == ["LIVE 1 4 floor {names[0]} 180"]
     expect send("pat", "STATUS").contains("\nQUEUE {names[1]} {names[2]}\n")
+  })
+}
+
+test "when the chair and a member speak at once, everyone gets each word once, in the same order" {
+  in_meeting(["ann", "bob", "pat"], () => {
+    play([("ann", "QUEUE", "OK"), ("mayor", "CALL", "OK")])
+    for name in ["bob", "pat"] { _ = receive(name) }
+    simulate(only: [], () => {
+      _ = tasks.map(["ann", "mayor"], name => send(name, "SAY one\nSAY two\nSAY three"))
+    })
+
+    heard = receive("pat")
+    expect receive("bob") == heard
+    expect send("pat", "HISTORY 1 2") == "OK 6\n{heard.replace("LIVE", "PAST")}"
+    for name in ["ann", "mayor"] {
+      words = heard.lines().filter_map(line => line.cut_text(" said {name} ").1)
+      expect words == ["one", "two", "three"]
+    }
   })
 }
 

@@ -2,6 +2,7 @@
 // lines while one listener has stopped reading, and then the server is killed and started again.
 // It runs in an empty folder, with the program's path in PROGRAM and a free port in PORT.
 import exec
+import file_details
 import io
 import net
 import settings
@@ -89,6 +90,16 @@ fn check_history(port: net.Port) {
   }
 }
 
+// The record has private items in it.
+fn check_files_are_private() {
+  names = io.list_names("data")
+  if names.is_empty() { panic("nothing was saved") }
+  for name in names {
+    details = file_details.metadata("data/{name}", true) else panic("a file has gone")
+    if (details.mode & 0o077) != 0 { panic("other users may open a saved file") }
+  }
+}
+
 fn main() {
   port = settings.port("PORT") else panic("PORT isn't set")
   io.save("roll.txt", roll.map(((name, role)) => "{name} {role} {token_of(name)}\n").join(""))
@@ -100,4 +111,6 @@ fn main() {
   second = start_server(port)
   check_history(port)
   if exec.stop(second, :term, 10s) is not :exited(0) { panic("the server didn't stop cleanly") }
+
+  check_files_are_private()
 }
