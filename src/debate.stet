@@ -94,7 +94,12 @@ pub fn Debate.act(edit self, actor: Actor, action: Action, now: Moment) -> List<
     }
   }
 
-  // They can always speak, and their words aren't altered.
+  // That claim would be empty if `author` missed the events that carry words.
+  claim if succeeds and action is :say(_) | :move(_) | :amend(_) {
+    result is [event] and event.author() == actor.name
+  }
+
+  // Those two can always speak, and their words aren't altered.
   claim if action is :say(words) {
     succeeds == may_speak and if succeeds { result == [:said(actor.name, words)] }
   }
@@ -139,6 +144,20 @@ pub fn Debate.act(edit self, actor: Actor, action: Action, now: Moment) -> List<
   // A speech only ever begins with the chair's call.
   claim if @floor.speech_maker() is some(member) and (old @floor).speech_maker() != member {
     action is :call_next and actor.is_chair
+  }
+
+  // A turn gets the time that the rules allow, and the audience is told whose it is.
+  claim if succeeds and action is :call_next {
+    @floor is :speech(turn)
+      and turn.until == now + Duration.from_seconds(@rules.speech_seconds)
+      and result == [:floor(turn.member, @rules.speech_seconds)]
+  }
+
+  claim if succeeds and action is :raise_point {
+    @floor is :point(turn, _)
+      and turn
+        == Turn { member: actor.name, until: now + Duration.from_seconds(@rules.point_seconds) }
+      and result == [:point(actor.name, @rules.point_seconds)]
   }
 
   // A member who isn't in the debate can only be brought into it by themselves.
@@ -232,6 +251,13 @@ pub fn Debate.is_turn_overdue(self, now: Moment) -> Bool {
 pub fn Debate.end_overdue_turn(edit self, now: Moment) -> List<Event> {
   claim identical(@question, old @question) and identical(@suspended, old @suspended)
   claim every event in result { event.author() is none }
+
+  // A turn is ended once its time is up, and never sooner.
+  claim if old @floor is :speech(turn) | :point(turn, _) and turn.until <= now {
+    result.first() == :ended(turn.member, :time_up) and @floor.turn()?.member != turn.member
+  } else {
+    result.is_empty() and @floor == old @floor
+  }
 
   if @is_turn_overdue(now) { @end_turn(:time_up, now) } else { [] }
 }

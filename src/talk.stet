@@ -5,6 +5,7 @@ import tasks
 import server/listener
 import server/rate
 import server/rules
+import server/saved_state
 import ./meeting { Command, Meeting, News, database }
 import ./output
 import ./people { Person }
@@ -132,6 +133,11 @@ fn carry_out(roll: Roll, person: Person, command: Command) -> Text {
   // Only a member is put in the chair.
   claim before Meeting.run(_, who, given, _) {
     if who.role is :clerk and given is :appoint_chair(name) { roll.has_member(name) }
+  }
+
+  // A command that excludes someone may use the room that the store keeps back.
+  claim before Meeting.run(_, _, given, _) {
+    if given is :declare_interest(_) | :make_private(_) { saved_state.Tx.allow_when_full called }
   }
 
   if not rate.spend(command_rate, person.name, 1) { fail Refusal.too_fast }
