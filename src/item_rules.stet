@@ -130,7 +130,6 @@ pub proof fn leaving_is_fair(earlier: Item, later: Item, member: Name) {
 
   prove every level in 0..depth(earlier) { keeps_queue_at(earlier, later, level) } by {
     if queue_at(earlier, level) is some(queue) {
-      prove every name in earlier.interested { not queue.has(name) }
       only_leaver_goes(queue, earlier.interested, later.interested, member)
     }
   }
@@ -151,8 +150,6 @@ proof fn queue_waits(saves: [Item], last: Int) {
   require every i in 1..max(last, 2) { depth(saves[i]) > depth(saves[0]) }
 
   claim keeps_queue_at(saves[0], saves[last], depth(saves[0]))
-
-  prove keeps_queue_at(saves[last - 1], saves[last], depth(saves[0]))
 
   if last > 1 {
     queue_waits(saves, last - 1)

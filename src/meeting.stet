@@ -69,6 +69,18 @@ spec fn Meeting.subject(self, command: Command) -> ItemId? {
   }
 }
 
+// What everyone is told when the command is carried out.
+spec fn Meeting.notice_of(self, command: Command) -> Notice? {
+  match command {
+    :appoint_chair(name) => :chair(name)
+    :set_rules(rules) => :rules(rules)
+    :open_item(id) => :opened(id)
+    :close_item => :closed(try @open_item)
+    :make_private(id) if @items.row(id)?.access == :public => :private(id)
+    :make_private(_) | :add_item(_, _) | :declare_interest(_) | :act(_) => none
+  }
+}
+
 // Returns the item's number if the command added one. If it fails, discard the Meeting.
 pub fn Meeting.run(edit self, person: Person, command: Command, now: Moment) -> ItemId? {
   spec is_clerk = person.role is :clerk
@@ -99,6 +111,15 @@ pub fn Meeting.run(edit self, person: Person, command: Command, now: Moment) -> 
       :make_private(id) => @is_closed_to_public(id)
       :declare_interest(id) => not @is_in_audience(person, id)
       else => true
+    }
+  }
+
+  // Outside the debate, a command records its notice and nothing else.
+  claim if succeeds and command is not (:act(_) | :declare_interest(_)) {
+    if (old self).notice_of(command) is some(notice) {
+      @record.size() == old @record.size() + 1 and @entry_at(@record.size()) == :notice(notice)
+    } else {
+      identical(@record, old @record)
     }
   }
 

@@ -52,10 +52,6 @@ pub fn agenda_reveals_nothing(a: Meeting, b: Meeting, person: Person, after: Ite
   claim if look_alike(a, b, person) { result }
 
   (first, second) = (a.agenda(person, after), b.agenda(person, after))
-  prove if look_alike(a, b, person) {
-    every i in 0..min(first.size, second.size) { first[i] == second[i] }
-  }
-
   prove if look_alike(a, b, person) and first.size < second.size {
     b.is_listed(person, second[first.size])
   }
@@ -64,7 +60,6 @@ pub fn agenda_reveals_nothing(a: Meeting, b: Meeting, person: Person, after: Ite
     a.is_listed(person, first[second.size])
   }
 
-  prove if look_alike(a, b, person) { first.size == second.size }
   first == second
 }
 
@@ -81,26 +76,27 @@ pub fn history_reveals_nothing(
   second = reply(() => b.history(person, id, after))
   prove if look_alike(a, b, person) and (first, second) is (:given(x), :given(y)) { x == y } by {
     if (first, second) is (:given(x), :given(y)) {
-      prove every i in 0..min(x.size, y.size) { x[i] == y[i] }
       prove if x.size < y.size { a.has_line(y[x.size]) }
       prove if y.size < x.size { b.has_line(x[y.size]) }
-      prove x.size == y.size
     }
   }
 
   first == second
 }
 
+// This covers all of an outsider's own commands, and anyone's that aren't about a hidden item.
 pub fn refusals_reveal_nothing(
   edit a: Meeting,
   edit b: Meeting,
-  person: Person,
+  outsider: Person,
+  sender: Person,
   command: Command,
   now: Moment,
 ) -> Bool fails nothing {
-  claim if look_alike(old a, old b, person) { result }
+  spec is_hidden = (old a).hides((old a).subject(command), outsider)
+  claim if look_alike(old a, old b, outsider) and (sender == outsider or not is_hidden) { result }
 
-  reply(() => a.run(person, command, now)) == reply(() => b.run(person, command, now))
+  reply(() => a.run(sender, command, now)) == reply(() => b.run(sender, command, now))
 }
 
 // ## The feed
@@ -125,8 +121,6 @@ pub fn feed_reveals_nothing(
   (first, second) = (a.news(person, a_after), b.news(person, b_after))
   proof audible_splits(a, person, Int(a_after), Int(first.through), a.record.size())
   proof audible_splits(b, person, Int(b_after), Int(second.through), b.record.size())
-  prove a.backlog(person, a_after) == first.entries + a.backlog(person, first.through)
-  prove b.backlog(person, b_after) == second.entries + b.backlog(person, second.through)
   proof_only(
     first.entries == second.entries
       and a.backlog(person, first.through) == b.backlog(person, second.through)
@@ -170,7 +164,6 @@ proof fn hidden_lines_are_unnoticed(before: Meeting, after: Meeting, person: Per
 
   claim is_unnoticed(before, after, person)
 
-  prove look_alike(before, after, person)
   prove every position: Position {
     if Int(position) >= 0 {
       before.backlog(person, position) == after.backlog(person, position)
@@ -247,8 +240,8 @@ spec fn added_alike(a: Meeting, a_start: Int, b: Meeting, b_start: Int) -> Bool 
   }
 }
 
-// Nothing hidden comes out later, in another item or by way of a refusal there.
-pub fn other_commands_reveal_nothing(
+// Nothing hidden comes out in the debate on another item.
+pub fn other_debates_reveal_nothing(
   edit a: Meeting,
   edit b: Meeting,
   outsider: Person,
@@ -256,20 +249,19 @@ pub fn other_commands_reveal_nothing(
   command: Command,
   now: Moment,
 ) -> ProofOnly<Bool> fails nothing {
-  claim if look_alike(old a, old b, outsider)
-      and not (old a).hides((old a).subject(command), outsider) {
-    result
-  }
+  claim if look_alike(old a, old b, outsider) { result }
 
+  if command is not (:act(_) | :declare_interest(_)) { return proof_only(true) }
+  spec is_hidden = a.hides(a.subject(command), outsider)
   (a_start, b_start) = (a.record.size(), b.record.size())
-  first = reply(() => a.run(sender, command, now))
-  second = reply(() => b.run(sender, command, now))
-  if first != second { return proof_only(false) }
-  if first is :refused(_) { return proof_only(true) }
-  proof_only(agendas_look_alike(a, b, outsider) and added_alike(a, a_start, b, b_start))
+  _ = a.run(sender, command, now) catch _ { return proof_only(true) }
+  _ = b.run(sender, command, now) catch _ { return proof_only(true) }
+  proof_only(
+    is_hidden or (agendas_look_alike(a, b, outsider) and added_alike(a, a_start, b, b_start))
+  )
 }
 
-// Outsiders are told when a hidden item opens, closes or becomes private, and no more than that.
+// Outsiders learn when a hidden item opens, closes or becomes private, but a notice says no more.
 pub fn notices_reveal_nothing(
   edit a: Meeting,
   edit b: Meeting,
@@ -280,18 +272,10 @@ pub fn notices_reveal_nothing(
 ) -> ProofOnly<Bool> fails nothing {
   claim if look_alike(old a, old b, outsider) { result }
 
-  if command is not (:open_item(_) | :close_item | :make_private(_)) { return proof_only(true) }
+  if command is :act(_) | :declare_interest(_) { return proof_only(true) }
   (a_start, b_start) = (a.record.size(), b.record.size())
   _ = a.run(sender, command, now) catch _ { return proof_only(true) }
   _ = b.run(sender, command, now) catch _ { return proof_only(true) }
-  prove if look_alike(old a, old b, outsider) { added_alike(a, a_start, b, b_start) } by {
-    cases command
-  }
-
-  prove if look_alike(old a, old b, outsider) { agendas_look_alike(a, b, outsider) } by {
-    cases command
-  }
-
   proof_only(agendas_look_alike(a, b, outsider) and added_alike(a, a_start, b, b_start))
 }
 

@@ -76,8 +76,6 @@ pub fn Meeting.news(self, person: Person, after: Position) -> News {
 
   var entries = List<Entry>(), through = after
   while entries.size < page_size and through < @last_position() {
-    invariant entries == @audible(person, Int(after), Int(through))
-
     through = Position(Int(through) + 1)
     entry = @record.get(through) else panic("the record has no gaps")
     if @may_receive(person, entry) { entries.push(entry) }
@@ -109,10 +107,6 @@ pub fn Meeting.history(self, person: Person, id: ItemId, after: Int) -> List<Lin
   _ = @item_for(person, id)
   var lines = List<Line>()
   while lines.size < page_size and after < Int.max_value() - lines.size {
-    invariant every i, line in lines {
-      line.item == id and line.number == after + i + 1 and @has_just(line)
-    }
-
     lines.push(@find_line(id, after + lines.size + 1) else break)
   }
 
@@ -168,10 +162,6 @@ pub fn Meeting.agenda(self, person: Person, after: ItemId) -> List<Listing> {
 
   var listings = List<Listing>()
   while listings.size < page_size and Int(after) < Int.max_value() - listings.size {
-    invariant every i, listing in listings {
-      Int(listing.id) == Int(after) + i + 1 and @is_listed(person, listing)
-    }
-
     id = ItemId(Int(after) + listings.size + 1)
     listings.push(listing_for(person, id, @items.get(id) else break))
   }
