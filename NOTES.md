@@ -11,6 +11,8 @@
 3. **Does exclusion reach back?** It does here. After a declaration, or once an item is made
    private, its earlier words are withheld too. Neither can be undone, even if it was a mistake.
 4. **Who counts the votes?** The spec has no voting, so the chair announces each outcome.
+5. **Should places be kept for members?** None are. If the server is full and everyone in the gallery
+   has been sent something in the last 5 seconds, as in a lively debate, a member is turned away.
 
 ## Rules that must always hold
 1. Only the chair and the member holding the floor are broadcast.
@@ -28,6 +30,7 @@
 - An interest may be declared before, during or after an item. Only its audience is told.
 - Clerks hear every item, but can't speak. An item's title isn't broadcast, since it's their words.
 - Someone excluded from an item still sees its number, its access, and when it opens and closes.
+  Nothing else that they're sent depends on what happens in it.
 - Exclusion also drops the lines that a slow listener hasn't been sent yet. Those that were already
   on their way still arrive.
 - A mover keeps the floor with the time that they had left, and that counts as their first speech on
@@ -39,6 +42,7 @@
 - A member keeps their place and their turn if they disconnect, and may have several connections. A
   turn's time runs on while the server is down.
 - A person may send 1,000 commands in a burst, and then 10 a second. Listings don't count.
-- A connection is closed if it's silent for 30 seconds before signing in, or if it reads nothing for
-  a minute while output is waiting. When the server is full, a newcomer may take the place of one of
-  the public who has been sent nothing for 5 seconds.
+- A connection is closed if it's silent for 30 seconds before signing in, takes more than a minute to
+  send one line, or reads nothing for a minute while output is waiting.
+- When the server is full, a newcomer may take the place of one of the public who has been sent
+  nothing for 5 seconds. A member or a clerk never loses theirs.

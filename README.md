@@ -92,26 +92,60 @@ A connection is sent what happens after it signs in. To catch up, ask for `HISTO
 line number that you saw.
 
 ## What's proved
+**Of every saved change,** whether a command or the timer made it:
 - Words are recorded only in the name of the chair or of the member who holds the floor and has time
   left, and never in that of a member who has declared an interest in the item.
-- The live feed, history, the agenda and the status give nobody a line, a title or the debate of an
-  item that they're excluded from. The live feed passes over nothing that they may hear.
-- No saved change lifts an exclusion or rewrites the record.
+- No exclusion is lifted, and the record only grows at its end.
 - Whatever happens during an amendment, the earlier queue resumes in exactly its former order, less
-  any members who declared an interest meanwhile.
+  any members who declared an interest meanwhile. A `resumed` line is recorded just when a queue
+  resumes, and names that queue.
 - A member who has declared an interest is in none of that item's queues, and doesn't have its floor.
-- Members join a queue at the back, and a speech begins only when the chair calls the one at the
-  front. A point of order notes the time that the speaker had left, and ending it gives back the
-  time that was noted.
+- Members join a queue at the back, and a speech begins only for the one at the front. A point of
+  order notes the time that the speaker had left, and ending it gives back the time that was noted.
 
-The proofs take the store library on trust, and stop at the meeting's state. So these are only
-tested: signing in, parsing requests and writing lines, that each connection asks in its own
-person's name and gets each line once and in order, which role may give which command, the limits in
-the rules of debate, the timer that ends turns, and surviving crashes. The tests include races, disk
-faults, random meetings compared with a plain model, and 300 listeners on the built server.
+**Of commands:**
+- Only a clerk appoints the chair, sets the rules or adds an item, and the chair has to be a member
+  on the roll. Only the chair opens, closes, calls, stops or decides. Only members take part in a
+  debate, and nobody can do anything in an item that they're excluded from.
+- `DECLARE`, `PRIVATE` and `ITEM private` exclude the people that they should.
+- The meeting always accepts `SAY` from the chair or the floor holder, unless they have an interest,
+  and records just their words, in their own name. The pace limit or the disk may still refuse it.
+- A turn begins with the time that the rules allow.
+
+**Of what a person is given:**
+- The live feed, history, the agenda and the status give nobody a line, a title or the debate of an
+  item that they're excluded from.
+- Nor do those depend on such an item's title, debate or transcript, and nor do the meeting's
+  refusals of that person's commands. Nothing from it comes out later in a notice or another item.
+  They do learn when it opens, closes or becomes private. This leaves out how long a reply takes, a
+  failing disk, and the numbers given to new lines, which are only tested.
+- The feed has each entry that they may hear, once and in order, and always moves on by a full page
+  or to the end. History gives the item's next lines by number. Its page, like the agenda's, is short
+  only if there's no next one.
+- A connection acts and asks only as the person who signed in on it. It asks for each page of the
+  feed from where the last one ended, and only after it has sent that one.
+
+**Checked at each change, and not proved:** an item's lines are numbered 1, 2, 3 and so on, in the
+order that they were said. History's order rests on that.
+
+**Only tested.** The proofs take the store and the listener on trust, and cover only calls that
+return. They leave out:
+- matching a token to a person, parsing requests, and the text of each line
+- that a connection wakes for news, and sends each page just once
+- that the commands of the debate, other than `SAY`, are accepted when they should be, and that the
+  lines which report them are right, other than `resumed`
+- the limits on speeches, points of order and amendments, and that the timer runs
+- the pace limit, the time to sign in, dropping a stalled reader, and who gets into a full server
+- surviving crashes and a failing disk
+
+The tests include races, disk faults, random meetings compared with a plain model, two meetings
+compared byte for byte as outsiders see them, and 300 listeners on the built server.
 
 ## How it's built
 `talk` runs a connection, with `protocol` to read its lines and `output` to write them. `meeting` is
 the saved state, and the only way to an item's words. An `item` knows its audience, its `debate` has
 the floor, and each `question` has a queue. Broadcasting is appending to the record, which each
 connection reads at its own pace.
+
+`meeting` has three parts: `views` is what a person may see, `saved_rules` checks every change, with
+`item_rules`, and `privacy` holds the proofs about outsiders.
