@@ -42,7 +42,7 @@
 - A member keeps their place and their turn if they disconnect, and may have several connections. A
   turn's time runs on while the server is down.
 - A person may send 1,000 commands in a burst, and then 10 a second. Listings don't count.
-- A connection is closed if it's silent for 30 seconds before signing in, takes more than a minute to
-  send one line, or reads nothing for a minute while output is waiting.
+- A connection is closed if it's silent for 30 seconds before signing in, takes more than a minute
+  over its sign-in line, or reads nothing for a minute while output is waiting.
 - When the server is full, a newcomer may take the place of one of the public who has been sent
   nothing for 5 seconds. A member or a clerk never loses theirs.

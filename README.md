@@ -130,7 +130,7 @@ order that they were said. History's order rests on that.
 
 **Only tested.** The proofs take the store and the listener on trust, and cover only calls that
 return. They leave out:
-- matching a token to a person, parsing requests, and the text of each line
+- reading the roll and looking people up in it, parsing requests, and the text of each line
 - that a connection wakes for news, and sends each page just once
 - that the commands of the debate, other than `SAY`, are accepted when they should be, and that the
   lines which report them are right, other than `resumed`

@@ -190,6 +190,11 @@ pub fn Meeting.status(self, person: Person) -> Status {
     @open_item is some(id) and @is_in_audience(person, id)
   }
 
+  // The open item's audience is shown its debate as it stands.
+  claim if @open_item is some(id) and @is_in_audience(person, id) {
+    @items.row(id)?.stage is some(:open(debate)) and identical(result.debate, some(debate))
+  }
+
   var status = Status { chair: @chair, rules: @debate_rules }
   id = @open_item else return status
   item = @items.get(id) else panic("the open item is on the agenda")
