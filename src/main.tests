@@ -189,6 +189,21 @@ test "when the server is full, members take idle places in the gallery, and neve
   })
 }
 
+// The roll has five members and clerks.
+fn main_with_eight_places() -> u8 {
+  run(listener.Options { ..talk.options, max_connections: 8 }) catch _ { return 1 }
+  0
+}
+
+test "a crowd in the gallery doesn't keep the chair from reconnecting" {
+  with_program(main_with_eight_places, () => {
+    sign_in(["cleo"])
+    for seat in 0..10 { _ = send("seat {seat}", "LOGIN token-of-pat-0123456789") }
+    must("cleo", ["CHAIR mayor"])
+    expect send("mayor", "LOGIN token-of-mayor-0123456789") == "OK mayor member"
+  })
+}
+
 test "the clerk appoints a member to the chair, who takes the items one at a time" {
   with_server(() => {
     sign_in(["cleo", "mayor", "ann", "pat"])
