@@ -3,8 +3,8 @@ import net
 import tasks
 import server/listener
 import server/scenarios {
-  checkpoint, power_loss, run_command, send_sigterm, set_disk_fault, start, wait, write_bytes,
-  write_bytes_until,
+  checkpoint, close, power_loss, run_command, send_sigterm, set_disk_fault, start, wait,
+  write_bytes, write_bytes_until,
 }
 
 with scenarios
@@ -201,6 +201,36 @@ test "a crowd in the gallery doesn't keep the chair from reconnecting" {
     for seat in 0..10 { _ = send("seat {seat}", "LOGIN token-of-pat-0123456789") }
     must("cleo", ["CHAIR mayor"])
     expect send("mayor", "LOGIN token-of-mayor-0123456789") == "OK mayor member"
+  })
+}
+
+type GalleryStep = arrives | leaves | hangs_up_midline | hears_news | waits
+
+test "whatever the public does, the gallery has the spare places and the council has its own" (
+  steps: List<GalleryStep>,
+) {
+  with_program(main_with_eight_places, () => {
+    sign_in(["cleo"])
+    var seated = List<Text>()
+    for number, step in steps + [:arrives; 9] {
+      match step {
+        :arrives => {
+          reply = send("seat {number}", "LOGIN token-of-pat-0123456789")
+          expect reply == if seated.size < 3 { "OK pat public" } else { "BYE full" }
+          if seated.size < 3 { seated.push("seat {number}") }
+        }
+        :leaves | :hangs_up_midline => {
+          seat = seated.pop() else continue
+          if step is :hangs_up_midline { _ = write_bytes(seat, "STA", 100ms) }
+          close(seat)
+          wait(100ms)
+        }
+        :hears_news => must("cleo", ["CHAIR mayor"])
+        :waits => wait(6s)
+      }
+    }
+
+    sign_in(["mayor", "ann", "bob", "cy"])
   })
 }
 
