@@ -11,8 +11,8 @@
 3. **Does exclusion reach back?** It does here. After a declaration, or once an item is made
    private, its earlier words are withheld too. Neither can be undone, even if it was a mistake.
 4. **Who counts the votes?** The spec has no voting, so the chair announces each outcome.
-5. **Should places be kept for members?** None are. If the server is full and everyone in the gallery
-   has been sent something in the last 5 seconds, as in a lively debate, a member is turned away.
+5. **Should one person's connections be limited?** They aren't, since the whole public may share a
+   pass. So one pass can take every seat in the gallery, and one member every place on the server.
 
 ## Rules that must always hold
 1. Only the chair and the member holding the floor are broadcast.
@@ -44,5 +44,7 @@
 - A person may send 1,000 commands in a burst, and then 10 a second. Listings don't count.
 - A connection is closed if it's silent for 30 seconds before signing in, takes more than a minute
   over its sign-in line, or reads nothing for a minute while output is waiting.
+- A quarter of the server's places are kept from the public, or one for each member and clerk if
+  that's more. Once the gallery has the rest, the public gets `BYE full`.
 - When the server is full, a newcomer may take the place of one of the public who has been sent
   nothing for 5 seconds. A member or a clerk never loses theirs.

@@ -145,7 +145,7 @@ compared byte for byte as outsiders see them, and 300 listeners on the built ser
 `talk` runs a connection, with `protocol` to read its lines and `output` to write them. `meeting` is
 the saved state, and the only way to an item's words. An `item` knows its audience, its `debate` has
 the floor, and each `question` has a queue. Broadcasting is appending to the record, which each
-connection reads at its own pace.
+connection reads at its own pace. `gallery` counts the places that the public holds.
 
 `meeting` has three parts: `views` is what a person may see, `saved_rules` checks every change, with
 `item_rules`, and `privacy` holds the proofs about outsiders.

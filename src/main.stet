@@ -7,6 +7,7 @@ import system
 import tasks
 import server/listener
 import server/saved_state
+import ./gallery { Gallery, Seating }
 import ./meeting { database }
 import ./roll { Roll }
 import ./talk
@@ -39,7 +40,8 @@ fn run(limits: listener.Options) {
   options = cli.read<Options>("council")
   council = roll.load(options.roll.path())
   data: Path = options.data?.path() else "data"
-  with saved_state.Store = database.open_in(data) {
+  seating = Seating(limits.effective_max_connections(), council.council_size())
+  with saved_state.Store = database.open_in(data), Gallery = seating {
     database.upkeep().run(() => serve(options.listen, council, limits))
   }
 }

@@ -162,9 +162,10 @@ test "a client can't keep its place by sending its token a byte at a time" {
   })
 }
 
-// The real server is full only at tens of thousands of connections.
-fn main_with_three_places() -> u8 {
-  run(listener.Options { ..talk.options, max_connections: 3 }) catch _ { return 1 }
+// The real server is full only at tens of thousands of connections. Of these eight places, five are
+// kept for the clerk and the four members.
+fn main_with_eight_places() -> u8 {
+  run(listener.Options { ..talk.options, max_connections: 8 }) catch _ { return 1 }
   0
 }
 
@@ -173,8 +174,9 @@ fn is_turned_away(name: Str) -> Bool {
 }
 
 test "when the server is full, members take idle places in the gallery, and never lose their own" {
-  with_program(main_with_three_places, () => {
+  with_program(main_with_eight_places, () => {
     sign_in(["cleo"])
+    for number in 0..5 { sign_in_on("cleo's phone {number}", "cleo") }
     for seat in ["first seat", "second seat"] { sign_in_on(seat, "pat") }
     wait(4s)
     expect is_turned_away("mayor")
@@ -187,12 +189,6 @@ test "when the server is full, members take idle places in the gallery, and neve
     expect is_turned_away("pat") and is_turned_away("cy")
     for name in ["cleo", "ann", "bob"] { expect send(name, "STATUS") == "OK 0" }
   })
-}
-
-// The roll has five members and clerks.
-fn main_with_eight_places() -> u8 {
-  run(listener.Options { ..talk.options, max_connections: 8 }) catch _ { return 1 }
-  0
 }
 
 test "a crowd in the gallery doesn't keep the chair from reconnecting" {

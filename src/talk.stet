@@ -6,6 +6,7 @@ import server/listener
 import server/rate
 import server/rules
 import server/saved_state
+import ./gallery { Gallery, Seat }
 import ./meeting { Command, Meeting, News, database }
 import ./output
 import ./people { Person }
@@ -44,6 +45,12 @@ pub fn handle_connection(edit connection: listener.Connection, roll: Roll) {
   login = connection.read_line(max_line_size)
   person = roll.sign_in(connection.socket, protocol.parse_login(login)) catch reason {
     return connection.send(output.refused(reason))
+  }
+
+  _seat: Seat? = if person.role is :public {
+    Gallery.take_seat() else fail listener.EndReason.full
+  } else {
+    none
   }
 
   attend(edit connection, roll, person)
