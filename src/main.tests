@@ -230,6 +230,36 @@ test "whatever the public does, the gallery has the spare places and the council
   })
 }
 
+// Returns what Pat is sent when someone comes to a full server during a private item.
+fn seen_from_full_gallery(is_debated: Bool) -> Text {
+  var seen = ""
+  with_program(main_with_eight_places, () => {
+    sign_in(["cleo", "mayor", "ann", "bob", "cy"])
+    must("cleo", ["CHAIR mayor", "ITEM private Sale of the depot", "RULES {usual_rules}"])
+    must("mayor", ["OPEN 1"])
+    for number in 0..2 { sign_in_on("cleo's phone {number}", "cleo") }
+    sign_in(["pat"])
+    wait(6s)
+    if is_debated { must("mayor", ["SAY Two million"]) }
+    seen = "{send("pat's phone", "LOGIN token-of-pat-0123456789")}, {receive("pat")}"
+  })
+
+  seen
+}
+
+test "a full server doesn't show an outsider whether anyone is speaking in private" {
+  expect seen_from_full_gallery(is_debated: true) == seen_from_full_gallery(is_debated: false)
+}
+
+test "strangers with no token can't clear the gallery" {
+  with_program(main_with_eight_places, () => {
+    sign_in(["pat"])
+    wait(6s)
+    for number in 0..10 { _ = receive("stranger {number}") }
+    expect send("pat", "STATUS") == "OK 0"
+  })
+}
+
 test "the clerk appoints a member to the chair, who takes the items one at a time" {
   with_server(() => {
     sign_in(["cleo", "mayor", "ann", "pat"])
