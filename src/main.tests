@@ -260,6 +260,36 @@ test "strangers with no token can't clear the gallery" {
   })
 }
 
+type DoorStep = stranger | slow_stranger | member | public | private_words | pause
+
+// Cy and Pat are excluded from the open item, so they should be sent nothing at all.
+test "whoever comes to a full server, and whatever is said in private, nobody loses their place" (
+  steps: List<DoorStep>,
+) {
+  with_program(main_with_eight_places, () => {
+    sign_in(["cleo", "mayor", "cy"])
+    must("cleo", ["CHAIR mayor", "ITEM private Sale of the depot", "RULES {usual_rules}"])
+    must("mayor", ["OPEN 1"])
+    must("cy", ["DECLARE 1"])
+    sign_in(["pat", "ann", "bob"])
+    sign_in_on("ann's phone", "ann")
+    for number, step in steps {
+      newcomer = "newcomer {number}"
+      match step {
+        :stranger => _ = receive(newcomer)
+        :slow_stranger => _ = write_bytes(newcomer, "L", 100ms)
+        :member => _ = send(newcomer, "LOGIN token-of-bob-0123456789")
+        :public => _ = send(newcomer, "LOGIN token-of-pat-0123456789")
+        :private_words => must("mayor", ["SAY Two million"])
+        :pause => wait(6s)
+      }
+    }
+
+    for name in ["cy", "pat"] { expect send(name, "AGENDA 1") == "OK 0" }
+    for name in ["cleo", "mayor", "ann", "bob"] { expect ask(name, "AGENDA 1") == "OK 0" }
+  })
+}
+
 test "the clerk appoints a member to the chair, who takes the items one at a time" {
   with_server(() => {
     sign_in(["cleo", "mayor", "ann", "pat"])
