@@ -46,5 +46,5 @@
   over its sign-in line, or reads nothing for a minute while output is waiting.
 - A quarter of the server's places are kept from the public, or one for each member and clerk if
   that's more. Once the gallery has the rest, the public gets `BYE full`.
-- When the server is full, a newcomer may take the place of one of the public who has been sent
-  nothing for 5 seconds. A member or a clerk never loses theirs.
+- When the server is full, a newcomer may take the place of a client that hasn't signed in. Nobody
+  who has signed in loses theirs.

@@ -169,26 +169,28 @@ fn main_with_eight_places() -> u8 {
   0
 }
 
-fn is_turned_away(name: Str) -> Bool {
-  send("{name} at the door", "LOGIN token-of-{name}-0123456789") == "BYE full"
-}
-
-test "when the server is full, members take idle places in the gallery, and never lose their own" {
+test "when the server is full, a newcomer takes only the place of someone who hasn't signed in" {
   with_program(main_with_eight_places, () => {
-    sign_in(["cleo"])
-    for number in 0..5 { sign_in_on("cleo's phone {number}", "cleo") }
-    for seat in ["first seat", "second seat"] { sign_in_on(seat, "pat") }
+    seats: List<Text> = ["first seat", "second seat"]
+    sign_in(["cleo", "mayor", "ann"])
+    for number in 0..2 { sign_in_on("cleo's phone {number}", "cleo") }
+    for seat in seats { sign_in_on(seat, "pat") }
+    expect receive("stranger") == ""
     wait(4s)
-    expect is_turned_away("mayor")
+    expect is_turned_away("bob")
 
     wait(2s)
-    sign_in(["ann", "bob"])
-    for seat in ["first seat", "second seat"] { expect receive(seat) == "BYE idle" }
+    sign_in(["bob"])
+    expect write_bytes("stranger", "", 100ms).is_closed()
 
     wait(1m)
     expect is_turned_away("pat") and is_turned_away("cy")
-    for name in ["cleo", "ann", "bob"] { expect send(name, "STATUS") == "OK 0" }
+    for name in seats + ["cleo", "ann", "bob"] { expect send(name, "STATUS") == "OK 0" }
   })
+}
+
+fn is_turned_away(name: Str) -> Bool {
+  send("{name} at the door", "LOGIN token-of-{name}-0123456789") == "BYE full"
 }
 
 test "a crowd in the gallery doesn't keep the chair from reconnecting" {

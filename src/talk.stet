@@ -69,13 +69,9 @@ fn attend(edit connection: listener.Connection, roll: Roll, person: Person) {
   connection.send(output.welcome(person))
   connection.idle_timeout = forever  // A person may only listen. TCP keepalive drops a dead client.
 
-  // When the server is full, a newcomer may take an idle place in the gallery, but never a
-  // member's.
-  if person.role is :public {
-    connection.evict_when_full = :any_idle
-  } else {
-    connection.evict_when_full = :never
-  }
+  // Evicting idle listeners would let a stranger clear the gallery. It would also show an outsider
+  // when a hidden item is debated, since each of its lines wakes their connection.
+  connection.evict_when_full = :never
 
   loop {
     news = database.state().news(person, position)
