@@ -773,6 +773,27 @@ test "a speaker whose line is too long is told so, and stays connected" {
   })
 }
 
+test "a speaker may take over a minute to type a line" {
+  in_meeting(["ann"], () => {
+    play([("ann", "QUEUE", "OK"), ("mayor", "CALL", "OK")])
+    for word in ["SAY ", "I ", "type ", "slowly"] {
+      _ = write_bytes("ann", word, 100ms)
+      wait(20s)
+    }
+
+    expect send("ann", "") == "OK\nLIVE 1 3 said ann I type slowly"
+  })
+}
+
+test "a member who is partway through too long a line still hears the debate" {
+  in_meeting(["ann"], () => {
+    _ = write_bytes("ann", "SAY {"x".repeat(3_000)}", 100ms)
+    must("mayor", ["SAY Order!"])
+    expect receive("ann") == "LIVE 1 1 said mayor Order!"
+    expect send("ann", "") == "ERR too_long"
+  })
+}
+
 test "a flood of commands is refused, and others can still speak" {
   in_meeting(["ann"], () => {
     flood = write_bytes("ann", "SAY Me me me\n".repeat(1_100), 10s).bytes().utf8_lossy()
