@@ -794,6 +794,35 @@ test "a member who is partway through too long a line still hears the debate" {
   })
 }
 
+type Piece = word | half_a_line | whole_line | pause
+
+test "however a line arrives, its sender hears everything meanwhile and gets one reply" (
+  pieces: List<Piece>,
+) {
+  in_meeting(["ann"], () => {
+    var size = 0
+    _ = write_bytes("ann", "SAY x", 100ms)
+    for number, piece in pieces.first_items(12) {
+      text = "x".repeat(match piece {
+        :word => 4
+        :half_a_line => 1_030
+        :whole_line => 2_065
+        :pause => 0
+      })
+
+      size += text.size
+      expect write_bytes("ann", text, 100ms).bytes() == ""
+      if piece is :pause { wait(70s) }
+      must("mayor", ["SAY Order!"])
+      expect receive("ann") == "LIVE 1 {number + 1} said mayor Order!"
+    }
+
+    // The whole line may have 2,064 bytes, and its words 2,000.
+    reason = if size > 2_059 { "too_long" } else if size > 1_999 { "bad_words" } else { "no_floor" }
+    expect send("ann", "\nAGENDA 2") == "ERR {reason}\nOK 0"
+  })
+}
+
 test "a flood of commands is refused, and others can still speak" {
   in_meeting(["ann"], () => {
     flood = write_bytes("ann", "SAY Me me me\n".repeat(1_100), 10s).bytes().utf8_lossy()
