@@ -42,8 +42,9 @@
 - A member keeps their place and their turn if they disconnect, and may have several connections. A
   turn's time runs on while the server is down.
 - A person may send 1,000 commands in a burst, and then 10 a second. Listings don't count.
-- A connection is closed if it's silent for 30 seconds before signing in, takes more than a minute
-  over its sign-in line, or reads nothing for a minute while output is waiting.
+- A connection is closed if it's silent for 30 seconds before signing in, hasn't signed in a minute
+  after it connected, or reads nothing for a minute while output is waiting. Once a person has signed
+  in, they may take as long as they like over a line.
 - A quarter of the server's places are kept from the public, or one for each member and clerk if
   that's more. Once the gallery has the rest, the public gets `BYE full`.
 - When the server is full, a newcomer may take the place of a client that hasn't signed in. Nobody

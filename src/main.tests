@@ -158,7 +158,9 @@ test "a client can't keep its place by sending its token a byte at a time" {
       wait(21s)
     }
 
-    expect write_bytes("slow", "", 100ms).is_closed()
+    goodbye = write_bytes("slow", "", 100ms)
+    expect goodbye.bytes() == "BYE idle\n"
+    expect goodbye.is_closed()
   })
 }
 
@@ -768,6 +770,7 @@ test "a speaker whose line is too long is told so, and stays connected" {
     longest = "x".repeat(2_000)
     expect send("mayor", "SAY {longest}x") == "ERR bad_words"
     expect send("mayor", "SAY {longest.repeat(10)}") == "ERR too_long"
+    expect send("mayor", "{"x".repeat(2_064)}SAY The end of a long line") == "ERR too_long"
     must("mayor", ["SAY {longest}"])
     expect receive("pat") == "LIVE 1 1 said mayor {longest}"
   })

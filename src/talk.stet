@@ -20,9 +20,11 @@ const max_line_size = words.max_size + 64
 // This is far faster than anyone types. It keeps one person from flooding the record.
 const command_rate = rate.Rate { name: "commands", n: 10, per: 1s, burst: 1_000 }
 
+// The listener's `request_read_timeout` would also cut off a speaker who types slowly.
+const time_to_sign_in = 60s
+
 pub const options: listener.Options = listener.Options {
-  idle_timeout: 30s,  // This is how long a client has to sign in.
-  request_read_timeout: 60s,
+  idle_timeout: 30s,  // This is how long a client may be silent before it has signed in.
   shutdown_timeout: 4s,
   files_per_connection: 0,
   memory_per_connection: 256 << 10,  // This holds a page of the longest lines, and its reply.
@@ -42,7 +44,7 @@ pub fn handle_connection(edit connection: listener.Connection, roll: Roll) {
   claim before Meeting.status(_, who) { is_signed_in(who) }
 
   connection.mark_idle()
-  login = connection.read_line(max_line_size)
+  login = tasks.limit_waits(time_to_sign_in, () => connection.read_line(max_line_size))
   person = roll.sign_in(connection.socket, protocol.parse_login(login)) catch reason {
     return connection.send(output.refused(reason))
   }
@@ -65,7 +67,7 @@ fn attend(edit connection: listener.Connection, roll: Roll, person: Person) {
     if last Meeting.news returned page { after == page.through and was_sent(page) }
   }
 
-  var position = database.state().last_position()
+  var position = database.state().last_position(), is_too_long = false
   connection.send(output.welcome(person))
   connection.idle_timeout = forever  // A person may only listen. TCP keepalive drops a dead client.
 
@@ -88,12 +90,17 @@ fn attend(edit connection: listener.Connection, roll: Roll, person: Person) {
       growth.key,
       () => growth.is_due(),
     ) catch :too_long {
-      connection.skip_line()
-      connection.send(output.refused(:too_long))
+      // The line is dropped a piece at a time, so that the feed doesn't wait for its end.
+      connection.skip(max_line_size)
+      is_too_long = true
       continue
     }
 
-    if arrived is some(line) { connection.send(reply_to(roll, person, line)) }
+    line = arrived else continue
+    connection.send(
+      if is_too_long { output.refused(:too_long) } else { reply_to(roll, person, line) }
+    )
+    is_too_long = false
   }
 }
 
