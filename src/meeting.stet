@@ -114,6 +114,20 @@ pub fn Meeting.run(edit self, person: Person, command: Command, now: Moment) -> 
     }
   }
 
+  // Nobody else is excluded, from a new item or from one whose audience they were in.
+  claim if succeeds and command is :add_item(access, _) {
+    result is some(id) and every other: Person {
+      if access is :public or other.role is not :public { @is_in_audience(other, id) }
+    }
+  }
+
+  claim every other: Person, id: ItemId {
+    if succeeds and (old self).is_in_audience(other, id) and not @is_in_audience(other, id) {
+      (command == :make_private(id) and other.role is :public)
+        or (command == :declare_interest(id) and other.name == person.name)
+    }
+  }
+
   // Outside the debate, a command records its notice and nothing else.
   claim if succeeds and command is not (:act(_) | :declare_interest(_)) {
     if (old self).notice_of(command) is some(notice) {
@@ -233,6 +247,9 @@ pub fn Meeting.is_turn_overdue(self, now: Moment) -> Bool {
 
 pub fn Meeting.end_overdue_turn(edit self, now: Moment) {
   claim @chair == old @chair and @debate_rules == old @debate_rules
+  claim every person: Person, id: ItemId {
+    @is_in_audience(person, id) == (old self).is_in_audience(person, id)
+  }
 
   id = @open_item else return
   var item = @items.get(id) else panic("the open item is on the agenda")
