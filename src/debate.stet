@@ -146,6 +146,17 @@ pub fn Debate.act(edit self, actor: Actor, action: Action, now: Moment) -> List<
     action is :call_next and actor.is_chair
   }
 
+  // A turn is cut short only by its holder, the chair or a point of order.
+  claim if succeeds {
+    match action {
+      :yield_floor => (old @floor).is_held_by(actor.name, now)
+      :call_next => old @floor is :free
+      :stop_speaker | :raise_point => true
+      :say(_) | :join_queue | :leave_queue | :move(_) | :amend(_) | :decide(_) =>
+        @floor == old @floor
+    }
+  }
+
   // A turn gets the time that the rules allow, and the audience is told whose it is.
   claim if succeeds and action is :call_next {
     @floor is :speech(turn)

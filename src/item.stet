@@ -30,6 +30,11 @@ pub type Item {
     }
   }
 
+  // An open item's rules never change.
+  claim every method {
+    if old @stage is :open(was) and @stage is :open(debate) { debate.rules == was.rules }
+  }
+
   // Nobody jumps the queue.
   claim every method { item_rules.keeps_queue_order(old self, self) }
 

@@ -128,6 +128,11 @@ pub fn Meeting.run(edit self, person: Person, command: Command, now: Moment) -> 
     }
   }
 
+  // An item is debated under the clerk's rules, as they stood when it opened.
+  claim if succeeds and command is :open_item(id) {
+    @items.row(id)?.stage is some(:open(debate)) and old @debate_rules == debate.rules
+  }
+
   // Outside the debate, a command records its notice and nothing else.
   claim if succeeds and command is not (:act(_) | :declare_interest(_)) {
     if (old self).notice_of(command) is some(notice) {
