@@ -12,7 +12,23 @@
    private, its earlier words are withheld too. Neither can be undone, even if it was a mistake.
 4. **Who counts the votes?** The spec has no voting, so the chair announces each outcome.
 5. **Should one person's connections be limited?** They aren't, since the whole public may share a
-   pass. So one pass can take every seat in the gallery, and one member every place on the server.
+   pass. So one pass can take every seat in the gallery, and one member every place on the server. A
+   flood of clients that are refused and go on sending can also keep members out, since each holds a
+   place for up to 8 seconds. Stopping that takes a limit by address, in front of the server.
+6. **Who closes an item if every member present has declared an interest in it?** Nobody can, since
+   only a chair in its audience may, and no other item can open meanwhile. The way out is to add a
+   stand-in member to the roll, restart, and put them in the chair. The alternative is to let a
+   clerk abandon the item, with its undecided motions.
+7. **Should old meetings be archived?** The whole record stays in memory. Once that's three quarters
+   full, speaking and even `CLOSE` get `ERR not_saved`, though `DECLARE`, `PRIVATE` and history
+   still work. The server then needs more memory or a new data folder. The alternative is a record
+   on disk.
+8. **Does it matter if outsiders can tell when a hidden item is busy?** Someone who times thousands
+   of requests a second sees more slow replies while it's debated. They learn no words or names.
+   Hiding that would take a separate server for the public.
+9. **Can a member be renamed?** An interest is saved under the name on the roll, so changing that
+   name, even from `ann` to `Ann`, lets them back into the items that they had left. Until that's
+   settled, never change a name. The alternative is a permanent id for each person on the roll.
 
 ## Rules that must always hold
 1. Only the chair and the member holding the floor are broadcast.
@@ -30,7 +46,7 @@
 - An interest may be declared before, during or after an item. Only its audience is told.
 - Clerks hear every item, but can't speak. An item's title isn't broadcast, since it's their words.
 - Someone excluded from an item still sees its number, its access, and when it opens and closes.
-  Nothing else that they're sent depends on what happens in it.
+  Nothing else that they're sent depends on what happens in it, and nor does keeping their place.
 - Exclusion also drops the lines that a slow listener hasn't been sent yet. Those that were already
   on their way still arrive.
 - A mover keeps the floor with the time that they had left, and that counts as their first speech on
@@ -43,8 +59,8 @@
   turn's time runs on while the server is down.
 - A person may send 1,000 commands in a burst, and then 10 a second. Listings don't count.
 - A connection is closed if it's silent for 30 seconds before signing in, hasn't signed in a minute
-  after it connected, or reads nothing for a minute while output is waiting. Once a person has signed
-  in, they may take as long as they like over a line.
+  after it connected, or reads nothing for a minute while output is waiting. Once a person has
+  signed in, they may take as long as they like over a line.
 - A quarter of the server's places are kept from the public, or one for each member and clerk if
   that's more. Once the gallery has the rest, the public gets `BYE full`.
 - When the server is full, a newcomer may take the place of a client that hasn't signed in. Nobody

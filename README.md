@@ -41,8 +41,8 @@ The gallery receives:
     LIVE 1 4 said ann It's the only day that many can come.
 
 Nothing is encrypted, so put a TLS tunnel in front of it on any network that you don't trust. The
-roll is read at startup. The whole record is also held in memory, where 100,000 of the longest lines
-take about 260 MB.
+roll is read at startup. Interests are saved by name, so never rename a member on it. The whole
+record is also held in memory, where 100,000 of the longest lines take about 260 MB.
 
 ## The protocol
 A request is one line of UTF-8, and the first has to be `LOGIN token`. Words and titles may have
@@ -107,23 +107,29 @@ line number that you saw.
 - Only a clerk appoints the chair, sets the rules or adds an item, and the chair has to be a member
   on the roll. Only the chair opens, closes, calls, stops or decides. Only members take part in a
   debate, and nobody can do anything in an item that they're excluded from.
-- `DECLARE`, `PRIVATE` and `ITEM private` exclude the people that they should.
+- `DECLARE`, `PRIVATE` and `ITEM private` exclude the people that they should, and no command
+  excludes anyone else.
 - The meeting always accepts `SAY` from the chair or the floor holder, unless they have an interest,
-  and records just their words, in their own name. The pace limit or the disk may still refuse it.
-- A turn begins with the time that the rules allow.
+  and records just their words, in their own name. The pace limit, the disk or a lack of memory may
+  still refuse it.
+- A turn begins with the time that the clerk's rules allowed when the item opened. Only the member
+  who holds the floor can yield it.
 
 **Of what a person is given:**
 - The live feed, history, the agenda and the status give nobody a line, a title or the debate of an
   item that they're excluded from.
 - Nor do those depend on such an item's title, debate or transcript, and nor do the meeting's
   refusals of that person's commands. Nothing from it comes out later in a notice or another item.
-  They do learn when it opens, closes or becomes private. This leaves out how long a reply takes, a
-  failing disk, and the numbers given to new lines, which are only tested.
+  They do learn when it opens, closes or becomes private. This leaves out a failing disk, the
+  numbers given to new lines, and when a connection is closed, which are only tested. How long a
+  reply takes does show when such an item is busy (NOTES.md, question 8).
 - The feed has each entry that they may hear, once and in order, and always moves on by a full page
   or to the end. History gives the item's next lines by number. Its page, like the agenda's, is short
   only if there's no next one.
 - A connection acts and asks only as the person who signed in on it. It asks for each page of the
   feed from where the last one ended, and only after it has sent that one.
+
+People are known by their names, so all of this assumes that nobody is renamed on the roll.
 
 **Checked at each change, and not proved:** an item's lines are numbered 1, 2, 3 and so on, in the
 order that they were said. History's order rests on that.
@@ -135,7 +141,8 @@ return. They leave out:
 - that the commands of the debate, other than `SAY`, are accepted when they should be, and that the
   lines which report them are right, other than `resumed`
 - the limits on speeches, points of order and amendments, and that the timer runs
-- the pace limit, the time to sign in, dropping a stalled reader, and who gets into a full server
+- the pace limit, the time to sign in, lines that arrive slowly, dropping a stalled reader, and who
+  gets into a full server
 - surviving crashes and a failing disk
 
 The tests include races, disk faults, random meetings compared with a plain model, two meetings

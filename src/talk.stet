@@ -49,6 +49,7 @@ pub fn handle_connection(edit connection: listener.Connection, roll: Roll) {
     return connection.send(output.refused(reason))
   }
 
+  // The seat is held until the connection ends.
   _seat: Seat? = if person.role is :public {
     Gallery.take_seat() else fail listener.EndReason.full
   } else {
