@@ -24,11 +24,11 @@ const usual_rules = "speech_seconds=180 speeches=2 amendment_depth=1 point_secon
 
 fn with_server(scene: fn()) { with_program(main, scene) }
 
-fn with_program(program: concurrent fn() -> u8, scene: fn()) {
+fn with_program(program: concurrent fn() -> u8, scene: fn(), roll_file: Str = roll_text) {
   scenarios.run(
     program,
     settings: ["--listen", "127.0.0.1:8090", "--roll", "roll.txt"],
-    files: [("roll.txt", roll_text)],
+    files: [("roll.txt", roll_file)],
     scene,
   )
 }
@@ -967,5 +967,52 @@ test "whatever fails, what was confirmed or broadcast is kept, and so is an excl
       expect not receive("ann").contains("Sensitive")
       expect send("ann again", "HISTORY 1") == "ERR excluded"
     }
+  })
+}
+
+const small_roll = """
+  cleo 2 token-of-cleo-0123456789
+  mayor 1 token-of-mayor-0123456789
+  ann 1 token-of-ann-0123456789
+  bob 1 token-of-bob-0123456789
+  pat 0 token-of-pat-0123456789
+
+  """
+
+const whole_council: List<Str> = ["cleo", "mayor", "ann", "bob", "pat"]
+
+// Runs a scene in which the mayor is chairing item 1, which has five lines. Ann has the floor on
+// her amendment, and Bob is waiting to speak on her motion. Everyone has read what they were sent.
+fn debating_allowances(scene: fn()) {
+  with_program(main, roll_file: small_roll, scene: () => {
+    sign_in(whole_council)
+    must("cleo", [
+      "RULES speech_seconds=600 speeches=2 amendment_depth=2 point_seconds=60 points=2",
+      "CHAIR mayor",
+      "ITEM public Allowances",
+      "ITEM public Roads",
+    ])
+    play([
+      ("mayor", "OPEN 1", "OK"),
+      ("ann", "QUEUE", "OK"),
+      ("mayor", "CALL", "OK"),
+      ("ann", "MOVE Raise them", "OK"),
+      ("bob", "QUEUE", "OK"),
+      ("ann", "AMEND By 2%", "OK"),
+    ])
+    for name in whole_council { _ = receive(name) }
+    scene()
+  })
+}
+
+test "when every member has declared an interest, the clerk abandons the item" {
+  debating_allowances(() => {
+    for name in ["mayor", "ann", "bob"] { must(name, ["DECLARE 1"]) }
+    for name in ["cleo", "pat"] { expect receive(name).ends_with("LIVE 1 9 interest bob") }
+
+    expect send("cleo", "ABANDON") == "OK\nLIVE 1 10 abandoned cleo\nNOTICE closed 1"
+    expect receive("pat") == "LIVE 1 10 abandoned cleo\nNOTICE closed 1"
+    for name in ["mayor", "ann", "bob"] { expect receive(name) == "NOTICE closed 1" }
+    expect ask("mayor", "OPEN 2") == "OK"
   })
 }
