@@ -1016,3 +1016,35 @@ test "when every member has declared an interest, the clerk abandons the item" {
     expect ask("mayor", "OPEN 2") == "OK"
   })
 }
+
+type Councillor = mayor | ann | bob
+type DebateStep = declare | takes_chair | queue | call | point | amend | stop | decide
+
+test "whoever has an interest and whatever is pending, the meeting can get past an item" (
+  steps: List<(Councillor, DebateStep)>,
+) {
+  debating_allowances(() => {
+    var chair: Text = "mayor"
+    for (member, step) in steps.first_items(20) {
+      match step {
+        :takes_chair => {
+          chair = member.name
+          must("cleo", ["CHAIR {chair}"])
+        }
+        :declare => _ = ask(member.name, "DECLARE 1")
+        :queue | :point => _ = ask(member.name, step.name.upper_ascii())
+        :amend => _ = ask(member.name, "AMEND By 3%")
+        :call | :stop => _ = ask(chair, step.name.upper_ascii())
+        :decide => _ = ask(chair, "DECIDE lost")
+      }
+    }
+
+    // The chair and the clerk each do what they can.
+    for line in ["STOP", "STOP", "DECIDE lost", "DECIDE lost", "DECIDE lost", "CLOSE"] {
+      _ = ask(chair, line)
+    }
+
+    _ = ask("cleo", "ABANDON")
+    expect ask(chair, "OPEN 2") == "OK"
+  })
+}
