@@ -15,10 +15,10 @@
    pass. So one pass can take every seat in the gallery, and one member every place on the server. A
    flood of clients that are refused and go on sending can also keep members out, since each holds a
    place for up to 8 seconds. Stopping that takes a limit by address, in front of the server.
-6. **Who closes an item if every member present has declared an interest in it?** Nobody can, since
-   only a chair in its audience may, and no other item can open meanwhile. The way out is to add a
-   stand-in member to the roll, restart, and put them in the chair. The alternative is to let a
-   clerk abandon the item, with its undecided motions.
+6. **May a clerk put a member with an interest in the chair, and then abandon the item?** They may,
+   so in two steps a clerk can end any item in which some member has an interest, though another
+   chair was running it. Everyone is sent `NOTICE chair` first. Refusing that `CHAIR` would leave
+   the meeting stuck when the chair has gone home and everyone present has an interest.
 7. **Should old meetings be archived?** The whole record stays in memory. Once that's three quarters
    full, speaking and even `CLOSE` get `ERR not_saved`, though `DECLARE`, `PRIVATE` and history
    still work. The server then needs more memory or a new data folder. The alternative is a record
@@ -38,11 +38,18 @@
 5. A member who has declared an interest takes no further part in that item.
 6. Nobody jumps the queue, and a speaker who is interrupted gets the rest of their time back.
 7. What the server has confirmed or broadcast survives a crash, and the record is never rewritten.
+8. With a clerk's help, the meeting can always get past an item, whoever has declared an interest in
+   it.
+9. A clerk can end an item only while its chair has an interest in it, and never decides a motion.
 
 ## Other rules that a user would notice
 - No item can open until the clerk has supplied the rules of debate. A closed item can't reopen.
 - The chair is a member, and may queue like one. To propose something, they need the floor too.
-- A chair who has declared an interest can do nothing in that item, so the clerk appoints another.
+- A chair who has declared an interest can do nothing in that item, so the clerk appoints another
+  or abandons it.
+- `ABANDON` is refused with the first that applies of `not_clerk`, `no_open_item`, `excluded` and
+  `has_chair`. Any turn ends with the item, motions and amendments lapse undecided, and no queue
+  resumes. The transcript gets only `abandoned name`, and the item is then closed like any other.
 - An interest may be declared before, during or after an item. Only its audience is told.
 - Clerks hear every item, but can't speak. An item's title isn't broadcast, since it's their words.
 - Someone excluded from an item still sees its number, its access, and when it opens and closes.

@@ -53,6 +53,7 @@ A request is one line of UTF-8, and the first has to be `LOGIN token`. Words and
 | clerk | `RULES name=number …` | Sets all five rules of debate, for the items that open from now on |
 | clerk | `CHAIR name` | Puts a member in the chair |
 | clerk | `ITEM public title`, `ITEM private title` | Adds an item to the agenda, and replies with its number |
+| clerk | `ABANDON` | Ends the open item, with whatever is pending, if its chair has declared an interest in it |
 | clerk or chair | `PRIVATE item` | Closes an item to the public |
 | chair | `OPEN item`, `CLOSE` | Begins and ends an item. One is open at a time |
 | chair | `CALL`, `STOP` | Gives the floor to the first in the queue, or ends the current turn |
@@ -84,8 +85,9 @@ src/refusal.stet explains the reasons, apart from two for a failing disk: `not_s
   `private item`.
 - `LIVE item number` goes to that item's audience, with `said name words`, `motion name words`,
   `amendment name words`, `decided outcome`, `resumed names…`, `queued name`, `unqueued name`,
-  `floor name seconds`, `point name seconds`, `interest name`, or `ended name` and one of `yielded`,
-  `stopped`, `time_up` and `left`. History has the same lines, with `PAST` for `LIVE`.
+  `floor name seconds`, `point name seconds`, `interest name`, `abandoned name`, or `ended name` and
+  one of `yielded`, `stopped`, `time_up` and `left`. History has the same lines, with `PAST` for
+  `LIVE`.
 - `BYE reason` says that the server is closing the connection.
 
 A connection is sent what happens after it signs in. To catch up, ask for `HISTORY` after the last
@@ -102,11 +104,14 @@ line number that you saw.
 - A member who has declared an interest is in none of that item's queues, and doesn't have its floor.
 - Members join a queue at the back, and a speech begins only for the one at the front. A point of
   order notes the time that the speaker had left, and ending it gives back the time that was noted.
+- The one exception to those rules on amendments and speaking time is an abandoned item, where
+  nothing resumes. An item is abandoned only while its chair has an interest in it. It then closes,
+  and the same change records the `abandoned` line, the notice and nothing else.
 
 **Of commands:**
-- Only a clerk appoints the chair, sets the rules or adds an item, and the chair has to be a member
-  on the roll. Only the chair opens, closes, calls, stops or decides. Only members take part in a
-  debate, and nobody can do anything in an item that they're excluded from.
+- Only a clerk appoints the chair, sets the rules, or adds or abandons an item, and only a member on
+  the roll is appointed. Only the chair opens, closes, calls, stops or decides. Only members take
+  part in a debate, and nobody can do anything in an item that they're excluded from.
 - `DECLARE`, `PRIVATE` and `ITEM private` exclude the people that they should, and no command
   excludes anyone else.
 - The meeting always accepts `SAY` from the chair or the floor holder, unless they have an interest,

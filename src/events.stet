@@ -16,6 +16,7 @@ pub type Event =
   | moved(Proposal)
   | decided(Outcome)
   | resumed(queue: List<Name>)
+  | abandoned(clerk: Name)
 
 pub type ProposalKind = motion | amendment
 pub data Proposal { kind: ProposalKind, mover: Name, words: Words }
@@ -40,6 +41,6 @@ pub spec fn Event.author(self) -> Name? {
     :said(speaker, _) => speaker
     :moved(proposal) => proposal.mover
     :interest(_) | :queued(_) | :unqueued(_) | :floor(_, _) | :point(_, _) | :ended(_, _) => none
-    :decided(_) | :resumed(_) => none
+    :decided(_) | :resumed(_) | :abandoned(_) => none
   }
 }

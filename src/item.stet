@@ -38,8 +38,10 @@ pub type Item {
   // Nobody jumps the queue.
   claim every method { item_rules.keeps_queue_order(old self, self) }
 
-  // A suspended queue resumes as it was.
-  claim every method { item_rules.keeps_suspended_queues(old self, self) }
+  // A suspended queue resumes as it was, unless the item ends. The saved rules say when it may.
+  claim every method {
+    @stage is :closed or item_rules.keeps_suspended_queues(old self, self)
+  }
 
 pub Item is store.Row
 
@@ -68,6 +70,7 @@ pub fn Item.make_private(edit self) {
 
 pub fn Item.declare_interest(edit self, member: Name, now: Moment) -> List<Event> {
   claim @interested == old @interested + [member]
+  claim result.all(event => event is not :abandoned(_))
   claim item_rules.tells_of_resuming(old self, self, result)
   claim item_rules.keeps_speaking_time(old self, self, now)
 
@@ -94,8 +97,15 @@ pub fn Item.close(edit self) {
   @stage = :closed
 }
 
+// Whatever is pending lapses with the debate.
+pub fn Item.abandon(edit self) {
+  if @stage is not :open(_) { fail Refusal.no_open_item }
+  @stage = :closed
+}
+
 pub fn Item.act(edit self, actor: Actor, action: Action, now: Moment) -> List<Event> {
   claim if succeeds { item_rules.tells_of_resuming(old self, self, result) }
+  claim if succeeds { result.all(event => event is not :abandoned(_)) }
   claim item_rules.keeps_speaking_time(old self, self, now)
 
   if @interested.has(actor.name) { fail Refusal.excluded }

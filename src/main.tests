@@ -3,7 +3,7 @@ import net
 import tasks
 import server/listener
 import server/scenarios {
-  checkpoint, close, power_loss, run_command, send_sigterm, set_disk_fault, start, wait,
+  checkpoint, close, kill, power_loss, run_command, send_sigterm, set_disk_fault, start, wait,
   write_bytes, write_bytes_until,
 }
 
@@ -490,7 +490,7 @@ fn seen_from_outside(debate: [(Str, Str)], ending: [Str]) -> Text {
 fn probe_from_outside() -> Text {
   probes = "STATUS,AGENDA,AGENDA 1,HISTORY 1,HISTORY 2,HISTORY 2 1,HISTORY 2 99,SAY a,QUEUE,"
     + "UNQUEUE,CALL,YIELD,STOP,POINT,MOVE a,AMEND a,DECIDE lost,DECLARE 2,PRIVATE 2,OPEN 2,CLOSE,"
-    + "CHAIR bob,ITEM public a,RULES {usual_rules}"
+    + "ABANDON,CHAIR bob,ITEM public a,RULES {usual_rules}"
   ["cy", "pat"].flat_map(name => probes.split(',').map(line => send(name, line))).join("\n")
 }
 
@@ -1014,6 +1014,93 @@ test "when every member has declared an interest, the clerk abandons the item" {
     expect receive("pat") == "LIVE 1 10 abandoned cleo\nNOTICE closed 1"
     for name in ["mayor", "ann", "bob"] { expect receive(name) == "NOTICE closed 1" }
     expect ask("mayor", "OPEN 2") == "OK"
+  })
+}
+
+test "only a clerk abandons an item, and only while its chair has an interest in it" {
+  debating_allowances(() => {
+    play([
+      ("cleo", "ABANDON", "ERR has_chair"),
+      ("cleo", "ABANDON 1", "ERR bad_request"),
+      ("mayor", "DECLARE 1", "OK"),
+      ("mayor", "ABANDON", "ERR not_clerk"),
+      ("bob", "ABANDON", "ERR not_clerk"),
+      ("pat", "ABANDON", "ERR not_clerk"),
+      ("cleo", "STOP", "ERR not_member"),
+      ("cleo", "DECIDE lost", "ERR not_member"),
+      ("cleo", "CLOSE", "ERR not_chair"),
+      ("cleo", "CHAIR bob", "OK"),
+      ("cleo", "ABANDON", "ERR has_chair"),
+    ])
+    expect ask("pat", "HISTORY 1") == "OK 6"
+    expect send("pat", "STATUS").contains("\nFLOOR ann ")
+  })
+}
+
+test "a point of order and the speech that it paused end with an abandoned item" {
+  debating_allowances(() => {
+    play([("bob", "POINT", "OK"), ("mayor", "DECLARE 1", "OK")])
+    for name in ["ann", "bob"] { _ = receive(name) }
+    must("cleo", ["ABANDON"])
+    for name in ["ann", "bob"] {
+      expect receive(name) == "LIVE 1 8 abandoned cleo\nNOTICE closed 1"
+      expect send(name, "SAY Wait") == "ERR no_open_item"
+    }
+
+    play([("cleo", "ABANDON", "ERR no_open_item"), ("bob", "ABANDON", "ERR not_clerk")])
+    wait(2m)
+    expect receive("bob") == ""
+
+    kill()
+    start([])
+    for name in ["pat", "mayor"] { sign_in_on("{name} again", name) }
+    history = send("pat again", "HISTORY 1")
+    expect history.starts_with("OK 8\n") and history.ends_with("\nPAST 1 8 abandoned cleo")
+    play([("mayor again", "HISTORY 1", "ERR excluded"), ("mayor again", "OPEN 2", "OK")])
+  })
+}
+
+test "the public hears only that an abandoned private item has closed" {
+  debating_allowances(() => {
+    play([("cleo", "PRIVATE 1", "OK"), ("mayor", "DECLARE 1", "OK"), ("cleo", "ABANDON", "OK")])
+    expect receive("pat") == "NOTICE private 1\nNOTICE closed 1"
+    expect send("pat", "AGENDA") == "OK 2\nITEM 1 private closed\nITEM 2 public listed Roads"
+    expect send("mayor", "OPEN 1").ends_with("ERR excluded")
+    play([("cleo", "CHAIR ann", "OK"), ("ann", "OPEN 1", "ERR item_closed")])
+  })
+}
+
+test "when abandoning races with a new chair and a speaker, nothing is recorded after the end" {
+  debating_allowances(() => {
+    sign_in_on("cleo's phone", "cleo")
+    must("mayor", ["DECLARE 1"])
+    steps = [("cleo", "ABANDON"), ("cleo's phone", "CHAIR bob"), ("ann", "SAY Wait")]
+    replies =
+      simulate(only: [], () => tasks.map(steps, ((connection, line)) => ask(connection, line)))
+
+    (under_mayor, _) = receive("pat").cut_text("NOTICE chair bob")
+    is_abandoned = under_mayor.ends_with(" abandoned cleo\nNOTICE closed 1\n")
+    expect replies[0] == if is_abandoned { "OK" } else { "ERR has_chair" }
+
+    history = send("pat", "HISTORY 1")
+    expect history.ends_with(" abandoned cleo") == is_abandoned
+    expect history.contains(" said ann Wait") == (replies[2] == "OK")
+  })
+}
+
+test "whatever fails, an item is abandoned wholly or not at all" {
+  debating_allowances(() => {
+    must("mayor", ["DECLARE 1"])
+    reply = simulate(() => ask("cleo", "ABANDON"))
+    heard = receive("pat")
+
+    sign_in_on("pat again", "pat")
+    is_closed = send("pat again", "AGENDA").contains("ITEM 1 public closed")
+    expect send("pat again", "HISTORY 1 6")
+      == if is_closed { "OK 1\nPAST 1 7 abandoned cleo" } else { "OK 0" }
+    expect send("pat again", "STATUS").contains("\nFLOOR ann ") == not is_closed
+    if heard.contains("abandoned") or heard.contains("closed") { expect is_closed }
+    if reply != "" and reply != "ERR maybe_saved" { expect is_closed == (reply == "OK") }
   })
 }
 

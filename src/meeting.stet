@@ -45,6 +45,7 @@ pub type Command =
   | add_item(Access, title: Words)
   | open_item(ItemId)
   | close_item
+  | abandon_item
   | make_private(ItemId)
   | declare_interest(ItemId)
   | act(Action)
@@ -53,7 +54,7 @@ pub type Command =
 spec fn Meeting.may_give(self, person: Person, command: Command) -> Bool {
   is_chair = person.role is :member and @chair == person.name
   match command {
-    :appoint_chair(_) | :set_rules(_) | :add_item(_, _) => person.role is :clerk
+    :appoint_chair(_) | :set_rules(_) | :add_item(_, _) | :abandon_item => person.role is :clerk
     :make_private(_) => person.role is :clerk or is_chair
     :open_item(_) | :close_item | :act(:call_next | :stop_speaker | :decide(_)) => is_chair
     :declare_interest(_) | :act(_) => person.role is :member
@@ -65,7 +66,7 @@ spec fn Meeting.subject(self, command: Command) -> ItemId? {
   match command {
     :appoint_chair(_) | :set_rules(_) | :add_item(_, _) => none
     :open_item(id) | :make_private(id) | :declare_interest(id) => id
-    :close_item | :act(_) => @open_item
+    :close_item | :abandon_item | :act(_) => @open_item
   }
 }
 
@@ -75,7 +76,7 @@ spec fn Meeting.notice_of(self, command: Command) -> Notice? {
     :appoint_chair(name) => :chair(name)
     :set_rules(rules) => :rules(rules)
     :open_item(id) => :opened(id)
-    :close_item => :closed(try @open_item)
+    :close_item | :abandon_item => :closed(try @open_item)
     :make_private(id) if @items.row(id)?.access == :public => :private(id)
     :make_private(_) | :add_item(_, _) | :declare_interest(_) | :act(_) => none
   }
@@ -133,8 +134,17 @@ pub fn Meeting.run(edit self, person: Person, command: Command, now: Moment) -> 
     @items.row(id)?.stage is some(:open(debate)) and old @debate_rules == debate.rules
   }
 
-  // Outside the debate, a command records its notice and nothing else.
-  claim if succeeds and command is not (:act(_) | :declare_interest(_)) {
+  // Outside the debate, a command records its notice and nothing else, apart from this one line.
+  claim if succeeds and command is :abandon_item {
+    subject is some(id)
+      and @record.size() == old @record.size() + 2
+      and @entry_at(@record.size() - 1) is some(:line(line))
+      and line.item == id
+      and line.event == :abandoned(person.name)
+      and @entry_at(@record.size()) == :notice(:closed(id))
+  }
+
+  claim if succeeds and command is not (:act(_) | :declare_interest(_) | :abandon_item) {
     if (old self).notice_of(command) is some(notice) {
       @record.size() == old @record.size() + 1 and @entry_at(@record.size()) == :notice(notice)
     } else {
@@ -162,6 +172,7 @@ pub fn Meeting.run(edit self, person: Person, command: Command, now: Moment) -> 
     :add_item(access, title) => return @add_item(person, access, title)
     :open_item(id) => @open(person, id)
     :close_item => @close(person)
+    :abandon_item => @abandon(person)
     :make_private(id) => @make_private(person, id)
     :declare_interest(id) => @declare_interest(person, id, now)
     :act(action) => @act(person, action, now)
@@ -210,6 +221,18 @@ fn Meeting.close(edit self, person: Person) {
   item.close()
   @items.put(id, item)
   @open_item = none
+  @announce(:closed(id))
+}
+
+fn Meeting.abandon(edit self, person: Person) {
+  if person.role is not :clerk { fail Refusal.not_clerk }
+  id = @open_item else fail Refusal.no_open_item
+  var item = @item_for(person, id)
+  if not (@chair is some(chair) and item.interested.has(chair)) { fail Refusal.has_chair }
+  item.abandon()
+  @items.put(id, item)
+  @open_item = none
+  @transcribe(id, [:abandoned(person.name)])
   @announce(:closed(id))
 }
 

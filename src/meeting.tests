@@ -153,3 +153,31 @@ test "a queue can't resume unannounced, or be announced wrongly" {
   expect rule_against(during_amendment(), meeting => meeting.transcribe(ItemId(1), [:resumed([])]))
     == rule
 }
+
+// Closes item 1 as it stands, and records these events and the notice.
+fn Meeting.cut_off(edit self, events: [Event]) {
+  var item = @items.get(ItemId(1)) else panic("item 1 is on the agenda")
+  item.abandon() catch _ { panic("item 1 is open") }
+  @items.put(ItemId(1), item)
+  @transcribe(ItemId(1), events)
+  @announce(:closed(ItemId(1)))
+}
+
+test "a debate is cut off only while its chair has an interest, and the record has to say so" {
+  abandoned: Event = :abandoned("cleo")
+  rule = "an item is abandoned only while its chair has an interest in it"
+  for (chaired, objection) in [
+    (sitting(), "an interrupted speaker gets their time back"),
+    (during_amendment(), "a suspended queue resumes as it was"),
+  ] {
+    expect rule_against(chaired, meeting => meeting.cut_off([abandoned])) == rule
+    expect rule_against(chaired, meeting => meeting.cut_off([])) == objection
+
+    var stuck = copy chaired
+    _ = stuck.run(clerk(), :appoint_chair("ann"), now)
+    expect rule_against(stuck, meeting => meeting.cut_off([abandoned])) is none
+    expect rule_against(stuck, meeting => meeting.cut_off([])) == objection
+    expect rule_against(stuck, meeting => meeting.cut_off([:decided(:lost), abandoned])) == rule
+    expect rule_against(stuck, meeting => meeting.transcribe(ItemId(1), [abandoned])) == rule
+  }
+}

@@ -51,6 +51,12 @@ fn Model.pass_time(edit self, seconds: Int) {
   if @speakers[last].seconds_left <= 0 { @end_turn("time_up") }
 }
 
+fn Model.close(edit self) {
+  @notice("closed {@open}")
+  @closed.push(@open)
+  @open = 0
+}
+
 // These two return whether the command is allowed.
 fn Model.run(edit self, name: Text, verb: Str, argument: Str) -> Bool {
   item = argument.to_int() else 0
@@ -68,6 +74,11 @@ fn Model.run(edit self, name: Text, verb: Str, argument: Str) -> Bool {
     "PRIVATE" if (is_chair or name == "cleo") and @hears(name, item) => {
       if not @private.has(item) { @notice("private {item}") }
       @private.push(item)
+    }
+    "ABANDON" if name == "cleo" and @interests.has((@chair, @open)) => {
+      @tell(@open, "abandoned {name}")
+      @speakers.clear()
+      @close()
     }
     "DECLARE" if members.has(name) and @hears(name, item) => {
       @interests.push((name, item))
@@ -132,11 +143,7 @@ fn Model.debate(edit self, name: Text, verb: Str, argument: Str) -> Bool {
       @tell(@open, "decided {argument}")
       @tell(@open, "resumed {@topics[top - 1].queue.join(" ")}".trim_end())
     }
-    "CLOSE" if chair_is_free and top == 0 => {
-      @notice("closed {@open}")
-      @closed.push(@open)
-      @open = 0
-    }
+    "CLOSE" if chair_is_free and top == 0 => @close()
     else => return false
   }
 
@@ -161,11 +168,12 @@ fn submit(edit meeting: Meeting, name: Str, line: Str, now: Moment) -> Bool {
 fn random_command(edit rng: random.Rng) -> (Text, Text) {
   if rng.below(12) == 0 {
     item = "{1 + rng.below(item_count)}"
-    return match rng.below(10) {
+    return match rng.below(11) {
       0 => ("PRIVATE", item)
       1 | 2 => ("DECLARE", item)
       3 => ("CLOSE", "")
       4 | 5 => ("CHAIR", members[rng.below(members.size)])
+      6 => ("ABANDON", "")
       else => ("OPEN", item)
     }
   }
@@ -185,6 +193,7 @@ fn random_command(edit rng: random.Rng) -> (Text, Text) {
 fn likely_sender(model: Model, verb: Str) -> Text? {
   match verb {
     "CALL" | "DECIDE" | "OPEN" => model.chair
+    "ABANDON" => "cleo"
     "SAY" | "MOVE" | "AMEND" | "YIELD" => model.speakers.last()?.name
     else => none
   }
@@ -229,6 +238,7 @@ test "in random meetings, each person is sent just what the model says" {
   // The meetings have to reach the unusual cases, or they show little.
   for text in [
     " amendment ", " resumed ann bob", " left\n", " time_up\n", " point ", "NOTICE closed",
+    " abandoned ",
   ] {
     expect record.count(text) >= 10
   }

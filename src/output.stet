@@ -105,6 +105,7 @@ fn event_text(event: Event) -> Text {
     :moved(proposal) => proposal_text(proposal)
     :decided(outcome) => "decided {outcome.name}"
     :resumed(queue) => with_names("resumed", queue)
+    :abandoned(clerk) => "abandoned {clerk}"
   }
 }
 

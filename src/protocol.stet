@@ -25,6 +25,7 @@ pub fn parse(line: [u8]) -> Request {
     ("ITEM", some(arguments)) => :command(parse_new_item(arguments))
     ("OPEN", some(id)) => :command(:open_item(parse_item_id(id)))
     ("CLOSE", none) => :command(:close_item)
+    ("ABANDON", none) => :command(:abandon_item)
     ("PRIVATE", some(id)) => :command(:make_private(parse_item_id(id)))
     ("DECLARE", some(id)) => :command(:declare_interest(parse_item_id(id)))
     ("SAY", some(words)) => :command(:act(:say(parse_words(words))))

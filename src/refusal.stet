@@ -14,6 +14,7 @@ pub type Refusal =
   | no_open_item      // No item is open.
   | item_open         // The open item has to be closed first.
   | item_closed       // The item has been closed, and can't be opened again.
+  | has_chair         // The chair has no interest in the item, so a clerk can't abandon it.
   | no_floor          // The person doesn't hold the floor.
   | no_rules          // The clerk hasn't supplied the rules of debate.
   | already_queued    // The member is in the queue already.

@@ -25,7 +25,7 @@ pub Meeting is saved_state.Stored {
       :said(speaker, _) => before.lets_speak(speaker, line.item, tx.now)
       :moved(proposal) => before.lets_speak(proposal.mover, line.item, tx.now)
       :interest(_) | :queued(_) | :unqueued(_) | :floor(_, _) | :point(_, _) | :ended(_, _) => true
-      :decided(_) | :resumed(_) => true
+      :decided(_) | :resumed(_) | :abandoned(_) => true
     })
 
     kept_speakers = tx.keeps_rule(
@@ -38,7 +38,17 @@ pub Meeting is saved_state.Stored {
     kept_order = tx.keeps_rule("nobody jumps the queue", queues_are_fair)
     proved require kept_order
 
-    time_is_kept = all_item_edits(
+    chairs_were_absent = all_new_lines(before, after, line => {
+      line.event is not :abandoned(_) or is_abandoned(before, after, line.item)
+    })
+
+    kept_chairs = tx.keeps_rule(
+      "an item is abandoned only while its chair has an interest in it",
+      chairs_were_absent,
+    )
+    proved require kept_chairs
+
+    time_is_kept = all_edits_unless_abandoned(
       before,
       after,
       (was, item) => item_rules.keeps_speaking_time(was, item, tx.now),
@@ -46,7 +56,7 @@ pub Meeting is saved_state.Stored {
     kept_time = tx.keeps_rule("an interrupted speaker gets their time back", time_is_kept)
     proved require kept_time
 
-    queues_wait = all_item_edits(before, after, item_rules.keeps_suspended_queues)
+    queues_wait = all_edits_unless_abandoned(before, after, item_rules.keeps_suspended_queues)
     kept_suspended = tx.keeps_rule("a suspended queue resumes as it was", queues_wait)
     proved require kept_suspended
 
@@ -89,6 +99,33 @@ inline fn all_item_edits(before: Meeting, after: Meeting, rule: fn(Item, Item) -
     was = earlier else return true
     later is some(item) and rule(was, item)
   })
+}
+
+inline fn all_edits_unless_abandoned(
+  before: Meeting,
+  after: Meeting,
+  rule: fn(Item, Item) -> Bool,
+) -> Bool {
+  after.items.all_changes(before.items, (id, earlier, later) => {
+    was = earlier else return true
+    later is some(item) and (rule(was, item) or is_abandoned(before, after, id))
+  })
+}
+
+// Whether the change closes an open item whose chair has an interest in it, and records that it was
+// abandoned, the notice that it has closed, and nothing else.
+fn is_abandoned(before: Meeting, after: Meeting, id: ItemId) -> Bool {
+  was = before.items.get(id) else return false
+  chair = before.chair else return false
+  start = before.record.size()
+  was.stage is :open(_)
+    and was.interested.has(chair)
+    and after.items.get(id)?.stage is some(:closed)
+    and after.record.size() == start + 2
+    and after.record.get(Position(start + 1)) is some(:line(line))
+    and line.item == id
+    and line.event is :abandoned(_)
+    and after.record.get(Position(start + 2)) == :notice(:closed(id))
 }
 
 inline fn all_new_lines(before: Meeting, after: Meeting, rule: fn(Line) -> Bool) -> Bool {
