@@ -119,15 +119,22 @@ line number that you saw.
   still refuse it.
 - A turn begins with the time that the clerk's rules allowed when the item opened. Only the member
   who holds the floor can yield it.
+- The open item can always be ended, by a clerk who isn't excluded from it and any one member. The
+  clerk puts them in the chair, and abandons the item if they have an interest. Otherwise they can
+  wind it up and close it. A chair can then open any item that's still to come, unless they have an
+  interest in it. Here too the pace limit, the disk or a lack of memory may refuse a step.
+- No command of a clerk's changes or ends a debate whose chair has no interest in it, and the only
+  line that a clerk ever adds to a transcript is `abandoned`.
 
 **Of what a person is given:**
 - The live feed, history, the agenda and the status give nobody a line, a title or the debate of an
   item that they're excluded from.
 - Nor do those depend on such an item's title, debate or transcript, and nor do the meeting's
   refusals of that person's commands. Nothing from it comes out later in a notice or another item.
-  They do learn when it opens, closes or becomes private. This leaves out a failing disk, the
-  numbers given to new lines, and when a connection is closed, which are only tested. How long a
-  reply takes does show when such an item is busy (NOTES.md, question 8).
+  They do learn when it opens, closes or becomes private, and are given the same whether it was
+  closed or abandoned. This leaves out a failing disk, the numbers given to new lines, and when a
+  connection is closed, which are only tested. How long a reply takes does show when such an item is
+  busy (NOTES.md, question 8).
 - The feed has each entry that they may hear, once and in order, and always moves on by a full page
   or to the end. History gives the item's next lines by number. Its page, like the agenda's, is short
   only if there's no next one.
@@ -143,8 +150,9 @@ order that they were said. History's order rests on that.
 return. They leave out:
 - reading the roll and looking people up in it, parsing requests, and the text of each line
 - that a connection wakes for news, and sends each page just once
-- that the commands of the debate, other than `SAY`, are accepted when they should be, and that the
-  lines which report them are right, other than `resumed`
+- that the commands of the debate, other than `SAY` and those that wind it up, are accepted when
+  they should be, and that the lines which report them are right, other than `resumed`
+- which reason a refusal gives
 - the limits on speeches, points of order and amendments, and that the timer runs
 - the pace limit, the time to sign in, lines that arrive slowly, dropping a stalled reader, and who
   gets into a full server
@@ -159,5 +167,5 @@ the saved state, and the only way to an item's words. An `item` knows its audien
 the floor, and each `question` has a queue. Broadcasting is appending to the record, which each
 connection reads at its own pace. `gallery` counts the places that the public holds.
 
-`meeting` has three parts: `views` is what a person may see, `saved_rules` checks every change, with
-`item_rules`, and `privacy` holds the proofs about outsiders.
+`meeting` has four parts: `views` is what a person may see, `saved_rules` checks every change, with
+`item_rules`, `privacy` holds the proofs about outsiders, and `endings` those about ending an item.

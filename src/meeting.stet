@@ -1,6 +1,6 @@
 // The saved state of the meeting. Its tables are private, so other modules get an item's words only
 // from a method that asks who they're for.
-part privacy, saved_rules, views
+part endings, privacy, saved_rules, views
 
 import server/saved_state
 import server/store
@@ -82,6 +82,13 @@ spec fn Meeting.notice_of(self, command: Command) -> Notice? {
   }
 }
 
+spec fn Meeting.is_open(self, id: ItemId) -> Bool { @items.row(id)?.stage is some(:open(_)) }
+
+// Whether the member in the chair has declared an interest in the item.
+spec fn Meeting.lacks_chair(self, id: ItemId) -> Bool {
+  @items.row(id) is some(item) and any member in item.interested { @chair == member }
+}
+
 // Returns the item's number if the command added one. If it fails, discard the Meeting.
 pub fn Meeting.run(edit self, person: Person, command: Command, now: Moment) -> ItemId? {
   spec is_clerk = person.role is :clerk
@@ -132,6 +139,15 @@ pub fn Meeting.run(edit self, person: Person, command: Command, now: Moment) -> 
   // An item is debated under the clerk's rules, as they stood when it opened.
   claim if succeeds and command is :open_item(id) {
     @items.row(id)?.stage is some(:open(debate)) and old @debate_rules == debate.rules
+  }
+
+  // A clerk in the item's audience can abandon it just when its chair has an interest in it,
+  // whoever has the floor and whatever is pending.
+  claim if command is :abandon_item and subject is some(id) and (old self).is_open(id) {
+    succeeds == (is_clerk and (old self).is_in_audience(person, id) and (old self).lacks_chair(id))
+      and if succeeds {
+        @open_item is none and @items.row(id)?.stage is some(:closed)
+      }
   }
 
   // Outside the debate, a command records its notice and nothing else, apart from this one line.

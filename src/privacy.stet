@@ -222,6 +222,69 @@ pub fn hidden_timer_is_unnoticed(
   proof_only(if is_hidden { is_unnoticed(before, meeting, outsider) } else { true })
 }
 
+// Whether the chair closes a hidden item or a clerk abandons it, an outsider's feed gains just the
+// notice.
+pub fn hidden_ending_is_just_a_notice(
+  edit meeting: Meeting,
+  outsider: Person,
+  sender: Person,
+  command: Command,
+  after: Position,
+  now: Moment,
+) -> ProofOnly<Bool> fails nothing {
+  require 0 <= Int(after) <= meeting.record.size()
+  claim if (old meeting).hides(old meeting.open_item, outsider) { result }
+
+  if command is not (:close_item | :abandon_item) { return proof_only(true) }
+  id = meeting.open_item else return proof_only(true)
+  before = copy meeting
+  _ = meeting.run(sender, command, now) catch _ { return proof_only(true) }
+  proof past_is_unchanged(before, meeting, outsider, Int(after), before.record.size())
+  proof_only(
+    meeting.backlog(outsider, after) == before.backlog(outsider, after) + [:notice(:closed(id))]
+  )
+}
+
+proof fn past_is_unchanged(
+  before: Meeting,
+  after: Meeting,
+  person: Person,
+  start: Int,
+  through: Int,
+) {
+  require every id: ItemId {
+    after.is_in_audience(person, id) == before.is_in_audience(person, id)
+  }
+
+  require every position: Position {
+    if Int(position) <= through { after.record.row(position) == before.record.row(position) }
+  }
+
+  decreases through - start
+
+  claim after.audible(person, start, through) == before.audible(person, start, through)
+
+  if start < through { past_is_unchanged(before, after, person, start, through - 1) }
+}
+
+// Nor can the outsider tell afterwards which of the two it was.
+pub fn abandoned_looks_like_closed(
+  edit a: Meeting,
+  edit b: Meeting,
+  outsider: Person,
+  clerk: Person,
+  chair: Person,
+  now: Moment,
+) -> ProofOnly<Bool> fails nothing {
+  claim if look_alike(old a, old b, outsider) and (old a).hides(old a.open_item, outsider) {
+    result
+  }
+
+  _ = a.run(clerk, :abandon_item, now) catch _ { return proof_only(true) }
+  _ = b.run(chair, :close_item, now) catch _ { return proof_only(true) }
+  proof_only(look_alike(a, b, outsider))
+}
+
 // ## What happens elsewhere
 
 // The line's number is left out, since a proof can't follow the count that gives it.
