@@ -3,8 +3,8 @@ import net
 import tasks
 import server/listener
 import server/scenarios {
-  checkpoint, close, kill, power_loss, run_command, send_sigterm, set_disk_fault, start, wait,
-  write_bytes, write_bytes_until,
+  checkpoint, close, kill, power_loss, run_command, send_sigterm, set_disk_fault, start,
+  start_command, wait, write_bytes, write_bytes_until, write_file,
 }
 
 with scenarios
@@ -1133,5 +1133,53 @@ test "whoever has an interest and whatever is pending, the meeting can get past 
 
     _ = ask("cleo", "ABANDON")
     expect ask(chair, "OPEN 2") == "OK"
+  })
+}
+
+// Stops the server, and runs it with this roll. Returns its standard error, if it exits with 2
+// without having listened.
+fn refusal_of(new_roll: Str) -> Text? {
+  send_sigterm()
+  write_file("roll.txt", new_roll)
+  server = start_command("--listen 127.0.0.1:8090 --roll roll.txt")
+  exit_code = server.wait_for_exit(5s)
+  if exit_code is none {
+    server.signal(:term)
+    expect server.wait_for_exit(10s) == 0
+    return none
+  }
+
+  expect exit_code == 2 and server.stdout() == ""
+  server.stderr()
+}
+
+fn restart_with(new_roll: Str) {
+  write_file("roll.txt", new_roll)
+  start([])
+}
+
+const bobs_line = "bob 1 token-of-bob-0123456789\n"
+
+test "the server doesn't start if a member who declared an interest is renamed or removed" {
+  debating_allowances(() => {
+    play([("ann", "DECLARE 1", "OK"), ("bob", "DECLARE 2", "OK")])
+    _ = receive("pat")
+    history = send("pat", "HISTORY 1")
+
+    complaint = refusal_of(small_roll.replace("ann 1", "Ann 1").replace(bobs_line, "")) else ""
+    expect complaint.contains(" ann ") and complaint.contains(" bob ")
+
+    restart_with(small_roll)
+    sign_in_on("pat again", "pat")
+    expect send("pat again", "HISTORY 1") == history
+  })
+}
+
+test "a former member may stay on the roll as one of the public, and is still excluded" {
+  debating_allowances(() => {
+    must("ann", ["DECLARE 1"])
+    restart_with(small_roll.replace("ann 1", "ann 0").replace(bobs_line, ""))
+    sign_in_on("ann again", "ann")
+    play([("ann again", "HISTORY 1", "ERR excluded"), ("ann again", "HISTORY 2", "OK 0")])
   })
 }
