@@ -1183,3 +1183,51 @@ test "a former member may stay on the roll as one of the public, and is still ex
     play([("ann again", "HISTORY 1", "ERR excluded"), ("ann again", "HISTORY 2", "OK 0")])
   })
 }
+
+type RollChange = stays | renamed | removed | retired | made_clerk
+
+// Item 1 is then closed, item 2 is open, and item 3 is private and yet to come.
+test "however the roll changes, the server runs only if all who declared an interest are on it" (
+  changes: [RollChange; 3],
+  interests: List<(Councillor, u8)>,
+) {
+  debating_allowances(() => {
+    must("cleo", ["ITEM private Sale of the depot"])
+    must("mayor", ["STOP", "DECIDE lost", "DECIDE lost", "CLOSE", "OPEN 2"])
+    declared = interests.first_items(4).map(((member, number)) => (member, 1 + number % 3))
+    for (member, item) in declared { _ = ask(member.name, "DECLARE {item}") }
+
+    var new_roll = "cleo 2 token-of-cleo-0123456789\n", missing = List<Councillor>()
+    for at, member in Councillor.all {
+      (name, token) = (member.name, "token-of-{member.name}-0123456789")
+      new_roll.add(match changes[at] {
+        :stays => "{name} 1 {token}\n"
+        :renamed => "{name.upper_ascii()} 1 {token}\n"
+        :removed => "# {name} 1 {token}\n"
+        :retired => "{name} 0 {token}\n"
+        :made_clerk => "{name} 2 {token}\n"
+      })
+
+      if changes[at] is :renamed | :removed and declared.any(it => it.0 == member) {
+        missing.push(member)
+      }
+    }
+
+    complaint = refusal_of(new_roll)
+    expect (complaint is none) == missing.is_empty()
+    if complaint is some(text) {
+      for member in Councillor.all {
+        expect text.count(" {member.name} ") == if missing.has(member) { 1 } else { 0 }
+      }
+
+      return
+    }
+
+    start([])
+    for (member, item) in declared {
+      sign_in_on("again", member.name)
+      expect send("again", "HISTORY {item}") == "ERR excluded"
+      close("again")
+    }
+  })
+}
