@@ -26,9 +26,9 @@
 8. **Does it matter if outsiders can tell when a hidden item is busy?** Someone who times thousands
    of requests a second sees more slow replies while it's debated. They learn no words or names.
    Hiding that would take a separate server for the public.
-9. **Can a member be renamed?** An interest is saved under the name on the roll, so changing that
-   name, even from `ann` to `Ann`, lets them back into the items that they had left. Until that's
-   settled, never change a name. The alternative is a permanent id for each person on the roll.
+9. **What if the only clerk declared an interest in the open item, back when they were a member?**
+   Their `ABANDON` gets `ERR excluded`, as the ticket and rule 5 ask. If every member has an
+   interest too, it takes another clerk to get past the item.
 
 ## Rules that must always hold
 1. Only the chair and the member holding the floor are broadcast.
@@ -41,6 +41,7 @@
 8. With a clerk's help, the meeting can always get past an item, whoever has declared an interest in
    it.
 9. A clerk can end an item only while its chair has an interest in it, and never decides a motion.
+10. The server never runs with a declared interest whose name isn't on the roll.
 
 ## Other rules that a user would notice
 - No item can open until the clerk has supplied the rules of debate. A closed item can't reopen.
@@ -51,7 +52,8 @@
   `has_chair`. Any turn ends with the item, motions and amendments lapse undecided, and no queue
   resumes. The transcript gets only `abandoned name`, and the item is then closed like any other.
 - An interest may be declared before, during or after an item. Only its audience is told.
-- Clerks hear every item, but can't speak. An item's title isn't broadcast, since it's their words.
+- An interest stays with the name, whatever role it's later given.
+- Clerks hear private items too, but can't speak. A title isn't broadcast, since it's their words.
 - Someone excluded from an item still sees its number, its access, and when it opens and closes.
   Nothing else that they're sent depends on what happens in it, and nor does keeping their place.
 - Exclusion also drops the lines that a slow listener hasn't been sent yet. Those that were already

@@ -41,8 +41,19 @@ The gallery receives:
     LIVE 1 4 said ann It's the only day that many can come.
 
 Nothing is encrypted, so put a TLS tunnel in front of it on any network that you don't trust. The
-roll is read at startup. Interests are saved by name, so never rename a member on it. The whole
-record is also held in memory, where 100,000 of the longest lines take about 260 MB.
+whole record is also held in memory, where 100,000 of the longest lines take about 260 MB.
+
+### Changing the roll
+The roll is read at startup. Interests are saved by name, so a name that has declared one has to
+stay on the roll, spelled just as it was. If any is missing, the server lists them on standard error
+and exits with 2, without listening or changing the record. Other names may change or go.
+
+To retire a member, keep their line, change its role to 0, and restart. They're then one of the
+public, and still excluded from the items that they left. If they shouldn't sign in at all, also
+give the line a new token that nobody is told.
+
+The server can't know who is who. Someone who is added under a second name counts as a new person,
+and isn't excluded from the items that they left under the first.
 
 ## The protocol
 A request is one line of UTF-8, and the first has to be `LOGIN token`. Words and titles may have
@@ -141,7 +152,10 @@ line number that you saw.
 - A connection acts and asks only as the person who signed in on it. It asks for each page of the
   feed from where the last one ended, and only after it has sent that one.
 
-People are known by their names, so all of this assumes that nobody is renamed on the roll.
+**Of starting:** the check of the roll passes just when it has every name that has declared an
+interest, in any item. The server doesn't listen or change the meeting until that check has passed.
+
+People are known by their names, so all of this assumes that each person has just one.
 
 **Checked at each change, and not proved:** an item's lines are numbered 1, 2, 3 and so on, in the
 order that they were said. History's order rests on that.
@@ -149,6 +163,7 @@ order that they were said. History's order rests on that.
 **Only tested.** The proofs take the store and the listener on trust, and cover only calls that
 return. They leave out:
 - reading the roll and looking people up in it, parsing requests, and the text of each line
+- that the roll is checked against the saved meeting, and what a refusal to start says and exits with
 - that a connection wakes for news, and sends each page just once
 - that the commands of the debate, other than `SAY` and those that wind it up, are accepted when
   they should be, and that the lines which report them are right, other than `resumed`

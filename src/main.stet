@@ -5,10 +5,12 @@ import cli
 import net
 import system
 import tasks
+import server/config
 import server/listener
 import server/saved_state
 import ./gallery { Gallery, Seating }
-import ./meeting { database }
+import ./meeting { Meeting, database }
+import ./people { Name }
 import ./roll { Roll }
 import ./talk
 import ./timekeeper
@@ -16,10 +18,38 @@ import ./timekeeper
 // The meeting changes only by a person's command or by the timer, so their claims cover it all.
 claim never uses saved_state.Database.change except [talk.carry_out, timekeeper.run]
 
+// Nothing listens or changes the meeting until the roll that it will use has been checked.
+claim never uses listener.serve except [serve]
+claim never uses saved_state.Database.change except [serve]
+
+claim before serve(_, council, _) {
+  any check_roll(checked, _) returned _ { identical(checked, council) }
+}
+
 data Options is cli.Cli {
   listen: net.Address,  // where clients connect
   roll: cli.File,       // the file that lists who may sign in
   data: cli.File?,      // the folder that holds the meeting's record (data by default)
+}
+
+// Interests are saved by name, so a member who was renamed would get back into the items they left.
+fn check_roll(council: Roll, meeting: Meeting) {
+  claim succeeds == every name: Name {
+    if meeting.has_interest_of(name) { council.has(name) }
+  }
+
+  missing = meeting.interested_names().filter(name => not council.has(name))
+  if missing.is_empty() { return }
+
+  // Each name has its own line, since a long list on one would be cut short.
+  for name in missing {
+    Log.line("the roll lacks {name} who has declared an interest")
+  }
+
+  fail config.exit_error(
+    2,
+    "put each name back on the roll, spelled as above. To retire a member, give them role 0",
+  )
 }
 
 fn serve(address: net.Address, council: Roll, limits: listener.Options) {
@@ -42,6 +72,7 @@ fn run(limits: listener.Options) {
   data: Path = options.data?.path() else "data"
   seating = Seating(limits.effective_max_connections(), council.council_size())
   with saved_state.Store = database.open_in(data), Gallery = seating {
+    check_roll(council, database.state())
     database.upkeep().run(() => serve(options.listen, council, limits))
   }
 }

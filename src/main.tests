@@ -3,8 +3,8 @@ import net
 import tasks
 import server/listener
 import server/scenarios {
-  checkpoint, close, kill, power_loss, run_command, send_sigterm, set_disk_fault, start,
-  start_command, wait, write_bytes, write_bytes_until, write_file,
+  checkpoint, close, kill, move_clock, power_loss, program_is_running, run_command, send_sigterm,
+  set_disk_fault, start, start_command, wait, write_bytes, write_bytes_until, write_file,
 }
 
 with scenarios
@@ -1139,7 +1139,7 @@ test "whoever has an interest and whatever is pending, the meeting can get past 
 // Stops the server, and runs it with this roll. Returns its standard error, if it exits with 2
 // without having listened.
 fn refusal_of(new_roll: Str) -> Text? {
-  send_sigterm()
+  if program_is_running() { send_sigterm() }
   write_file("roll.txt", new_roll)
   server = start_command("--listen 127.0.0.1:8090 --roll roll.txt")
   exit_code = server.wait_for_exit(5s)
@@ -1168,6 +1168,7 @@ test "the server doesn't start if a member who declared an interest is renamed o
 
     complaint = refusal_of(small_roll.replace("ann 1", "Ann 1").replace(bobs_line, "")) else ""
     expect complaint.contains(" ann ") and complaint.contains(" bob ")
+    expect complaint.contains("put each name back on the roll")
 
     restart_with(small_roll)
     sign_in_on("pat again", "pat")
@@ -1229,5 +1230,43 @@ test "however the roll changes, the server runs only if all who declared an inte
       expect send("again", "HISTORY {item}") == "ERR excluded"
       close("again")
     }
+  })
+}
+
+test "a server that refuses its roll records nothing, even the end of a turn that has run out" {
+  debating_allowances(() => {
+    must("bob", ["DECLARE 2"])
+    send_sigterm()
+    wait(11m)
+    expect refusal_of(small_roll.replace(bobs_line, "")) is not none
+
+    // With the clock put back, Ann's turn goes on unless its end was recorded.
+    move_clock(-11m)
+    restart_with(small_roll)
+    sign_in_on("ann again", "ann")
+    expect send("ann again", "SAY As I was saying") == "OK\nLIVE 1 6 said ann As I was saying"
+  })
+}
+
+test "a chair's interest outlasts their role, and as a clerk they can't abandon that item" {
+  debating_allowances(() => {
+    must("mayor", ["DECLARE 1"])
+    must("ann", ["DECLARE 1"])
+    restart_with(small_roll.replace("ann 1", "ann 2").replace("mayor 1", "mayor 0"))
+    for name in ["cleo", "ann"] { sign_in_on("{name} again", name) }
+    play([
+      ("ann again", "ABANDON", "ERR excluded"),
+      ("cleo again", "ABANDON", "OK"),
+      ("ann again", "ABANDON", "ERR no_open_item"),
+    ])
+  })
+}
+
+test "a clerk who is excluded from an item isn't told whether its chair has an interest" {
+  debating_allowances(() => {
+    must("ann", ["DECLARE 1"])
+    restart_with(small_roll.replace("ann 1", "ann 2"))
+    sign_in_on("ann again", "ann")
+    expect send("ann again", "ABANDON") == "ERR excluded"
   })
 }

@@ -284,6 +284,28 @@ fn Meeting.act(edit self, person: Person, action: Action, now: Moment) {
   @transcribe(id, events)
 }
 
+pub spec fn Meeting.has_interest_of(self, name: Name) -> Bool {
+  any id: ItemId { @items.row(id) is some(item) and item.interested.has(name) }
+}
+
+// Everyone who has declared an interest, in any item.
+pub fn Meeting.interested_names(self) -> Set<Name> {
+  claim every name: Name { result.has(name) == @has_interest_of(name) }
+
+  var names = Set<Name>()
+  for row in @items.all() {
+    invariant every name: Name {
+      names.has(name) == any id: ItemId {
+        @items.row(id) is some(item) and item.interested.has(name) and not _rest.rows_left().has(id)
+      }
+    }
+
+    names.extend(row.value().interested)
+  }
+
+  names
+}
+
 pub fn Meeting.is_turn_overdue(self, now: Moment) -> Bool {
   id = @open_item else return false
   @items.get(id)?.stage is some(:open(debate)) and debate.is_turn_overdue(now)

@@ -38,4 +38,6 @@ pub fn Roll.sign_in(self, socket: net.Conn, token: Str) -> Person {
 // How many members and clerks there are.
 pub fn Roll.council_size(self) -> Size { @people.count((_, person) => person.role is not :public) }
 
+pub fn Roll.has(self, name: Name) -> Bool { @people.has(name) }
+
 pub fn Roll.has_member(self, name: Name) -> Bool { @people.get(name)?.role == :member }
