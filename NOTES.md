@@ -1,32 +1,11 @@
 # Notes
 
 ## Open questions for the owner
-1. **May the public listen without a name?** If they could, a member who had declared an interest
-   could reconnect as the public and hear the item, which the spec forbids. So everyone signs in,
-   the public with a pass. A council that publishes one pass for all gets an open gallery, and
-   accepts that a member could use it for public items. Private items stay closed either way.
-2. **What if a queued member declares an interest during an amendment?** The spec says both that
-   they leave and that the earlier queue resumes exactly. They leave every queue of that item, and
-   everyone else keeps their order.
-3. **Does exclusion reach back?** It does here. After a declaration, or once an item is made
-   private, its earlier words are withheld too. Neither can be undone, even if it was a mistake.
-4. **Who counts the votes?** The spec has no voting, so the chair announces each outcome.
-5. **Should one person's connections be limited?** They aren't, since the whole public may share a
-   pass. So one pass can take every seat in the gallery, and one member every place on the server. A
-   flood of clients that are refused and go on sending can also keep members out, since each holds a
-   place for up to 8 seconds. Stopping that takes a limit by address, in front of the server.
-6. **May a clerk put a member with an interest in the chair, and then abandon the item?** They may,
+1. **May a clerk put a member with an interest in the chair, and then abandon the item?** They may,
    so in two steps a clerk can end any item in which some member has an interest, though another
    chair was running it. Everyone is sent `NOTICE chair` first. Refusing that `CHAIR` would leave
    the meeting stuck when the chair has gone home and everyone present has an interest.
-7. **Should old meetings be archived?** The whole record stays in memory. Once that's three quarters
-   full, speaking and even `CLOSE` get `ERR not_saved`, though `DECLARE`, `PRIVATE` and history
-   still work. The server then needs more memory or a new data folder. The alternative is a record
-   on disk.
-8. **Does it matter if outsiders can tell when a hidden item is busy?** Someone who times thousands
-   of requests a second sees more slow replies while it's debated. They learn no words or names.
-   Hiding that would take a separate server for the public.
-9. **What if the only clerk declared an interest in the open item, back when they were a member?**
+2. **What if the only clerk declared an interest in the open item, back when they were a member?**
    Their `ABANDON` gets `ERR excluded`, as the ticket and rule 5 ask. If every member has an
    interest too, it takes another clerk to get past the item.
 
@@ -44,6 +23,9 @@
 10. The server never runs with a declared interest whose name isn't on the roll.
 
 ## Other rules that a user would notice
+- Everyone signs in, the public with a pass, so that a member with an interest can't just reconnect
+  as the public. If a council publishes one pass for all, such a member could use it for public
+  items. Private items stay closed either way.
 - No item can open until the clerk has supplied the rules of debate. A closed item can't reopen.
 - The chair is a member, and may queue like one. To propose something, they need the floor too.
 - A chair who has declared an interest can do nothing in that item, so the clerk appoints another
@@ -52,14 +34,21 @@
   `has_chair`. Any turn ends with the item, motions and amendments lapse undecided, and no queue
   resumes. The transcript gets only `abandoned name`, and the item is then closed like any other.
 - An interest may be declared before, during or after an item. Only its audience is told.
+- A member who declares an interest leaves every queue of that item, even a suspended one, and
+  everyone else keeps their order.
+- Exclusion reaches back. After a declaration, or once an item is made private, its earlier words
+  are withheld too. Neither can be undone, even if it was a mistake.
 - An interest stays with the name, whatever role it's later given.
 - Clerks hear private items too, but can't speak. A title isn't broadcast, since it's their words.
 - Someone excluded from an item still sees its number, its access, and when it opens and closes.
   Nothing else that they're sent depends on what happens in it, and nor does keeping their place.
+  But someone who times thousands of requests a second sees more slow replies while it's debated.
+  They learn no words or names.
 - Exclusion also drops the lines that a slow listener hasn't been sent yet. Those that were already
   on their way still arrive.
 - A mover keeps the floor with the time that they had left, and that counts as their first speech on
   the new question. There's one motion at a time, and it needs no seconder.
+- There's no voting. The chair announces each outcome.
 - An amendment that's carried doesn't rewrite the motion's text. The transcript has both.
 - Nobody can join or leave a suspended queue, except by declaring an interest.
 - The floor has to be free for `CALL`, `DECIDE` and `CLOSE`, and `CLOSE` needs every motion decided.
@@ -74,3 +63,10 @@
   that's more. Once the gallery has the rest, the public gets `BYE full`.
 - When the server is full, a newcomer may take the place of a client that hasn't signed in. Nobody
   who has signed in loses theirs.
+- One person's connections aren't limited, so one pass can take every seat in the gallery, and one
+  member every place on the server. A flood of clients that are refused and go on sending can also
+  keep members out, since each holds a place for up to 8 seconds. Stopping that takes a limit by
+  address, in front of the server.
+- The whole record stays in memory. Once that's three quarters full, speaking and even `CLOSE` and
+  `ABANDON` get `ERR not_saved`, though `DECLARE`, `PRIVATE` and history still work. The server then
+  needs more memory or a new data folder.

@@ -145,7 +145,7 @@ line number that you saw.
   They do learn when it opens, closes or becomes private, and are given the same whether it was
   closed or abandoned. This leaves out a failing disk, the numbers given to new lines, and when a
   connection is closed, which are only tested. How long a reply takes does show when such an item is
-  busy (NOTES.md, question 8).
+  busy (see NOTES.md).
 - The feed has each entry that they may hear, once and in order, and always moves on by a full page
   or to the end. History gives the item's next lines by number. Its page, like the agenda's, is short
   only if there's no next one.
@@ -163,7 +163,7 @@ order that they were said. History's order rests on that.
 **Only tested.** The proofs take the store and the listener on trust, and cover only calls that
 return. They leave out:
 - reading the roll and looking people up in it, parsing requests, and the text of each line
-- that the roll is checked against the saved meeting, and what a refusal to start says and exits with
+- that the roll is checked against the saved meeting, and the message and exit code if it fails
 - that a connection wakes for news, and sends each page just once
 - that the commands of the debate, other than `SAY` and those that wind it up, are accepted when
   they should be, and that the lines which report them are right, other than `resumed`
