@@ -1,13 +1,11 @@
 # Notes
 
 ## Open questions for the owner
-1. **May a clerk put a member with an interest in the chair, and then abandon the item?** They may,
-   so in two steps a clerk can end any item in which some member has an interest, though another
-   chair was running it. Everyone is sent `NOTICE chair` first. Refusing that `CHAIR` would leave
-   the meeting stuck when the chair has gone home and everyone present has an interest.
-2. **What if the only clerk declared an interest in the open item, back when they were a member?**
-   Their `ABANDON` gets `ERR excluded`, as the ticket and rule 5 ask. If every member has an
-   interest too, it takes another clerk to get past the item.
+1. **What if a member is renamed on the roll while a vote is open?** Their vote stands under the old
+   name, since votes stand through a changed roll. But the new name is a new person to the server,
+   so they could vote again, and declaring an interest wouldn't strike out the first vote. The totals
+   name every voter, so it would show. Refusing to start without a voter's name would prevent it, but
+   would also stop a voter from being taken off the roll. For now, rename people between votes.
 
 ## Rules that must always hold
 1. Only the chair and the member holding the floor are broadcast.
@@ -21,6 +19,10 @@
    it.
 9. A clerk can end an item only while its chair has an interest in it, and never decides a motion.
 10. The server never runs with a declared interest whose name isn't on the roll.
+11. A counted outcome is just what the standing votes and any casting vote give. Nobody counts twice,
+    and nobody who has declared an interest by then counts at all.
+12. In an item with a quorum, nothing is carried or lost without a count that meets it.
+13. Voting never disturbs a queue's order, or leaves the meeting unable to get past an item.
 
 ## Other rules that a user would notice
 - Everyone signs in, the public with a pass, so that a member with an interest can't just reconnect
@@ -31,8 +33,15 @@
 - A chair who has declared an interest can do nothing in that item, so the clerk appoints another
   or abandons it.
 - `ABANDON` is refused with the first that applies of `not_clerk`, `no_open_item`, `excluded` and
-  `has_chair`. Any turn ends with the item, motions and amendments lapse undecided, and no queue
-  resumes. The transcript gets only `abandoned name`, and the item is then closed like any other.
+  `has_chair`. Any turn ends with the item, motions and amendments lapse undecided, any vote is
+  dropped uncounted, and no queue resumes. The transcript gets only `abandoned name`, and the item is
+  then closed like any other.
+- A clerk may put a member with an interest in the chair, and then abandon the item. So in two steps
+  they can end any item in which some member has an interest, though another chair was running it.
+  Everyone is sent `NOTICE chair` first.
+- A clerk who declared an interest in the open item, back when they were a member, gets
+  `ERR excluded` for `ABANDON`. If every member has an interest too, it takes another clerk to get
+  past the item.
 - An interest may be declared before, during or after an item. Only its audience is told.
 - A member who declares an interest leaves every queue of that item, even a suspended one, and
   everyone else keeps their order.
@@ -48,10 +57,28 @@
   on their way still arrive.
 - A mover keeps the floor with the time that they had left, and that counts as their first speech on
   the new question. There's one motion at a time, and it needs no seconder.
-- There's no voting. The chair announces each outcome.
+- A vote is on the current amendment or motion, whoever is still queued, and starts from nothing. Any
+  member may vote, the chair too. Every `VOTE` is recorded, and only a member's latest stands.
+- More for than against is carried, and fewer is lost. A tie, even of nought each, leaves the vote
+  open for the chair's casting vote, which they have whether or not they voted. It isn't in the totals.
+- Abstentions count toward the quorum, and with no quorum one vote is enough. A count with too few is
+  never a tie. It ends the vote, and the question stays pending with its queue.
+- In an item with a quorum, the chair can only withdraw a question without a vote. With no quorum,
+  they may also announce that it's carried or lost, even after an inquorate count.
+- While a vote is open, `CALL`, `DECIDE` and `DIVIDE` are refused, so only a count or `ABANDON` ends
+  it. Members may still queue and raise points of order, and may vote during one.
+- Declaring an interest strikes out that member's vote, with no line of its own. After the count, it
+  changes no result.
+- Votes stand through a disconnection, a crash, a new chair or a changed roll, even if the voter is no
+  longer a member. A crash leaves all of a count or none.
+- Once the sender and the item have been checked, `DIVIDE`, `VOTE`, `COUNT` and `DECIDE` are refused
+  with the first that applies of `floor_taken` (never for `VOTE`), `voting`, `no_vote`, `no_motion`,
+  `vote_required`, `tied` and `not_tied`. For `CALL`, `voting` comes between `floor_taken` and
+  `queue_empty`.
 - An amendment that's carried doesn't rewrite the motion's text. The transcript has both.
 - Nobody can join or leave a suspended queue, except by declaring an interest.
-- The floor has to be free for `CALL`, `DECIDE` and `CLOSE`, and `CLOSE` needs every motion decided.
+- The floor has to be free for `CALL`, `DECIDE`, `DIVIDE`, `COUNT` and `CLOSE`, and `CLOSE` needs
+  every motion decided.
 - One point of order is heard at a time. Nobody may propose anything on one, or interrupt themselves.
 - A member keeps their place and their turn if they disconnect, and may have several connections. A
   turn's time runs on while the server is down.
@@ -67,6 +94,6 @@
   member every place on the server. A flood of clients that are refused and go on sending can also
   keep members out, since each holds a place for up to 8 seconds. Stopping that takes a limit by
   address, in front of the server.
-- The whole record stays in memory. Once that's three quarters full, speaking and even `CLOSE` and
-  `ABANDON` get `ERR not_saved`, though `DECLARE`, `PRIVATE` and history still work. The server then
-  needs more memory or a new data folder.
+- The whole record stays in memory. Once that's three quarters full, speaking, voting and even
+  `CLOSE` and `ABANDON` get `ERR not_saved`, though `DECLARE`, `PRIVATE` and history still work. The
+  server then needs more memory or a new data folder.
