@@ -1,8 +1,9 @@
-// The debate on one item: who is waiting to speak, and who has the floor. Nothing here waits or
-// reads the clock.
+// The debate on one item: who is waiting to speak, who has the floor, and any vote that's open.
+// Nothing here waits or reads the clock.
 import server/store
 import ./debate_rules { Rules }
-import ./events { Ending, Event, Outcome, Proposal }
+import ./division { Division }
+import ./events { Choice, Ending, Event, Outcome, Proposal, Side }
 import ./people { Name }
 import ./question { Question }
 import ./refusal { Refusal }
@@ -19,6 +20,9 @@ pub type Action =
   | move(Words)
   | amend(Words)
   | decide(Outcome)
+  | divide
+  | vote(Choice)
+  | count(casting: Side?)
 
 // The member who takes an action.
 pub data Actor { name: Name, is_chair: Bool }
@@ -34,6 +38,7 @@ pub type Debate {
   // then the motion, and then any amendments.
   pub readonly suspended: List<Question> = [],
   pub readonly floor: Floor = :free,
+  pub readonly division: Division? = none,  // the vote on `question`, while one is open
 }
   // Nobody interrupts their own speech.
   claim if @floor is :point(turn, some(paused)) { turn.member != paused.member }
@@ -75,12 +80,13 @@ spec fn Floor.speech_maker(self) -> Name? {
   }
 }
 
-// Whether the member is in any queue, has the floor, or is waiting to get it back.
+// Whether the member is in any queue, has the floor, is waiting to get it back, or has a vote.
 pub fn Debate.involves(self, member: Name) -> Bool {
   @question.queue.has(member)
     or @suspended.any(question => question.queue.has(member))
     or @floor.turn()?.member == member
     or (@floor is :point(_, some(paused)) and paused.member == member)
+    or (@division is some(division) and division.votes.has(member))
 }
 
 // Returns what to broadcast.
@@ -115,8 +121,10 @@ pub fn Debate.act(edit self, actor: Actor, action: Action, now: Moment) -> List<
       and @question.proposal == proposal
   }
 
-  // Only the chair calls a speaker, stops one, or decides a question.
-  claim if succeeds and action is :call_next | :stop_speaker | :decide(_) { actor.is_chair }
+  // Only the chair calls a speaker, stops one, decides a question, or opens or counts a vote.
+  claim if succeeds and action is :call_next | :stop_speaker | :decide(_) | :divide | :count(_) {
+    actor.is_chair
+  }
 
   // A proposal suspends the question as it stands, a decision brings back the last one that was
   // suspended, and nothing else touches them.
@@ -124,6 +132,8 @@ pub fn Debate.act(edit self, actor: Actor, action: Action, now: Moment) -> List<
     match action {
       :move(_) | :amend(_) => identical(@suspended, old @suspended + [old @question])
       :decide(_) => identical(old @suspended, @suspended + [@question])
+      :count(_) if result.last() != :inquorate =>
+        identical(old @suspended, @suspended + [@question])
       else => identical(@suspended, old @suspended)
     }
   }
@@ -137,6 +147,7 @@ pub fn Debate.act(edit self, actor: Actor, action: Action, now: Moment) -> List<
         @floor is :speech(turn) and old @question.queue == [turn.member] + @question.queue
       :move(_) | :amend(_) => @question.queue.is_empty()
       :decide(_) => true
+      :count(_) if result.last() != :inquorate => true
       else => @question.queue == old @question.queue
     }
   }
@@ -154,6 +165,7 @@ pub fn Debate.act(edit self, actor: Actor, action: Action, now: Moment) -> List<
       :stop_speaker | :raise_point => true
       :say(_) | :join_queue | :leave_queue | :move(_) | :amend(_) | :decide(_) =>
         @floor == old @floor
+      :divide | :vote(_) | :count(_) => @floor == old @floor
     }
   }
 
@@ -187,6 +199,9 @@ pub fn Debate.act(edit self, actor: Actor, action: Action, now: Moment) -> List<
     :move(words) => @move(actor.name, words, now)
     :amend(words) => @amend(actor.name, words, now)
     :decide(outcome) => @decide(actor, outcome)
+    :divide => @divide(actor)
+    :vote(choice) => @vote(actor.name, choice)
+    :count(casting) => @count(actor, casting)
   }
 }
 
@@ -225,6 +240,7 @@ pub fn Debate.remove(edit self, member: Name, now: Moment) -> List<Event> {
 
   @question.remove(member)
   for edit question in @suspended { question.remove(member) }
+  if edit @division is some(division) { division.strike_out(member) }
 
   if @floor is :point(turn, some(paused)) and paused.member == member {
     @floor = :point(turn, none)
@@ -236,9 +252,15 @@ pub fn Debate.remove(edit self, member: Name, now: Moment) -> List<Event> {
 
 // ## The floor
 
-fn Debate.call_next(edit self, actor: Actor, now: Moment) -> List<Event> {
+// The chair can move the debate on only while nobody is speaking and no vote is open.
+fn Debate.check_may_proceed(self, actor: Actor) {
   if not actor.is_chair { fail Refusal.not_chair }
   if @floor is not :free { fail Refusal.floor_taken }
+  if @division is not none { fail Refusal.voting }
+}
+
+fn Debate.call_next(edit self, actor: Actor, now: Moment) -> List<Event> {
+  @check_may_proceed(actor)
   member = @question.take_next()
   @floor = :speech(Turn { member, until: now + Duration.from_seconds(@rules.speech_seconds) })
   [:floor(member, @rules.speech_seconds)]
@@ -342,8 +364,11 @@ fn Debate.take_up(edit self, proposal: Proposal) -> List<Event> {
 }
 
 fn Debate.decide(edit self, actor: Actor, outcome: Outcome) -> List<Event> {
-  if not actor.is_chair { fail Refusal.not_chair }
-  if @floor is not :free { fail Refusal.floor_taken }
+  @check_may_proceed(actor)
+  @end_question(outcome)
+}
+
+fn Debate.end_question(edit self, outcome: Outcome) -> List<Event> {
   @question = @suspended.pop() else fail Refusal.no_motion
   [:decided(outcome), :resumed(@question.queue)]
 }
@@ -351,4 +376,30 @@ fn Debate.decide(edit self, actor: Actor, outcome: Outcome) -> List<Event> {
 pub fn Debate.check_finished(self) {
   if not @suspended.is_empty() { fail Refusal.undecided }
   if @floor is not :free { fail Refusal.floor_taken }
+}
+
+// ## Voting
+
+fn Debate.divide(edit self, actor: Actor) -> List<Event> {
+  @check_may_proceed(actor)
+  if @suspended.is_empty() { fail Refusal.no_motion }
+  @division = Division()
+  [:division(actor.name)]
+}
+
+fn Debate.vote(edit self, member: Name, choice: Choice) -> List<Event> {
+  edit division = @division else fail Refusal.no_vote
+  division.cast(member, choice)
+  [:voted(member, choice)]
+}
+
+fn Debate.count(edit self, actor: Actor, casting: Side?) -> List<Event> {
+  if not actor.is_chair { fail Refusal.not_chair }
+  if @floor is not :free { fail Refusal.floor_taken }
+  division = @division else fail Refusal.no_vote
+  outcome = division.outcome(casting)
+  var events = division.totals()
+  @division = none
+  if casting is some(side) { events.push(:casting(actor.name, side)) }
+  events + if outcome is some(decided) { @end_question(decided) } else { [:inquorate] }
 }

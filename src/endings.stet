@@ -22,7 +22,7 @@ pub fn clerks_decide_nothing(edit meeting: Meeting, clerk: Person, command: Comm
 }
 
 // The clerk puts any member in the chair. If they have an interest, the clerk abandons the item.
-// Otherwise they wind up the debate and close it. No step is refused.
+// Otherwise they count any vote, wind up the debate and close it. No step is refused.
 pub fn open_item_can_be_ended(
   edit meeting: Meeting,
   clerk: Person,
@@ -61,6 +61,11 @@ fn wind_up(edit meeting: Meeting, chair: Person, id: ItemId, now: Moment) {
   if meeting.debate_on(id).floor is :point(_, _) { _ = meeting.run(chair, stop, now) }
   if meeting.debate_on(id).floor is :speech(_) { _ = meeting.run(chair, stop, now) }
 
+  if meeting.debate_on(id).division is some(division) {
+    casting: Side? = if is_tied(division) { :against } else { none }
+    _ = meeting.run(chair, :act(:count(casting)), now)
+  }
+
   pending = meeting.debate_on(id).suspended.size
   for decided in 0..pending {
     invariant meeting.is_run_by(chair, id) and meeting.debate_on(id).floor is :free
@@ -70,6 +75,11 @@ fn wind_up(edit meeting: Meeting, chair: Person, id: ItemId, now: Moment) {
   }
 
   _ = meeting.run(chair, :close_item, now)
+}
+
+fn is_tied(division: Division) -> Bool {
+  _ = division.outcome(none) catch _ { return true }
+  false
 }
 
 fn Meeting.debate_on(self, id: ItemId) -> Debate {

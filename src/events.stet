@@ -17,10 +17,17 @@ pub type Event =
   | decided(Outcome)
   | resumed(queue: List<Name>)
   | abandoned(clerk: Name)
+  | division(chair: Name)
+  | voted(member: Name, choice: Choice)
+  | votes(choice: Choice, members: List<Name>)
+  | casting(chair: Name, side: Side)
+  | inquorate
 
 pub type ProposalKind = motion | amendment
 pub data Proposal { kind: ProposalKind, mover: Name, words: Words }
 pub type Outcome = carried | lost | withdrawn
+pub type Choice = for | against | abstain
+pub type Side = Choice where it is not :abstain  // A casting vote has to break the tie.
 
 // Why a member's turn ended.
 pub type Ending = yielded | stopped | time_up | left
@@ -42,5 +49,6 @@ pub spec fn Event.author(self) -> Name? {
     :moved(proposal) => proposal.mover
     :interest(_) | :queued(_) | :unqueued(_) | :floor(_, _) | :point(_, _) | :ended(_, _) => none
     :decided(_) | :resumed(_) | :abandoned(_) => none
+    :division(_) | :voted(_, _) | :votes(_, _) | :casting(_, _) | :inquorate => none
   }
 }

@@ -18,7 +18,8 @@ pub type Item {
   pub readonly interested: List<Name> = [],  // the members who have declared an interest
   pub readonly stage: Stage = :listed,
 }
-  // A member who has declared an interest is in no queue, and can't have the floor or get it back.
+  // A member who has declared an interest is in no queue, has no vote, and can't have the floor or
+  // get it back.
   claim if @stage is :open(debate) {
     every member in @interested { not debate.involves(member) }
   }

@@ -1270,3 +1270,143 @@ test "a clerk who is excluded from an item isn't told whether its chair has an i
     expect send("ann again", "ABANDON") == "ERR excluded"
   })
 }
+
+// ## Voting
+
+const dis_line = "di 1 token-of-di-0123456789\n"
+const voting_council: List<Str> = ["cleo", "mayor", "ann", "bob", "cy", "di", "pat"]
+const budget_rules = "speech_seconds=600 speeches=2 amendment_depth=2 point_seconds=60 points=2"
+
+// Runs a scene in which the mayor is chairing item 1, which has ten lines. Bob's amendment is
+// pending, and Di and then Cy are waiting to speak on Ann's motion. The floor is free, and everyone
+// has read what they were sent.
+fn debating_budget(scene: fn()) {
+  with_program(main, roll_file: roll_text + dis_line, scene: () => {
+    sign_in(voting_council)
+    must("cleo", ["RULES {budget_rules}", "CHAIR mayor"])
+    must("cleo", ["ITEM public Budget", "ITEM public Roads"])
+    play([("mayor", "OPEN 1", "OK"), ("ann", "QUEUE", "OK"), ("mayor", "CALL", "OK")])
+    must("ann", ["MOVE Raise the tax", "YIELD"])
+    for name in ["bob", "di", "cy"] { must(name, ["QUEUE"]) }
+    must("mayor", ["CALL"])
+    must("bob", ["AMEND By 2%", "YIELD"])
+    for name in voting_council { _ = receive(name) }
+    scene()
+  })
+}
+
+// The mayor opens a vote, and these members vote in turn.
+fn divide(votes: [(Str, Str)]) {
+  must("mayor", ["DIVIDE"])
+  for (name, choice) in votes { expect ask(name, "VOTE {choice}") == "OK" }
+}
+
+// Returns the lines of the open item that a command makes, as its sender hears them.
+fn lines_from(connection: Str, command: Str) -> Text {
+  _ = receive(connection)
+  send(connection, command).strip_prefix("OK\n") else panic("the command was refused")
+}
+
+test "members vote without the floor, and each one's latest vote is counted" {
+  debating_budget(() => {
+    divide([("cy", "against"), ("bob", "for"), ("ann", "for"), ("di", "abstain"), ("cy", "for")])
+    must("mayor", ["COUNT"])
+    expect receive("pat") == """
+      LIVE 1 11 division mayor
+      LIVE 1 12 voted cy against
+      LIVE 1 13 voted bob for
+      LIVE 1 14 voted ann for
+      LIVE 1 15 voted di abstain
+      LIVE 1 16 voted cy for
+      LIVE 1 17 votes for 3 ann bob cy
+      LIVE 1 18 votes against 0
+      LIVE 1 19 votes abstain 1 di
+      LIVE 1 20 decided carried
+      LIVE 1 21 resumed di cy
+      """
+  })
+}
+
+test "a tie waits for the chair's casting vote, which isn't in the totals" {
+  debating_budget(() => {
+    divide([("mayor", "for"), ("ann", "against"), ("bob", "abstain")])
+    expect ask("mayor", "COUNT") == "ERR tied"
+    expect lines_from("mayor", "COUNT against") == """
+      LIVE 1 15 votes for 1 mayor
+      LIVE 1 16 votes against 1 ann
+      LIVE 1 17 votes abstain 1 bob
+      LIVE 1 18 casting mayor against
+      LIVE 1 19 decided lost
+      LIVE 1 20 resumed di cy
+      """
+  })
+}
+
+test "an open vote holds up the debate, but not the queue or a point of order" {
+  debating_budget(() => {
+    play([
+      ("ann", "VOTE for", "ERR no_vote"),
+      ("mayor", "COUNT", "ERR no_vote"),
+      ("ann", "DIVIDE", "ERR not_chair"),
+      ("mayor", "DIVIDE", "OK"),
+      ("ann", "QUEUE", "OK"),
+      ("mayor", "CALL", "ERR voting"),
+      ("mayor", "DECIDE withdrawn", "ERR voting"),
+      ("mayor", "DIVIDE", "ERR voting"),
+      ("mayor", "CLOSE", "ERR undecided"),
+      ("cleo", "VOTE for", "ERR not_member"),
+      ("pat", "VOTE for", "ERR not_member"),
+      ("ann", "COUNT", "ERR not_chair"),
+      ("ann", "VOTE", "ERR bad_request"),
+      ("ann", "VOTE yes", "ERR bad_request"),
+      ("mayor", "COUNT abstain", "ERR bad_request"),
+      ("mayor", "DIVIDE 1", "ERR bad_request"),
+      ("di", "POINT", "OK"),
+      ("bob", "VOTE for", "OK"),
+    ])
+    for line in ["COUNT", "COUNT for", "CALL", "DECIDE lost", "DIVIDE"] {
+      expect ask("mayor", line) == "ERR floor_taken"
+    }
+
+    expect ask("pat", "HISTORY 1") == "OK 14"
+  })
+}
+
+test "votes stand through a crash and a new chair, but not their member's interest" {
+  debating_budget(() => {
+    divide([("mayor", "for"), ("ann", "for"), ("bob", "against"), ("di", "against")])
+    kill()
+    start([])
+    for name in ["mayor", "cleo", "ann"] { sign_in_on("{name} again", name) }
+    play([
+      ("mayor again", "DECLARE 1", "OK"),
+      ("mayor again", "COUNT", "ERR excluded"),
+      ("cleo again", "CHAIR ann", "OK"),
+      ("ann again", "COUNT for", "ERR not_tied"),
+    ])
+    expect lines_from("ann again", "COUNT") == """
+      LIVE 1 17 votes for 1 ann
+      LIVE 1 18 votes against 2 bob di
+      LIVE 1 19 votes abstain 0
+      LIVE 1 20 decided lost
+      LIVE 1 21 resumed di cy
+      """
+  })
+}
+
+test "the public learns nothing of a private vote, and abandoning the item drops it uncounted" {
+  debating_budget(() => {
+    must("cleo", ["PRIVATE 1"])
+    expect receive("pat") == "NOTICE private 1"
+    status = send("pat", "STATUS")
+    divide([("ann", "for"), ("bob", "for"), ("cy", "for")])
+    expect send("pat", "STATUS") == status
+
+    must("mayor", ["DECLARE 1"])
+    _ = receive("ann")
+    must("cleo", ["ABANDON"])
+    expect receive("ann") == "LIVE 1 16 abandoned cleo\nNOTICE closed 1"
+    expect receive("pat") == "NOTICE closed 1"
+    expect send("ann", "VOTE for") == "ERR no_open_item"
+  })
+}

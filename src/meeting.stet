@@ -6,7 +6,8 @@ import server/saved_state
 import server/store
 import ./debate { Action, Actor, Debate }
 import ./debate_rules { Rules }
-import ./events { Entry, Event, Line, Notice }
+import ./division { Division }
+import ./events { Entry, Event, Line, Notice, Side }
 import ./item_rules
 import ./item { Access, Item, ItemId }
 import ./people { Name, Person }
@@ -57,6 +58,7 @@ spec fn Meeting.may_give(self, person: Person, command: Command) -> Bool {
     :appoint_chair(_) | :set_rules(_) | :add_item(_, _) | :abandon_item => person.role is :clerk
     :make_private(_) => person.role is :clerk or is_chair
     :open_item(_) | :close_item | :act(:call_next | :stop_speaker | :decide(_)) => is_chair
+    :act(:divide | :count(_)) => is_chair
     :declare_interest(_) | :act(_) => person.role is :member
   }
 }

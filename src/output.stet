@@ -1,7 +1,7 @@
 // Writes what the server sends. Each function returns whole lines.
 import ./debate { Debate, whole_seconds }
 import ./debate_rules { Rules }
-import ./events { Entry, Event, Line, Notice, Proposal }
+import ./events { Choice, Entry, Event, Line, Notice, Proposal }
 import ./item { ItemId }
 import ./meeting { Listing, Status }
 import ./people { Name, Person }
@@ -106,7 +106,16 @@ fn event_text(event: Event) -> Text {
     :decided(outcome) => "decided {outcome.name}"
     :resumed(queue) => with_names("resumed", queue)
     :abandoned(clerk) => "abandoned {clerk}"
+    :division(chair) => "division {chair}"
+    :voted(member, choice) => "voted {member} {choice.name}"
+    :votes(choice, members) => "votes {total_text(choice, members)}"
+    :casting(chair, side) => "casting {chair} {side.name}"
+    :inquorate => "inquorate"
   }
+}
+
+fn total_text(choice: Choice, members: [Name]) -> Text {
+  with_names("{choice.name} {members.size}", members)
 }
 
 fn proposal_text(proposal: Proposal) -> Text {

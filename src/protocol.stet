@@ -1,6 +1,6 @@
 // Parses a line into a request. README.md lists the commands.
 import ./debate_rules { Depth, PointLimit, Rules, Seconds, SpeechLimit }
-import ./events { Outcome }
+import ./events { Choice, Outcome, Side }
 import ./item { Access, ItemId }
 import ./meeting { Command }
 import ./people { Name }
@@ -38,6 +38,10 @@ pub fn parse(line: [u8]) -> Request {
     ("MOVE", some(words)) => :command(:act(:move(parse_words(words))))
     ("AMEND", some(words)) => :command(:act(:amend(parse_words(words))))
     ("DECIDE", some(outcome)) => :command(:act(:decide(parse_outcome(outcome))))
+    ("DIVIDE", none) => :command(:act(:divide))
+    ("VOTE", some(choice)) => :command(:act(:vote(parse_choice(choice))))
+    ("COUNT", none) => :command(:act(:count(none)))
+    ("COUNT", some(side)) => :command(:act(:count(parse_side(side))))
     ("STATUS", none) => :query(:status)
     ("AGENDA", none) => :query(:agenda(ItemId(0)))
     ("AGENDA", some(after)) => :query(:agenda(parse_item_id(after)))
@@ -83,5 +87,7 @@ fn parse_history(arguments: Str) -> Query {
 
 fn parse_number(word: Str) -> Int { word.parse_digits(10) else fail Refusal.bad_request }
 fn parse_outcome(word: Str) -> Outcome { Outcome.from_name(word) else fail Refusal.bad_request }
+fn parse_choice(word: Str) -> Choice { Choice.from_name(word) else fail Refusal.bad_request }
+fn parse_side(word: Str) -> Side { Side.of(parse_choice(word)) else fail Refusal.bad_request }
 fn parse_item_id(word: Str) -> ItemId { ItemId(parse_number(word)) }
 fn parse_words(text: Str) -> Words { Words.of(text) else fail Refusal.bad_words }

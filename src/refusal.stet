@@ -29,3 +29,7 @@ pub type Refusal =
   | on_point          // A point of order is being heard.
   | own_speech        // A member can't interrupt their own speech.
   | no_points_left    // The member has raised all the points of order allowed on this question.
+  | voting            // A vote is open, and has to be counted first.
+  | no_vote           // No vote is open.
+  | tied              // The vote is tied, so it needs the chair's casting vote.
+  | not_tied          // There's no tie for a casting vote to break.

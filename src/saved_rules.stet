@@ -26,6 +26,7 @@ pub Meeting is saved_state.Stored {
       :moved(proposal) => before.lets_speak(proposal.mover, line.item, tx.now)
       :interest(_) | :queued(_) | :unqueued(_) | :floor(_, _) | :point(_, _) | :ended(_, _) => true
       :decided(_) | :resumed(_) | :abandoned(_) => true
+      :division(_) | :voted(_, _) | :votes(_, _) | :casting(_, _) | :inquorate => true
     })
 
     kept_speakers = tx.keeps_rule(
