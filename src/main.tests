@@ -1324,6 +1324,26 @@ test "members vote without the floor, and each one's latest vote is counted" {
       LIVE 1 20 decided carried
       LIVE 1 21 resumed di cy
       """
+
+    divide([])
+    expect send("pat", "STATUS")
+      .ends_with("\nQUEUE di cy\nVOTES for 0\nVOTES against 0\nVOTES abstain 0")
+  })
+}
+
+test "the status has the totals so far, between the queues and the floor" {
+  debating_budget(() => {
+    divide([("di", "against"), ("bob", "against"), ("cy", "for"), ("ann", "abstain")])
+    play([("cy", "DECLARE 1", "OK"), ("ann", "QUEUE", "OK"), ("di", "POINT", "OK")])
+    _ = receive("pat")
+    expect send("pat", "STATUS").cut_text("QUESTION amendment bob By 2%\n").1 == """
+      QUEUE ann
+      VOTES for 0
+      VOTES against 2 bob di
+      VOTES abstain 1 ann
+      POINT di 60
+      """
+    expect send("cy", "STATUS").ends_with("\nITEM 1 public open")
   })
 }
 

@@ -23,7 +23,7 @@ pub fn status(current: Status, now: Moment) -> Text {
   if current.rules is some(rules) { lines.push("RULES {rules_text(rules)}") }
   if current.item is some(listing) { lines.push(listing_text(listing)) }
   if current.debate is some(debate) {
-    lines.append(question_lines(debate) + floor_lines(debate, now))
+    lines.append(question_lines(debate) + vote_lines(debate) + floor_lines(debate, now))
   }
 
   counted(lines)
@@ -58,6 +58,11 @@ fn question_lines(debate: Debate) -> List<Text> {
   }
 
   lines
+}
+
+fn vote_lines(debate: Debate) -> List<Text> {
+  division = debate.division else return []
+  Choice.all.map(choice => "VOTES {total_text(choice, division.voters(choice))}")
 }
 
 fn floor_lines(debate: Debate, now: Moment) -> List<Text> {
