@@ -365,6 +365,8 @@ fn Debate.take_up(edit self, proposal: Proposal) -> List<Event> {
 
 fn Debate.decide(edit self, actor: Actor, outcome: Outcome) -> List<Event> {
   @check_may_proceed(actor)
+  if @suspended.is_empty() { fail Refusal.no_motion }
+  if @rules.quorum is not none and outcome is not :withdrawn { fail Refusal.vote_required }
   @end_question(outcome)
 }
 
@@ -397,7 +399,7 @@ fn Debate.count(edit self, actor: Actor, casting: Side?) -> List<Event> {
   if not actor.is_chair { fail Refusal.not_chair }
   if @floor is not :free { fail Refusal.floor_taken }
   division = @division else fail Refusal.no_vote
-  outcome = division.outcome(casting)
+  outcome = division.outcome(@rules.quorum, casting)
   var events = division.totals()
   @division = none
   if casting is some(side) { events.push(:casting(actor.name, side)) }

@@ -4,6 +4,7 @@ pub type Seconds = Int where 1 <= it <= 86_400
 pub type SpeechLimit = Int where 1 <= it <= 1_000
 pub type PointLimit = Int where 0 <= it <= 1_000
 pub type Depth = Int where 0 <= it <= 10
+pub type Quorum = Int where 1 <= it <= 1_000
 
 pub data Rules {
   speech_seconds: Seconds,  // how long a speech may last
@@ -11,4 +12,5 @@ pub data Rules {
   amendment_depth: Depth,   // 0 allows no amendments, and 2 allows an amendment to an amendment
   point_seconds: Seconds,   // how long a point of order may last
   points: PointLimit,       // how many points of order each member may raise on one question
+  quorum: Quorum? = none,   // how many votes a count needs. With one, only a count can decide
 }

@@ -1,5 +1,6 @@
 // A recorded vote that is still open.
 import server/store
+import ./debate_rules { Quorum }
 import ./events { Choice, Event, Outcome, Side }
 import ./people { Name }
 import ./refusal { Refusal }
@@ -30,8 +31,8 @@ pub fn Division.totals(self) -> List<Event> {
 }
 
 // Returns none if too few votes stand to decide anything.
-pub fn Division.outcome(self, casting: Side?) -> Outcome? {
-  is_quorate = not @votes.is_empty()
+pub fn Division.outcome(self, quorum: Quorum?, casting: Side?) -> Outcome? {
+  is_quorate = @votes.size >= (quorum else 1)
   lead = @votes.count((_, vote) => vote is :for) - @votes.count((_, vote) => vote is :against)
   if is_quorate and lead == 0 {
     side = casting else fail Refusal.tied

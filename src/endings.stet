@@ -61,8 +61,9 @@ fn wind_up(edit meeting: Meeting, chair: Person, id: ItemId, now: Moment) {
   if meeting.debate_on(id).floor is :point(_, _) { _ = meeting.run(chair, stop, now) }
   if meeting.debate_on(id).floor is :speech(_) { _ = meeting.run(chair, stop, now) }
 
-  if meeting.debate_on(id).division is some(division) {
-    casting: Side? = if is_tied(division) { :against } else { none }
+  debate = meeting.debate_on(id)
+  if debate.division is some(division) {
+    casting: Side? = if is_tied(division, debate.rules) { :against } else { none }
     _ = meeting.run(chair, :act(:count(casting)), now)
   }
 
@@ -77,8 +78,8 @@ fn wind_up(edit meeting: Meeting, chair: Person, id: ItemId, now: Moment) {
   _ = meeting.run(chair, :close_item, now)
 }
 
-fn is_tied(division: Division) -> Bool {
-  _ = division.outcome(none) catch _ { return true }
+fn is_tied(division: Division, rules: Rules) -> Bool {
+  _ = division.outcome(rules.quorum, none) catch _ { return true }
   false
 }
 

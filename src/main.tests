@@ -1277,13 +1277,13 @@ const dis_line = "di 1 token-of-di-0123456789\n"
 const voting_council: List<Str> = ["cleo", "mayor", "ann", "bob", "cy", "di", "pat"]
 const budget_rules = "speech_seconds=600 speeches=2 amendment_depth=2 point_seconds=60 points=2"
 
-// Runs a scene in which the mayor is chairing item 1, which has ten lines. Bob's amendment is
-// pending, and Di and then Cy are waiting to speak on Ann's motion. The floor is free, and everyone
-// has read what they were sent.
+// Runs a scene in which the mayor is chairing item 1, which has a quorum of three and ten lines.
+// Bob's amendment is pending, and Di and then Cy are waiting to speak on Ann's motion. The floor is
+// free, and everyone has read what they were sent.
 fn debating_budget(scene: fn()) {
   with_program(main, roll_file: roll_text + dis_line, scene: () => {
     sign_in(voting_council)
-    must("cleo", ["RULES {budget_rules}", "CHAIR mayor"])
+    must("cleo", ["RULES {budget_rules} quorum=3", "CHAIR mayor"])
     must("cleo", ["ITEM public Budget", "ITEM public Roads"])
     play([("mayor", "OPEN 1", "OK"), ("ann", "QUEUE", "OK"), ("mayor", "CALL", "OK")])
     must("ann", ["MOVE Raise the tax", "YIELD"])
@@ -1428,5 +1428,69 @@ test "the public learns nothing of a private vote, and abandoning the item drops
     expect receive("ann") == "LIVE 1 16 abandoned cleo\nNOTICE closed 1"
     expect receive("pat") == "NOTICE closed 1"
     expect send("ann", "VOTE for") == "ERR no_open_item"
+  })
+}
+
+test "a count with too few votes is no tie, and leaves the question pending" {
+  debating_budget(() => {
+    divide([("ann", "for"), ("bob", "against"), ("cy", "for")])
+    play([
+      ("cy", "DECLARE 1", "OK"),
+      ("cy", "VOTE for", "ERR excluded"),
+      ("mayor", "COUNT for", "ERR not_tied"),
+      ("mayor", "DECIDE carried", "ERR voting"),
+    ])
+    expect lines_from("mayor", "COUNT") == """
+      LIVE 1 16 votes for 1 ann
+      LIVE 1 17 votes against 1 bob
+      LIVE 1 18 votes abstain 0
+      LIVE 1 19 inquorate
+      """
+    expect receive("cy") == ""
+    expect ask("mayor", "DECIDE carried") == "ERR vote_required"
+    expect lines_from("mayor", "DECIDE withdrawn")
+      == "LIVE 1 20 decided withdrawn\nLIVE 1 21 resumed di"
+  })
+}
+
+test "an item keeps the quorum that it opened with, and one with none needs no vote" {
+  debating_budget(() => {
+    for quorum in [0, 1_001] {
+      expect ask("cleo", "RULES {budget_rules} quorum={quorum}") == "ERR bad_request"
+    }
+
+    expect send("cleo", "RULES {budget_rules}") == "OK\nNOTICE rules {budget_rules}"
+    expect send("cleo", "STATUS").contains("\nRULES {budget_rules} quorum=3\n")
+    play([
+      ("mayor", "DECIDE lost", "ERR vote_required"),
+      ("mayor", "DECIDE withdrawn", "OK"),
+      ("mayor", "DECIDE withdrawn", "OK"),
+      ("mayor", "DECIDE lost", "ERR no_motion"),
+      ("mayor", "CLOSE", "OK"),
+      ("mayor", "OPEN 2", "OK"),
+      ("mayor", "DIVIDE", "ERR no_motion"),
+      ("mayor", "COUNT", "ERR no_vote"),
+      ("ann", "QUEUE", "OK"),
+      ("mayor", "CALL", "OK"),
+    ])
+    must("ann", ["MOVE Mend them", "YIELD"])
+    must("mayor", ["DIVIDE", "COUNT"])
+    expect receive("pat").cut_text("LIVE 2 4 ended ann yielded\n").1 == """
+      LIVE 2 5 division mayor
+      LIVE 2 6 votes for 0
+      LIVE 2 7 votes against 0
+      LIVE 2 8 votes abstain 0
+      LIVE 2 9 inquorate
+      """
+    expect ask("mayor", "DECIDE carried") == "OK"
+  })
+}
+
+test "abstentions make up a quorum, and then nought each is a tie" {
+  debating_budget(() => {
+    divide([("ann", "abstain"), ("bob", "abstain"), ("cy", "abstain")])
+    expect ask("mayor", "COUNT") == "ERR tied"
+    expect lines_from("mayor", "COUNT for")
+      .ends_with("LIVE 1 18 casting mayor for\nLIVE 1 19 decided carried\nLIVE 1 20 resumed di cy")
   })
 }

@@ -94,6 +94,7 @@ fn rules_text(rules: Rules) -> Text {
   "speech_seconds={rules.speech_seconds} speeches={rules.speeches}"
     + " amendment_depth={rules.amendment_depth}"
     + " point_seconds={rules.point_seconds} points={rules.points}"
+    + if rules.quorum is some(quorum) { " quorum={quorum}" } else { "" }
 }
 
 fn line_text(line: Line) -> Text { "{line.item} {line.number} {event_text(line.event)}" }

@@ -1,5 +1,5 @@
 // Parses a line into a request. README.md lists the commands.
-import ./debate_rules { Depth, PointLimit, Rules, Seconds, SpeechLimit }
+import ./debate_rules { Depth, PointLimit, Quorum, Rules, Seconds, SpeechLimit }
 import ./events { Choice, Outcome, Side }
 import ./item { Access, ItemId }
 import ./meeting { Command }
@@ -50,7 +50,7 @@ pub fn parse(line: [u8]) -> Request {
   }
 }
 
-// Each rule has to be given exactly once, as NAME=NUMBER, in any order.
+// Each rule has to be given exactly once, as NAME=NUMBER, in any order. The quorum may be left out.
 fn parse_rules(arguments: Str) -> Rules {
   var given = Map<Text, Int>()
   for word in arguments.split(' ') {
@@ -71,6 +71,7 @@ fn take_rules(edit given: Map<Text, Int>) -> Rules? {
     amendment_depth: try Depth.of(try given.swap_remove("amendment_depth")),
     point_seconds: try Seconds.of(try given.swap_remove("point_seconds")),
     points: try PointLimit.of(try given.swap_remove("points")),
+    quorum: if given.swap_remove("quorum") is some(size) { try Quorum.of(size) } else { none },
   }
 }
 

@@ -13,6 +13,19 @@ test "the rules have to be complete, in range, and given once each" {
   }
 }
 
+test "the rules may also give a quorum" {
+  expect parse(good_rules) is :command(:set_rules(Rules { quorum: none, .. }))
+  for quorum in [1, 1_000] {
+    expect parse(good_rules.replace("RULES", "RULES quorum={quorum}"))
+        is :command(:set_rules(rules))
+      and rules.quorum == quorum
+  }
+
+  for extra in ["quorum=0", "quorum=1001", "quorum=", "quorum", "quorum=3 quorum=3"] {
+    expect parse("{good_rules} {extra}") fails :bad_request
+  }
+}
+
 test "any line is either parsed or refused" (line: List<u8>) {
   _ = parse(line) catch _ { return }
 }

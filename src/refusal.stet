@@ -31,5 +31,6 @@ pub type Refusal =
   | no_points_left    // The member has raised all the points of order allowed on this question.
   | voting            // A vote is open, and has to be counted first.
   | no_vote           // No vote is open.
+  | vote_required     // The item has a quorum, so only a count can carry a question or lose it.
   | tied              // The vote is tied, so it needs the chair's casting vote.
   | not_tied          // There's no tie for a casting vote to break.
