@@ -490,7 +490,7 @@ fn seen_from_outside(debate: [(Str, Str)], ending: [Str]) -> Text {
 fn probe_from_outside() -> Text {
   probes = "STATUS,AGENDA,AGENDA 1,HISTORY 1,HISTORY 2,HISTORY 2 1,HISTORY 2 99,SAY a,QUEUE,"
     + "UNQUEUE,CALL,YIELD,STOP,POINT,MOVE a,AMEND a,DECIDE lost,DECLARE 2,PRIVATE 2,OPEN 2,CLOSE,"
-    + "ABANDON,CHAIR bob,ITEM public a,RULES {usual_rules}"
+    + "DIVIDE,VOTE for,COUNT,COUNT for,ABANDON,CHAIR bob,ITEM public a,RULES {usual_rules}"
   ["cy", "pat"].flat_map(name => probes.split(',').map(line => send(name, line))).join("\n")
 }
 
@@ -510,6 +510,10 @@ test "outsiders are sent the same bytes whether an item is debated or passes in 
   silent = seen_from_outside([], [])
   expect silent.count("LIVE 3 1 said mayor Welcome back") == 2
   expect seen_from_outside(debate, ["STOP", "DECIDE carried", "DECIDE lost"]) == silent
+
+  vote = [("mayor", "STOP"), ("mayor", "DIVIDE"), ("ann", "VOTE for"), ("mayor", "VOTE against")]
+  counts = ["COUNT for", "DIVIDE", "COUNT", "DECIDE lost"]
+  expect seen_from_outside(debate[..] + vote, counts) == silent
 }
 
 // Pat sends many requests, and reads nothing until the mayor has said some lines in private and
@@ -1105,7 +1109,18 @@ test "whatever fails, an item is abandoned wholly or not at all" {
 }
 
 type Councillor = mayor | ann | bob
-type DebateStep = declare | takes_chair | queue | call | point | amend | stop | decide
+
+type DebateStep =
+  | declare
+  | takes_chair
+  | queue
+  | call
+  | point
+  | amend
+  | stop
+  | decide
+  | divide
+  | vote
 
 test "whoever has an interest and whatever is pending, the meeting can get past an item" (
   steps: List<(Councillor, DebateStep)>,
@@ -1121,15 +1136,15 @@ test "whoever has an interest and whatever is pending, the meeting can get past 
         :declare => _ = ask(member.name, "DECLARE 1")
         :queue | :point => _ = ask(member.name, step.name.upper_ascii())
         :amend => _ = ask(member.name, "AMEND By 3%")
-        :call | :stop => _ = ask(chair, step.name.upper_ascii())
+        :vote => _ = ask(member.name, if member is :ann { "VOTE for" } else { "VOTE against" })
+        :call | :stop | :divide => _ = ask(chair, step.name.upper_ascii())
         :decide => _ = ask(chair, "DECIDE lost")
       }
     }
 
     // The chair and the clerk each do what they can.
-    for line in ["STOP", "STOP", "DECIDE lost", "DECIDE lost", "DECIDE lost", "CLOSE"] {
-      _ = ask(chair, line)
-    }
+    for line in ["STOP", "STOP", "COUNT", "COUNT for"] { _ = ask(chair, line) }
+    for line in ["DECIDE lost", "DECIDE lost", "DECIDE lost", "CLOSE"] { _ = ask(chair, line) }
 
     _ = ask("cleo", "ABANDON")
     expect ask(chair, "OPEN 2") == "OK"
@@ -1492,5 +1507,88 @@ test "abstentions make up a quorum, and then nought each is a tie" {
     expect ask("mayor", "COUNT") == "ERR tied"
     expect lines_from("mayor", "COUNT for")
       .ends_with("LIVE 1 18 casting mayor for\nLIVE 1 19 decided carried\nLIVE 1 20 resumed di cy")
+  })
+}
+
+test "votes stand when their members leave the roll, and are listed in byte order" {
+  debating_budget(() => {
+    divide([("di", "for"), ("bob", "for"), ("ann", "for")])
+    restart_with(roll_text.replace("bob 1", "bob 0") + "Zed 1 token-of-Zed-0123456789\n")
+    for name in ["mayor", "bob", "Zed"] { sign_in_on("{name} again", name) }
+    play([("bob again", "VOTE against", "ERR not_member"), ("Zed again", "VOTE for", "OK")])
+    expect lines_from("mayor again", "COUNT").starts_with("LIVE 1 16 votes for 4 Zed ann bob di\n")
+  })
+}
+
+test "an interest that's declared after the count changes no result" {
+  debating_budget(() => {
+    divide([("ann", "for"), ("bob", "for"), ("cy", "against")])
+    must("mayor", ["COUNT"])
+    _ = receive("pat")
+    history = send("pat", "HISTORY 1 14")
+    must("ann", ["DECLARE 1"])
+    expect receive("pat") == "LIVE 1 20 interest ann"
+    expect send("pat", "HISTORY 1 14")
+      == "{history.replace("OK 5", "OK 6")}\nPAST 1 20 interest ann"
+  })
+}
+
+test "when votes and an interest race with two counts, one count has just what came before it" {
+  debating_budget(() => {
+    divide([("mayor", "for"), ("ann", "for"), ("bob", "for"), ("cy", "for")])
+    sign_in_on("mayor's phone", "mayor")
+    steps = [
+      ("mayor", "COUNT"),
+      ("mayor's phone", "COUNT"),
+      ("ann", "VOTE abstain"),
+      ("di", "VOTE against"),
+      ("cy", "DECLARE 1"),
+    ]
+    replies =
+      simulate(only: [], () => tasks.map(steps, ((connection, line)) => ask(connection, line)))
+    expect replies[..2].sorted() == ["ERR no_vote", "OK"]
+
+    (earlier, rest) = receive("pat").cut_text(" votes for ")
+    (ann_changed, di_voted) = (earlier.contains("ann abstain"), earlier.contains("di against"))
+    expect replies[2] == if ann_changed { "OK" } else { "ERR no_vote" }
+    expect replies[3] == if di_voted { "OK" } else { "ERR no_vote" }
+
+    var ayes: List<Text> = ["ann", "bob", "cy", "mayor"]
+    if ann_changed { ayes.retain(name => name != "ann") }
+    if earlier.contains("interest cy") { ayes.retain(name => name != "cy") }
+    count = (rest else "").lines()
+    expect count[0] == "{ayes.size} {ayes.join(" ")}"
+    expect count[1].ends_with(if di_voted { " against 1 di" } else { " against 0" })
+    expect count[2].ends_with(if ann_changed { " abstain 1 ann" } else { " abstain 0" })
+    expect count[3].ends_with(" decided carried")
+  })
+}
+
+test "whatever fails, a confirmed vote stands, and there's all of a count or none" {
+  debating_budget(() => {
+    divide([("ann", "for"), ("bob", "against"), ("cy", "abstain")])
+    (voted, counted) = simulate(() => (ask("di", "VOTE abstain"), ask("mayor", "COUNT for")))
+    heard = receive("pat")
+
+    sign_in_on("pat again", "pat")
+    history = send("pat again", "HISTORY 1 14").lines()[1..].map(line => copy line[10..])
+    status = send("pat again", "STATUS")
+    has_voted = history.first() == "voted di abstain"
+    is_counted = not status.contains("VOTES")
+    abstaining = if has_voted { "abstain 2 cy di" } else { "abstain 1 cy" }
+    count: List<Text> = [
+      "votes for 1 ann",
+      "votes against 1 bob",
+      "votes {abstaining}",
+      "casting mayor for",
+      "decided carried",
+      "resumed di cy",
+    ]
+    expect history[Int(has_voted)..] == if is_counted { count } else { [] }
+    expect status.ends_with(if is_counted { "\nQUEUE di cy" } else { "\nVOTES {abstaining}" })
+
+    if heard.contains(" votes ") { expect is_counted }
+    if voted != "" and voted != "ERR maybe_saved" { expect has_voted == (voted == "OK") }
+    if counted != "" and counted != "ERR maybe_saved" { expect is_counted == (counted == "OK") }
   })
 }

@@ -8,6 +8,7 @@ import ./protocol
 
 const rules = "speech_seconds=60 speeches=2 amendment_depth=2 point_seconds=20 points=1"
 const members: List<Text> = ["ann", "bob", "cy", "di"]
+const choices: List<Text> = ["for", "against", "abstain"]
 const item_count = 3
 
 data Topic { queue: List<Text> = [], spoke: List<Text> = [], interrupted: List<Text> = [] }
@@ -22,6 +23,9 @@ data Model {
   interests: List<(Text, Int)> = [],
   topics: List<Topic> = [],      // The last is being debated.
   speakers: List<Speaker> = [],  // The last has the floor.
+  quorum: Int? = none,
+  is_voting: Bool = false,
+  ballots: List<(Text, Text)> = [],  // every name and choice since the last DIVIDE, with repeats
   broadcasts: List<Broadcast> = [],
 }
 
@@ -55,6 +59,43 @@ fn Model.close(edit self) {
   @notice("closed {@open}")
   @closed.push(@open)
   @open = 0
+  @is_voting = false
+}
+
+fn Model.decide(edit self, outcome: Str) {
+  _ = @topics.pop()
+  @tell(@open, "decided {outcome}")
+  @tell(@open, "resumed {@topics[@topics.size - 1].queue.join(" ")}".trim_end())
+}
+
+// `members` is in byte order.
+fn Model.voters(self, choice: Text) -> List<Text> {
+  members.filter(name => {
+    @hears(name, @open) and @ballots.last_where(it => it.0 == name)?.1 == choice
+  })
+}
+
+// Returns whether the count is allowed. `casting` is empty if the chair gave no casting vote.
+fn Model.count(edit self, casting: Str) -> Bool {
+  (ayes, noes) = (@voters("for").size, @voters("against").size)
+  is_inquorate = ayes + noes + @voters("abstain").size < (@quorum else 1)
+  is_tie = ayes == noes and not is_inquorate
+  if is_tie == casting.is_empty() { return false }
+
+  for choice in choices {
+    names = @voters(choice)
+    @tell(@open, "votes {choice} {names.size} {names.join(" ")}".trim_end())
+  }
+
+  if is_tie { @tell(@open, "casting {@chair} {casting}") }
+  if is_inquorate {
+    @tell(@open, "inquorate")
+  } else {
+    @decide(if ayes > noes or casting == "for" { "carried" } else { "lost" })
+  }
+
+  @is_voting = false
+  true
 }
 
 // These two return whether the command is allowed.
@@ -108,6 +149,7 @@ fn Model.debate(edit self, name: Text, verb: Str, argument: Str) -> Bool {
   has_floor = @speakers.last()?.name == name
   is_on_point = @speakers.any(it => it.is_on_point)
   chair_is_free = name == @chair and @speakers.is_empty()
+  may_proceed = chair_is_free and not @is_voting
   may_propose = has_floor
     and not is_on_point
     and if verb == "MOVE" { top == 0 } else { 1 <= top <= 2 }
@@ -121,7 +163,7 @@ fn Model.debate(edit self, name: Text, verb: Str, argument: Str) -> Bool {
       @topics[top].queue.retain(it => it != name)
       @tell(@open, "unqueued {name}")
     }
-    "CALL" if chair_is_free and not topic.queue.is_empty() => {
+    "CALL" if may_proceed and not topic.queue.is_empty() => {
       next = @topics[top].queue.remove(0)
       @topics[top].spoke.push(next)
       @speakers.push(Speaker { name: next, seconds_left: 60 })
@@ -138,11 +180,18 @@ fn Model.debate(edit self, name: Text, verb: Str, argument: Str) -> Bool {
       @topics.push(Topic { spoke: [name] })
       @tell(@open, "{if top == 0 { "motion" } else { "amendment" }} {name} {argument}")
     }
-    "DECIDE" if chair_is_free and top > 0 => {
-      _ = @topics.pop()
-      @tell(@open, "decided {argument}")
-      @tell(@open, "resumed {@topics[top - 1].queue.join(" ")}".trim_end())
+    "DECIDE" if may_proceed and top > 0 and (@quorum is none or argument == "withdrawn") =>
+      @decide(argument)
+    "DIVIDE" if may_proceed and top > 0 => {
+      @is_voting = true
+      @ballots = []
+      @tell(@open, "division {name}")
     }
+    "VOTE" if @is_voting => {
+      @ballots.push((name, argument))
+      @tell(@open, "voted {name} {argument}")
+    }
+    "COUNT" if chair_is_free and @is_voting => return @count(argument)
     "CLOSE" if chair_is_free and top == 0 => @close()
     else => return false
   }
@@ -180,19 +229,21 @@ fn random_command(edit rng: random.Rng) -> (Text, Text) {
 
   verbs = [
     "SAY", "QUEUE", "QUEUE", "UNQUEUE", "CALL", "CALL", "YIELD", "STOP", "POINT", "MOVE", "AMEND",
-    "DECIDE",
+    "DECIDE", "DIVIDE", "VOTE", "VOTE", "VOTE", "COUNT",
   ]
   verb = verbs[rng.below(verbs.size)]
   match verb {
     "SAY" | "MOVE" | "AMEND" => (verb, "words {rng.below(1_000)}")
-    "DECIDE" => (verb, "lost")
+    "DECIDE" => (verb, ["carried", "lost", "withdrawn"][rng.below(3)])
+    "VOTE" => (verb, choices[rng.below(3)])
+    "COUNT" => (verb, ["", "", "for", "against"][rng.below(4)])
     else => (verb, "")
   }
 }
 
 fn likely_sender(model: Model, verb: Str) -> Text? {
   match verb {
-    "CALL" | "DECIDE" | "OPEN" => model.chair
+    "CALL" | "DECIDE" | "DIVIDE" | "COUNT" | "OPEN" => model.chair
     "ABANDON" => "cleo"
     "SAY" | "MOVE" | "AMEND" | "YIELD" => model.speakers.last()?.name
     else => none
@@ -202,14 +253,21 @@ fn likely_sender(model: Model, verb: Str) -> Text? {
 // Returns all that was broadcast.
 fn hold_meeting(seed: Int) -> Text {
   var rng = random.new(seed), meeting = Meeting.new(), model = Model {}, now = Moment.epoch()
-  for line in ["CHAIR ann", "RULES {rules}", "ITEM public a", "ITEM private b", "ITEM public c"] {
+  var rules_line = "RULES {rules}"
+  if seed % 2 == 1 {
+    quorum = 1 + rng.below(3)
+    model.quorum = quorum
+    rules_line.add(" quorum={quorum}")
+  }
+
+  for line in ["CHAIR ann", rules_line, "ITEM public a", "ITEM private b", "ITEM public c"] {
     expect submit(edit meeting, "cleo", line, now)
   }
 
   everyone = members + ["cleo", "pat"]
   start = Int(meeting.last_position())
   var read_so_far = List.filled(everyone.size, 0)
-  for _ in 0..1_000 {
+  for _ in 0..1_500 {
     (verb, argument) = random_command(edit rng)
     anyone = everyone[rng.below(everyone.size)]
     name = if rng.below(2) == 0 { anyone } else { likely_sender(model, verb) else anyone }
@@ -238,7 +296,7 @@ test "in random meetings, each person is sent just what the model says" {
   // The meetings have to reach the unusual cases, or they show little.
   for text in [
     " amendment ", " resumed ann bob", " left\n", " time_up\n", " point ", "NOTICE closed",
-    " abandoned ",
+    " abandoned ", " inquorate\n", " casting ", " votes for 2 ", " votes against 2 ",
   ] {
     expect record.count(text) >= 10
   }
