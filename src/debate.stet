@@ -43,6 +43,11 @@ pub type Debate {
   // Nobody interrupts their own speech.
   claim if @floor is :point(turn, some(paused)) { turn.member != paused.member }
 
+  // A vote is on a motion or an amendment, and nobody is making a speech in which to move another.
+  claim if @division is not none {
+    not @suspended.is_empty() and @floor is :free | :point(_, none)
+  }
+
 pub Debate is store.Row
 
 pub fn Debate.new(rules: Rules) -> Debate { Debate { rules } }
@@ -371,6 +376,8 @@ fn Debate.decide(edit self, actor: Actor, outcome: Outcome) -> List<Event> {
 }
 
 fn Debate.end_question(edit self, outcome: Outcome) -> List<Event> {
+  proved require @division is none
+
   @question = @suspended.pop() else fail Refusal.no_motion
   [:decided(outcome), :resumed(@question.queue)]
 }

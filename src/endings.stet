@@ -61,21 +61,31 @@ fn wind_up(edit meeting: Meeting, chair: Person, id: ItemId, now: Moment) {
   if meeting.debate_on(id).floor is :point(_, _) { _ = meeting.run(chair, stop, now) }
   if meeting.debate_on(id).floor is :speech(_) { _ = meeting.run(chair, stop, now) }
 
-  debate = meeting.debate_on(id)
-  if debate.division is some(division) {
-    casting: Side? = if is_tied(division, debate.rules) { :against } else { none }
-    _ = meeting.run(chair, :act(:count(casting)), now)
-  }
+  count_any_vote(edit meeting, chair, id, now)
 
   pending = meeting.debate_on(id).suspended.size
   for decided in 0..pending {
     invariant meeting.is_run_by(chair, id) and meeting.debate_on(id).floor is :free
+    invariant meeting.debate_on(id).division is none
     invariant meeting.debate_on(id).suspended.size == pending - decided
 
     _ = meeting.run(chair, :act(:decide(:withdrawn)), now)
   }
 
   _ = meeting.run(chair, :close_item, now)
+}
+
+// However the votes stand, the chair can end a vote once the floor is free.
+fn count_any_vote(edit meeting: Meeting, chair: Person, id: ItemId, now: Moment) {
+  proved require meeting.is_run_by(chair, id) and meeting.debate_on(id).floor is :free
+
+  claim succeeds and meeting.is_run_by(chair, id)
+  claim meeting.debate_on(id).floor is :free and meeting.debate_on(id).division is none
+
+  debate = meeting.debate_on(id)
+  division = debate.division else return
+  casting: Side? = if is_tied(division, debate.rules) { :against } else { none }
+  _ = meeting.run(chair, :act(:count(casting)), now)
 }
 
 fn is_tied(division: Division, rules: Rules) -> Bool {
