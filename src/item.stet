@@ -71,7 +71,7 @@ pub fn Item.make_private(edit self) {
 
 pub fn Item.declare_interest(edit self, member: Name, now: Moment) -> List<Event> {
   claim @interested == old @interested + [member]
-  claim result.all(event => event is not :abandoned(_))
+  claim result.all(event => event is not (:abandoned(_) | :decided(_)))
   claim item_rules.tells_of_resuming(old self, self, result)
   claim item_rules.keeps_speaking_time(old self, self, now)
 
@@ -106,6 +106,7 @@ pub fn Item.abandon(edit self) {
 
 pub fn Item.act(edit self, actor: Actor, action: Action, now: Moment) -> List<Event> {
   claim if succeeds { item_rules.tells_of_resuming(old self, self, result) }
+  claim if succeeds { item_rules.tells_true_outcomes(old self, actor, result) }
   claim if succeeds { result.all(event => event is not :abandoned(_)) }
   claim item_rules.keeps_speaking_time(old self, self, now)
 

@@ -1,7 +1,7 @@
 // What one change may do to an item. The saved rules ask these of every change, so they call none
 // of the code that runs a debate.
-import ./debate { Floor }
-import ./events { Event }
+import ./debate { Actor, Floor }
+import ./events { Event, Outcome, Side }
 import ./item { Item }
 import ./people { Name }
 
@@ -115,6 +115,40 @@ pub proof fn queue_resumes_in_order(saves: [Item]) {
     and after.question.queue == before.question.queue.filter(name => not last.interested.has(name))
 
   queue_waits(saves, saves.size - 1)
+}
+
+// ## Outcomes
+
+// Whether the item's current question may end this way. While a vote is open, only the outcome that
+// it gives will do. With no vote, a quorum allows nothing to be carried or lost.
+pub fn allows_outcome(item: Item, outcome: Outcome, casting: Side?) -> Bool {
+  :open(debate) = item.stage else return false
+  quorum = debate.rules.quorum
+  votes = debate.division?.votes else return outcome is :withdrawn or quorum is none
+  ayes = votes.count((_, vote) => vote is :for)
+  noes = votes.count((_, vote) => vote is :against)
+  votes.size >= (quorum else 1) and match (outcome, casting) {
+    (:carried, none) => ayes > noes
+    (:lost, none) => ayes < noes
+    (:carried, some(:for)) | (:lost, some(:against)) => ayes == noes
+    else => false
+  }
+}
+
+// Whether each outcome among the events is allowed, given the event just before it.
+pub spec fn tells_true_outcomes(item: Item, actor: Actor, events: [Event]) -> Bool {
+  every at, event in events {
+    if event is :decided(outcome) {
+      match events.get(at - 1) {
+        none => item.stage is :open(debate)
+          and debate.division is none
+          and allows_outcome(item, outcome, none)
+        some(:casting(name, side)) =>
+          name == actor.name and actor.is_chair and allows_outcome(item, outcome, side)
+        some(_) => allows_outcome(item, outcome, none)
+      }
+    }
+  }
 }
 
 // ## Lemmas

@@ -1,5 +1,6 @@
 // These tests break each of the store's rules on purpose, which the commands never do.
-import ./events { Proposal, ProposalKind }
+import ./debate_rules { Quorum }
+import ./events { Choice, Outcome, Proposal, ProposalKind }
 
 const now = Moment.epoch()
 
@@ -12,11 +13,11 @@ fn Meeting.play(edit self, steps: [(Name, Action)]) {
 
 // The mayor is chairing item 1, which is private. Ann has declared an interest in it, and Bob has
 // the floor.
-fn sitting() -> Meeting {
+fn sitting(quorum: Quorum? = none) -> Meeting {
   rules = Rules { speech_seconds: 60, speeches: 1, amendment_depth: 1, point_seconds: 9, points: 1 }
   var meeting = Meeting.new()
   _ = meeting.run(clerk(), :appoint_chair("mayor"), now)
-  _ = meeting.run(clerk(), :set_rules(rules), now)
+  _ = meeting.run(clerk(), :set_rules(Rules { ..rules, quorum }), now)
   _ = meeting.run(clerk(), :add_item(:private, "Depot"), now)
   _ = meeting.run(member("mayor"), :open_item(ItemId(1)), now)
   _ = meeting.run(member("ann"), :declare_interest(ItemId(1)), now)
@@ -180,4 +181,45 @@ test "a debate is cut off only while its chair has an interest, and the record h
     expect rule_against(stuck, meeting => meeting.cut_off([:decided(:lost), abandoned])) == rule
     expect rule_against(stuck, meeting => meeting.transcribe(ItemId(1), [abandoned])) == rule
   }
+}
+
+// Returns the rule that refuses this outcome, when it's recorded straight after these events.
+fn rule_against_outcome(before: Meeting, events: [Event], outcome: Outcome) -> Text? {
+  rule_against(before, meeting => meeting.transcribe(ItemId(1), events + [:decided(outcome)]))
+}
+
+const outcome_rule = "an outcome is what the votes and the quorum allow"
+
+// The amendment is being voted on, and Bob, Cy and Di have cast these votes in turn.
+fn voting(quorum: Quorum?, votes: [Choice]) -> Meeting {
+  var meeting = sitting(quorum)
+  meeting.play(amendment([]) + [("mayor", :divide)])
+  voters: List<Name> = ["bob", "cy", "di"]
+  for at, choice in votes { meeting.play([(voters[at], :vote(choice))]) }
+  meeting
+}
+
+test "an outcome is saved only if the standing votes and the chair's casting vote give it" {
+  (quorum, votes, casting, allowed) = each<(Quorum?, List<Choice>, List<Event>, Outcome?)>(
+    (none, [:for], [], :carried),
+    (3, [:for, :against, :against], [], :lost),
+    (3, [:for, :for], [], none),
+    (none, [], [:casting("mayor", :for)], none),
+    (none, [:for], [:casting("mayor", :against)], none),
+    (2, [:for, :against], [], none),
+    (2, [:for, :against], [:casting("mayor", :for)], :carried),
+    (1, [:abstain], [:casting("mayor", :against)], :lost),
+    (2, [:for, :against], [:casting("bob", :for)], none),
+  )
+  for outcome in Outcome.all {
+    expect rule_against_outcome(voting(quorum, votes), casting, outcome)
+      == if allowed == outcome { none } else { some(outcome_rule) }
+  }
+}
+
+test "with a quorum, nothing is saved as carried or lost without a vote" {
+  var before = sitting(quorum: 1)
+  before.play(amendment([]))
+  expect rule_against_outcome(before, [], :withdrawn) is none
+  expect rule_against_outcome(before, [], each<Outcome>(:carried, :lost)) == outcome_rule
 }

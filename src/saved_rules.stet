@@ -79,6 +79,17 @@ pub Meeting is saved_state.Stored {
     )
     proved require kept_resumptions
 
+    outcomes_are_true = after.record.all_changes(before.record, (position, _, entry) => {
+      some(:line(line)) = entry else return true
+      :decided(outcome) = line.event else return true
+      item = before.items.get(line.item) else return false
+      item_rules.allows_outcome(item, outcome, after.casting_vote_before(position, item))
+    })
+
+    kept_outcomes =
+      tx.keeps_rule("an outcome is what the votes and the quorum allow", outcomes_are_true)
+    proved require kept_outcomes
+
     if not tx.skips_proof {
       proved require if before.has_no_gaps() { after.has_no_gaps() }
     }
@@ -134,6 +145,13 @@ inline fn all_new_lines(before: Meeting, after: Meeting, rule: fn(Line) -> Bool)
     some(:line(line)) = entry else return true
     rule(line)
   })
+}
+
+// The chair's casting vote, if that's the entry before this position.
+fn Meeting.casting_vote_before(self, position: Position, item: Item) -> Side? {
+  some(:line(line)) = @record.get(Position(Int(position) - 1)) else return none
+  :casting(name, side) = line.event else return none
+  if @chair == name and not item.interested.has(name) { side } else { none }
 }
 
 // This says what the rule means in its own words, and calls none of the commands' checks.
