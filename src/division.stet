@@ -17,8 +17,17 @@ pub fn Division.cast(edit self, member: Name, choice: Choice) { @votes[member] =
 
 pub fn Division.strike_out(edit self, member: Name) { @votes.swap_remove(member) }
 
+// Whether the list has each member whose standing vote is this one, once, and nobody else.
+pub spec fn Division.is_roll_call(self, choice: Choice, names: [Name]) -> Bool {
+  names.size == @votes.count((_, vote) => vote == choice)
+    and (every name: Name { names.has(name) == (@votes.get(name) == choice) })
+    and every i in 0..names.size, j in 0..i { names[i] != names[j] }
+}
+
 // The members whose standing vote is this one, in byte order.
 pub fn Division.voters(self, choice: Choice) -> List<Name> {
+  claim @is_roll_call(choice, result)
+
   @votes.filter((_, vote) => vote == choice).keys().sorted()
 }
 

@@ -1,13 +1,13 @@
 // The saved state of the meeting. Its tables are private, so other modules get an item's words only
 // from a method that asks who they're for.
-part endings, privacy, saved_rules, views
+part endings, privacy, saved_rules, views, voting
 
 import server/saved_state
 import server/store
 import ./debate { Action, Actor, Debate }
 import ./debate_rules { Rules }
 import ./division { Division }
-import ./events { Entry, Event, Line, Notice, Side }
+import ./events { Choice, Entry, Event, Line, Notice, Side }
 import ./item_rules
 import ./item { Access, Item, ItemId }
 import ./people { Name, Person }
