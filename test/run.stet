@@ -1,5 +1,6 @@
 // Runs a full meeting through the built server, on real sockets: a large gallery hears the longest
 // lines while one listener has stopped reading, and then the server is killed and started again.
+// The largest quorum then votes, under the longest names, and is counted after another kill.
 // It runs in an empty folder, with the program's path in PROGRAM and a free port in PORT.
 import exec
 import file_details
@@ -11,6 +12,7 @@ import server/listener
 
 const gallery_size = 300
 const line_count = 500
+const quorum = 1_000
 const rules = "speech_seconds=600 speeches=1 amendment_depth=1 point_seconds=60 points=1"
 const roll = [("cleo", 2), ("mayor", 1), ("ann", 1), ("gallery", 0)]
 
@@ -26,7 +28,7 @@ fn sign_in(port: net.Port, name: Str) -> Client {
   client
 }
 
-fn Client.next_line(edit self) -> Text { @connection.read_line(4_096).utf8_lossy() }
+fn Client.next_line(edit self) -> Text { @connection.read_line(1 << 17).utf8_lossy() }
 
 // Sends a line, and checks how its reply begins. Broadcasts before the reply are dropped.
 fn Client.command(edit self, line: Str, expected: Str = "OK") {
@@ -90,6 +92,31 @@ fn check_history(port: net.Port) {
   }
 }
 
+// These are in byte order.
+fn voters() -> List<Text> { List.filled_by(quorum, number => number.zero_pad(64)) }
+
+fn hold_vote(port: net.Port) {
+  var clerk = sign_in(port, "cleo"), mayor = sign_in(port, "mayor")
+  for line in ["RULES {rules} quorum={quorum}", "ITEM public Roads"] { clerk.command(line) }
+  for line in ["OPEN 2", "QUEUE", "CALL", "MOVE Mend them", "YIELD", "DIVIDE"] {
+    mayor.command(line)
+  }
+
+  for name in voters().reversed() {
+    var voter = sign_in(port, name)
+    voter.command("VOTE for")
+  }
+}
+
+fn count_vote(port: net.Port) {
+  var mayor = sign_in(port, "mayor")
+  total = "for {quorum} {voters().join(" ")}"
+  mayor.command("COUNT")
+  for at, text in ["votes {total}", "votes against 0", "votes abstain 0", "decided carried"] {
+    if mayor.next_line() != "LIVE 2 {quorum + 6 + at} {text}" { panic("the count was wrong") }
+  }
+}
+
 // The record has private items in it.
 fn check_files_are_private() {
   names = io.list_names("data")
@@ -102,7 +129,8 @@ fn check_files_are_private() {
 
 fn main() {
   port = settings.port("PORT") else panic("PORT isn't set")
-  io.save("roll.txt", roll.map(((name, role)) => "{name} {role} {token_of(name)}\n").join(""))
+  people = roll.map(((name, role)) => (Text(name), role)) + voters().map(name => (name, 1))
+  io.save("roll.txt", people.map(((name, role)) => "{name} {role} {token_of(name)}\n").join(""))
 
   first = start_server(port)
   hold_meeting(port)
@@ -110,7 +138,12 @@ fn main() {
 
   second = start_server(port)
   check_history(port)
-  if exec.stop(second, :term, 10s) is not :exited(0) { panic("the server didn't stop cleanly") }
+  hold_vote(port)
+  _ = exec.stop(second, :kill, 10s)
+
+  third = start_server(port)
+  count_vote(port)
+  if exec.stop(third, :term, 10s) is not :exited(0) { panic("the server didn't stop cleanly") }
 
   check_files_are_private()
 }
