@@ -3,7 +3,7 @@
 A broker for a council's text meetings, over TCP. The clerk supplies the rules of debate and the
 agenda, the chair calls members from a queue, and the broker copies the speaker's words to everyone
 who is entitled to hear them. It keeps a queue for each motion and amendment, allows points of
-order, and keeps the record on disk.
+order, takes recorded votes, and keeps the record on disk.
 
 ## Running it
 Everyone signs in with a token from the roll, which has a name, a role and a token on each line. The
@@ -53,7 +53,9 @@ public, and still excluded from the items that they left. If they shouldn't sign
 give the line a new token that nobody is told.
 
 The server can't know who is who. Someone who is added under a second name counts as a new person,
-and isn't excluded from the items that they left under the first.
+and isn't excluded from the items that they left under the first. A vote stands under the name that
+gave it, even once that's off the roll, so don't rename a member while a vote is open: they could
+vote a second time.
 
 ## The protocol
 A request is one line of UTF-8, and the first has to be `LOGIN token`. Words and titles may have
@@ -61,21 +63,25 @@ A request is one line of UTF-8, and the first has to be `LOGIN token`. Words and
 
 | Who | Request | What it does |
 |-|-|-|
-| clerk | `RULES name=number …` | Sets all five rules of debate, for the items that open from now on |
+| clerk | `RULES name=number …` | Sets all five rules of debate, and any quorum, for the items that open from now on |
 | clerk | `CHAIR name` | Puts a member in the chair |
 | clerk | `ITEM public title`, `ITEM private title` | Adds an item to the agenda, and replies with its number |
 | clerk | `ABANDON` | Ends the open item, with whatever is pending, if its chair has declared an interest in it |
 | clerk or chair | `PRIVATE item` | Closes an item to the public |
 | chair | `OPEN item`, `CLOSE` | Begins and ends an item. One is open at a time |
 | chair | `CALL`, `STOP` | Gives the floor to the first in the queue, or ends the current turn |
-| chair | `DECIDE carried`, `lost` or `withdrawn` | Ends the current amendment or motion, and resumes the earlier queue |
+| chair | `DECIDE carried`, `lost` or `withdrawn` | Ends the current amendment or motion, and resumes the earlier queue. With a quorum, only `withdrawn` is allowed |
+| chair | `DIVIDE` | Opens a vote on the current amendment or motion |
+| member | `VOTE for`, `against` or `abstain` | Votes, without needing the floor. Their latest vote stands |
+| chair | `COUNT` | Ends the vote, and decides the question if enough votes stand |
+| chair | `COUNT for`, `COUNT against` | Does the same with a casting vote, which is only for a tie |
 | member | `QUEUE`, `UNQUEUE` | Joins or leaves the queue for the current question |
 | member | `POINT` | Takes the floor at once for a point of order, and pauses any speech |
-| member | `DECLARE item` | Declares an interest, and leaves that item's audience |
+| member | `DECLARE item` | Declares an interest, leaves that item's audience, and strikes out their vote if one is open |
 | chair or floor holder | `SAY words` | Speaks |
 | floor holder | `MOVE words`, `AMEND words` | Proposes a motion or an amendment, which gets its own queue |
 | floor holder | `YIELD` | Ends their turn |
-| anyone | `STATUS` | Lists the chair, the rules, the open item, its questions and queues, and the floor |
+| anyone | `STATUS` | Lists the chair, the rules, the open item, its questions and queues, any open vote's totals, and the floor |
 | anyone | `AGENDA [after]` | Lists up to 50 items, after the one with that number |
 | anyone | `HISTORY item [after]` | Lists up to 50 lines of an item's transcript, after the one with that number |
 
@@ -87,6 +93,13 @@ A *question* is the discussion of the item itself, a motion or an amendment. The
 | `speeches` | 1 to 1,000 | How many speeches each member may make on one question |
 | `points` | 0 to 1,000 | How many points of order each member may raise on one question |
 | `amendment_depth` | 0 to 10 | How many amendments may be pending at once, each amending the last |
+| `quorum` | 1 to 1,000, or left out | How many votes a count needs, with abstentions. Without it, one is enough |
+
+A count records `votes for`, `votes against` and `votes abstain`, each with its total and its names
+in byte order. More for than against is carried, and fewer is lost. On a tie, `COUNT` gets
+`ERR tied` and the vote stays open. With too few votes it records `inquorate`, and the question stays
+pending. While a vote is open, `CALL`, `DECIDE` and `DIVIDE` get `ERR voting`, and `STATUS` has the
+totals so far as `VOTES` lines.
 
 Each request gets `OK …` or `ERR reason`, and a listing is `OK n` followed by n lines.
 src/refusal.stet explains the reasons, apart from two for a failing disk: `not_saved`, and
@@ -96,8 +109,9 @@ src/refusal.stet explains the reasons, apart from two for a failing disk: `not_s
   `private item`.
 - `LIVE item number` goes to that item's audience, with `said name words`, `motion name words`,
   `amendment name words`, `decided outcome`, `resumed names…`, `queued name`, `unqueued name`,
-  `floor name seconds`, `point name seconds`, `interest name`, `abandoned name`, or `ended name` and
-  one of `yielded`, `stopped`, `time_up` and `left`. History has the same lines, with `PAST` for
+  `floor name seconds`, `point name seconds`, `interest name`, `abandoned name`, `division name`,
+  `voted name choice`, `votes choice n names…`, `casting name choice`, `inquorate`, or `ended name`
+  and one of `yielded`, `stopped`, `time_up` and `left`. History has the same lines, with `PAST` for
   `LIVE`.
 - `BYE reason` says that the server is closing the connection.
 
@@ -112,7 +126,11 @@ line number that you saw.
 - Whatever happens during an amendment, the earlier queue resumes in exactly its former order, less
   any members who declared an interest meanwhile. A `resumed` line is recorded just when a queue
   resumes, and names that queue.
-- A member who has declared an interest is in none of that item's queues, and doesn't have its floor.
+- A member who has declared an interest is in none of that item's queues, doesn't have its floor,
+  and has no standing vote in it.
+- While a vote is open, an outcome is recorded only if enough votes stand, and it's the one that they
+  give. On a tie it's the one that the chair's casting vote gives, on the line before. In an item with
+  a quorum, nothing is recorded as carried or lost without such a vote.
 - Members join a queue at the back, and a speech begins only for the one at the front. A point of
   order notes the time that the speaker had left, and ending it gives back the time that was noted.
 - The one exception to those rules on amendments and speaking time is an abandoned item, where
@@ -121,8 +139,9 @@ line number that you saw.
 
 **Of commands:**
 - Only a clerk appoints the chair, sets the rules, or adds or abandons an item, and only a member on
-  the roll is appointed. Only the chair opens, closes, calls, stops or decides. Only members take
-  part in a debate, and nobody can do anything in an item that they're excluded from.
+  the roll is appointed. Only the chair opens, closes, calls, stops, decides, divides or counts.
+  Only members take part in a debate, and nobody can do anything in an item that they're excluded
+  from.
 - `DECLARE`, `PRIVATE` and `ITEM private` exclude the people that they should, and no command
   excludes anyone else.
 - The meeting always accepts `SAY` from the chair or the floor holder, unless they have an interest,
@@ -130,17 +149,26 @@ line number that you saw.
   still refuse it.
 - A turn begins with the time that the clerk's rules allowed when the item opened. Only the member
   who holds the floor can yield it.
+- A vote starts from nothing, stays on the same motion or amendment, and ends only by a count or by
+  abandoning the item. The meeting accepts `VOTE` from any member without an interest while one is
+  open, and records it in their name. Their latest vote stands until they declare an interest, and
+  nothing else changes it.
+- A count's three totals name just the members whose votes stand, each once, and nobody who has
+  declared an interest. With enough votes it decides the question. With too few, it records
+  `inquorate` and leaves the question and every queue as they were. `DIVIDE` and `VOTE` change no
+  queue.
 - The open item can always be ended, by a clerk who isn't excluded from it and any one member. The
   clerk puts them in the chair, and abandons the item if they have an interest. Otherwise they can
-  wind it up and close it. A chair can then open any item that's still to come, unless they have an
-  interest in it. Here too the pace limit, the disk or a lack of memory may refuse a step.
+  count any vote, wind up the debate and close it. A chair can then open any item that's still to
+  come, unless they have an interest in it. Here too the pace limit, the disk or a lack of memory may
+  refuse a step.
 - No command of a clerk's changes or ends a debate whose chair has no interest in it, and the only
   line that a clerk ever adds to a transcript is `abandoned`.
 
 **Of what a person is given:**
 - The live feed, history, the agenda and the status give nobody a line, a title or the debate of an
   item that they're excluded from.
-- Nor do those depend on such an item's title, debate or transcript, and nor do the meeting's
+- Nor do those depend on such an item's title, debate, votes or transcript, and nor do the meeting's
   refusals of that person's commands. Nothing from it comes out later in a notice or another item.
   They do learn when it opens, closes or becomes private, and are given the same whether it was
   closed or abandoned. This leaves out a failing disk, the numbers given to new lines, and when a
@@ -165,8 +193,10 @@ return. They leave out:
 - reading the roll and looking people up in it, parsing requests, and the text of each line
 - that the roll is checked against the saved meeting, and the message and exit code if it fails
 - that a connection wakes for news, and sends each page just once
-- that the commands of the debate, other than `SAY` and those that wind it up, are accepted when
-  they should be, and that the lines which report them are right, other than `resumed`
+- that the commands of the debate, other than `SAY`, `VOTE` and those that wind it up, are accepted
+  when they should be, and that the lines which report them are right, other than `resumed` and a
+  count's
+- that a total's names are in byte order, and the totals in `STATUS`
 - which reason a refusal gives
 - the limits on speeches, points of order and amendments, and that the timer runs
 - the pace limit, the time to sign in, lines that arrive slowly, dropping a stalled reader, and who
@@ -174,13 +204,16 @@ return. They leave out:
 - surviving crashes and a failing disk
 
 The tests include races, disk faults, random meetings compared with a plain model, two meetings
-compared byte for byte as outsiders see them, and 300 listeners on the built server.
+compared byte for byte as outsiders see them, and 300 listeners and 1,000 voters on the built
+server.
 
 ## How it's built
 `talk` runs a connection, with `protocol` to read its lines and `output` to write them. `meeting` is
 the saved state, and the only way to an item's words. An `item` knows its audience, its `debate` has
-the floor, and each `question` has a queue. Broadcasting is appending to the record, which each
-connection reads at its own pace. `gallery` counts the places that the public holds.
+the floor, each `question` has a queue, and a `division` is an open vote. Broadcasting is appending
+to the record, which each connection reads at its own pace. `gallery` counts the places that the
+public holds.
 
-`meeting` has four parts: `views` is what a person may see, `saved_rules` checks every change, with
-`item_rules`, `privacy` holds the proofs about outsiders, and `endings` those about ending an item.
+`meeting` has five parts: `views` is what a person may see, `saved_rules` checks every change, with
+`item_rules`, `privacy` holds the proofs about outsiders, `endings` those about ending an item, and
+`voting` those about votes.
