@@ -12,5 +12,5 @@ pub data Rules {
   amendment_depth: Depth,   // 0 allows no amendments, and 2 allows an amendment to an amendment
   point_seconds: Seconds,   // how long a point of order may last
   points: PointLimit,       // how many points of order each member may raise on one question
-  quorum: Quorum? = none,   // how many votes a count needs. With one, only a count can decide
+  quorum: Quorum? = none,   // how many votes a count needs. If it's given, DECIDE can only withdraw
 }

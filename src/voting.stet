@@ -162,5 +162,12 @@ pub fn count_is_true(
       }
   }
 
+  // A casting vote is recorded as the chair gave it, straight after the totals.
+  claim if succeeds and casting is some(side) {
+    meeting.record.size() == start + 6
+      and meeting.entry_at(start + 4) is some(:line(line))
+      and line.event == :casting(chair.name, side)
+  }
+
   _ = meeting.run(chair, :act(:count(casting)), now)
 }
