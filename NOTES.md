@@ -3,9 +3,10 @@
 ## Open questions for the owner
 1. **What if a member is renamed on the roll while a vote is open?** Their vote stands under the old
    name, since votes stand through a changed roll. But the new name is a new person to the server,
-   so they could vote again, and declaring an interest wouldn't strike out the first vote. The totals
-   name every voter, so it would show. Refusing to start without a voter's name would prevent it, but
-   would also stop a voter from being taken off the roll. For now, rename people between votes.
+   so they could vote again, and declaring an interest wouldn't strike out the first vote. The
+   totals name every voter, so it would show. Refusing to start without a voter's name would prevent
+   it, but would also stop a voter from being taken off the roll. For now, rename people between
+   votes.
 
 ## Rules that must always hold
 1. Only the chair and the member holding the floor are broadcast.
@@ -19,8 +20,8 @@
    it.
 9. A clerk can end an item only while its chair has an interest in it, and never decides a motion.
 10. The server never runs with a declared interest whose name isn't on the roll.
-11. A counted outcome is just what the standing votes and any casting vote give. Nobody counts twice,
-    and nobody who has declared an interest by then counts at all.
+11. A counted outcome is just what the standing votes and any casting vote give. Nobody counts
+    twice, and nobody who has declared an interest by then counts at all.
 12. In an item with a quorum, nothing is carried or lost without a count that meets it.
 13. Voting never disturbs a queue's order, or leaves the meeting unable to get past an item.
 
@@ -34,8 +35,8 @@
   or abandons it.
 - `ABANDON` is refused with the first that applies of `not_clerk`, `no_open_item`, `excluded` and
   `has_chair`. Any turn ends with the item, motions and amendments lapse undecided, any vote is
-  dropped uncounted, and no queue resumes. The transcript gets only `abandoned name`, and the item is
-  then closed like any other.
+  dropped uncounted, and no queue resumes. The transcript gets only `abandoned name`, and the item
+  is then closed like any other.
 - A clerk may put a member with an interest in the chair, and then abandon the item. So in two steps
   they can end any item in which some member has an interest, though another chair was running it.
   Everyone is sent `NOTICE chair` first.
@@ -57,20 +58,21 @@
   on their way still arrive.
 - A mover keeps the floor with the time that they had left, and that counts as their first speech on
   the new question. There's one motion at a time, and it needs no seconder.
-- A vote is on the current amendment or motion, whoever is still queued, and starts from nothing. Any
-  member may vote, the chair too. Every `VOTE` is recorded, and only a member's latest stands.
+- A vote is on the current amendment or motion, whoever is still queued, and starts from nothing.
+  Any member may vote, the chair too. Every `VOTE` is recorded, and only a member's latest stands.
 - More for than against is carried, and fewer is lost. A tie, even of nought each, leaves the vote
-  open for the chair's casting vote, which they have whether or not they voted. It isn't in the totals.
-- Abstentions count toward the quorum, and with no quorum one vote is enough. A count with too few is
-  never a tie. It ends the vote, and the question stays pending with its queue.
+  open for the chair's casting vote, which they have whether or not they voted. It isn't in the
+  totals.
+- Abstentions count toward the quorum, and with no quorum one vote is enough. A count with too few
+  is never a tie. It ends the vote, and the question stays pending with its queue.
 - In an item with a quorum, the chair can only withdraw a question without a vote. With no quorum,
   they may also announce that it's carried or lost, even after an inquorate count.
 - While a vote is open, `CALL`, `DECIDE` and `DIVIDE` are refused, so only a count or `ABANDON` ends
   it. Members may still queue and raise points of order, and may vote during one.
 - Declaring an interest strikes out that member's vote, with no line of its own. After the count, it
   changes no result.
-- Votes stand through a disconnection, a crash, a new chair or a changed roll, even if the voter is no
-  longer a member. A crash leaves all of a count or none.
+- Votes stand through a disconnection, a crash, a new chair or a changed roll, even if the voter is
+  no longer a member. A crash leaves all of a count or none.
 - Once the sender and the item have been checked, `DIVIDE`, `VOTE`, `COUNT` and `DECIDE` are refused
   with the first that applies of `floor_taken` (never for `VOTE`), `voting`, `no_vote`, `no_motion`,
   `vote_required`, `tied` and `not_tied`. For `CALL`, `voting` comes between `floor_taken` and
@@ -79,7 +81,8 @@
 - Nobody can join or leave a suspended queue, except by declaring an interest.
 - The floor has to be free for `CALL`, `DECIDE`, `DIVIDE`, `COUNT` and `CLOSE`, and `CLOSE` needs
   every motion decided.
-- One point of order is heard at a time. Nobody may propose anything on one, or interrupt themselves.
+- One point of order is heard at a time. Nobody may propose anything on one, or interrupt
+  themselves.
 - A member keeps their place and their turn if they disconnect, and may have several connections. A
   turn's time runs on while the server is down.
 - A person may send 1,000 commands in a burst, and then 10 a second. Listings don't count.

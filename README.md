@@ -16,7 +16,8 @@ roles are 0 for the public, 1 for a member and 2 for a clerk. NOTES.md says why 
     chmod 600 roll.txt
     tmp/main --listen 127.0.0.1:9000 --roll roll.txt --data data
 
-Connect with any line client, such as `nc 127.0.0.1 9000`. Here each person has their own connection:
+Connect with any line client, such as `nc 127.0.0.1 9000`. Here each person has their own
+connection:
 
     cleo     LOGIN <token>
     cleo     RULES speech_seconds=180 speeches=2 amendment_depth=1 point_seconds=30 points=2
@@ -97,9 +98,9 @@ A *question* is the discussion of the item itself, a motion or an amendment. The
 
 A count records `votes for`, `votes against` and `votes abstain`, each with its total and its names
 in byte order. More for than against is carried, and fewer is lost. On a tie, `COUNT` gets
-`ERR tied` and the vote stays open. With too few votes it records `inquorate`, and the question stays
-pending. While a vote is open, `CALL`, `DECIDE` and `DIVIDE` get `ERR voting`, and `STATUS` has the
-totals so far as `VOTES` lines.
+`ERR tied` and the vote stays open. With too few votes it records `inquorate`, and the question
+stays pending. While a vote is open, `CALL`, `DECIDE` and `DIVIDE` get `ERR voting`, and `STATUS`
+has the totals so far as `VOTES` lines.
 
 Each request gets `OK …` or `ERR reason`, and a listing is `OK n` followed by n lines.
 src/refusal.stet explains the reasons, apart from two for a failing disk: `not_saved`, and
@@ -128,9 +129,9 @@ line number that you saw.
   resumes, and names that queue.
 - A member who has declared an interest is in none of that item's queues, doesn't have its floor,
   and has no standing vote in it.
-- While a vote is open, an outcome is recorded only if enough votes stand, and it's the one that they
-  give. On a tie it's the one that the chair's casting vote gives, on the line before. In an item with
-  a quorum, nothing is recorded as carried or lost without such a vote.
+- While a vote is open, an outcome is recorded only if enough votes stand, and it's the one that
+  they give. On a tie it's the one that the chair's casting vote gives, on the line before. In an
+  item with a quorum, nothing is recorded as carried or lost without such a vote.
 - Members join a queue at the back, and a speech begins only for the one at the front. A point of
   order notes the time that the speaker had left, and ending it gives back the time that was noted.
 - The one exception to those rules on amendments and speaking time is an abandoned item, where
@@ -160,8 +161,8 @@ line number that you saw.
 - The open item can always be ended, by a clerk who isn't excluded from it and any one member. The
   clerk puts them in the chair, and abandons the item if they have an interest. Otherwise they can
   count any vote, wind up the debate and close it. A chair can then open any item that's still to
-  come, unless they have an interest in it. Here too the pace limit, the disk or a lack of memory may
-  refuse a step.
+  come, unless they have an interest in it. Here too the pace limit, the disk or a lack of memory
+  may refuse a step.
 - No command of a clerk's changes or ends a debate whose chair has no interest in it, and the only
   line that a clerk ever adds to a transcript is `abandoned`.
 
@@ -175,8 +176,8 @@ line number that you saw.
   connection is closed, which are only tested. How long a reply takes does show when such an item is
   busy (see NOTES.md).
 - The feed has each entry that they may hear, once and in order, and always moves on by a full page
-  or to the end. History gives the item's next lines by number. Its page, like the agenda's, is short
-  only if there's no next one.
+  or to the end. History gives the item's next lines by number. Its page, like the agenda's, is
+  short only if there's no next one.
 - A connection acts and asks only as the person who signed in on it. It asks for each page of the
   feed from where the last one ended, and only after it has sent that one.
 
