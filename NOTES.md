@@ -1,12 +1,7 @@
 # Notes
 
 ## Open questions for the owner
-1. **What if a member is renamed on the roll while a vote is open?** Their vote stands under the old
-   name, since votes stand through a changed roll. But the new name is a new person to the server,
-   so they could vote again, and declaring an interest wouldn't strike out the first vote. The
-   totals name every voter, so it would show. Refusing to start without a voter's name would prevent
-   it, but would also stop a voter from being taken off the roll. For now, rename people between
-   votes.
+None.
 
 ## Rules that must always hold
 1. Only the chair and the member holding the floor are broadcast.
@@ -24,6 +19,8 @@
     twice, and nobody who has declared an interest by then counts at all.
 12. In an item with a quorum, nothing is carried or lost without a count that meets it.
 13. Voting never disturbs a queue's order, or leaves the meeting unable to get past an item.
+14. Each listed decision agrees with its transcript on the question, the outcome and the totals.
+15. Reading the decisions page after page gives just what one long page would.
 
 ## Other rules that a user would notice
 - Everyone signs in, the public with a pass, so that a member with an interest can't just reconnect
@@ -73,11 +70,20 @@
   changes no result.
 - Votes stand through a disconnection, a crash, a new chair or a changed roll, even if the voter is
   no longer a member. A crash leaves all of a count or none.
+- A member who is renamed on the roll while a vote is open is a new person to the server. Their vote
+  stands under the old name, they could vote again under the new one, and declaring an interest
+  wouldn't strike out the first. So rule 11 holds by name. The totals name every voter, so it would
+  show.
 - Once the sender and the item have been checked, `DIVIDE`, `VOTE`, `COUNT` and `DECIDE` are refused
   with the first that applies of `floor_taken` (never for `VOTE`), `voting`, `no_vote`, `no_motion`,
   `vote_required`, `tied` and `not_tied`. For `CALL`, `voting` comes between `floor_taken` and
   `queue_empty`.
 - An amendment that's carried doesn't rewrite the motion's text. The transcript has both.
+- `DECISIONS` leaves out every decision of an item that the person is excluded from, even one from
+  before the exclusion, and those take up no room on a page. Naming such an item isn't refused.
+- Each page of `DECISIONS` shows the meeting as it is when it's asked for. Items can be taken in any
+  order, so a new decision may come before a place that a reader has already passed.
+- An abandoned item's earlier decisions are still listed.
 - Nobody can join or leave a suspended queue, except by declaring an interest.
 - The floor has to be free for `CALL`, `DECIDE`, `DIVIDE`, `COUNT` and `CLOSE`, and `CLOSE` needs
   every motion decided.
