@@ -85,6 +85,7 @@ A request is one line of UTF-8, and the first has to be `LOGIN token`. Words and
 | anyone | `STATUS` | Lists the chair, the rules, the open item, its questions and queues, any open vote's totals, and the floor |
 | anyone | `AGENDA [after]` | Lists up to 50 items, after the one with that number |
 | anyone | `HISTORY item [after]` | Lists up to 50 lines of an item's transcript, after the one with that number |
+| anyone | `DECISIONS [item line]` | Lists up to 50 decisions, after that place in the transcripts |
 
 A *question* is the discussion of the item itself, a motion or an amendment. The rules are:
 
@@ -101,6 +102,18 @@ in byte order. More for than against is carried, and fewer is lost. On a tie, `C
 `ERR tied` and the vote stays open. With too few votes it records `inquorate`, and the question
 stays pending. While a vote is open, `CALL`, `DECIDE` and `DIVIDE` get `ERR voting`, and `STATUS`
 has the totals so far as `VOTES` lines.
+
+`DECISIONS` gives a line `DECISION item line outcome totals question` for each motion or amendment
+that has been decided, by item and then by the number of its `decided` line:
+
+    OK 2
+    DECISION 1 17 carried 2/1/1 amendment bob By 2%
+    DECISION 1 19 lost - motion ann Raise the tax
+
+The totals are for, against and abstain, without any casting vote, or `-` after `DECIDE`. The open
+item is included, and any item that you're excluded from is left out. A page is short only if it's
+the last, and for the next you give the two numbers of its last line. The place needn't exist, so
+`DECISIONS 2 0` starts at item 2.
 
 Each request gets `OK …` or `ERR reason`, and a listing is `OK n` followed by n lines.
 src/refusal.stet explains the reasons, apart from two for a failing disk: `not_saved`, and
@@ -215,6 +228,6 @@ the floor, each `question` has a queue, and a `division` is an open vote. Broadc
 to the record, which each connection reads at its own pace. `gallery` counts the places that the
 public holds.
 
-`meeting` has five parts: `views` is what a person may see, `saved_rules` checks every change, with
-`item_rules`, `privacy` holds the proofs about outsiders, `endings` those about ending an item, and
-`voting` those about votes.
+`meeting` has six parts: `views` is what a person may see, `decisions` reads what was decided from
+the transcripts, `saved_rules` checks every change, with `item_rules`, `privacy` holds the proofs
+about outsiders, `endings` those about ending an item, and `voting` those about votes.

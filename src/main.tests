@@ -490,7 +490,8 @@ fn seen_from_outside(debate: [(Str, Str)], ending: [Str]) -> Text {
 fn probe_from_outside() -> Text {
   probes = "STATUS,AGENDA,AGENDA 1,HISTORY 1,HISTORY 2,HISTORY 2 1,HISTORY 2 99,SAY a,QUEUE,"
     + "UNQUEUE,CALL,YIELD,STOP,POINT,MOVE a,AMEND a,DECIDE lost,DECLARE 2,PRIVATE 2,OPEN 2,CLOSE,"
-    + "DIVIDE,VOTE for,COUNT,COUNT for,ABANDON,CHAIR bob,ITEM public a,RULES {usual_rules}"
+    + "DIVIDE,VOTE for,COUNT,COUNT for,ABANDON,CHAIR bob,ITEM public a,RULES {usual_rules},"
+    + "DECISIONS,DECISIONS 2 0,DECISIONS 2 99"
   ["cy", "pat"].flat_map(name => probes.split(',').map(line => send(name, line))).join("\n")
 }
 
@@ -849,6 +850,7 @@ test "a person may send 1,000 commands and then 10 a second, and listings don't 
   in_meeting(["ann"], () => {
     sign_in_on("ann's phone", "ann")
     expect send("ann", "AGENDA 2\n".repeat(1_100).trim_end()).count("OK 0") == 1_100
+    expect send("ann", "DECISIONS\n".repeat(1_100).trim_end()).count("OK 0") == 1_100
     expect heckles_allowed("ann", 1_100) == 1_000
     wait(4_900ms)  // The last reply took 100 ms to end.
     expect heckles_allowed("ann's phone", 100) == 50
@@ -1590,5 +1592,176 @@ test "whatever fails, a confirmed vote stands, and there's all of a count or non
     if heard.contains(" votes ") { expect is_counted }
     if voted != "" and voted != "ERR maybe_saved" { expect has_voted == (voted == "OK") }
     if counted != "" and counted != "ERR maybe_saved" { expect is_counted == (counted == "OK") }
+  })
+}
+
+// ## The list of decisions
+
+// Runs a scene in which the mayor is chairing the first of three public items, which has no quorum
+// and eight lines. Bob's amendment to Ann's motion is pending, and the floor is free.
+fn deciding_budget(scene: fn()) {
+  with_program(main, roll_file: roll_text + dis_line, scene: () => {
+    sign_in(voting_council)
+    must("cleo", ["RULES {budget_rules.replace("speeches=2", "speeches=100")}", "CHAIR mayor"])
+    must("cleo", ["ITEM public Budget", "ITEM public Roads", "ITEM public Parks"])
+    must("mayor", ["OPEN 1"])
+    take_turn("ann", ["MOVE Raise the tax"])
+    take_turn("bob", ["AMEND By 2%"])
+    scene()
+  })
+}
+
+// The member queues, is called, sends these lines and yields.
+fn take_turn(name: Str, lines: [Str]) {
+  must(name, ["QUEUE"])
+  must("mayor", ["CALL"])
+  must(name, lines)
+  must(name, ["YIELD"])
+}
+
+fn carry(words: Str) {
+  take_turn("ann", ["MOVE {words}"])
+  must("mayor", ["DECIDE carried"])
+}
+
+// Returns the whole reply, without the broadcasts that were waiting.
+fn listing(connection: Str, request: Str = "DECISIONS") -> Text {
+  _ = receive(connection)
+  send(connection, request)
+}
+
+fn page_of(lines: [Text]) -> Text { "OK {lines.size}\n{lines.join("\n")}".trim_end() }
+
+test "a decision is listed with its question and its totals, for everyone and after a crash" {
+  deciding_budget(() => {
+    expect listing("pat") == "OK 0"
+    divide([("ann", "for"), ("bob", "for"), ("cy", "against"), ("di", "abstain")])
+    must("mayor", ["COUNT", "DECIDE lost"])
+    expected = """
+      OK 2
+      DECISION 1 17 carried 2/1/1 amendment bob By 2%
+      DECISION 1 19 lost - motion ann Raise the tax
+      """
+    for name in ["pat", "cleo", "ann"] { expect listing(name) == expected }
+
+    kill()
+    start([])
+    for name in ["pat", "cleo", "ann"] {
+      sign_in_on("{name} again", name)
+      expect listing("{name} again") == expected
+    }
+  })
+}
+
+test "nested amendments are listed as they end, without a casting vote or the pending motion" {
+  deciding_budget(() => {
+    divide([("ann", "for"), ("bob", "against")])
+    must("mayor", ["COUNT against"])
+    take_turn("di", ["AMEND By 1%", "AMEND From May"])
+    must("mayor", ["DECIDE withdrawn", "DECIDE carried"])
+    expect listing("pat") == """
+      OK 3
+      DECISION 1 16 lost 1/1/0 amendment bob By 2%
+      DECISION 1 23 withdrawn - amendment di From May
+      DECISION 1 25 carried - amendment di By 1%
+      """
+  })
+}
+
+test "an inquorate count is no decision, and lends no totals to the next" {
+  deciding_budget(() => {
+    must("mayor", ["DIVIDE", "COUNT"])
+    expect listing("pat", "HISTORY 1 12") == "OK 1\nPAST 1 13 inquorate"
+    expect listing("pat") == "OK 0"
+    must("mayor", ["DECIDE carried"])
+    expect listing("pat") == "OK 1\nDECISION 1 14 carried - amendment bob By 2%"
+  })
+}
+
+test "decisions are listed by item, whichever was taken first, and after any place" {
+  deciding_budget(() => {
+    must("mayor", ["DECIDE lost", "DECIDE lost", "CLOSE", "OPEN 3"])
+    carry("Plant trees")
+    must("mayor", ["CLOSE", "OPEN 2"])
+    carry("Mend them")
+    lines: List<Text> = [
+      "DECISION 1 9 lost - amendment bob By 2%",
+      "DECISION 1 11 lost - motion ann Raise the tax",
+      "DECISION 2 5 carried - motion ann Mend them",
+      "DECISION 3 5 carried - motion ann Plant trees",
+    ]
+    expect listing("pat") == page_of(lines)
+
+    most = Int.max_value()
+    for (item, line, skipped) in [
+      (1, 9, 1),
+      (2, 0, 2),
+      (9, 0, 4),
+      (0, 99, 0),
+      (1, 10, 1),
+      (1, most, 2),
+      (most, most, 4),
+    ] {
+      expect listing("pat", "DECISIONS {item} {line}") == page_of(lines[skipped..])
+    }
+  })
+}
+
+test "decisions come 50 at a time" {
+  deciding_budget(() => {
+    must("mayor", ["DECIDE lost", "DECIDE lost"])
+    for _ in 0..58 { carry("Again") }
+    _ = catch_up("pat")
+    first = listing("pat")
+    expect first.starts_with("OK 50\n") and first.lines().size == 51
+    expect first.ends_with("\nDECISION 1 299 carried - motion ann Again")
+    expect listing("pat", "DECISIONS 1 299")
+      == page_of(List.filled_by(10, i => "DECISION 1 {305 + 6 * i} carried - motion ann Again"))
+  })
+}
+
+test "the list takes two numbers or none, and records nothing" {
+  deciding_budget(() => {
+    for arguments in ["1", "1 x", "-1 0", "1 2 3", "", "1 ", "1 -1", "1  2"] {
+      expect listing("pat", "DECISIONS {arguments}") == "ERR bad_request"
+    }
+
+    expect listing("pat") == "OK 0"
+    expect ask("pat", "HISTORY 1") == "OK 8"
+  })
+}
+
+test "an abandoned item's decisions are listed, and its lapsed motion isn't" {
+  deciding_budget(() => {
+    must("mayor", ["DECIDE lost", "DIVIDE", "VOTE for", "DECLARE 1"])
+    must("cleo", ["ABANDON"])
+    must("mayor", ["OPEN 2"])
+    carry("Mend them")
+    expect listing("pat") == """
+      OK 2
+      DECISION 1 9 lost - amendment bob By 2%
+      DECISION 2 5 carried - motion ann Mend them
+      """
+  })
+}
+
+test "someone who is excluded from an item gets none of its decisions, and no shorter a page" {
+  deciding_budget(() => {
+    must("mayor", ["DECIDE lost", "DECIDE lost"])
+    for _ in 0..50 { carry("Again") }
+    must("mayor", ["CLOSE", "OPEN 2"])
+    carry("Mend them")
+    must("cleo", ["PRIVATE 1"])
+    must("bob", ["DECLARE 1"])
+    for name in ["pat", "bob"] {
+      _ = catch_up(name)
+      for request in ["DECISIONS", "DECISIONS 1 0", "DECISIONS 1 9", "DECISIONS 1 999"] {
+        expect listing(name, request) == "OK 1\nDECISION 2 5 carried - motion ann Mend them"
+      }
+    }
+
+    for name in ["cleo", "ann"] {
+      expect listing(name).starts_with("OK 50\nDECISION 1 9 lost - amendment bob By 2%\n")
+    }
   })
 }

@@ -1,13 +1,13 @@
 // The saved state of the meeting. Its tables are private, so other modules get an item's words only
 // from a method that asks who they're for.
-part endings, privacy, saved_rules, views, voting
+part decisions, endings, privacy, saved_rules, views, voting
 
 import server/saved_state
 import server/store
 import ./debate { Action, Actor, Debate }
 import ./debate_rules { Rules }
 import ./division { Division }
-import ./events { Choice, Entry, Event, Line, Notice, Side }
+import ./events { Choice, Entry, Event, Line, Notice, Outcome, Proposal, Side }
 import ./item_rules
 import ./item { Access, Item, ItemId }
 import ./people { Name, Person }
@@ -17,11 +17,20 @@ import ./words { Words }
 // A place in the record, which is never shown to a client. The first entry is at 1.
 pub type Position = distinct Int
 
-data RecordIndexes { line: store.Index<(ItemId, Int)> }
+// Each finds lines by their item and number. They're built at each start, and aren't saved.
+data RecordIndexes {
+  line: store.Index<(ItemId, Int)>,
+  decided: store.Index<(ItemId, Int)>,
+  moved_or_decided: store.Index<(ItemId, Int)>,
+}
 
 RecordIndexes is store.Indexes<Position, Entry> {
   fn add_keys(edit self, _position: Position, entry: Entry) {
-    if entry is :line(line) { @line.add_unique((line.item, line.number)) }
+    :line(line) = entry else return
+    place = (line.item, line.number)
+    @line.add_unique(place)
+    if line.event is :decided(_) { @decided.add(place) }
+    if line.event is :moved(_) | :decided(_) { @moved_or_decided.add(place) }
   }
 }
 

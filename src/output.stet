@@ -3,7 +3,7 @@ import ./debate { Debate, whole_seconds }
 import ./debate_rules { Rules }
 import ./events { Choice, Entry, Event, Line, Notice, Proposal }
 import ./item { ItemId }
-import ./meeting { Listing, Status }
+import ./meeting { Decision, Listing, Status }
 import ./people { Name, Person }
 import ./refusal { Refusal }
 
@@ -31,6 +31,8 @@ pub fn status(current: Status, now: Moment) -> Text {
 
 pub fn history(lines: [Line]) -> Text { counted(lines.map(line => "PAST {line_text(line)}")) }
 
+pub fn decisions(page: [Decision]) -> Text { counted(page.map(it => decision_text(it))) }
+
 pub fn broadcast(entries: [Entry]) -> Text { joined(entries.map(entry => entry_text(entry))) }
 
 // A reply of several lines begins by saying how many follow.
@@ -46,6 +48,12 @@ fn joined(lines: [Text]) -> Text {
 fn listing_text(listing: Listing) -> Text {
   heading = "ITEM {listing.id} {listing.access.name} {listing.stage}"
   if listing.title is some(title) { "{heading} {title}" } else { heading }
+}
+
+fn decision_text(decision: Decision) -> Text {
+  totals = decision.totals.map(it => "{it.ayes}/{it.noes}/{it.abstentions}") else "-"
+  "DECISION {decision.item} {decision.line} {decision.outcome.name} {totals}"
+    + " {proposal_text(decision.question)}"
 }
 
 // The last question is the one that's being debated.

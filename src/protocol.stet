@@ -8,7 +8,12 @@ import ./refusal { Refusal }
 import ./words { Words }
 
 pub type Request = query(Query) | command(Command)
-pub type Query = status | agenda(after: ItemId) | history(ItemId, after: Int)
+
+pub type Query =
+  | status
+  | agenda(after: ItemId)
+  | history(ItemId, after: Int)
+  | decisions(start: ItemId, after: Int)
 
 // Returns the token from a connection's first line.
 pub fn parse_login(line: [u8]) -> Text {
@@ -46,6 +51,8 @@ pub fn parse(line: [u8]) -> Request {
     ("AGENDA", none) => :query(:agenda(ItemId(0)))
     ("AGENDA", some(after)) => :query(:agenda(parse_item_id(after)))
     ("HISTORY", some(arguments)) => :query(parse_history(arguments))
+    ("DECISIONS", none) => :query(:decisions(ItemId(0), 0))
+    ("DECISIONS", some(arguments)) => :query(parse_decisions(arguments))
     else => fail Refusal.bad_request
   }
 }
@@ -84,6 +91,11 @@ fn parse_new_item(arguments: Str) -> Command {
 fn parse_history(arguments: Str) -> Query {
   (id, after) = arguments.cut(' ')
   :history(parse_item_id(id), if after is some(number) { parse_number(number) } else { 0 })
+}
+
+fn parse_decisions(arguments: Str) -> Query {
+  (id, after) = arguments.cut(' ')
+  :decisions(parse_item_id(id), parse_number(after else fail Refusal.bad_request))
 }
 
 fn parse_number(word: Str) -> Int { word.parse_digits(10) else fail Refusal.bad_request }

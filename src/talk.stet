@@ -41,6 +41,7 @@ pub fn handle_connection(edit connection: listener.Connection, roll: Roll) {
   claim before Meeting.news(_, who, _) { is_signed_in(who) }
   claim before Meeting.history(_, who, _, _) { is_signed_in(who) }
   claim before Meeting.agenda(_, who, _) { is_signed_in(who) }
+  claim before Meeting.decisions(_, who, _, _) { is_signed_in(who) }
   claim before Meeting.status(_, who) { is_signed_in(who) }
 
   connection.mark_idle()
@@ -135,6 +136,7 @@ fn answer(meeting: Meeting, person: Person, query: Query) -> Text {
     :status => output.status(meeting.status(person), Clock.now())
     :agenda(after) => output.agenda(meeting.agenda(person, after))
     :history(id, after) => output.history(meeting.history(person, id, after))
+    :decisions(start, after) => output.decisions(meeting.decisions(person, start, after))
   }
 }
 
