@@ -1765,3 +1765,36 @@ test "someone who is excluded from an item gets none of its decisions, and no sh
     }
   })
 }
+
+test "a list that races with a count and an exclusion has all of the decision or none" {
+  deciding_budget(() => {
+    divide([("ann", "for"), ("bob", "against")])
+    _ = receive("pat")
+    steps = [("mayor", "COUNT for"), ("cleo", "PRIVATE 1"), ("pat", "DECISIONS\nDECISIONS")]
+    replies =
+      simulate(only: [], () => tasks.map(steps, ((connection, line)) => send(connection, line)))
+
+    (earlier, later) = replies[2].cut_text("NOTICE private 1")
+    expect not (later else "").contains("DECISION")
+    listed = earlier.lines().filter(line => line.starts_with("DECISION"))
+    expect listed.size == earlier.count("OK 1")
+    for line in listed {
+      expect line == "DECISION 1 16 carried 1/1/0 amendment bob By 2%"
+    }
+
+    expect listing("pat") == "OK 0"
+  })
+}
+
+test "whatever fails, a decision is listed just if its transcript has it" {
+  deciding_budget(() => {
+    divide([("ann", "for"), ("bob", "abstain")])
+    reply = simulate(() => ask("mayor", "COUNT"))
+
+    sign_in_on("pat again", "pat")
+    is_decided = send("pat again", "HISTORY 1").contains("PAST 1 15 decided carried")
+    expect send("pat again", "DECISIONS")
+      == if is_decided { "OK 1\nDECISION 1 15 carried 1/0/1 amendment bob By 2%" } else { "OK 0" }
+    if reply != "" and reply != "ERR maybe_saved" { expect is_decided == (reply == "OK") }
+  })
+}

@@ -1,6 +1,7 @@
 // Holds random meetings, and compares what each person is sent with a plain model. The model is
 // written from the description of the protocol, and calls none of the server's code.
 import random
+import ./item { ItemId }
 import ./meeting { Meeting, Position }
 import ./output
 import ./people { Name, Person, Role }
@@ -11,9 +12,16 @@ const members: List<Text> = ["ann", "bob", "cy", "di"]
 const choices: List<Text> = ["for", "against", "abstain"]
 const item_count = 3
 
-data Topic { queue: List<Text> = [], spoke: List<Text> = [], interrupted: List<Text> = [] }
+data Topic {
+  question: Text = "",
+  queue: List<Text> = [],
+  spoke: List<Text> = [],
+  interrupted: List<Text> = [],
+}
+
 data Speaker { name: Text, seconds_left: Int, is_on_point: Bool = false }
-data Broadcast { item: Int, text: Text }  // A notice has item 0.
+data Broadcast { item: Int, text: Text }          // A notice has item 0.
+data Minute { item: Int, line: Int, text: Text }  // A decision, noted as it's made.
 
 data Model {
   chair: Text = "ann",
@@ -23,10 +31,12 @@ data Model {
   interests: List<(Text, Int)> = [],
   topics: List<Topic> = [],      // The last is being debated.
   speakers: List<Speaker> = [],  // The last has the floor.
+  speeches: Int = 2,
   quorum: Int? = none,
   is_voting: Bool = false,
   ballots: List<(Text, Text)> = [],  // every name and choice since the last DIVIDE, with repeats
   broadcasts: List<Broadcast> = [],
+  minutes: List<Minute> = [],
 }
 
 fn Model.hears(self, name: Text, item: Int) -> Bool {
@@ -62,10 +72,19 @@ fn Model.close(edit self) {
   @is_voting = false
 }
 
-fn Model.decide(edit self, outcome: Str) {
-  _ = @topics.pop()
+fn Model.decide(edit self, outcome: Str, totals: Str = "-") {
+  topic = @topics.pop() else panic("nothing is being debated")
   @tell(@open, "decided {outcome}")
+  line = @broadcasts.count(it => it.item == @open)
+  text = "DECISION {@open} {line} {outcome} {totals} {topic.question}\n"
+  @minutes.push(Minute { item: @open, line, text })
   @tell(@open, "resumed {@topics[@topics.size - 1].queue.join(" ")}".trim_end())
+}
+
+// All of them, as if on one long page.
+fn Model.decisions(self, name: Text, place: (Int, Int)) -> List<Text> {
+  visible = @minutes.filter(it => @hears(name, it.item) and (it.item, it.line) > place)
+  visible.sorted_by(it => (it.item, it.line)).map(it => it.text)
 }
 
 // `members` is in byte order.
@@ -91,7 +110,8 @@ fn Model.count(edit self, casting: Str) -> Bool {
   if is_inquorate {
     @tell(@open, "inquorate")
   } else {
-    @decide(if ayes > noes or casting == "for" { "carried" } else { "lost" })
+    totals = "{ayes}/{noes}/{@voters("abstain").size}"
+    @decide(if ayes > noes or casting == "for" { "carried" } else { "lost" }, totals)
   }
 
   @is_voting = false
@@ -155,7 +175,7 @@ fn Model.debate(edit self, name: Text, verb: Str, argument: Str) -> Bool {
     and if verb == "MOVE" { top == 0 } else { 1 <= top <= 2 }
   match verb {
     "SAY" if has_floor or name == @chair => @tell(@open, "said {name} {argument}")
-    "QUEUE" if not topic.queue.has(name) and topic.spoke.count(it => it == name) < 2 => {
+    "QUEUE" if not topic.queue.has(name) and topic.spoke.count(it => it == name) < @speeches => {
       @topics[top].queue.push(name)
       @tell(@open, "queued {name}")
     }
@@ -177,8 +197,9 @@ fn Model.debate(edit self, name: Text, verb: Str, argument: Str) -> Bool {
       @tell(@open, "point {name} 20")
     }
     "MOVE" | "AMEND" if may_propose => {
-      @topics.push(Topic { spoke: [name] })
-      @tell(@open, "{if top == 0 { "motion" } else { "amendment" }} {name} {argument}")
+      question = "{if top == 0 { "motion" } else { "amendment" }} {name} {argument}"
+      @topics.push(Topic { question, spoke: [name] })
+      @tell(@open, question)
     }
     "DECIDE" if may_proceed and top > 0 and (@quorum is none or argument == "withdrawn") =>
       @decide(argument)
@@ -250,7 +271,19 @@ fn likely_sender(model: Model, verb: Str) -> Text? {
   }
 }
 
-// Returns all that was broadcast.
+// Reads page after page from this place, as a client would, until one is short.
+fn expect_decisions(meeting: Meeting, model: Model, name: Text, start: (Int, Int)) {
+  var place = start
+  due = model.decisions(name, start)
+  for done in 0..=due.size by 50 {
+    page = meeting.decisions(person_named(name), ItemId(place.0), place.1)
+    lines = due[done..].first_items(50)
+    expect output.decisions(page) == "OK {lines.size}\n{lines.join("")}"
+    if page.last() is some(last) { place = (Int(last.item), last.line) }
+  }
+}
+
+// Returns all that was broadcast, and then the decisions.
 fn hold_meeting(seed: Int) -> Text {
   var rng = random.new(seed), meeting = Meeting.new(), model = Model {}, now = Moment.epoch()
   var rules_line = "RULES {rules}"
@@ -267,7 +300,7 @@ fn hold_meeting(seed: Int) -> Text {
   everyone = members + ["cleo", "pat"]
   start = Int(meeting.last_position())
   var read_so_far = List.filled(everyone.size, 0)
-  for _ in 0..1_500 {
+  for step in 1..=1_500 {
     (verb, argument) = random_command(edit rng)
     anyone = everyone[rng.below(everyone.size)]
     name = if rng.below(2) == 0 { anyone } else { likely_sender(model, verb) else anyone }
@@ -285,9 +318,14 @@ fn hold_meeting(seed: Int) -> Text {
     due = model.broadcasts[read_so_far[at]..].filter(it => model.hears(everyone[at], it.item))
     expect output.broadcast(news.entries) == due.first_items(50).map(it => it.text).join("")
     read_so_far[at] = Int(news.through) - start
+
+    if step % 100 == 0 {
+      expect_decisions(meeting, model, everyone[at], (0, 0))
+      expect_decisions(meeting, model, everyone[at], (1 + rng.below(item_count), rng.below(200)))
+    }
   }
 
-  model.broadcasts.map(it => it.text).join("")
+  model.broadcasts.map(it => it.text).join("") + model.minutes.map(it => it.text).join("")
 }
 
 test "in random meetings, each person is sent just what the model says" {
@@ -297,7 +335,57 @@ test "in random meetings, each person is sent just what the model says" {
   for text in [
     " amendment ", " resumed ann bob", " left\n", " time_up\n", " point ", "NOTICE closed",
     " abandoned ", " inquorate\n", " casting ", " votes for 2 ", " votes against 2 ",
+    " - motion ", " - amendment ", "/0 motion ", "/1 amendment ",
   ] {
     expect record.count(text) >= 10
+  }
+}
+
+// A random meeting seldom decides enough to fill a page. These go straight from one question to the
+// next, and take the items out of order.
+test "however the decisions fall among items, page after page gives just the model's list" {
+  for seed in 0..12 {
+    var rng = random.new(seed), meeting = Meeting.new(), model = Model { speeches: 1_000 }
+    rules_line = "RULES {rules.replace("speeches=2", "speeches=1000")}"
+    for line in ["CHAIR ann", rules_line, "ITEM public a", "ITEM private b", "ITEM public c"] {
+      expect submit(edit meeting, "cleo", line, Moment.epoch())
+    }
+
+    for item in [3, 1, 2] {
+      enact(edit meeting, edit model, "ann", ["OPEN {item}"])
+      goal = model.minutes.size + [0, 1, 49, 50, 51, 100][rng.below(6)]
+      while model.minutes.size < goal or model.topics.size > 1 {
+        depth = model.topics.size - 1
+        may_propose = depth < 3 and model.minutes.size + depth < goal
+        steps: List<Text> = if may_propose and (depth == 0 or rng.below(3) > 0) {
+          verb = if depth == 0 { "MOVE" } else { "AMEND" }
+          ["QUEUE", "CALL", "{verb} words {rng.below(1_000)}", "YIELD"]
+        } else if rng.below(2) == 0 {
+          ["DIVIDE", "VOTE {choices[rng.below(3)]}", "COUNT", "COUNT for"]
+        } else {
+          ["DECIDE withdrawn"]
+        }
+
+        enact(edit meeting, edit model, "ann", steps)
+      }
+
+      enact(edit meeting, edit model, "ann", ["CLOSE"])
+    }
+
+    enact(edit meeting, edit model, "bob", ["DECLARE {1 + rng.below(item_count)}"])
+    for name in ["cleo", "bob", "pat"] {
+      for item in 0..=item_count { expect_decisions(meeting, model, name, (item, 0)) }
+      expect_decisions(meeting, model, name, (1, rng.below(200)))
+    }
+  }
+}
+
+// Gives the meeting each command that the model allows. Unlike `submit`, this copies nothing.
+fn enact(edit meeting: Meeting, edit model: Model, name: Text, lines: [Text]) {
+  for line in lines {
+    (verb, argument) = line.cut(' ')
+    if not model.run(name, verb, argument else "") { continue }
+    :command(command) = protocol.parse(line) else panic("that's a query")
+    _ = meeting.run(person_named(name), command, Moment.epoch())
   }
 }
