@@ -180,8 +180,8 @@ line number that you saw.
   line that a clerk ever adds to a transcript is `abandoned`.
 
 **Of what a person is given:**
-- The live feed, history, the agenda and the status give nobody a line, a title or the debate of an
-  item that they're excluded from.
+- The live feed, history, the agenda, the status and the list of decisions give nobody a line, a
+  title, a decision or the debate of an item that they're excluded from.
 - Nor do those depend on such an item's title, debate, votes or transcript, and nor do the meeting's
   refusals of that person's commands. Nothing from it comes out later in a notice or another item.
   They do learn when it opens, closes or becomes private, and are given the same whether it was
@@ -191,6 +191,12 @@ line number that you saw.
 - The feed has each entry that they may hear, once and in order, and always moves on by a full page
   or to the end. History gives the item's next lines by number. Its page, like the agenda's, is
   short only if there's no next one.
+- Each listed decision agrees with its transcript. It's a `decided` line with that outcome, and its
+  question is the latest that was moved and not yet decided there. Its totals are those on the lines
+  just before, apart from any casting vote, and it has none if those lines aren't a count's.
+- A page of decisions has the next ones that the person may hear, each once and in order, and is
+  short only if it's the last. While the meeting doesn't change, page after page gives just what one
+  long page would.
 - A connection acts and asks only as the person who signed in on it. It asks for each page of the
   feed from where the last one ended, and only after it has sent that one.
 
@@ -200,7 +206,8 @@ interest, in any item. The server doesn't listen or change the meeting until tha
 People are known by their names, so all of this assumes that each person has just one.
 
 **Checked at each change, and not proved:** an item's lines are numbered 1, 2, 3 and so on, in the
-order that they were said. History's order rests on that.
+order that they were said. History's order rests on that. So does all that's proved of the list of
+decisions, except that it has none from an item that the person is excluded from.
 
 **Only tested.** The proofs take the store and the listener on trust, and cover only calls that
 return. They leave out:
@@ -211,6 +218,8 @@ return. They leave out:
   when they should be, and that the lines which report them are right, other than `resumed` and a
   count's
 - that a total's names are in byte order, and the totals in `STATUS`
+- that a transcript has a question for each `decided` line, and it's the one that `STATUS` showed,
+  and that a `DECIDE` never comes straight after a count's totals
 - which reason a refusal gives
 - the limits on speeches, points of order and amendments, and that the timer runs
 - the pace limit, the time to sign in, lines that arrive slowly, dropping a stalled reader, and who
@@ -228,6 +237,7 @@ the floor, each `question` has a queue, and a `division` is an open vote. Broadc
 to the record, which each connection reads at its own pace. `gallery` counts the places that the
 public holds.
 
-`meeting` has six parts: `views` is what a person may see, `decisions` reads what was decided from
-the transcripts, `saved_rules` checks every change, with `item_rules`, `privacy` holds the proofs
-about outsiders, `endings` those about ending an item, and `voting` those about votes.
+`meeting` has seven parts: `views` is what a person may see, `decisions` reads what was decided from
+the transcripts, `decision_specs` says what that list has to be, `saved_rules` checks every change,
+with `item_rules`, `privacy` holds the proofs about outsiders, `endings` those about ending an item,
+and `voting` those about votes.

@@ -1,6 +1,6 @@
 // The saved state of the meeting. Its tables are private, so other modules get an item's words only
 // from a method that asks who they're for.
-part decisions, endings, privacy, saved_rules, views, voting
+part decision_specs, decisions, endings, privacy, saved_rules, views, voting
 
 import server/saved_state
 import server/store

@@ -84,6 +84,43 @@ pub fn history_reveals_nothing(
   first == second
 }
 
+pub fn decisions_reveal_nothing(
+  a: Meeting,
+  b: Meeting,
+  person: Person,
+  start: ItemId,
+  after: Int,
+) -> Bool {
+  spec are_alike = look_alike(a, b, person) and a.is_well_numbered() and b.is_well_numbered()
+  claim if are_alike { result }
+
+  (first, second) = (a.decisions(person, start, after), b.decisions(person, start, after))
+  prove if are_alike { first == second } by {
+    prove every decision in second { a.agrees_with(decision) } by {
+      same_transcript(a, b, decision.item, decision.line - 1)
+    }
+
+    prove a.is_page(second, person, (start, after), 50)
+    pages_are_equal(a, person, (start, after), 50, first, second, 50)
+  }
+
+  first == second
+}
+
+proof fn same_transcript(a: Meeting, b: Meeting, id: ItemId, through: Int) {
+  require a.is_well_numbered()
+  require every line: Line {
+    if line.item == id { a.has_line(line) == b.has_line(line) }
+  }
+
+  decreases through
+
+  claim every number: Int { a.event_on(id, number) == b.event_on(id, number) }
+  claim a.pending(id, through) == b.pending(id, through)
+
+  if through > 0 { same_transcript(a, b, id, through - 1) }
+}
+
 // This covers all of an outsider's own commands, and anyone's that aren't about a hidden item.
 pub fn refusals_reveal_nothing(
   edit a: Meeting,

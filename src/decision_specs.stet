@@ -1,0 +1,178 @@
+// Says what a right list of decisions is. It reads each transcript from its start, where the code
+// reads back from a decision, and it shares none of that code.
+part of meeting
+
+// ## What a transcript says
+
+// No two lines of an item share a number, and none is below 1. The store checks that at each
+// change.
+spec fn Meeting.is_well_numbered(self) -> Bool {
+  every line: Line {
+    if @has_line(line) { line.number >= 1 and @has_just(line) }
+  }
+}
+
+spec fn Meeting.event_on(self, id: ItemId, number: Int) -> Event? {
+  opaque
+
+  claim if result is some(event) {
+    Int.min_value() <= number <= Int.max_value() and @has_line(Line { item: id, number, event })
+  } else {
+    not @has_line_numbered(id, number)
+  }
+
+  if not (Int.min_value() <= number <= Int.max_value()) { return none }
+  rows = @record.rows_with(it => it.line, (id, number))
+  some(:line(line)) = rows.get(try rows.keys().first()) else return none
+  line.event
+}
+
+// The motion and amendments that are pending after this line, reading from the transcript's start.
+spec fn Meeting.pending(self, id: ItemId, through: Int) -> [Proposal] {
+  decreases through
+
+  if through < 1 { return [] }
+  earlier = @pending(id, through - 1)
+  match @event_on(id, through) {
+    some(:moved(proposal)) => earlier + [proposal]
+    some(:decided(_)) => earlier[..max(earlier.size - 1, 0)]
+    else => earlier
+  }
+}
+
+// Whether these are the totals that lead up to this line, or there are none and no count does.
+spec fn Meeting.has_totals(self, id: ItemId, number: Int, totals: Totals?) -> Bool {
+  first = if @event_on(id, number - 1) is some(:casting(_, _)) { number - 4 } else { number - 3 }
+  match (@event_on(id, first), @event_on(id, first + 1), @event_on(id, first + 2)) {
+    (some(:votes(:for, ayes)), some(:votes(:against, noes)), some(:votes(:abstain, others))) =>
+      totals is some(it)
+        and it.ayes == ayes.size
+        and it.noes == noes.size
+        and it.abstentions == others.size
+    else => totals is none
+  }
+}
+
+spec fn Meeting.agrees_with(self, decision: Decision) -> Bool {
+  @event_on(decision.item, decision.line) == :decided(decision.outcome)
+    and @pending(decision.item, decision.line - 1).last() == decision.question
+    and @has_totals(decision.item, decision.line, decision.totals)
+}
+
+spec fn below_top(stack: [Proposal], depth: Int) -> Proposal? { stack.get(stack.size - 1 - depth) }
+
+proof fn pending_stays(meeting: Meeting, id: ItemId, start: Int, through: Int) {
+  require start <= through
+  require every line: Line {
+    if meeting.has_line(line) and line.item == id and start < line.number <= through {
+      line.event is not (:moved(_) | :decided(_))
+    }
+  }
+
+  decreases through - start
+
+  claim meeting.pending(id, through) == meeting.pending(id, start)
+
+  if start < through { pending_stays(meeting, id, start, through - 1) }
+}
+
+// ## Pages
+
+spec fn Decision.place(self) -> (ItemId, Int) { (@item, @line) }
+
+spec fn precedes(a: (ItemId, Int), b: (ItemId, Int)) -> Bool {
+  a.0 < b.0 or (a.0 == b.0 and a.1 < b.1)
+}
+
+// Whether it's a `decided` line after this place, which the person may hear.
+spec fn Meeting.is_due(self, line: Line, person: Person, start: (ItemId, Int)) -> Bool {
+  @has_line(line)
+    and line.event is :decided(_)
+    and @is_in_audience(person, line.item)
+    and precedes(start, (line.item, line.number))
+}
+
+// Whether the page runs in order from this place, and leaves out no line that's due, except those
+// after its end when it's full.
+spec fn Meeting.is_page(
+  self,
+  page: [Decision],
+  person: Person,
+  start: (ItemId, Int),
+  size: Int,
+) -> Bool {
+  page.size <= size
+    and (every decision in page { precedes(start, decision.place()) })
+    and (every i in 0..page.size, j in 0..i { precedes(page[j].place(), page[i].place()) })
+    and every line: Line {
+      if @is_due(line, person, start) {
+        (any decision in page { decision.item == line.item and decision.line == line.number })
+          or (page.size == size
+            and page.last() is some(last)
+            and precedes(last.place(), (line.item, line.number)))
+      }
+    }
+}
+
+// Reading on from the end of a full page gives one that's 50 longer, and so on to the last.
+// Nothing calls this code.
+pub fn pages_join_up(
+  meeting: Meeting,
+  person: Person,
+  start: (ItemId, Int),
+  so_far: [Decision],
+) -> List<Decision> {
+  claim if meeting.is_well_numbered()
+      and meeting.is_page(so_far, person, start, so_far.size)
+      and not so_far.is_empty() {
+    meeting.is_page(so_far + result, person, start, so_far.size + 50)
+  }
+
+  last = so_far.last() else return []
+  meeting.decisions(person, last.item, last.line)
+}
+
+// There's only one right page of each size, so two of them begin with the same `count` decisions.
+proof fn pages_are_equal(
+  meeting: Meeting,
+  person: Person,
+  start: (ItemId, Int),
+  size: Int,
+  x: [Decision],
+  y: [Decision],
+  count: Int,
+) {
+  require meeting.is_page(x, person, start, size), meeting.is_page(y, person, start, size)
+  require every decision in x {
+    meeting.is_in_audience(person, decision.item) and meeting.agrees_with(decision)
+  }
+
+  require every decision in y {
+    meeting.is_in_audience(person, decision.item) and meeting.agrees_with(decision)
+  }
+
+  decreases count
+
+  claim every i in 0..count { x.get(i) == y.get(i) }
+
+  if count > 0 {
+    pages_are_equal(meeting, person, start, size, x, y, count - 1)
+    if x.get(count - 1) is some(next) {
+      prove meeting.is_due(
+        Line { item: next.item, number: next.line, event: :decided(next.outcome) },
+        person,
+        start,
+      )
+      prove y.get(count - 1) is some(other) and not precedes(next.place(), other.place())
+    }
+
+    if y.get(count - 1) is some(next) {
+      prove meeting.is_due(
+        Line { item: next.item, number: next.line, event: :decided(next.outcome) },
+        person,
+        start,
+      )
+      prove x.get(count - 1) is some(other) and not precedes(next.place(), other.place())
+    }
+  }
+}
