@@ -227,8 +227,8 @@ return. They leave out:
 - surviving crashes and a failing disk
 
 The tests include races, disk faults, random meetings compared with a plain model, two meetings
-compared byte for byte as outsiders see them, and 300 listeners and 1,000 voters on the built
-server.
+compared byte for byte as outsiders see them, and 300 listeners, 1,000 voters and an older build's
+data folder on the built server.
 
 ## How it's built
 `talk` runs a connection, with `protocol` to read its lines and `output` to write them. `meeting` is

@@ -1,6 +1,7 @@
 // Runs a full meeting through the built server, on real sockets: a large gallery hears the longest
 // lines while one listener has stopped reading, and then the server is killed and started again.
 // The largest quorum then votes, under the longest names, and is counted after another kill.
+// Then the longest page of decisions is listed, and so are those in an older build's data folder.
 // It runs in an empty folder, with the program's path in PROGRAM and a free port in PORT.
 import exec
 import file_details
@@ -13,8 +14,12 @@ import server/listener
 const gallery_size = 300
 const line_count = 500
 const quorum = 1_000
-const rules = "speech_seconds=600 speeches=1 amendment_depth=1 point_seconds=60 points=1"
+const rules = "speech_seconds=600 speeches=5 amendment_depth=10 point_seconds=60 points=1"
 const roll = [("cleo", 2), ("mayor", 1), ("ann", 1), ("gallery", 0)]
+
+// The last build without DECISIONS wrote this folder. Item 1 is open and has 26 lines, with three
+// amendments decided and Ann's motion still pending.
+const older_data = embed "before_decisions/"
 
 type Client { socket: net.Conn, connection: listener.Connection }
 
@@ -48,9 +53,10 @@ fn Client.expect_words(edit self, kind: Str, first: Int, count: Int) {
   }
 }
 
-fn start_server(port: net.Port) -> exec.Child {
+fn start_server(port: net.Port, data: Str = "data") -> exec.Child {
   program = Env.get("PROGRAM") else panic("PROGRAM isn't set")
-  command = exec.any_program(program, ["--listen", "127.0.0.1:{port}", "--roll", "roll.txt"])
+  address = "127.0.0.1:{port}"
+  command = exec.any_program(program, ["--listen", address, "--roll", "roll.txt", "--data", data])
   :started(server) = exec.start(command, exec.Start { output: :pipe, error: :inherit })
     else panic("the server didn't start")
   if Exec.stream(server, :output)?.next() is none { panic("the server didn't start") }
@@ -117,6 +123,54 @@ fn count_vote(port: net.Port) {
   }
 }
 
+fn Client.expect_page(edit self, request: Str, lines: [Text]) {
+  @command(request, "OK {lines.size}")
+  for line in lines {
+    if @next_line() != line { panic("a decision was wrong") }
+  }
+}
+
+// Five times over, the longest motion gets the deepest amendments, and they're all withdrawn.
+fn list_decisions(port: net.Port) {
+  var clerk = sign_in(port, "cleo"), mayor = sign_in(port, "mayor")
+  clerk.command("ITEM public Parks")
+  for line in ["CLOSE", "OPEN 3"] { mayor.command(line) }
+  var lines: List<Text> = ["DECISION 2 {quorum + 9} carried {quorum}/0/0 motion mayor Mend them"]
+  for round in 0..5 {
+    for line in ["QUEUE", "CALL", "MOVE {words(0)}"] { mayor.command(line) }
+    for depth in 1..=10 { mayor.command("AMEND {words(depth)}") }
+    mayor.command("YIELD")
+    for depth in reverse 0..11 {
+      mayor.command("DECIDE withdrawn")
+      number = 36 * round + 35 - 2 * depth  // A round has 36 lines, and a decision has two.
+      kind = if depth == 0 { "motion" } else { "amendment" }
+      lines.push("DECISION 3 {number} withdrawn - {kind} mayor {words(depth)}")
+    }
+  }
+
+  var reader = sign_in(port, "gallery")
+  reader.expect_page("DECISIONS", lines[..50])
+  reader.expect_page("DECISIONS 3 0", lines[1..51])
+  reader.expect_page("DECISIONS 3 169", lines[51..])
+}
+
+fn list_older_decisions(port: net.Port) {
+  io.make_folders("older")
+  for (name, bytes) in older_data { io.save("older/{name}", bytes) }
+  server = start_server(port, "older")
+  var reader = sign_in(port, "gallery"), mayor = sign_in(port, "mayor")
+  lines: List<Text> = [
+    "DECISION 1 16 lost 1/1/0 amendment bob By 2%",
+    "DECISION 1 23 withdrawn - amendment di From May",
+    "DECISION 1 25 carried - amendment di By 1%",
+    "DECISION 1 27 lost - motion ann Raise the tax",
+  ]
+  reader.expect_page("DECISIONS", lines[..3])
+  mayor.command("DECIDE lost")
+  reader.expect_page("DECISIONS", lines)
+  _ = exec.stop(server, :kill, 10s)
+}
+
 // The record has private items in it.
 fn check_files_are_private() {
   names = io.list_names("data")
@@ -143,7 +197,9 @@ fn main() {
 
   third = start_server(port)
   count_vote(port)
+  list_decisions(port)
   if exec.stop(third, :term, 10s) is not :exited(0) { panic("the server didn't stop cleanly") }
 
   check_files_are_private()
+  list_older_decisions(port)
 }

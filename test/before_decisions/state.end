@@ -1,0 +1,2 @@
+
+376553791 7661 29 2 2819

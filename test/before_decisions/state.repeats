@@ -1,0 +1,2 @@
+ๅ๗หXoÿฃฤล๛’”ไฦฉ
+* 9-XA้วýซ1ลTิGั
