@@ -165,14 +165,5 @@ proof fn pages_are_equal(
       )
       prove y.get(count - 1) is some(other) and not precedes(next.place(), other.place())
     }
-
-    if y.get(count - 1) is some(next) {
-      prove meeting.is_due(
-        Line { item: next.item, number: next.line, event: :decided(next.outcome) },
-        person,
-        start,
-      )
-      prove x.get(count - 1) is some(other) and not precedes(next.place(), other.place())
-    }
   }
 }
