@@ -1766,15 +1766,19 @@ test "someone who is excluded from an item gets none of its decisions, and no sh
   })
 }
 
-test "a list that races with a count and an exclusion has all of the decision or none" {
+test "a list that races with a count, and then an exclusion, has all of the decision or none" {
   deciding_budget(() => {
     divide([("ann", "for"), ("bob", "against")])
     _ = receive("pat")
-    steps = [("mayor", "COUNT for"), ("cleo", "PRIVATE 1"), ("pat", "DECISIONS\nDECISIONS")]
-    replies =
-      simulate(only: [], () => tasks.map(steps, ((connection, line)) => send(connection, line)))
+    heard = simulate(only: [], () => {
+      [("mayor", "COUNT for"), ("cleo", "PRIVATE 1")].map(rival => {
+        steps = [rival, ("pat", "DECISIONS\nDECISIONS")]
+        replies = tasks.map(steps, ((connection, line)) => send(connection, line))
+        replies[1]
+      })
+    })
 
-    (earlier, later) = replies[2].cut_text("NOTICE private 1")
+    (earlier, later) = heard.join("\n").cut_text("NOTICE private 1")
     expect not (later else "").contains("DECISION")
     listed = earlier.lines().filter(line => line.starts_with("DECISION"))
     expect listed.size == earlier.count("OK 1")
