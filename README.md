@@ -133,6 +133,9 @@ A connection is sent what happens after it signs in. To catch up, ask for `HISTO
 line number that you saw.
 
 ## What's proved
+The server knows people only by the name that they sign in under. So nothing here stops a member
+with an interest from listening on a public pass, or someone with two names from voting twice.
+
 **Of every saved change,** whether a command or the timer made it:
 - Words are recorded only in the name of the chair or of the member who holds the floor and has time
   left, and never in that of a member who has declared an interest in the item.
@@ -147,26 +150,25 @@ line number that you saw.
   item with a quorum, nothing is recorded as carried or lost without such a vote.
 - Members join a queue at the back, and a speech begins only for the one at the front. A point of
   order notes the time that the speaker had left, and ending it gives back the time that was noted.
-- The one exception to those rules on amendments and speaking time is an abandoned item, where
-  nothing resumes. An item is abandoned only while its chair has an interest in it. It then closes,
-  and the same change records the `abandoned` line, the notice and nothing else.
+- An item is abandoned only while its chair has an interest in it. It then closes, with just the
+  `abandoned` line and the notice. No queue or interrupted speech resumes, which is the one
+  exception to the rules above.
 
 **Of commands:**
 - Only a clerk appoints the chair, sets the rules, or adds or abandons an item, and only a member on
   the roll is appointed. Only the chair opens, closes, calls, stops, decides, divides or counts.
   Only members take part in a debate, and nobody can do anything in an item that they're excluded
   from.
-- `DECLARE`, `PRIVATE` and `ITEM private` exclude the people that they should, and no command
-  excludes anyone else.
-- The meeting always accepts `SAY` from the chair or the floor holder, unless they have an interest,
-  and records just their words, in their own name. The pace limit, the disk or a lack of memory may
-  still refuse it.
+- Once accepted, `DECLARE` excludes its sender from the item, and `PRIVATE` and `ITEM private`
+  exclude the public. No command excludes anyone else.
+- `SAY` is accepted from the chair or the floor holder, unless they have an interest, and records
+  just their words, in their own name.
 - A turn begins with the time that the clerk's rules allowed when the item opened. Only the member
   who holds the floor can yield it.
 - A vote starts from nothing, stays on the same motion or amendment, and ends only by a count or by
-  abandoning the item. The meeting accepts `VOTE` from any member without an interest while one is
-  open, and records it in their name. Their latest vote stands until they declare an interest, and
-  nothing else changes it.
+  abandoning the item. While it's open, `VOTE` is accepted from any member without an interest, and
+  recorded in their name. Their latest vote stands until they declare an interest, and nothing else
+  changes it.
 - A count's three totals name just the members whose votes stand, each once, and nobody who has
   declared an interest. With enough votes it decides the question. With too few, it records
   `inquorate` and leaves the question and every queue as they were. `DIVIDE` and `VOTE` change no
@@ -174,52 +176,55 @@ line number that you saw.
 - The open item can always be ended, by a clerk who isn't excluded from it and any one member. The
   clerk puts them in the chair, and abandons the item if they have an interest. Otherwise they can
   count any vote, wind up the debate and close it. A chair can then open any item that's still to
-  come, unless they have an interest in it. Here too the pace limit, the disk or a lack of memory
-  may refuse a step.
-- No command of a clerk's changes or ends a debate whose chair has no interest in it, and the only
-  line that a clerk ever adds to a transcript is `abandoned`.
+  come, unless they have an interest in it.
+- The only line that a clerk ever adds to a transcript is `abandoned`. No single command of a
+  clerk's changes or ends a debate whose chair has no interest in it. But two can, even during a
+  vote: a clerk may put a member who has an interest in the chair, and then abandon the item.
+
+The pace limit, the disk or a lack of memory may still refuse any of these commands.
 
 **Of what a person is given:**
 - The live feed, history, the agenda, the status and the list of decisions give nobody a line, a
   title, a decision or the debate of an item that they're excluded from.
-- Nor do those depend on such an item's title, debate, votes or transcript, and nor do the meeting's
-  refusals of that person's commands. Nothing from it comes out later in a notice or another item.
-  They do learn when it opens, closes or becomes private, and are given the same whether it was
-  closed or abandoned. This leaves out a failing disk, the numbers given to new lines, and when a
-  connection is closed, which are only tested. How long a reply takes does show when such an item is
-  busy (see NOTES.md).
-- The feed has each entry that they may hear, once and in order, and always moves on by a full page
-  or to the end. History gives the item's next lines by number. Its page, like the agenda's, is
-  short only if there's no next one.
-- Each listed decision agrees with its transcript. It's a `decided` line with that outcome, and its
-  question is the latest that was moved and not yet decided there. Its totals are those on the lines
-  just before, apart from any casting vote, and it has none if those lines aren't a count's.
+- An excluded person gets the same feed, listings and refusals whatever the item's title, debate,
+  votes and transcript are. Nothing from it comes out later in a notice or another item. They do
+  learn when it opens, closes or becomes private, but not whether it was abandoned. How long a reply
+  takes does show when it's busy (see NOTES.md).
+- From where it starts, a person's feed has every line and notice that they may hear, once and in
+  order. History and the agenda give the next lines or items by number, and a page is short only if
+  it's the last.
+- Each listed decision agrees with its transcript. Its outcome is the one on its `decided` line, and
+  its question is the latest that was still pending there. Its totals are those of the count just
+  before that line, if there is one.
 - A page of decisions has the next ones that the person may hear, each once and in order, and is
   short only if it's the last. While the meeting doesn't change, page after page gives just what one
   long page would.
-- A connection acts and asks only as the person who signed in on it. It asks for each page of the
-  feed from where the last one ended, and only after it has sent that one.
+- A connection acts and asks only as the person who signed in on it. It sends each part of the feed
+  before it fetches the next, which begins where that one ended.
 
 **Of starting:** the check of the roll passes just when it has every name that has declared an
 interest, in any item. The server doesn't listen or change the meeting until that check has passed.
 
-People are known by their names, so all of this assumes that each person has just one.
-
 **Checked at each change, and not proved:** an item's lines are numbered 1, 2, 3 and so on, in the
-order that they were said. History's order rests on that. So does all that's proved of the list of
-decisions, except that it has none from an item that the person is excluded from.
+order that they were said. History's order and the proofs about the list of decisions rest on that.
+The proof that nobody is given a decision of an item that they're excluded from doesn't.
 
 **Only tested.** The proofs take the store and the listener on trust, and cover only calls that
 return. They leave out:
 - reading the roll and looking people up in it, parsing requests, and the text of each line
 - that the roll is checked against the saved meeting, and the message and exit code if it fails
-- that a connection wakes for news, and sends each page just once
-- that the commands of the debate, other than `SAY`, `VOTE` and those that wind it up, are accepted
-  when they should be, and that the lines which report them are right, other than `resumed` and a
+- that a connection lists the page that was asked for, from the meeting as it stands then, with its
+  latest exclusions
+- that the feed starts at sign-in, wakes for news, and sends nothing twice
+- that a command is accepted when it should be, except where that's said above. `PRIVATE`, `QUEUE`
+  and `POINT`, for example, are only tested for this
+- that the lines which report a debate are right, other than `said`, `voted`, `resumed` and a
   count's
 - that a total's names are in byte order, and the totals in `STATUS`
-- that a transcript has a question for each `decided` line, and it's the one that `STATUS` showed,
-  and that a `DECIDE` never comes straight after a count's totals
+- that each `decided` line has a question, which is the one that `STATUS` showed, and that a
+  `DECIDE` is never listed with an earlier count's totals
+- that an excluded person learns nothing from a failing disk, from the numbers of new lines, or from
+  when a connection is closed
 - which reason a refusal gives
 - the limits on speeches, points of order and amendments, and that the timer runs
 - the pace limit, the time to sign in, lines that arrive slowly, dropping a stalled reader, and who
