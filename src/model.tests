@@ -118,6 +118,17 @@ fn Model.count(edit self, casting: Str) -> Bool {
   true
 }
 
+// Why `AT item line` is refused, whatever command follows it.
+fn Model.objection(self, name: Text, item: Int, line: Int) -> Text? {
+  if not (1 <= item <= item_count) { return "no_such_item" }
+  if not @hears(name, item) { return "excluded" }
+  lines = @broadcasts.filter(it => it.item == item)
+  if item != @open or lines.size < line { return "moved_on" }
+  kinds = ["floor", "point", "ended", "motion", "amendment", "decided", "division", "inquorate"]
+  has_moved_on = lines[line..].any(it => kinds.any(kind => it.text.words().get(3) == kind))
+  if has_moved_on { "moved_on" } else { none }
+}
+
 // These two return whether the command is allowed.
 fn Model.run(edit self, name: Text, verb: Str, argument: Str) -> Bool {
   item = argument.to_int() else 0
@@ -225,13 +236,17 @@ fn person_named(name: Str) -> Person {
   Person { name: Name(name), role }
 }
 
-// Carries out a command as the store would, and returns whether it was accepted.
-fn submit(edit meeting: Meeting, name: Str, line: Str, now: Moment) -> Bool {
+// Carries out a command as the store would, and returns why it was refused, if it was.
+fn refusal_of(edit meeting: Meeting, name: Str, line: Str, now: Moment) -> Text? {
   :command(command) = protocol.parse(line) else panic("that's a query")
   var draft = copy meeting
-  _ = draft.run(person_named(name), command, now) catch _ { return false }
+  _ = draft.run(person_named(name), command, now) catch reason { return reason.name }
   meeting = draft
-  true
+  none
+}
+
+fn submit(edit meeting: Meeting, name: Str, line: Str, now: Moment) -> Bool {
+  refusal_of(edit meeting, name, line, now) is none
 }
 
 // The steps that can't be undone are rare, so that a debate has time to get somewhere.
@@ -260,6 +275,13 @@ fn random_command(edit rng: random.Rng) -> (Text, Text) {
     "COUNT" => (verb, ["", "", "for", "against"][rng.below(4)])
     else => (verb, "")
   }
+}
+
+// Most often the open item, and a line near its end or just past it.
+fn random_place(edit rng: random.Rng, model: Model) -> (Int, Int) {
+  item = if rng.below(8) == 0 { rng.below(item_count + 2) } else { model.open }
+  last = model.broadcasts.count(it => it.item == item)
+  (item, if rng.below(8) == 0 { rng.below(last + 1) } else { max(last + 1 - rng.below(6), 0) })
 }
 
 fn likely_sender(model: Model, verb: Str) -> Text? {
@@ -304,8 +326,18 @@ fn hold_meeting(seed: Int) -> Text {
     (verb, argument) = random_command(edit rng)
     anyone = everyone[rng.below(everyone.size)]
     name = if rng.below(2) == 0 { anyone } else { likely_sender(model, verb) else anyone }
-    expect submit(edit meeting, name, "{verb} {argument}".trim_end(), now)
-      == model.run(name, verb, argument)
+    var line: Text = "{verb} {argument}".trim_end(), objection: Text? = none
+    if verb is not ("OPEN" | "PRIVATE" | "DECLARE" | "CHAIR") and rng.below(3) == 0 {
+      (item, seen) = random_place(edit rng, model)
+      line = "AT {item} {seen} {line}"
+      objection = model.objection(name, item, seen)
+    }
+
+    if objection is none {
+      expect submit(edit meeting, name, line, now) == model.run(name, verb, argument)
+    } else {
+      expect refusal_of(edit meeting, name, line, now) == objection
+    }
 
     seconds = rng.below(4)
     now += Duration.from_seconds(seconds)
