@@ -21,6 +21,8 @@ None.
 13. Voting never disturbs a queue's order, or leaves the meeting unable to get past an item.
 14. Each listed decision agrees with its transcript on the question, the outcome and the totals.
 15. Reading the decisions page after page gives just what one long page would.
+16. A command sent with `AT` never acts on another item, question or turn, and tells an excluded
+    person nothing new.
 
 ## Other rules that a user would notice
 - Everyone signs in, the public with a pass, so that a member with an interest can't just reconnect
@@ -78,6 +80,10 @@ None.
   with the first that applies of `floor_taken` (never for `VOTE`), `voting`, `no_vote`, `no_motion`,
   `vote_required`, `tied` and `not_tied`. For `CALL`, `voting` comes between `floor_taken` and
   `queue_empty`.
+- A request that can't be read gets `bad_request` or `bad_words`, and one that's over the pace limit
+  gets `too_fast`, before its `AT` is looked at.
+- `AT` doesn't notice a change of queue, of chair or of audience. So `AT … CALL` calls whoever is
+  first by then, and `AT … COUNT` counts the votes that have come in since.
 - An amendment that's carried doesn't rewrite the motion's text. The transcript has both.
 - `DECISIONS` leaves out every decision of an item that the person is excluded from, even one from
   before the exclusion, and those take up no room on a page. Naming such an item isn't refused.

@@ -82,6 +82,7 @@ A request is one line of UTF-8, and the first has to be `LOGIN token`. Words and
 | chair or floor holder | `SAY words` | Speaks |
 | floor holder | `MOVE words`, `AMEND words` | Proposes a motion or an amendment, which gets its own queue |
 | floor holder | `YIELD` | Ends their turn |
+| as for the command | `AT item line command` | Gives a command for the open item, unless the meeting has moved on since that line |
 | anyone | `STATUS` | Lists the chair, the rules, the open item, its questions and queues, any open vote's totals, and the floor |
 | anyone | `AGENDA [after]` | Lists up to 50 items, after the one with that number |
 | anyone | `HISTORY item [after]` | Lists up to 50 lines of an item's transcript, after the one with that number |
@@ -131,6 +132,26 @@ src/refusal.stet explains the reasons, apart from two for a failing disk: `not_s
 
 A connection is sent what happens after it signs in. To catch up, ask for `HISTORY` after the last
 line number that you saw.
+
+### Saying where a command is meant for
+A command that names no item acts on whichever item, question and turn are current when it arrives,
+and that can't be undone. To be sure of them, send `AT item line command`, where `line` is the last
+that you've seen of that item, or 0. It gets `ERR moved_on`, and records nothing, if the item isn't
+open, if it has fewer lines, or if a later one is a `floor`, `point`, `ended`, `motion`,
+`amendment`, `decided`, `division` or `inquorate`. Otherwise it does just what it would alone.
+`no_such_item`, `excluded` and `moved_on` are about the named item, and come in that order, before
+the command's own refusals.
+
+`AT` takes `SAY`, `QUEUE`, `UNQUEUE`, `CALL`, `YIELD`, `STOP`, `POINT`, `MOVE`, `AMEND`, `DECIDE`,
+`DIVIDE`, `VOTE`, `COUNT`, `CLOSE` and `ABANDON`. A chair should use it:
+
+| When | Send | Without `AT` |
+|-|-|-|
+| speaking in private, above all straight after pasting `CLOSE` and `OPEN 2` | `AT 2 0 SAY The tenant owes 9,000` | If those two are refused, the words go to the audience of item 1 |
+| deciding, above all when trying again after a lost reply | `AT 1 8 DECIDE carried` | A repeat carries the motion as well as its amendment |
+| stopping a turn that may be about to end | `AT 1 3 STOP` | A `STOP` for a point of order can end the speech that has resumed |
+
+After `ERR moved_on`, read the lines that you missed before you send it again with a later number.
 
 ## What's proved
 The server knows people only by the name that they sign in under. So nothing here stops a member

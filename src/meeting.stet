@@ -1,6 +1,6 @@
 // The saved state of the meeting. Its tables are private, so other modules get an item's words only
 // from a method that asks who they're for.
-part decision_specs, decisions, endings, privacy, saved_rules, views, voting
+part decision_specs, decisions, endings, places, privacy, saved_rules, views, voting
 
 import server/saved_state
 import server/store
@@ -22,6 +22,7 @@ data RecordIndexes {
   line: store.Index<(ItemId, Int)>,
   decided: store.Index<(ItemId, Int)>,
   moved_or_decided: store.Index<(ItemId, Int)>,
+  moving_on: store.Index<(ItemId, Int)>,
 }
 
 RecordIndexes is store.Indexes<Position, Entry> {
@@ -31,6 +32,7 @@ RecordIndexes is store.Indexes<Position, Entry> {
     @line.add_unique(place)
     if line.event is :decided(_) { @decided.add(place) }
     if line.event is :moved(_) | :decided(_) { @moved_or_decided.add(place) }
+    if moves_on(line.event) { @moving_on.add(place) }
   }
 }
 

@@ -2,7 +2,7 @@
 // written from the description of the protocol, and calls none of the server's code.
 import random
 import ./item { ItemId }
-import ./meeting { Meeting, Position }
+import ./meeting { Command, Meeting, Position }
 import ./output
 import ./people { Name, Person, Role }
 import ./protocol
@@ -238,9 +238,18 @@ fn person_named(name: Str) -> Person {
 
 // Carries out a command as the store would, and returns why it was refused, if it was.
 fn refusal_of(edit meeting: Meeting, name: Str, line: Str, now: Moment) -> Text? {
-  :command(command) = protocol.parse(line) else panic("that's a query")
+  person = person_named(name)
+  command: Command = match protocol.parse(line) {
+    :query(_) => panic("that's a query")
+    :command(alone) => alone
+    :command_at(place, placed) => {
+      meeting.check_place(person, place) catch reason { return reason.name }
+      placed
+    }
+  }
+
   var draft = copy meeting
-  _ = draft.run(person_named(name), command, now) catch reason { return reason.name }
+  _ = draft.run(person, command, now) catch reason { return reason.name }
   meeting = draft
   none
 }
@@ -326,18 +335,20 @@ fn hold_meeting(seed: Int) -> Text {
     (verb, argument) = random_command(edit rng)
     anyone = everyone[rng.below(everyone.size)]
     name = if rng.below(2) == 0 { anyone } else { likely_sender(model, verb) else anyone }
-    var line: Text = "{verb} {argument}".trim_end(), objection: Text? = none
+    var line: Text = "{verb} {argument}".trim_end()
     if verb is not ("OPEN" | "PRIVATE" | "DECLARE" | "CHAIR") and rng.below(3) == 0 {
       (item, seen) = random_place(edit rng, model)
-      line = "AT {item} {seen} {line}"
-      objection = model.objection(name, item, seen)
+      placed = "AT {item} {seen} {line}"
+
+      // One that's refused is then sent alone, so that the debate still gets somewhere.
+      if model.objection(name, item, seen) is some(reason) {
+        expect refusal_of(edit meeting, name, placed, now) == reason
+      } else {
+        line = placed
+      }
     }
 
-    if objection is none {
-      expect submit(edit meeting, name, line, now) == model.run(name, verb, argument)
-    } else {
-      expect refusal_of(edit meeting, name, line, now) == objection
-    }
+    expect submit(edit meeting, name, line, now) == model.run(name, verb, argument)
 
     seconds = rng.below(4)
     now += Duration.from_seconds(seconds)

@@ -2,12 +2,12 @@
 import ./debate_rules { Depth, PointLimit, Quorum, Rules, Seconds, SpeechLimit }
 import ./events { Choice, Outcome, Side }
 import ./item { Access, ItemId }
-import ./meeting { Command }
+import ./meeting { Command, OpenItemCommand, Place }
 import ./people { Name }
 import ./refusal { Refusal }
 import ./words { Words }
 
-pub type Request = query(Query) | command(Command)
+pub type Request = query(Query) | command(Command) | command_at(Place, OpenItemCommand)
 
 pub type Query =
   | status
@@ -29,32 +29,46 @@ pub fn parse(line: [u8]) -> Request {
     ("RULES", some(arguments)) => :command(:set_rules(parse_rules(arguments)))
     ("ITEM", some(arguments)) => :command(parse_new_item(arguments))
     ("OPEN", some(id)) => :command(:open_item(parse_item_id(id)))
-    ("CLOSE", none) => :command(:close_item)
-    ("ABANDON", none) => :command(:abandon_item)
     ("PRIVATE", some(id)) => :command(:make_private(parse_item_id(id)))
     ("DECLARE", some(id)) => :command(:declare_interest(parse_item_id(id)))
-    ("SAY", some(words)) => :command(:act(:say(parse_words(words))))
-    ("QUEUE", none) => :command(:act(:join_queue))
-    ("UNQUEUE", none) => :command(:act(:leave_queue))
-    ("CALL", none) => :command(:act(:call_next))
-    ("YIELD", none) => :command(:act(:yield_floor))
-    ("STOP", none) => :command(:act(:stop_speaker))
-    ("POINT", none) => :command(:act(:raise_point))
-    ("MOVE", some(words)) => :command(:act(:move(parse_words(words))))
-    ("AMEND", some(words)) => :command(:act(:amend(parse_words(words))))
-    ("DECIDE", some(outcome)) => :command(:act(:decide(parse_outcome(outcome))))
-    ("DIVIDE", none) => :command(:act(:divide))
-    ("VOTE", some(choice)) => :command(:act(:vote(parse_choice(choice))))
-    ("COUNT", none) => :command(:act(:count(none)))
-    ("COUNT", some(side)) => :command(:act(:count(parse_side(side))))
+    ("AT", some(arguments)) => parse_at(arguments)
     ("STATUS", none) => :query(:status)
     ("AGENDA", none) => :query(:agenda(ItemId(0)))
     ("AGENDA", some(after)) => :query(:agenda(parse_item_id(after)))
     ("HISTORY", some(arguments)) => :query(parse_history(arguments))
     ("DECISIONS", none) => :query(:decisions(ItemId(0), 0))
     ("DECISIONS", some(arguments)) => :query(parse_decisions(arguments))
+    else => :command(parse_open_item_command(text))
+  }
+}
+
+fn parse_open_item_command(text: Str) -> OpenItemCommand {
+  match text.cut(' ') {
+    ("CLOSE", none) => :close_item
+    ("ABANDON", none) => :abandon_item
+    ("SAY", some(words)) => :act(:say(parse_words(words)))
+    ("QUEUE", none) => :act(:join_queue)
+    ("UNQUEUE", none) => :act(:leave_queue)
+    ("CALL", none) => :act(:call_next)
+    ("YIELD", none) => :act(:yield_floor)
+    ("STOP", none) => :act(:stop_speaker)
+    ("POINT", none) => :act(:raise_point)
+    ("MOVE", some(words)) => :act(:move(parse_words(words)))
+    ("AMEND", some(words)) => :act(:amend(parse_words(words)))
+    ("DECIDE", some(outcome)) => :act(:decide(parse_outcome(outcome)))
+    ("DIVIDE", none) => :act(:divide)
+    ("VOTE", some(choice)) => :act(:vote(parse_choice(choice)))
+    ("COUNT", none) => :act(:count(none))
+    ("COUNT", some(side)) => :act(:count(parse_side(side)))
     else => fail Refusal.bad_request
   }
+}
+
+fn parse_at(arguments: Str) -> Request {
+  (id, some(rest)) = arguments.cut(' ') else fail Refusal.bad_request
+  (line, some(command)) = rest.cut(' ') else fail Refusal.bad_request
+  place = Place { item: parse_item_id(id), line: parse_number(line) }
+  :command_at(place, parse_open_item_command(command))
 }
 
 // Each rule has to be given exactly once, as NAME=NUMBER, in any order. The quorum may be left out.

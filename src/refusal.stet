@@ -11,6 +11,7 @@ pub type Refusal =
   | not_member        // Only a member may do that, or be the chair.
   | no_such_item      // The agenda has no item with that number.
   | excluded          // The person is excluded from the item.
+  | moved_on          // The open item, the question or the turn isn't the one that AT meant.
   | no_open_item      // No item is open.
   | item_open         // The open item has to be closed first.
   | item_closed       // The item has been closed, and can't be opened again.

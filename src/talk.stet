@@ -7,7 +7,7 @@ import server/rate
 import server/rules
 import server/saved_state
 import ./gallery { Gallery, Seat }
-import ./meeting { Command, Meeting, News, database }
+import ./meeting { Command, Meeting, News, Place, database }
 import ./output
 import ./people { Person }
 import ./protocol { Query }
@@ -127,7 +127,8 @@ fn reply_to(roll: Roll, person: Person, line: [u8]) -> Text {
 fn respond(roll: Roll, person: Person, line: [u8]) -> Text {
   match protocol.parse(line) {
     :query(query) => answer(database.state(), person, query)
-    :command(command) => carry_out(roll, person, command)
+    :command(command) => carry_out(roll, person, command, none)
+    :command_at(place, command) => carry_out(roll, person, command, place)
   }
 }
 
@@ -140,7 +141,7 @@ fn answer(meeting: Meeting, person: Person, query: Query) -> Text {
   }
 }
 
-fn carry_out(roll: Roll, person: Person, command: Command) -> Text {
+fn carry_out(roll: Roll, person: Person, command: Command, place: Place?) -> Text {
   claim before Meeting.run(_, who, given, _) { who == person and given == command }
 
   // Only a member is put in the chair.
@@ -163,6 +164,7 @@ fn carry_out(roll: Roll, person: Person, command: Command) -> Text {
   new_item = database.change(rules.no_caller(), (meeting, tx) => {
     // People have to be able to leave an item, or be shut out of it, even when room is short.
     if command is :declare_interest(_) | :make_private(_) { tx.allow_when_full() }
+    if place is some(seen) { meeting.check_place(person, seen) }
     meeting.run(person, command, tx.now)
   })
 
