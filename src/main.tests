@@ -491,7 +491,8 @@ fn probe_from_outside() -> Text {
   probes = "STATUS,AGENDA,AGENDA 1,HISTORY 1,HISTORY 2,HISTORY 2 1,HISTORY 2 99,SAY a,QUEUE,"
     + "UNQUEUE,CALL,YIELD,STOP,POINT,MOVE a,AMEND a,DECIDE lost,DECLARE 2,PRIVATE 2,OPEN 2,CLOSE,"
     + "DIVIDE,VOTE for,COUNT,COUNT for,ABANDON,CHAIR bob,ITEM public a,RULES {usual_rules},"
-    + "DECISIONS,DECISIONS 2 0,DECISIONS 2 99"
+    + "DECISIONS,DECISIONS 2 0,DECISIONS 2 99,AT 2 0 CALL,AT 2 1 CALL,AT 2 9 CLOSE,AT 2 99 SAY a,"
+    + "AT 1 0 QUEUE,AT 3 0 QUEUE"
   ["cy", "pat"].flat_map(name => probes.split(',').map(line => send(name, line))).join("\n")
 }
 
@@ -1924,5 +1925,47 @@ test "AT takes two numbers and a command for the open item, with words as long a
     expect lines_from("mayor", "AT 1 0 SAY {longest}") == "LIVE 1 1 said mayor {longest}"
     expect ask("mayor", "AT 1 0 SAY {longest}x") == "ERR bad_words"
     expect ask("mayor", "AT {most} {most} AMEND {longest}") == "ERR no_such_item"
+  })
+}
+
+test "when one decision is sent on three connections at once, it ends just its own question" {
+  opening_budget(() => {
+    take_turn("ann", ["MOVE Raise the tax"])
+    take_turn("bob", ["AMEND By 2%"])
+    connections = ["mayor", "mayor's phone", "mayor's tablet"]
+    for connection in connections[1..] { sign_in_on(connection, "mayor") }
+    replies =
+      simulate(only: [], () => tasks.map(connections, it => ask(it, "AT 1 8 DECIDE carried")))
+
+    expect replies.sorted() == ["ERR moved_on", "ERR moved_on", "OK"]
+    expect listing("pat") == "OK 1\nDECISION 1 9 carried - amendment bob By 2%"
+  })
+}
+
+test "when a STOP races with the end of its point of order, the speech goes on" {
+  opening_budget(() => {
+    play([("ann", "QUEUE", "OK"), ("mayor", "CALL", "OK"), ("bob", "POINT", "OK")])
+    steps = [("mayor", "AT 1 3 STOP"), ("bob", "AT 1 3 YIELD")]
+    replies =
+      simulate(only: [], () => tasks.map(steps, ((connection, line)) => ask(connection, line)))
+
+    expect replies.sorted() == ["ERR moved_on", "OK"]
+    expect listing("pat", "STATUS").contains("\nFLOOR ann ")
+  })
+}
+
+test "whatever fails, a decision that's sent again with AT is made just once" {
+  opening_budget(() => {
+    take_turn("ann", ["MOVE Raise the tax"])
+    take_turn("bob", ["AMEND By 2%"])
+    _ = simulate(() => ask("mayor", "AT 1 8 DECIDE carried"))
+
+    kill()
+    start([])
+    sign_in_on("mayor again", "mayor")
+    is_decided = listing("mayor again") != "OK 0"
+    expect ask("mayor again", "AT 1 8 DECIDE carried")
+      == if is_decided { "ERR moved_on" } else { "OK" }
+    expect listing("mayor again") == "OK 1\nDECISION 1 9 carried - amendment bob By 2%"
   })
 }
