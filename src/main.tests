@@ -1969,3 +1969,61 @@ test "whatever fails, a decision that's sent again with AT is made just once" {
     expect listing("mayor again") == "OK 1\nDECISION 1 9 carried - amendment bob By 2%"
   })
 }
+
+// ## The roll
+
+// Runs a scene in which no server has started yet.
+fn before_starting(scene: fn()) {
+  scenarios.run(
+    main,
+    autostart: false,
+    settings: ["--listen", "127.0.0.1:8090", "--roll", "roll.txt"],
+    scene,
+  )
+}
+
+// printf %s 7391 | sha256sum
+const hash_of_7391 = "sha256:e25f201f9014599e00073db598a2603a9c05766965336d9b9c68c3d4081ee9a3"
+
+test "a roll may have comments, tabs, hashes, CRLF and a byte order mark" {
+  before_starting(() => {
+    restart_with(
+      "\u{feff}# The council\r\n\r\n  ann\t01  token-of-ann-0123456789 \r\n  # bob 1 a\n"
+        + "pat 0 sha256:{hash_of_7391[7..].upper_ascii()}\n"
+        + "nobody 0 sha256:e3b0c44298fc1c149afbf4c8996fb92427ae41e4649b934ca495991b7852b855\n"
+        + "cleo 2 token-of-cleo-0123456789"
+    )
+    sign_in(["ann", "cleo"])
+    expect send("pat", "LOGIN 7391") == "OK pat public"
+
+    // Nobody's hash is that of the empty token, as when a script's variable isn't set.
+    for token in ["", "a", " 7391", "7391 ", hash_of_7391] {
+      expect send("guess of {token}", "LOGIN {token}") == "ERR bad_token"
+    }
+  })
+}
+
+test "the server doesn't start with a roll that's malformed or cut short, and shows no token" {
+  before_starting(() => {
+    token = "a-secret-0123456789"
+    for text in [
+      "",
+      "ann 1\n",
+      "ann 1 {token} more\n",
+      "{token} ann 1\n",
+      "ann +1 {token}\n",
+      "ann 1 #{token}\n",
+      "ann 1 {token}\u{1}\n",
+      "ann 1 {hash_of_7391}00\n",
+      "ann 1 {hash_of_7391.upper_ascii()}\n",
+      "ann 1 {token}\nbob 1 {token}\n",
+      "pat 0 7391\ncleo 2 {hash_of_7391}\n",
+      "ann 1 {token}\npat 0 a-secret",
+    ] {
+      expect refusal_of(text) is some(complaint) and not complaint.contains("a-secret")
+    }
+
+    expect run_command("--listen 127.0.0.1:8090 --roll missing.txt").exit_code == 2
+    expect refusal_of("# Nobody yet\n") is none
+  })
+}
