@@ -2027,3 +2027,26 @@ test "the server doesn't start with a roll that's malformed or cut short, and sh
     expect refusal_of("# Nobody yet\n") is none
   })
 }
+
+test "the server doesn't start if the roll gives a member or a clerk a short token" {
+  before_starting(() => {
+    complaint = refusal_of("cleo 2 7391\nann 1 fifteen-bytes-1\npat 0 gallery\n") else ""
+    expect complaint.contains(" cleo ") and complaint.contains(" ann ")
+    for text in ["7391", "fifteen", " pat "] { expect not complaint.contains(text) }
+
+    restart_with("cleo 2 sixteen-bytes-12\nann 1 sixteen-bytes-34\npat 0 gallery\n")
+    play([
+      ("cleo", "LOGIN sixteen-bytes-12", "OK cleo clerk"),
+      ("ann", "LOGIN sixteen-bytes-34", "OK ann member"),
+      ("pat", "LOGIN gallery", "OK pat public"),
+    ])
+  })
+}
+
+test "a clerk's short token signs nobody in, if the roll has only its hash" {
+  before_starting(() => {
+    restart_with("cleo 2 {hash_of_7391}\n")
+    reply = write_bytes("stranger", "LOGIN 7391\nAGENDA\n", 1s)
+    expect reply.bytes() == "ERR bad_token\n" and reply.is_closed()
+  })
+}
