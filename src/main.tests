@@ -1,11 +1,14 @@
 // These tests run the real main on a simulated network, disk and clock.
+import codec
 import net
+import sha256
 import tasks
 import server/listener
 import server/scenarios {
   checkpoint, close, kill, move_clock, power_loss, program_is_running, run_command, send_sigterm,
   set_disk_fault, start, start_command, wait, write_bytes, write_bytes_until, write_file,
 }
+import ./people { Role }
 
 with scenarios
 
@@ -2048,5 +2051,48 @@ test "a clerk's short token signs nobody in, if the roll has only its hash" {
     restart_with("cleo 2 {hash_of_7391}\n")
     reply = write_bytes("stranger", "LOGIN 7391\nAGENDA\n", 1s)
     expect reply.bytes() == "ERR bad_token\n" and reply.is_closed()
+  })
+}
+
+type TokenSize = Int where 1 <= it <= 20
+data Holder { role: Role, size: TokenSize, is_hashed: Bool, has_accents: Bool }
+
+// A size is in bytes, and an accented letter has two.
+fn Holder.token(self, number: Int) -> Text {
+  accents = if @has_accents { (@size - 1) / 2 } else { 0 }
+  "{number}{"é".repeat(accents)}{"x".repeat(@size - 1 - 2 * accents)}"
+}
+
+fn Holder.is_guessable(self) -> Bool { @role is not :public and @size < 16 }
+
+test "whatever tokens the roll has, a short one signs in only the public" (holders: [Holder; 3]) {
+  before_starting(() => {
+    var text = ""
+    for number, holder in holders {
+      token = holder.token(number)
+      listed = if holder.is_hashed { "sha256:{codec.hex(sha256.sha256(token))}" } else { token }
+      text.add("person{number} {holder.role.code} {listed}\n")
+    }
+
+    complaint = refusal_of(text)
+    for number, holder in holders {
+      expect (complaint else "").contains(" person{number} ")
+        == (holder.is_guessable() and not holder.is_hashed)
+    }
+
+    if complaint is not none {
+      expect holders.any(holder => holder.is_guessable() and not holder.is_hashed)
+      return
+    }
+
+    start([])
+    for number, holder in holders {
+      expect send("{number}", "LOGIN {holder.token(number)}")
+        == if holder.is_guessable() {
+          "ERR bad_token"
+        } else {
+          "OK person{number} {holder.role.name}"
+        }
+    }
   })
 }

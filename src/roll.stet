@@ -28,6 +28,9 @@ pub fn load(file: Path) -> Roll {
 }
 
 pub fn Roll.sign_in(self, socket: net.Conn, token: Str) -> Person {
+  // No member or clerk signs in with a token that's short enough to guess.
+  claim if succeeds and result.role is not :public { token.size >= 16 }
+
   match auth_throttle.verify_token_text(socket, token, @tokens) {
     :valid(name) => @people.get(name) else panic("`load` gave every name a role")
     :invalid => fail Refusal.bad_token
