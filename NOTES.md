@@ -23,6 +23,7 @@ None.
 15. Reading the decisions page after page gives just what one long page would.
 16. A command sent with `AT` never acts on another item, question or turn, and tells an excluded
     person nothing new.
+17. No member or clerk signs in with a token under 16 bytes.
 
 ## Other rules that a user would notice
 - Everyone signs in, the public with a pass, so that a member with an interest can't just reconnect

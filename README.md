@@ -9,6 +9,11 @@ order, takes recorded votes, and keeps the record on disk.
 Everyone signs in with a token from the roll, which has a name, a role and a token on each line. The
 roles are 0 for the public, 1 for a member and 2 for a clerk. NOTES.md says why the public signs in.
 
+A member's or a clerk's token needs at least 16 bytes, and should be random. If the roll gives any
+of them a shorter one, the server names them on standard error and exits with 2. A line may have
+`sha256:` and the token's hash in hex instead, and a token that's too short then gets
+`ERR bad_token`. The public's passes may be short, but then they can be guessed.
+
     stet build
     for person in "cleo 2" "mayor 1" "ann 1" "gallery 0"; do
       echo "$person $(od -An -N16 -tx1 /dev/urandom | tr -d ' ')"

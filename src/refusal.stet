@@ -4,7 +4,7 @@ pub type Refusal =
   | bad_words         // The text is blank, is too long, or has a control character.
   | too_long          // The line is longer than any request can be.
   | sign_in_first     // The first line wasn't LOGIN.
-  | bad_token         // The token isn't on the roll.
+  | bad_token         // The token isn't on the roll, or is too short for a member or a clerk.
   | too_fast          // The client has to slow down.
   | not_clerk         // Only a clerk may do that.
   | not_chair         // Only the chair may do that, or for PRIVATE a clerk.
