@@ -2096,3 +2096,20 @@ test "whatever tokens the roll has, a short one signs in only the public" (holde
     }
   })
 }
+
+const name_rule = "1 to 64 ASCII letters, digits, -, _ or ."
+
+test "a roll that lists someone twice says so" {
+  before_starting(() => {
+    complaint = refusal_of(small_roll + "ann 1 another-token-0123456789\n") else ""
+    expect complaint.contains("ann is listed twice") and not complaint.contains("two roles")
+  })
+}
+
+test "a roll with a bad name says what a name may be" {
+  name = each("O'Neil", "Siân")
+  before_starting(() => {
+    complaint = refusal_of("{name} 1 token-0123456789\n") else ""
+    expect complaint.contains(name) and complaint.contains(name_rule)
+  })
+}
