@@ -2113,3 +2113,38 @@ test "a roll with a bad name says what a name may be" {
     expect complaint.contains(name) and complaint.contains(name_rule)
   })
 }
+
+type Spelling = plain | longest | too_long | apostrophe | accent | two_words
+
+fn Spelling.text(self) -> Text {
+  match self {
+    :plain => "Ann-Lee_2.0"
+    :longest => "x".repeat(64)
+    :too_long => "x".repeat(65)
+    :apostrophe => "O'Neil"
+    :accent => "Siân"
+    :two_words => "Ann Lee"
+  }
+}
+
+test "whatever is wrong with two lines of the roll, the refusal names a fault that they have" {
+  (first, second) = (each<Spelling>(:plain, :longest), each(Spelling.all))
+  (role, is_same_token) = (each(1, 2, 3), each(false, true))
+  before_starting(() => {
+    token = if is_same_token { "first-token-0123456789" } else { "second-token-0123456789" }
+    complaint =
+      refusal_of("{first.text()} 1 first-token-0123456789\n{second.text()} {role} {token}\n")
+
+    faults = [
+      (name_rule, second is not (:plain | :longest)),
+      ("unknown role", role == 3),
+      ("two roles", second == first and role != 1),
+      ("is listed twice", second == first),
+      ("the same token", is_same_token and second != first),
+    ]
+    expect (complaint is not none) == faults.any(((_, is_there)) => is_there)
+    text = complaint else return
+    named = faults.filter(((words, _)) => text.contains(words))
+    expect not named.is_empty() and named.all(((_, is_there)) => is_there)
+  })
+}
