@@ -8,6 +8,7 @@ order, takes recorded votes, and keeps the record on disk.
 ## Running it
 Everyone signs in with a token from the roll, which has a name, a role and a token on each line. The
 roles are 0 for the public, 1 for a member and 2 for a clerk. NOTES.md says why the public signs in.
+A name has 1 to 64 ASCII letters, digits, `-`, `_` or `.`, and is listed only once.
 
 A member's or a clerk's token needs at least 16 bytes, and should be random. If the roll gives any
 of them a shorter one, the server names them on standard error and exits with 2. A line may have

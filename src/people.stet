@@ -11,6 +11,8 @@ pub table Role | code: Int {
 
 pub data Person { name: Name, role: Role }
 
+pub const name_rule: Literal = "A name has 1 to 64 ASCII letters, digits, -, _ or ."
+
 // A name is one word of the protocol, so it can't have a space in it.
 fn is_name(text: Str) -> Bool {
   1 <= text.size <= 64

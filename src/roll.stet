@@ -8,7 +8,7 @@ import net
 import sha256
 import server/auth_throttle
 import server/config
-import ./people { Name, Person, Role }
+import ./people { Name, Person, Role, name_rule }
 import ./refusal { Refusal }
 
 const min_token_size = 16
@@ -51,11 +51,12 @@ pub fn load(file: Path) -> Roll {
 fn parse_line(line: Str, number: Int) -> Enrolment {
   malformed = config.exit_error(
     2,
-    "line {number} of the roll needs a name, a role, and a token or sha256: and 64 hex digits",
+    "line {number} of the roll needs a name, a role, and a token or its hash. {name_rule}",
   )
   [text, digits, token] = line.words().list() else fail malformed
   code = digits.parse_digits(10) else fail malformed
-  name = Name.of(text) else fail config.exit_error(2, "the roll has a bad name: {text}")
+  name =
+    Name.of(text) else fail config.exit_error(2, "the roll has a bad name: {text}. {name_rule}")
   role = Role.all.first_where(it => it.code == code)
     else fail config.exit_error(2, "the roll gives {name} an unknown role")
   person = Person { name, role }
@@ -92,7 +93,11 @@ fn is_cut_short(text: Str) -> Bool {
 
 fn Roll.add(edit self, enrolment: Enrolment) {
   name = enrolment.person.name
-  if @people.has(name) { fail config.exit_error(2, "the roll gives {name} two roles") }
+  if @people.get(name) is some(earlier) {
+    detail: Literal = if earlier.role == enrolment.person.role { "" } else { ", with two roles" }
+    fail config.exit_error(2, "on the roll, {name} is listed twice{detail}")
+  }
+
   if @holders.get(enrolment.token_hash) is some(other) {
     fail config.exit_error(2, "the roll gives {other.name} and {name} the same token")
   }
