@@ -2148,3 +2148,21 @@ test "whatever is wrong with two lines of the roll, the refusal names a fault th
     expect not named.is_empty() and named.all(((_, is_there)) => is_there)
   })
 }
+
+const no_seats = "the gallery has no seats"
+
+fn extra_members(count: Int) -> Text {
+  List.filled_by(count, number => "member{number} 1 token-of-member{number}-0123456789\n").join("")
+}
+
+test "a server with more members than places starts, and warns that the gallery has no seats" {
+  with_program(main_with_eight_places, () => {
+    since = checkpoint()
+    restart_with(small_roll + dis_line)
+    expect not since.was_logged(no_seats)
+
+    restart_with(small_roll + extra_members(300))
+    expect since.was_logged(no_seats) and since.was_logged("ulimit")
+    sign_in(["mayor"])
+  })
+}
