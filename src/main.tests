@@ -2166,3 +2166,12 @@ test "a server with more members than places starts, and warns that the gallery 
     sign_in(["mayor"])
   })
 }
+
+test "whatever the council's size, the server warns just when it would turn all the public away" {
+  extra = each(0..8)
+  with_program(main_with_eight_places, () => {
+    since = checkpoint()
+    restart_with(small_roll + extra_members(extra))
+    expect since.was_logged(no_seats) == is_turned_away("pat")
+  })
+}
