@@ -50,6 +50,11 @@ The gallery receives:
 Nothing is encrypted, so put a TLS tunnel in front of it on any network that you don't trust. The
 whole record is also held in memory, where 100,000 of the longest lines take about 260 MB.
 
+How many connections the server has places for depends on its memory and on how many files it may
+open. One place is kept for each member and clerk. If that leaves the gallery no seats, the server
+starts and says so on standard error. Raise `ulimit -n` or the memory limit (`STET_MEMORY`, or else
+the machine's), or shorten the roll.
+
 ### Changing the roll
 The roll is read at startup. Interests are saved by name, so a name that has declared one has to
 stay on the roll, spelled just as it was. If any is missing, the server lists them on standard error

@@ -2,7 +2,7 @@
 
 pub shared port Gallery = Seating { take_seat, release }
 
-pub type Seating { capacity: Size, taken: Set<Int> = Set(), last_id: Int = 0 }
+pub type Seating { pub readonly capacity: Size, taken: Set<Int> = Set(), last_id: Int = 0 }
   claim @taken.size <= @capacity
 
 // However a connection ends, its seat is given up.

@@ -52,6 +52,16 @@ fn check_roll(council: Roll, meeting: Meeting) {
   )
 }
 
+fn arrange_seating(places: Size, council_size: Size) -> Seating {
+  seating = Seating(places, council_size)
+  if seating.capacity == 0 {
+    Log.line("the gallery has no seats: {council_size} members and clerks need all {places} places")
+    Log.line("to let the public in, allow more open files (ulimit -n) or memory (STET_MEMORY)")
+  }
+
+  seating
+}
+
 fn serve(address: net.Address, council: Roll, limits: listener.Options) {
   has_listened = listener.serve(
     address.host,
@@ -70,7 +80,7 @@ fn run(limits: listener.Options) {
   options = cli.read<Options>("council")
   council = roll.load(options.roll.path())
   data: Path = options.data?.path() else "data"
-  seating = Seating(limits.effective_max_connections(), council.council_size())
+  seating = arrange_seating(limits.effective_max_connections(), council.council_size())
   with saved_state.Store = database.open_in(data), Gallery = seating {
     check_roll(council, database.state())
     database.upkeep().run(() => serve(options.listen, council, limits))
