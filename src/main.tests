@@ -2175,3 +2175,60 @@ test "whatever the council's size, the server warns just when it would turn all 
     expect since.was_logged(no_seats) == is_turned_away("pat")
   })
 }
+
+// ## The machine's clock
+
+// Runs a scene in which Ann has just been called, for a speech of 600 seconds.
+fn ann_has_the_floor(scene: fn()) {
+  opening_budget(() => {
+    play([("ann", "QUEUE", "OK"), ("mayor", "CALL", "OK")])
+    scene()
+  })
+}
+
+// The seconds that STATUS gives to Ann's speech, or none if she doesn't have the floor.
+fn anns_seconds() -> Int? {
+  sign_in_on("onlooker", "pat")
+  status = send("onlooker", "STATUS")
+  close("onlooker")
+  status.cut_text("\nFLOOR ann ").1?.to_int()
+}
+
+test "a speech lasts its true time, though the clock is set back or forward an hour" {
+  shift = each(-1h, 1h)
+  ann_has_the_floor(() => {
+    wait(100s)
+    move_clock(shift)
+    expect anns_seconds() == 500
+
+    must("bob", ["POINT"])
+    wait(10s)
+    expect lines_from("bob", "YIELD") == "LIVE 1 4 ended bob yielded\nLIVE 1 5 floor ann 500"
+    wait(499s)
+    expect receive("bob") == ""
+    wait(1s)
+    expect receive("bob") == "LIVE 1 6 ended ann time_up"
+  })
+}
+
+test "a speech's time runs on while the server is down" {
+  ann_has_the_floor(() => {
+    send_sigterm()
+    wait(100s)
+    start([])
+    expect anns_seconds() == 500
+  })
+}
+
+test "a speech gains no time if the clock is set back while the server is down" {
+  ann_has_the_floor(() => {
+    send_sigterm()
+    move_clock(-1h)
+    start([])
+    expect anns_seconds() == 600
+
+    sign_in_on("pat again", "pat")
+    wait(600s)
+    expect receive("pat again") == "LIVE 1 3 ended ann time_up"
+  })
+}
