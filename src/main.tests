@@ -1,6 +1,7 @@
 // These tests run the real main on a simulated network, disk and clock.
 import codec
 import net
+import random
 import sha256
 import tasks
 import server/listener
@@ -2231,4 +2232,53 @@ test "a speech gains no time if the clock is set back while the server is down" 
     wait(600s)
     expect receive("pat again") == "LIVE 1 3 ended ann time_up"
   })
+}
+
+type ClockStep = pause | point | yields | next_speech | restart | crash
+
+// Returns all that Ann and Pat are told while the meeting takes some random steps. The clock is
+// only set while the server runs, and each time that it stops, it's down for 20 seconds.
+fn seen_of_turns(seed: Int, sets_clock: Bool) -> Text {
+  var rng = random.new(seed), seen = ""
+  ann_has_the_floor(() => {
+    for _ in 0..20 {
+      shift = [2s, 30s, 1h, 400 * 24h][rng.below(4)] * [-1, 1][rng.below(2)]
+      if rng.below(2) == 0 and sets_clock { move_clock(shift) }
+
+      step = ClockStep.all[rng.below(ClockStep.all.size)]
+      match step {
+        :pause => wait([5s, 70s][rng.below(2)])
+        :point => _ = ask("bob", "POINT")
+        :yields => _ = ask("bob", "YIELD")
+        :next_speech => {
+          for (name, line) in [("mayor", "STOP"), ("ann", "QUEUE"), ("mayor", "CALL")] {
+            _ = ask(name, line)
+          }
+        }
+        :restart | :crash => {
+          // If it crashed in the very instant after the clock was set, nothing would show that.
+          if step is :crash {
+            wait(1s)
+            kill()
+          } else {
+            send_sigterm()
+          }
+
+          wait(20s)
+          start([])
+          for name in whole_council { close(name) }
+          sign_in(whole_council)
+        }
+      }
+
+      seen.add(ask("ann", "SAY Am I in time?") + send("pat", "STATUS"))
+    }
+  })
+
+  seen
+}
+
+test "however the clock is set while the server runs, every turn goes as it would have" {
+  seed = each(0..8)
+  expect seen_of_turns(seed, sets_clock: true) == seen_of_turns(seed, sets_clock: false)
 }
