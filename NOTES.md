@@ -24,6 +24,7 @@ None.
 16. A command sent with `AT` never acts on another item, question or turn, and tells an excluded
     person nothing new.
 17. No member or clerk signs in with a token under 16 bytes.
+18. While the server runs, setting the clock neither gives a speaker time nor takes it away.
 
 ## Other rules that a user would notice
 - Everyone signs in, the public with a pass, so that a member with an interest can't just reconnect
@@ -96,8 +97,10 @@ None.
   every motion decided.
 - One point of order is heard at a time. Nobody may propose anything on one, or interrupt
   themselves.
-- A member keeps their place and their turn if they disconnect, and may have several connections. A
-  turn's time runs on while the server is down.
+- A member keeps their place and their turn if they disconnect, and may have several connections.
+- A turn's time runs on while the server is down, by the machine's clock. If that's set back
+  meanwhile, the turn has at most what it had when something was last saved. Setting it in the last
+  fifth of a second before a crash, or while the disk is failing, counts as if the server were down.
 - A person may send 1,000 commands in a burst, and then 10 a second. Listings don't count.
 - A connection is closed if it's silent for 30 seconds before signing in, hasn't signed in a minute
   after it connected, or reads nothing for a minute while output is waiting. Once a person has

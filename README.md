@@ -272,7 +272,8 @@ data folder on the built server.
 the saved state, and the only way to an item's words. An `item` knows its audience, its `debate` has
 the floor, each `question` has a queue, and a `division` is an open vote. Broadcasting is appending
 to the record, which each connection reads at its own pace. `gallery` counts the places that the
-public holds.
+public holds. Turns are measured by `meeting_clock`, which doesn't follow the machine's date, and
+`timekeeper` ends them.
 
 `meeting` has seven parts: `views` is what a person may see, `decisions` reads what was decided from
 the transcripts, `decision_specs` says what that list has to be, `saved_rules` checks every change,

@@ -10,6 +10,7 @@ import server/listener
 import server/saved_state
 import ./gallery { Gallery, Seating }
 import ./meeting { Meeting, database }
+import ./meeting_clock { MeetingClock }
 import ./people { Name }
 import ./roll { Roll }
 import ./talk
@@ -63,14 +64,15 @@ fn arrange_seating(places: Size, council_size: Size) -> Seating {
 }
 
 fn serve(address: net.Address, council: Roll, limits: listener.Options) {
+  clock = MeetingClock(database.state().starting_time(Clock.now()))
   has_listened = listener.serve(
     address.host,
     address.port,
     limits,
     port => Console.line("listening on {address.line_with_port(port)}"),
-    connection => talk.handle_connection(edit connection, council),
+    connection => talk.handle_connection(edit connection, council, clock),
     talk.send_goodbye,
-    background: timekeeper.run,
+    background: () => timekeeper.run(clock),
   )
   if not has_listened { tasks.quit(1) }
 }

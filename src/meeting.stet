@@ -10,6 +10,7 @@ import ./division { Division }
 import ./events { Choice, Entry, Event, Line, Notice, Outcome, Proposal, Side }
 import ./item_rules
 import ./item { Access, Item, ItemId }
+import ./meeting_clock { Reading }
 import ./people { Name, Person }
 import ./refusal { Refusal }
 import ./words { Words }
@@ -40,6 +41,8 @@ pub type Meeting {
   chair: Name? = none,
   debate_rules: Rules? = none,
   open_item: ItemId? = none,
+  // When the latest change was made. Older builds saved none, and their time was the date.
+  pub readonly last_reading: Reading = Reading { time: Moment.epoch(), date: Moment.epoch() },
   items: store.Table<ItemId, Item> = store.Table(),
   // All that was ever broadcast, in order. Each connection reads it at its own pace.
   record: store.Table<Position, Entry, store.InMemory, RecordIndexes> = store.Table(),
@@ -319,9 +322,21 @@ pub fn Meeting.interested_names(self) -> Set<Name> {
   names
 }
 
-pub fn Meeting.is_turn_overdue(self, now: Moment) -> Bool {
+// Every change begins with this, since the saved rules judge it by the time that's noted.
+pub fn Meeting.note_time(edit self, reading: Reading) -> Moment {
+  @last_reading = reading
+  reading.time
+}
+
+// The meeting's time when the server starts at this date.
+pub fn Meeting.starting_time(self, date: Moment) -> Moment { @last_reading.time_at(date) }
+
+// Whether a turn's time is up, or the machine's clock has been set during it.
+pub fn Meeting.needs_timekeeper(self, reading: Reading) -> Bool {
   id = @open_item else return false
-  @items.get(id)?.stage is some(:open(debate)) and debate.is_turn_overdue(now)
+  some(:open(debate)) = @items.get(id)?.stage else return false
+  debate.is_turn_overdue(reading.time)
+    or (debate.floor is not :free and reading.was_clock_set_since(@last_reading))
 }
 
 pub fn Meeting.end_overdue_turn(edit self, now: Moment) {

@@ -4,6 +4,8 @@ part of meeting
 pub Meeting is saved_state.Stored {
   // This runs after every change, and nothing is saved or broadcast if a rule is broken.
   fn rules(before: Meeting, after: Meeting, edit tx: saved_state.Tx) {
+    now = after.last_reading.time  // `tx.now` is the machine's date, which can be set.
+
     record_is_fixed = after.record.all_old_rows(before.record, _ => false)
     kept_record = tx.keeps_rule("the record is never rewritten", record_is_fixed)
     proved require kept_record
@@ -22,8 +24,8 @@ pub Meeting is saved_state.Stored {
     proved require kept_exclusions
 
     speakers_were_entitled = all_new_lines(before, after, line => match line.event {
-      :said(speaker, _) => before.lets_speak(speaker, line.item, tx.now)
-      :moved(proposal) => before.lets_speak(proposal.mover, line.item, tx.now)
+      :said(speaker, _) => before.lets_speak(speaker, line.item, now)
+      :moved(proposal) => before.lets_speak(proposal.mover, line.item, now)
       :interest(_) | :queued(_) | :unqueued(_) | :floor(_, _) | :point(_, _) | :ended(_, _) => true
       :decided(_) | :resumed(_) | :abandoned(_) => true
       :division(_) | :voted(_, _) | :votes(_, _) | :casting(_, _) | :inquorate => true
@@ -52,7 +54,7 @@ pub Meeting is saved_state.Stored {
     time_is_kept = all_edits_unless_abandoned(
       before,
       after,
-      (was, item) => item_rules.keeps_speaking_time(was, item, tx.now),
+      (was, item) => item_rules.keeps_speaking_time(was, item, now),
     )
     kept_time = tx.keeps_rule("an interrupted speaker gets their time back", time_is_kept)
     proved require kept_time

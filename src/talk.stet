@@ -8,6 +8,7 @@ import server/rules
 import server/saved_state
 import ./gallery { Gallery, Seat }
 import ./meeting { Command, Meeting, News, Place, database }
+import ./meeting_clock { MeetingClock }
 import ./output
 import ./people { Person }
 import ./protocol { Query }
@@ -35,7 +36,7 @@ spec fn is_signed_in(person: Person) -> Bool {
   any Roll.sign_in(_, _, _) returned found { found == person }
 }
 
-pub fn handle_connection(edit connection: listener.Connection, roll: Roll) {
+pub fn handle_connection(edit connection: listener.Connection, roll: Roll, clock: MeetingClock) {
   // A connection acts and asks only in the name of the person who signed in on it.
   claim before Meeting.run(_, who, _, _) { is_signed_in(who) }
   claim before Meeting.news(_, who, _) { is_signed_in(who) }
@@ -57,13 +58,13 @@ pub fn handle_connection(edit connection: listener.Connection, roll: Roll) {
     none
   }
 
-  attend(edit connection, roll, person)
+  attend(edit connection, roll, clock, person)
 }
 
 // Answers a person's requests, and between them sends what they may hear. The connection keeps only
 // its place in the record, so a slow listener holds up nobody, and whether they may hear a line is
 // decided when it's about to be sent.
-fn attend(edit connection: listener.Connection, roll: Roll, person: Person) {
+fn attend(edit connection: listener.Connection, roll: Roll, clock: MeetingClock, person: Person) {
   // Each page of the feed begins where the last one ended, and the last one has been sent.
   claim before Meeting.news(_, _, after) {
     if last Meeting.news returned page { after == page.through and was_sent(page) }
@@ -100,7 +101,7 @@ fn attend(edit connection: listener.Connection, roll: Roll, person: Person) {
 
     line = arrived else continue
     connection.send(
-      if is_too_long { output.refused(:too_long) } else { reply_to(roll, person, line) }
+      if is_too_long { output.refused(:too_long) } else { reply_to(roll, clock, person, line) }
     )
     is_too_long = false
   }
@@ -112,8 +113,8 @@ spec fn was_sent(page: News) -> Bool {
   }
 }
 
-fn reply_to(roll: Roll, person: Person, line: [u8]) -> Text {
-  respond(roll, person, line) catch e {
+fn reply_to(roll: Roll, clock: MeetingClock, person: Person, line: [u8]) -> Text {
+  respond(roll, clock, person, line) catch e {
     match e {
       Refusal(reason) => output.refused(reason)
       error.Error(failure) => {
@@ -124,24 +125,30 @@ fn reply_to(roll: Roll, person: Person, line: [u8]) -> Text {
   }
 }
 
-fn respond(roll: Roll, person: Person, line: [u8]) -> Text {
+fn respond(roll: Roll, clock: MeetingClock, person: Person, line: [u8]) -> Text {
   match protocol.parse(line) {
-    :query(query) => answer(database.state(), person, query)
-    :command(command) => carry_out(roll, person, command, none)
-    :command_at(place, command) => carry_out(roll, person, command, place)
+    :query(query) => answer(database.state(), clock, person, query)
+    :command(command) => carry_out(roll, clock, person, command, none)
+    :command_at(place, command) => carry_out(roll, clock, person, command, place)
   }
 }
 
-fn answer(meeting: Meeting, person: Person, query: Query) -> Text {
+fn answer(meeting: Meeting, clock: MeetingClock, person: Person, query: Query) -> Text {
   match query {
-    :status => output.status(meeting.status(person), Clock.now())
+    :status => output.status(meeting.status(person), clock.now())
     :agenda(after) => output.agenda(meeting.agenda(person, after))
     :history(id, after) => output.history(meeting.history(person, id, after))
     :decisions(start, after) => output.decisions(meeting.decisions(person, start, after))
   }
 }
 
-fn carry_out(roll: Roll, person: Person, command: Command, place: Place?) -> Text {
+fn carry_out(
+  roll: Roll,
+  clock: MeetingClock,
+  person: Person,
+  command: Command,
+  place: Place?,
+) -> Text {
   claim before Meeting.run(_, who, given, _) { who == person and given == command }
 
   // Only a member is put in the chair.
@@ -164,8 +171,9 @@ fn carry_out(roll: Roll, person: Person, command: Command, place: Place?) -> Tex
   new_item = database.change(rules.no_caller(), (meeting, tx) => {
     // People have to be able to leave an item, or be shut out of it, even when room is short.
     if command is :declare_interest(_) | :make_private(_) { tx.allow_when_full() }
+    now = meeting.note_time(clock.read())
     if place is some(seen) { meeting.check_place(person, seen) }
-    meeting.run(person, command, tx.now)
+    meeting.run(person, command, now)
   })
 
   output.done(new_item)

@@ -1,18 +1,30 @@
 // Ends each turn when its time is up. Words that come late are refused whether or not this has run.
+// It also saves a new reading if the machine's clock is set during a turn, or the next start would
+// take the difference for time that the server had been down.
 import tasks
 import server/rules
 import ./meeting { database }
+import ./meeting_clock { MeetingClock }
 
-// Deadlines are saved as dates, so polling also copes with a restart or a change to the clock.
 const poll_interval = 200ms
 const pause_after_failure = 5s
 
-pub fn run() {
+pub fn run(clock: MeetingClock) {
   while tasks.sleep(poll_interval) is :woke {
-    if not database.state().is_turn_overdue(Clock.now()) { continue }
-    database.change(rules.no_caller(), (meeting, tx) => meeting.end_overdue_turn(tx.now)) catch e {
-      Log.line("can't end a turn whose time is up: {e}")
+    keep_time(clock) catch e {
+      Log.line("can't save the time of a turn: {e}")
       _ = tasks.sleep(pause_after_failure)
     }
   }
+
+  // The clock may have been set just before the server was stopped.
+  as_cleanup(() => keep_time(clock)) catch e { Log.line("can't save the time of a turn: {e}") }
+}
+
+fn keep_time(clock: MeetingClock) {
+  if not database.state().needs_timekeeper(clock.read()) { return }
+  database.change(rules.no_caller(), (meeting, _) => {
+    now = meeting.note_time(clock.read())
+    meeting.end_overdue_turn(now)
+  })
 }
