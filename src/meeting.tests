@@ -1,6 +1,7 @@
 // These tests break each of the store's rules on purpose, which the commands never do.
 import ./debate_rules { Quorum }
 import ./events { Choice, Outcome, Proposal, ProposalKind }
+import ./output
 
 const now = Moment.epoch()
 
@@ -222,4 +223,43 @@ test "with a quorum, nothing is saved as carried or lost without a vote" {
   before.play(amendment([]))
   expect rule_against_outcome(before, [], :withdrawn) is none
   expect rule_against_outcome(before, [], each<Outcome>(:carried, :lost)) == outcome_rule
+}
+
+// ## Turns that an older build saved, which went by the date and noted no time
+
+const next_year = now + 365 * 24h
+
+// Cy was given a speech of 60 seconds at `next_year`.
+fn older_speech() -> Meeting {
+  var meeting = sitting()
+  meeting.play([("bob", :yield_floor), ("cy", :join_queue)])
+  _ = meeting.run(member("mayor"), :act(:call_next), next_year)
+  meeting
+}
+
+fn status_on_starting(meeting: Meeting, date: Moment) -> Text {
+  output.status(meeting.status(clerk()), meeting.starting_time(date))
+}
+
+test "an older build's turn goes by the date, but has no more left than its rules allow" {
+  (down_for, speech, point) = each((5s, 55, 4), (0s, 60, 9), (-1s, 60, 9), (-1h, 60, 9), (1h, 0, 0))
+  var meeting = older_speech()
+  expect status_on_starting(meeting, next_year + down_for).ends_with("\nFLOOR cy {speech}\n")
+
+  _ = meeting.run(member("bob"), :act(:raise_point), next_year)
+  expect status_on_starting(meeting, next_year + down_for)
+    .ends_with("\nPOINT bob {point}\nPAUSED cy 60\n")
+}
+
+test "a speech that an older build paused with an hour too much resumes as one whole speech" {
+  var meeting = older_speech()
+  _ = meeting.run(member("bob"), :act(:raise_point), next_year - 1h)
+  expect status_on_starting(meeting, next_year - 1h).ends_with("\nPOINT bob 9\nPAUSED cy 60\n")
+
+  time = meeting.note_time(Reading { time: next_year - 1h, date: next_year - 1h })
+  expect rule_against(meeting, after => { _ = after.run(member("bob"), :act(:yield_floor), time) })
+    is none
+  _ = meeting.run(member("bob"), :act(:yield_floor), time)
+  expect meeting.history(clerk(), ItemId(1), 0).last()?.event == :floor("cy", 60)
+  expect status_on_starting(meeting, time).ends_with("\nFLOOR cy 60\n")
 }
