@@ -1,6 +1,6 @@
 // The saved state of the meeting. Its tables are private, so other modules get an item's words only
 // from a method that asks who they're for.
-part decision_specs, decisions, endings, places, privacy, saved_rules, views, voting
+part decision_specs, decisions, endings, places, privacy, saved_rules, timing, views, voting
 
 import server/saved_state
 import server/store
@@ -329,7 +329,11 @@ pub fn Meeting.note_time(edit self, reading: Reading) -> Moment {
 }
 
 // The meeting's time when the server starts at this date.
-pub fn Meeting.starting_time(self, date: Moment) -> Moment { @last_reading.time_at(date) }
+pub fn Meeting.starting_time(self, date: Moment) -> Moment {
+  claim if @open_item is some(id) { @is_within_time_limits(id, result) }
+
+  @last_reading.time_at(date)
+}
 
 // Whether a turn's time is up, or the machine's clock has been set during it.
 pub fn Meeting.needs_timekeeper(self, reading: Reading) -> Bool {
