@@ -25,6 +25,7 @@ None.
     person nothing new.
 17. No member or clerk signs in with a token under 16 bytes.
 18. While the server runs, setting the clock neither gives a speaker time nor takes it away.
+19. A turn never has more time left than its rules allow.
 
 ## Other rules that a user would notice
 - Everyone signs in, the public with a pass, so that a member with an interest can't just reconnect

@@ -61,6 +61,20 @@ pub fn Floor.turn(self) -> Turn? {
 
 pub fn Turn.time_left(self, now: Moment) -> Duration { max(@until - now, 0s) }
 
+// An older build may have noted more than a whole speech, if the clock had been set back.
+pub fn PausedSpeech.time_owed(self, rules: Rules) -> Duration {
+  min(@time_left, Duration.from_seconds(rules.speech_seconds))
+}
+
+// Before this, the current turn would have more time left than the rules allow.
+pub fn Debate.earliest_time(self) -> Moment? {
+  match @floor {
+    :free => none
+    :speech(turn) => turn.until - Duration.from_seconds(@rules.speech_seconds)
+    :point(turn, _) => turn.until - Duration.from_seconds(@rules.point_seconds)
+  }
+}
+
 // Rounds up, so that a member who may still speak is never said to have no time.
 pub fn whole_seconds(time: Duration) -> Int { time.ms().ceil_div(1_000) }
 
@@ -73,6 +87,14 @@ pub spec fn Floor.is_held_by(self, member: Name, now: Moment) -> Bool {
   match self {
     :free => false
     :speech(turn) | :point(turn, _) => turn.member == member and now < turn.until
+  }
+}
+
+pub spec fn Debate.is_within_time_limits(self, now: Moment) -> Bool {
+  match @floor {
+    :free => true
+    :speech(turn) => turn.until - now <= Duration.from_seconds(@rules.speech_seconds)
+    :point(turn, _) => turn.until - now <= Duration.from_seconds(@rules.point_seconds)
   }
 }
 
@@ -188,6 +210,8 @@ pub fn Debate.act(edit self, actor: Actor, action: Action, now: Moment) -> List<
       and result == [:point(actor.name, @rules.point_seconds)]
   }
 
+  claim if (old self).is_within_time_limits(now) { @is_within_time_limits(now) }
+
   // A member who isn't in the debate can only be brought into it by themselves.
   claim every other: Name {
     if other != actor.name and @involves(other) { (old self).involves(other) }
@@ -235,6 +259,7 @@ pub fn Debate.remove(edit self, member: Name, now: Moment) -> List<Event> {
   }
 
   claim every event in result { event.author() is none }
+  claim if (old self).is_within_time_limits(now) { @is_within_time_limits(now) }
 
   // Everyone else keeps their order, in every queue.
   claim @question.queue == (old @question.queue).filter(name => name != member)
@@ -325,7 +350,7 @@ fn Debate.end_turn(edit self, ending: Ending, now: Moment) -> List<Event> {
   claim if old @floor is :point(_, some(paused)) {
     @floor is :speech(turn)
       and turn.member == paused.member
-      and turn.until == now + paused.time_left
+      and turn.until == now + min(paused.time_left, Duration.from_seconds(@rules.speech_seconds))
   } else {
     @floor is :free
   }
@@ -334,8 +359,9 @@ fn Debate.end_turn(edit self, ending: Ending, now: Moment) -> List<Event> {
     :free => []
     :speech(turn) | :point(turn, none) => [:ended(turn.member, ending)]
     :point(turn, some(paused)) => {
-      @floor = :speech(Turn { member: paused.member, until: now + paused.time_left })
-      [:ended(turn.member, ending), :floor(paused.member, whole_seconds(paused.time_left))]
+      time_left = paused.time_owed(@rules)
+      @floor = :speech(Turn { member: paused.member, until: now + time_left })
+      [:ended(turn.member, ending), :floor(paused.member, whole_seconds(time_left))]
     }
   }
 }

@@ -39,13 +39,14 @@ fn speech_maker(floor: Floor) -> Name? {
   }
 }
 
-// A point of order notes the time that the speaker had left, and that's the time they get back.
-// Nothing else moves the end of a speech.
+// A point of order notes the time that the speaker had left, and that's the time they get back,
+// up to a whole speech. Nothing else moves the end of a speech.
 pub fn keeps_speaking_time(earlier: Item, later: Item, now: Moment) -> Bool {
   :open(was) = earlier.stage else return true
   speaker = speech_maker(was.floor) else return true
   :open(debate) = later.stage else return false
   if later.interested.has(speaker) { return true }
+  whole_speech = Duration.from_seconds(was.rules.speech_seconds)
   match (was.floor, debate.floor) {
     (:speech(_), :free) => true
     (:speech(turn), :speech(same)) => same == turn
@@ -53,7 +54,7 @@ pub fn keeps_speaking_time(earlier: Item, later: Item, now: Moment) -> Bool {
       paused.member == speaker and paused.time_left == max(turn.until - now, 0s)
     (:point(_, paused), :point(_, still_paused)) => still_paused == paused
     (:point(_, some(paused)), :speech(turn)) =>
-      turn.member == speaker and turn.until == now + paused.time_left
+      turn.member == speaker and turn.until == now + min(paused.time_left, whole_speech)
     else => false
   }
 }

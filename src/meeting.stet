@@ -332,15 +332,21 @@ pub fn Meeting.note_time(edit self, reading: Reading) -> Moment {
 pub fn Meeting.starting_time(self, date: Moment) -> Moment {
   claim if @open_item is some(id) { @is_within_time_limits(id, result) }
 
-  @last_reading.time_at(date)
+  // An older build's turn may seem not to have begun yet, if the clock has been set back since.
+  time = @last_reading.time_at(date)
+  max(time, @current_debate()?.earliest_time() else time)
 }
 
 // Whether a turn's time is up, or the machine's clock has been set during it.
 pub fn Meeting.needs_timekeeper(self, reading: Reading) -> Bool {
-  id = @open_item else return false
-  some(:open(debate)) = @items.get(id)?.stage else return false
+  debate = @current_debate() else return false
   debate.is_turn_overdue(reading.time)
     or (debate.floor is not :free and reading.was_clock_set_since(@last_reading))
+}
+
+fn Meeting.current_debate(self) -> Debate? {
+  some(:open(debate)) = @items.get(try @open_item)?.stage else return none
+  debate
 }
 
 pub fn Meeting.end_overdue_turn(edit self, now: Moment) {

@@ -78,7 +78,7 @@ fn floor_lines(debate: Debate, now: Moment) -> List<Text> {
   holder = "{turn.member} {whole_seconds(turn.time_left(now))}"
   :point(_, interrupted) = debate.floor else return ["FLOOR {holder}"]
   paused = interrupted else return ["POINT {holder}"]
-  ["POINT {holder}", "PAUSED {paused.member} {whole_seconds(paused.time_left)}"]
+  ["POINT {holder}", "PAUSED {paused.member} {whole_seconds(paused.time_owed(debate.rules))}"]
 }
 
 fn entry_text(entry: Entry) -> Text {

@@ -5,11 +5,13 @@ part of meeting
 
 spec fn Meeting.is_within_time_limits(self, id: ItemId, now: Moment) -> Bool {
   debate = @open_debate(id) else return true
-  match debate.floor {
-    :free => true
-    :speech(turn) => turn.until - now <= Duration.from_seconds(debate.rules.speech_seconds)
-    :point(turn, _) => turn.until - now <= Duration.from_seconds(debate.rules.point_seconds)
-  }
+  debate.is_within_time_limits(now)
+}
+
+pub proof fn waiting_keeps_time_limits(meeting: Meeting, id: ItemId, earlier: Moment, now: Moment) {
+  require earlier <= now, meeting.is_within_time_limits(id, earlier)
+
+  claim meeting.is_within_time_limits(id, now)
 }
 
 pub fn commands_keep_time_limits(
@@ -17,20 +19,17 @@ pub fn commands_keep_time_limits(
   sender: Person,
   command: Command,
   id: ItemId,
-  earlier: Moment,
   now: Moment,
 ) {
-  claim if succeeds and earlier <= now and (old meeting).is_within_time_limits(id, earlier) {
+  claim if succeeds and (old meeting).is_within_time_limits(id, now) {
     meeting.is_within_time_limits(id, now)
   }
 
   _ = meeting.run(sender, command, now)
 }
 
-pub fn timer_keeps_time_limits(edit meeting: Meeting, id: ItemId, earlier: Moment, now: Moment) {
-  claim if earlier <= now and (old meeting).is_within_time_limits(id, earlier) {
-    meeting.is_within_time_limits(id, now)
-  }
+pub fn timer_keeps_time_limits(edit meeting: Meeting, id: ItemId, now: Moment) {
+  claim if (old meeting).is_within_time_limits(id, now) { meeting.is_within_time_limits(id, now) }
 
   meeting.end_overdue_turn(now)
 }
