@@ -98,6 +98,14 @@ pub spec fn Debate.is_within_time_limits(self, now: Moment) -> Bool {
   }
 }
 
+// Whether it has the same turn on the same question, and no vote has begun or ended.
+pub spec fn Debate.has_stood_still(self, was: Debate) -> Bool {
+  @floor == was.floor
+    and @question.proposal == was.question.proposal
+    and @suspended.size == was.suspended.size
+    and (@division is none) == (was.division is none)
+}
+
 // The member whose speech is under way, even if it has been interrupted.
 spec fn Floor.speech_maker(self) -> Name? {
   match self {
@@ -212,6 +220,10 @@ pub fn Debate.act(edit self, actor: Actor, action: Action, now: Moment) -> List<
 
   claim if (old self).is_within_time_limits(now) { @is_within_time_limits(now) }
 
+  claim if succeeds {
+    @has_stood_still(old self) or result.any(event => event.is_landmark())
+  }
+
   // A member who isn't in the debate can only be brought into it by themselves.
   claim every other: Name {
     if other != actor.name and @involves(other) { (old self).involves(other) }
@@ -260,6 +272,7 @@ pub fn Debate.remove(edit self, member: Name, now: Moment) -> List<Event> {
 
   claim every event in result { event.author() is none }
   claim if (old self).is_within_time_limits(now) { @is_within_time_limits(now) }
+  claim @has_stood_still(old self) or result.any(event => event.is_landmark())
 
   // Everyone else keeps their order, in every queue.
   claim @question.queue == (old @question.queue).filter(name => name != member)

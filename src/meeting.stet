@@ -366,12 +366,17 @@ fn Meeting.announce(edit self, notice: Notice) { @append(:notice(notice)) }
 
 fn Meeting.transcribe(edit self, id: ItemId, events: [Event]) {
   claim @has_transcribed(old self, id, events)
+  claim if events.any(event => event.is_landmark()) { @has_new_landmark(old self, id) }
 
   for done, event in events {
     invariant @has_transcribed(old self, id, events[..done])
 
     number = @record.all_by(it => it.line).under(id).count() + 1
     @append(:line(Line { item: id, number, event }))
+  }
+
+  prove every at, event in events {
+    if event.is_landmark() { @has_landmark_at(old @record.size() + at + 1, id) }
   }
 }
 

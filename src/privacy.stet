@@ -136,6 +136,14 @@ pub fn refusals_reveal_nothing(
   reply(() => a.run(sender, command, now)) == reply(() => b.run(sender, command, now))
 }
 
+// `AT` is passed or refused alike, whichever item it names and whichever is open.
+pub fn places_reveal_nothing(a: Meeting, b: Meeting, person: Person, place: Place) -> Bool
+    fails nothing {
+  claim if look_alike(a, b, person) { result }
+
+  reply(() => a.check_place(person, place)) == reply(() => b.check_place(person, place))
+}
+
 // ## The feed
 
 // What the person has yet to be sent.

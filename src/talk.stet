@@ -39,6 +39,7 @@ spec fn is_signed_in(person: Person) -> Bool {
 pub fn handle_connection(edit connection: listener.Connection, roll: Roll, clock: MeetingClock) {
   // A connection acts and asks only in the name of the person who signed in on it.
   claim before Meeting.run(_, who, _, _) { is_signed_in(who) }
+  claim before Meeting.check_place(_, who, _) { is_signed_in(who) }
   claim before Meeting.news(_, who, _) { is_signed_in(who) }
   claim before Meeting.history(_, who, _, _) { is_signed_in(who) }
   claim before Meeting.agenda(_, who, _) { is_signed_in(who) }
@@ -150,6 +151,11 @@ fn carry_out(
   place: Place?,
 ) -> Text {
   claim before Meeting.run(_, who, given, _) { who == person and given == command }
+
+  // A command that names a place runs on a meeting that's still there.
+  claim before Meeting.run(meeting, _, _, _) {
+    if place is some(seen) { meeting.is_at(seen) }
+  }
 
   // Only a member is put in the chair.
   claim before Meeting.run(_, who, given, _) {
