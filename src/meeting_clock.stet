@@ -20,6 +20,8 @@ pub fn MeetingClock.new(start: Moment) -> MeetingClock {
 
 // It's in whole milliseconds, which `whole_seconds` relies on.
 pub fn MeetingClock.now(self) -> Moment {
+  claim Clock.now never called
+
   (@start + (Clock.monotonic() - @started)).round_down(1ms)
 }
 

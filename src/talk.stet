@@ -135,6 +135,8 @@ fn respond(roll: Roll, clock: MeetingClock, person: Person, line: [u8]) -> Text 
 }
 
 fn answer(meeting: Meeting, clock: MeetingClock, person: Person, query: Query) -> Text {
+  claim before output.status(_, given) { last MeetingClock.now returned time and given == time }
+
   match query {
     :status => output.status(meeting.status(person), clock.now())
     :agenda(after) => output.agenda(meeting.agenda(person, after))
@@ -175,6 +177,11 @@ fn carry_out(
   }
 
   new_item = database.change(rules.no_caller(), (meeting, tx) => {
+    // The command and the saved rules go by the meeting's clock, as it's read during this change.
+    claim before Meeting.run(current, _, _, given) {
+      last MeetingClock.now returned time and given == time and current.last_reading.time == time
+    }
+
     // People have to be able to leave an item, or be shut out of it, even when room is short.
     if command is :declare_interest(_) | :make_private(_) { tx.allow_when_full() }
     now = meeting.note_time(clock.read())

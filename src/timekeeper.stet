@@ -3,7 +3,7 @@
 // take the difference for time that the server had been down.
 import tasks
 import server/rules
-import ./meeting { database }
+import ./meeting { Meeting, database }
 import ./meeting_clock { MeetingClock }
 
 const poll_interval = 200ms
@@ -24,6 +24,10 @@ pub fn run(clock: MeetingClock) {
 fn keep_time(clock: MeetingClock) {
   if not database.state().needs_timekeeper(clock.read()) { return }
   database.change(rules.no_caller(), (meeting, _) => {
+    claim before Meeting.end_overdue_turn(current, given) {
+      last MeetingClock.now returned time and given == time and current.last_reading.time == time
+    }
+
     now = meeting.note_time(clock.read())
     meeting.end_overdue_turn(now)
   })
