@@ -2,6 +2,7 @@
 // lines while one listener has stopped reading, and then the server is killed and started again.
 // The largest quorum then votes, under the longest names, and is counted after another kill.
 // Then the longest page of decisions is listed, and so are those in an older build's data folder.
+// Last, a turn that an older build left goes on, with the longest words sent by AT.
 // It runs in an empty folder, with the program's path in PROGRAM and a free port in PORT.
 import exec
 import file_details
@@ -21,6 +22,10 @@ const roll = [("cleo", 2), ("mayor", 1), ("ann", 1), ("gallery", 0)]
 // amendments decided and Ann's motion still pending.
 const older_data = embed "before_decisions/"
 
+// The last build that measured turns by the date wrote this one. Ann has all 600 seconds of a
+// speech left, and line 3 is the mayor's point of order, which may last a second.
+const older_turn = embed "before_clock/"
+
 type Client { socket: net.Conn, connection: listener.Connection }
 
 fn token_of(name: Str) -> Text { "token-of-{name}-0123456789" }
@@ -35,13 +40,17 @@ fn sign_in(port: net.Port, name: Str) -> Client {
 
 fn Client.next_line(edit self) -> Text { @connection.read_line(1 << 17).utf8_lossy() }
 
-// Sends a line, and checks how its reply begins. Broadcasts before the reply are dropped.
-fn Client.command(edit self, line: Str, expected: Str = "OK") {
+// Sends a line, and returns the first line of its reply. Broadcasts before that are dropped.
+fn Client.reply_to(edit self, line: Str) -> Text {
   @connection.send("{line}\n")
   var reply = @next_line()
   while reply.starts_with("LIVE") or reply.starts_with("NOTICE") { reply = @next_line() }
 
-  if not reply.starts_with(expected) { panic("a command got the wrong reply") }
+  reply
+}
+
+fn Client.command(edit self, line: Str, expected: Str = "OK") {
+  if not @reply_to(line).starts_with(expected) { panic("a command got the wrong reply") }
 }
 
 fn words(number: Int) -> Text { "{number}".pad_end(2_000, '.') }
@@ -171,6 +180,22 @@ fn list_older_decisions(port: net.Port) {
   _ = exec.stop(server, :kill, 10s)
 }
 
+fn resume_older_turn(port: net.Port) {
+  io.make_folders("turn")
+  for (name, bytes) in older_turn { io.save("turn/{name}", bytes) }
+  server = start_server(port, "turn")
+  var ann = sign_in(port, "ann")
+  while ann.reply_to("HISTORY 1 4") == "OK 0" { _ = tasks.sleep(100ms) }
+  if ann.next_line() != "PAST 1 5 floor ann 600" { panic("the speech didn't resume") }
+
+  ann.command("AT 1 3 SAY {words(0)}", "ERR moved_on")
+  for number in 0..line_count { ann.command("AT 1 5 SAY {words(number)}") }
+  ann.command("AT 1 5 MOVE {words(0)}")
+  ann.command("AT 1 5 AMEND {words(1)}", "ERR moved_on")
+  ann.command("AT 1 {6 + line_count} AMEND {words(1)}")
+  _ = exec.stop(server, :kill, 10s)
+}
+
 // The record has private items in it.
 fn check_files_are_private() {
   names = io.list_names("data")
@@ -202,4 +227,5 @@ fn main() {
 
   check_files_are_private()
   list_older_decisions(port)
+  resume_older_turn(port)
 }

@@ -1,0 +1,2 @@
+
+1425187460 3716 11 2 2819

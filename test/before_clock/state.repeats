@@ -1,0 +1,1 @@
+Έa‰ΙνύΏBΕΣ­;pΘiΡÒΚ„‹I#ΛN™“4
