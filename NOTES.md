@@ -74,7 +74,7 @@ None.
 - Declaring an interest strikes out that member's vote, with no line of its own. After the count, it
   changes no result.
 - Votes stand through a disconnection, a crash, a new chair or a changed roll, even if the voter is
-  no longer a member. A crash leaves all of a count or none.
+  no longer a member, and so can't declare an interest. A crash leaves all of a count or none.
 - A member who is renamed on the roll while a vote is open is a new person to the server. Their vote
   stands under the old name, they could vote again under the new one, and declaring an interest
   wouldn't strike out the first. So rule 11 holds by name. The totals name every voter, so it would
@@ -102,7 +102,16 @@ None.
 - A turn's time runs on while the server is down, by the machine's clock. If that's set back
   meanwhile, the turn has at most what it had when something was last saved. Setting it in the last
   fifth of a second before a crash, or while the disk is failing, counts as if the server were down.
-- A person may send 1,000 commands in a burst, and then 10 a second. Listings don't count.
+- A person may send 1,000 commands in a burst, and then 10 a second. Listings don't count, so a
+  flood of them slows everyone. 200 connections asking for the decisions on a motion with 16,000
+  amendments held up the chair for 13 seconds.
+- A vote of 1,000 members, with them and 1,000 of the public connected, takes 20 to 26 seconds.
+  With 120 members it takes 0.3.
+- Words that are padded with spaces can look like someone else's line where a terminal wraps them.
+  The record is right, and a program that reads lines isn't fooled.
+- Words with a mark of direction, such as U+200F in Hebrew, get `ERR bad_words`.
+- Guesses at a token aren't limited from a local or private address, which is where all of a
+  tunnel's clients may come from.
 - A connection is closed if it's silent for 30 seconds before signing in, hasn't signed in a minute
   after it connected, or reads nothing for a minute while output is waiting. Once a person has
   signed in, they may take as long as they like over a line.
@@ -117,3 +126,7 @@ None.
 - The whole record stays in memory. Once that's three quarters full, speaking, voting and even
   `CLOSE` and `ABANDON` get `ERR not_saved`, though `DECLARE`, `PRIVATE` and history still work. The
   server then needs more memory or a new data folder.
+- Outside harm to the data folder can lose what was confirmed, even an exclusion. After a crash, a
+  journal that has been cut short is taken for a torn write, and the server logs that and starts.
+  If the folder is swapped while it's in use, one command may get `OK` and not be in the new one.
+- SIGHUP, as when its terminal closes, ends the server with no `BYE`.

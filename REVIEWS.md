@@ -1,5 +1,8 @@
 # Reviews
 
+These say what was seen at the time. The owner has since settled every point: each is either fixed,
+or stated as a limit in README.md or NOTES.md.
+
 ## 2027-01-09, of f22ee28
 **No bug found.** All of this was tried on the built server:
 - 45 random meetings of 5,000 commands, with restarts, kills and changed roles, against a model
