@@ -181,7 +181,8 @@ with an interest from listening on a public pass, or someone with two names from
   they give. On a tie it's the one that the chair's casting vote gives, on the line before. In an
   item with a quorum, nothing is recorded as carried or lost without such a vote.
 - Members join a queue at the back, and a speech begins only for the one at the front. A point of
-  order notes the time that the speaker had left, and ending it gives back the time that was noted.
+  order notes the time that the speaker had left, and ending it gives back the time that was noted,
+  up to a whole speech.
 - An item is abandoned only while its chair has an interest in it. It then closes, with just the
   `abandoned` line and the notice. No queue or interrupted speech resumes, which is the one
   exception to the rules above.
@@ -212,6 +213,10 @@ with an interest from listening on a public pass, or someone with two names from
 - The only line that a clerk ever adds to a transcript is `abandoned`. No single command of a
   clerk's changes or ends a debate whose chair has no interest in it. But two can, even during a
   vote: a clerk may put a member who has an interest in the chair, and then abandon the item.
+- A command with `AT` runs only on a meeting in which the named item is open, has the named line,
+  and has no later line of the eight kinds. It changes no other item. Otherwise the check refuses
+  it, for the reason given above. While an item is open, no command or timer changes its turn or
+  its question, or begins or ends a vote, without recording such a line.
 
 The pace limit, the disk or a lack of memory may still refuse any of these commands.
 
@@ -219,9 +224,9 @@ The pace limit, the disk or a lack of memory may still refuse any of these comma
 - The live feed, history, the agenda, the status and the list of decisions give nobody a line, a
   title, a decision or the debate of an item that they're excluded from.
 - An excluded person gets the same feed, listings and refusals whatever the item's title, debate,
-  votes and transcript are. Nothing from it comes out later in a notice or another item. They do
-  learn when it opens, closes or becomes private, but not whether it was abandoned. How long a reply
-  takes does show when it's busy (see NOTES.md).
+  votes and transcript are, with or without `AT`. Nothing from it comes out later in a notice or
+  another item. They do learn when it opens, closes or becomes private, but not whether it was
+  abandoned. How long a reply takes does show when it's busy (see NOTES.md).
 - From where it starts, a person's feed has every line and notice that they may hear, once and in
   order. History and the agenda give the next lines or items by number, and a page is short only if
   it's the last.
@@ -234,17 +239,27 @@ The pace limit, the disk or a lack of memory may still refuse any of these comma
 - A connection acts and asks only as the person who signed in on it. It sends each part of the feed
   before it fetches the next, which begins where that one ended.
 
+**Of time:** commands, the timer and `STATUS` all go by the meeting's clock, which doesn't read the
+machine's date once it has started. The current turn has no more time left than its rules allow at
+the time that's worked out for a start, and no command, timer or wait gives it more than that.
+
+**Of signing in:** no token under 16 bytes signs in a member or a clerk.
+
 **Of starting:** the check of the roll passes just when it has every name that has declared an
 interest, in any item. The server doesn't listen or change the meeting until that check has passed.
 
 **Checked at each change, and not proved:** an item's lines are numbered 1, 2, 3 and so on, in the
-order that they were said. History's order and the proofs about the list of decisions rest on that.
-The proof that nobody is given a decision of an item that they're excluded from doesn't.
+order that they were said. History's order, the proofs about the list of decisions, and that `AT`
+takes a new line for a later one all rest on that. The proof that nobody is given a decision of an
+item that they're excluded from doesn't.
 
 **Only tested.** The proofs take the store and the listener on trust, and cover only calls that
 return. They leave out:
 - reading the roll and looking people up in it, parsing requests, and the text of each line
-- that the roll is checked against the saved meeting, and the message and exit code if it fails
+- that the roll is checked against the saved meeting, refusing one with a short token, the messages
+  and exit codes, and the warning that the gallery has no seats
+- that a request's `AT` reaches the check, and that a command which passes it is then run
+- that the meeting's clock keeps true time, and goes on by the date after a restart
 - that a connection lists the page that was asked for, from the meeting as it stands then, with its
   latest exclusions
 - that the feed starts at sign-in, wakes for news, and sends nothing twice
@@ -257,15 +272,15 @@ return. They leave out:
   `DECIDE` is never listed with an earlier count's totals
 - that an excluded person learns nothing from a failing disk, from the numbers of new lines, or from
   when a connection is closed
-- which reason a refusal gives
+- which reason a refusal gives, other than `AT`'s three
 - the limits on speeches, points of order and amendments, and that the timer runs
 - the pace limit, the time to sign in, lines that arrive slowly, dropping a stalled reader, and who
   gets into a full server
 - surviving crashes and a failing disk
 
 The tests include races, disk faults, random meetings compared with a plain model, two meetings
-compared byte for byte as outsiders see them, and 300 listeners, 1,000 voters and an older build's
-data folder on the built server.
+compared byte for byte as outsiders see them, meetings with and without the clock being set, and 300
+listeners, 1,000 voters and older builds' data folders on the built server.
 
 ## How it's built
 `talk` runs a connection, with `protocol` to read its lines and `output` to write them. `meeting` is
@@ -275,7 +290,8 @@ to the record, which each connection reads at its own pace. `gallery` counts the
 public holds. Turns are measured by `meeting_clock`, which doesn't follow the machine's date, and
 `timekeeper` ends them.
 
-`meeting` has seven parts: `views` is what a person may see, `decisions` reads what was decided from
-the transcripts, `decision_specs` says what that list has to be, `saved_rules` checks every change,
-with `item_rules`, `privacy` holds the proofs about outsiders, `endings` those about ending an item,
-and `voting` those about votes.
+`meeting` has nine parts: `views` is what a person may see, `decisions` reads what was decided from
+the transcripts, `decision_specs` says what that list has to be, `places` checks an `AT`,
+`saved_rules` checks every change, with `item_rules`, `privacy` holds the proofs about outsiders,
+`endings` those about ending an item, `voting` those about votes, and `timing` those about how long
+a turn may last.
