@@ -239,9 +239,9 @@ The pace limit, the disk or a lack of memory may still refuse any of these comma
 - A connection acts and asks only as the person who signed in on it. It sends each part of the feed
   before it fetches the next, which begins where that one ended.
 
-**Of time:** commands, the timer and `STATUS` all go by the meeting's clock, which doesn't read the
-machine's date once it has started. The current turn has no more time left than its rules allow at
-the time that's worked out for a start, and no command, timer or wait gives it more than that.
+**Of time:** commands, the timer and `STATUS` all go by the meeting's clock, which tells the time
+without looking at the machine's date. The current turn has no more left than its rules allow at the
+time that's worked out for that clock to start from, and no command, timer or wait gives it more.
 
 **Of signing in:** no token under 16 bytes signs in a member or a clerk.
 
