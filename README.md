@@ -7,8 +7,12 @@ order, takes recorded votes, and keeps the record on disk.
 
 ## Running it
 Everyone signs in with a token from the roll, which has a name, a role and a token on each line. The
-roles are 0 for the public, 1 for a member and 2 for a clerk. NOTES.md says why the public signs in.
-A name has 1 to 64 ASCII letters, digits, `-`, `_` or `.`, and is listed only once.
+roles are 0 for the public, 1 for a member and 2 for a clerk. A name has 1 to 64 ASCII letters,
+digits, `-`, `_` or `.`, and is listed only once.
+
+The public signs in too, with a pass, so that a member with an interest can't just reconnect as the
+public. If a council publishes one pass for all, such a member could use it for public items.
+Private items stay closed either way.
 
 A member's or a clerk's token needs at least 16 bytes, and should be random. If the roll gives any
 of them a shorter one, the server names them on standard error and exits with 2. A line may have
@@ -66,8 +70,9 @@ give the line a new token that nobody is told.
 
 The server can't know who is who. Someone who is added under a second name counts as a new person,
 and isn't excluded from the items that they left under the first. A vote stands under the name that
-gave it, even once that's off the roll, so don't rename a member while a vote is open: they could
-vote a second time.
+gave it, even once that's off the roll, so don't rename a member while a vote is open. They could
+vote a second time, and declaring an interest wouldn't strike out their first vote. The totals name
+every voter, so it would show.
 
 ## The protocol
 A request is one line of UTF-8, and the first has to be `LOGIN token`. Words and titles may have
@@ -78,7 +83,7 @@ A request is one line of UTF-8, and the first has to be `LOGIN token`. Words and
 | clerk | `RULES name=number …` | Sets all five rules of debate, and any quorum, for the items that open from now on |
 | clerk | `CHAIR name` | Puts a member in the chair |
 | clerk | `ITEM public title`, `ITEM private title` | Adds an item to the agenda, and replies with its number |
-| clerk | `ABANDON` | Ends the open item, with whatever is pending, if its chair has declared an interest in it |
+| clerk | `ABANDON` | Closes the open item, if its chair has declared an interest in it. Any turn ends, any motion or amendment lapses undecided, and any vote is dropped uncounted |
 | clerk or chair | `PRIVATE item` | Closes an item to the public |
 | chair | `OPEN item`, `CLOSE` | Begins and ends an item. One is open at a time |
 | chair | `CALL`, `STOP` | Gives the floor to the first in the queue, or ends the current turn |
