@@ -14,27 +14,34 @@ import ./people { Role }
 with scenarios
 
 // Cleo is the clerk, Pat is of the public, and the rest are members.
-const roll_text = """
-  cleo 2 token-of-cleo-0123456789
-  mayor 1 token-of-mayor-0123456789
-  ann 1 token-of-ann-0123456789
-  bob 1 token-of-bob-0123456789
-  cy 1 token-of-cy-0123456789
-  pat 0 token-of-pat-0123456789
+const everyone: List<Str> = ["cleo", "mayor", "ann", "bob", "cy", "di", "pat"]
 
-  """
+fn role_of(name: Str) -> Role {
+  match name {
+    "cleo" => :clerk
+    "pat" => :public
+    else => :member
+  }
+}
+
+fn token_of(name: Str) -> Text { "token-of-{name}-0123456789" }
+
+fn login(name: Str) -> Text { "LOGIN {token_of(name)}" }
+
+fn roll_of(names: [Str]) -> Text {
+  names.map(name => "{name} {role_of(name).code} {token_of(name)}\n").join("")
+}
+
+fn everyone_but(absent: [Str]) -> List<Str> { everyone.filter(name => not absent.has(name)) }
+
+const usual_roll: Text = roll_of(everyone)
 
 const usual_rules = "speech_seconds=180 speeches=2 amendment_depth=1 point_seconds=30 points=1"
 
-fn with_server(scene: fn()) { with_program(main, scene) }
+const flags: List<Str> = ["--listen", "127.0.0.1:8090", "--roll", "roll.txt"]
 
-fn with_program(program: concurrent fn() -> u8, scene: fn(), roll_file: Str = roll_text) {
-  scenarios.run(
-    program,
-    settings: ["--listen", "127.0.0.1:8090", "--roll", "roll.txt"],
-    files: [("roll.txt", roll_file)],
-    scene,
-  )
+fn with_server(scene: fn()) {
+  scenarios.run(main, settings: flags, files: [("roll.txt", usual_roll)], scene)
 }
 
 // Sends a line on the named connection, which stays open, and returns the lines that arrive.
@@ -62,7 +69,7 @@ fn play(steps: [(Str, Str, Str)]) {
 }
 
 fn sign_in_on(connection: Str, name: Str) {
-  expect send(connection, "LOGIN token-of-{name}-0123456789").starts_with("OK {name} ")
+  expect send(connection, login(name)).starts_with("OK {name} ")
 }
 
 // Gives each person a connection that has their name.
@@ -86,10 +93,10 @@ fn in_meeting(names: [Str], scene: fn()) {
 
 test "a token says who a person is" {
   with_server(() => {
-    expect send("a", "LOGIN token-of-cleo-0123456789") == "OK cleo clerk"
-    expect send("b", "LOGIN token-of-ann-0123456789") == "OK ann member"
-    expect send("c", "LOGIN token-of-pat-0123456789") == "OK pat public"
-    expect send("b", "LOGIN token-of-pat-0123456789") == "ERR bad_request"
+    expect send("a", login("cleo")) == "OK cleo clerk"
+    expect send("b", login("ann")) == "OK ann member"
+    expect send("c", login("pat")) == "OK pat public"
+    expect send("b", login("pat")) == "ERR bad_request"
   })
 }
 
@@ -107,7 +114,7 @@ test "the server doesn't start with a roll that's unclear" {
     each(("ann 0", "two roles"), ("bob 3", "unknown role"), ("b@b 1", "bad name"))
   text = "ann 1 first-token-0123456789\n{second_line} second-token-0123456789\n"
   scenarios.run(main, autostart: false, files: [("roll.txt", text)], () => {
-    ended = run_command("--listen 127.0.0.1:8090 --roll roll.txt")
+    ended = run_command(flags.join(" "))
     expect ended.exit_code == 2
     expect ended.stderr.contains(complaint)
   })
@@ -168,15 +175,20 @@ test "a client can't keep its place by sending its token a byte at a time" {
   })
 }
 
-// The real server is full only at tens of thousands of connections. Of these eight places, five are
-// kept for the clerk and the four members.
+// The real server is full only at tens of thousands of connections.
 fn main_with_eight_places() -> u8 {
   run(listener.Options { ..talk.options, max_connections: 8 }) catch _ { return 1 }
   0
 }
 
+// Di isn't on this roll, so five places are kept for the council, and the gallery has three.
+fn with_eight_places(scene: fn()) {
+  text = roll_of(everyone_but(["di"]))
+  scenarios.run(main_with_eight_places, settings: flags, files: [("roll.txt", text)], scene)
+}
+
 test "when the server is full, a newcomer takes only the place of someone who hasn't signed in" {
-  with_program(main_with_eight_places, () => {
+  with_eight_places(() => {
     seats: List<Text> = ["first seat", "second seat"]
     sign_in(["cleo", "mayor", "ann"])
     for number in 0..2 { sign_in_on("cleo's phone {number}", "cleo") }
@@ -195,16 +207,14 @@ test "when the server is full, a newcomer takes only the place of someone who ha
   })
 }
 
-fn is_turned_away(name: Str) -> Bool {
-  send("{name} at the door", "LOGIN token-of-{name}-0123456789") == "BYE full"
-}
+fn is_turned_away(name: Str) -> Bool { send("{name} at the door", login(name)) == "BYE full" }
 
 test "a crowd in the gallery doesn't keep the chair from reconnecting" {
-  with_program(main_with_eight_places, () => {
+  with_eight_places(() => {
     sign_in(["cleo"])
-    for seat in 0..10 { _ = send("seat {seat}", "LOGIN token-of-pat-0123456789") }
+    for seat in 0..10 { _ = send("seat {seat}", login("pat")) }
     must("cleo", ["CHAIR mayor"])
-    expect send("mayor", "LOGIN token-of-mayor-0123456789") == "OK mayor member"
+    expect send("mayor", login("mayor")) == "OK mayor member"
   })
 }
 
@@ -213,13 +223,13 @@ type GalleryStep = arrives | leaves | hangs_up_midline | hears_news | waits
 test "whatever the public does, the gallery has the spare places and the council has its own" (
   steps: List<GalleryStep>,
 ) {
-  with_program(main_with_eight_places, () => {
+  with_eight_places(() => {
     sign_in(["cleo"])
     var seated = List<Text>()
     for number, step in steps + [:arrives; 9] {
       match step {
         :arrives => {
-          reply = send("seat {number}", "LOGIN token-of-pat-0123456789")
+          reply = send("seat {number}", login("pat"))
           expect reply == if seated.size < 3 { "OK pat public" } else { "BYE full" }
           if seated.size < 3 { seated.push("seat {number}") }
         }
@@ -241,7 +251,7 @@ test "whatever the public does, the gallery has the spare places and the council
 // Returns what Pat is sent when someone comes to a full server during a private item.
 fn seen_from_full_gallery(is_debated: Bool) -> Text {
   var seen = ""
-  with_program(main_with_eight_places, () => {
+  with_eight_places(() => {
     sign_in(["cleo", "mayor", "ann", "bob", "cy"])
     must("cleo", ["CHAIR mayor", "ITEM private Sale of the depot", "RULES {usual_rules}"])
     must("mayor", ["OPEN 1"])
@@ -249,7 +259,7 @@ fn seen_from_full_gallery(is_debated: Bool) -> Text {
     sign_in(["pat"])
     wait(6s)
     if is_debated { must("mayor", ["SAY Two million"]) }
-    seen = "{send("pat's phone", "LOGIN token-of-pat-0123456789")}, {receive("pat")}"
+    seen = "{send("pat's phone", login("pat"))}, {receive("pat")}"
   })
 
   seen
@@ -260,7 +270,7 @@ test "a full server doesn't show an outsider whether anyone is speaking in priva
 }
 
 test "strangers with no token can't clear the gallery" {
-  with_program(main_with_eight_places, () => {
+  with_eight_places(() => {
     sign_in(["pat"])
     wait(6s)
     for number in 0..10 { _ = receive("stranger {number}") }
@@ -274,7 +284,7 @@ type DoorStep = stranger | slow_stranger | member | public | private_words | pau
 test "whoever comes to a full server, and whatever is said in private, nobody loses their place" (
   steps: List<DoorStep>,
 ) {
-  with_program(main_with_eight_places, () => {
+  with_eight_places(() => {
     sign_in(["cleo", "mayor", "cy"])
     must("cleo", ["CHAIR mayor", "ITEM private Sale of the depot", "RULES {usual_rules}"])
     must("mayor", ["OPEN 1"])
@@ -286,8 +296,8 @@ test "whoever comes to a full server, and whatever is said in private, nobody lo
       match step {
         :stranger => _ = receive(newcomer)
         :slow_stranger => _ = write_bytes(newcomer, "L", 100ms)
-        :member => _ = send(newcomer, "LOGIN token-of-bob-0123456789")
-        :public => _ = send(newcomer, "LOGIN token-of-pat-0123456789")
+        :member => _ = send(newcomer, login("bob"))
+        :public => _ = send(newcomer, login("pat"))
         :private_words => must("mayor", ["SAY Two million"])
         :pause => wait(6s)
       }
@@ -528,7 +538,7 @@ fn lines_before_closing(item: Int, private_lines: Int) -> Int {
   must("mayor", ["OPEN {item}"])
   socket = net.connect("127.0.0.1", 8090)
   var pat = listener.wrap_outgoing(socket.id(), 60s), count = 0
-  pat.send("LOGIN token-of-pat-0123456789\n" + "HISTORY 1\n".repeat(300))
+  pat.send("{login("pat")}\n" + "HISTORY 1\n".repeat(300))
   pat.flush()
   wait(1s)
   for number in 0..private_lines { must("mayor", ["SAY {number}"]) }
@@ -981,22 +991,11 @@ test "whatever fails, what was confirmed or broadcast is kept, and so is an excl
   })
 }
 
-const small_roll = """
-  cleo 2 token-of-cleo-0123456789
-  mayor 1 token-of-mayor-0123456789
-  ann 1 token-of-ann-0123456789
-  bob 1 token-of-bob-0123456789
-  pat 0 token-of-pat-0123456789
-
-  """
-
-const whole_council: List<Str> = ["cleo", "mayor", "ann", "bob", "pat"]
-
 // Runs a scene in which the mayor is chairing item 1, which has five lines. Ann has the floor on
 // her amendment, and Bob is waiting to speak on her motion. Everyone has read what they were sent.
 fn debating_allowances(scene: fn()) {
-  with_program(main, roll_file: small_roll, scene: () => {
-    sign_in(whole_council)
+  with_server(() => {
+    sign_in(everyone)
     must("cleo", [
       "RULES speech_seconds=600 speeches=2 amendment_depth=2 point_seconds=60 points=2",
       "CHAIR mayor",
@@ -1011,19 +1010,20 @@ fn debating_allowances(scene: fn()) {
       ("bob", "QUEUE", "OK"),
       ("ann", "AMEND By 2%", "OK"),
     ])
-    for name in whole_council { _ = receive(name) }
+    for name in everyone { _ = receive(name) }
     scene()
   })
 }
 
 test "when every member has declared an interest, the clerk abandons the item" {
   debating_allowances(() => {
-    for name in ["mayor", "ann", "bob"] { must(name, ["DECLARE 1"]) }
-    for name in ["cleo", "pat"] { expect receive(name).ends_with("LIVE 1 9 interest bob") }
+    members = everyone_but(["cleo", "pat"])
+    for name in members { must(name, ["DECLARE 1"]) }
+    for name in ["cleo", "pat"] { expect receive(name).ends_with("LIVE 1 11 interest di") }
 
-    expect send("cleo", "ABANDON") == "OK\nLIVE 1 10 abandoned cleo\nNOTICE closed 1"
-    expect receive("pat") == "LIVE 1 10 abandoned cleo\nNOTICE closed 1"
-    for name in ["mayor", "ann", "bob"] { expect receive(name) == "NOTICE closed 1" }
+    expect send("cleo", "ABANDON") == "OK\nLIVE 1 12 abandoned cleo\nNOTICE closed 1"
+    expect receive("pat") == "LIVE 1 12 abandoned cleo\nNOTICE closed 1"
+    for name in members { expect receive(name) == "NOTICE closed 1" }
     expect ask("mayor", "OPEN 2") == "OK"
   })
 }
@@ -1160,10 +1160,10 @@ test "whoever has an interest and whatever is pending, the meeting can get past 
 
 // Stops the server, and runs it with this roll. Returns its standard error, if it exits with 2
 // without having listened.
-fn refusal_of(new_roll: Str) -> Text? {
+fn complaint_about(new_roll: Str) -> Text? {
   if program_is_running() { send_sigterm() }
   write_file("roll.txt", new_roll)
-  server = start_command("--listen 127.0.0.1:8090 --roll roll.txt")
+  server = start_command(flags.join(" "))
   exit_code = server.wait_for_exit(5s)
   if exit_code is none {
     server.signal(:term)
@@ -1180,19 +1180,17 @@ fn restart_with(new_roll: Str) {
   start([])
 }
 
-const bobs_line = "bob 1 token-of-bob-0123456789\n"
-
 test "the server doesn't start if a member who declared an interest is renamed or removed" {
   debating_allowances(() => {
     play([("ann", "DECLARE 1", "OK"), ("bob", "DECLARE 2", "OK")])
     _ = receive("pat")
     history = send("pat", "HISTORY 1")
 
-    complaint = refusal_of(small_roll.replace("ann 1", "Ann 1").replace(bobs_line, "")) else ""
+    complaint = complaint_about(roll_of(everyone_but(["bob"])).replace("ann 1", "Ann 1")) else ""
     expect complaint.contains(" ann ") and complaint.contains(" bob ")
     expect complaint.contains("put each name back on the roll")
 
-    restart_with(small_roll)
+    restart_with(usual_roll)
     sign_in_on("pat again", "pat")
     expect send("pat again", "HISTORY 1") == history
   })
@@ -1201,7 +1199,7 @@ test "the server doesn't start if a member who declared an interest is renamed o
 test "a former member may stay on the roll as one of the public, and is still excluded" {
   debating_allowances(() => {
     must("ann", ["DECLARE 1"])
-    restart_with(small_roll.replace("ann 1", "ann 0").replace(bobs_line, ""))
+    restart_with(roll_of(everyone_but(["bob"])).replace("ann 1", "ann 0"))
     sign_in_on("ann again", "ann")
     play([("ann again", "HISTORY 1", "ERR excluded"), ("ann again", "HISTORY 2", "OK 0")])
   })
@@ -1220,9 +1218,9 @@ test "however the roll changes, the server runs only if all who declared an inte
     declared = interests.first_items(4).map(((member, number)) => (member, 1 + number % 3))
     for (member, item) in declared { _ = ask(member.name, "DECLARE {item}") }
 
-    var new_roll = "cleo 2 token-of-cleo-0123456789\n", missing = List<Councillor>()
+    var new_roll = roll_of(["cleo"]), missing = List<Councillor>()
     for at, member in Councillor.all {
-      (name, token) = (member.name, "token-of-{member.name}-0123456789")
+      (name, token) = (member.name, token_of(member.name))
       new_roll.add(match changes[at] {
         :stays => "{name} 1 {token}\n"
         :renamed => "{name.upper_ascii()} 1 {token}\n"
@@ -1236,7 +1234,7 @@ test "however the roll changes, the server runs only if all who declared an inte
       }
     }
 
-    complaint = refusal_of(new_roll)
+    complaint = complaint_about(new_roll)
     expect (complaint is none) == missing.is_empty()
     if complaint is some(text) {
       for member in Councillor.all {
@@ -1260,11 +1258,11 @@ test "a server that refuses its roll records nothing, even the end of a turn tha
     must("bob", ["DECLARE 2"])
     send_sigterm()
     wait(11m)
-    expect refusal_of(small_roll.replace(bobs_line, "")) is not none
+    expect complaint_about(roll_of(everyone_but(["bob"]))) is not none
 
     // With the clock put back, Ann's turn goes on unless its end was recorded.
     move_clock(-11m)
-    restart_with(small_roll)
+    restart_with(usual_roll)
     sign_in_on("ann again", "ann")
     expect send("ann again", "SAY As I was saying") == "OK\nLIVE 1 6 said ann As I was saying"
   })
@@ -1274,7 +1272,7 @@ test "a chair's interest outlasts their role, and as a clerk they can't abandon 
   debating_allowances(() => {
     must("mayor", ["DECLARE 1"])
     must("ann", ["DECLARE 1"])
-    restart_with(small_roll.replace("ann 1", "ann 2").replace("mayor 1", "mayor 0"))
+    restart_with(usual_roll.replace("ann 1", "ann 2").replace("mayor 1", "mayor 0"))
     for name in ["cleo", "ann"] { sign_in_on("{name} again", name) }
     play([
       ("ann again", "ABANDON", "ERR excluded"),
@@ -1287,7 +1285,7 @@ test "a chair's interest outlasts their role, and as a clerk they can't abandon 
 test "a clerk who is excluded from an item isn't told whether its chair has an interest" {
   debating_allowances(() => {
     must("ann", ["DECLARE 1"])
-    restart_with(small_roll.replace("ann 1", "ann 2"))
+    restart_with(usual_roll.replace("ann 1", "ann 2"))
     sign_in_on("ann again", "ann")
     expect send("ann again", "ABANDON") == "ERR excluded"
   })
@@ -1295,16 +1293,14 @@ test "a clerk who is excluded from an item isn't told whether its chair has an i
 
 // ## Voting
 
-const dis_line = "di 1 token-of-di-0123456789\n"
-const voting_council: List<Str> = ["cleo", "mayor", "ann", "bob", "cy", "di", "pat"]
 const budget_rules = "speech_seconds=600 speeches=2 amendment_depth=2 point_seconds=60 points=2"
 
 // Runs a scene in which the mayor is chairing item 1, which has a quorum of three and ten lines.
 // Bob's amendment is pending, and Di and then Cy are waiting to speak on Ann's motion. The floor is
 // free, and everyone has read what they were sent.
 fn debating_budget(scene: fn()) {
-  with_program(main, roll_file: roll_text + dis_line, scene: () => {
-    sign_in(voting_council)
+  with_server(() => {
+    sign_in(everyone)
     must("cleo", ["RULES {budget_rules} quorum=3", "CHAIR mayor"])
     must("cleo", ["ITEM public Budget", "ITEM public Roads"])
     play([("mayor", "OPEN 1", "OK"), ("ann", "QUEUE", "OK"), ("mayor", "CALL", "OK")])
@@ -1312,7 +1308,7 @@ fn debating_budget(scene: fn()) {
     for name in ["bob", "di", "cy"] { must(name, ["QUEUE"]) }
     must("mayor", ["CALL"])
     must("bob", ["AMEND By 2%", "YIELD"])
-    for name in voting_council { _ = receive(name) }
+    for name in everyone { _ = receive(name) }
     scene()
   })
 }
@@ -1520,7 +1516,7 @@ test "abstentions make up a quorum, and then nought each is a tie" {
 test "votes stand when their members leave the roll, and are listed in byte order" {
   debating_budget(() => {
     divide([("di", "for"), ("bob", "for"), ("ann", "for")])
-    restart_with(roll_text.replace("bob 1", "bob 0") + "Zed 1 token-of-Zed-0123456789\n")
+    restart_with(roll_of(everyone_but(["di"]) + ["Zed"]).replace("bob 1", "bob 0"))
     for name in ["mayor", "bob", "Zed"] { sign_in_on("{name} again", name) }
     play([("bob again", "VOTE against", "ERR not_member"), ("Zed again", "VOTE for", "OK")])
     expect lines_from("mayor again", "COUNT").starts_with("LIVE 1 16 votes for 4 Zed ann bob di\n")
@@ -1605,8 +1601,8 @@ test "whatever fails, a confirmed vote stands, and there's all of a count or non
 // Runs a scene in which the mayor is chairing the first of three public items, which has no quorum
 // and eight lines. Bob's amendment to Ann's motion is pending, and the floor is free.
 fn deciding_budget(scene: fn()) {
-  with_program(main, roll_file: roll_text + dis_line, scene: () => {
-    sign_in(voting_council)
+  with_server(() => {
+    sign_in(everyone)
     must("cleo", ["RULES {budget_rules.replace("speeches=2", "speeches=100")}", "CHAIR mayor"])
     must("cleo", ["ITEM public Budget", "ITEM public Roads", "ITEM public Parks"])
     must("mayor", ["OPEN 1"])
@@ -1813,8 +1809,8 @@ test "whatever fails, a decision is listed just if its transcript has it" {
 // Runs a scene in which the mayor has just opened item 1, which is public and has no quorum. Item 2
 // is private and yet to come.
 fn opening_budget(scene: fn()) {
-  with_program(main, roll_file: small_roll + dis_line, scene: () => {
-    sign_in(whole_council + ["di"])
+  with_server(() => {
+    sign_in(everyone)
     must("cleo", ["RULES {budget_rules.replace("speeches=2", "speeches=100")}", "CHAIR mayor"])
     must("cleo", ["ITEM public Budget", "ITEM private Rent"])
     must("mayor", ["OPEN 1"])
@@ -1978,12 +1974,7 @@ test "whatever fails, a decision that's sent again with AT is made just once" {
 
 // Runs a scene in which no server has started yet.
 fn before_starting(scene: fn()) {
-  scenarios.run(
-    main,
-    autostart: false,
-    settings: ["--listen", "127.0.0.1:8090", "--roll", "roll.txt"],
-    scene,
-  )
+  scenarios.run(main, autostart: false, settings: flags, scene)
 }
 
 // printf %s 7391 | sha256sum
@@ -1992,10 +1983,10 @@ const hash_of_7391 = "sha256:e25f201f9014599e00073db598a2603a9c05766965336d9b9c6
 test "a roll may have comments, tabs, hashes, CRLF and a byte order mark" {
   before_starting(() => {
     restart_with(
-      "\u{feff}# The council\r\n\r\n  ann\t01  token-of-ann-0123456789 \r\n  # bob 1 a\n"
+      "\u{feff}# The council\r\n\r\n  ann\t01  {token_of("ann")} \r\n  # bob 1 a\n"
         + "pat 0 sha256:{hash_of_7391[7..].upper_ascii()}\n"
         + "nobody 0 sha256:e3b0c44298fc1c149afbf4c8996fb92427ae41e4649b934ca495991b7852b855\n"
-        + "cleo 2 token-of-cleo-0123456789"
+        + "cleo 2 {token_of("cleo")}"
     )
     sign_in(["ann", "cleo"])
     expect send("pat", "LOGIN 7391") == "OK pat public"
@@ -2024,17 +2015,17 @@ test "the server doesn't start with a roll that's malformed or cut short, and sh
       "pat 0 7391\ncleo 2 {hash_of_7391}\n",
       "ann 1 {token}\npat 0 a-secret",
     ] {
-      expect refusal_of(text) is some(complaint) and not complaint.contains("a-secret")
+      expect complaint_about(text) is some(complaint) and not complaint.contains("a-secret")
     }
 
     expect run_command("--listen 127.0.0.1:8090 --roll missing.txt").exit_code == 2
-    expect refusal_of("# Nobody yet\n") is none
+    expect complaint_about("# Nobody yet\n") is none
   })
 }
 
 test "the server doesn't start if the roll gives a member or a clerk a short token" {
   before_starting(() => {
-    complaint = refusal_of("cleo 2 7391\nann 1 fifteen-bytes-1\npat 0 gallery\n") else ""
+    complaint = complaint_about("cleo 2 7391\nann 1 fifteen-bytes-1\npat 0 gallery\n") else ""
     expect complaint.contains(" cleo ") and complaint.contains(" ann ")
     for text in ["7391", "fifteen", " pat "] { expect not complaint.contains(text) }
 
@@ -2075,7 +2066,7 @@ test "whatever tokens the roll has, a short one signs in only the public" (holde
       text.add("person{number} {holder.role.code} {listed}\n")
     }
 
-    complaint = refusal_of(text)
+    complaint = complaint_about(text)
     for number, holder in holders {
       expect (complaint else "").contains(" person{number} ")
         == (holder.is_guessable() and not holder.is_hashed)
@@ -2102,7 +2093,7 @@ const name_rule = "1 to 64 ASCII letters, digits, -, _ or ."
 
 test "a roll that lists someone twice says so" {
   before_starting(() => {
-    complaint = refusal_of(small_roll + "ann 1 another-token-0123456789\n") else ""
+    complaint = complaint_about(usual_roll + "ann 1 another-token-0123456789\n") else ""
     expect complaint.contains("ann is listed twice") and not complaint.contains("two roles")
   })
 }
@@ -2110,7 +2101,7 @@ test "a roll that lists someone twice says so" {
 test "a roll with a bad name says what a name may be" {
   name = each("O'Neil", "Siân")
   before_starting(() => {
-    complaint = refusal_of("{name} 1 token-0123456789\n") else ""
+    complaint = complaint_about("{name} 1 token-0123456789\n") else ""
     expect complaint.contains(name) and complaint.contains(name_rule)
   })
 }
@@ -2134,7 +2125,7 @@ test "whatever is wrong with two lines of the roll, the refusal names a fault th
   before_starting(() => {
     token = if is_same_token { "first-token-0123456789" } else { "second-token-0123456789" }
     complaint =
-      refusal_of("{first.text()} 1 first-token-0123456789\n{second.text()} {role} {token}\n")
+      complaint_about("{first.text()} 1 first-token-0123456789\n{second.text()} {role} {token}\n")
 
     faults = [
       (name_rule, second is not (:plain | :longest)),
@@ -2152,27 +2143,29 @@ test "whatever is wrong with two lines of the roll, the refusal names a fault th
 
 const no_seats = "the gallery has no seats"
 
-fn extra_members(count: Int) -> Text {
-  List.filled_by(count, number => "member{number} 1 token-of-member{number}-0123456789\n").join("")
+// Cleo and the mayor are two of the council, and Pat is on the roll too.
+fn roll_with_council_of(size: Int) -> Text {
+  others = List.filled_by(size - 2, number => roll_of(["member{number}"]))
+  roll_of(["cleo", "mayor", "pat"]) + others.join("")
 }
 
 test "a server with more members than places starts, and warns that the gallery has no seats" {
-  with_program(main_with_eight_places, () => {
+  with_eight_places(() => {
     since = checkpoint()
-    restart_with(small_roll + dis_line)
+    restart_with(roll_with_council_of(5))
     expect not since.was_logged(no_seats)
 
-    restart_with(small_roll + extra_members(300))
+    restart_with(roll_with_council_of(304))
     expect since.was_logged(no_seats) and since.was_logged("ulimit")
     sign_in(["mayor"])
   })
 }
 
 test "whatever the council's size, the server warns just when it would turn all the public away" {
-  extra = each(0..8)
-  with_program(main_with_eight_places, () => {
+  size = each(4..12)
+  with_eight_places(() => {
     since = checkpoint()
-    restart_with(small_roll + extra_members(extra))
+    restart_with(roll_with_council_of(size))
     expect since.was_logged(no_seats) == is_turned_away("pat")
   })
 }
@@ -2266,8 +2259,8 @@ fn seen_of_turns(seed: Int, sets_clock: Bool) -> Text {
 
           wait(20s)
           start([])
-          for name in whole_council { close(name) }
-          sign_in(whole_council)
+          for name in everyone { close(name) }
+          sign_in(everyone)
         }
       }
 
