@@ -53,11 +53,12 @@ fn receive(connection: Str) -> Text {
   write_bytes(connection, "", 200ms).bytes().utf8_lossy().trim_end()
 }
 
-// Returns just the reply's first line, and drops the broadcasts around it.
-fn ask(connection: Str, line: Str) -> Text {
-  arrived = send(connection, line)
+fn reply_in(arrived: Str) -> Text {
   arrived.lines().first_where(it => it.starts_with("OK") or it.starts_with("ERR")) else ""
 }
+
+// Returns just the reply's first line, and drops the broadcasts around it.
+fn ask(connection: Str, line: Str) -> Text { reply_in(send(connection, line)) }
 
 fn must(connection: Str, lines: [Str]) {
   for line in lines { expect ask(connection, line).starts_with("OK") }
@@ -75,6 +76,45 @@ fn sign_in_on(connection: Str, name: Str) {
 // Gives each person a connection that has their name.
 fn sign_in(names: [Str]) {
   for name in names { sign_in_on(name, name) }
+}
+
+// Gives each person a new connection, in place of the one that has their name.
+fn reconnect(names: [Str]) {
+  for name in names { close(name) }
+  sign_in(names)
+}
+
+type Stop = shutdown | crash | power_failure
+
+// Stops the server in that way and starts it again. The named people then reconnect.
+fn restart_after(stop: Stop, names: [Str], down_for: Duration = 0s) {
+  match stop {
+    :shutdown => send_sigterm()
+    :crash => kill()
+    :power_failure => power_loss()
+  }
+
+  wait(down_for)
+  start([])
+  reconnect(names)
+}
+
+// Sends each line on its connection at the same time, and returns all that arrives on each.
+fn send_together(steps: [(Str, Str)]) -> List<Text> {
+  tasks.map(steps, ((connection, line)) => send(connection, line))
+}
+
+// A test that calls this runs many times, with the server's tasks in different orders.
+fn in_any_order<T>(steps: fn() -> T) -> T { simulate(only: [], steps) }
+
+// Returns the reply to each line, when they're all sent at the same time.
+fn race(steps: [(Str, Str)]) -> List<Text> {
+  in_any_order(() => send_together(steps)).map(arrived => reply_in(arrived))
+}
+
+// After a fault there may be no reply, or one that's in doubt. Any other has to be true.
+fn expect_true_reply(reply: Str, was_saved: Bool) {
+  if reply != "" and reply != "ERR maybe_saved" { expect was_saved == (reply == "OK") }
 }
 
 // Runs a scene in which the mayor is in the chair, item 1 is public and open, and item 2 is private
@@ -128,8 +168,7 @@ test "the clerk's agenda is saved, and the public doesn't see a private item's t
     expect send("ann", "ITEM public My own item") == "ERR not_clerk"
     expect send("ann", "AGENDA 1") == "OK 1\nITEM 2 private listed Sale of the depot"
 
-    power_loss()
-    start([])
+    restart_after(:power_failure, [])
     sign_in(["pat"])
     expect send("pat", "AGENDA")
       == "OK 2\nITEM 1 public listed Library hours\nITEM 2 private listed"
@@ -403,22 +442,19 @@ test "a member who declares an interest hears no more, on any connection or from
 
     for connection in ["ann", "ann's phone"] { expect receive(connection) == "" }
 
-    power_loss()
-    start([])
-    sign_in_on("ann again", "ann")
-    sign_in_on("mayor again", "mayor")
-    must("mayor again", ["SAY As I was saying"])
+    restart_after(:power_failure, ["ann", "mayor"])
+    must("mayor", ["SAY As I was saying"])
     for line in ["HISTORY 1", "HISTORY 1 1", "SAY Hello?", "DECLARE 1"] {
-      expect send("ann again", line) == "ERR excluded"
+      expect send("ann", line) == "ERR excluded"
     }
 
-    expect send("ann again", "AGENDA")
+    expect send("ann", "AGENDA")
       == "OK 2\nITEM 1 public open\nITEM 2 private listed Sale of the depot"
 
     // She's back for the next item, but the last one stays closed to her.
-    must("mayor again", ["CLOSE", "OPEN 2", "SAY Next"])
-    expect receive("ann again") == "NOTICE closed 1\nNOTICE opened 2\nLIVE 2 1 said mayor Next"
-    expect send("ann again", "HISTORY 1") == "ERR excluded"
+    must("mayor", ["CLOSE", "OPEN 2", "SAY Next"])
+    expect receive("ann") == "NOTICE closed 1\nNOTICE opened 2\nLIVE 2 1 said mayor Next"
+    expect send("ann", "HISTORY 1") == "ERR excluded"
   })
 }
 
@@ -573,8 +609,8 @@ test "a listener who reads nothing for a minute is dropped, and can catch up fro
     expect not dropped.bytes().contains(spoken[49])
     expect send("ann", "HISTORY 1 50") == "OK 0"
 
-    sign_in_on("bob again", "bob")
-    expect send("bob again", "HISTORY 1") == "OK 50\n{spoken.join("\n").replace("LIVE", "PAST")}"
+    reconnect(["bob"])
+    expect send("bob", "HISTORY 1") == "OK 50\n{spoken.join("\n").replace("LIVE", "PAST")}"
   })
 }
 
@@ -654,14 +690,12 @@ test "a speech ends when its time is up, even across a restart" {
   in_meeting(["ann"], () => {
     play([("ann", "QUEUE", "OK"), ("mayor", "CALL", "OK")])
     wait(100s)
-    power_loss()
-    start([])
-    sign_in_on("ann again", "ann")
+    restart_after(:power_failure, ["ann"])
     wait(75s)
-    expect send("ann again", "SAY Finally") == "OK\nLIVE 1 3 said ann Finally"
+    expect send("ann", "SAY Finally") == "OK\nLIVE 1 3 said ann Finally"
     wait(5s)
-    expect receive("ann again") == "LIVE 1 4 ended ann time_up"
-    expect send("ann again", "SAY One more thing") == "ERR no_floor"
+    expect receive("ann") == "LIVE 1 4 ended ann time_up"
+    expect send("ann", "SAY One more thing") == "ERR no_floor"
   })
 }
 
@@ -723,11 +757,9 @@ test "a suspended queue outlasts a power failure, and loses only a member with a
   in_meeting(["ann", "bob", "cy"], () => {
     move_amendment()
     must("cy", ["DECLARE 1"])
-    power_loss()
-    start([])
-    sign_in_on("mayor again", "mayor")
-    must("mayor again", ["STOP"])
-    expect send("mayor again", "DECIDE lost").ends_with(" resumed mayor ann")
+    restart_after(:power_failure, ["mayor"])
+    must("mayor", ["STOP"])
+    expect send("mayor", "DECIDE lost").ends_with(" resumed mayor ann")
   })
 }
 
@@ -903,16 +935,16 @@ test "words that can't be saved aren't broadcast" {
   })
 }
 
-// `simulate(only: [], …)` runs these many times, with the server's tasks in different orders.
 test "members who queue at once get a place each, and two calls at once give the floor to one" {
   in_meeting(["ann", "bob", "cy", "pat"], () => {
     sign_in_on("mayor's phone", "mayor")
-    calls = simulate(only: [], () => {
-      _ = tasks.map(["ann", "bob", "cy"], name => must(name, ["QUEUE"]))
-      tasks.map(["mayor", "mayor's phone"], connection => ask(connection, "CALL"))
+    calls = in_any_order(() => {
+      queued = send_together([("ann", "QUEUE"), ("bob", "QUEUE"), ("cy", "QUEUE")])
+      expect queued.all(arrived => reply_in(arrived) == "OK")
+      send_together([("mayor", "CALL"), ("mayor's phone", "CALL")])
     })
 
-    expect calls.sorted() == ["ERR floor_taken", "OK"]
+    expect calls.map(arrived => reply_in(arrived)).sorted() == ["ERR floor_taken", "OK"]
 
     heard = receive("pat")
     names = heard.lines()[..3].map(line => copy line.cut_last(' ').1 else "")
@@ -926,9 +958,8 @@ test "when the chair and a member speak at once, everyone gets each word once, i
   in_meeting(["ann", "bob", "pat"], () => {
     play([("ann", "QUEUE", "OK"), ("mayor", "CALL", "OK")])
     for name in ["bob", "pat"] { _ = receive(name) }
-    simulate(only: [], () => {
-      _ = tasks.map(["ann", "mayor"], name => send(name, "SAY one\nSAY two\nSAY three"))
-    })
+    speech = "SAY one\nSAY two\nSAY three"
+    _ = race([("ann", speech), ("mayor", speech)])
 
     heard = receive("pat")
     expect receive("bob") == heard
@@ -948,8 +979,7 @@ test "when words race with an exclusion, none from after it get through" {
       ("ann's phone", "DECLARE 1"),
       ("cleo", "PRIVATE 1"),
     ]
-    replies =
-      simulate(only: [], () => tasks.map(steps, ((connection, line)) => send(connection, line)))
+    replies = in_any_order(() => send_together(steps))
 
     // The clerk hears everything, so that's the order in which it happened.
     everything = "{replies[2]}\n{receive("cleo")}"
@@ -971,22 +1001,18 @@ test "when words race with an exclusion, none from after it get through" {
 test "whatever fails, what was confirmed or broadcast is kept, and so is an exclusion" {
   in_meeting(["ann", "pat"], () => {
     (declared, spoke) = simulate(() => (ask("ann", "DECLARE 1"), ask("mayor", "SAY Sensitive")))
-    heard = receive("pat")
+    (heard, heard_by_ann) = (receive("pat"), receive("ann"))
 
-    sign_in_on("pat again", "pat")
-    sign_in_on("ann again", "ann")
-    history = send("pat again", "HISTORY 1")
+    reconnect(["pat", "ann"])
+    history = send("pat", "HISTORY 1")
     for line in heard.lines() {
       if line.strip_prefix("LIVE ") is some(rest) { expect history.contains("PAST {rest}") }
     }
 
-    if spoke != "" and spoke != "ERR maybe_saved" {
-      expect history.contains("said mayor Sensitive") == (spoke == "OK")
-    }
-
+    expect_true_reply(spoke, was_saved: history.contains("said mayor Sensitive"))
     if declared == "OK" {
-      expect not receive("ann").contains("Sensitive")
-      expect send("ann again", "HISTORY 1") == "ERR excluded"
+      expect not heard_by_ann.contains("Sensitive")
+      expect send("ann", "HISTORY 1") == "ERR excluded"
     }
   })
 }
@@ -1062,12 +1088,10 @@ test "a point of order and the speech that it paused end with an abandoned item"
     wait(2m)
     expect receive("bob") == ""
 
-    kill()
-    start([])
-    for name in ["pat", "mayor"] { sign_in_on("{name} again", name) }
-    history = send("pat again", "HISTORY 1")
+    restart_after(:crash, ["pat", "mayor"])
+    history = send("pat", "HISTORY 1")
     expect history.starts_with("OK 8\n") and history.ends_with("\nPAST 1 8 abandoned cleo")
-    play([("mayor again", "HISTORY 1", "ERR excluded"), ("mayor again", "OPEN 2", "OK")])
+    play([("mayor", "HISTORY 1", "ERR excluded"), ("mayor", "OPEN 2", "OK")])
   })
 }
 
@@ -1085,9 +1109,7 @@ test "when abandoning races with a new chair and a speaker, nothing is recorded 
   debating_allowances(() => {
     sign_in_on("cleo's phone", "cleo")
     must("mayor", ["DECLARE 1"])
-    steps = [("cleo", "ABANDON"), ("cleo's phone", "CHAIR bob"), ("ann", "SAY Wait")]
-    replies =
-      simulate(only: [], () => tasks.map(steps, ((connection, line)) => ask(connection, line)))
+    replies = race([("cleo", "ABANDON"), ("cleo's phone", "CHAIR bob"), ("ann", "SAY Wait")])
 
     (under_mayor, _) = receive("pat").cut_text("NOTICE chair bob")
     is_abandoned = under_mayor.ends_with(" abandoned cleo\nNOTICE closed 1\n")
@@ -1105,13 +1127,13 @@ test "whatever fails, an item is abandoned wholly or not at all" {
     reply = simulate(() => ask("cleo", "ABANDON"))
     heard = receive("pat")
 
-    sign_in_on("pat again", "pat")
-    is_closed = send("pat again", "AGENDA").contains("ITEM 1 public closed")
-    expect send("pat again", "HISTORY 1 6")
+    reconnect(["pat"])
+    is_closed = send("pat", "AGENDA").contains("ITEM 1 public closed")
+    expect send("pat", "HISTORY 1 6")
       == if is_closed { "OK 1\nPAST 1 7 abandoned cleo" } else { "OK 0" }
-    expect send("pat again", "STATUS").contains("\nFLOOR ann ") == not is_closed
+    expect send("pat", "STATUS").contains("\nFLOOR ann ") == not is_closed
     if heard.contains("abandoned") or heard.contains("closed") { expect is_closed }
-    if reply != "" and reply != "ERR maybe_saved" { expect is_closed == (reply == "OK") }
+    expect_true_reply(reply, was_saved: is_closed)
   })
 }
 
@@ -1191,8 +1213,8 @@ test "the server doesn't start if a member who declared an interest is renamed o
     expect complaint.contains("put each name back on the roll")
 
     restart_with(usual_roll)
-    sign_in_on("pat again", "pat")
-    expect send("pat again", "HISTORY 1") == history
+    reconnect(["pat"])
+    expect send("pat", "HISTORY 1") == history
   })
 }
 
@@ -1200,8 +1222,8 @@ test "a former member may stay on the roll as one of the public, and is still ex
   debating_allowances(() => {
     must("ann", ["DECLARE 1"])
     restart_with(roll_of(everyone_but(["bob"])).replace("ann 1", "ann 0"))
-    sign_in_on("ann again", "ann")
-    play([("ann again", "HISTORY 1", "ERR excluded"), ("ann again", "HISTORY 2", "OK 0")])
+    reconnect(["ann"])
+    play([("ann", "HISTORY 1", "ERR excluded"), ("ann", "HISTORY 2", "OK 0")])
   })
 }
 
@@ -1246,9 +1268,8 @@ test "however the roll changes, the server runs only if all who declared an inte
 
     start([])
     for (member, item) in declared {
-      sign_in_on("again", member.name)
-      expect send("again", "HISTORY {item}") == "ERR excluded"
-      close("again")
+      reconnect([member.name])
+      expect send(member.name, "HISTORY {item}") == "ERR excluded"
     }
   })
 }
@@ -1263,8 +1284,8 @@ test "a server that refuses its roll records nothing, even the end of a turn tha
     // With the clock put back, Ann's turn goes on unless its end was recorded.
     move_clock(-11m)
     restart_with(usual_roll)
-    sign_in_on("ann again", "ann")
-    expect send("ann again", "SAY As I was saying") == "OK\nLIVE 1 6 said ann As I was saying"
+    reconnect(["ann"])
+    expect send("ann", "SAY As I was saying") == "OK\nLIVE 1 6 said ann As I was saying"
   })
 }
 
@@ -1273,11 +1294,11 @@ test "a chair's interest outlasts their role, and as a clerk they can't abandon 
     must("mayor", ["DECLARE 1"])
     must("ann", ["DECLARE 1"])
     restart_with(usual_roll.replace("ann 1", "ann 2").replace("mayor 1", "mayor 0"))
-    for name in ["cleo", "ann"] { sign_in_on("{name} again", name) }
+    reconnect(["cleo", "ann"])
     play([
-      ("ann again", "ABANDON", "ERR excluded"),
-      ("cleo again", "ABANDON", "OK"),
-      ("ann again", "ABANDON", "ERR no_open_item"),
+      ("ann", "ABANDON", "ERR excluded"),
+      ("cleo", "ABANDON", "OK"),
+      ("ann", "ABANDON", "ERR no_open_item"),
     ])
   })
 }
@@ -1286,8 +1307,8 @@ test "a clerk who is excluded from an item isn't told whether its chair has an i
   debating_allowances(() => {
     must("ann", ["DECLARE 1"])
     restart_with(usual_roll.replace("ann 1", "ann 2"))
-    sign_in_on("ann again", "ann")
-    expect send("ann again", "ABANDON") == "ERR excluded"
+    reconnect(["ann"])
+    expect send("ann", "ABANDON") == "ERR excluded"
   })
 }
 
@@ -1413,16 +1434,14 @@ test "an open vote holds up the debate, but not the queue or a point of order" {
 test "votes stand through a crash and a new chair, but not their member's interest" {
   debating_budget(() => {
     divide([("mayor", "for"), ("ann", "for"), ("bob", "against"), ("di", "against")])
-    kill()
-    start([])
-    for name in ["mayor", "cleo", "ann"] { sign_in_on("{name} again", name) }
+    restart_after(:crash, ["mayor", "cleo", "ann"])
     play([
-      ("mayor again", "DECLARE 1", "OK"),
-      ("mayor again", "COUNT", "ERR excluded"),
-      ("cleo again", "CHAIR ann", "OK"),
-      ("ann again", "COUNT for", "ERR not_tied"),
+      ("mayor", "DECLARE 1", "OK"),
+      ("mayor", "COUNT", "ERR excluded"),
+      ("cleo", "CHAIR ann", "OK"),
+      ("ann", "COUNT for", "ERR not_tied"),
     ])
-    expect lines_from("ann again", "COUNT") == """
+    expect lines_from("ann", "COUNT") == """
       LIVE 1 17 votes for 1 ann
       LIVE 1 18 votes against 2 bob di
       LIVE 1 19 votes abstain 0
@@ -1517,9 +1536,10 @@ test "votes stand when their members leave the roll, and are listed in byte orde
   debating_budget(() => {
     divide([("di", "for"), ("bob", "for"), ("ann", "for")])
     restart_with(roll_of(everyone_but(["di"]) + ["Zed"]).replace("bob 1", "bob 0"))
-    for name in ["mayor", "bob", "Zed"] { sign_in_on("{name} again", name) }
-    play([("bob again", "VOTE against", "ERR not_member"), ("Zed again", "VOTE for", "OK")])
-    expect lines_from("mayor again", "COUNT").starts_with("LIVE 1 16 votes for 4 Zed ann bob di\n")
+    reconnect(["mayor", "bob"])
+    sign_in(["Zed"])
+    play([("bob", "VOTE against", "ERR not_member"), ("Zed", "VOTE for", "OK")])
+    expect lines_from("mayor", "COUNT").starts_with("LIVE 1 16 votes for 4 Zed ann bob di\n")
   })
 }
 
@@ -1540,15 +1560,13 @@ test "when votes and an interest race with two counts, one count has just what c
   debating_budget(() => {
     divide([("mayor", "for"), ("ann", "for"), ("bob", "for"), ("cy", "for")])
     sign_in_on("mayor's phone", "mayor")
-    steps = [
+    replies = race([
       ("mayor", "COUNT"),
       ("mayor's phone", "COUNT"),
       ("ann", "VOTE abstain"),
       ("di", "VOTE against"),
       ("cy", "DECLARE 1"),
-    ]
-    replies =
-      simulate(only: [], () => tasks.map(steps, ((connection, line)) => ask(connection, line)))
+    ])
     expect replies[..2].sorted() == ["ERR no_vote", "OK"]
 
     (earlier, rest) = receive("pat").cut_text(" votes for ")
@@ -1573,9 +1591,9 @@ test "whatever fails, a confirmed vote stands, and there's all of a count or non
     (voted, counted) = simulate(() => (ask("di", "VOTE abstain"), ask("mayor", "COUNT for")))
     heard = receive("pat")
 
-    sign_in_on("pat again", "pat")
-    history = send("pat again", "HISTORY 1 14").lines()[1..].map(line => copy line[10..])
-    status = send("pat again", "STATUS")
+    reconnect(["pat"])
+    history = send("pat", "HISTORY 1 14").lines()[1..].map(line => copy line[10..])
+    status = send("pat", "STATUS")
     has_voted = history.first() == "voted di abstain"
     is_counted = not status.contains("VOTES")
     abstaining = if has_voted { "abstain 2 cy di" } else { "abstain 1 cy" }
@@ -1591,8 +1609,8 @@ test "whatever fails, a confirmed vote stands, and there's all of a count or non
     expect status.ends_with(if is_counted { "\nQUEUE di cy" } else { "\nVOTES {abstaining}" })
 
     if heard.contains(" votes ") { expect is_counted }
-    if voted != "" and voted != "ERR maybe_saved" { expect has_voted == (voted == "OK") }
-    if counted != "" and counted != "ERR maybe_saved" { expect is_counted == (counted == "OK") }
+    expect_true_reply(voted, was_saved: has_voted)
+    expect_true_reply(counted, was_saved: is_counted)
   })
 }
 
@@ -1645,12 +1663,8 @@ test "a decision is listed with its question and its totals, for everyone and af
       """
     for name in ["pat", "cleo", "ann"] { expect listing(name) == expected }
 
-    kill()
-    start([])
-    for name in ["pat", "cleo", "ann"] {
-      sign_in_on("{name} again", name)
-      expect listing("{name} again") == expected
-    }
+    restart_after(:crash, ["pat", "cleo", "ann"])
+    for name in ["pat", "cleo", "ann"] { expect listing(name) == expected }
   })
 }
 
@@ -1771,12 +1785,9 @@ test "a list that races with a count, and then an exclusion, has all of the deci
   deciding_budget(() => {
     divide([("ann", "for"), ("bob", "against")])
     _ = receive("pat")
-    heard = simulate(only: [], () => {
-      [("mayor", "COUNT for"), ("cleo", "PRIVATE 1")].map(rival => {
-        steps = [rival, ("pat", "DECISIONS\nDECISIONS")]
-        replies = tasks.map(steps, ((connection, line)) => send(connection, line))
-        replies[1]
-      })
+    heard = in_any_order(() => {
+      rivals = [("mayor", "COUNT for"), ("cleo", "PRIVATE 1")]
+      rivals.map(rival => send_together([rival, ("pat", "DECISIONS\nDECISIONS")])[1])
     })
 
     (earlier, later) = heard.join("\n").cut_text("NOTICE private 1")
@@ -1796,11 +1807,11 @@ test "whatever fails, a decision is listed just if its transcript has it" {
     divide([("ann", "for"), ("bob", "abstain")])
     reply = simulate(() => ask("mayor", "COUNT"))
 
-    sign_in_on("pat again", "pat")
-    is_decided = send("pat again", "HISTORY 1").contains("PAST 1 15 decided carried")
-    expect send("pat again", "DECISIONS")
+    reconnect(["pat"])
+    is_decided = send("pat", "HISTORY 1").contains("PAST 1 15 decided carried")
+    expect send("pat", "DECISIONS")
       == if is_decided { "OK 1\nDECISION 1 15 carried 1/0/1 amendment bob By 2%" } else { "OK 0" }
-    if reply != "" and reply != "ERR maybe_saved" { expect is_decided == (reply == "OK") }
+    expect_true_reply(reply, was_saved: is_decided)
   })
 }
 
@@ -1840,18 +1851,16 @@ test "a repeated decision doesn't land on the next question, even after a crash"
     expect ask("mayor", "AT 1 8 DECIDE carried") == "OK"
     expect ask("mayor", "AT 1 8 DECIDE carried") == "ERR moved_on"
 
-    kill()
-    start([])
-    for name in ["mayor", "ann", "bob"] { sign_in_on("{name} again", name) }
+    restart_after(:crash, ["mayor", "ann", "bob"])
     play([
-      ("mayor again", "AT 1 8 DECIDE carried", "ERR moved_on"),
-      ("mayor again", "AT 1 10 DIVIDE", "OK"),
-      ("ann again", "AT 1 10 VOTE for", "ERR moved_on"),
-      ("ann again", "AT 1 11 VOTE for", "OK"),
-      ("bob again", "AT 1 11 VOTE for", "OK"),
-      ("mayor again", "AT 1 11 COUNT", "OK"),
+      ("mayor", "AT 1 8 DECIDE carried", "ERR moved_on"),
+      ("mayor", "AT 1 10 DIVIDE", "OK"),
+      ("ann", "AT 1 10 VOTE for", "ERR moved_on"),
+      ("ann", "AT 1 11 VOTE for", "OK"),
+      ("bob", "AT 1 11 VOTE for", "OK"),
+      ("mayor", "AT 1 11 COUNT", "OK"),
     ])
-    expect listing("ann again") == """
+    expect listing("ann") == """
       OK 2
       DECISION 1 9 carried - amendment bob By 2%
       DECISION 1 17 carried 2/0/0 motion ann Raise the tax
@@ -1934,8 +1943,7 @@ test "when one decision is sent on three connections at once, it ends just its o
     take_turn("bob", ["AMEND By 2%"])
     connections = ["mayor", "mayor's phone", "mayor's tablet"]
     for connection in connections[1..] { sign_in_on(connection, "mayor") }
-    replies =
-      simulate(only: [], () => tasks.map(connections, it => ask(it, "AT 1 8 DECIDE carried")))
+    replies = race(connections.map(it => (it, "AT 1 8 DECIDE carried")))
 
     expect replies.sorted() == ["ERR moved_on", "ERR moved_on", "OK"]
     expect listing("pat") == "OK 1\nDECISION 1 9 carried - amendment bob By 2%"
@@ -1945,9 +1953,7 @@ test "when one decision is sent on three connections at once, it ends just its o
 test "when a STOP races with the end of its point of order, the speech goes on" {
   opening_budget(() => {
     play([("ann", "QUEUE", "OK"), ("mayor", "CALL", "OK"), ("bob", "POINT", "OK")])
-    steps = [("mayor", "AT 1 3 STOP"), ("bob", "AT 1 3 YIELD")]
-    replies =
-      simulate(only: [], () => tasks.map(steps, ((connection, line)) => ask(connection, line)))
+    replies = race([("mayor", "AT 1 3 STOP"), ("bob", "AT 1 3 YIELD")])
 
     expect replies.sorted() == ["ERR moved_on", "OK"]
     expect listing("pat", "STATUS").contains("\nFLOOR ann ")
@@ -1960,13 +1966,10 @@ test "whatever fails, a decision that's sent again with AT is made just once" {
     take_turn("bob", ["AMEND By 2%"])
     _ = simulate(() => ask("mayor", "AT 1 8 DECIDE carried"))
 
-    kill()
-    start([])
-    sign_in_on("mayor again", "mayor")
-    is_decided = listing("mayor again") != "OK 0"
-    expect ask("mayor again", "AT 1 8 DECIDE carried")
-      == if is_decided { "ERR moved_on" } else { "OK" }
-    expect listing("mayor again") == "OK 1\nDECISION 1 9 carried - amendment bob By 2%"
+    restart_after(:crash, ["mayor"])
+    is_decided = listing("mayor") != "OK 0"
+    expect ask("mayor", "AT 1 8 DECIDE carried") == if is_decided { "ERR moved_on" } else { "OK" }
+    expect listing("mayor") == "OK 1\nDECISION 1 9 carried - amendment bob By 2%"
   })
 }
 
@@ -2207,9 +2210,7 @@ test "a speech lasts its true time, though the clock is set back or forward an h
 
 test "a speech's time runs on while the server is down" {
   ann_has_the_floor(() => {
-    send_sigterm()
-    wait(100s)
-    start([])
+    restart_after(:shutdown, [], down_for: 100s)
     expect anns_seconds() == 500
   })
 }
@@ -2221,9 +2222,9 @@ test "a speech gains no time if the clock is set back while the server is down" 
     start([])
     expect anns_seconds() == 600
 
-    sign_in_on("pat again", "pat")
+    reconnect(["pat"])
     wait(600s)
-    expect receive("pat again") == "LIVE 1 3 ended ann time_up"
+    expect receive("pat") == "LIVE 1 3 ended ann time_up"
   })
 }
 
@@ -2248,19 +2249,11 @@ fn seen_of_turns(seed: Int, sets_clock: Bool) -> Text {
             _ = ask(name, line)
           }
         }
-        :restart | :crash => {
+        :restart => restart_after(:shutdown, everyone, down_for: 20s)
+        :crash => {
           // If it crashed in the very instant after the clock was set, nothing would show that.
-          if step is :crash {
-            wait(1s)
-            kill()
-          } else {
-            send_sigterm()
-          }
-
-          wait(20s)
-          start([])
-          for name in everyone { close(name) }
-          sign_in(everyone)
+          wait(1s)
+          restart_after(:crash, everyone, down_for: 20s)
         }
       }
 
