@@ -36,7 +36,11 @@ fn everyone_but(absent: [Str]) -> List<Str> { everyone.filter(name => not absent
 
 const usual_roll: Text = roll_of(everyone)
 
-const usual_rules = "speech_seconds=180 speeches=2 amendment_depth=1 point_seconds=30 points=1"
+const usual_rules = "speech_seconds=600 speeches=100 amendment_depth=2 point_seconds=60 points=2"
+const strict_rules = "speech_seconds=180 speeches=2 amendment_depth=1 point_seconds=30 points=1"
+
+const usual_agenda: List<Str> = ["public Budget", "private Rent"]
+const public_agenda: List<Str> = ["public Budget", "public Roads", "public Parks"]
 
 const flags: List<Str> = ["--listen", "127.0.0.1:8090", "--roll", "roll.txt"]
 
@@ -117,16 +121,63 @@ fn expect_true_reply(reply: Str, was_saved: Bool) {
   if reply != "" and reply != "ERR maybe_saved" { expect was_saved == (reply == "OK") }
 }
 
-// Runs a scene in which the mayor is in the chair, item 1 is public and open, and item 2 is private
-// and yet to come. The named people then sign in.
-fn in_meeting(names: [Str], scene: fn()) {
+// Runs a scene in which the mayor is in the chair and has just opened item 1. Cleo, the mayor and
+// the named people are signed in, and have nothing waiting to be read.
+fn in_meeting(names: [Str], rules: Str = usual_rules, agenda: [Str] = usual_agenda, scene: fn()) {
   with_server(() => {
     sign_in(["cleo", "mayor"])
-    must("cleo", ["CHAIR mayor", "ITEM public Library hours", "ITEM private Sale of the depot"])
-    must("cleo", ["RULES {usual_rules}"])
+    must("cleo", ["RULES {rules}", "CHAIR mayor"])
+    for item in agenda { must("cleo", ["ITEM {item}"]) }
     must("mayor", ["OPEN 1"])
     _ = receive("cleo")
-    sign_in(names)
+    sign_in(names.filter(name => name is not ("cleo" | "mayor")))
+    scene()
+  })
+}
+
+// The member queues and is called.
+fn give_floor(name: Str) { play([(name, "QUEUE", "OK"), ("mayor", "CALL", "OK")]) }
+
+// The member is given the floor, sends these lines and yields.
+fn take_turn(name: Str, lines: [Str]) {
+  give_floor(name)
+  must(name, lines)
+  must(name, ["YIELD"])
+}
+
+// Ann moves a motion, and Bob moves an amendment to it and keeps the floor. That makes seven lines,
+// and one more for each member who is left waiting to speak on the motion.
+fn move_amendment(waiting: [Str]) {
+  give_floor("ann")
+  must("ann", ["MOVE Raise the tax"])
+  for name in ["bob"] + waiting { must(name, ["QUEUE"]) }
+  play([("ann", "YIELD", "OK"), ("mayor", "CALL", "OK"), ("bob", "AMEND By 2%", "OK")])
+}
+
+// The mayor opens a vote, and these members vote in turn.
+fn divide(votes: [(Str, Str)]) {
+  must("mayor", ["DIVIDE"])
+  for (name, choice) in votes { expect ask(name, "VOTE {choice}") == "OK" }
+}
+
+// Runs a scene in which Bob has the floor on his amendment, and Ann is waiting to speak on her
+// motion. Item 1 has eight lines, and every item is public. Cy and Di haven't signed in.
+fn during_amendment(scene: fn()) {
+  present = everyone_but(["cy", "di"])
+  in_meeting(present, agenda: public_agenda, () => {
+    move_amendment(waiting: ["ann"])
+    for name in present { _ = receive(name) }
+    scene()
+  })
+}
+
+// Runs a scene in which Bob has yielded, so that his amendment can be decided. Item 1 has eight
+// lines and one for each who is waiting, and every item is public.
+fn ready_to_decide(rules: Str = usual_rules, waiting: [Str] = [], scene: fn()) {
+  in_meeting(everyone, rules, public_agenda, () => {
+    move_amendment(waiting)
+    must("bob", ["YIELD"])
+    for name in everyone { _ = receive(name) }
     scene()
   })
 }
@@ -163,15 +214,14 @@ test "the server doesn't start with a roll that's unclear" {
 test "the clerk's agenda is saved, and the public doesn't see a private item's title" {
   with_server(() => {
     sign_in(["cleo", "ann"])
-    expect send("cleo", "ITEM public Library hours") == "OK 1"
-    expect send("cleo", "ITEM private Sale of the depot") == "OK 2"
+    expect send("cleo", "ITEM public Budget") == "OK 1"
+    expect send("cleo", "ITEM private Rent") == "OK 2"
     expect send("ann", "ITEM public My own item") == "ERR not_clerk"
-    expect send("ann", "AGENDA 1") == "OK 1\nITEM 2 private listed Sale of the depot"
+    expect send("ann", "AGENDA 1") == "OK 1\nITEM 2 private listed Rent"
 
     restart_after(:power_failure, [])
     sign_in(["pat"])
-    expect send("pat", "AGENDA")
-      == "OK 2\nITEM 1 public listed Library hours\nITEM 2 private listed"
+    expect send("pat", "AGENDA") == "OK 2\nITEM 1 public listed Budget\nITEM 2 private listed"
   })
 }
 
@@ -292,7 +342,7 @@ fn seen_from_full_gallery(is_debated: Bool) -> Text {
   var seen = ""
   with_eight_places(() => {
     sign_in(["cleo", "mayor", "ann", "bob", "cy"])
-    must("cleo", ["CHAIR mayor", "ITEM private Sale of the depot", "RULES {usual_rules}"])
+    must("cleo", ["CHAIR mayor", "ITEM private Rent", "RULES {usual_rules}"])
     must("mayor", ["OPEN 1"])
     for number in 0..2 { sign_in_on("cleo's phone {number}", "cleo") }
     sign_in(["pat"])
@@ -325,7 +375,7 @@ test "whoever comes to a full server, and whatever is said in private, nobody lo
 ) {
   with_eight_places(() => {
     sign_in(["cleo", "mayor", "cy"])
-    must("cleo", ["CHAIR mayor", "ITEM private Sale of the depot", "RULES {usual_rules}"])
+    must("cleo", ["CHAIR mayor", "ITEM private Rent", "RULES {usual_rules}"])
     must("mayor", ["OPEN 1"])
     must("cy", ["DECLARE 1"])
     sign_in(["pat", "ann", "bob"])
@@ -350,7 +400,7 @@ test "whoever comes to a full server, and whatever is said in private, nobody lo
 test "the clerk appoints a member to the chair, who takes the items one at a time" {
   with_server(() => {
     sign_in(["cleo", "mayor", "ann", "pat"])
-    must("cleo", ["ITEM public Library hours", "ITEM private Sale of the depot"])
+    must("cleo", ["ITEM public Budget", "ITEM private Rent"])
     play([
       ("ann", "CHAIR ann", "ERR not_clerk"),
       ("cleo", "CHAIR pat", "ERR not_member"),
@@ -448,8 +498,7 @@ test "a member who declares an interest hears no more, on any connection or from
       expect send("ann", line) == "ERR excluded"
     }
 
-    expect send("ann", "AGENDA")
-      == "OK 2\nITEM 1 public open\nITEM 2 private listed Sale of the depot"
+    expect send("ann", "AGENDA") == "OK 2\nITEM 1 public open\nITEM 2 private listed Rent"
 
     // She's back for the next item, but the last one stays closed to her.
     must("mayor", ["CLOSE", "OPEN 2", "SAY Next"])
@@ -615,7 +664,7 @@ test "a listener who reads nothing for a minute is dropped, and can catch up fro
 }
 
 test "members speak in the order that they queued, and only while they have the floor" {
-  in_meeting(["ann", "bob", "cy", "pat"], () => {
+  in_meeting(["ann", "bob", "cy", "pat"], strict_rules, () => {
     play([
       ("mayor", "CALL", "ERR queue_empty"),
       ("bob", "QUEUE", "OK"),
@@ -656,8 +705,8 @@ test "members speak in the order that they queued, and only while they have the 
 }
 
 test "the clerk's rules limit speeches, and new rules begin with the next item" {
-  in_meeting(["ann"], () => {
-    must("cleo", ["RULES {usual_rules.replace("speeches=2", "speeches=1")}"])
+  in_meeting(["ann"], strict_rules, () => {
+    must("cleo", ["RULES {strict_rules.replace("speeches=2", "speeches=1")}"])
     for allowed in [2, 1] {
       for _ in 0..allowed {
         must("ann", ["QUEUE"])
@@ -671,7 +720,7 @@ test "the clerk's rules limit speeches, and new rules begin with the next item" 
 }
 
 test "a member who declares an interest loses the floor and their place in the queue" {
-  in_meeting(["ann", "bob"], () => {
+  in_meeting(["ann", "bob"], strict_rules, () => {
     play([
       ("ann", "QUEUE", "OK"),
       ("mayor", "CALL", "OK"),
@@ -687,8 +736,8 @@ test "a member who declares an interest loses the floor and their place in the q
 }
 
 test "a speech ends when its time is up, even across a restart" {
-  in_meeting(["ann"], () => {
-    play([("ann", "QUEUE", "OK"), ("mayor", "CALL", "OK")])
+  in_meeting(["ann"], strict_rules, () => {
+    give_floor("ann")
     wait(100s)
     restart_after(:power_failure, ["ann"])
     wait(75s)
@@ -699,31 +748,13 @@ test "a speech ends when its time is up, even across a restart" {
   })
 }
 
-// Ann has moved a motion, and Bob has moved an amendment to it, on which he has the floor. Cy, the
-// mayor and Ann are waiting to speak on the motion, in that order.
-fn move_amendment() {
-  play([
-    ("ann", "QUEUE", "OK"),
-    ("mayor", "CALL", "OK"),
-    ("ann", "MOVE That the library opens on Sundays", "OK"),
-    ("bob", "QUEUE", "OK"),
-    ("cy", "QUEUE", "OK"),
-    ("mayor", "QUEUE", "OK"),
-    ("ann", "QUEUE", "OK"),
-    ("ann", "YIELD", "OK"),
-    ("mayor", "CALL", "OK"),
-    ("bob", "AMEND Add: in winter", "OK"),
-  ])
-}
-
 test "an amendment has its own queue, and the motion's resumes when it ends" {
   outcome = each("carried", "lost", "withdrawn")
-  in_meeting(["ann", "bob", "cy", "pat"], () => {
-    move_amendment()
-    expect send("pat", "HISTORY 1 2")
-      .contains("PAST 1 3 motion ann That the library opens on Sundays")
+  in_meeting(["ann", "bob", "cy", "pat"], strict_rules, () => {
+    move_amendment(waiting: ["cy", "mayor", "ann"])
+    expect send("pat", "HISTORY 1 2").contains("PAST 1 3 motion ann Raise the tax")
     play([
-      ("bob", "AMEND Add: only", "ERR too_deep"),
+      ("bob", "AMEND From May", "ERR too_deep"),
       ("bob", "MOVE That we go home", "ERR undecided"),
       ("cy", "AMEND Out of turn", "ERR no_floor"),
       ("cy", "UNQUEUE", "ERR not_queued"),
@@ -755,7 +786,7 @@ test "an amendment has its own queue, and the motion's resumes when it ends" {
 
 test "a suspended queue outlasts a power failure, and loses only a member with an interest" {
   in_meeting(["ann", "bob", "cy"], () => {
-    move_amendment()
+    move_amendment(waiting: ["cy", "mayor", "ann"])
     must("cy", ["DECLARE 1"])
     restart_after(:power_failure, ["mayor"])
     must("mayor", ["STOP"])
@@ -764,7 +795,7 @@ test "a suspended queue outlasts a power failure, and loses only a member with a
 }
 
 test "a point of order takes the floor, and then gives it back" {
-  in_meeting(["ann", "bob", "cy", "pat"], () => {
+  in_meeting(["ann", "bob", "cy", "pat"], strict_rules, () => {
     play([("ann", "QUEUE", "OK"), ("mayor", "CALL", "OK"), ("ann", "POINT", "ERR own_speech")])
     wait(60s)
     play([
@@ -791,8 +822,8 @@ test "a point of order takes the floor, and then gives it back" {
 }
 
 test "a latecomer can ask where the debate stands, unless they're excluded from it" {
-  in_meeting(["ann", "bob", "cy"], () => {
-    move_amendment()
+  in_meeting(["ann", "bob", "cy"], strict_rules, () => {
+    move_amendment(waiting: ["cy", "mayor", "ann"])
     sign_in(["pat"])
     expect send("pat", "STATUS").ends_with("\nQUEUE\nFLOOR bob 180")
     must("cy", ["QUEUE", "POINT"])
@@ -800,20 +831,20 @@ test "a latecomer can ask where the debate stands, unless they're excluded from 
     expect send("pat", "STATUS") == """
       OK 11
       CHAIR mayor
-      RULES {usual_rules}
-      ITEM 1 public open Library hours
+      RULES {strict_rules}
+      ITEM 1 public open Budget
       QUESTION discussion
       QUEUE
-      QUESTION motion ann That the library opens on Sundays
+      QUESTION motion ann Raise the tax
       QUEUE cy mayor ann
-      QUESTION amendment bob Add: in winter
+      QUESTION amendment bob By 2%
       QUEUE cy
       POINT cy 30
       PAUSED bob 180
       """
 
     must("cy", ["DECLARE 1"])
-    expect send("cy", "STATUS") == "OK 3\nCHAIR mayor\nRULES {usual_rules}\nITEM 1 public open"
+    expect send("cy", "STATUS") == "OK 3\nCHAIR mayor\nRULES {strict_rules}\nITEM 1 public open"
   })
 }
 
@@ -830,7 +861,7 @@ test "a speaker whose line is too long is told so, and stays connected" {
 
 test "a speaker may take over a minute to type a line" {
   in_meeting(["ann"], () => {
-    play([("ann", "QUEUE", "OK"), ("mayor", "CALL", "OK")])
+    give_floor("ann")
     for word in ["SAY ", "I ", "type ", "slowly"] {
       _ = write_bytes("ann", word, 100ms)
       wait(20s)
@@ -905,8 +936,8 @@ test "a person may send 1,000 commands and then 10 a second, and listings don't 
 }
 
 test "a turn that ran out while the disk was full is ended once there's room" {
-  in_meeting(["ann"], () => {
-    play([("ann", "QUEUE", "OK"), ("mayor", "CALL", "OK")])
+  in_meeting(["ann"], strict_rules, () => {
+    give_floor("ann")
     set_disk_fault(:full)
     wait(200s)
     expect receive("ann") == "LIVE 1 2 floor ann 180"
@@ -936,7 +967,7 @@ test "words that can't be saved aren't broadcast" {
 }
 
 test "members who queue at once get a place each, and two calls at once give the floor to one" {
-  in_meeting(["ann", "bob", "cy", "pat"], () => {
+  in_meeting(["ann", "bob", "cy", "pat"], strict_rules, () => {
     sign_in_on("mayor's phone", "mayor")
     calls = in_any_order(() => {
       queued = send_together([("ann", "QUEUE"), ("bob", "QUEUE"), ("cy", "QUEUE")])
@@ -956,7 +987,7 @@ test "members who queue at once get a place each, and two calls at once give the
 
 test "when the chair and a member speak at once, everyone gets each word once, in the same order" {
   in_meeting(["ann", "bob", "pat"], () => {
-    play([("ann", "QUEUE", "OK"), ("mayor", "CALL", "OK")])
+    give_floor("ann")
     for name in ["bob", "pat"] { _ = receive(name) }
     speech = "SAY one\nSAY two\nSAY three"
     _ = race([("ann", speech), ("mayor", speech)])
@@ -1017,70 +1048,47 @@ test "whatever fails, what was confirmed or broadcast is kept, and so is an excl
   })
 }
 
-// Runs a scene in which the mayor is chairing item 1, which has five lines. Ann has the floor on
-// her amendment, and Bob is waiting to speak on her motion. Everyone has read what they were sent.
-fn debating_allowances(scene: fn()) {
-  with_server(() => {
-    sign_in(everyone)
-    must("cleo", [
-      "RULES speech_seconds=600 speeches=2 amendment_depth=2 point_seconds=60 points=2",
-      "CHAIR mayor",
-      "ITEM public Allowances",
-      "ITEM public Roads",
-    ])
-    play([
-      ("mayor", "OPEN 1", "OK"),
-      ("ann", "QUEUE", "OK"),
-      ("mayor", "CALL", "OK"),
-      ("ann", "MOVE Raise them", "OK"),
-      ("bob", "QUEUE", "OK"),
-      ("ann", "AMEND By 2%", "OK"),
-    ])
-    for name in everyone { _ = receive(name) }
-    scene()
-  })
-}
-
 test "when every member has declared an interest, the clerk abandons the item" {
-  debating_allowances(() => {
+  during_amendment(() => {
+    sign_in(["cy", "di"])
     members = everyone_but(["cleo", "pat"])
     for name in members { must(name, ["DECLARE 1"]) }
-    for name in ["cleo", "pat"] { expect receive(name).ends_with("LIVE 1 11 interest di") }
+    for name in ["cleo", "pat"] { expect receive(name).ends_with("LIVE 1 14 interest di") }
 
-    expect send("cleo", "ABANDON") == "OK\nLIVE 1 12 abandoned cleo\nNOTICE closed 1"
-    expect receive("pat") == "LIVE 1 12 abandoned cleo\nNOTICE closed 1"
+    expect send("cleo", "ABANDON") == "OK\nLIVE 1 15 abandoned cleo\nNOTICE closed 1"
+    expect receive("pat") == "LIVE 1 15 abandoned cleo\nNOTICE closed 1"
     for name in members { expect receive(name) == "NOTICE closed 1" }
     expect ask("mayor", "OPEN 2") == "OK"
   })
 }
 
 test "only a clerk abandons an item, and only while its chair has an interest in it" {
-  debating_allowances(() => {
+  during_amendment(() => {
     play([
       ("cleo", "ABANDON", "ERR has_chair"),
       ("cleo", "ABANDON 1", "ERR bad_request"),
       ("mayor", "DECLARE 1", "OK"),
       ("mayor", "ABANDON", "ERR not_clerk"),
-      ("bob", "ABANDON", "ERR not_clerk"),
+      ("ann", "ABANDON", "ERR not_clerk"),
       ("pat", "ABANDON", "ERR not_clerk"),
       ("cleo", "STOP", "ERR not_member"),
       ("cleo", "DECIDE lost", "ERR not_member"),
       ("cleo", "CLOSE", "ERR not_chair"),
-      ("cleo", "CHAIR bob", "OK"),
+      ("cleo", "CHAIR ann", "OK"),
       ("cleo", "ABANDON", "ERR has_chair"),
     ])
-    expect ask("pat", "HISTORY 1") == "OK 6"
-    expect send("pat", "STATUS").contains("\nFLOOR ann ")
+    expect ask("pat", "HISTORY 1") == "OK 9"
+    expect send("pat", "STATUS").contains("\nFLOOR bob ")
   })
 }
 
 test "a point of order and the speech that it paused end with an abandoned item" {
-  debating_allowances(() => {
-    play([("bob", "POINT", "OK"), ("mayor", "DECLARE 1", "OK")])
+  during_amendment(() => {
+    play([("ann", "POINT", "OK"), ("mayor", "DECLARE 1", "OK")])
     for name in ["ann", "bob"] { _ = receive(name) }
     must("cleo", ["ABANDON"])
     for name in ["ann", "bob"] {
-      expect receive(name) == "LIVE 1 8 abandoned cleo\nNOTICE closed 1"
+      expect receive(name) == "LIVE 1 11 abandoned cleo\nNOTICE closed 1"
       expect send(name, "SAY Wait") == "ERR no_open_item"
     }
 
@@ -1090,48 +1098,49 @@ test "a point of order and the speech that it paused end with an abandoned item"
 
     restart_after(:crash, ["pat", "mayor"])
     history = send("pat", "HISTORY 1")
-    expect history.starts_with("OK 8\n") and history.ends_with("\nPAST 1 8 abandoned cleo")
+    expect history.starts_with("OK 11\n") and history.ends_with("\nPAST 1 11 abandoned cleo")
     play([("mayor", "HISTORY 1", "ERR excluded"), ("mayor", "OPEN 2", "OK")])
   })
 }
 
 test "the public hears only that an abandoned private item has closed" {
-  debating_allowances(() => {
+  during_amendment(() => {
     play([("cleo", "PRIVATE 1", "OK"), ("mayor", "DECLARE 1", "OK"), ("cleo", "ABANDON", "OK")])
     expect receive("pat") == "NOTICE private 1\nNOTICE closed 1"
-    expect send("pat", "AGENDA") == "OK 2\nITEM 1 private closed\nITEM 2 public listed Roads"
+    expect send("pat", "AGENDA")
+      == "OK 3\nITEM 1 private closed\nITEM 2 public listed Roads\nITEM 3 public listed Parks"
     expect send("mayor", "OPEN 1").ends_with("ERR excluded")
     play([("cleo", "CHAIR ann", "OK"), ("ann", "OPEN 1", "ERR item_closed")])
   })
 }
 
 test "when abandoning races with a new chair and a speaker, nothing is recorded after the end" {
-  debating_allowances(() => {
+  during_amendment(() => {
     sign_in_on("cleo's phone", "cleo")
     must("mayor", ["DECLARE 1"])
-    replies = race([("cleo", "ABANDON"), ("cleo's phone", "CHAIR bob"), ("ann", "SAY Wait")])
+    replies = race([("cleo", "ABANDON"), ("cleo's phone", "CHAIR ann"), ("bob", "SAY Wait")])
 
-    (under_mayor, _) = receive("pat").cut_text("NOTICE chair bob")
+    (under_mayor, _) = receive("pat").cut_text("NOTICE chair ann")
     is_abandoned = under_mayor.ends_with(" abandoned cleo\nNOTICE closed 1\n")
     expect replies[0] == if is_abandoned { "OK" } else { "ERR has_chair" }
 
     history = send("pat", "HISTORY 1")
     expect history.ends_with(" abandoned cleo") == is_abandoned
-    expect history.contains(" said ann Wait") == (replies[2] == "OK")
+    expect history.contains(" said bob Wait") == (replies[2] == "OK")
   })
 }
 
 test "whatever fails, an item is abandoned wholly or not at all" {
-  debating_allowances(() => {
+  during_amendment(() => {
     must("mayor", ["DECLARE 1"])
     reply = simulate(() => ask("cleo", "ABANDON"))
     heard = receive("pat")
 
     reconnect(["pat"])
     is_closed = send("pat", "AGENDA").contains("ITEM 1 public closed")
-    expect send("pat", "HISTORY 1 6")
-      == if is_closed { "OK 1\nPAST 1 7 abandoned cleo" } else { "OK 0" }
-    expect send("pat", "STATUS").contains("\nFLOOR ann ") == not is_closed
+    expect send("pat", "HISTORY 1 9")
+      == if is_closed { "OK 1\nPAST 1 10 abandoned cleo" } else { "OK 0" }
+    expect send("pat", "STATUS").contains("\nFLOOR bob ") == not is_closed
     if heard.contains("abandoned") or heard.contains("closed") { expect is_closed }
     expect_true_reply(reply, was_saved: is_closed)
   })
@@ -1154,7 +1163,7 @@ type DebateStep =
 test "whoever has an interest and whatever is pending, the meeting can get past an item" (
   steps: List<(Councillor, DebateStep)>,
 ) {
-  debating_allowances(() => {
+  during_amendment(() => {
     var chair: Text = "mayor"
     for (member, step) in steps.first_items(20) {
       match step {
@@ -1203,8 +1212,8 @@ fn restart_with(new_roll: Str) {
 }
 
 test "the server doesn't start if a member who declared an interest is renamed or removed" {
-  debating_allowances(() => {
-    play([("ann", "DECLARE 1", "OK"), ("bob", "DECLARE 2", "OK")])
+  during_amendment(() => {
+    play([("bob", "DECLARE 1", "OK"), ("ann", "DECLARE 2", "OK")])
     _ = receive("pat")
     history = send("pat", "HISTORY 1")
 
@@ -1219,7 +1228,7 @@ test "the server doesn't start if a member who declared an interest is renamed o
 }
 
 test "a former member may stay on the roll as one of the public, and is still excluded" {
-  debating_allowances(() => {
+  during_amendment(() => {
     must("ann", ["DECLARE 1"])
     restart_with(roll_of(everyone_but(["bob"])).replace("ann 1", "ann 0"))
     reconnect(["ann"])
@@ -1234,8 +1243,8 @@ test "however the roll changes, the server runs only if all who declared an inte
   changes: [RollChange; 3],
   interests: List<(Councillor, u8)>,
 ) {
-  debating_allowances(() => {
-    must("cleo", ["ITEM private Sale of the depot"])
+  during_amendment(() => {
+    must("cleo", ["PRIVATE 3"])
     must("mayor", ["STOP", "DECIDE lost", "DECIDE lost", "CLOSE", "OPEN 2"])
     declared = interests.first_items(4).map(((member, number)) => (member, 1 + number % 3))
     for (member, item) in declared { _ = ask(member.name, "DECLARE {item}") }
@@ -1275,22 +1284,22 @@ test "however the roll changes, the server runs only if all who declared an inte
 }
 
 test "a server that refuses its roll records nothing, even the end of a turn that has run out" {
-  debating_allowances(() => {
-    must("bob", ["DECLARE 2"])
+  during_amendment(() => {
+    must("ann", ["DECLARE 2"])
     send_sigterm()
     wait(11m)
-    expect complaint_about(roll_of(everyone_but(["bob"]))) is not none
+    expect complaint_about(roll_of(everyone_but(["ann"]))) is not none
 
-    // With the clock put back, Ann's turn goes on unless its end was recorded.
+    // With the clock put back, Bob's turn goes on unless its end was recorded.
     move_clock(-11m)
     restart_with(usual_roll)
-    reconnect(["ann"])
-    expect send("ann", "SAY As I was saying") == "OK\nLIVE 1 6 said ann As I was saying"
+    reconnect(["bob"])
+    expect send("bob", "SAY As I was saying") == "OK\nLIVE 1 9 said bob As I was saying"
   })
 }
 
 test "a chair's interest outlasts their role, and as a clerk they can't abandon that item" {
-  debating_allowances(() => {
+  during_amendment(() => {
     must("mayor", ["DECLARE 1"])
     must("ann", ["DECLARE 1"])
     restart_with(usual_roll.replace("ann 1", "ann 2").replace("mayor 1", "mayor 0"))
@@ -1304,7 +1313,7 @@ test "a chair's interest outlasts their role, and as a clerk they can't abandon 
 }
 
 test "a clerk who is excluded from an item isn't told whether its chair has an interest" {
-  debating_allowances(() => {
+  during_amendment(() => {
     must("ann", ["DECLARE 1"])
     restart_with(usual_roll.replace("ann 1", "ann 2"))
     reconnect(["ann"])
@@ -1314,30 +1323,9 @@ test "a clerk who is excluded from an item isn't told whether its chair has an i
 
 // ## Voting
 
-const budget_rules = "speech_seconds=600 speeches=2 amendment_depth=2 point_seconds=60 points=2"
-
-// Runs a scene in which the mayor is chairing item 1, which has a quorum of three and ten lines.
-// Bob's amendment is pending, and Di and then Cy are waiting to speak on Ann's motion. The floor is
-// free, and everyone has read what they were sent.
-fn debating_budget(scene: fn()) {
-  with_server(() => {
-    sign_in(everyone)
-    must("cleo", ["RULES {budget_rules} quorum=3", "CHAIR mayor"])
-    must("cleo", ["ITEM public Budget", "ITEM public Roads"])
-    play([("mayor", "OPEN 1", "OK"), ("ann", "QUEUE", "OK"), ("mayor", "CALL", "OK")])
-    must("ann", ["MOVE Raise the tax", "YIELD"])
-    for name in ["bob", "di", "cy"] { must(name, ["QUEUE"]) }
-    must("mayor", ["CALL"])
-    must("bob", ["AMEND By 2%", "YIELD"])
-    for name in everyone { _ = receive(name) }
-    scene()
-  })
-}
-
-// The mayor opens a vote, and these members vote in turn.
-fn divide(votes: [(Str, Str)]) {
-  must("mayor", ["DIVIDE"])
-  for (name, choice) in votes { expect ask(name, "VOTE {choice}") == "OK" }
+// Item 1 has ten lines, and Di and then Cy are waiting to speak on the motion.
+fn with_quorum_of_three(scene: fn()) {
+  ready_to_decide("{usual_rules} quorum=3", ["di", "cy"], scene)
 }
 
 // Returns the lines of the open item that a command makes, as its sender hears them.
@@ -1347,7 +1335,7 @@ fn lines_from(connection: Str, command: Str) -> Text {
 }
 
 test "members vote without the floor, and each one's latest vote is counted" {
-  debating_budget(() => {
+  with_quorum_of_three(() => {
     divide([("cy", "against"), ("bob", "for"), ("ann", "for"), ("di", "abstain"), ("cy", "for")])
     must("mayor", ["COUNT"])
     expect receive("pat") == """
@@ -1371,7 +1359,7 @@ test "members vote without the floor, and each one's latest vote is counted" {
 }
 
 test "the status has the totals so far, between the queues and the floor" {
-  debating_budget(() => {
+  with_quorum_of_three(() => {
     divide([("di", "against"), ("bob", "against"), ("cy", "for"), ("ann", "abstain")])
     play([("cy", "DECLARE 1", "OK"), ("ann", "QUEUE", "OK"), ("di", "POINT", "OK")])
     _ = receive("pat")
@@ -1387,7 +1375,7 @@ test "the status has the totals so far, between the queues and the floor" {
 }
 
 test "a tie waits for the chair's casting vote, which isn't in the totals" {
-  debating_budget(() => {
+  with_quorum_of_three(() => {
     divide([("mayor", "for"), ("ann", "against"), ("bob", "abstain")])
     expect ask("mayor", "COUNT") == "ERR tied"
     expect lines_from("mayor", "COUNT against") == """
@@ -1402,7 +1390,7 @@ test "a tie waits for the chair's casting vote, which isn't in the totals" {
 }
 
 test "an open vote holds up the debate, but not the queue or a point of order" {
-  debating_budget(() => {
+  with_quorum_of_three(() => {
     play([
       ("ann", "VOTE for", "ERR no_vote"),
       ("mayor", "COUNT", "ERR no_vote"),
@@ -1432,7 +1420,7 @@ test "an open vote holds up the debate, but not the queue or a point of order" {
 }
 
 test "votes stand through a crash and a new chair, but not their member's interest" {
-  debating_budget(() => {
+  with_quorum_of_three(() => {
     divide([("mayor", "for"), ("ann", "for"), ("bob", "against"), ("di", "against")])
     restart_after(:crash, ["mayor", "cleo", "ann"])
     play([
@@ -1452,7 +1440,7 @@ test "votes stand through a crash and a new chair, but not their member's intere
 }
 
 test "the public learns nothing of a private vote, and abandoning the item drops it uncounted" {
-  debating_budget(() => {
+  with_quorum_of_three(() => {
     must("cleo", ["PRIVATE 1"])
     expect receive("pat") == "NOTICE private 1"
     status = send("pat", "STATUS")
@@ -1469,7 +1457,7 @@ test "the public learns nothing of a private vote, and abandoning the item drops
 }
 
 test "a count with too few votes is no tie, and leaves the question pending" {
-  debating_budget(() => {
+  with_quorum_of_three(() => {
     divide([("ann", "for"), ("bob", "against"), ("cy", "for")])
     play([
       ("cy", "DECLARE 1", "OK"),
@@ -1491,13 +1479,13 @@ test "a count with too few votes is no tie, and leaves the question pending" {
 }
 
 test "an item keeps the quorum that it opened with, and one with none needs no vote" {
-  debating_budget(() => {
+  with_quorum_of_three(() => {
     for quorum in [0, 1_001] {
-      expect ask("cleo", "RULES {budget_rules} quorum={quorum}") == "ERR bad_request"
+      expect ask("cleo", "RULES {usual_rules} quorum={quorum}") == "ERR bad_request"
     }
 
-    expect send("cleo", "RULES {budget_rules}") == "OK\nNOTICE rules {budget_rules}"
-    expect send("cleo", "STATUS").contains("\nRULES {budget_rules} quorum=3\n")
+    expect send("cleo", "RULES {usual_rules}") == "OK\nNOTICE rules {usual_rules}"
+    expect send("cleo", "STATUS").contains("\nRULES {usual_rules} quorum=3\n")
     play([
       ("mayor", "DECIDE lost", "ERR vote_required"),
       ("mayor", "DECIDE withdrawn", "OK"),
@@ -1524,7 +1512,7 @@ test "an item keeps the quorum that it opened with, and one with none needs no v
 }
 
 test "abstentions make up a quorum, and then nought each is a tie" {
-  debating_budget(() => {
+  with_quorum_of_three(() => {
     divide([("ann", "abstain"), ("bob", "abstain"), ("cy", "abstain")])
     expect ask("mayor", "COUNT") == "ERR tied"
     expect lines_from("mayor", "COUNT for")
@@ -1533,7 +1521,7 @@ test "abstentions make up a quorum, and then nought each is a tie" {
 }
 
 test "votes stand when their members leave the roll, and are listed in byte order" {
-  debating_budget(() => {
+  with_quorum_of_three(() => {
     divide([("di", "for"), ("bob", "for"), ("ann", "for")])
     restart_with(roll_of(everyone_but(["di"]) + ["Zed"]).replace("bob 1", "bob 0"))
     reconnect(["mayor", "bob"])
@@ -1544,7 +1532,7 @@ test "votes stand when their members leave the roll, and are listed in byte orde
 }
 
 test "an interest that's declared after the count changes no result" {
-  debating_budget(() => {
+  with_quorum_of_three(() => {
     divide([("ann", "for"), ("bob", "for"), ("cy", "against")])
     must("mayor", ["COUNT"])
     _ = receive("pat")
@@ -1557,7 +1545,7 @@ test "an interest that's declared after the count changes no result" {
 }
 
 test "when votes and an interest race with two counts, one count has just what came before it" {
-  debating_budget(() => {
+  with_quorum_of_three(() => {
     divide([("mayor", "for"), ("ann", "for"), ("bob", "for"), ("cy", "for")])
     sign_in_on("mayor's phone", "mayor")
     replies = race([
@@ -1586,7 +1574,7 @@ test "when votes and an interest race with two counts, one count has just what c
 }
 
 test "whatever fails, a confirmed vote stands, and there's all of a count or none" {
-  debating_budget(() => {
+  with_quorum_of_three(() => {
     divide([("ann", "for"), ("bob", "against"), ("cy", "abstain")])
     (voted, counted) = simulate(() => (ask("di", "VOTE abstain"), ask("mayor", "COUNT for")))
     heard = receive("pat")
@@ -1616,28 +1604,6 @@ test "whatever fails, a confirmed vote stands, and there's all of a count or non
 
 // ## The list of decisions
 
-// Runs a scene in which the mayor is chairing the first of three public items, which has no quorum
-// and eight lines. Bob's amendment to Ann's motion is pending, and the floor is free.
-fn deciding_budget(scene: fn()) {
-  with_server(() => {
-    sign_in(everyone)
-    must("cleo", ["RULES {budget_rules.replace("speeches=2", "speeches=100")}", "CHAIR mayor"])
-    must("cleo", ["ITEM public Budget", "ITEM public Roads", "ITEM public Parks"])
-    must("mayor", ["OPEN 1"])
-    take_turn("ann", ["MOVE Raise the tax"])
-    take_turn("bob", ["AMEND By 2%"])
-    scene()
-  })
-}
-
-// The member queues, is called, sends these lines and yields.
-fn take_turn(name: Str, lines: [Str]) {
-  must(name, ["QUEUE"])
-  must("mayor", ["CALL"])
-  must(name, lines)
-  must(name, ["YIELD"])
-}
-
 fn carry(words: Str) {
   take_turn("ann", ["MOVE {words}"])
   must("mayor", ["DECIDE carried"])
@@ -1652,7 +1618,7 @@ fn listing(connection: Str, request: Str = "DECISIONS") -> Text {
 fn page_of(lines: [Text]) -> Text { "OK {lines.size}\n{lines.join("\n")}".trim_end() }
 
 test "a decision is listed with its question and its totals, for everyone and after a crash" {
-  deciding_budget(() => {
+  ready_to_decide(() => {
     expect listing("pat") == "OK 0"
     divide([("ann", "for"), ("bob", "for"), ("cy", "against"), ("di", "abstain")])
     must("mayor", ["COUNT", "DECIDE lost"])
@@ -1669,7 +1635,7 @@ test "a decision is listed with its question and its totals, for everyone and af
 }
 
 test "nested amendments are listed as they end, without a casting vote or the pending motion" {
-  deciding_budget(() => {
+  ready_to_decide(() => {
     divide([("ann", "for"), ("bob", "against")])
     must("mayor", ["COUNT against"])
     take_turn("di", ["AMEND By 1%", "AMEND From May"])
@@ -1684,7 +1650,7 @@ test "nested amendments are listed as they end, without a casting vote or the pe
 }
 
 test "an inquorate count is no decision, and lends no totals to the next" {
-  deciding_budget(() => {
+  ready_to_decide(() => {
     must("mayor", ["DIVIDE", "COUNT"])
     expect listing("pat", "HISTORY 1 12") == "OK 1\nPAST 1 13 inquorate"
     expect listing("pat") == "OK 0"
@@ -1694,7 +1660,7 @@ test "an inquorate count is no decision, and lends no totals to the next" {
 }
 
 test "decisions are listed by item, whichever was taken first, and after any place" {
-  deciding_budget(() => {
+  ready_to_decide(() => {
     must("mayor", ["DECIDE lost", "DECIDE lost", "CLOSE", "OPEN 3"])
     carry("Plant trees")
     must("mayor", ["CLOSE", "OPEN 2"])
@@ -1723,7 +1689,7 @@ test "decisions are listed by item, whichever was taken first, and after any pla
 }
 
 test "decisions come 50 at a time" {
-  deciding_budget(() => {
+  ready_to_decide(() => {
     must("mayor", ["DECIDE lost", "DECIDE lost"])
     for _ in 0..58 { carry("Again") }
     _ = catch_up("pat")
@@ -1736,7 +1702,7 @@ test "decisions come 50 at a time" {
 }
 
 test "the list takes two numbers or none, and records nothing" {
-  deciding_budget(() => {
+  ready_to_decide(() => {
     for arguments in ["1", "1 x", "-1 0", "1 2 3", "", "1 ", "1 -1", "1  2"] {
       expect listing("pat", "DECISIONS {arguments}") == "ERR bad_request"
     }
@@ -1747,7 +1713,7 @@ test "the list takes two numbers or none, and records nothing" {
 }
 
 test "an abandoned item's decisions are listed, and its lapsed motion isn't" {
-  deciding_budget(() => {
+  ready_to_decide(() => {
     must("mayor", ["DECIDE lost", "DIVIDE", "VOTE for", "DECLARE 1"])
     must("cleo", ["ABANDON"])
     must("mayor", ["OPEN 2"])
@@ -1761,7 +1727,7 @@ test "an abandoned item's decisions are listed, and its lapsed motion isn't" {
 }
 
 test "someone who is excluded from an item gets none of its decisions, and no shorter a page" {
-  deciding_budget(() => {
+  ready_to_decide(() => {
     must("mayor", ["DECIDE lost", "DECIDE lost"])
     for _ in 0..50 { carry("Again") }
     must("mayor", ["CLOSE", "OPEN 2"])
@@ -1782,7 +1748,7 @@ test "someone who is excluded from an item gets none of its decisions, and no sh
 }
 
 test "a list that races with a count, and then an exclusion, has all of the decision or none" {
-  deciding_budget(() => {
+  ready_to_decide(() => {
     divide([("ann", "for"), ("bob", "against")])
     _ = receive("pat")
     heard = in_any_order(() => {
@@ -1803,7 +1769,7 @@ test "a list that races with a count, and then an exclusion, has all of the deci
 }
 
 test "whatever fails, a decision is listed just if its transcript has it" {
-  deciding_budget(() => {
+  ready_to_decide(() => {
     divide([("ann", "for"), ("bob", "abstain")])
     reply = simulate(() => ask("mayor", "COUNT"))
 
@@ -1817,20 +1783,8 @@ test "whatever fails, a decision is listed just if its transcript has it" {
 
 // ## Commands that say where they're meant for
 
-// Runs a scene in which the mayor has just opened item 1, which is public and has no quorum. Item 2
-// is private and yet to come.
-fn opening_budget(scene: fn()) {
-  with_server(() => {
-    sign_in(everyone)
-    must("cleo", ["RULES {budget_rules.replace("speeches=2", "speeches=100")}", "CHAIR mayor"])
-    must("cleo", ["ITEM public Budget", "ITEM private Rent"])
-    must("mayor", ["OPEN 1"])
-    scene()
-  })
-}
-
 test "words that are meant for a private item don't land on the public one before it" {
-  opening_budget(() => {
+  in_meeting(everyone, () => {
     pasted = ["CLOSE", "OPEN 2", "AT 2 0 SAY The tenant owes 9,000"]
     must("ann", ["POINT"])
     expect pasted.map(line => ask("mayor", line))
@@ -1845,9 +1799,7 @@ test "words that are meant for a private item don't land on the public one befor
 }
 
 test "a repeated decision doesn't land on the next question, even after a crash" {
-  opening_budget(() => {
-    take_turn("ann", ["MOVE Raise the tax"])
-    take_turn("bob", ["AMEND By 2%"])
+  ready_to_decide(() => {
     expect ask("mayor", "AT 1 8 DECIDE carried") == "OK"
     expect ask("mayor", "AT 1 8 DECIDE carried") == "ERR moved_on"
 
@@ -1869,7 +1821,7 @@ test "a repeated decision doesn't land on the next question, even after a crash"
 }
 
 test "a late STOP for a point of order doesn't end the speech that has resumed" {
-  opening_budget(() => {
+  in_meeting(everyone, () => {
     play([
       ("ann", "QUEUE", "OK"),
       ("mayor", "CALL", "OK"),
@@ -1886,7 +1838,7 @@ test "a late STOP for a point of order doesn't end the speech that has resumed" 
 }
 
 test "AT is refused for the item that it names, before any refusal of the command's own" {
-  opening_budget(() => {
+  in_meeting(everyone, () => {
     play([
       ("di", "DECLARE 1", "OK"),
       ("di", "AT 1 0 QUEUE", "ERR excluded"),
@@ -1907,7 +1859,7 @@ test "AT is refused for the item that it names, before any refusal of the comman
 }
 
 test "AT takes two numbers and a command for the open item, with words as long as ever" {
-  opening_budget(() => {
+  in_meeting(everyone, () => {
     for rest in ["", " 1 0", " 1 QUEUE", " 1 -1 QUEUE", " 1  0 QUEUE", " 1 0 AT 1 0 QUEUE"] {
       expect ask("mayor", "AT{rest}") == "ERR bad_request"
     }
@@ -1938,9 +1890,7 @@ test "AT takes two numbers and a command for the open item, with words as long a
 }
 
 test "when one decision is sent on three connections at once, it ends just its own question" {
-  opening_budget(() => {
-    take_turn("ann", ["MOVE Raise the tax"])
-    take_turn("bob", ["AMEND By 2%"])
+  ready_to_decide(() => {
     connections = ["mayor", "mayor's phone", "mayor's tablet"]
     for connection in connections[1..] { sign_in_on(connection, "mayor") }
     replies = race(connections.map(it => (it, "AT 1 8 DECIDE carried")))
@@ -1951,7 +1901,7 @@ test "when one decision is sent on three connections at once, it ends just its o
 }
 
 test "when a STOP races with the end of its point of order, the speech goes on" {
-  opening_budget(() => {
+  in_meeting(everyone, () => {
     play([("ann", "QUEUE", "OK"), ("mayor", "CALL", "OK"), ("bob", "POINT", "OK")])
     replies = race([("mayor", "AT 1 3 STOP"), ("bob", "AT 1 3 YIELD")])
 
@@ -1961,9 +1911,7 @@ test "when a STOP races with the end of its point of order, the speech goes on" 
 }
 
 test "whatever fails, a decision that's sent again with AT is made just once" {
-  opening_budget(() => {
-    take_turn("ann", ["MOVE Raise the tax"])
-    take_turn("bob", ["AMEND By 2%"])
+  ready_to_decide(() => {
     _ = simulate(() => ask("mayor", "AT 1 8 DECIDE carried"))
 
     restart_after(:crash, ["mayor"])
@@ -2177,8 +2125,8 @@ test "whatever the council's size, the server warns just when it would turn all 
 
 // Runs a scene in which Ann has just been called, for a speech of 600 seconds.
 fn ann_has_the_floor(scene: fn()) {
-  opening_budget(() => {
-    play([("ann", "QUEUE", "OK"), ("mayor", "CALL", "OK")])
+  in_meeting(everyone, () => {
+    give_floor("ann")
     scene()
   })
 }
