@@ -3,184 +3,28 @@ import codec
 import net
 import random
 import sha256
-import tasks
 import server/listener
 import server/scenarios {
-  checkpoint, close, kill, move_clock, power_loss, program_is_running, run_command, send_sigterm,
-  set_disk_fault, start, start_command, wait, write_bytes, write_bytes_until, write_file,
+  checkpoint, close, move_clock, run_command, send_sigterm, set_disk_fault, start, wait,
+  write_bytes, write_bytes_until,
 }
 import ./people { Role }
+import ./scenes/helpers/clients {
+  ask, catch_up, expect_true_reply, in_any_order, lines_from, listing, must, play, race, receive,
+  reconnect, reply_in, send, send_together, sign_in, sign_in_on,
+}
+import ./scenes/helpers/council {
+  Councillor, everyone, everyone_but, login, roll_of, token_of, usual_roll,
+}
+import ./scenes/helpers/meetings {
+  divide, during_amendment, give_floor, in_meeting, move_amendment, ready_to_decide, strict_rules,
+  take_turn, usual_rules,
+}
+import ./scenes/helpers/servers {
+  before_starting, complaint_about, flags, restart_after, restart_with, with_server,
+}
 
 with scenarios
-
-// Cleo is the clerk, Pat is of the public, and the rest are members.
-const everyone: List<Str> = ["cleo", "mayor", "ann", "bob", "cy", "di", "pat"]
-
-fn role_of(name: Str) -> Role {
-  match name {
-    "cleo" => :clerk
-    "pat" => :public
-    else => :member
-  }
-}
-
-fn token_of(name: Str) -> Text { "token-of-{name}-0123456789" }
-
-fn login(name: Str) -> Text { "LOGIN {token_of(name)}" }
-
-fn roll_of(names: [Str]) -> Text {
-  names.map(name => "{name} {role_of(name).code} {token_of(name)}\n").join("")
-}
-
-fn everyone_but(absent: [Str]) -> List<Str> { everyone.filter(name => not absent.has(name)) }
-
-const usual_roll: Text = roll_of(everyone)
-
-const usual_rules = "speech_seconds=600 speeches=100 amendment_depth=2 point_seconds=60 points=2"
-const strict_rules = "speech_seconds=180 speeches=2 amendment_depth=1 point_seconds=30 points=1"
-
-const usual_agenda: List<Str> = ["public Budget", "private Rent"]
-const public_agenda: List<Str> = ["public Budget", "public Roads", "public Parks"]
-
-const flags: List<Str> = ["--listen", "127.0.0.1:8090", "--roll", "roll.txt"]
-
-fn with_server(scene: fn()) {
-  scenarios.run(main, settings: flags, files: [("roll.txt", usual_roll)], scene)
-}
-
-// Sends a line on the named connection, which stays open, and returns the lines that arrive.
-fn send(connection: Str, line: Str) -> Text {
-  write_bytes(connection, "{line}\n", 10s).bytes().utf8_lossy().trim_end()
-}
-
-fn receive(connection: Str) -> Text {
-  write_bytes(connection, "", 200ms).bytes().utf8_lossy().trim_end()
-}
-
-fn reply_in(arrived: Str) -> Text {
-  arrived.lines().first_where(it => it.starts_with("OK") or it.starts_with("ERR")) else ""
-}
-
-// Returns just the reply's first line, and drops the broadcasts around it.
-fn ask(connection: Str, line: Str) -> Text { reply_in(send(connection, line)) }
-
-fn must(connection: Str, lines: [Str]) {
-  for line in lines { expect ask(connection, line).starts_with("OK") }
-}
-
-// Each step is a connection, what it sends, and the reply that it should get.
-fn play(steps: [(Str, Str, Str)]) {
-  for (connection, line, reply) in steps { expect ask(connection, line) == reply }
-}
-
-fn sign_in_on(connection: Str, name: Str) {
-  expect send(connection, login(name)).starts_with("OK {name} ")
-}
-
-// Gives each person a connection that has their name.
-fn sign_in(names: [Str]) {
-  for name in names { sign_in_on(name, name) }
-}
-
-// Gives each person a new connection, in place of the one that has their name.
-fn reconnect(names: [Str]) {
-  for name in names { close(name) }
-  sign_in(names)
-}
-
-type Stop = shutdown | crash | power_failure
-
-// Stops the server in that way and starts it again. The named people then reconnect.
-fn restart_after(stop: Stop, names: [Str], down_for: Duration = 0s) {
-  match stop {
-    :shutdown => send_sigterm()
-    :crash => kill()
-    :power_failure => power_loss()
-  }
-
-  wait(down_for)
-  start([])
-  reconnect(names)
-}
-
-// Sends each line on its connection at the same time, and returns all that arrives on each.
-fn send_together(steps: [(Str, Str)]) -> List<Text> {
-  tasks.map(steps, ((connection, line)) => send(connection, line))
-}
-
-// A test that calls this runs many times, with the server's tasks in different orders.
-fn in_any_order<T>(steps: fn() -> T) -> T { simulate(only: [], steps) }
-
-// Returns the reply to each line, when they're all sent at the same time.
-fn race(steps: [(Str, Str)]) -> List<Text> {
-  in_any_order(() => send_together(steps)).map(arrived => reply_in(arrived))
-}
-
-// After a fault there may be no reply, or one that's in doubt. Any other has to be true.
-fn expect_true_reply(reply: Str, was_saved: Bool) {
-  if reply != "" and reply != "ERR maybe_saved" { expect was_saved == (reply == "OK") }
-}
-
-// Runs a scene in which the mayor is in the chair and has just opened item 1. Cleo, the mayor and
-// the named people are signed in, and have nothing waiting to be read.
-fn in_meeting(names: [Str], rules: Str = usual_rules, agenda: [Str] = usual_agenda, scene: fn()) {
-  with_server(() => {
-    sign_in(["cleo", "mayor"])
-    must("cleo", ["RULES {rules}", "CHAIR mayor"])
-    for item in agenda { must("cleo", ["ITEM {item}"]) }
-    must("mayor", ["OPEN 1"])
-    _ = receive("cleo")
-    sign_in(names.filter(name => name is not ("cleo" | "mayor")))
-    scene()
-  })
-}
-
-// The member queues and is called.
-fn give_floor(name: Str) { play([(name, "QUEUE", "OK"), ("mayor", "CALL", "OK")]) }
-
-// The member is given the floor, sends these lines and yields.
-fn take_turn(name: Str, lines: [Str]) {
-  give_floor(name)
-  must(name, lines)
-  must(name, ["YIELD"])
-}
-
-// Ann moves a motion, and Bob moves an amendment to it and keeps the floor. That makes seven lines,
-// and one more for each member who is left waiting to speak on the motion.
-fn move_amendment(waiting: [Str]) {
-  give_floor("ann")
-  must("ann", ["MOVE Raise the tax"])
-  for name in ["bob"] + waiting { must(name, ["QUEUE"]) }
-  play([("ann", "YIELD", "OK"), ("mayor", "CALL", "OK"), ("bob", "AMEND By 2%", "OK")])
-}
-
-// The mayor opens a vote, and these members vote in turn.
-fn divide(votes: [(Str, Str)]) {
-  must("mayor", ["DIVIDE"])
-  for (name, choice) in votes { expect ask(name, "VOTE {choice}") == "OK" }
-}
-
-// Runs a scene in which Bob has the floor on his amendment, and Ann is waiting to speak on her
-// motion. Item 1 has eight lines, and every item is public. Cy and Di haven't signed in.
-fn during_amendment(scene: fn()) {
-  present = everyone_but(["cy", "di"])
-  in_meeting(present, agenda: public_agenda, () => {
-    move_amendment(waiting: ["ann"])
-    for name in present { _ = receive(name) }
-    scene()
-  })
-}
-
-// Runs a scene in which Bob has yielded, so that his amendment can be decided. Item 1 has eight
-// lines and one for each who is waiting, and every item is public.
-fn ready_to_decide(rules: Str = usual_rules, waiting: [Str] = [], scene: fn()) {
-  in_meeting(everyone, rules, public_agenda, () => {
-    move_amendment(waiting)
-    must("bob", ["YIELD"])
-    for name in everyone { _ = receive(name) }
-    scene()
-  })
-}
 
 test "a token says who a person is" {
   with_server(() => {
@@ -535,11 +379,6 @@ test "an item can go into private session partway through" {
     expect receive("ann").ends_with("LIVE 1 2 said mayor In private")
     expect send("pat", "HISTORY 1") == "ERR excluded"
   })
-}
-
-// Returns all that arrives until the connection goes quiet.
-fn catch_up(connection: Str) -> List<Text> {
-  write_bytes_until(connection, "", 2s, _ => false).bytes().utf8_lossy().lines().map(it => copy it)
 }
 
 test "listeners who stop reading hold up nobody, and then get just what they may still hear" {
@@ -1146,8 +985,6 @@ test "whatever fails, an item is abandoned wholly or not at all" {
   })
 }
 
-type Councillor = mayor | ann | bob
-
 type DebateStep =
   | declare
   | takes_chair
@@ -1187,28 +1024,6 @@ test "whoever has an interest and whatever is pending, the meeting can get past 
     _ = ask("cleo", "ABANDON")
     expect ask(chair, "OPEN 2") == "OK"
   })
-}
-
-// Stops the server, and runs it with this roll. Returns its standard error, if it exits with 2
-// without having listened.
-fn complaint_about(new_roll: Str) -> Text? {
-  if program_is_running() { send_sigterm() }
-  write_file("roll.txt", new_roll)
-  server = start_command(flags.join(" "))
-  exit_code = server.wait_for_exit(5s)
-  if exit_code is none {
-    server.signal(:term)
-    expect server.wait_for_exit(10s) == 0
-    return none
-  }
-
-  expect exit_code == 2 and server.stdout() == ""
-  server.stderr()
-}
-
-fn restart_with(new_roll: Str) {
-  write_file("roll.txt", new_roll)
-  start([])
 }
 
 test "the server doesn't start if a member who declared an interest is renamed or removed" {
@@ -1326,12 +1141,6 @@ test "a clerk who is excluded from an item isn't told whether its chair has an i
 // Item 1 has ten lines, and Di and then Cy are waiting to speak on the motion.
 fn with_quorum_of_three(scene: fn()) {
   ready_to_decide("{usual_rules} quorum=3", ["di", "cy"], scene)
-}
-
-// Returns the lines of the open item that a command makes, as its sender hears them.
-fn lines_from(connection: Str, command: Str) -> Text {
-  _ = receive(connection)
-  send(connection, command).strip_prefix("OK\n") else panic("the command was refused")
 }
 
 test "members vote without the floor, and each one's latest vote is counted" {
@@ -1607,12 +1416,6 @@ test "whatever fails, a confirmed vote stands, and there's all of a count or non
 fn carry(words: Str) {
   take_turn("ann", ["MOVE {words}"])
   must("mayor", ["DECIDE carried"])
-}
-
-// Returns the whole reply, without the broadcasts that were waiting.
-fn listing(connection: Str, request: Str = "DECISIONS") -> Text {
-  _ = receive(connection)
-  send(connection, request)
 }
 
 fn page_of(lines: [Text]) -> Text { "OK {lines.size}\n{lines.join("\n")}".trim_end() }
@@ -1922,11 +1725,6 @@ test "whatever fails, a decision that's sent again with AT is made just once" {
 }
 
 // ## The roll
-
-// Runs a scene in which no server has started yet.
-fn before_starting(scene: fn()) {
-  scenarios.run(main, autostart: false, settings: flags, scene)
-}
 
 // printf %s 7391 | sha256sum
 const hash_of_7391 = "sha256:e25f201f9014599e00073db598a2603a9c05766965336d9b9c68c3d4081ee9a3"
