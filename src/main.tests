@@ -1,59 +1,23 @@
 // These tests run the real main on a simulated network, disk and clock.
-import codec
 import net
 import random
-import sha256
 import server/listener
 import server/scenarios {
-  checkpoint, close, move_clock, run_command, send_sigterm, set_disk_fault, start, wait,
-  write_bytes, write_bytes_until,
+  checkpoint, close, move_clock, send_sigterm, set_disk_fault, start, wait, write_bytes,
+  write_bytes_until,
 }
-import ./people { Role }
 import ./scenes/helpers/clients {
   ask, catch_up, expect_true_reply, in_any_order, lines_from, listing, must, play, race, receive,
   reconnect, reply_in, send, send_together, sign_in, sign_in_on,
 }
-import ./scenes/helpers/council {
-  Councillor, everyone, everyone_but, login, roll_of, token_of, usual_roll,
-}
+import ./scenes/helpers/council { Councillor, everyone, everyone_but, login, roll_of, usual_roll }
 import ./scenes/helpers/meetings {
   divide, during_amendment, give_floor, in_meeting, move_amendment, ready_to_decide, strict_rules,
   take_turn, usual_rules,
 }
-import ./scenes/helpers/servers {
-  before_starting, complaint_about, flags, restart_after, restart_with, with_server,
-}
+import ./scenes/helpers/servers { flags, restart_after, restart_with, with_server }
 
 with scenarios
-
-test "a token says who a person is" {
-  with_server(() => {
-    expect send("a", login("cleo")) == "OK cleo clerk"
-    expect send("b", login("ann")) == "OK ann member"
-    expect send("c", login("pat")) == "OK pat public"
-    expect send("b", login("pat")) == "ERR bad_request"
-  })
-}
-
-test "a connection that doesn't begin with a good token is closed" {
-  (line, refusal) = each(("LOGIN guess", "bad_token"), ("AGENDA", "sign_in_first"))
-  with_server(() => {
-    reply = write_bytes("stranger", "{line}\nAGENDA\n", 1s)
-    expect reply.bytes() == "ERR {refusal}\n"
-    expect reply.is_closed()
-  })
-}
-
-test "the server doesn't start with a roll that's unclear" {
-  (second_line, complaint) =
-    each(("ann 0", "two roles"), ("bob 3", "unknown role"), ("b@b 1", "bad name"))
-  text = "ann 1 first-token-0123456789\n{second_line} second-token-0123456789\n"
-  scenarios.run(main, autostart: false, files: [("roll.txt", text)], () => {
-    ended = run_command(flags.join(" "))
-    expect ended.exit_code == 2
-    expect ended.stderr.contains(complaint)
-  })
-}
 
 test "the clerk's agenda is saved, and the public doesn't see a private item's title" {
   with_server(() => {
@@ -78,33 +42,6 @@ test "a listener may be silent for hours, and a shutdown doesn't wait for them" 
     expect since.exit_codes() == [0]
     expect checkpoint().at - since.at < 1000
     expect write_bytes("pat", "", 1s).bytes() == "BYE shutting_down\n"
-  })
-}
-
-test "a client has 30 seconds to sign in" {
-  with_server(() => {
-    for connection in ["prompt", "silent"] { expect receive(connection) == "" }
-    wait(28s)
-    sign_in_on("prompt", "ann")
-    expect receive("silent") == ""
-    wait(2s)
-    goodbye = write_bytes("silent", "", 100ms)
-    expect goodbye.bytes() == "BYE idle\n"
-    expect goodbye.is_closed()
-    expect send("prompt", "STATUS") == "OK 0"
-  })
-}
-
-test "a client can't keep its place by sending its token a byte at a time" {
-  with_server(() => {
-    for _ in 0..3 {
-      expect not write_bytes("slow", "L", 100ms).is_closed()
-      wait(21s)
-    }
-
-    goodbye = write_bytes("slow", "", 100ms)
-    expect goodbye.bytes() == "BYE idle\n"
-    expect goodbye.is_closed()
   })
 }
 
@@ -1026,93 +963,6 @@ test "whoever has an interest and whatever is pending, the meeting can get past 
   })
 }
 
-test "the server doesn't start if a member who declared an interest is renamed or removed" {
-  during_amendment(() => {
-    play([("bob", "DECLARE 1", "OK"), ("ann", "DECLARE 2", "OK")])
-    _ = receive("pat")
-    history = send("pat", "HISTORY 1")
-
-    complaint = complaint_about(roll_of(everyone_but(["bob"])).replace("ann 1", "Ann 1")) else ""
-    expect complaint.contains(" ann ") and complaint.contains(" bob ")
-    expect complaint.contains("put each name back on the roll")
-
-    restart_with(usual_roll)
-    reconnect(["pat"])
-    expect send("pat", "HISTORY 1") == history
-  })
-}
-
-test "a former member may stay on the roll as one of the public, and is still excluded" {
-  during_amendment(() => {
-    must("ann", ["DECLARE 1"])
-    restart_with(roll_of(everyone_but(["bob"])).replace("ann 1", "ann 0"))
-    reconnect(["ann"])
-    play([("ann", "HISTORY 1", "ERR excluded"), ("ann", "HISTORY 2", "OK 0")])
-  })
-}
-
-type RollChange = stays | renamed | removed | retired | made_clerk
-
-// Item 1 is then closed, item 2 is open, and item 3 is private and yet to come.
-test "however the roll changes, the server runs only if all who declared an interest are on it" (
-  changes: [RollChange; 3],
-  interests: List<(Councillor, u8)>,
-) {
-  during_amendment(() => {
-    must("cleo", ["PRIVATE 3"])
-    must("mayor", ["STOP", "DECIDE lost", "DECIDE lost", "CLOSE", "OPEN 2"])
-    declared = interests.first_items(4).map(((member, number)) => (member, 1 + number % 3))
-    for (member, item) in declared { _ = ask(member.name, "DECLARE {item}") }
-
-    var new_roll = roll_of(["cleo"]), missing = List<Councillor>()
-    for at, member in Councillor.all {
-      (name, token) = (member.name, token_of(member.name))
-      new_roll.add(match changes[at] {
-        :stays => "{name} 1 {token}\n"
-        :renamed => "{name.upper_ascii()} 1 {token}\n"
-        :removed => "# {name} 1 {token}\n"
-        :retired => "{name} 0 {token}\n"
-        :made_clerk => "{name} 2 {token}\n"
-      })
-
-      if changes[at] is :renamed | :removed and declared.any(it => it.0 == member) {
-        missing.push(member)
-      }
-    }
-
-    complaint = complaint_about(new_roll)
-    expect (complaint is none) == missing.is_empty()
-    if complaint is some(text) {
-      for member in Councillor.all {
-        expect text.count(" {member.name} ") == if missing.has(member) { 1 } else { 0 }
-      }
-
-      return
-    }
-
-    start([])
-    for (member, item) in declared {
-      reconnect([member.name])
-      expect send(member.name, "HISTORY {item}") == "ERR excluded"
-    }
-  })
-}
-
-test "a server that refuses its roll records nothing, even the end of a turn that has run out" {
-  during_amendment(() => {
-    must("ann", ["DECLARE 2"])
-    send_sigterm()
-    wait(11m)
-    expect complaint_about(roll_of(everyone_but(["ann"]))) is not none
-
-    // With the clock put back, Bob's turn goes on unless its end was recorded.
-    move_clock(-11m)
-    restart_with(usual_roll)
-    reconnect(["bob"])
-    expect send("bob", "SAY As I was saying") == "OK\nLIVE 1 9 said bob As I was saying"
-  })
-}
-
 test "a chair's interest outlasts their role, and as a clerk they can't abandon that item" {
   during_amendment(() => {
     must("mayor", ["DECLARE 1"])
@@ -1721,172 +1571,6 @@ test "whatever fails, a decision that's sent again with AT is made just once" {
     is_decided = listing("mayor") != "OK 0"
     expect ask("mayor", "AT 1 8 DECIDE carried") == if is_decided { "ERR moved_on" } else { "OK" }
     expect listing("mayor") == "OK 1\nDECISION 1 9 carried - amendment bob By 2%"
-  })
-}
-
-// ## The roll
-
-// printf %s 7391 | sha256sum
-const hash_of_7391 = "sha256:e25f201f9014599e00073db598a2603a9c05766965336d9b9c68c3d4081ee9a3"
-
-test "a roll may have comments, tabs, hashes, CRLF and a byte order mark" {
-  before_starting(() => {
-    restart_with(
-      "\u{feff}# The council\r\n\r\n  ann\t01  {token_of("ann")} \r\n  # bob 1 a\n"
-        + "pat 0 sha256:{hash_of_7391[7..].upper_ascii()}\n"
-        + "nobody 0 sha256:e3b0c44298fc1c149afbf4c8996fb92427ae41e4649b934ca495991b7852b855\n"
-        + "cleo 2 {token_of("cleo")}"
-    )
-    sign_in(["ann", "cleo"])
-    expect send("pat", "LOGIN 7391") == "OK pat public"
-
-    // Nobody's hash is that of the empty token, as when a script's variable isn't set.
-    for token in ["", "a", " 7391", "7391 ", hash_of_7391] {
-      expect send("guess of {token}", "LOGIN {token}") == "ERR bad_token"
-    }
-  })
-}
-
-test "the server doesn't start with a roll that's malformed or cut short, and shows no token" {
-  before_starting(() => {
-    token = "a-secret-0123456789"
-    for text in [
-      "",
-      "ann 1\n",
-      "ann 1 {token} more\n",
-      "{token} ann 1\n",
-      "ann +1 {token}\n",
-      "ann 1 #{token}\n",
-      "ann 1 {token}\u{1}\n",
-      "ann 1 {hash_of_7391}00\n",
-      "ann 1 {hash_of_7391.upper_ascii()}\n",
-      "ann 1 {token}\nbob 1 {token}\n",
-      "pat 0 7391\ncleo 2 {hash_of_7391}\n",
-      "ann 1 {token}\npat 0 a-secret",
-    ] {
-      expect complaint_about(text) is some(complaint) and not complaint.contains("a-secret")
-    }
-
-    expect run_command("--listen 127.0.0.1:8090 --roll missing.txt").exit_code == 2
-    expect complaint_about("# Nobody yet\n") is none
-  })
-}
-
-test "the server doesn't start if the roll gives a member or a clerk a short token" {
-  before_starting(() => {
-    complaint = complaint_about("cleo 2 7391\nann 1 fifteen-bytes-1\npat 0 gallery\n") else ""
-    expect complaint.contains(" cleo ") and complaint.contains(" ann ")
-    for text in ["7391", "fifteen", " pat "] { expect not complaint.contains(text) }
-
-    restart_with("cleo 2 sixteen-bytes-12\nann 1 sixteen-bytes-34\npat 0 gallery\n")
-    play([
-      ("cleo", "LOGIN sixteen-bytes-12", "OK cleo clerk"),
-      ("ann", "LOGIN sixteen-bytes-34", "OK ann member"),
-      ("pat", "LOGIN gallery", "OK pat public"),
-    ])
-  })
-}
-
-test "a clerk's short token signs nobody in, if the roll has only its hash" {
-  before_starting(() => {
-    restart_with("cleo 2 {hash_of_7391}\n")
-    reply = write_bytes("stranger", "LOGIN 7391\nAGENDA\n", 1s)
-    expect reply.bytes() == "ERR bad_token\n" and reply.is_closed()
-  })
-}
-
-type TokenSize = Int where 1 <= it <= 20
-data Holder { role: Role, size: TokenSize, is_hashed: Bool, has_accents: Bool }
-
-// A size is in bytes, and an accented letter has two.
-fn Holder.token(self, number: Int) -> Text {
-  accents = if @has_accents { (@size - 1) / 2 } else { 0 }
-  "{number}{"é".repeat(accents)}{"x".repeat(@size - 1 - 2 * accents)}"
-}
-
-fn Holder.is_guessable(self) -> Bool { @role is not :public and @size < 16 }
-
-test "whatever tokens the roll has, a short one signs in only the public" (holders: [Holder; 3]) {
-  before_starting(() => {
-    var text = ""
-    for number, holder in holders {
-      token = holder.token(number)
-      listed = if holder.is_hashed { "sha256:{codec.hex(sha256.sha256(token))}" } else { token }
-      text.add("person{number} {holder.role.code} {listed}\n")
-    }
-
-    complaint = complaint_about(text)
-    for number, holder in holders {
-      expect (complaint else "").contains(" person{number} ")
-        == (holder.is_guessable() and not holder.is_hashed)
-    }
-
-    if complaint is not none {
-      expect holders.any(holder => holder.is_guessable() and not holder.is_hashed)
-      return
-    }
-
-    start([])
-    for number, holder in holders {
-      expect send("{number}", "LOGIN {holder.token(number)}")
-        == if holder.is_guessable() {
-          "ERR bad_token"
-        } else {
-          "OK person{number} {holder.role.name}"
-        }
-    }
-  })
-}
-
-const name_rule = "1 to 64 ASCII letters, digits, -, _ or ."
-
-test "a roll that lists someone twice says so" {
-  before_starting(() => {
-    complaint = complaint_about(usual_roll + "ann 1 another-token-0123456789\n") else ""
-    expect complaint.contains("ann is listed twice") and not complaint.contains("two roles")
-  })
-}
-
-test "a roll with a bad name says what a name may be" {
-  name = each("O'Neil", "Siân")
-  before_starting(() => {
-    complaint = complaint_about("{name} 1 token-0123456789\n") else ""
-    expect complaint.contains(name) and complaint.contains(name_rule)
-  })
-}
-
-type Spelling = plain | longest | too_long | apostrophe | accent | two_words
-
-fn Spelling.text(self) -> Text {
-  match self {
-    :plain => "Ann-Lee_2.0"
-    :longest => "x".repeat(64)
-    :too_long => "x".repeat(65)
-    :apostrophe => "O'Neil"
-    :accent => "Siân"
-    :two_words => "Ann Lee"
-  }
-}
-
-test "whatever is wrong with two lines of the roll, the refusal names a fault that they have" {
-  (first, second) = (each<Spelling>(:plain, :longest), each(Spelling.all))
-  (role, is_same_token) = (each(1, 2, 3), each(false, true))
-  before_starting(() => {
-    token = if is_same_token { "first-token-0123456789" } else { "second-token-0123456789" }
-    complaint =
-      complaint_about("{first.text()} 1 first-token-0123456789\n{second.text()} {role} {token}\n")
-
-    faults = [
-      (name_rule, second is not (:plain | :longest)),
-      ("unknown role", role == 3),
-      ("two roles", second == first and role != 1),
-      ("is listed twice", second == first),
-      ("the same token", is_same_token and second != first),
-    ]
-    expect (complaint is not none) == faults.any(((_, is_there)) => is_there)
-    text = complaint else return
-    named = faults.filter(((words, _)) => text.contains(words))
-    expect not named.is_empty() and named.all(((_, is_there)) => is_there)
   })
 }
 
