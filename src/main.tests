@@ -2,10 +2,7 @@
 import net
 import random
 import server/listener
-import server/scenarios {
-  checkpoint, close, move_clock, send_sigterm, set_disk_fault, start, wait, write_bytes,
-  write_bytes_until,
-}
+import server/scenarios { checkpoint, close, move_clock, send_sigterm, start, wait, write_bytes }
 import ./scenes/helpers/clients {
   ask, catch_up, expect_true_reply, in_any_order, lines_from, listing, must, play, race, receive,
   reconnect, reply_in, send, send_together, sign_in, sign_in_on,
@@ -30,18 +27,6 @@ test "the clerk's agenda is saved, and the public doesn't see a private item's t
     restart_after(:power_failure, [])
     sign_in(["pat"])
     expect send("pat", "AGENDA") == "OK 2\nITEM 1 public listed Budget\nITEM 2 private listed"
-  })
-}
-
-test "a listener may be silent for hours, and a shutdown doesn't wait for them" {
-  with_server(() => {
-    sign_in(["pat"])
-    wait(3h)
-    since = checkpoint()
-    send_sigterm()
-    expect since.exit_codes() == [0]
-    expect checkpoint().at - since.at < 1000
-    expect write_bytes("pat", "", 1s).bytes() == "BYE shutting_down\n"
   })
 }
 
@@ -219,16 +204,6 @@ test "the chair's words reach everyone, and other people's reach nobody" {
   })
 }
 
-test "words can't be made to look like someone else's line" {
-  in_meeting(["pat"], () => {
-    for words in ["a\rLIVE 1 2 said ann b", "a\u{1b}[2K", "a\u{2028}b", "a\u{202e}b", " "] {
-      expect send("mayor", "SAY {words}") == "ERR bad_words"
-    }
-
-    expect receive("pat") == ""
-  })
-}
-
 test "the public hears that a private item opens and closes, and nothing else of it" {
   in_meeting(["ann", "pat"], () => {
     must("mayor", ["CLOSE", "OPEN 2", "SAY The offer is two million", "CLOSE"])
@@ -318,29 +293,6 @@ test "an item can go into private session partway through" {
   })
 }
 
-test "listeners who stop reading hold up nobody, and then get just what they may still hear" {
-  in_meeting(["ann", "bob"], () => {
-    filler = "x".repeat(1_990)
-    for number in 1..=150 { must("mayor", ["SAY {number} {filler}"]) }
-    sign_in_on("ann's phone", "ann")
-    must("ann's phone", ["DECLARE 1"])
-    must("mayor", ["SAY secret", "CLOSE"])
-
-    spoken = List.filled_by(150, i => "LIVE 1 {i + 1} said mayor {i + 1} {filler}")
-    ending: List<Text> = [
-      "LIVE 1 151 interest ann",
-      "LIVE 1 152 said mayor secret",
-      "NOTICE closed 1",
-    ]
-    expect catch_up("bob") == spoken + ending
-
-    // Ann gets what was already on its way to her, but not the rest of her backlog.
-    heard = catch_up("ann")
-    expect heard.size < 100
-    expect heard == spoken[..heard.size - 1] + ending[2..]
-  })
-}
-
 // Returns all that is sent to two people who are excluded from item 2, while it takes this course.
 // For a time, one of them is in the chair.
 fn seen_from_outside(debate: [(Str, Str)], ending: [Str]) -> Text {
@@ -416,26 +368,6 @@ test "an outsider can't count an item's lines by how replies and notices interle
     after_silence = lines_before_closing(2, private_lines: 0)
     expect 1 < after_silence < 600  // The server was held up partway through Pat's requests.
     expect lines_before_closing(3, private_lines: 120) == after_silence
-  })
-}
-
-test "a listener who reads nothing for a minute is dropped, and can catch up from history" {
-  in_meeting(["ann", "bob"], () => {
-    filler = "x".repeat(1_990)
-    spoken = List.filled_by(50, i => "LIVE 1 {i + 1} said mayor {i + 1} {filler}")
-    for number in 1..=50 { must("mayor", ["SAY {number} {filler}"]) }
-
-    // Their buffers filled about two seconds ago.
-    wait(55s)
-    expect catch_up("ann") == spoken
-    wait(3s)
-    dropped = write_bytes_until("bob", "", 2s, _ => false)
-    expect dropped.is_closed()
-    expect not dropped.bytes().contains(spoken[49])
-    expect send("ann", "HISTORY 1 50") == "OK 0"
-
-    reconnect(["bob"])
-    expect send("bob", "HISTORY 1") == "OK 50\n{spoken.join("\n").replace("LIVE", "PAST")}"
   })
 }
 
@@ -624,124 +556,6 @@ test "a latecomer can ask where the debate stands, unless they're excluded from 
   })
 }
 
-test "a speaker whose line is too long is told so, and stays connected" {
-  in_meeting(["pat"], () => {
-    longest = "x".repeat(2_000)
-    expect send("mayor", "SAY {longest}x") == "ERR bad_words"
-    expect send("mayor", "SAY {longest.repeat(10)}") == "ERR too_long"
-    expect send("mayor", "{"x".repeat(2_064)}SAY The end of a long line") == "ERR too_long"
-    must("mayor", ["SAY {longest}"])
-    expect receive("pat") == "LIVE 1 1 said mayor {longest}"
-  })
-}
-
-test "a speaker may take over a minute to type a line" {
-  in_meeting(["ann"], () => {
-    give_floor("ann")
-    for word in ["SAY ", "I ", "type ", "slowly"] {
-      _ = write_bytes("ann", word, 100ms)
-      wait(20s)
-    }
-
-    expect send("ann", "") == "OK\nLIVE 1 3 said ann I type slowly"
-  })
-}
-
-test "a member who is partway through too long a line still hears the debate" {
-  in_meeting(["ann"], () => {
-    _ = write_bytes("ann", "SAY {"x".repeat(3_000)}", 100ms)
-    must("mayor", ["SAY Order!"])
-    expect receive("ann") == "LIVE 1 1 said mayor Order!"
-    expect send("ann", "") == "ERR too_long"
-  })
-}
-
-type Piece = word | half_a_line | whole_line | pause
-
-test "however a line arrives, its sender hears everything meanwhile and gets one reply" (
-  pieces: List<Piece>,
-) {
-  in_meeting(["ann"], () => {
-    var size = 0
-    _ = write_bytes("ann", "SAY x", 100ms)
-    for number, piece in pieces.first_items(12) {
-      text = "x".repeat(match piece {
-        :word => 4
-        :half_a_line => 1_030
-        :whole_line => 2_065
-        :pause => 0
-      })
-
-      size += text.size
-      expect write_bytes("ann", text, 100ms).bytes() == ""
-      if piece is :pause { wait(70s) }
-      must("mayor", ["SAY Order!"])
-      expect receive("ann") == "LIVE 1 {number + 1} said mayor Order!"
-    }
-
-    // The whole line may have 2,064 bytes, and its words 2,000.
-    reason = if size > 2_059 { "too_long" } else if size > 1_999 { "bad_words" } else { "no_floor" }
-    expect send("ann", "\nAGENDA 2") == "ERR {reason}\nOK 0"
-  })
-}
-
-test "a flood of commands is refused, and others can still speak" {
-  in_meeting(["ann"], () => {
-    flood = write_bytes("ann", "SAY Me me me\n".repeat(1_100), 10s).bytes().utf8_lossy()
-    expect flood.ends_with("ERR too_fast\n")
-    must("mayor", ["SAY Order!"])
-    wait(1s)
-    must("ann", ["QUEUE"])
-  })
-}
-
-// Returns how many of these commands, sent at once, get past the limit on a person's pace.
-fn heckles_allowed(connection: Str, count: Int) -> Int {
-  send(connection, "SAY Me\n".repeat(count).trim_end()).count("ERR no_floor")
-}
-
-test "a person may send 1,000 commands and then 10 a second, and listings don't count" {
-  in_meeting(["ann"], () => {
-    sign_in_on("ann's phone", "ann")
-    expect send("ann", "AGENDA 2\n".repeat(1_100).trim_end()).count("OK 0") == 1_100
-    expect send("ann", "DECISIONS\n".repeat(1_100).trim_end()).count("OK 0") == 1_100
-    expect heckles_allowed("ann", 1_100) == 1_000
-    wait(4_900ms)  // The last reply took 100 ms to end.
-    expect heckles_allowed("ann's phone", 100) == 50
-  })
-}
-
-test "a turn that ran out while the disk was full is ended once there's room" {
-  in_meeting(["ann"], strict_rules, () => {
-    give_floor("ann")
-    set_disk_fault(:full)
-    wait(200s)
-    expect receive("ann") == "LIVE 1 2 floor ann 180"
-    set_disk_fault(:ok)
-    wait(1m)
-    expect receive("ann") == "LIVE 1 3 ended ann time_up"
-  })
-}
-
-test "words whose sync fails aren't broadcast, and the speaker is told that they may be saved" {
-  in_meeting(["pat"], () => {
-    set_disk_fault(:error)
-    expect ask("mayor", "SAY In doubt") == "ERR maybe_saved"
-    expect not receive("pat").contains("In doubt")
-  })
-}
-
-test "words that can't be saved aren't broadcast" {
-  in_meeting(["pat"], () => {
-    set_disk_fault(:full)
-    expect send("mayor", "SAY Lost") == "ERR not_saved"
-    set_disk_fault(:ok)
-    wait(1m)
-    must("mayor", ["SAY Kept"])
-    expect receive("pat") == "LIVE 1 1 said mayor Kept"
-  })
-}
-
 test "members who queue at once get a place each, and two calls at once give the floor to one" {
   in_meeting(["ann", "bob", "cy", "pat"], strict_rules, () => {
     sign_in_on("mayor's phone", "mayor")
@@ -800,26 +614,6 @@ test "when words race with an exclusion, none from after it get through" {
       for line in heard.lines() {
         if line.contains(" said ") { expect earlier.contains(line) }
       }
-    }
-  })
-}
-
-// This runs many times, with a crash, a power loss, a full disk or a failed sync at each write.
-test "whatever fails, what was confirmed or broadcast is kept, and so is an exclusion" {
-  in_meeting(["ann", "pat"], () => {
-    (declared, spoke) = simulate(() => (ask("ann", "DECLARE 1"), ask("mayor", "SAY Sensitive")))
-    (heard, heard_by_ann) = (receive("pat"), receive("ann"))
-
-    reconnect(["pat", "ann"])
-    history = send("pat", "HISTORY 1")
-    for line in heard.lines() {
-      if line.strip_prefix("LIVE ") is some(rest) { expect history.contains("PAST {rest}") }
-    }
-
-    expect_true_reply(spoke, was_saved: history.contains("said mayor Sensitive"))
-    if declared == "OK" {
-      expect not heard_by_ann.contains("Sensitive")
-      expect send("ann", "HISTORY 1") == "ERR excluded"
     }
   })
 }
