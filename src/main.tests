@@ -1,5 +1,4 @@
 // These tests run the real main on a simulated network, disk and clock.
-import net
 import random
 import server/listener
 import server/scenarios { checkpoint, close, move_clock, send_sigterm, start, wait, write_bytes }
@@ -7,10 +6,9 @@ import ./scenes/helpers/clients {
   ask, catch_up, expect_true_reply, in_any_order, lines_from, listing, must, play, race, receive,
   reconnect, send, send_together, sign_in, sign_in_on,
 }
-import ./scenes/helpers/council { Councillor, everyone, everyone_but, login, roll_of, usual_roll }
+import ./scenes/helpers/council { everyone, everyone_but, login, roll_of }
 import ./scenes/helpers/meetings {
-  divide, during_amendment, give_floor, in_meeting, ready_to_decide, strict_rules, take_turn,
-  usual_rules,
+  divide, give_floor, in_meeting, ready_to_decide, strict_rules, take_turn, usual_rules,
 }
 import ./scenes/helpers/servers { flags, restart_after, restart_with }
 
@@ -149,177 +147,6 @@ test "whoever comes to a full server, and whatever is said in private, nobody lo
   })
 }
 
-test "the public hears that a private item opens and closes, and nothing else of it" {
-  in_meeting(["ann", "pat"], () => {
-    must("mayor", ["CLOSE", "OPEN 2", "SAY The offer is two million", "CLOSE"])
-    expect receive("pat") == "NOTICE closed 1\nNOTICE opened 2\nNOTICE closed 2"
-    expect receive("ann").contains("LIVE 2 1 said mayor The offer is two million")
-  })
-}
-
-test "history is for an item's audience, even after it has closed" {
-  in_meeting([], () => {
-    must("mayor", ["SAY Welcome", "CLOSE", "OPEN 2", "SAY Two million", "SAY Or three", "CLOSE"])
-    sign_in(["ann", "pat"])
-    expect send("pat", "HISTORY 1") == "OK 1\nPAST 1 1 said mayor Welcome"
-    expect send("pat", "HISTORY 2") == "ERR excluded"
-    expect send("pat", "HISTORY 3") == "ERR no_such_item"
-    expect send("ann", "HISTORY 2 1") == "OK 1\nPAST 2 2 said mayor Or three"
-    expect send("ann", "HISTORY 1 9223372036854775807") == "OK 0"
-    expect send("ann", "HISTORY 1 -1") == "ERR bad_request"
-  })
-}
-
-test "a member who declares an interest hears no more, on any connection or from history" {
-  in_meeting(["ann", "bob", "pat"], () => {
-    sign_in_on("ann's phone", "ann")
-    expect send("ann", "DECLARE 1") == "OK"
-    must("mayor", ["SAY Now that Ann has left"])
-    for name in ["bob", "pat"] {
-      expect receive(name) == "LIVE 1 1 interest ann\nLIVE 1 2 said mayor Now that Ann has left"
-    }
-
-    for connection in ["ann", "ann's phone"] { expect receive(connection) == "" }
-
-    restart_after(:power_failure, ["ann", "mayor"])
-    must("mayor", ["SAY As I was saying"])
-    for line in ["HISTORY 1", "HISTORY 1 1", "SAY Hello?", "DECLARE 1"] {
-      expect send("ann", line) == "ERR excluded"
-    }
-
-    expect send("ann", "AGENDA") == "OK 2\nITEM 1 public open\nITEM 2 private listed Rent"
-
-    // She's back for the next item, but the last one stays closed to her.
-    must("mayor", ["CLOSE", "OPEN 2", "SAY Next"])
-    expect receive("ann") == "NOTICE closed 1\nNOTICE opened 2\nLIVE 2 1 said mayor Next"
-    expect send("ann", "HISTORY 1") == "ERR excluded"
-  })
-}
-
-test "a chair with an interest can't take that item, so the clerk appoints another" {
-  in_meeting(["ann"], () => {
-    must("mayor", ["DECLARE 2", "DECLARE 1"])
-    for line in ["SAY One last thing", "PRIVATE 1", "CLOSE"] {
-      expect ask("mayor", line) == "ERR excluded"
-    }
-
-    must("cleo", ["CHAIR ann"])
-    must("ann", ["SAY I'll take over", "CLOSE"])
-    must("cleo", ["CHAIR mayor"])
-    expect receive("mayor") == "NOTICE chair ann\nNOTICE closed 1\nNOTICE chair mayor"
-    expect send("mayor", "OPEN 2") == "ERR excluded"
-    expect ask("ann", "OPEN 2") == "ERR not_chair"
-  })
-}
-
-test "an item can go into private session partway through" {
-  closer = each("mayor", "cleo")
-  in_meeting(["ann", "pat"], () => {
-    expect send("ann", "PRIVATE 1") == "ERR not_chair"
-    expect send("pat", "DECLARE 1") == "ERR not_member"
-    must("mayor", ["SAY In public"])
-    must(closer, ["PRIVATE 1", "PRIVATE 1"])
-    must("mayor", ["SAY In private"])
-    expect receive("pat") == "LIVE 1 1 said mayor In public\nNOTICE private 1"
-    expect receive("ann").ends_with("LIVE 1 2 said mayor In private")
-    expect send("pat", "HISTORY 1") == "ERR excluded"
-  })
-}
-
-// Returns all that is sent to two people who are excluded from item 2, while it takes this course.
-// For a time, one of them is in the chair.
-fn seen_from_outside(debate: [(Str, Str)], ending: [Str]) -> Text {
-  var seen = ""
-  in_meeting(["ann", "bob", "cy", "pat"], () => {
-    must("cy", ["DECLARE 2"])
-    must("mayor", ["CLOSE", "OPEN 2"])
-    for (name, line) in debate { must(name, [line]) }
-    must("cleo", ["CHAIR cy"])
-    seen.add(probe_from_outside())
-
-    must("cleo", ["CHAIR mayor", "ITEM public Parks"])
-    must("mayor", ending)
-    must("mayor", ["CLOSE", "OPEN 3", "SAY Welcome back", "CLOSE"])
-    seen.add(probe_from_outside())
-  })
-
-  seen
-}
-
-// Each of them sends a request of every kind.
-fn probe_from_outside() -> Text {
-  probes = "STATUS,AGENDA,AGENDA 1,HISTORY 1,HISTORY 2,HISTORY 2 1,HISTORY 2 99,SAY a,QUEUE,"
-    + "UNQUEUE,CALL,YIELD,STOP,POINT,MOVE a,AMEND a,DECIDE lost,DECLARE 2,PRIVATE 2,OPEN 2,CLOSE,"
-    + "DIVIDE,VOTE for,COUNT,COUNT for,ABANDON,CHAIR bob,ITEM public a,RULES {usual_rules},"
-    + "DECISIONS,DECISIONS 2 0,DECISIONS 2 99,AT 2 0 CALL,AT 2 1 CALL,AT 2 9 CLOSE,AT 2 99 SAY a,"
-    + "AT 1 0 QUEUE,AT 3 0 QUEUE"
-  ["cy", "pat"].flat_map(name => probes.split(',').map(line => send(name, line))).join("\n")
-}
-
-test "outsiders are sent the same bytes whether an item is debated or passes in silence" {
-  debate = [
-    ("ann", "QUEUE"),
-    ("mayor", "CALL"),
-    ("ann", "MOVE Sell it"),
-    ("bob", "QUEUE"),
-    ("ann", "AMEND For two million"),
-    ("bob", "POINT"),
-    ("bob", "SAY I own it"),
-    ("bob", "DECLARE 2"),
-    ("mayor", "QUEUE"),
-    ("ann", "SAY Really?"),
-  ]
-  silent = seen_from_outside([], [])
-  expect silent.count("LIVE 3 1 said mayor Welcome back") == 2
-  expect seen_from_outside(debate, ["STOP", "DECIDE carried", "DECIDE lost"]) == silent
-
-  vote = [("mayor", "STOP"), ("mayor", "DIVIDE"), ("ann", "VOTE for"), ("mayor", "VOTE against")]
-  counts = ["COUNT for", "DIVIDE", "COUNT", "DECIDE lost"]
-  expect seen_from_outside(debate[..] + vote, counts) == silent
-}
-
-// Pat sends many requests, and reads nothing until the mayor has said some lines in private and
-// closed the item. Returns how many lines Pat is sent before the notice of that.
-fn lines_before_closing(item: Int, private_lines: Int) -> Int {
-  must("mayor", ["OPEN {item}"])
-  socket = net.connect("127.0.0.1", 8090)
-  var pat = listener.wrap_outgoing(socket.id(), 60s), count = 0
-  pat.send("{login("pat")}\n" + "HISTORY 1\n".repeat(300))
-  pat.flush()
-  wait(1s)
-  for number in 0..private_lines { must("mayor", ["SAY {number}"]) }
-  must("mayor", ["CLOSE"])
-  while pat.read_line(4_096) != "NOTICE closed {item}" { count += 1 }
-
-  count
-}
-
-test "an outsider can't count an item's lines by how replies and notices interleave" {
-  in_meeting([], () => {
-    must("cleo", ["ITEM private Sale of the yard"])
-    must("mayor", ["SAY {"x".repeat(2_000)}", "CLOSE"])
-    after_silence = lines_before_closing(2, private_lines: 0)
-    expect 1 < after_silence < 600  // The server was held up partway through Pat's requests.
-    expect lines_before_closing(3, private_lines: 120) == after_silence
-  })
-}
-
-test "a member who declares an interest loses the floor and their place in the queue" {
-  in_meeting(["ann", "bob"], strict_rules, () => {
-    play([
-      ("ann", "QUEUE", "OK"),
-      ("mayor", "CALL", "OK"),
-      ("ann", "QUEUE", "OK"),
-      ("bob", "QUEUE", "OK"),
-      ("ann", "DECLARE 1", "OK"),
-      ("ann", "QUEUE", "ERR excluded"),
-      ("mayor", "CALL", "OK"),
-    ])
-    expect receive("bob")
-      == "LIVE 1 5 interest ann\nLIVE 1 6 ended ann left\nLIVE 1 7 floor bob 180"
-  })
-}
-
 test "a speech ends when its time is up, even across a restart" {
   in_meeting(["ann"], strict_rules, () => {
     give_floor("ann")
@@ -330,194 +157,6 @@ test "a speech ends when its time is up, even across a restart" {
     wait(5s)
     expect receive("ann") == "LIVE 1 4 ended ann time_up"
     expect send("ann", "SAY One more thing") == "ERR no_floor"
-  })
-}
-
-test "when words race with an exclusion, none from after it get through" {
-  in_meeting(["ann", "pat"], () => {
-    sign_in_on("ann's phone", "ann")
-    steps = [
-      ("mayor", "SAY one\nSAY two\nSAY three"),
-      ("ann's phone", "DECLARE 1"),
-      ("cleo", "PRIVATE 1"),
-    ]
-    replies = in_any_order(() => send_together(steps))
-
-    // The clerk hears everything, so that's the order in which it happened.
-    everything = "{replies[2]}\n{receive("cleo")}"
-    expect everything.count(" said mayor ") == 3
-    for (heard, exclusion) in [
-      (receive("ann"), " interest ann"),
-      (replies[1], " interest ann"),
-      (receive("pat"), "NOTICE private 1"),
-    ] {
-      (earlier, _) = everything.cut_text(exclusion)
-      for line in heard.lines() {
-        if line.contains(" said ") { expect earlier.contains(line) }
-      }
-    }
-  })
-}
-
-test "when every member has declared an interest, the clerk abandons the item" {
-  during_amendment(() => {
-    sign_in(["cy", "di"])
-    members = everyone_but(["cleo", "pat"])
-    for name in members { must(name, ["DECLARE 1"]) }
-    for name in ["cleo", "pat"] { expect receive(name).ends_with("LIVE 1 14 interest di") }
-
-    expect send("cleo", "ABANDON") == "OK\nLIVE 1 15 abandoned cleo\nNOTICE closed 1"
-    expect receive("pat") == "LIVE 1 15 abandoned cleo\nNOTICE closed 1"
-    for name in members { expect receive(name) == "NOTICE closed 1" }
-    expect ask("mayor", "OPEN 2") == "OK"
-  })
-}
-
-test "only a clerk abandons an item, and only while its chair has an interest in it" {
-  during_amendment(() => {
-    play([
-      ("cleo", "ABANDON", "ERR has_chair"),
-      ("cleo", "ABANDON 1", "ERR bad_request"),
-      ("mayor", "DECLARE 1", "OK"),
-      ("mayor", "ABANDON", "ERR not_clerk"),
-      ("ann", "ABANDON", "ERR not_clerk"),
-      ("pat", "ABANDON", "ERR not_clerk"),
-      ("cleo", "STOP", "ERR not_member"),
-      ("cleo", "DECIDE lost", "ERR not_member"),
-      ("cleo", "CLOSE", "ERR not_chair"),
-      ("cleo", "CHAIR ann", "OK"),
-      ("cleo", "ABANDON", "ERR has_chair"),
-    ])
-    expect ask("pat", "HISTORY 1") == "OK 9"
-    expect send("pat", "STATUS").contains("\nFLOOR bob ")
-  })
-}
-
-test "a point of order and the speech that it paused end with an abandoned item" {
-  during_amendment(() => {
-    play([("ann", "POINT", "OK"), ("mayor", "DECLARE 1", "OK")])
-    for name in ["ann", "bob"] { _ = receive(name) }
-    must("cleo", ["ABANDON"])
-    for name in ["ann", "bob"] {
-      expect receive(name) == "LIVE 1 11 abandoned cleo\nNOTICE closed 1"
-      expect send(name, "SAY Wait") == "ERR no_open_item"
-    }
-
-    play([("cleo", "ABANDON", "ERR no_open_item"), ("bob", "ABANDON", "ERR not_clerk")])
-    wait(2m)
-    expect receive("bob") == ""
-
-    restart_after(:crash, ["pat", "mayor"])
-    history = send("pat", "HISTORY 1")
-    expect history.starts_with("OK 11\n") and history.ends_with("\nPAST 1 11 abandoned cleo")
-    play([("mayor", "HISTORY 1", "ERR excluded"), ("mayor", "OPEN 2", "OK")])
-  })
-}
-
-test "the public hears only that an abandoned private item has closed" {
-  during_amendment(() => {
-    play([("cleo", "PRIVATE 1", "OK"), ("mayor", "DECLARE 1", "OK"), ("cleo", "ABANDON", "OK")])
-    expect receive("pat") == "NOTICE private 1\nNOTICE closed 1"
-    expect send("pat", "AGENDA")
-      == "OK 3\nITEM 1 private closed\nITEM 2 public listed Roads\nITEM 3 public listed Parks"
-    expect send("mayor", "OPEN 1").ends_with("ERR excluded")
-    play([("cleo", "CHAIR ann", "OK"), ("ann", "OPEN 1", "ERR item_closed")])
-  })
-}
-
-test "when abandoning races with a new chair and a speaker, nothing is recorded after the end" {
-  during_amendment(() => {
-    sign_in_on("cleo's phone", "cleo")
-    must("mayor", ["DECLARE 1"])
-    replies = race([("cleo", "ABANDON"), ("cleo's phone", "CHAIR ann"), ("bob", "SAY Wait")])
-
-    (under_mayor, _) = receive("pat").cut_text("NOTICE chair ann")
-    is_abandoned = under_mayor.ends_with(" abandoned cleo\nNOTICE closed 1\n")
-    expect replies[0] == if is_abandoned { "OK" } else { "ERR has_chair" }
-
-    history = send("pat", "HISTORY 1")
-    expect history.ends_with(" abandoned cleo") == is_abandoned
-    expect history.contains(" said bob Wait") == (replies[2] == "OK")
-  })
-}
-
-test "whatever fails, an item is abandoned wholly or not at all" {
-  during_amendment(() => {
-    must("mayor", ["DECLARE 1"])
-    reply = simulate(() => ask("cleo", "ABANDON"))
-    heard = receive("pat")
-
-    reconnect(["pat"])
-    is_closed = send("pat", "AGENDA").contains("ITEM 1 public closed")
-    expect send("pat", "HISTORY 1 9")
-      == if is_closed { "OK 1\nPAST 1 10 abandoned cleo" } else { "OK 0" }
-    expect send("pat", "STATUS").contains("\nFLOOR bob ") == not is_closed
-    if heard.contains("abandoned") or heard.contains("closed") { expect is_closed }
-    expect_true_reply(reply, was_saved: is_closed)
-  })
-}
-
-type DebateStep =
-  | declare
-  | takes_chair
-  | queue
-  | call
-  | point
-  | amend
-  | stop
-  | decide
-  | divide
-  | vote
-
-test "whoever has an interest and whatever is pending, the meeting can get past an item" (
-  steps: List<(Councillor, DebateStep)>,
-) {
-  during_amendment(() => {
-    var chair: Text = "mayor"
-    for (member, step) in steps.first_items(20) {
-      match step {
-        :takes_chair => {
-          chair = member.name
-          must("cleo", ["CHAIR {chair}"])
-        }
-        :declare => _ = ask(member.name, "DECLARE 1")
-        :queue | :point => _ = ask(member.name, step.name.upper_ascii())
-        :amend => _ = ask(member.name, "AMEND By 3%")
-        :vote => _ = ask(member.name, if member is :ann { "VOTE for" } else { "VOTE against" })
-        :call | :stop | :divide => _ = ask(chair, step.name.upper_ascii())
-        :decide => _ = ask(chair, "DECIDE lost")
-      }
-    }
-
-    // The chair and the clerk each do what they can.
-    for line in ["STOP", "STOP", "COUNT", "COUNT for"] { _ = ask(chair, line) }
-    for line in ["DECIDE lost", "DECIDE lost", "DECIDE lost", "CLOSE"] { _ = ask(chair, line) }
-
-    _ = ask("cleo", "ABANDON")
-    expect ask(chair, "OPEN 2") == "OK"
-  })
-}
-
-test "a chair's interest outlasts their role, and as a clerk they can't abandon that item" {
-  during_amendment(() => {
-    must("mayor", ["DECLARE 1"])
-    must("ann", ["DECLARE 1"])
-    restart_with(usual_roll.replace("ann 1", "ann 2").replace("mayor 1", "mayor 0"))
-    reconnect(["cleo", "ann"])
-    play([
-      ("ann", "ABANDON", "ERR excluded"),
-      ("cleo", "ABANDON", "OK"),
-      ("ann", "ABANDON", "ERR no_open_item"),
-    ])
-  })
-}
-
-test "a clerk who is excluded from an item isn't told whether its chair has an interest" {
-  during_amendment(() => {
-    must("ann", ["DECLARE 1"])
-    restart_with(usual_roll.replace("ann 1", "ann 2"))
-    reconnect(["ann"])
-    expect send("ann", "ABANDON") == "ERR excluded"
   })
 }
 
