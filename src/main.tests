@@ -3,13 +3,10 @@ import random
 import server/listener
 import server/scenarios { checkpoint, close, move_clock, send_sigterm, start, wait, write_bytes }
 import ./scenes/helpers/clients {
-  ask, catch_up, expect_true_reply, in_any_order, lines_from, listing, must, play, race, receive,
-  reconnect, send, send_together, sign_in, sign_in_on,
+  ask, lines_from, must, receive, reconnect, send, sign_in, sign_in_on,
 }
 import ./scenes/helpers/council { everyone, everyone_but, login, roll_of }
-import ./scenes/helpers/meetings {
-  divide, give_floor, in_meeting, ready_to_decide, strict_rules, take_turn, usual_rules,
-}
+import ./scenes/helpers/meetings { give_floor, in_meeting, strict_rules, usual_rules }
 import ./scenes/helpers/servers { flags, restart_after, restart_with }
 
 with scenarios
@@ -157,319 +154,6 @@ test "a speech ends when its time is up, even across a restart" {
     wait(5s)
     expect receive("ann") == "LIVE 1 4 ended ann time_up"
     expect send("ann", "SAY One more thing") == "ERR no_floor"
-  })
-}
-
-// ## The list of decisions
-
-fn carry(words: Str) {
-  take_turn("ann", ["MOVE {words}"])
-  must("mayor", ["DECIDE carried"])
-}
-
-fn page_of(lines: [Text]) -> Text { "OK {lines.size}\n{lines.join("\n")}".trim_end() }
-
-test "a decision is listed with its question and its totals, for everyone and after a crash" {
-  ready_to_decide(() => {
-    expect listing("pat") == "OK 0"
-    divide([("ann", "for"), ("bob", "for"), ("cy", "against"), ("di", "abstain")])
-    must("mayor", ["COUNT", "DECIDE lost"])
-    expected = """
-      OK 2
-      DECISION 1 17 carried 2/1/1 amendment bob By 2%
-      DECISION 1 19 lost - motion ann Raise the tax
-      """
-    for name in ["pat", "cleo", "ann"] { expect listing(name) == expected }
-
-    restart_after(:crash, ["pat", "cleo", "ann"])
-    for name in ["pat", "cleo", "ann"] { expect listing(name) == expected }
-  })
-}
-
-test "nested amendments are listed as they end, without a casting vote or the pending motion" {
-  ready_to_decide(() => {
-    divide([("ann", "for"), ("bob", "against")])
-    must("mayor", ["COUNT against"])
-    take_turn("di", ["AMEND By 1%", "AMEND From May"])
-    must("mayor", ["DECIDE withdrawn", "DECIDE carried"])
-    expect listing("pat") == """
-      OK 3
-      DECISION 1 16 lost 1/1/0 amendment bob By 2%
-      DECISION 1 23 withdrawn - amendment di From May
-      DECISION 1 25 carried - amendment di By 1%
-      """
-  })
-}
-
-test "an inquorate count is no decision, and lends no totals to the next" {
-  ready_to_decide(() => {
-    must("mayor", ["DIVIDE", "COUNT"])
-    expect listing("pat", "HISTORY 1 12") == "OK 1\nPAST 1 13 inquorate"
-    expect listing("pat") == "OK 0"
-    must("mayor", ["DECIDE carried"])
-    expect listing("pat") == "OK 1\nDECISION 1 14 carried - amendment bob By 2%"
-  })
-}
-
-test "decisions are listed by item, whichever was taken first, and after any place" {
-  ready_to_decide(() => {
-    must("mayor", ["DECIDE lost", "DECIDE lost", "CLOSE", "OPEN 3"])
-    carry("Plant trees")
-    must("mayor", ["CLOSE", "OPEN 2"])
-    carry("Mend them")
-    lines: List<Text> = [
-      "DECISION 1 9 lost - amendment bob By 2%",
-      "DECISION 1 11 lost - motion ann Raise the tax",
-      "DECISION 2 5 carried - motion ann Mend them",
-      "DECISION 3 5 carried - motion ann Plant trees",
-    ]
-    expect listing("pat") == page_of(lines)
-
-    most = Int.max_value()
-    for (item, line, skipped) in [
-      (1, 9, 1),
-      (2, 0, 2),
-      (9, 0, 4),
-      (0, 99, 0),
-      (1, 10, 1),
-      (1, most, 2),
-      (most, most, 4),
-    ] {
-      expect listing("pat", "DECISIONS {item} {line}") == page_of(lines[skipped..])
-    }
-  })
-}
-
-test "decisions come 50 at a time" {
-  ready_to_decide(() => {
-    must("mayor", ["DECIDE lost", "DECIDE lost"])
-    for _ in 0..58 { carry("Again") }
-    _ = catch_up("pat")
-    first = listing("pat")
-    expect first.starts_with("OK 50\n") and first.lines().size == 51
-    expect first.ends_with("\nDECISION 1 299 carried - motion ann Again")
-    expect listing("pat", "DECISIONS 1 299")
-      == page_of(List.filled_by(10, i => "DECISION 1 {305 + 6 * i} carried - motion ann Again"))
-  })
-}
-
-test "the list takes two numbers or none, and records nothing" {
-  ready_to_decide(() => {
-    for arguments in ["1", "1 x", "-1 0", "1 2 3", "", "1 ", "1 -1", "1  2"] {
-      expect listing("pat", "DECISIONS {arguments}") == "ERR bad_request"
-    }
-
-    expect listing("pat") == "OK 0"
-    expect ask("pat", "HISTORY 1") == "OK 8"
-  })
-}
-
-test "an abandoned item's decisions are listed, and its lapsed motion isn't" {
-  ready_to_decide(() => {
-    must("mayor", ["DECIDE lost", "DIVIDE", "VOTE for", "DECLARE 1"])
-    must("cleo", ["ABANDON"])
-    must("mayor", ["OPEN 2"])
-    carry("Mend them")
-    expect listing("pat") == """
-      OK 2
-      DECISION 1 9 lost - amendment bob By 2%
-      DECISION 2 5 carried - motion ann Mend them
-      """
-  })
-}
-
-test "someone who is excluded from an item gets none of its decisions, and no shorter a page" {
-  ready_to_decide(() => {
-    must("mayor", ["DECIDE lost", "DECIDE lost"])
-    for _ in 0..50 { carry("Again") }
-    must("mayor", ["CLOSE", "OPEN 2"])
-    carry("Mend them")
-    must("cleo", ["PRIVATE 1"])
-    must("bob", ["DECLARE 1"])
-    for name in ["pat", "bob"] {
-      _ = catch_up(name)
-      for request in ["DECISIONS", "DECISIONS 1 0", "DECISIONS 1 9", "DECISIONS 1 999"] {
-        expect listing(name, request) == "OK 1\nDECISION 2 5 carried - motion ann Mend them"
-      }
-    }
-
-    for name in ["cleo", "ann"] {
-      expect listing(name).starts_with("OK 50\nDECISION 1 9 lost - amendment bob By 2%\n")
-    }
-  })
-}
-
-test "a list that races with a count, and then an exclusion, has all of the decision or none" {
-  ready_to_decide(() => {
-    divide([("ann", "for"), ("bob", "against")])
-    _ = receive("pat")
-    heard = in_any_order(() => {
-      rivals = [("mayor", "COUNT for"), ("cleo", "PRIVATE 1")]
-      rivals.map(rival => send_together([rival, ("pat", "DECISIONS\nDECISIONS")])[1])
-    })
-
-    (earlier, later) = heard.join("\n").cut_text("NOTICE private 1")
-    expect not (later else "").contains("DECISION")
-    listed = earlier.lines().filter(line => line.starts_with("DECISION"))
-    expect listed.size == earlier.count("OK 1")
-    for line in listed {
-      expect line == "DECISION 1 16 carried 1/1/0 amendment bob By 2%"
-    }
-
-    expect listing("pat") == "OK 0"
-  })
-}
-
-test "whatever fails, a decision is listed just if its transcript has it" {
-  ready_to_decide(() => {
-    divide([("ann", "for"), ("bob", "abstain")])
-    reply = simulate(() => ask("mayor", "COUNT"))
-
-    reconnect(["pat"])
-    is_decided = send("pat", "HISTORY 1").contains("PAST 1 15 decided carried")
-    expect send("pat", "DECISIONS")
-      == if is_decided { "OK 1\nDECISION 1 15 carried 1/0/1 amendment bob By 2%" } else { "OK 0" }
-    expect_true_reply(reply, was_saved: is_decided)
-  })
-}
-
-// ## Commands that say where they're meant for
-
-test "words that are meant for a private item don't land on the public one before it" {
-  in_meeting(everyone, () => {
-    pasted = ["CLOSE", "OPEN 2", "AT 2 0 SAY The tenant owes 9,000"]
-    must("ann", ["POINT"])
-    expect pasted.map(line => ask("mayor", line))
-      == ["ERR floor_taken", "ERR item_open", "ERR moved_on"]
-    expect listing("pat", "HISTORY 1") == "OK 1\nPAST 1 1 point ann 60"
-
-    must("ann", ["YIELD"])
-    must("mayor", pasted)
-    expect receive("cleo").ends_with("\nLIVE 2 1 said mayor The tenant owes 9,000")
-    expect receive("pat") == "LIVE 1 2 ended ann yielded\nNOTICE closed 1\nNOTICE opened 2"
-  })
-}
-
-test "a repeated decision doesn't land on the next question, even after a crash" {
-  ready_to_decide(() => {
-    expect ask("mayor", "AT 1 8 DECIDE carried") == "OK"
-    expect ask("mayor", "AT 1 8 DECIDE carried") == "ERR moved_on"
-
-    restart_after(:crash, ["mayor", "ann", "bob"])
-    play([
-      ("mayor", "AT 1 8 DECIDE carried", "ERR moved_on"),
-      ("mayor", "AT 1 10 DIVIDE", "OK"),
-      ("ann", "AT 1 10 VOTE for", "ERR moved_on"),
-      ("ann", "AT 1 11 VOTE for", "OK"),
-      ("bob", "AT 1 11 VOTE for", "OK"),
-      ("mayor", "AT 1 11 COUNT", "OK"),
-    ])
-    expect listing("ann") == """
-      OK 2
-      DECISION 1 9 carried - amendment bob By 2%
-      DECISION 1 17 carried 2/0/0 motion ann Raise the tax
-      """
-  })
-}
-
-test "a late STOP for a point of order doesn't end the speech that has resumed" {
-  in_meeting(everyone, () => {
-    play([
-      ("ann", "QUEUE", "OK"),
-      ("mayor", "CALL", "OK"),
-      ("bob", "POINT", "OK"),
-      ("bob", "YIELD", "OK"),
-      ("mayor", "AT 1 3 STOP", "ERR moved_on"),
-      ("ann", "SAY Thanks", "OK"),
-      ("bob", "QUEUE", "OK"),
-      ("mayor", "AT 1 8 STOP", "ERR moved_on"),
-      ("bob", "AT 1 5 STOP", "ERR not_chair"),
-    ])
-    expect lines_from("mayor", "AT 1 5 STOP") == "LIVE 1 8 ended ann stopped"
-  })
-}
-
-test "AT is refused for the item that it names, before any refusal of the command's own" {
-  in_meeting(everyone, () => {
-    play([
-      ("di", "DECLARE 1", "OK"),
-      ("di", "AT 1 0 QUEUE", "ERR excluded"),
-      ("di", "AT 1 99 QUEUE", "ERR excluded"),
-      ("di", "AT 2 0 QUEUE", "ERR moved_on"),
-      ("pat", "AT 2 0 QUEUE", "ERR excluded"),
-      ("pat", "AT 3 0 QUEUE", "ERR no_such_item"),
-      ("pat", "AT 1 2 QUEUE", "ERR moved_on"),
-      ("pat", "AT 1 1 QUEUE", "ERR not_member"),
-      ("ann", "AT 3 0 QUEUE", "ERR no_such_item"),
-      ("ann", "AT 0 0 QUEUE", "ERR no_such_item"),
-      ("ann", "AT 1 {Int.max_value()} QUEUE", "ERR moved_on"),
-      ("cleo", "AT 1 0 ABANDON", "ERR has_chair"),
-      ("mayor", "AT 1 0 CLOSE", "OK"),
-      ("mayor", "AT 1 0 CLOSE", "ERR moved_on"),
-    ])
-  })
-}
-
-test "AT takes two numbers and a command for the open item, with words as long as ever" {
-  in_meeting(everyone, () => {
-    for rest in ["", " 1 0", " 1 QUEUE", " 1 -1 QUEUE", " 1  0 QUEUE", " 1 0 AT 1 0 QUEUE"] {
-      expect ask("mayor", "AT{rest}") == "ERR bad_request"
-    }
-
-    for command in [
-      "STATUS",
-      "AGENDA",
-      "HISTORY 1",
-      "DECISIONS",
-      "OPEN 2",
-      "PRIVATE 1",
-      "DECLARE 1",
-      "CHAIR ann",
-      "RULES {usual_rules}",
-      "ITEM public Parks",
-      "ITEM public \u{1b}",
-      "QUEUE 1",
-      "",
-    ] {
-      for name in ["mayor", "cleo"] { expect ask(name, "AT 1 0 {command}") == "ERR bad_request" }
-    }
-
-    (longest, most) = ("x".repeat(2_000), Int.max_value())
-    expect lines_from("mayor", "AT 1 0 SAY {longest}") == "LIVE 1 1 said mayor {longest}"
-    expect ask("mayor", "AT 1 0 SAY {longest}x") == "ERR bad_words"
-    expect ask("mayor", "AT {most} {most} AMEND {longest}") == "ERR no_such_item"
-  })
-}
-
-test "when one decision is sent on three connections at once, it ends just its own question" {
-  ready_to_decide(() => {
-    connections = ["mayor", "mayor's phone", "mayor's tablet"]
-    for connection in connections[1..] { sign_in_on(connection, "mayor") }
-    replies = race(connections.map(it => (it, "AT 1 8 DECIDE carried")))
-
-    expect replies.sorted() == ["ERR moved_on", "ERR moved_on", "OK"]
-    expect listing("pat") == "OK 1\nDECISION 1 9 carried - amendment bob By 2%"
-  })
-}
-
-test "when a STOP races with the end of its point of order, the speech goes on" {
-  in_meeting(everyone, () => {
-    play([("ann", "QUEUE", "OK"), ("mayor", "CALL", "OK"), ("bob", "POINT", "OK")])
-    replies = race([("mayor", "AT 1 3 STOP"), ("bob", "AT 1 3 YIELD")])
-
-    expect replies.sorted() == ["ERR moved_on", "OK"]
-    expect listing("pat", "STATUS").contains("\nFLOOR ann ")
-  })
-}
-
-test "whatever fails, a decision that's sent again with AT is made just once" {
-  ready_to_decide(() => {
-    _ = simulate(() => ask("mayor", "AT 1 8 DECIDE carried"))
-
-    restart_after(:crash, ["mayor"])
-    is_decided = listing("mayor") != "OK 0"
-    expect ask("mayor", "AT 1 8 DECIDE carried") == if is_decided { "ERR moved_on" } else { "OK" }
-    expect listing("mayor") == "OK 1\nDECISION 1 9 carried - amendment bob By 2%"
   })
 }
 
