@@ -1,13 +1,11 @@
-// These tests run the real main on a simulated network, disk and clock.
-import random
+// The scenes of a full server, which are here because they need main's private `run`. Those of
+// every other subject are in scenes/.
 import server/listener
-import server/scenarios { checkpoint, close, move_clock, send_sigterm, start, wait, write_bytes }
-import ./scenes/helpers/clients {
-  ask, lines_from, must, receive, reconnect, send, sign_in, sign_in_on,
-}
-import ./scenes/helpers/council { everyone, everyone_but, login, roll_of }
-import ./scenes/helpers/meetings { give_floor, in_meeting, strict_rules, usual_rules }
-import ./scenes/helpers/servers { flags, restart_after, restart_with }
+import server/scenarios { checkpoint, close, wait, write_bytes }
+import ./scenes/helpers/clients { ask, must, receive, send, sign_in, sign_in_on }
+import ./scenes/helpers/council { everyone_but, login, roll_of }
+import ./scenes/helpers/meetings { usual_rules }
+import ./scenes/helpers/servers { flags, restart_with }
 
 with scenarios
 
@@ -22,6 +20,10 @@ fn with_eight_places(scene: fn()) {
   text = roll_of(everyone_but(["di"]))
   scenarios.run(main_with_eight_places, settings: flags, files: [("roll.txt", text)], scene)
 }
+
+fn is_turned_away(name: Str) -> Bool { send("{name} at the door", login(name)) == "BYE full" }
+
+// ## Who gets a place
 
 test "when the server is full, a newcomer takes only the place of someone who hasn't signed in" {
   with_eight_places(() => {
@@ -42,8 +44,6 @@ test "when the server is full, a newcomer takes only the place of someone who ha
     for name in seats + ["cleo", "ann", "bob"] { expect send(name, "STATUS") == "OK 0" }
   })
 }
-
-fn is_turned_away(name: Str) -> Bool { send("{name} at the door", login(name)) == "BYE full" }
 
 test "a crowd in the gallery doesn't keep the chair from reconnecting" {
   with_eight_places(() => {
@@ -144,18 +144,7 @@ test "whoever comes to a full server, and whatever is said in private, nobody lo
   })
 }
 
-test "a speech ends when its time is up, even across a restart" {
-  in_meeting(["ann"], strict_rules, () => {
-    give_floor("ann")
-    wait(100s)
-    restart_after(:power_failure, ["ann"])
-    wait(75s)
-    expect send("ann", "SAY Finally") == "OK\nLIVE 1 3 said ann Finally"
-    wait(5s)
-    expect receive("ann") == "LIVE 1 4 ended ann time_up"
-    expect send("ann", "SAY One more thing") == "ERR no_floor"
-  })
-}
+// ## The warning at startup
 
 const no_seats = "the gallery has no seats"
 
@@ -184,100 +173,4 @@ test "whatever the council's size, the server warns just when it would turn all 
     restart_with(roll_with_council_of(size))
     expect since.was_logged(no_seats) == is_turned_away("pat")
   })
-}
-
-// ## The machine's clock
-
-// Runs a scene in which Ann has just been called, for a speech of 600 seconds.
-fn ann_has_the_floor(scene: fn()) {
-  in_meeting(everyone, () => {
-    give_floor("ann")
-    scene()
-  })
-}
-
-// The seconds that STATUS gives to Ann's speech, or none if she doesn't have the floor.
-fn anns_seconds() -> Int? {
-  sign_in_on("onlooker", "pat")
-  status = send("onlooker", "STATUS")
-  close("onlooker")
-  status.cut_text("\nFLOOR ann ").1?.to_int()
-}
-
-test "a speech lasts its true time, though the clock is set back or forward an hour" {
-  shift = each(-1h, 1h)
-  ann_has_the_floor(() => {
-    wait(100s)
-    move_clock(shift)
-    expect anns_seconds() == 500
-
-    must("bob", ["POINT"])
-    wait(10s)
-    expect lines_from("bob", "YIELD") == "LIVE 1 4 ended bob yielded\nLIVE 1 5 floor ann 500"
-    wait(499s)
-    expect receive("bob") == ""
-    wait(1s)
-    expect receive("bob") == "LIVE 1 6 ended ann time_up"
-  })
-}
-
-test "a speech's time runs on while the server is down" {
-  ann_has_the_floor(() => {
-    restart_after(:shutdown, [], down_for: 100s)
-    expect anns_seconds() == 500
-  })
-}
-
-test "a speech gains no time if the clock is set back while the server is down" {
-  ann_has_the_floor(() => {
-    send_sigterm()
-    move_clock(-1h)
-    start([])
-    expect anns_seconds() == 600
-
-    reconnect(["pat"])
-    wait(600s)
-    expect receive("pat") == "LIVE 1 3 ended ann time_up"
-  })
-}
-
-type ClockStep = pause | point | yields | next_speech | restart | crash
-
-// Returns all that Ann and Pat are told while the meeting takes some random steps. The clock is
-// only set while the server runs, and each time that it stops, it's down for 20 seconds.
-fn seen_of_turns(seed: Int, sets_clock: Bool) -> Text {
-  var rng = random.new(seed), seen = ""
-  ann_has_the_floor(() => {
-    for _ in 0..20 {
-      shift = [2s, 30s, 1h, 400 * 24h][rng.below(4)] * [-1, 1][rng.below(2)]
-      if rng.below(2) == 0 and sets_clock { move_clock(shift) }
-
-      step = ClockStep.all[rng.below(ClockStep.all.size)]
-      match step {
-        :pause => wait([5s, 70s][rng.below(2)])
-        :point => _ = ask("bob", "POINT")
-        :yields => _ = ask("bob", "YIELD")
-        :next_speech => {
-          for (name, line) in [("mayor", "STOP"), ("ann", "QUEUE"), ("mayor", "CALL")] {
-            _ = ask(name, line)
-          }
-        }
-        :restart => restart_after(:shutdown, everyone, down_for: 20s)
-        :crash => {
-          // If it crashed in the very instant after the clock was set, nothing would show that.
-          wait(1s)
-          restart_after(:crash, everyone, down_for: 20s)
-        }
-      }
-
-      seen.add(ask("ann", "SAY Am I in time?") + send("pat", "STATUS"))
-    }
-  })
-
-  seen
-}
-
-test "however the clock is set while the server runs, every turn goes as it would have" {
-  seed = each(0..8)
-  expect seen_of_turns(seed, sets_clock: true) == seen_of_turns(seed, sets_clock: false)
 }
