@@ -7,10 +7,11 @@ import ./output
 import ./people { Name, Person, Role }
 import ./protocol
 
-const rules = "speech_seconds=60 speeches=2 amendment_depth=2 point_seconds=20 points=1"
 const members: List<Text> = ["ann", "bob", "cy", "di"]
 const choices: List<Text> = ["for", "against", "abstain"]
 const item_count = 3
+
+// ## The model
 
 data Topic {
   question: Text = "",
@@ -24,6 +25,8 @@ data Broadcast { item: Int, text: Text }          // A notice has item 0.
 data Minute { item: Int, line: Int, text: Text }  // A decision, noted as it's made.
 
 data Model {
+  speeches: Int,
+  quorum: Int?,
   chair: Text = "ann",
   open: Int = 0,
   closed: List<Int> = [],
@@ -31,8 +34,6 @@ data Model {
   interests: List<(Text, Int)> = [],
   topics: List<Topic> = [],      // The last is being debated.
   speakers: List<Speaker> = [],  // The last has the floor.
-  speeches: Int = 2,
-  quorum: Int? = none,
   is_voting: Bool = false,
   ballots: List<(Text, Text)> = [],  // every name and choice since the last DIVIDE, with repeats
   broadcasts: List<Broadcast> = [],
@@ -231,32 +232,90 @@ fn Model.debate(edit self, name: Text, verb: Str, argument: Str) -> Bool {
   true
 }
 
+// ## A meeting beside its model
+
 fn person_named(name: Str) -> Person {
   role: Role = if name == "cleo" { :clerk } else if name == "pat" { :public } else { :member }
   Person { name: Name(name), role }
 }
 
-// Carries out a command as the store would, and returns why it was refused, if it was.
-fn refusal_of(edit meeting: Meeting, name: Str, line: Str, now: Moment) -> Text? {
+data Trial { meeting: Meeting, model: Model, now: Moment }
+
+// The clerk sets up the meeting that a new model stands for.
+fn Trial.new(speeches: Int, quorum: Int?) -> Trial {
+  var trial = Trial { meeting: Meeting(), model: Model { speeches, quorum }, now: Moment.epoch() }
+  rules = "RULES speech_seconds=60 speeches={speeches} amendment_depth=2 point_seconds=20 points=1"
+    + if quorum is some(size) { " quorum={size}" } else { "" }
+  for line in ["CHAIR ann", rules, "ITEM public a", "ITEM private b", "ITEM public c"] {
+    expect trial.reply_to("cleo", line) == "OK"
+  }
+
+  trial
+}
+
+// Carries out a command as the store would, and returns "OK" or why it was refused.
+fn Trial.reply_to(edit self, name: Str, line: Str) -> Text {
   person = person_named(name)
   command: Command = match protocol.parse(line) {
     :query(_) => panic("that's a query")
     :command(alone) => alone
     :command_at(place, placed) => {
-      meeting.check_place(person, place) catch reason { return reason.name }
+      @meeting.check_place(person, place) catch reason { return reason.name }
       placed
     }
   }
 
-  var draft = copy meeting
-  _ = draft.run(person, command, now) catch reason { return reason.name }
-  meeting = draft
-  none
+  var draft = copy @meeting
+  _ = draft.run(person, command, @now) catch reason { return reason.name }
+  @meeting = draft
+  "OK"
 }
 
-fn submit(edit meeting: Meeting, name: Str, line: Str, now: Moment) -> Bool {
-  refusal_of(edit meeting, name, line, now) is none
+// Gives a command to the meeting and to the model, which have to agree on whether it's allowed. If
+// its `AT` is refused it's then sent alone, so that the debate still gets somewhere.
+fn Trial.give(edit self, name: Text, command: Str, at: (Int, Int)? = none) {
+  var line: Text = command
+  if at is some((item, seen)) {
+    line_with_at = "AT {item} {seen} {command}"
+    if @model.objection(name, item, seen) is some(reason) {
+      expect @reply_to(name, line_with_at) == reason
+    } else {
+      line = line_with_at
+    }
+  }
+
+  (verb, argument) = command.cut(' ')
+  is_allowed = @model.run(name, verb, argument else "")
+  expect (@reply_to(name, line) == "OK") == is_allowed
 }
+
+fn Trial.pass_time(edit self, seconds: Int) {
+  @now += Duration.from_seconds(seconds)
+  @meeting.end_overdue_turn(@now)
+  @model.pass_time(seconds)
+}
+
+// Fetches the next page of a feed that began at `start`, and returns how far it has then been read.
+fn Trial.expect_news(self, name: Text, start: Int, read_so_far: Int) -> Int {
+  news = @meeting.news(person_named(name), Position(start + read_so_far))
+  due = @model.broadcasts[read_so_far..].filter(it => @model.hears(name, it.item))
+  expect output.broadcast(news.entries) == due.first_items(50).map(it => it.text).join("")
+  Int(news.through) - start
+}
+
+// Reads page after page from this place, as a client would, until one is short.
+fn Trial.expect_decisions(self, name: Text, start: (Int, Int)) {
+  var place = start
+  due = @model.decisions(name, start)
+  for done in 0..=due.size by 50 {
+    page = @meeting.decisions(person_named(name), ItemId(place.0), place.1)
+    lines = due[done..].first_items(50)
+    expect output.decisions(page) == "OK {lines.size}\n{lines.join("")}"
+    if page.last() is some(last) { place = (Int(last.item), last.line) }
+  }
+}
+
+// ## Random meetings
 
 // The steps that can't be undone are rare, so that a debate has time to get somewhere.
 fn random_command(edit rng: random.Rng) -> (Text, Text) {
@@ -302,73 +361,34 @@ fn likely_sender(model: Model, verb: Str) -> Text? {
   }
 }
 
-// Reads page after page from this place, as a client would, until one is short.
-fn expect_decisions(meeting: Meeting, model: Model, name: Text, start: (Int, Int)) {
-  var place = start
-  due = model.decisions(name, start)
-  for done in 0..=due.size by 50 {
-    page = meeting.decisions(person_named(name), ItemId(place.0), place.1)
-    lines = due[done..].first_items(50)
-    expect output.decisions(page) == "OK {lines.size}\n{lines.join("")}"
-    if page.last() is some(last) { place = (Int(last.item), last.line) }
-  }
-}
-
 // Returns all that was broadcast, and then the decisions.
 fn hold_meeting(seed: Int) -> Text {
-  var rng = random.new(seed), meeting = Meeting.new(), model = Model {}, now = Moment.epoch()
-  var rules_line = "RULES {rules}"
-  if seed % 2 == 1 {
-    quorum = 1 + rng.below(3)
-    model.quorum = quorum
-    rules_line.add(" quorum={quorum}")
-  }
-
-  for line in ["CHAIR ann", rules_line, "ITEM public a", "ITEM private b", "ITEM public c"] {
-    expect submit(edit meeting, "cleo", line, now)
-  }
-
+  var rng = random.new(seed)
+  var trial = Trial(speeches: 2, quorum: if seed % 2 == 1 { 1 + rng.below(3) } else { none })
   everyone = members + ["cleo", "pat"]
-  start = Int(meeting.last_position())
+  start = Int(trial.meeting.last_position())
   var read_so_far = List.filled(everyone.size, 0)
   for step in 1..=1_500 {
     (verb, argument) = random_command(edit rng)
     anyone = everyone[rng.below(everyone.size)]
-    name = if rng.below(2) == 0 { anyone } else { likely_sender(model, verb) else anyone }
-    var line: Text = "{verb} {argument}".trim_end()
-    if verb is not ("OPEN" | "PRIVATE" | "DECLARE" | "CHAIR") and rng.below(3) == 0 {
-      (item, seen) = random_place(edit rng, model)
-      placed = "AT {item} {seen} {line}"
-
-      // One that's refused is then sent alone, so that the debate still gets somewhere.
-      if model.objection(name, item, seen) is some(reason) {
-        expect refusal_of(edit meeting, name, placed, now) == reason
-      } else {
-        line = placed
-      }
-    }
-
-    expect submit(edit meeting, name, line, now) == model.run(name, verb, argument)
-
-    seconds = rng.below(4)
-    now += Duration.from_seconds(seconds)
-    meeting.end_overdue_turn(now)
-    model.pass_time(seconds)
+    name = if rng.below(2) == 0 { anyone } else { likely_sender(trial.model, verb) else anyone }
+    has_at = verb is not ("OPEN" | "PRIVATE" | "DECLARE" | "CHAIR") and rng.below(3) == 0
+    seen: (Int, Int)? = if has_at { random_place(edit rng, trial.model) } else { none }
+    trial.give(name, "{verb} {argument}".trim_end(), at: seen)
+    trial.pass_time(rng.below(4))
 
     // One listener catches up, so the others fall behind.
     at = rng.below(everyone.size)
-    news = meeting.news(person_named(everyone[at]), Position(start + read_so_far[at]))
-    due = model.broadcasts[read_so_far[at]..].filter(it => model.hears(everyone[at], it.item))
-    expect output.broadcast(news.entries) == due.first_items(50).map(it => it.text).join("")
-    read_so_far[at] = Int(news.through) - start
+    read_so_far[at] = trial.expect_news(everyone[at], start, read_so_far[at])
 
     if step % 100 == 0 {
-      expect_decisions(meeting, model, everyone[at], (0, 0))
-      expect_decisions(meeting, model, everyone[at], (1 + rng.below(item_count), rng.below(200)))
+      trial.expect_decisions(everyone[at], (0, 0))
+      trial.expect_decisions(everyone[at], (1 + rng.below(item_count), rng.below(200)))
     }
   }
 
-  model.broadcasts.map(it => it.text).join("") + model.minutes.map(it => it.text).join("")
+  trial.model.broadcasts.map(it => it.text).join("")
+    + trial.model.minutes.map(it => it.text).join("")
 }
 
 test "in random meetings, each person is sent just what the model says" {
@@ -384,22 +404,19 @@ test "in random meetings, each person is sent just what the model says" {
   }
 }
 
+// ## Full pages of decisions
+
 // A random meeting seldom decides enough to fill a page. These go straight from one question to the
 // next, and take the items out of order.
 test "however the decisions fall among items, page after page gives just the model's list" {
   for seed in 0..12 {
-    var rng = random.new(seed), meeting = Meeting.new(), model = Model { speeches: 1_000 }
-    rules_line = "RULES {rules.replace("speeches=2", "speeches=1000")}"
-    for line in ["CHAIR ann", rules_line, "ITEM public a", "ITEM private b", "ITEM public c"] {
-      expect submit(edit meeting, "cleo", line, Moment.epoch())
-    }
-
+    var rng = random.new(seed), trial = Trial(speeches: 1_000, quorum: none)
     for item in [3, 1, 2] {
-      enact(edit meeting, edit model, "ann", ["OPEN {item}"])
-      goal = model.minutes.size + [0, 1, 49, 50, 51, 100][rng.below(6)]
-      while model.minutes.size < goal or model.topics.size > 1 {
-        depth = model.topics.size - 1
-        may_propose = depth < 3 and model.minutes.size + depth < goal
+      trial.give("ann", "OPEN {item}")
+      goal = trial.model.minutes.size + [0, 1, 49, 50, 51, 100][rng.below(6)]
+      while trial.model.minutes.size < goal or trial.model.topics.size > 1 {
+        depth = trial.model.topics.size - 1
+        may_propose = depth < 3 and trial.model.minutes.size + depth < goal
         steps: List<Text> = if may_propose and (depth == 0 or rng.below(3) > 0) {
           verb = if depth == 0 { "MOVE" } else { "AMEND" }
           ["QUEUE", "CALL", "{verb} words {rng.below(1_000)}", "YIELD"]
@@ -409,26 +426,16 @@ test "however the decisions fall among items, page after page gives just the mod
           ["DECIDE withdrawn"]
         }
 
-        enact(edit meeting, edit model, "ann", steps)
+        for command in steps { trial.give("ann", command) }
       }
 
-      enact(edit meeting, edit model, "ann", ["CLOSE"])
+      trial.give("ann", "CLOSE")
     }
 
-    enact(edit meeting, edit model, "bob", ["DECLARE {1 + rng.below(item_count)}"])
+    trial.give("bob", "DECLARE {1 + rng.below(item_count)}")
     for name in ["cleo", "bob", "pat"] {
-      for item in 0..=item_count { expect_decisions(meeting, model, name, (item, 0)) }
-      expect_decisions(meeting, model, name, (1, rng.below(200)))
+      for item in 0..=item_count { trial.expect_decisions(name, (item, 0)) }
+      trial.expect_decisions(name, (1, rng.below(200)))
     }
-  }
-}
-
-// Gives the meeting each command that the model allows. Unlike `submit`, this copies nothing.
-fn enact(edit meeting: Meeting, edit model: Model, name: Text, lines: [Text]) {
-  for line in lines {
-    (verb, argument) = line.cut(' ')
-    if not model.run(name, verb, argument else "") { continue }
-    :command(command) = protocol.parse(line) else panic("that's a query")
-    _ = meeting.run(person_named(name), command, Moment.epoch())
   }
 }
