@@ -48,6 +48,16 @@ test "the clerk appoints a member to the chair, who takes the items one at a tim
   })
 }
 
+test "a refused CHAIR tells only a clerk who is on the roll, and sends no notice" {
+  in_meeting(["ann", "pat"], () => {
+    expect send("ann", "CHAIR nobody") == "ERR not_clerk"
+    expect send("pat", "CHAIR nobody") == "ERR not_clerk"
+    expect send("cleo", "CHAIR cleo") == "ERR not_member"
+    for name in ["cleo", "ann"] { expect send(name, "CHAIR O'Neil") == "ERR bad_request" }
+    for name in ["cleo", "mayor", "ann", "pat"] { expect receive(name) == "" }
+  })
+}
+
 test "history and the agenda come 50 lines at a time" {
   in_meeting([], () => {
     for number in 1..=51 { must("mayor", ["SAY word {number}"]) }

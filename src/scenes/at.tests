@@ -1,6 +1,6 @@
 // Commands that say, with AT, where they're meant for.
 import server/scenarios
-import ./helpers/clients { ask, lines_from, listing, must, play, race, receive, sign_in_on }
+import ./helpers/clients { ask, lines_from, listing, must, play, race, receive, send, sign_in_on }
 import ./helpers/council { everyone }
 import ./helpers/meetings { in_meeting, ready_to_decide, usual_rules }
 import ./helpers/servers { restart_after }
@@ -61,6 +61,18 @@ test "a late STOP for a point of order doesn't end the speech that has resumed" 
   })
 }
 
+test "AT doesn't notice a change of queue, of chair or of audience" {
+  in_meeting(everyone, () => {
+    play([("ann", "QUEUE", "OK"), ("bob", "QUEUE", "OK"), ("ann", "UNQUEUE", "OK")])
+    must("cleo", ["CHAIR di", "PRIVATE 1"])
+    expect ask("mayor", "AT 1 1 CALL") == "ERR not_chair"
+    expect lines_from("di", "AT 1 1 CALL") == "LIVE 1 4 floor bob 600"
+
+    play([("di", "DECLARE 1", "OK"), ("cleo", "AT 1 3 ABANDON", "ERR moved_on")])
+    expect lines_from("cleo", "AT 1 4 ABANDON") == "LIVE 1 6 abandoned cleo\nNOTICE closed 1"
+  })
+}
+
 test "AT is refused for the item that it names, before any refusal of the command's own" {
   in_meeting(everyone, () => {
     play([
@@ -79,6 +91,17 @@ test "AT is refused for the item that it names, before any refusal of the comman
       ("mayor", "AT 1 0 CLOSE", "OK"),
       ("mayor", "AT 1 0 CLOSE", "ERR moved_on"),
     ])
+  })
+}
+
+test "bad words and the pace limit are refused before AT is looked at" {
+  in_meeting(["ann"], () => {
+    expect send("ann", "AT 9 0 SAY Two\twords") == "ERR bad_words"
+    arrived = send("ann", "AT 9 0 QUEUE\n".repeat(1_200).trim_end())
+    replies = arrived.lines()
+    expect replies[..1_000].all(reply => reply == "ERR no_such_item")
+    expect replies[1_000..].has("ERR too_fast")
+    expect send("ann", "HISTORY 1") == "OK 0"
   })
 }
 

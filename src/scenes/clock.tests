@@ -1,7 +1,7 @@
 // How long a turn lasts, through restarts and however the machine's clock is set.
 import random
 import server/scenarios { close, move_clock, send_sigterm, start, wait }
-import ./helpers/clients { ask, lines_from, must, receive, reconnect, send, sign_in_on }
+import ./helpers/clients { ask, lines_from, listing, must, receive, reconnect, send, sign_in_on }
 import ./helpers/council { everyone }
 import ./helpers/meetings { give_floor, in_meeting, strict_rules }
 import ./helpers/servers { restart_after }
@@ -71,6 +71,25 @@ test "a speech gains no time if the clock is set back while the server is down" 
     reconnect(["pat"])
     wait(600s)
     expect receive("pat") == "LIVE 1 3 ended ann time_up"
+  })
+}
+
+test "a point of order keeps its time if the clock is set, and then the power fails" {
+  shift = each(-1h, 1h)
+  during_speech(() => {
+    wait(100s)
+    must("bob", ["POINT"])
+    wait(20s)
+    move_clock(shift)
+    expect listing("pat", "STATUS").ends_with("\nPOINT bob 40\nPAUSED ann 500")
+
+    wait(1s)
+    restart_after(:power_failure, ["pat"], down_for: 9s)
+    expect send("pat", "STATUS").ends_with("\nPOINT bob 30\nPAUSED ann 500")
+    wait(28s)
+    expect receive("pat") == ""
+    wait(2s)
+    expect receive("pat") == "LIVE 1 4 ended bob time_up\nLIVE 1 5 floor ann 500"
   })
 }
 

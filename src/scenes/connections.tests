@@ -1,6 +1,7 @@
 // What a connection may send, and what happens to one that is slow to write or to read.
 import server/scenarios { checkpoint, send_sigterm, wait, write_bytes, write_bytes_until }
-import ./helpers/clients { catch_up, must, receive, reconnect, send, sign_in, sign_in_on }
+import ./helpers/clients { ask, catch_up, must, receive, reconnect, send, sign_in, sign_in_on }
+import ./helpers/council { login }
 import ./helpers/meetings { give_floor, in_meeting }
 import ./helpers/servers { with_server }
 
@@ -15,6 +16,14 @@ test "words can't be made to look like someone else's line" {
     }
 
     expect receive("pat") == ""
+  })
+}
+
+test "a line may end with a carriage return, which isn't passed on" {
+  in_meeting(["pat"], () => {
+    expect send("mayor's phone", "{login("mayor")}\r") == "OK mayor member"
+    expect ask("mayor's phone", "SAY Order\r") == "OK"
+    expect write_bytes("pat", "", 200ms).bytes() == "LIVE 1 1 said mayor Order\n"
   })
 }
 

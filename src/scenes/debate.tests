@@ -106,6 +106,24 @@ test "a point of order takes the floor, and then gives it back" {
   })
 }
 
+test "the rules may allow no points of order, no amendments and just one speech" {
+  in_meeting(["ann", "bob"], () => {
+    must("mayor", ["CLOSE"])
+    must("cleo", [
+      "RULES speech_seconds=600 speeches=1 amendment_depth=0 point_seconds=60 points=0",
+    ])
+    must("mayor", ["OPEN 2"])
+    expect ask("bob", "POINT") == "ERR no_points_left"
+    give_floor("ann")
+    play([
+      ("ann", "MOVE Raise it", "OK"),
+      ("ann", "AMEND By 2%", "ERR too_deep"),
+      ("ann", "QUEUE", "ERR no_speeches_left"),
+      ("ann", "HISTORY 2", "OK 3"),
+    ])
+  })
+}
+
 // ## Amendments
 
 test "an amendment has its own queue, and the motion's resumes when it ends" {

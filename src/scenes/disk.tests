@@ -1,5 +1,5 @@
-// A full or failing disk. Other subjects have their own tests of crashes.
-import server/scenarios { set_disk_fault, wait }
+// A disk that is full, failing or in use. Other subjects have their own tests of crashes.
+import server/scenarios { set_disk_fault, start_command, wait }
 import ./helpers/clients { ask, expect_true_reply, must, receive, reconnect, send }
 import ./helpers/meetings { give_floor, in_meeting, strict_rules }
 
@@ -33,6 +33,15 @@ test "a turn that ran out while the disk was full is ended once there's room" {
     set_disk_fault(:ok)
     wait(1m)
     expect receive("ann") == "LIVE 1 3 ended ann time_up"
+  })
+}
+
+test "a second server on the same data folder exits with 3, and the first goes on" {
+  in_meeting([], () => {
+    second = start_command("--listen 127.0.0.1:8091 --roll roll.txt")
+    expect second.wait_for_exit(1m) == 3
+    expect second.stdout() == ""
+    expect ask("mayor", "SAY Still here") == "OK"
   })
 }
 

@@ -58,6 +58,28 @@ test "the server doesn't start with a roll that's malformed or cut short, and sh
   })
 }
 
+test "the refusal of a roll says that it's empty, or which of its lines is malformed" {
+  before_starting(() => {
+    expect complaint_about("") is some(complaint) and complaint.contains("the roll is empty")
+    expect complaint_about("# The council\n\nann 1\n") is some(complaint)
+      and complaint.contains("line 3 ")
+  })
+}
+
+test "a roll is taken to be half written only if it ends in a short pass, with no line break" {
+  before_starting(() => {
+    first_line = roll_of(["cleo"])
+    expect complaint_about(first_line + "pat 0 gallery") is some(complaint)
+      and complaint.contains("may be half written")
+    expect complaint_about(first_line + "ann 1 short") is some(complaint)
+      and complaint.contains(" ann ")
+      and not complaint.contains("half written")
+
+    restart_with(first_line + "# pat 0")
+    sign_in(["cleo"])
+  })
+}
+
 // ## Names and roles
 
 const name_rule = "1 to 64 ASCII letters, digits, -, _ or ."

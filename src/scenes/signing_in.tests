@@ -24,6 +24,14 @@ test "a connection that doesn't begin with a good token is closed" {
   })
 }
 
+test "a connection whose first line is too long is closed" {
+  with_server(() => {
+    goodbye = write_bytes("stranger", "{"x".repeat(3_000)}\n", 1s)
+    expect goodbye.bytes() == "BYE too_long\n"
+    expect goodbye.is_closed()
+  })
+}
+
 test "a client has 30 seconds to sign in" {
   with_server(() => {
     for connection in ["prompt", "silent"] { expect receive(connection) == "" }
