@@ -1,6 +1,15 @@
 // The saved state of the meeting. Its tables are private, so other modules get an item's words only
 // from a method that asks who they're for.
-part decision_specs, decisions, endings, places, privacy, saved_rules, timing, views, voting
+
+// These parts run.
+part meeting/decisions, meeting/places, meeting/saved_rules, meeting/views
+
+// These define the terms that claims use.
+part meeting/specs/commands, meeting/specs/decisions, meeting/specs/items, meeting/specs/record
+
+// These only prove things about the rest.
+part meeting/proofs/at, meeting/proofs/endings, meeting/proofs/pages, meeting/proofs/privacy
+part meeting/proofs/timing, meeting/proofs/voting
 
 import server/saved_state
 import server/store
@@ -64,46 +73,6 @@ pub type Command =
   | make_private(ItemId)
   | declare_interest(ItemId)
   | act(Action)
-
-// README.md's table of who may give which command. The debate itself decides who has the floor.
-spec fn Meeting.may_give(self, person: Person, command: Command) -> Bool {
-  is_chair = person.role is :member and @chair == person.name
-  match command {
-    :appoint_chair(_) | :set_rules(_) | :add_item(_, _) | :abandon_item => person.role is :clerk
-    :make_private(_) => person.role is :clerk or is_chair
-    :open_item(_) | :close_item | :act(:call_next | :stop_speaker | :decide(_)) => is_chair
-    :act(:divide | :count(_)) => is_chair
-    :declare_interest(_) | :act(_) => person.role is :member
-  }
-}
-
-// The item that the command is about.
-spec fn Meeting.subject(self, command: Command) -> ItemId? {
-  match command {
-    :appoint_chair(_) | :set_rules(_) | :add_item(_, _) => none
-    :open_item(id) | :make_private(id) | :declare_interest(id) => id
-    :close_item | :abandon_item | :act(_) => @open_item
-  }
-}
-
-// What everyone is told when the command is carried out.
-spec fn Meeting.notice_of(self, command: Command) -> Notice? {
-  match command {
-    :appoint_chair(name) => :chair(name)
-    :set_rules(rules) => :rules(rules)
-    :open_item(id) => :opened(id)
-    :close_item | :abandon_item => :closed(try @open_item)
-    :make_private(id) if @items.row(id)?.access == :public => :private(id)
-    :make_private(_) | :add_item(_, _) | :declare_interest(_) | :act(_) => none
-  }
-}
-
-spec fn Meeting.is_open(self, id: ItemId) -> Bool { @items.row(id)?.stage is some(:open(_)) }
-
-// Whether the member in the chair has declared an interest in the item.
-spec fn Meeting.lacks_chair(self, id: ItemId) -> Bool {
-  @items.row(id) is some(item) and any member in item.interested { @chair == member }
-}
 
 // Returns the item's number if the command added one. If it fails, discard the Meeting.
 pub fn Meeting.run(edit self, person: Person, command: Command, now: Moment) -> ItemId? {
@@ -300,10 +269,6 @@ fn Meeting.act(edit self, person: Person, action: Action, now: Moment) {
   @transcribe(id, events)
 }
 
-pub spec fn Meeting.has_interest_of(self, name: Name) -> Bool {
-  any id: ItemId { @items.row(id) is some(item) and item.interested.has(name) }
-}
-
 // Everyone who has declared an interest, in any item.
 pub fn Meeting.interested_names(self) -> Set<Name> {
   claim every name: Name { result.has(name) == @has_interest_of(name) }
@@ -382,20 +347,4 @@ fn Meeting.transcribe(edit self, id: ItemId, events: [Event]) {
 
 fn Meeting.append(edit self, take entry: Entry) {
   @record.insert(Position(@record.size() + 1), entry)
-}
-
-// Whether these events, and nothing else, have been added to the end of the record.
-spec fn Meeting.has_transcribed(self, before: Meeting, id: ItemId, events: [Event]) -> Bool {
-  start = before.record.size()
-  @record.size() == start + events.size and every position: Position {
-    at = Int(position) - start - 1
-    if 0 <= at < events.size {
-      @record.row(position) is some(:line(line))
-        and line.item == id
-        and line.event == events[at]
-        and before.record.row(position) is none
-    } else {
-      identical(@record.row(position), before.record.row(position))
-    }
-  }
 }

@@ -2,11 +2,6 @@
 // truly. Nothing calls this code.
 part of meeting
 
-spec fn Meeting.open_debate(self, id: ItemId) -> Debate? {
-  some(:open(debate)) = @items.row(id)?.stage else return none
-  debate
-}
-
 spec fn Meeting.open_vote(self, id: ItemId) -> Division? { (try @open_debate(id)).division }
 
 // ## The standing votes

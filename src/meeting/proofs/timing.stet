@@ -3,11 +3,6 @@
 // Nothing calls this code.
 part of meeting
 
-spec fn Meeting.is_within_time_limits(self, id: ItemId, now: Moment) -> Bool {
-  debate = @open_debate(id) else return true
-  debate.is_within_time_limits(now)
-}
-
 pub proof fn waiting_keeps_time_limits(meeting: Meeting, id: ItemId, earlier: Moment, now: Moment) {
   require earlier <= now, meeting.is_within_time_limits(id, earlier)
 

@@ -3,38 +3,10 @@ part of meeting
 
 const page_size = 50
 
-spec fn Meeting.is_in_audience(self, person: Person, id: ItemId) -> Bool {
-  @items.row(id) is some(item) and not item.excludes(person)
-}
-
-spec fn Meeting.is_closed_to_public(self, id: ItemId) -> Bool {
-  every person: Person {
-    if person.role is :public { not @is_in_audience(person, id) }
-  }
-}
-
-spec fn Meeting.is_entitled(self, person: Person, entry: Entry) -> Bool {
-  if entry is :line(line) { @is_in_audience(person, line.item) } else { true }
-}
-
 fn Meeting.item_for(self, person: Person, id: ItemId) -> Item {
   item = @items.get(id) else fail Refusal.no_such_item
   if not item.admits(person) { fail Refusal.excluded }
   item
-}
-
-// What the person may hear of the record after one position and through another, in order.
-spec fn Meeting.audible(self, person: Person, after: Int, through: Int) -> [Entry] {
-  decreases through - after
-
-  if through <= after { return [] }
-  earlier = @audible(person, after, through - 1)
-  entry = @entry_at(through) else return earlier
-  if @is_entitled(person, entry) { earlier + [entry] } else { earlier }
-}
-
-spec fn Meeting.entry_at(self, position: Int) -> Entry? {
-  if 1 <= position <= Int.max_value() { @record.row(Position(position)) } else { none }
 }
 
 fn Meeting.may_receive(self, person: Person, entry: Entry) -> Bool {
@@ -113,25 +85,6 @@ pub fn Meeting.history(self, person: Person, id: ItemId, after: Int) -> List<Lin
   lines
 }
 
-spec fn Meeting.has_line(self, line: Line) -> Bool {
-  any position: Position { @record.row(position) == some(:line(line)) }
-}
-
-// Whether the record has this line, and no other with its item and number.
-spec fn Meeting.has_just(self, line: Line) -> Bool {
-  @has_line(line) and every other: Line {
-    if @has_line(other) and other.item == line.item and other.number == line.number {
-      other == line
-    }
-  }
-}
-
-spec fn Meeting.has_line_numbered(self, id: ItemId, number: Int) -> Bool {
-  any position: Position {
-    @record.row(position) is some(:line(line)) and line.item == id and line.number == number
-  }
-}
-
 fn Meeting.find_line(self, id: ItemId, number: Int) -> Line? {
   claim if result is some(line) {
     line.item == id and line.number == number and @has_just(line)
@@ -167,14 +120,6 @@ pub fn Meeting.agenda(self, person: Person, after: ItemId) -> List<Listing> {
   }
 
   listings
-}
-
-spec fn Meeting.is_listed(self, person: Person, listing: Listing) -> Bool {
-  @items.row(listing.id) is some(item) and listing == listing_for(person, listing.id, item)
-}
-
-spec fn Meeting.has_item_numbered(self, number: Int) -> Bool {
-  Int.min_value() <= number <= Int.max_value() and @items.row(ItemId(number)) is not none
 }
 
 fn listing_for(person: Person, id: ItemId, item: Item) -> Listing {
