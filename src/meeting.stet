@@ -1,8 +1,9 @@
-// The saved state of the meeting. Its tables are private, so other modules get an item's words only
-// from a method that asks who they're for.
+// The saved state of the meeting, and the commands that change it. Its tables are private, so other
+// modules get an item's words only from a method that asks who they're for.
 
 // These parts run.
-part meeting/decisions, meeting/places, meeting/saved_rules, meeting/views
+part meeting/decisions, meeting/interests, meeting/places, meeting/record, meeting/saved_rules
+part meeting/timing, meeting/views
 
 // These define the terms that claims use.
 part meeting/specs/commands, meeting/specs/decisions, meeting/specs/items, meeting/specs/record
@@ -23,28 +24,6 @@ import ./meeting_clock { Reading }
 import ./people { Name, Person }
 import ./refusal { Refusal }
 import ./words { Words }
-
-// A place in the record, which is never shown to a client. The first entry is at 1.
-pub type Position = distinct Int
-
-// Each finds lines by their item and number. They're built at each start, and aren't saved.
-data RecordIndexes {
-  line: store.Index<(ItemId, Int)>,
-  decided: store.Index<(ItemId, Int)>,
-  moved_or_decided: store.Index<(ItemId, Int)>,
-  moving_on: store.Index<(ItemId, Int)>,
-}
-
-RecordIndexes is store.Indexes<Position, Entry> {
-  fn add_keys(edit self, _position: Position, entry: Entry) {
-    :line(line) = entry else return
-    place = (line.item, line.number)
-    @line.add_unique(place)
-    if line.event is :decided(_) { @decided.add(place) }
-    if line.event is :moved(_) | :decided(_) { @moved_or_decided.add(place) }
-    if moves_on(line.event) { @moving_on.add(place) }
-  }
-}
 
 pub type Meeting {
   chair: Name? = none,
@@ -186,6 +165,13 @@ fn Meeting.is_chair(self, person: Person) -> Bool {
   person.role is :member and @chair == person.name
 }
 
+// Commands get their item from here, so that nobody acts in one that they're excluded from.
+fn Meeting.item_for(self, person: Person, id: ItemId) -> Item {
+  item = @items.get(id) else fail Refusal.no_such_item
+  if not item.admits(person) { fail Refusal.excluded }
+  item
+}
+
 fn Meeting.appoint_chair(edit self, person: Person, name: Name) {
   if person.role is not :clerk { fail Refusal.not_clerk }
   @chair = name
@@ -267,84 +253,4 @@ fn Meeting.act(edit self, person: Person, action: Action, now: Moment) {
   events = item.act(Actor { name: person.name, is_chair: @is_chair(person) }, action, now)
   @items.put(id, item)
   @transcribe(id, events)
-}
-
-// Everyone who has declared an interest, in any item.
-pub fn Meeting.interested_names(self) -> Set<Name> {
-  claim every name: Name { result.has(name) == @has_interest_of(name) }
-
-  var names = Set<Name>()
-  for row in @items.all() {
-    invariant every name: Name {
-      names.has(name) == any id: ItemId {
-        @items.row(id) is some(item) and item.interested.has(name) and not _rest.rows_left().has(id)
-      }
-    }
-
-    names.extend(row.value().interested)
-  }
-
-  names
-}
-
-// Every change begins with this, since the saved rules judge it by the time that's noted.
-pub fn Meeting.note_time(edit self, reading: Reading) -> Moment {
-  @last_reading = reading
-  reading.time
-}
-
-// The meeting's time when the server starts at this date.
-pub fn Meeting.starting_time(self, date: Moment) -> Moment {
-  claim if @open_item is some(id) { @is_within_time_limits(id, result) }
-
-  // An older build's turn may seem not to have begun yet, if the clock has been set back since.
-  time = @last_reading.time_at(date)
-  max(time, @current_debate()?.earliest_time() else time)
-}
-
-// Whether a turn's time is up, or the machine's clock has been set during it.
-pub fn Meeting.needs_timekeeper(self, reading: Reading) -> Bool {
-  debate = @current_debate() else return false
-  debate.is_turn_overdue(reading.time)
-    or (debate.floor is not :free and reading.was_clock_set_since(@last_reading))
-}
-
-fn Meeting.current_debate(self) -> Debate? {
-  some(:open(debate)) = @items.get(try @open_item)?.stage else return none
-  debate
-}
-
-pub fn Meeting.end_overdue_turn(edit self, now: Moment) {
-  claim @chair == old @chair and @debate_rules == old @debate_rules
-  claim every person: Person, id: ItemId {
-    @is_in_audience(person, id) == (old self).is_in_audience(person, id)
-  }
-
-  id = @open_item else return
-  var item = @items.get(id) else panic("the open item is on the agenda")
-  events = item.end_overdue_turn(now)
-  @items.put(id, item)
-  @transcribe(id, events)
-}
-
-fn Meeting.announce(edit self, notice: Notice) { @append(:notice(notice)) }
-
-fn Meeting.transcribe(edit self, id: ItemId, events: [Event]) {
-  claim @has_transcribed(old self, id, events)
-  claim if events.any(event => event.is_landmark()) { @has_new_landmark(old self, id) }
-
-  for done, event in events {
-    invariant @has_transcribed(old self, id, events[..done])
-
-    number = @record.all_by(it => it.line).under(id).count() + 1
-    @append(:line(Line { item: id, number, event }))
-  }
-
-  prove every at, event in events {
-    if event.is_landmark() { @has_landmark_at(old @record.size() + at + 1, id) }
-  }
-}
-
-fn Meeting.append(edit self, take entry: Entry) {
-  @record.insert(Position(@record.size() + 1), entry)
 }

@@ -3,20 +3,12 @@ part of meeting
 
 const page_size = 50
 
-fn Meeting.item_for(self, person: Person, id: ItemId) -> Item {
-  item = @items.get(id) else fail Refusal.no_such_item
-  if not item.admits(person) { fail Refusal.excluded }
-  item
-}
-
 fn Meeting.may_receive(self, person: Person, entry: Entry) -> Bool {
   match entry {
     :notice(_) => true
     :line(line) => @items.get(line.item) is some(item) and item.admits(person)
   }
 }
-
-pub fn Meeting.last_position(self) -> Position { Position(@record.size()) }
 
 pub fn Meeting.has_news(self, after: Position) -> Bool { @record.has(Position(Int(after) + 1)) }
 
@@ -83,18 +75,6 @@ pub fn Meeting.history(self, person: Person, id: ItemId, after: Int) -> List<Lin
   }
 
   lines
-}
-
-fn Meeting.find_line(self, id: ItemId, number: Int) -> Line? {
-  claim if result is some(line) {
-    line.item == id and line.number == number and @has_just(line)
-  } else {
-    not @has_line_numbered(id, number)
-  }
-
-  (_, entry) = try @record.find(it => it.line, (id, number))
-  :line(line) = entry else panic("only lines are indexed")
-  line
 }
 
 // An item as the agenda shows it. There's no title for a person who is excluded from the item.
