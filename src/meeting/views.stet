@@ -23,14 +23,7 @@ pub fn Meeting.news(self, person: Person, after: Position) -> News {
   // Nobody is sent a line of an item that they're excluded from.
   claim every entry in result.entries { @is_entitled(person, entry) }
 
-  // Nothing that they're entitled to is passed over.
-  claim every position: Position {
-    if after < position <= result.through and @record.row(position) is some(entry) {
-      if @is_entitled(person, entry) { result.entries.has(entry) }
-    }
-  }
-
-  // Each entry comes once, and in the order of the record.
+  // Each entry that they're entitled to comes once, and in the order of the record.
   claim result.entries == @audible(person, Int(after), Int(result.through))
 
   // The feed moves on by a full page, or else to the end of the record.
