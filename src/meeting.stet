@@ -2,7 +2,7 @@
 // modules get an item's words only from a method that asks who they're for.
 
 // These parts run.
-part meeting/decisions, meeting/interests, meeting/places, meeting/record, meeting/saved_rules
+part meeting/at, meeting/decisions, meeting/interests, meeting/record, meeting/saved_rules
 part meeting/timing, meeting/views
 
 // These define the terms that claims use.

@@ -260,6 +260,7 @@ test "a speech that an older build paused with an hour too much resumes as one w
   expect rule_against(meeting, after => { _ = after.run(member("bob"), :act(:yield_floor), time) })
     is none
   _ = meeting.run(member("bob"), :act(:yield_floor), time)
-  expect meeting.history(clerk(), ItemId(1), 0).last()?.event == :floor("cy", 60)
+  expect meeting.history(clerk(), Bookmark { item: ItemId(1), line: 0 }).last()?.event
+    == :floor("cy", 60)
   expect status_on_starting(meeting, time).ends_with("\nFLOOR cy 60\n")
 }

@@ -2,7 +2,7 @@
 // written from the description of the protocol, and calls none of the server's code.
 import random
 import ./item { ItemId }
-import ./meeting { Command, Meeting, Position }
+import ./meeting { Bookmark, Command, Meeting, Position }
 import ./output
 import ./people { Name, Person, Role }
 import ./protocol
@@ -83,8 +83,8 @@ fn Model.decide(edit self, outcome: Str, totals: Str = "-") {
 }
 
 // All of them, as if on one long page.
-fn Model.decisions(self, name: Text, place: (Int, Int)) -> List<Text> {
-  visible = @minutes.filter(it => @hears(name, it.item) and (it.item, it.line) > place)
+fn Model.decisions(self, name: Text, bookmark: (Int, Int)) -> List<Text> {
+  visible = @minutes.filter(it => @hears(name, it.item) and (it.item, it.line) > bookmark)
   visible.sorted_by(it => (it.item, it.line)).map(it => it.text)
 }
 
@@ -259,9 +259,9 @@ fn Trial.reply_to(edit self, name: Str, line: Str) -> Text {
   command: Command = match protocol.parse(line) {
     :query(_) => panic("that's a query")
     :command(alone) => alone
-    :command_at(place, placed) => {
-      @meeting.check_place(person, place) catch reason { return reason.name }
-      placed
+    :command_at(bookmark, bookmarked) => {
+      @meeting.check_bookmark(person, bookmark) catch reason { return reason.name }
+      bookmarked
     }
   }
 
@@ -303,15 +303,19 @@ fn Trial.expect_news(self, name: Text, start: Int, read_so_far: Int) -> Int {
   Int(news.through) - start
 }
 
-// Reads page after page from this place, as a client would, until one is short.
+// Reads page after page from this bookmark, as a client would, until one is short.
 fn Trial.expect_decisions(self, name: Text, start: (Int, Int)) {
-  var place = start
+  var bookmark = start
   due = @model.decisions(name, start)
   for done in 0..=due.size by 50 {
-    page = @meeting.decisions(person_named(name), ItemId(place.0), place.1)
+    page = @meeting.decisions(person_named(name), Bookmark {
+      item: ItemId(bookmark.0),
+      line: bookmark.1,
+    })
+
     lines = due[done..].first_items(50)
     expect output.decisions(page) == "OK {lines.size}\n{lines.join("")}"
-    if page.last() is some(last) { place = (Int(last.item), last.line) }
+    if page.last() is some(last) { bookmark = (Int(last.item), last.line) }
   }
 }
 
@@ -346,7 +350,7 @@ fn random_command(edit rng: random.Rng) -> (Text, Text) {
 }
 
 // Most often the open item, and a line near its end or just past it.
-fn random_place(edit rng: random.Rng, model: Model) -> (Int, Int) {
+fn random_bookmark(edit rng: random.Rng, model: Model) -> (Int, Int) {
   item = if rng.below(8) == 0 { rng.below(item_count + 2) } else { model.open }
   last = model.broadcasts.count(it => it.item == item)
   (item, if rng.below(8) == 0 { rng.below(last + 1) } else { max(last + 1 - rng.below(6), 0) })
@@ -373,7 +377,7 @@ fn hold_meeting(seed: Int) -> Text {
     anyone = everyone[rng.below(everyone.size)]
     name = if rng.below(2) == 0 { anyone } else { likely_sender(trial.model, verb) else anyone }
     has_at = verb is not ("OPEN" | "PRIVATE" | "DECLARE" | "CHAIR") and rng.below(3) == 0
-    seen: (Int, Int)? = if has_at { random_place(edit rng, trial.model) } else { none }
+    seen: (Int, Int)? = if has_at { random_bookmark(edit rng, trial.model) } else { none }
     trial.give(name, "{verb} {argument}".trim_end(), at: seen)
     trial.pass_time(rng.below(4))
 

@@ -2,18 +2,18 @@
 import ./debate_rules { Depth, PointLimit, Quorum, Rules, Seconds, SpeechLimit }
 import ./events { Choice, Outcome, Side }
 import ./item { Access, ItemId }
-import ./meeting { Command, OpenItemCommand, Place }
+import ./meeting { Bookmark, Command, OpenItemCommand }
 import ./people { Name }
 import ./refusal { Refusal }
 import ./words { Words }
 
-pub type Request = query(Query) | command(Command) | command_at(Place, OpenItemCommand)
+pub type Request = query(Query) | command(Command) | command_at(Bookmark, OpenItemCommand)
 
 pub type Query =
   | status
   | agenda(after: ItemId)
-  | history(ItemId, after: Int)
-  | decisions(start: ItemId, after: Int)
+  | history(after: Bookmark)
+  | decisions(after: Bookmark)
 
 // Returns the token from a connection's first line.
 pub fn parse_login(line: [u8]) -> Text {
@@ -36,7 +36,7 @@ pub fn parse(line: [u8]) -> Request {
     ("AGENDA", none) => :query(:agenda(ItemId(0)))
     ("AGENDA", some(after)) => :query(:agenda(parse_item_id(after)))
     ("HISTORY", some(arguments)) => :query(parse_history(arguments))
-    ("DECISIONS", none) => :query(:decisions(ItemId(0), 0))
+    ("DECISIONS", none) => :query(:decisions(Bookmark { item: ItemId(0), line: 0 }))
     ("DECISIONS", some(arguments)) => :query(parse_decisions(arguments))
     else => :command(parse_open_item_command(text))
   }
@@ -67,8 +67,7 @@ fn parse_open_item_command(text: Str) -> OpenItemCommand {
 fn parse_at(arguments: Str) -> Request {
   (id, some(rest)) = arguments.cut(' ') else fail Refusal.bad_request
   (line, some(command)) = rest.cut(' ') else fail Refusal.bad_request
-  place = Place { item: parse_item_id(id), line: parse_number(line) }
-  :command_at(place, parse_open_item_command(command))
+  :command_at(parse_bookmark(id, line), parse_open_item_command(command))
 }
 
 // Each rule has to be given exactly once, as NAME=NUMBER, in any order. The quorum may be left out.
@@ -104,12 +103,16 @@ fn parse_new_item(arguments: Str) -> Command {
 
 fn parse_history(arguments: Str) -> Query {
   (id, after) = arguments.cut(' ')
-  :history(parse_item_id(id), if after is some(number) { parse_number(number) } else { 0 })
+  :history(parse_bookmark(id, after else "0"))
 }
 
 fn parse_decisions(arguments: Str) -> Query {
-  (id, after) = arguments.cut(' ')
-  :decisions(parse_item_id(id), parse_number(after else fail Refusal.bad_request))
+  (id, some(after)) = arguments.cut(' ') else fail Refusal.bad_request
+  :decisions(parse_bookmark(id, after))
+}
+
+fn parse_bookmark(id: Str, line: Str) -> Bookmark {
+  Bookmark { item: parse_item_id(id), line: parse_number(line) }
 }
 
 fn parse_number(word: Str) -> Int { word.parse_digits(10) else fail Refusal.bad_request }

@@ -7,7 +7,7 @@ import server/rate
 import server/rules
 import server/saved_state
 import ./gallery { Gallery, Seat }
-import ./meeting { Command, Meeting, News, Place, database }
+import ./meeting { Bookmark, Command, Meeting, News, database }
 import ./meeting_clock { MeetingClock }
 import ./output
 import ./people { Person }
@@ -39,11 +39,11 @@ spec fn is_signed_in(person: Person) -> Bool {
 pub fn handle_connection(edit connection: listener.Connection, roll: Roll, clock: MeetingClock) {
   // A connection acts and asks only in the name of the person who signed in on it.
   claim before Meeting.run(_, who, _, _) { is_signed_in(who) }
-  claim before Meeting.check_place(_, who, _) { is_signed_in(who) }
+  claim before Meeting.check_bookmark(_, who, _) { is_signed_in(who) }
   claim before Meeting.news(_, who, _) { is_signed_in(who) }
-  claim before Meeting.history(_, who, _, _) { is_signed_in(who) }
+  claim before Meeting.history(_, who, _) { is_signed_in(who) }
   claim before Meeting.agenda(_, who, _) { is_signed_in(who) }
-  claim before Meeting.decisions(_, who, _, _) { is_signed_in(who) }
+  claim before Meeting.decisions(_, who, _) { is_signed_in(who) }
   claim before Meeting.status(_, who) { is_signed_in(who) }
 
   connection.mark_idle()
@@ -63,8 +63,8 @@ pub fn handle_connection(edit connection: listener.Connection, roll: Roll, clock
 }
 
 // Answers a person's requests, and between them sends what they may hear. The connection keeps only
-// its place in the record, so a slow listener holds up nobody, and whether they may hear a line is
-// decided when it's about to be sent.
+// its position in the record, so a slow listener holds up nobody, and whether they may hear a line
+// is decided when it's about to be sent.
 fn attend(edit connection: listener.Connection, roll: Roll, clock: MeetingClock, person: Person) {
   // Each page of the feed begins where the last one ended, and the last one has been sent.
   claim before Meeting.news(_, _, after) {
@@ -130,7 +130,7 @@ fn respond(roll: Roll, clock: MeetingClock, person: Person, line: [u8]) -> Text 
   match protocol.parse(line) {
     :query(query) => answer(database.state(), clock, person, query)
     :command(command) => carry_out(roll, clock, person, command, none)
-    :command_at(place, command) => carry_out(roll, clock, person, command, place)
+    :command_at(bookmark, command) => carry_out(roll, clock, person, command, bookmark)
   }
 }
 
@@ -140,8 +140,8 @@ fn answer(meeting: Meeting, clock: MeetingClock, person: Person, query: Query) -
   match query {
     :status => output.status(meeting.status(person), clock.now())
     :agenda(after) => output.agenda(meeting.agenda(person, after))
-    :history(id, after) => output.history(meeting.history(person, id, after))
-    :decisions(start, after) => output.decisions(meeting.decisions(person, start, after))
+    :history(after) => output.history(meeting.history(person, after))
+    :decisions(after) => output.decisions(meeting.decisions(person, after))
   }
 }
 
@@ -150,13 +150,13 @@ fn carry_out(
   clock: MeetingClock,
   person: Person,
   command: Command,
-  place: Place?,
+  bookmark: Bookmark?,
 ) -> Text {
   claim before Meeting.run(_, who, given, _) { who == person and given == command }
 
-  // A command that names a place runs on a meeting that's still there.
+  // A command with a bookmark runs on a meeting that's still there.
   claim before Meeting.run(meeting, _, _, _) {
-    if place is some(seen) { meeting.is_at(seen) }
+    if bookmark is some(seen) { meeting.is_at(seen) }
   }
 
   // Only a member is put in the chair.
@@ -185,7 +185,7 @@ fn carry_out(
     // People have to be able to leave an item, or be shut out of it, even when room is short.
     if command is :declare_interest(_) | :make_private(_) { tx.allow_when_full() }
     now = meeting.note_time(clock.read())
-    if place is some(seen) { meeting.check_place(person, seen) }
+    if bookmark is some(seen) { meeting.check_bookmark(person, seen) }
     meeting.run(person, command, now)
   })
 

@@ -6,9 +6,9 @@ pub data Totals { ayes: Int, noes: Int, abstentions: Int }
 // `line` is the number of the `decided` line. There are no totals unless a count decided it.
 pub data Decision { item: ItemId, line: Int, outcome: Outcome, totals: Totals?, question: Proposal }
 
-// Returns a page of the decisions that come after line `after` of item `start`. An item that the
-// person is excluded from is passed over unread, and takes up no room on the page.
-pub fn Meeting.decisions(self, person: Person, start: ItemId, after: Int) -> List<Decision> {
+// Returns a page of the decisions that come after the bookmark. An item that the person is excluded
+// from is passed over unread, and takes up no room on the page.
+pub fn Meeting.decisions(self, person: Person, after: Bookmark) -> List<Decision> {
   // Nobody is given a decision of an item that they're excluded from.
   claim every decision in result { @is_in_audience(person, decision.item) }
 
@@ -18,26 +18,29 @@ pub fn Meeting.decisions(self, person: Person, start: ItemId, after: Int) -> Lis
   }
 
   // They're the next ones in order, and a page is short only if it's the last.
-  claim if @is_well_numbered() { @is_page(result, person, (start, after), 50) }
+  claim if @is_well_numbered() { @is_page(result, person, after, 50) }
 
   var page = List<Decision>()
-  for row in @items.all().from(start) {
+  for row in @items.all().from(after.item) {
     invariant page.size < 50
     invariant every decision in page {
-      @is_in_audience(person, decision.item) and precedes((start, after), decision.place())
+      @is_in_audience(person, decision.item) and precedes(after, decision.bookmark())
     }
 
     invariant if @is_well_numbered() {
       every decision in page { @agrees_with(decision) }
     }
 
-    invariant every i in 0..page.size, j in 0..i { precedes(page[j].place(), page[i].place()) }
+    invariant every i in 0..page.size, j in 0..i {
+      precedes(page[j].bookmark(), page[i].bookmark())
+    }
+
     invariant every decision in page, later: ItemId {
       if _rest.rows_left().has(later) { decision.item < later }
     }
 
     invariant every line: Line {
-      if @is_due(line, person, (start, after))
+      if @is_due(line, person, after)
           and line.number >= 1
           and not _rest.rows_left().has(line.item) {
         any decision in page { decision.item == line.item and decision.line == line.number }
@@ -46,7 +49,8 @@ pub fn Meeting.decisions(self, person: Person, start: ItemId, after: Int) -> Lis
 
     if not row.read(item => item.admits(person)) { continue }
     id = row.key()
-    page.append(@decisions_in(id, if id == start { after } else { 0 }, page_size - page.size))
+    last_seen = if id == after.item { after.line } else { 0 }
+    page.append(@decisions_in(id, last_seen, page_size - page.size))
     if page.size == page_size { break }
   }
 

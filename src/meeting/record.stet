@@ -1,8 +1,11 @@
 // Adds to the record of all that was broadcast, and finds lines in it.
 part of meeting
 
-// A place in the record, which is never shown to a client. The first entry is at 1.
+// Where an entry is in the whole record, counting from 1. It's never shown to a client.
 pub type Position = distinct Int
+
+// How far a client has read in one item's transcript. `line` is the last that they've seen, or 0.
+pub data Bookmark { item: ItemId, line: Int }
 
 // Each finds lines by their item and number. They're built at each start, and aren't saved.
 data RecordIndexes {
@@ -15,11 +18,11 @@ data RecordIndexes {
 RecordIndexes is store.Indexes<Position, Entry> {
   fn add_keys(edit self, _position: Position, entry: Entry) {
     :line(line) = entry else return
-    place = (line.item, line.number)
-    @line.add_unique(place)
-    if line.event is :decided(_) { @decided.add(place) }
-    if line.event is :moved(_) | :decided(_) { @moved_or_decided.add(place) }
-    if moves_on(line.event) { @moving_on.add(place) }
+    key = (line.item, line.number)
+    @line.add_unique(key)
+    if line.event is :decided(_) { @decided.add(key) }
+    if line.event is :moved(_) | :decided(_) { @moved_or_decided.add(key) }
+    if moves_on(line.event) { @moving_on.add(key) }
   }
 }
 

@@ -41,10 +41,10 @@ pub fn Meeting.news(self, person: Person, after: Position) -> News {
   News { entries, through }
 }
 
-// Returns a page of an item's transcript, which begins with the line after the numbered one.
-pub fn Meeting.history(self, person: Person, id: ItemId, after: Int) -> List<Line> {
+// Returns a page of an item's transcript, which begins with the line after the bookmark.
+pub fn Meeting.history(self, person: Person, after: Bookmark) -> List<Line> {
   // History is given to all of the item's audience, and has no line that the person may not hear.
-  claim succeeds == @is_in_audience(person, id)
+  claim succeeds == @is_in_audience(person, after.item)
   claim if succeeds {
     every line in result { @is_in_audience(person, line.item) }
   }
@@ -52,19 +52,20 @@ pub fn Meeting.history(self, person: Person, id: ItemId, after: Int) -> List<Lin
   // It has just that item's recorded lines, with no gap or repeat in their numbers.
   claim if succeeds {
     every i, line in result {
-      line.item == id and line.number == after + i + 1 and @has_just(line)
+      line.item == after.item and line.number == after.line + i + 1 and @has_just(line)
     }
   }
 
   // A page is short only if there's no next line.
   claim if succeeds {
-    result.size == 50 or (result.size < 50 and not @has_line_numbered(id, after + result.size + 1))
+    result.size == 50
+      or (result.size < 50 and not @has_line_numbered(after.item, after.line + result.size + 1))
   }
 
-  _ = @item_for(person, id)
+  _ = @item_for(person, after.item)
   var lines = List<Line>()
-  while lines.size < page_size and after < Int.max_value() - lines.size {
-    lines.push(@find_line(id, after + lines.size + 1) else break)
+  while lines.size < page_size and after.line < Int.max_value() - lines.size {
+    lines.push(@find_line(after.item, after.line + lines.size + 1) else break)
   }
 
   lines

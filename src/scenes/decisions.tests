@@ -58,7 +58,7 @@ test "an inquorate count is no decision, and lends no totals to the next" {
   })
 }
 
-test "decisions are listed by item, whichever was taken first, and after any place" {
+test "decisions are listed by item, whichever was taken first, and after any line" {
   ready_to_decide(() => {
     must("mayor", ["DECIDE lost", "DECIDE lost", "CLOSE", "OPEN 3"])
     carry("Plant trees")

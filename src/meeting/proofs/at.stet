@@ -2,26 +2,26 @@
 part of meeting
 
 // A command that passes the check changes no other item, and adds no line to one.
-pub fn placed_command_stays_in_its_item(
+pub fn bookmarked_command_stays_in_its_item(
   edit meeting: Meeting,
   sender: Person,
-  place: Place,
+  bookmark: Bookmark,
   command: OpenItemCommand,
   now: Moment,
 ) {
   claim every id: ItemId {
-    if succeeds and id != place.item {
+    if succeeds and id != bookmark.item {
       identical(meeting.items.row(id), (old meeting).items.row(id))
     }
   }
 
   claim every line: Line {
     if succeeds and meeting.has_line(line) and not (old meeting).has_line(line) {
-      line.item == place.item
+      line.item == bookmark.item
     }
   }
 
-  meeting.check_place(sender, place)
+  meeting.check_bookmark(sender, bookmark)
   _ = meeting.run(sender, command, now)
 }
 

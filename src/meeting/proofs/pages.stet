@@ -6,30 +6,30 @@ part of meeting
 pub fn pages_join_up(
   meeting: Meeting,
   person: Person,
-  start: (ItemId, Int),
+  after: Bookmark,
   so_far: [Decision],
 ) -> List<Decision> {
   claim if meeting.is_well_numbered()
-      and meeting.is_page(so_far, person, start, so_far.size)
+      and meeting.is_page(so_far, person, after, so_far.size)
       and not so_far.is_empty() {
-    meeting.is_page(so_far + result, person, start, so_far.size + 50)
+    meeting.is_page(so_far + result, person, after, so_far.size + 50)
   }
 
   last = so_far.last() else return []
-  meeting.decisions(person, last.item, last.line)
+  meeting.decisions(person, Bookmark { item: last.item, line: last.line })
 }
 
 // There's only one right page of each size, so two of them begin with the same `count` decisions.
 proof fn pages_are_equal(
   meeting: Meeting,
   person: Person,
-  start: (ItemId, Int),
+  after: Bookmark,
   size: Int,
   x: [Decision],
   y: [Decision],
   count: Int,
 ) {
-  require meeting.is_page(x, person, start, size), meeting.is_page(y, person, start, size)
+  require meeting.is_page(x, person, after, size), meeting.is_page(y, person, after, size)
   require every decision in x {
     meeting.is_in_audience(person, decision.item) and meeting.agrees_with(decision)
   }
@@ -43,14 +43,14 @@ proof fn pages_are_equal(
   claim every i in 0..count { x.get(i) == y.get(i) }
 
   if count > 0 {
-    pages_are_equal(meeting, person, start, size, x, y, count - 1)
+    pages_are_equal(meeting, person, after, size, x, y, count - 1)
     if x.get(count - 1) is some(next) {
       prove meeting.is_due(
         Line { item: next.item, number: next.line, event: :decided(next.outcome) },
         person,
-        start,
+        after,
       )
-      prove y.get(count - 1) is some(other) and not precedes(next.place(), other.place())
+      prove y.get(count - 1) is some(other) and not precedes(next.bookmark(), other.bookmark())
     }
   }
 }

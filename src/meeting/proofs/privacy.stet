@@ -63,17 +63,12 @@ pub fn agenda_reveals_nothing(a: Meeting, b: Meeting, person: Person, after: Ite
   first == second
 }
 
-pub fn history_reveals_nothing(
-  a: Meeting,
-  b: Meeting,
-  person: Person,
-  id: ItemId,
-  after: Int,
-) -> Bool fails nothing {
+pub fn history_reveals_nothing(a: Meeting, b: Meeting, person: Person, after: Bookmark) -> Bool
+    fails nothing {
   claim if look_alike(a, b, person) { result }
 
-  first = reply(() => a.history(person, id, after))
-  second = reply(() => b.history(person, id, after))
+  first = reply(() => a.history(person, after))
+  second = reply(() => b.history(person, after))
   prove if look_alike(a, b, person) and (first, second) is (:given(x), :given(y)) { x == y } by {
     if (first, second) is (:given(x), :given(y)) {
       prove if x.size < y.size { a.has_line(y[x.size]) }
@@ -84,24 +79,18 @@ pub fn history_reveals_nothing(
   first == second
 }
 
-pub fn decisions_reveal_nothing(
-  a: Meeting,
-  b: Meeting,
-  person: Person,
-  start: ItemId,
-  after: Int,
-) -> Bool {
+pub fn decisions_reveal_nothing(a: Meeting, b: Meeting, person: Person, after: Bookmark) -> Bool {
   spec are_alike = look_alike(a, b, person) and a.is_well_numbered() and b.is_well_numbered()
   claim if are_alike { result }
 
-  (first, second) = (a.decisions(person, start, after), b.decisions(person, start, after))
+  (first, second) = (a.decisions(person, after), b.decisions(person, after))
   prove if are_alike { first == second } by {
     prove every decision in second { a.agrees_with(decision) } by {
       same_transcript(a, b, decision.item, decision.line - 1)
     }
 
-    prove a.is_page(second, person, (start, after), 50)
-    pages_are_equal(a, person, (start, after), 50, first, second, 50)
+    prove a.is_page(second, person, after, 50)
+    pages_are_equal(a, person, after, 50, first, second, 50)
   }
 
   first == second
@@ -137,11 +126,11 @@ pub fn refusals_reveal_nothing(
 }
 
 // `AT` is passed or refused alike, whichever item it names and whichever is open.
-pub fn places_reveal_nothing(a: Meeting, b: Meeting, person: Person, place: Place) -> Bool
+pub fn bookmarks_reveal_nothing(a: Meeting, b: Meeting, person: Person, bookmark: Bookmark) -> Bool
     fails nothing {
   claim if look_alike(a, b, person) { result }
 
-  reply(() => a.check_place(person, place)) == reply(() => b.check_place(person, place))
+  reply(() => a.check_bookmark(person, bookmark)) == reply(() => b.check_bookmark(person, bookmark))
 }
 
 // ## The feed

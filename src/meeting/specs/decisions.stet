@@ -78,38 +78,40 @@ proof fn pending_stays(meeting: Meeting, id: ItemId, start: Int, through: Int) {
 
 // ## Pages
 
-spec fn Decision.place(self) -> (ItemId, Int) { (@item, @line) }
+spec fn Decision.bookmark(self) -> Bookmark { Bookmark { item: @item, line: @line } }
 
-spec fn precedes(a: (ItemId, Int), b: (ItemId, Int)) -> Bool {
-  a.0 < b.0 or (a.0 == b.0 and a.1 < b.1)
+spec fn bookmark_of(line: Line) -> Bookmark { Bookmark { item: line.item, line: line.number } }
+
+spec fn precedes(a: Bookmark, b: Bookmark) -> Bool {
+  a.item < b.item or (a.item == b.item and a.line < b.line)
 }
 
-// Whether it's a `decided` line after this place, which the person may hear.
-spec fn Meeting.is_due(self, line: Line, person: Person, start: (ItemId, Int)) -> Bool {
+// Whether it's a `decided` line after the bookmark, which the person may hear.
+spec fn Meeting.is_due(self, line: Line, person: Person, after: Bookmark) -> Bool {
   @has_line(line)
     and line.event is :decided(_)
     and @is_in_audience(person, line.item)
-    and precedes(start, (line.item, line.number))
+    and precedes(after, bookmark_of(line))
 }
 
-// Whether the page runs in order from this place, and leaves out no line that's due, except those
+// Whether the page runs in order from the bookmark, and leaves out no line that's due, except those
 // after its end when it's full.
 spec fn Meeting.is_page(
   self,
   page: [Decision],
   person: Person,
-  start: (ItemId, Int),
+  after: Bookmark,
   size: Int,
 ) -> Bool {
   page.size <= size
-    and (every decision in page { precedes(start, decision.place()) })
-    and (every i in 0..page.size, j in 0..i { precedes(page[j].place(), page[i].place()) })
+    and (every decision in page { precedes(after, decision.bookmark()) })
+    and (every i in 0..page.size, j in 0..i { precedes(page[j].bookmark(), page[i].bookmark()) })
     and every line: Line {
-      if @is_due(line, person, start) {
+      if @is_due(line, person, after) {
         (any decision in page { decision.item == line.item and decision.line == line.number })
           or (page.size == size
             and page.last() is some(last)
-            and precedes(last.place(), (line.item, line.number)))
+            and precedes(last.bookmark(), bookmark_of(line)))
       }
     }
 }

@@ -62,18 +62,18 @@ spec fn Meeting.has_new_landmark(self, before: Meeting, id: ItemId) -> Bool {
   any position in before.record.size() + 1..=@record.size() { @has_landmark_at(position, id) }
 }
 
-spec fn Meeting.has_landmark_after(self, place: Place) -> Bool {
+spec fn Meeting.has_landmark_after(self, bookmark: Bookmark) -> Bool {
   any line: Line {
     @has_line(line)
-      and line.item == place.item
-      and line.number > place.line
+      and line.item == bookmark.item
+      and line.number > bookmark.line
       and line.event.is_landmark()
   }
 }
 
 // Whether the item is open and has that line, and nothing since has moved its debate on.
-pub spec fn Meeting.is_at(self, place: Place) -> Bool {
-  @open_item == place.item
-    and (place.line == 0 or @has_line_numbered(place.item, place.line))
-    and not @has_landmark_after(place)
+pub spec fn Meeting.is_at(self, bookmark: Bookmark) -> Bool {
+  @open_item == bookmark.item
+    and (bookmark.line == 0 or @has_line_numbered(bookmark.item, bookmark.line))
+    and not @has_landmark_after(bookmark)
 }
