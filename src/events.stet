@@ -53,8 +53,8 @@ pub spec fn Event.author(self) -> Name? {
   }
 }
 
-// Whether it's one of the lines that README.md says `AT` looks for. The code has its own list, so
-// that one slip can't change both it and the claims.
+// Whether it's one of the lines that README.md says `AT` looks for. The code has its own list in
+// `counts_as_landmark`, so that one slip can't change both it and the claims.
 pub spec fn Event.is_landmark(self) -> Bool {
   self is :floor(_, _) | :point(_, _) | :ended(_, _) | :moved(_) | :decided(_)
     or self is :division(_) | :inquorate

@@ -125,9 +125,9 @@ fn Model.objection(self, name: Text, item: Int, line: Int) -> Text? {
   if not @hears(name, item) { return "excluded" }
   lines = @broadcasts.filter(it => it.item == item)
   if item != @open or lines.size < line { return "moved_on" }
-  kinds = ["floor", "point", "ended", "motion", "amendment", "decided", "division", "inquorate"]
-  has_moved_on = lines[line..].any(it => kinds.any(kind => it.text.words().get(3) == kind))
-  if has_moved_on { "moved_on" } else { none }
+  landmarks = ["floor", "point", "ended", "motion", "amendment", "decided", "division", "inquorate"]
+  has_landmark = lines[line..].any(it => landmarks.any(kind => it.text.words().get(3) == kind))
+  if has_landmark { "moved_on" } else { none }
 }
 
 // These two return whether the command is allowed.

@@ -12,7 +12,7 @@ data RecordIndexes {
   line: store.Index<(ItemId, Int)>,
   decided: store.Index<(ItemId, Int)>,
   moved_or_decided: store.Index<(ItemId, Int)>,
-  moving_on: store.Index<(ItemId, Int)>,
+  landmark: store.Index<(ItemId, Int)>,
 }
 
 RecordIndexes is store.Indexes<Position, Entry> {
@@ -22,7 +22,7 @@ RecordIndexes is store.Indexes<Position, Entry> {
     @line.add_unique(key)
     if line.event is :decided(_) { @decided.add(key) }
     if line.event is :moved(_) | :decided(_) { @moved_or_decided.add(key) }
-    if moves_on(line.event) { @moving_on.add(key) }
+    if counts_as_landmark(line.event) { @landmark.add(key) }
   }
 }
 

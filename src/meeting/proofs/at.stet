@@ -31,8 +31,8 @@ spec fn Meeting.has_stood_still(self, before: Meeting, id: ItemId) -> Bool {
   debate.has_stood_still(was)
 }
 
-// The list leaves nothing out: no command moves a debate on without recording such a line.
-pub fn commands_move_on_openly(
+// The list of landmarks leaves nothing out: a debate stands still unless one is recorded.
+pub fn commands_record_landmarks(
   edit meeting: Meeting,
   sender: Person,
   command: Command,
@@ -46,7 +46,7 @@ pub fn commands_move_on_openly(
   _ = meeting.run(sender, command, now)
 }
 
-pub fn timer_moves_on_openly(edit meeting: Meeting, id: ItemId, now: Moment) {
+pub fn timer_records_landmarks(edit meeting: Meeting, id: ItemId, now: Moment) {
   claim meeting.has_stood_still(old meeting, id) or meeting.has_new_landmark(old meeting, id)
 
   meeting.end_overdue_turn(now)

@@ -71,7 +71,7 @@ spec fn Meeting.has_landmark_after(self, bookmark: Bookmark) -> Bool {
   }
 }
 
-// Whether the item is open and has that line, and nothing since has moved its debate on.
+// Whether the item is open and has that line, and no landmark since.
 pub spec fn Meeting.is_at(self, bookmark: Bookmark) -> Bool {
   @open_item == bookmark.item
     and (bookmark.line == 0 or @has_line_numbered(bookmark.item, bookmark.line))
