@@ -5,7 +5,6 @@ import cli
 import net
 import system
 import tasks
-import server/config
 import server/listener
 import server/saved_state
 import ./gallery { Gallery, Seating }
@@ -40,15 +39,9 @@ fn check_roll(council: Roll, meeting: Meeting) {
   }
 
   missing = meeting.interested_names().filter(name => not council.has(name))
-  if missing.is_empty() { return }
-
-  // Each name has its own line, since a long list on one would be cut short.
-  for name in missing {
-    Log.line("the roll lacks {name} who has declared an interest")
-  }
-
-  fail config.exit_error(
-    2,
+  roll.refuse_any(
+    missing.keys(),
+    name => "the roll lacks {name} who has declared an interest",
     "put each name back on the roll, spelled as above. To retire a member, give them role 0",
   )
 }
