@@ -2,7 +2,7 @@
 // written from the description of the protocol, and calls none of the server's code.
 import random
 import ./item { ItemId }
-import ./meeting { Bookmark, Command, Meeting, Position }
+import ./meeting { Bookmark, Meeting, Position }
 import ./output
 import ./people { Name, Person, Role }
 import ./protocol
@@ -256,13 +256,9 @@ fn Trial.new(speeches: Int, quorum: Int?) -> Trial {
 // Carries out a command as the store would, and returns "OK" or why it was refused.
 fn Trial.reply_to(edit self, name: Str, line: Str) -> Text {
   person = person_named(name)
-  command: Command = match protocol.parse(line) {
-    :query(_) => panic("that's a query")
-    :command(alone) => alone
-    :command_at(bookmark, bookmarked) => {
-      @meeting.check_bookmark(person, bookmark) catch reason { return reason.name }
-      bookmarked
-    }
+  :command(command, at) = protocol.parse(line) else panic("that's a query")
+  if at is some(bookmark) {
+    @meeting.check_bookmark(person, bookmark) catch reason { return reason.name }
   }
 
   var draft = copy @meeting

@@ -1,4 +1,6 @@
 // Writes what the server sends. Each function returns whole lines.
+import error
+import server/listener
 import ./debate { Debate, whole_seconds }
 import ./debate_rules { Rules }
 import ./events { Choice, Entry, Event, Line, Notice, Proposal }
@@ -10,6 +12,21 @@ import ./refusal { Refusal }
 pub fn welcome(person: Person) -> Text { "OK {person.name} {person.role.name}\n" }
 
 pub fn refused(reason: Refusal) -> Text { "ERR {reason.name}\n" }
+
+pub fn save_failed(failure: error.Error) -> Text {
+  if failure.had_no_effect() { "ERR not_saved\n" } else { "ERR maybe_saved\n" }
+}
+
+// Nothing is sent if the client has gone, or if it might land partway through a reply.
+pub fn goodbye(reason: listener.EndReason) -> Text? {
+  match reason {
+    :full => "BYE full\n"
+    :draining => "BYE shutting_down\n"
+    :idle => "BYE idle\n"
+    :too_long => "BYE too_long\n"
+    :stopped(_) | :closed | :aborted => none
+  }
+}
 
 pub fn done(new_item: ItemId?) -> Text {
   if new_item is some(id) { "OK {id}\n" } else { "OK\n" }

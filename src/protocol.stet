@@ -7,7 +7,12 @@ import ./people { Name }
 import ./refusal { Refusal }
 import ./words { Words }
 
-pub type Request = query(Query) | command(Command) | command_at(Bookmark, OpenItemCommand)
+// This leaves room before the longest words for any command. `AT item line AMEND` takes the most,
+// which is 49 bytes with the largest numbers.
+pub const max_line_size = words.max_size + 64
+
+// A command has a bookmark if it was sent with `AT`.
+pub type Request = query(Query) | command(Command, at: Bookmark?)
 
 pub type Query =
   | status
@@ -23,14 +28,7 @@ pub fn parse_login(line: [u8]) -> Text {
 
 pub fn parse(line: [u8]) -> Request {
   text = line.utf8() else fail Refusal.bad_request
-  (verb, rest) = text.cut(' ')
-  match (verb, rest) {
-    ("CHAIR", some(name)) => :command(:appoint_chair(Name.of(name) else fail Refusal.bad_request))
-    ("RULES", some(arguments)) => :command(:set_rules(parse_rules(arguments)))
-    ("ITEM", some(arguments)) => :command(parse_new_item(arguments))
-    ("OPEN", some(id)) => :command(:open_item(parse_item_id(id)))
-    ("PRIVATE", some(id)) => :command(:make_private(parse_item_id(id)))
-    ("DECLARE", some(id)) => :command(:declare_interest(parse_item_id(id)))
+  match text.cut(' ') {
     ("AT", some(arguments)) => parse_at(arguments)
     ("STATUS", none) => :query(:status)
     ("AGENDA", none) => :query(:agenda(ItemId(0)))
@@ -38,7 +36,19 @@ pub fn parse(line: [u8]) -> Request {
     ("HISTORY", some(arguments)) => :query(parse_history(arguments))
     ("DECISIONS", none) => :query(:decisions(Bookmark { item: ItemId(0), line: 0 }))
     ("DECISIONS", some(arguments)) => :query(parse_decisions(arguments))
-    else => :command(parse_open_item_command(text))
+    else => :command(parse_command(text), none)
+  }
+}
+
+fn parse_command(text: Str) -> Command {
+  match text.cut(' ') {
+    ("CHAIR", some(name)) => :appoint_chair(Name.of(name) else fail Refusal.bad_request)
+    ("RULES", some(arguments)) => :set_rules(parse_rules(arguments))
+    ("ITEM", some(arguments)) => parse_new_item(arguments)
+    ("OPEN", some(id)) => :open_item(parse_item_id(id))
+    ("PRIVATE", some(id)) => :make_private(parse_item_id(id))
+    ("DECLARE", some(id)) => :declare_interest(parse_item_id(id))
+    else => parse_open_item_command(text)
   }
 }
 
@@ -46,15 +56,15 @@ fn parse_open_item_command(text: Str) -> OpenItemCommand {
   match text.cut(' ') {
     ("CLOSE", none) => :close_item
     ("ABANDON", none) => :abandon_item
-    ("SAY", some(words)) => :act(:say(parse_words(words)))
+    ("SAY", some(rest)) => :act(:say(parse_words(rest)))
     ("QUEUE", none) => :act(:join_queue)
     ("UNQUEUE", none) => :act(:leave_queue)
     ("CALL", none) => :act(:call_next)
     ("YIELD", none) => :act(:yield_floor)
     ("STOP", none) => :act(:stop_speaker)
     ("POINT", none) => :act(:raise_point)
-    ("MOVE", some(words)) => :act(:move(parse_words(words)))
-    ("AMEND", some(words)) => :act(:amend(parse_words(words)))
+    ("MOVE", some(rest)) => :act(:move(parse_words(rest)))
+    ("AMEND", some(rest)) => :act(:amend(parse_words(rest)))
     ("DECIDE", some(outcome)) => :act(:decide(parse_outcome(outcome)))
     ("DIVIDE", none) => :act(:divide)
     ("VOTE", some(choice)) => :act(:vote(parse_choice(choice)))
@@ -67,7 +77,8 @@ fn parse_open_item_command(text: Str) -> OpenItemCommand {
 fn parse_at(arguments: Str) -> Request {
   (id, some(rest)) = arguments.cut(' ') else fail Refusal.bad_request
   (line, some(command)) = rest.cut(' ') else fail Refusal.bad_request
-  :command_at(parse_bookmark(id, line), parse_open_item_command(command))
+  bookmark = parse_bookmark(id, line)
+  :command(parse_open_item_command(command), bookmark)
 }
 
 // Each rule has to be given exactly once, as NAME=NUMBER, in any order. The quorum may be left out.

@@ -1,7 +1,8 @@
 const good_rules = "RULES speeches=2 speech_seconds=180 amendment_depth=1 point_seconds=30 points=1"
 
 test "the rules have to be complete, in range, and given once each" {
-  expect parse(good_rules) is :command(:set_rules(Rules { speech_seconds: 180, speeches: 2, .. }))
+  expect parse(good_rules)
+    is :command(:set_rules(Rules { speech_seconds: 180, speeches: 2, .. }), none)
   for replacement in [
     "",
     "speeches ",
@@ -14,10 +15,10 @@ test "the rules have to be complete, in range, and given once each" {
 }
 
 test "the rules may also give a quorum" {
-  expect parse(good_rules) is :command(:set_rules(Rules { quorum: none, .. }))
+  expect parse(good_rules) is :command(:set_rules(Rules { quorum: none, .. }), none)
   for quorum in [1, 1_000] {
     expect parse(good_rules.replace("RULES", "RULES quorum={quorum}"))
-        is :command(:set_rules(rules))
+        is :command(:set_rules(rules), none)
       and rules.quorum == quorum
   }
 

@@ -11,12 +11,9 @@ import ./meeting { Bookmark, Command, Meeting, News, database }
 import ./meeting_clock { MeetingClock }
 import ./output
 import ./people { Person }
-import ./protocol { Query }
+import ./protocol { Query, max_line_size }
 import ./refusal { Refusal }
 import ./roll { Roll }
-import ./words
-
-const max_line_size = words.max_size + 64
 
 // This is far faster than anyone types. It keeps one person from flooding the record.
 const command_rate = rate.Rate { name: "commands", n: 10, per: 1s, burst: 1_000 }
@@ -120,7 +117,7 @@ fn reply_to(roll: Roll, clock: MeetingClock, person: Person, line: [u8]) -> Text
       Refusal(reason) => output.refused(reason)
       error.Error(failure) => {
         Log.line("can't save a change: {failure}")
-        if failure.had_no_effect() { "ERR not_saved\n" } else { "ERR maybe_saved\n" }
+        output.save_failed(failure)
       }
     }
   }
@@ -129,8 +126,7 @@ fn reply_to(roll: Roll, clock: MeetingClock, person: Person, line: [u8]) -> Text
 fn respond(roll: Roll, clock: MeetingClock, person: Person, line: [u8]) -> Text {
   match protocol.parse(line) {
     :query(query) => answer(database.state(), clock, person, query)
-    :command(command) => carry_out(roll, clock, person, command, none)
-    :command_at(bookmark, command) => carry_out(roll, clock, person, command, bookmark)
+    :command(command, bookmark) => carry_out(roll, clock, person, command, bookmark)
   }
 }
 
@@ -193,11 +189,5 @@ fn carry_out(
 }
 
 pub fn send_goodbye(socket: net.Conn, reason: listener.EndReason) {
-  match reason {
-    :full => _ = Net.write(socket, "BYE full\n")
-    :draining => _ = Net.write(socket, "BYE shutting_down\n")
-    :idle => _ = Net.write(socket, "BYE idle\n")
-    :too_long => _ = Net.write(socket, "BYE too_long\n")
-    :stopped(_) | :closed | :aborted => {}
-  }
+  if output.goodbye(reason) is some(line) { _ = Net.write(socket, line) }
 }
