@@ -16,7 +16,8 @@ import ./talk
 import ./timekeeper
 
 // The meeting changes only by a person's command or by the timer, so their claims cover it all.
-claim never uses saved_state.Database.change except [talk.carry_out, timekeeper.run]
+claim never uses saved_state.Database.change except [talk.Session.carry_out, timekeeper.run]
+claim never uses talk.Session.carry_out except [talk.Session.respond]
 
 // Nothing listens or changes the meeting until the roll that it will use has been checked.
 claim never uses listener.serve except [serve]

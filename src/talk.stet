@@ -7,6 +7,7 @@ import server/rate
 import server/rules
 import server/saved_state
 import ./gallery { Gallery, Seat }
+import ./item { ItemId }
 import ./meeting { Bookmark, Command, Meeting, News, database }
 import ./meeting_clock { MeetingClock }
 import ./output
@@ -28,6 +29,9 @@ pub const options: listener.Options = listener.Options {
   memory_per_connection: 256 << 10,  // This holds a page of the longest lines, and its reply.
   limits: tasks.Limits { cpu: :per_slice(10s), memory: 8 << 20 },
 }
+
+// A person who has signed in, and what it takes to answer them.
+type Session { person: Person, roll: read Roll, clock: MeetingClock }
 
 spec fn is_signed_in(person: Person) -> Bool {
   any Roll.sign_in(_, _, _) returned found { found == person }
@@ -56,20 +60,20 @@ pub fn handle_connection(edit connection: listener.Connection, roll: Roll, clock
     none
   }
 
-  attend(edit connection, roll, clock, person)
+  Session { person, roll, clock }.attend(edit connection)
 }
 
 // Answers a person's requests, and between them sends what they may hear. The connection keeps only
 // its position in the record, so a slow listener holds up nobody, and whether they may hear a line
 // is decided when it's about to be sent.
-fn attend(edit connection: listener.Connection, roll: Roll, clock: MeetingClock, person: Person) {
+fn Session.attend(self, edit connection: listener.Connection) {
   // Each page of the feed begins where the last one ended, and the last one has been sent.
   claim before Meeting.news(_, _, after) {
     if last Meeting.news returned page { after == page.through and was_sent(page) }
   }
 
   var position = database.state().last_position(), is_too_long = false
-  connection.send(output.welcome(person))
+  connection.send(output.welcome(@person))
   connection.idle_timeout = forever  // A person may only listen. TCP keepalive drops a dead client.
 
   // Evicting idle listeners would let a stranger clear the gallery. It would also show an outsider
@@ -77,7 +81,7 @@ fn attend(edit connection: listener.Connection, roll: Roll, clock: MeetingClock,
   connection.evict_when_full = :never
 
   loop {
-    news = database.state().news(person, position)
+    news = database.state().news(@person, position)
     position = news.through
     connection.send(output.broadcast(news.entries))
 
@@ -98,9 +102,7 @@ fn attend(edit connection: listener.Connection, roll: Roll, clock: MeetingClock,
     }
 
     line = arrived else continue
-    connection.send(
-      if is_too_long { output.refused(:too_long) } else { reply_to(roll, clock, person, line) }
-    )
+    connection.send(if is_too_long { output.refused(:too_long) } else { @reply_to(line) })
     is_too_long = false
   }
 }
@@ -111,8 +113,8 @@ spec fn was_sent(page: News) -> Bool {
   }
 }
 
-fn reply_to(roll: Roll, clock: MeetingClock, person: Person, line: [u8]) -> Text {
-  respond(roll, clock, person, line) catch e {
+fn Session.reply_to(self, line: [u8]) -> Text {
+  @respond(line) catch e {
     match e {
       Refusal(reason) => output.refused(reason)
       error.Error(failure) => {
@@ -123,41 +125,49 @@ fn reply_to(roll: Roll, clock: MeetingClock, person: Person, line: [u8]) -> Text
   }
 }
 
-fn respond(roll: Roll, clock: MeetingClock, person: Person, line: [u8]) -> Text {
+fn Session.respond(self, line: [u8]) -> Text {
+  // Only a member is put in the chair.
+  claim before Meeting.run(_, who, given, _) {
+    if who.role is :clerk and given is :appoint_chair(name) { @roll.has_member(name) }
+  }
+
   match protocol.parse(line) {
-    :query(query) => answer(database.state(), clock, person, query)
-    :command(command, bookmark) => carry_out(roll, clock, person, command, bookmark)
+    :query(query) => @answer(database.state(), query)
+    :command(command, bookmark) => {
+      @check_pace()
+      @check_nominee(command)
+      output.done(@carry_out(command, bookmark))
+    }
   }
 }
 
-fn answer(meeting: Meeting, clock: MeetingClock, person: Person, query: Query) -> Text {
+fn Session.answer(self, meeting: Meeting, query: Query) -> Text {
   claim before output.status(_, given) { last MeetingClock.now returned time and given == time }
 
   match query {
-    :status => output.status(meeting.status(person), clock.now())
-    :agenda(after) => output.agenda(meeting.agenda(person, after))
-    :history(after) => output.history(meeting.history(person, after))
-    :decisions(after) => output.decisions(meeting.decisions(person, after))
+    :status => output.status(meeting.status(@person), @clock.now())
+    :agenda(after) => output.agenda(meeting.agenda(@person, after))
+    :history(after) => output.history(meeting.history(@person, after))
+    :decisions(after) => output.decisions(meeting.decisions(@person, after))
   }
 }
 
-fn carry_out(
-  roll: Roll,
-  clock: MeetingClock,
-  person: Person,
-  command: Command,
-  bookmark: Bookmark?,
-) -> Text {
-  claim before Meeting.run(_, who, given, _) { who == person and given == command }
+fn Session.check_pace(self) {
+  if not rate.spend(command_rate, @person.name, 1) { fail Refusal.too_fast }
+}
 
-  // A command with a bookmark runs on a meeting that's still there.
-  claim before Meeting.run(meeting, _, _, _) {
-    if bookmark is some(seen) { meeting.is_at(seen) }
+// Anyone but a clerk is refused later as not a clerk, so they can't use this to search the roll.
+fn Session.check_nominee(self, command: Command) {
+  if @person.role is :clerk and command is :appoint_chair(name) and not @roll.has_member(name) {
+    fail Refusal.not_member
   }
+}
 
-  // Only a member is put in the chair.
-  claim before Meeting.run(_, who, given, _) {
-    if who.role is :clerk and given is :appoint_chair(name) { roll.has_member(name) }
+// Runs the command as one saved change. Returns the item's number if it added one.
+fn Session.carry_out(self, command: Command, bookmark: Bookmark?) -> ItemId? {
+  // It runs as it was given, on a meeting that's still at any bookmark that came with it.
+  claim before Meeting.run(meeting, who, given, _) {
+    who == @person and given == command and if bookmark is some(seen) { meeting.is_at(seen) }
   }
 
   // A command that excludes someone may use the room that the store keeps back.
@@ -165,14 +175,7 @@ fn carry_out(
     if given is :declare_interest(_) | :make_private(_) { saved_state.Tx.allow_when_full called }
   }
 
-  if not rate.spend(command_rate, person.name, 1) { fail Refusal.too_fast }
-
-  // Anyone else is refused as not a clerk, so that they can't use this to search the roll.
-  if person.role is :clerk and command is :appoint_chair(name) and not roll.has_member(name) {
-    fail Refusal.not_member
-  }
-
-  new_item = database.change(rules.no_caller(), (meeting, tx) => {
+  database.change(rules.no_caller(), (meeting, tx) => {
     // The command and the saved rules go by the meeting's clock, as it's read during this change.
     claim before Meeting.run(current, _, _, given) {
       last MeetingClock.now returned time and given == time and current.last_reading.time == time
@@ -180,12 +183,10 @@ fn carry_out(
 
     // People have to be able to leave an item, or be shut out of it, even when room is short.
     if command is :declare_interest(_) | :make_private(_) { tx.allow_when_full() }
-    now = meeting.note_time(clock.read())
-    if bookmark is some(seen) { meeting.check_bookmark(person, seen) }
-    meeting.run(person, command, now)
+    now = meeting.note_time(@clock.read())
+    if bookmark is some(seen) { meeting.check_bookmark(@person, seen) }
+    meeting.run(@person, command, now)
   })
-
-  output.done(new_item)
 }
 
 pub fn send_goodbye(socket: net.Conn, reason: listener.EndReason) {
