@@ -63,15 +63,15 @@ pub fn Turn.time_left(self, now: Moment) -> Duration { max(@until - now, 0s) }
 
 // An older build may have noted more than a whole speech, if the clock had been set back.
 pub fn PausedSpeech.time_owed(self, rules: Rules) -> Duration {
-  min(@time_left, Duration.from_seconds(rules.speech_seconds))
+  min(@time_left, rules.speech_time())
 }
 
 // Before this, the current turn would have more time left than the rules allow.
 pub fn Debate.earliest_time(self) -> Moment? {
   match @floor {
     :free => none
-    :speech(turn) => turn.until - Duration.from_seconds(@rules.speech_seconds)
-    :point(turn, _) => turn.until - Duration.from_seconds(@rules.point_seconds)
+    :speech(turn) => turn.until - @rules.speech_time()
+    :point(turn, _) => turn.until - @rules.point_time()
   }
 }
 
@@ -295,17 +295,21 @@ pub fn Debate.remove(edit self, member: Name, now: Moment) -> List<Event> {
 
 // ## The floor
 
-// The chair can move the debate on only while nobody is speaking and no vote is open.
-fn Debate.check_may_proceed(self, actor: Actor) {
+fn Debate.check_chair_and_free_floor(self, actor: Actor) {
   if not actor.is_chair { fail Refusal.not_chair }
   if @floor is not :free { fail Refusal.floor_taken }
+}
+
+// While a vote is open, the chair can only go on by counting it.
+fn Debate.check_may_proceed(self, actor: Actor) {
+  @check_chair_and_free_floor(actor)
   if @division is not none { fail Refusal.voting }
 }
 
 fn Debate.call_next(edit self, actor: Actor, now: Moment) -> List<Event> {
   @check_may_proceed(actor)
   member = @question.take_next()
-  @floor = :speech(Turn { member, until: now + Duration.from_seconds(@rules.speech_seconds) })
+  @floor = :speech(Turn { member, until: now + @rules.speech_time() })
   [:floor(member, @rules.speech_seconds)]
 }
 
@@ -354,7 +358,7 @@ fn Debate.raise_point(edit self, member: Name, now: Moment) -> List<Event> {
   }
 
   @question.count_point(member, @rules)
-  @floor = :point(Turn { member, until: now + Duration.from_seconds(@rules.point_seconds) }, paused)
+  @floor = :point(Turn { member, until: now + @rules.point_time() }, paused)
   [:point(member, @rules.point_seconds)]
 }
 
@@ -389,10 +393,14 @@ fn Debate.move(edit self, mover: Name, words: Words, now: Moment) -> List<Event>
 
 fn Debate.amend(edit self, mover: Name, words: Words, now: Moment) -> List<Event> {
   @check_may_propose(mover, now)
-  if @suspended.is_empty() { fail Refusal.no_motion }
+  @check_has_motion()
   pending_amendments = @suspended.size - 1
   if pending_amendments >= @rules.amendment_depth { fail Refusal.too_deep }
   @take_up(Proposal { kind: :amendment, mover, words })
+}
+
+fn Debate.check_has_motion(self) {
+  if @suspended.is_empty() { fail Refusal.no_motion }
 }
 
 // A point of order mustn't be a way to move something ahead of the queue.
@@ -409,15 +417,15 @@ fn Debate.take_up(edit self, proposal: Proposal) -> List<Event> {
 
 fn Debate.decide(edit self, actor: Actor, outcome: Outcome) -> List<Event> {
   @check_may_proceed(actor)
-  if @suspended.is_empty() { fail Refusal.no_motion }
+  @check_has_motion()
   if @rules.quorum is not none and outcome is not :withdrawn { fail Refusal.vote_required }
   @end_question(outcome)
 }
 
 fn Debate.end_question(edit self, outcome: Outcome) -> List<Event> {
-  proved require @division is none
+  proved require @division is none and not @suspended.is_empty()
 
-  @question = @suspended.pop() else fail Refusal.no_motion
+  @question = @suspended.remove(@suspended.size - 1)
   [:decided(outcome), :resumed(@question.queue)]
 }
 
@@ -430,7 +438,7 @@ pub fn Debate.check_finished(self) {
 
 fn Debate.divide(edit self, actor: Actor) -> List<Event> {
   @check_may_proceed(actor)
-  if @suspended.is_empty() { fail Refusal.no_motion }
+  @check_has_motion()
   @division = Division()
   [:division(actor.name)]
 }
@@ -442,8 +450,7 @@ fn Debate.vote(edit self, member: Name, choice: Choice) -> List<Event> {
 }
 
 fn Debate.count(edit self, actor: Actor, casting: Side?) -> List<Event> {
-  if not actor.is_chair { fail Refusal.not_chair }
-  if @floor is not :free { fail Refusal.floor_taken }
+  @check_chair_and_free_floor(actor)
   division = @division else fail Refusal.no_vote
   outcome = division.outcome(@rules.quorum, casting)
   var events = division.totals()

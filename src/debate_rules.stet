@@ -14,3 +14,7 @@ pub data Rules {
   points: PointLimit,       // how many points of order each member may raise on one question
   quorum: Quorum? = none,   // how many votes a count needs. If it's given, DECIDE can only withdraw
 }
+
+// The claims and the saved rules work these out for themselves, so that they don't share a slip.
+pub fn Rules.speech_time(self) -> Duration { Duration.from_seconds(@speech_seconds) }
+pub fn Rules.point_time(self) -> Duration { Duration.from_seconds(@point_seconds) }
