@@ -4,6 +4,7 @@ import server/store
 import ./debate_rules { Rules }
 import ./division { Division }
 import ./events { Choice, Ending, Event, Outcome, Proposal, Side }
+import ./older_turns
 import ./people { Name }
 import ./question { Question }
 import ./refusal { Refusal }
@@ -60,20 +61,6 @@ pub fn Floor.turn(self) -> Turn? {
 }
 
 pub fn Turn.time_left(self, now: Moment) -> Duration { max(@until - now, 0s) }
-
-// An older build may have noted more than a whole speech, if the clock had been set back.
-pub fn PausedSpeech.time_owed(self, rules: Rules) -> Duration {
-  min(@time_left, rules.speech_time())
-}
-
-// Before this, the current turn would have more time left than the rules allow.
-pub fn Debate.earliest_time(self) -> Moment? {
-  match @floor {
-    :free => none
-    :speech(turn) => turn.until - @rules.speech_time()
-    :point(turn, _) => turn.until - @rules.point_time()
-  }
-}
 
 // Rounds up, so that a member who may still speak is never said to have no time.
 pub fn whole_seconds(time: Duration) -> Int { time.ms().ceil_div(1_000) }
@@ -376,7 +363,7 @@ fn Debate.end_turn(edit self, ending: Ending, now: Moment) -> List<Event> {
     :free => []
     :speech(turn) | :point(turn, none) => [:ended(turn.member, ending)]
     :point(turn, some(paused)) => {
-      time_left = paused.time_owed(@rules)
+      time_left = older_turns.time_owed(paused, @rules)
       @floor = :speech(Turn { member: paused.member, until: now + time_left })
       [:ended(turn.member, ending), :floor(paused.member, whole_seconds(time_left))]
     }

@@ -21,6 +21,7 @@ import ./events { Choice, Entry, Event, Line, Notice, Outcome, Proposal, Side }
 import ./item_rules
 import ./item { Access, Item, ItemId }
 import ./meeting_clock { Reading }
+import ./older_turns
 import ./people { Name, Person }
 import ./refusal { Refusal }
 import ./words { Words }
@@ -29,8 +30,8 @@ pub type Meeting {
   chair: Name? = none,
   debate_rules: Rules? = none,
   open_item: ItemId? = none,
-  // When the latest change was made. Older builds saved none, and their time was the date.
-  pub readonly last_reading: Reading = Reading { time: Moment.epoch(), date: Moment.epoch() },
+  // When the latest change was made.
+  pub readonly last_reading: Reading = older_turns.first_reading,
   items: store.Table<ItemId, Item> = store.Table(),
   // All that was ever broadcast, in order. Each connection reads it at its own pace.
   record: store.Table<Position, Entry, store.InMemory, RecordIndexes> = store.Table(),

@@ -6,6 +6,7 @@ import ./debate_rules { Rules }
 import ./events { Choice, Entry, Event, Line, Notice, Proposal }
 import ./item { ItemId }
 import ./meeting { Decision, Listing, Status }
+import ./older_turns
 import ./people { Name, Person }
 import ./refusal { Refusal }
 
@@ -95,7 +96,8 @@ fn floor_lines(debate: Debate, now: Moment) -> List<Text> {
   holder = "{turn.member} {whole_seconds(turn.time_left(now))}"
   :point(_, interrupted) = debate.floor else return ["FLOOR {holder}"]
   paused = interrupted else return ["POINT {holder}"]
-  ["POINT {holder}", "PAUSED {paused.member} {whole_seconds(paused.time_owed(debate.rules))}"]
+  time_left = older_turns.time_owed(paused, debate.rules)
+  ["POINT {holder}", "PAUSED {paused.member} {whole_seconds(time_left)}"]
 }
 
 fn entry_text(entry: Entry) -> Text {

@@ -11,9 +11,9 @@ pub fn Meeting.note_time(edit self, reading: Reading) -> Moment {
 pub fn Meeting.starting_time(self, date: Moment) -> Moment {
   claim if @open_item is some(id) { @is_within_time_limits(id, result) }
 
-  // An older build's turn may seem not to have begun yet, if the clock has been set back since.
   time = @last_reading.time_at(date)
-  max(time, @current_debate()?.earliest_time() else time)
+  debate = @current_debate() else return time
+  older_turns.catch_up_with_turn(time, debate)
 }
 
 // Whether a turn's time is up, or the machine's clock has been set during it.
