@@ -1,63 +1,128 @@
 # The Council Has the Floor
 
-A broker for a council's text meetings, over TCP. The clerk supplies the rules of debate and the
-agenda, the chair calls members from a queue, and the broker copies the speaker's words to everyone
-who is entitled to hear them. It keeps a queue for each motion and amendment, allows points of
-order, takes recorded votes, and keeps the record on disk.
+This is a server on which a council holds its meetings in text. Members, clerks and the public
+connect to it over TCP, and it decides whose words are broadcast and who may hear them.
 
-## Running it
-Everyone signs in with a token from the roll, which has a name, a role and a token on each line. The
-roles are 0 for the public, 1 for a member and 2 for a clerk. A name has 1 to 64 ASCII letters,
-digits, `-`, `_` or `.`, and is listed only once.
+The clerk supplies the rules of debate and the agenda, and puts a member in the chair. The chair
+opens each item and calls members from a queue. The member who has the floor may speak, or move a
+motion or an amendment, which gets a queue of its own. Others may interrupt on a point of order. The
+chair then announces the outcome or takes a recorded vote. A member who declares an interest in an
+item leaves its audience, and a private item is closed to the public. The whole record is kept on
+disk.
 
-The public signs in too, with a pass, so that a member with an interest can't just reconnect as the
-public. If a council publishes one pass for all, such a member could use it for public items.
-Private items stay closed either way.
+## A first meeting
+Paste this into bash, in the project's folder. It starts a server on port 9000, takes one motion
+through to its decision, and shows what the public gallery is sent. Its files go in a new temporary
+folder.
 
-A member's or a clerk's token needs at least 16 bytes, and should be random. If the roll gives any
-of them a shorter one, the server names them on standard error and exits with 2. A line may have
-`sha256:` and the token's hash in hex instead, and a token that's too short then gets
-`ERR bad_token`. The public's passes may be short, but then they can be guessed.
+```bash
+stet build
 
-    stet build
-    for person in "cleo 2" "mayor 1" "ann 1" "gallery 0"; do
-      echo "$person $(od -An -N16 -tx1 /dev/urandom | tr -d ' ')"
-    done > roll.txt
-    chmod 600 roll.txt
-    tmp/main --listen 127.0.0.1:9000 --roll roll.txt --data data
+# Make a roll of a clerk, two members and the public, each with a random token.
+demo=$(mktemp -d)
+for person in "cleo 2" "mayor 1" "ann 1" "gallery 0"; do
+  echo "$person $(od -An -N16 -tx1 /dev/urandom | tr -d ' ')"
+done > "$demo/roll.txt"
 
-Connect with any line client, such as `nc 127.0.0.1 9000`. Here each person has their own
-connection:
+# Start the server, and wait until it says that it's listening.
+exec 5< <(exec tmp/main --listen 127.0.0.1:9000 --roll "$demo/roll.txt" --data "$demo/data")
+server=$!
+read -r <&5
 
-    cleo     LOGIN <token>
-    cleo     RULES speech_seconds=180 speeches=2 amendment_depth=1 point_seconds=30 points=2
-    cleo     CHAIR mayor
-    cleo     ITEM public Library hours
-    gallery  LOGIN <token>
-    mayor    LOGIN <token>
-    mayor    OPEN 1
-    ann      LOGIN <token>
-    ann      QUEUE
-    mayor    CALL
-    ann      MOVE That the library opens on Sundays
-    ann      SAY It's the only day that many can come.
+login_line() { awk -v name="$1" '$1 == name { print "LOGIN " $3 }' "$demo/roll.txt"; }
 
-The gallery receives:
+# Connects as a person and sends one request. It prints the reply only if that's a refusal.
+send() {
+  { login_line "$1" >&3; echo "${*:2}" >&3; sed -n '/^ERR/p; 2q' <&3; } 3<>/dev/tcp/127.0.0.1/9000
+}
 
-    OK gallery public
-    NOTICE opened 1
-    LIVE 1 1 queued ann
-    LIVE 1 2 floor ann 180
-    LIVE 1 3 motion ann That the library opens on Sundays
-    LIVE 1 4 said ann It's the only day that many can come.
+# The gallery signs in, and stays connected to listen.
+exec 4<>/dev/tcp/127.0.0.1/9000
+login_line gallery >&4
+head -n 1 <&4
 
-Nothing is encrypted, so put a TLS tunnel in front of it on any network that you don't trust. The
-whole record is also held in memory, where 100,000 of the longest lines take about 260 MB.
+send cleo  RULES speech_seconds=180 speeches=2 amendment_depth=1 point_seconds=30 points=2
+send cleo  CHAIR mayor
+send cleo  ITEM public Library hours
+send mayor OPEN 1
+send ann   QUEUE
+send mayor CALL
+send ann   MOVE That the library opens on Sundays
+send ann   SAY Many people can come on no other day.
+send ann   YIELD
+send mayor DIVIDE
+send ann   VOTE for
+send mayor VOTE abstain
+send mayor COUNT
+send mayor CLOSE
+
+# Show what the gallery heard, have it ask what was decided, and stop the server.
+sed '/^NOTICE closed/q' <&4
+echo DECISIONS >&4
+head -n 2 <&4
+kill "$server"
+```
+
+The server warns that it's starting with no data and no backup, and then you see this:
+
+```text
+OK gallery public
+NOTICE rules speech_seconds=180 speeches=2 amendment_depth=1 point_seconds=30 points=2
+NOTICE chair mayor
+NOTICE opened 1
+LIVE 1 1 queued ann
+LIVE 1 2 floor ann 180
+LIVE 1 3 motion ann That the library opens on Sundays
+LIVE 1 4 said ann Many people can come on no other day.
+LIVE 1 5 ended ann yielded
+LIVE 1 6 division mayor
+LIVE 1 7 voted ann for
+LIVE 1 8 voted mayor abstain
+LIVE 1 9 votes for 1 ann
+LIVE 1 10 votes against 0
+LIVE 1 11 votes abstain 1 mayor
+LIVE 1 12 decided carried
+LIVE 1 13 resumed
+NOTICE closed 1
+OK 1
+DECISION 1 12 carried 1/0/1 motion ann That the library opens on Sundays
+```
+
+In a real meeting, each person keeps a connection open with any line client, such as
+`nc 127.0.0.1 9000`. They type `LOGIN` and their token, and then their requests.
+
+## Running a server
+    tmp/main --listen HOST:PORT --roll FILE [--data FOLDER]
+
+The record is kept in the data folder, which is `data` unless you name another. The server exits
+with 2 if an option or the roll is bad, with 3 if another server is using the folder, with 4 if the
+folder is damaged, and with 1 for any other failure.
+
+Nothing is encrypted, so put a TLS tunnel in front of the server on any network that you don't
+trust. The whole record is also held in memory, where 100,000 of the longest lines take about
+260 MB.
 
 How many connections the server has places for depends on its memory and on how many files it may
 open. One place is kept for each member and clerk. If that leaves the gallery no seats, the server
 starts and says so on standard error. Raise `ulimit -n` or the memory limit (`STET_MEMORY`, or else
 the machine's), or shorten the roll.
+
+### The roll
+Everyone signs in with a token from the roll, so keep that file where nobody else can read it. Each
+line has a name, a role and a token, and one that begins with `#` is a comment. The roles are 0 for
+the public, 1 for a member and 2 for a clerk. A name has 1 to 64 ASCII letters, digits, `-`, `_` or
+`.`, and is listed only once.
+
+A member's or a clerk's token needs at least 16 bytes, and should be random. If the roll gives any
+of them a shorter one, the server names them on standard error and exits with 2. A line may have
+`sha256:` and the token's hash in hex instead, and a token that's too short then gets
+`ERR bad_token`. End the last line with a line break, or a short token there is taken for a sign
+that the file is half written.
+
+The public's tokens are called passes. They may be short, but then they can be guessed. The public
+has to sign in so that a member with an interest can't just reconnect as one of them. If a council
+publishes one pass for all, such a member could use it for public items. Private items stay closed
+either way.
 
 ### Changing the roll
 The roll is read at startup. Interests are saved by name, so a name that has declared one has to
