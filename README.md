@@ -140,9 +140,11 @@ vote a second time, and declaring an interest wouldn't strike out their first vo
 every voter, so it would show.
 
 ## The protocol
-A request is one line of UTF-8, and the first has to be `LOGIN token`. Words and titles may have
-2,000 bytes, and no control characters.
+A request is one line of UTF-8, which ends with a line feed, or with a carriage return and a line
+feed. The first has to be `LOGIN token`, which gets `OK name role`. If it's refused, the connection
+is closed. Words and titles may have 2,000 bytes, and no control characters.
 
+### Requests
 | Who | Request | What it does |
 |-|-|-|
 | clerk | `RULES name=number …` | Sets all five rules of debate, and any quorum, for the items that open from now on |
@@ -167,10 +169,41 @@ A request is one line of UTF-8, and the first has to be `LOGIN token`. Words and
 | anyone | `STATUS` | Lists the chair, the rules, the open item, its questions and queues, any open vote's totals, and the floor |
 | anyone | `AGENDA [after]` | Lists up to 50 items, after the one with that number |
 | anyone | `HISTORY item [after]` | Lists up to 50 lines of an item's transcript, after the one with that number |
-| anyone | `DECISIONS [item line]` | Lists up to 50 decisions, after that place in the transcripts |
+| anyone | `DECISIONS [item line]` | Lists up to 50 decisions, after that line of that item |
 
-A *question* is the discussion of the item itself, a motion or an amendment. The rules are:
+A *question* is the discussion of the item itself, a motion or an amendment. A *turn* is a speech or
+a point of order.
 
+### What the server sends
+Each request gets `OK …` or `ERR reason`, and a listing is `OK n` followed by n lines.
+src/refusal.stet explains the reasons, apart from two for a failing disk. After `not_saved` nothing
+has changed, and after `maybe_saved` you should check before you try again. Three kinds of line
+arrive between replies:
+
+- `NOTICE` goes to everyone, with `chair name`, `rules …`, `opened item`, `closed item` or
+  `private item`.
+- `LIVE item number` goes to that item's audience, with one of the events below. History has the
+  same lines, with `PAST` for `LIVE`.
+- `BYE reason` says that the server is closing the connection. The reason is `full`, `idle`,
+  `too_long` or `shutting_down`.
+
+| Subject | Events |
+|-|-|
+| Words | `said name words`, `motion name words`, `amendment name words` |
+| The queue | `queued name`, `unqueued name`, `resumed names…` |
+| The floor | `floor name seconds`, `point name seconds`, and `ended name` with one of `yielded`, `stopped`, `time_up` and `left` |
+| A vote | `division name`, `voted name choice`, `votes choice n names…`, `casting name choice`, `inquorate` |
+| Others | `decided outcome`, `interest name`, `abandoned name` |
+
+A connection is sent what happens after it signs in. To catch up, ask for `HISTORY` after the last
+line number that you saw.
+
+`AGENDA` gives a line `ITEM item access stage title` for each item. The stage is `listed`, `open` or
+`closed`, and there's no title if you're excluded. `STATUS` gives whichever of these apply, in this
+order: `CHAIR`, `RULES`, the open `ITEM`, a `QUESTION` and its `QUEUE` for each pending question,
+`VOTES`, and then `FLOOR`, or `POINT` and `PAUSED`, each with a name and the seconds left.
+
+### The rules of debate
 | Rule | Range | Meaning |
 |-|-|-|
 | `speech_seconds`, `point_seconds` | 1 to 86,400 | How long a speech or a point of order may last |
@@ -179,6 +212,7 @@ A *question* is the discussion of the item itself, a motion or an amendment. The
 | `amendment_depth` | 0 to 10 | How many amendments may be pending at once, each amending the last |
 | `quorum` | 1 to 1,000, or left out | How many votes a count needs, with abstentions. Without it, one is enough |
 
+### Votes and decisions
 A count records `votes for`, `votes against` and `votes abstain`, each with its total and its names
 in byte order. More for than against is carried, and fewer is lost. On a tie, `COUNT` gets
 `ERR tied` and the vote stays open. With too few votes it records `inquorate`, and the question
@@ -194,34 +228,17 @@ that has been decided, by item and then by the number of its `decided` line:
 
 The totals are for, against and abstain, without any casting vote, or `-` after `DECIDE`. The open
 item is included, and any item that you're excluded from is left out. A page is short only if it's
-the last, and for the next you give the two numbers of its last line. The place needn't exist, so
-`DECISIONS 2 0` starts at item 2.
-
-Each request gets `OK …` or `ERR reason`, and a listing is `OK n` followed by n lines.
-src/refusal.stet explains the reasons, apart from two for a failing disk: `not_saved`, and
-`maybe_saved`, after which you should check before you try again. These arrive between replies:
-
-- `NOTICE` goes to everyone, with `chair name`, `rules …`, `opened item`, `closed item` or
-  `private item`.
-- `LIVE item number` goes to that item's audience, with `said name words`, `motion name words`,
-  `amendment name words`, `decided outcome`, `resumed names…`, `queued name`, `unqueued name`,
-  `floor name seconds`, `point name seconds`, `interest name`, `abandoned name`, `division name`,
-  `voted name choice`, `votes choice n names…`, `casting name choice`, `inquorate`, or `ended name`
-  and one of `yielded`, `stopped`, `time_up` and `left`. History has the same lines, with `PAST` for
-  `LIVE`.
-- `BYE reason` says that the server is closing the connection.
-
-A connection is sent what happens after it signs in. To catch up, ask for `HISTORY` after the last
-line number that you saw.
+the last, and for the next you give the two numbers of its last line. They needn't name a real
+line, so `DECISIONS 2 0` starts at item 2.
 
 ### Saying where a command is meant for
 A command that names no item acts on whichever item, question and turn are current when it arrives,
 and that can't be undone. To be sure of them, send `AT item line command`, where `line` is the last
 that you've seen of that item, or 0. It gets `ERR moved_on`, and records nothing, if the item isn't
-open, if it has fewer lines, or if a later one is a `floor`, `point`, `ended`, `motion`,
-`amendment`, `decided`, `division` or `inquorate`. Otherwise it does just what it would alone.
-`no_such_item`, `excluded` and `moved_on` are about the named item, and come in that order, before
-the command's own refusals.
+open, if it has fewer lines, or if a later one is a *landmark*. The landmarks are `floor`, `point`,
+`ended`, `motion`, `amendment`, `decided`, `division` and `inquorate`. Otherwise the command does
+just what it would alone. `no_such_item`, `excluded` and `moved_on` are about the named item, and
+come in that order, before the command's own refusals.
 
 `AT` takes `SAY`, `QUEUE`, `UNQUEUE`, `CALL`, `YIELD`, `STOP`, `POINT`, `MOVE`, `AMEND`, `DECIDE`,
 `DIVIDE`, `VOTE`, `COUNT`, `CLOSE` and `ABANDON`. A chair should use it:
@@ -235,10 +252,27 @@ the command's own refusals.
 After `ERR moved_on`, read the lines that you missed before you send it again with a later number.
 
 ## What's proved
-The server knows people only by the name that they sign in under. So nothing here stops a member
-with an interest from listening on a public pass, or someone with two names from voting twice.
+SPEC.md makes three promises, and the compiler proves this much of each:
 
-**Of every saved change,** whether a command or the timer made it:
+1. **Only the chair and the member holding the floor are broadcast.** Words are recorded only in
+   their names, and the live feed is read from that record.
+2. **Nobody excluded from an item receives its words.** The live feed, history and the other
+   listings all withhold those words from them, and an exclusion is never lifted.
+3. **When an amendment ends, the earlier queue resumes in its former order.** It loses only the
+   members who declared an interest meanwhile. If the clerk abandons the item, no queue resumes.
+
+Those promises also rest on things that are only tested. Among them are that a token's owner is
+found on the roll, that requests are read and lines are written correctly, that a connection goes by
+the latest exclusions, and that the record survives a crash.
+
+The server knows people only by the name that they sign in under. So nothing stops a member with an
+interest from listening on a public pass, or someone with two names from voting twice.
+
+The rest of this section gives the details, and the next one says what the proofs leave out.
+
+### Every saved change
+These hold whether a command or the timer made the change.
+
 - Words are recorded only in the name of the chair or of the member who holds the floor and has time
   left, and never in that of a member who has declared an interest in the item.
 - No exclusion is lifted, and the record only grows at its end.
@@ -257,7 +291,7 @@ with an interest from listening on a public pass, or someone with two names from
   `abandoned` line and the notice. No queue or interrupted speech resumes, which is the one
   exception to the rules above.
 
-**Of commands:**
+### Commands
 - Only a clerk appoints the chair, sets the rules, or adds or abandons an item, and only a member on
   the roll is appointed. Only the chair opens, closes, calls, stops, decides, divides or counts.
   Only members take part in a debate, and nobody can do anything in an item that they're excluded
@@ -284,13 +318,13 @@ with an interest from listening on a public pass, or someone with two names from
   clerk's changes or ends a debate whose chair has no interest in it. But two can, even during a
   vote: a clerk may put a member who has an interest in the chair, and then abandon the item.
 - A command with `AT` runs only on a meeting in which the named item is open, has the named line,
-  and has no later line of the eight kinds. It changes no other item. Otherwise the check refuses
-  it, for the reason given above. While an item is open, no command or timer changes its turn or
-  its question, or begins or ends a vote, without recording such a line.
+  and has no later landmark. It changes no other item. Otherwise the check refuses it, for the
+  reason given above. While an item is open, no command or timer changes its turn or its question,
+  or begins or ends a vote, without recording a landmark.
 
 The pace limit, the disk or a lack of memory may still refuse any of these commands.
 
-**Of what a person is given:**
+### What a person is given
 - The live feed, history, the agenda, the status and the list of decisions give nobody a line, a
   title, a decision or the debate of an item that they're excluded from.
 - An excluded person gets the same feed, listings and refusals whatever the item's title, debate,
@@ -309,22 +343,23 @@ The pace limit, the disk or a lack of memory may still refuse any of these comma
 - A connection acts and asks only as the person who signed in on it. It sends each part of the feed
   before it fetches the next, which begins where that one ended.
 
-**Of time:** commands, the timer and `STATUS` all go by the meeting's clock, which tells the time
-without looking at the machine's date. The current turn has no more left than its rules allow at the
-time that's worked out for that clock to start from, and no command, timer or wait gives it more.
+### Time, signing in and starting
+- Commands, the timer and `STATUS` all go by the meeting's clock, which tells the time without
+  looking at the machine's date.
+- At the time that's worked out for that clock to start from, the current turn has no more left than
+  its rules allow. No command, timer or wait then takes a turn past that limit.
+- No token under 16 bytes signs in a member or a clerk.
+- The check of the roll passes just when it has every name that has declared an interest, in any
+  item. The server doesn't listen or change the meeting until that check has passed.
 
-**Of signing in:** no token under 16 bytes signs in a member or a clerk.
-
-**Of starting:** the check of the roll passes just when it has every name that has declared an
-interest, in any item. The server doesn't listen or change the meeting until that check has passed.
-
-**Checked at each change, and not proved:** an item's lines are numbered 1, 2, 3 and so on, in the
+## What isn't proved
+One rule is checked at each change instead: an item's lines are numbered 1, 2, 3 and so on, in the
 order that they were said. History's order, the proofs about the list of decisions, and that `AT`
 takes a new line for a later one all rest on that. The proof that nobody is given a decision of an
 item that they're excluded from doesn't.
 
-**Only tested.** The proofs take the store and the listener on trust, and cover only calls that
-return. They leave out:
+The proofs take the store and the listener on trust, and cover only calls that return. These things
+are only tested:
 - reading the roll and looking people up in it, parsing requests, and the text of each line
 - that the roll is checked against the saved meeting, refusing one with a short token, the messages
   and exit codes, and the warning that the gallery has no seats
@@ -332,7 +367,8 @@ return. They leave out:
 - that the meeting's clock keeps true time, and goes on by the date after a restart
 - that a connection lists the page that was asked for, from the meeting as it stands then, with its
   latest exclusions
-- that the feed starts at sign-in, wakes for news, and sends nothing twice
+- that the feed starts at sign-in, wakes for news, and sends nothing twice, and that a connection
+  broadcasts nothing but its feed
 - that a command is accepted when it should be, except where that's said above. `PRIVATE`, `QUEUE`
   and `POINT`, for example, are only tested for this
 - that the lines which report a debate are right, other than `said`, `voted`, `resumed` and a
@@ -353,15 +389,25 @@ compared byte for byte as outsiders see them, meetings with and without the cloc
 listeners, 1,000 voters and older builds' data folders on the built server.
 
 ## How it's built
-`talk` runs a connection, with `protocol` to read its lines and `output` to write them. `meeting` is
-the saved state, and the only way to an item's words. An `item` knows its audience, its `debate` has
-the floor, each `question` has a queue, and a `division` is an open vote. Broadcasting is appending
-to the record, which each connection reads at its own pace. `gallery` counts the places that the
-public holds. Turns are measured by `meeting_clock`, which doesn't follow the machine's date, and
-`timekeeper` ends them.
+`talk` runs a connection, with `protocol` to read its lines and `output` to write them. `roll` knows
+who may sign in, and `gallery` counts the places that the public holds.
 
-`meeting` has nine parts: `views` is what a person may see, `decisions` reads what was decided from
-the transcripts, `decision_specs` says what that list has to be, `places` checks an `AT`,
-`saved_rules` checks every change, with `item_rules`, `privacy` holds the proofs about outsiders,
-`endings` those about ending an item, `voting` those about votes, and `timing` those about how long
-a turn may last.
+`meeting` is the saved state and its commands, and is the only way to an item's words. An `item`
+knows its audience, its `debate` has the floor, each `question` has a queue, and a `division` is an
+open vote. Broadcasting is appending to the record, which each connection reads at its own pace.
+
+Turns are measured by `meeting_clock`, which doesn't follow the machine's date, and `timekeeper`
+ends them. `older_turns` makes the allowances for a turn that an older build saved.
+
+| Folder | What's in it |
+|-|-|
+| src/meeting | The other parts of `meeting` that run. `saved_rules` checks every change, with the help of `item_rules` |
+| src/meeting/specs | The terms that its claims use |
+| src/meeting/proofs | Code that nothing calls, which is only there for its claims to be proved |
+| src/scenes | Tests of the whole server on a simulated network, disk and clock, with a file for each subject |
+| test | Scripts that run the built server, and data folders from older builds |
+
+Some specs, saved rules and test models look just like the code that they check. They're kept apart
+on purpose, so that one slip can't change both.
+
+To check a change, run `stet prove --thorough`, and then `stet test --thorough --scripts`.
