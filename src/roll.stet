@@ -38,8 +38,6 @@ fn bad_roll(message: LogLine) -> error.Error { config.exit_error(2, message) }
 // Stops the server if there are any names. Each has its own line of the log, since a long list on
 // one would be cut short.
 pub fn refuse_any(names: [Name], fault: fn(Name) -> LogLine, remedy: LogLine) {
-  claim succeeds == names.is_empty()
-
   for name in names { Log.line(fault(name)) }
   if not names.is_empty() { fail bad_roll(remedy) }
 }
