@@ -57,14 +57,14 @@ fn read_file(file: Path) -> Text {
 }
 
 fn parse(text: Str) -> Draft {
-  lines = text.trim_prefix("\u{feff}").lines().map(line => words_unless_comment(line))
-  var enrolments = List<Enrolment>()
-  for at, words in lines {
+  var enrolments = List<Enrolment>(), ends_in_short_token = false
+  for at, line in text.trim_prefix("\u{feff}").lines() {
+    words = words_unless_comment(line)
+    ends_in_short_token = words is [_, _, token] and token.size < min_token_size
     if words.any(word => not word.is_blank()) { enrolments.push(parse_line(words, at + 1)) }
   }
 
   // A write that stopped partway may have left the start of a token, with no line break after it.
-  ends_in_short_token = lines.last() is some([_, _, token]) and token.size < min_token_size
   Draft { enrolments, is_cut_short: ends_in_short_token and not text.ends_with("\n") }
 }
 
